@@ -1,0 +1,14 @@
+# Notes
+
+## Open questions about the spec
+- **May a paired job starve?** The spec doesn't let a worker stay idle while a single-worker job could use it, so a pair can't hold one worker while it waits for the other. It gets its turn only when two suitable workers are idle together. In a lab that always has single-worker jobs waiting for those workers, that may be never. We follow the spec. Preventing it would take an exception to rule 3.
+- **What becomes of a job whose worker fails while running it?** We read "a running job is never moved" strictly: it ends as failed, and the caller decides whether to submit it again.
+
+## Rules that must always hold
+1. My job only goes to a worker that has every feature I asked for.
+2. My paired job gets two different workers or none.
+3. My single-worker job isn't left waiting if rearranging unstarted assignments could fit it.
+4. Once my job is running, it stays on its workers, and they're given nothing else.
+5. My job is never lost or started twice, whenever workers withdraw or fail.
+6. My job doesn't wait behind a younger one that hasn't started.
+7. When I ask what my waiting job lacks, the answer is true.

@@ -1,0 +1,3 @@
+# dispatcher
+
+Matches jobs to workers with different capabilities. SPEC.md describes it.
