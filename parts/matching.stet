@@ -1,0 +1,113 @@
+// The tentative assignments: a matching between unstarted jobs and idle workers. A job that has
+// started isn't here, and nor are its workers, so nothing here can move it.
+
+import ../features { Features }
+import ./request { Job, Request, Role }
+import ./search { Board, Part, Search }
+
+pub type Matching {
+  board: Board = Board {},
+  crews: List<[Size?; 2]> = [],  // The workers of each job, by slot and then by role.
+  bumped: List<Job> = [],
+  search: Search = Search.new(),
+  first_path: List<Size> = [],
+  second_path: List<Size> = [],
+}
+
+pub fn Matching.new() -> Matching { Matching {} }
+
+// Adds a worker to the roster. It isn't idle until `set_free` is called.
+pub fn Matching.enroll(edit self, worker: Size, take features: Features) {
+  @board.roster.add(worker, features)
+  @board.parts.grow_to(max(@board.parts.size, worker + 1), none)
+}
+
+pub fn Matching.set_free(edit self, worker: Size) {
+  @board.parts[worker] = none
+  @board.taken.remove(worker)
+  @board.free.add(worker)
+  @search.forget_stuck()
+}
+
+pub fn Matching.part_on(self, worker: Size) -> read Part? { try @board.parts[worker] }
+
+pub fn Matching.crew_of(self, job: Job) -> [Size?; 2] { @crews.get(job.slot) else [none, none] }
+
+// Finds workers for all of a job, moving other jobs to make room, or else changes nothing and
+// returns false. Younger jobs lose their places if that's the only way, and `next_bumped` has them.
+pub fn Matching.place(edit self, job: Job, request: Request) -> Bool {
+  if not @search.find_path(@board, request.first, job.ticket, edit @first_path) {
+    @search.remember_stuck(job.ticket)
+    return false
+  }
+
+  var first: Part? = Part { job, role: :first, needs: request.first }, second: Part? = none
+  for worker in @first_path { exchange(edit @board, worker, edit first) }
+  @second_path.clear()
+  if request.second is some(needs) {
+    if not @search.find_path(@board, needs, job.ticket, edit @second_path) {
+      for worker in reverse @first_path { exchange(edit @board, worker, edit first) }
+      return false
+    }
+
+    second = Part { job, role: :second, needs }
+    for worker in @second_path { exchange(edit @board, worker, edit second) }
+  }
+
+  @crews.grow_to(max(@crews.size, job.slot + 1), [none, none])
+  for index in 0..@first_path.size { @record_move(@first_path[index]) }
+  for index in 0..@second_path.size { @record_move(@second_path[index]) }
+
+  // Each variable now has the part that was pushed off the end of its path, if one was. They may be
+  // two halves of one job, so both have to be off their crews before either job is released.
+  if first is some(part) { @crews[part.job.slot][Int(part.role)] = none }
+  if second is some(part) { @crews[part.job.slot][Int(part.role)] = none }
+  if first is some(part) { @bump(part.job) }
+  if second is some(part) and part.job != first?.job { @bump(part.job) }
+  true
+}
+
+// Swaps an idle worker's part with the one in hand. Doing that along a path moves each part one
+// step forward, and doing it again in reverse undoes that.
+fn exchange(edit board: Board, worker: Size, edit in_hand: Part?) {
+  swap(edit board.parts[worker], edit in_hand)
+  if board.parts[worker] is none {
+    board.taken.remove(worker)
+    board.free.add(worker)
+  } else {
+    board.free.remove(worker)
+    board.taken.add(worker)
+  }
+}
+
+fn Matching.record_move(edit self, worker: Size) {
+  part = @board.part_on(worker)
+  @crews[part.job.slot][Int(part.role)] = worker
+}
+
+fn Matching.bump(edit self, job: Job) {
+  @release(job)
+  @bumped.push(job)
+}
+
+// Returns a job that has lost its place to an older one, until there are no more.
+pub fn Matching.next_bumped(edit self) -> Job? { @bumped.pop() }
+
+// Takes a job out of the matching, and frees its workers.
+pub fn Matching.release(edit self, job: Job) {
+  for member in replace(edit @crews[job.slot], [none, none]) {
+    if member is some(worker) { @set_free(worker) }
+  }
+}
+
+// Takes a job out of the matching along with its workers, and returns them by role.
+pub fn Matching.take_crew(edit self, job: Job) -> [Size?; 2] {
+  crew = replace(edit @crews[job.slot], [none, none])
+  for member in crew {
+    worker = member else continue
+    @board.parts[worker] = none
+    @board.taken.remove(worker)
+  }
+
+  crew
+}
