@@ -45,6 +45,13 @@ fn Roster.rank_features(edit self) {
 
 pub fn Roster.features_of(self, worker: Size) -> read Features { @features[worker] }
 
+// Returns the signature of all the features that these workers have between them.
+pub fn Roster.signature_of(self, workers: BitSet) -> u64 {
+  var signature: u64 = 0
+  for worker in workers.iter() { signature |= @features[worker].signature() }
+  signature
+}
+
 // Sets `found` to the workers of `among` that have all of `needs`, and says whether there are any.
 pub fn Roster.select(self, among: BitSet, needs: Features, edit found: BitSet) -> Bool {
   found.clear()

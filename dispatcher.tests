@@ -1,0 +1,91 @@
+type Feature = camera | gps | nfc | thermal
+
+fn of(list: [Feature]) -> Features { Features.of(list.map(feature => Size(Int(feature)))) }
+
+const anything = Features.of([])
+
+fn on(worker: WorkerId) -> Status { :assigned(Crew { first: worker }) }
+
+test "a job runs on a worker that has its features" {
+  var lab = Dispatcher.new()
+  basic = lab.add_worker(of([:camera]))
+  full = lab.add_worker(of([:camera, :gps]))
+  job = lab.submit(of([:camera, :gps]))
+  expect lab.status(job) == on(full) and lab.start(basic) is none
+  expect lab.start(full) == Task { job, role: :first, partner: none }
+  expect lab.status(job) == :running(Crew { first: full })
+  expect lab.finish(full) == job and lab.status(job) == :ended
+}
+
+test "a job that anything could run doesn't take the rare worker" {
+  var lab = Dispatcher.new()
+  _ = lab.add_worker(of([:thermal]))
+  common = lab.add_worker(of([:camera, :gps]))
+  _ = lab.add_worker(of([:camera, :gps]))
+  expect lab.status(lab.submit(anything)) == on(common)
+}
+
+test "an arrival moves a whole chain of jobs, across several words of workers" {
+  var lab = Dispatcher.new()
+  var workers = List.filled_by(200, n => lab.add_worker(Features.of([n, n + 1])))
+  jobs = List.filled_by(200, n => lab.submit(Features.of([n + 1])))
+  last = lab.submit(Features.of([0]))
+  expect lab.status(last) == :waiting
+  workers.push(lab.add_worker(Features.of([200])))
+  expect lab.status(last) == on(workers[0])
+  for n, job in jobs { expect lab.status(job) == on(workers[n + 1]) }
+}
+
+test "a running job isn't moved, even for one that needs its worker" {
+  var lab = Dispatcher.new()
+  rare = lab.add_worker(of([:thermal]))
+  easy = lab.submit(anything)
+  _ = lab.start(rare)
+  _ = lab.add_worker(anything)
+  hard = lab.submit(of([:thermal]))
+  expect lab.status(easy) == :running(Crew { first: rare }) and lab.status(hard) == :waiting
+  _ = lab.finish(rare)
+  expect lab.status(hard) == on(rare)
+}
+
+test "a pair starts on both workers at once, and ends with the second to finish" {
+  var lab = Dispatcher.new()
+  reader = lab.add_worker(of([:nfc]))
+  job = lab.submit_pair(of([:camera]), of([:nfc]))
+  expect lab.status(job) == :waiting and lab.start(reader) is none
+  filmer = lab.add_worker(of([:camera]))
+  expect lab.start(reader) == Task { job, role: :second, partner: filmer }
+  expect lab.status(job) == :running(Crew { first: filmer, second: reader })
+  expect lab.status(lab.submit(anything)) == :waiting
+  expect lab.start(filmer) == Task { job, role: :first, partner: reader }
+  expect lab.finish(filmer) is none and lab.finish(reader) == job
+}
+
+test "a waiting pair doesn't hold a worker, but takes one back from a job that hasn't started" {
+  var lab = Dispatcher.new()
+  first = lab.add_worker(anything)
+  pair = lab.submit_pair(anything, anything)
+  single = lab.submit(anything)
+  expect lab.status(pair) == :waiting and lab.status(single) == on(first)
+  _ = lab.add_worker(anything)
+  expect lab.status(pair) is :assigned(_) and lab.status(single) == :waiting
+}
+
+test "an ended job isn't mistaken for the one that takes its slot" {
+  var lab = Dispatcher.new()
+  worker = lab.add_worker(anything)
+  earlier = lab.submit(anything)
+  _ = lab.start(worker)
+  _ = lab.finish(worker)
+  later = lab.submit(anything)
+  expect later.job.slot == earlier.job.slot and lab.status(earlier) == :ended
+}
+
+test "a worker can't start twice, or finish what it hasn't started" {
+  var lab = Dispatcher.new()
+  worker = lab.add_worker(anything)
+  _ = lab.submit(anything)
+  expect lab.finish(worker) fails :not_running
+  _ = lab.start(worker)
+  expect lab.start(worker) fails :already_running
+}
