@@ -1,0 +1,264 @@
+// Runs the dispatcher beside a plain model, which shares no code with it. The model keeps features
+// as lists of numbers, and after every step it works out from scratch which jobs should have
+// workers.
+
+import dispatcher { Crew, Dispatcher, Features, JobId, WorkerId }
+import random
+
+type Worker {
+  id: WorkerId,
+  has: List<Size>,
+  job: JobId? = none,       // The started job that it belongs to.
+  has_begun: Bool = false,  // Whether it has called `start` itself.
+}
+
+// `needs` has one list for each worker that the job takes.
+type Job { id: JobId, needs: List<List<Size>>, running_on: Crew? = none }
+
+// The jobs are oldest first.
+type World {
+  lab: Dispatcher = Dispatcher.new(),
+  workers: List<Worker> = [],
+  jobs: List<Job> = [],
+  ended: List<JobId> = [],
+}
+
+fn can_run(worker: Worker, needs: [Size]) -> Bool { needs.all(feature => worker.has.has(feature)) }
+
+fn members(crew: Crew) -> List<WorkerId> {
+  if crew.second is some(second) { [crew.first, second] } else { [crew.first] }
+}
+
+// A textbook matching. `seated` has the needs that each worker is meeting.
+type Seating { seated: List<List<Size>?> }
+
+fn Seating.seat(edit self, workers: [Worker], needs: [Size], edit tried: List<Bool>) -> Bool {
+  for index, worker in workers {
+    if tried[index] or not can_run(worker, needs) { continue }
+    tried[index] = true
+    if @seated[index] is some(other) and not @seat(workers, copy other, edit tried) { continue }
+    @seated[index] = copy needs
+    return true
+  }
+
+  false
+}
+
+// Seats all of a job, or none of it.
+fn Seating.add(edit self, workers: [Worker], job: Job) -> Bool {
+  var attempt = copy self
+  for needs in job.needs {
+    var tried = List.filled(workers.size, false)
+    if not attempt.seat(workers, needs, edit tried) { return false }
+  }
+
+  self = attempt
+  true
+}
+
+fn empty_seating(workers: [Worker]) -> Seating { Seating { seated: workers.map(_ => none) } }
+
+fn World.idle_workers(self) -> List<Worker> { @workers.filter(worker => worker.job is none) }
+
+fn World.worker(self, id: WorkerId) -> edit Worker {
+  @workers.first_where(worker => worker.id == id) else panic("{id} isn't in the lab")
+}
+
+fn World.job(self, id: JobId) -> edit Job {
+  @jobs.first_where(job => job.id == id) else panic("{id} isn't in the lab")
+}
+
+fn World.assigned_crew(self, job: Job) -> Crew? {
+  if @lab.status(job.id) is :assigned(crew) { crew } else { none }
+}
+
+fn World.check(self) {
+  @check_crews()
+  @check_no_single_is_left_waiting()
+  @check_oldest_go_first()
+  for id in @ended.last_items(20) { expect @lab.status(id) == :ended }
+}
+
+// Rules 1, 2 and 4.
+fn World.check_crews(self) {
+  var promised = Set<WorkerId>()
+  for job in @jobs {
+    if job.running_on is some(crew) {
+      expect @lab.status(job.id) == :running(crew)
+    } else if @assigned_crew(job) is some(crew) {
+      expect members(crew).size == job.needs.size
+      for role, id in members(crew) {
+        expect can_run(@worker(id), job.needs[role])
+        expect @worker(id).job is none and promised.add(id)
+      }
+    } else {
+      expect @lab.status(job.id) == :waiting
+    }
+  }
+}
+
+// Rule 3, in the spec's words: pairs stay where they are, and the other assignments may move.
+fn World.check_no_single_is_left_waiting(self) {
+  var workers = @idle_workers()
+  for job in @jobs {
+    if job.needs.size == 2 and @assigned_crew(job) is some(crew) {
+      workers.retain(worker => not members(crew).has(worker.id))
+    }
+  }
+
+  singles = @jobs.filter(job => job.needs.size == 1)
+  var seating = empty_seating(workers)
+  for job in singles {
+    if @assigned_crew(job) is not none { expect seating.add(workers, job) }
+  }
+
+  for job in singles {
+    if @lab.status(job.id) == :waiting { expect not seating.add(workers, job) }
+  }
+}
+
+// Rule 6.
+fn World.check_oldest_go_first(self) {
+  workers = @idle_workers()
+  var seating = empty_seating(workers)
+  for job in @jobs {
+    if job.running_on is not none { continue }
+    expect (@assigned_crew(job) is not none) == seating.add(workers, job)
+  }
+}
+
+fn World.add_worker(edit self, has: [Size]) {
+  @workers.push(Worker { id: @lab.add_worker(Features.of(has)), has: copy has })
+}
+
+fn World.submit(edit self, take needs: List<List<Size>>) {
+  id = if needs is [first, second] {
+    @lab.submit_pair(Features.of(first), Features.of(second))
+  } else {
+    @lab.submit(Features.of(needs[0]))
+  }
+
+  expect not @ended.has(id) and not @jobs.any(job => job.id == id)
+  @jobs.push(Job { id, needs })
+}
+
+fn World.start(edit self, id: WorkerId) {
+  if @worker(id).has_begun {
+    expect @lab.start(id) fails :already_running
+    return
+  }
+
+  for index in 0..@jobs.size {
+    if @assigned_crew(@jobs[index]) is some(crew) and members(crew).has(id) {
+      @jobs[index].running_on = crew
+      for member in members(crew) { @worker(member).job = @jobs[index].id }
+    }
+  }
+
+  started = @lab.start(id)
+  expect started?.job == @worker(id).job
+  task = started else return
+  crew = members(@job(task.job).running_on else panic("it has started"))
+  expect crew[Int(task.role)] == id and task.partner == crew.filter(other => other != id).first()
+  @worker(id).has_begun = true
+}
+
+fn World.finish(edit self, id: WorkerId) {
+  if not @worker(id).has_begun {
+    expect @lab.finish(id) fails :not_running
+    return
+  }
+
+  expect @lab.finish(id) == @leave_job(id)
+}
+
+// Takes a worker off its job, and returns the job if that was its last worker.
+fn World.leave_job(edit self, id: WorkerId) -> JobId? {
+  job = try @worker(id).job.take()
+  @worker(id).has_begun = false
+  if @workers.any(worker => worker.job == job) { return none }
+  @end(job)
+  job
+}
+
+fn World.end(edit self, id: JobId) {
+  @jobs.retain(job => job.id != id)
+  @ended.push(id)
+}
+
+// A step's number picks a worker or a job, or is a mask of features.
+type Step = add_worker(u8) | submit(u8) | submit_pair(u8, u8) | start(u8) | finish(u8)
+
+// Features 1 and 65 have the same bit in a signature.
+const feature_numbers: [Size; 6] = [0, 1, 2, 65, 3, 130]
+
+fn features_in(mask: u8, kinds: Size) -> List<Size> {
+  var features = List<Size>()
+  for bit in 0..kinds {
+    if ((mask >> bit) & 1) == 1 { features.push(feature_numbers[bit]) }
+  }
+
+  features
+}
+
+fn World.pick_worker(self, pick: u8) -> WorkerId? {
+  if @workers.is_empty() { none } else { @workers[Int(pick) % @workers.size].id }
+}
+
+// `kinds` is how many different features there are.
+fn World.apply(edit self, step: Step, kinds: Size) {
+  match step {
+    :add_worker(has) => @add_worker(features_in(has, kinds))
+    :submit(needs) => @submit([features_in(needs, kinds)])
+    :submit_pair(first, second) => @submit([features_in(first, kinds), features_in(second, kinds)])
+    :start(pick) => if @pick_worker(pick) is some(id) { @start(id) }
+    :finish(pick) => if @pick_worker(pick) is some(id) { @finish(id) }
+  }
+}
+
+type Steps = List<Step> where it.size <= 60
+
+test "it agrees with the model after each of any steps" (steps: Steps) {
+  var world = World {}
+  for step in steps {
+    world.apply(step, 4)
+    world.check()
+  }
+}
+
+fn byte(edit rng: random.Rng) -> u8 { u8(rng.below(256)) }
+
+// Each feature is needed a quarter of the time.
+fn sparse(edit rng: random.Rng) -> u8 { byte(edit rng) & byte(edit rng) }
+
+// Keeps the lab near `size` workers, with more jobs than it can hold, so that most steps matter.
+fn World.next_step(self, edit rng: random.Rng, size: Size) -> Step {
+  if @workers.size < size and rng.chance(0.4) { return :add_worker(byte(edit rng)) }
+  if @jobs.size < 2 * size + 4 and rng.chance(0.4) {
+    first = sparse(edit rng)
+    return if rng.chance(0.35) { :submit_pair(first, sparse(edit rng)) } else { :submit(first) }
+  }
+
+  match rng.below(5) {
+    0 | 1 => :start(byte(edit rng))
+    else => :finish(byte(edit rng))
+  }
+}
+
+test "it agrees with the model in a small, crowded lab" (seed: u32) {
+  var world = World {}, rng = random.new(seed)
+  (size, kinds) = (rng.between(2, 8), rng.between(2, 6))
+  for _ in 0..200 {
+    world.apply(world.next_step(edit rng, size), kinds)
+    world.check()
+  }
+}
+
+test "it agrees with the model when the workers fill more than one word" {
+  set_time_limit(120s)
+  var world = World {}, rng = random.new(each(1, 2))
+  for count in 0..1500 {
+    world.apply(world.next_step(edit rng, 80), 6)
+    if count % 25 == 0 { world.check() }
+  }
+}
