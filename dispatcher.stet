@@ -36,7 +36,13 @@ pub JobId is Shown {
 // A job's workers. Only a paired job has a second.
 pub data Crew { first: WorkerId, second: WorkerId? = none }
 
-pub type Status = waiting | assigned(Crew) | running(Crew) | ended
+// A paired job is `failing` if one of its workers has failed and the other hasn't finished yet.
+pub type Status = waiting | assigned(Crew) | running(Crew) | failing(Crew) | ended
+
+// A job has `failed` if one of its workers failed after it started, and before finishing its task.
+pub type Outcome = finished | failed
+
+pub data Ending { job: JobId, outcome: Outcome }
 
 // What a worker is to do. In a paired job, `partner` is the worker that has the other role.
 pub data Task { job: JobId, role: Role, partner: WorkerId? }
@@ -54,7 +60,8 @@ pub WorkerError is Shown {
 }
 
 pub type Dispatcher {
-  workers: List<WorkerRecord> = [],
+  workers: List<WorkerRecord?> = [],
+  vacant_workers: List<Size> = [],
   last_worker_number: Int = 0,
   jobs: List<JobRecord?> = [],
   vacant_jobs: List<Size> = [],
@@ -63,24 +70,57 @@ pub type Dispatcher {
   backlog: Backlog = Backlog.new(),
 }
 
-type WorkerRecord { number: Int, state: WorkerState }
+type WorkerRecord { number: Int, state: WorkerState = :idle, has_withdrawn: Bool = false }
 
 // A worker is `called` once its partner has started their job, until it calls `start` itself.
 type WorkerState = idle | called(Task) | running(Task)
 
 type JobRecord { ticket: Ticket, request: Request, run: Run? = none }
-type Run { crew: Crew, parts_left: Int }
+type Run { crew: Crew, parts_left: Int, outcome: Outcome = :finished }
 
 pub fn Dispatcher.new() -> Dispatcher { Dispatcher {} }
 
 // Adds an idle worker.
 pub fn Dispatcher.add_worker(edit self, take has: Features) -> WorkerId {
   @last_worker_number += 1
-  slot = @workers.size
-  @workers.push(WorkerRecord { number: @last_worker_number, state: :idle })
+  slot = @vacant_workers.pop() else @workers.size
+  if slot == @workers.size { @workers.push(none) }
+  @workers[slot] = WorkerRecord { number: @last_worker_number }
   @matching.enroll(slot, has)
-  @set_idle(slot)
-  @worker_in(slot)
+  @relieve(slot)
+  @id_of(slot)
+}
+
+// Takes a worker out of service. An idle one is gone at once, and any job that was assigned to it
+// keeps its turn. One whose job has started stays until it has done its task, and gets no other.
+pub fn Dispatcher.withdraw(edit self, worker: WorkerId) {
+  if not @has_worker(worker) or @worker_in(worker.slot).has_withdrawn { return }
+  @worker_in(worker.slot).has_withdrawn = true
+  unassigned = @matching.retire(worker.slot)
+  if @worker_in(worker.slot).state is :idle { @relieve(worker.slot) }
+  if unassigned is some(job) {
+    @backlog.add(job, record_in(@jobs, job).request)
+    @settle(none)
+  }
+}
+
+// Removes a worker at once. If its job had started then that job fails, and isn't run again. The
+// ending is returned here, unless the worker's partner is running, and then `finish` returns it.
+pub fn Dispatcher.report_failure(edit self, worker: WorkerId) -> Ending? {
+  @withdraw(worker)
+  if not @has_worker(worker) { return none }
+  task = @worker_in(worker.slot).task() else panic("an idle worker is gone once it withdraws")
+  @run_of(task.job).outcome = :failed
+  ending = @end_task(worker.slot, task.job)
+
+  // A partner that hasn't begun is let off, so that it doesn't run half of the job alone.
+  if task.partner is some(partner) and @has_worker(partner) {
+    if @worker_in(partner.slot).state is :called(other) and other.job == task.job {
+      return @end_task(partner.slot, task.job)
+    }
+  }
+
+  ending
 }
 
 // Adds a job for one worker. It's accepted even if no worker could run it, since one may join.
@@ -107,14 +147,29 @@ fn Dispatcher.admit(edit self, take request: Request) -> JobId {
   JobId { job }
 }
 
+// Removes a job and returns true, unless it has already started or ended.
+pub fn Dispatcher.cancel(edit self, id: JobId) -> Bool {
+  match @status(id) {
+    :waiting => @backlog.remove(id.job, record_in(@jobs, id.job).request)
+    :assigned(_) => {
+      @matching.release(id.job)
+      @settle(none)
+    }
+    :running(_) | :failing(_) | :ended => return false
+  }
+
+  @forget(id.job)
+  true
+}
+
 // Starts the job that's assigned to a worker, or returns none if there isn't one. From then on the
 // job is never moved. The first of a pair to call this starts the job for both of them, and the
 // other gets its task when it calls.
 pub fn Dispatcher.start(edit self, worker: WorkerId) -> Task? fails WorkerError {
   if not @has_worker(worker) { fail :gone }
-  if @workers[worker.slot].state is :idle { @call_crew((try @matching.part_on(worker.slot)).job) }
-  :called(task) = @workers[worker.slot].state else fail :already_running
-  @workers[worker.slot].state = :running(task)
+  if @worker_in(worker.slot).state is :idle { @call_crew((try @matching.part_on(worker.slot)).job) }
+  :called(task) = @worker_in(worker.slot).state else fail :already_running
+  @worker_in(worker.slot).state = :running(task)
   task
 }
 
@@ -122,27 +177,28 @@ fn Dispatcher.call_crew(edit self, job: Job) {
   crew = @crew_in(@matching.take_crew(job)) else panic("a job with a part on a worker has a crew")
   @record_of(job).run = Run { crew, parts_left: if crew.second is none { 1 } else { 2 } }
   id = JobId { job }
-  @workers[crew.first.slot].state = :called(Task { job: id, role: :first, partner: crew.second })
+  @worker_in(crew.first.slot).state = :called(Task { job: id, role: :first, partner: crew.second })
   if crew.second is some(second) {
-    @workers[second.slot].state = :called(Task { job: id, role: :second, partner: crew.first })
+    @worker_in(second.slot).state = :called(Task { job: id, role: :second, partner: crew.first })
   }
 }
 
-// Records that a worker has done its task and is idle again. Returns the job if that ends it, which
-// for a paired job is when its other worker is done too.
-pub fn Dispatcher.finish(edit self, worker: WorkerId) -> JobId? fails WorkerError {
+// Records that a worker has done its task. Returns the job's ending, unless the job is paired and
+// its other worker isn't done yet.
+pub fn Dispatcher.finish(edit self, worker: WorkerId) -> Ending? fails WorkerError {
   if not @has_worker(worker) { fail :gone }
-  :running(task) = @workers[worker.slot].state else fail :not_running
-  @set_idle(worker.slot)
-  @end_part(task.job)
+  :running(task) = @worker_in(worker.slot).state else fail :not_running
+  @end_task(worker.slot, task.job)
 }
 
-fn Dispatcher.end_part(edit self, id: JobId) -> JobId? {
-  edit run = @record_of(id.job).run else panic("a worker's task is part of a running job")
+fn Dispatcher.end_task(edit self, slot: Size, id: JobId) -> Ending? {
+  @relieve(slot)
+  edit run = @run_of(id)
   run.parts_left -= 1
   if run.parts_left > 0 { return none }
+  ending = Ending { job: id, outcome: run.outcome }
   @forget(id.job)
-  id
+  ending
 }
 
 fn Dispatcher.forget(edit self, job: Job) {
@@ -150,10 +206,16 @@ fn Dispatcher.forget(edit self, job: Job) {
   @vacant_jobs.push(job.slot)
 }
 
-fn Dispatcher.set_idle(edit self, slot: Size) {
-  @workers[slot].state = :idle
-  @matching.set_free(slot)
-  @settle(slot)
+// Offers a worker that has no task to the waiting jobs, or lets it go if it has withdrawn.
+fn Dispatcher.relieve(edit self, slot: Size) {
+  if @worker_in(slot).has_withdrawn {
+    @workers[slot] = none
+    @vacant_workers.push(slot)
+  } else {
+    @worker_in(slot).state = :idle
+    @matching.set_free(slot)
+    @settle(slot)
+  }
 }
 
 // Goes through the waiting jobs from the oldest, and assigns each one that now fits.
@@ -202,13 +264,16 @@ fn Dispatcher.place_oldest(edit self, after: Ticket, newly_free: Size?) -> Job? 
 
 pub fn Dispatcher.status(self, id: JobId) -> Status {
   if not @has_job(id) { return :ended }
-  if @record_of(id.job).run is some(run) { return :running(run.crew) }
+  if @record_of(id.job).run is some(run) {
+    return if run.outcome is :failed { :failing(run.crew) } else { :running(run.crew) }
+  }
+
   if @crew_in(@matching.crew_of(id.job)) is some(crew) { :assigned(crew) } else { :waiting }
 }
 
 // Returns false once a worker is gone.
 pub fn Dispatcher.has_worker(self, worker: WorkerId) -> Bool {
-  @workers.get(worker.slot)?.number == worker.number
+  @workers.get(worker.slot) is some(some(record)) and record.number == worker.number
 }
 
 fn Dispatcher.has_job(self, id: JobId) -> Bool {
@@ -221,10 +286,25 @@ fn record_in(jobs: [JobRecord?], job: Job) -> edit JobRecord {
   jobs[job.slot] else panic("the job hasn't ended")
 }
 
-fn Dispatcher.worker_in(self, slot: Size) -> WorkerId {
-  WorkerId { slot, number: @workers[slot].number }
+fn Dispatcher.run_of(self, id: JobId) -> edit Run {
+  @record_of(id.job).run else panic("a worker's task is part of a running job")
+}
+
+fn Dispatcher.worker_in(self, slot: Size) -> edit WorkerRecord {
+  @workers[slot] else panic("the worker isn't gone")
+}
+
+fn WorkerRecord.task(self) -> Task? {
+  match @state {
+    :idle => none
+    :called(task) | :running(task) => task
+  }
+}
+
+fn Dispatcher.id_of(self, slot: Size) -> WorkerId {
+  WorkerId { slot, number: @worker_in(slot).number }
 }
 
 fn Dispatcher.crew_in(self, slots: [Size?; 2]) -> Crew? {
-  Crew { first: @worker_in(try slots[0]), second: slots[1].map(slot => @worker_in(slot)) }
+  Crew { first: @id_of(try slots[0]), second: slots[1].map(slot => @id_of(slot)) }
 }

@@ -14,7 +14,7 @@ test "a job runs on a worker that has its features" {
   expect lab.status(job) == on(full) and lab.start(basic) is none
   expect lab.start(full) == Task { job, role: :first, partner: none }
   expect lab.status(job) == :running(Crew { first: full })
-  expect lab.finish(full) == job and lab.status(job) == :ended
+  expect lab.finish(full) == Ending { job, outcome: :finished } and lab.status(job) == :ended
 }
 
 test "a job that anything could run doesn't take the rare worker" {
@@ -58,7 +58,7 @@ test "a pair starts on both workers at once, and ends with the second to finish"
   expect lab.status(job) == :running(Crew { first: filmer, second: reader })
   expect lab.status(lab.submit(anything)) == :waiting
   expect lab.start(filmer) == Task { job, role: :first, partner: reader }
-  expect lab.finish(filmer) is none and lab.finish(reader) == job
+  expect lab.finish(filmer) is none and lab.finish(reader)?.job == job
 }
 
 test "a waiting pair doesn't hold a worker, but takes one back from a job that hasn't started" {
@@ -88,4 +88,61 @@ test "a worker can't start twice, or finish what it hasn't started" {
   expect lab.finish(worker) fails :not_running
   _ = lab.start(worker)
   expect lab.start(worker) fails :already_running
+}
+
+test "a job whose worker withdraws takes another from a younger job" {
+  var lab = Dispatcher.new()
+  (first, second) = (lab.add_worker(anything), lab.add_worker(anything))
+  (older, younger) = (lab.submit(anything), lab.submit(anything))
+  lab.withdraw(first)
+  expect lab.status(older) == on(second) and lab.status(younger) == :waiting
+}
+
+test "a worker that withdraws in the middle of a job finishes it, and gets no other" {
+  var lab = Dispatcher.new()
+  worker = lab.add_worker(anything)
+  (job, next) = (lab.submit(anything), lab.submit(anything))
+  _ = lab.start(worker)
+  lab.withdraw(worker)
+  expect lab.has_worker(worker) and lab.finish(worker) == Ending { job, outcome: :finished }
+  expect not lab.has_worker(worker) and lab.status(next) == :waiting
+}
+
+test "a late call from a failed worker doesn't touch the one that takes its slot" {
+  var lab = Dispatcher.new()
+  dead = lab.add_worker(anything)
+  (job, next) = (lab.submit(anything), lab.submit(anything))
+  _ = lab.start(dead)
+  expect lab.report_failure(dead) == Ending { job, outcome: :failed }
+  replacement = lab.add_worker(anything)
+  expect replacement.slot == dead.slot and lab.start(replacement)?.job == next
+  expect lab.finish(dead) fails :gone
+  expect lab.report_failure(dead) is none and lab.has_worker(replacement)
+}
+
+test "a failed worker's partner is let off if it hasn't begun, and otherwise has to finish" {
+  var lab = Dispatcher.new()
+  (first, second) = (lab.add_worker(anything), lab.add_worker(anything))
+  job = lab.submit_pair(anything, anything)
+  failed = Ending { job, outcome: :failed }
+  _ = lab.start(first)
+  if each(false, true) {
+    _ = lab.start(second)
+    expect lab.report_failure(first) is none and lab.status(job) is :failing(_)
+    expect lab.finish(second) == failed
+  } else {
+    expect lab.report_failure(first) == failed
+  }
+
+  expect lab.start(second) is none and lab.status(lab.submit(anything)) == on(second)
+}
+
+test "canceling a pair makes room for two jobs" {
+  var lab = Dispatcher.new()
+  workers = [lab.add_worker(anything), lab.add_worker(anything)]
+  pair = lab.submit_pair(anything, anything)
+  singles = [lab.submit(anything), lab.submit(anything)]
+  expect lab.cancel(pair) and not lab.cancel(pair)
+  expect lab.start(workers[0])?.job == singles[0] and lab.start(workers[1])?.job == singles[1]
+  expect not lab.cancel(singles[0])
 }

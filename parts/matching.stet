@@ -22,6 +22,15 @@ pub fn Matching.enroll(edit self, worker: Size, take features: Features) {
   @board.parts.grow_to(max(@board.parts.size, worker + 1), none)
 }
 
+// Takes a worker off the roster. If a job was assigned to it, releases that job and returns it.
+pub fn Matching.retire(edit self, worker: Size) -> Job? {
+  job = @part_on(worker)?.job
+  if job is some(assigned) { @release(assigned) }
+  @board.free.remove(worker)
+  @board.roster.remove(worker)
+  job
+}
+
 pub fn Matching.set_free(edit self, worker: Size) {
   @board.parts[worker] = none
   @board.taken.remove(worker)

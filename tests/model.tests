@@ -2,7 +2,7 @@
 // as lists of numbers, and after every step it works out from scratch which jobs should have
 // workers.
 
-import dispatcher { Crew, Dispatcher, Features, JobId, WorkerId }
+import dispatcher { Crew, Dispatcher, Ending, Features, JobId, WorkerId }
 import random
 
 type Worker {
@@ -10,10 +10,11 @@ type Worker {
   has: List<Size>,
   job: JobId? = none,       // The started job that it belongs to.
   has_begun: Bool = false,  // Whether it has called `start` itself.
+  has_withdrawn: Bool = false,
 }
 
 // `needs` has one list for each worker that the job takes.
-type Job { id: JobId, needs: List<List<Size>>, running_on: Crew? = none }
+type Job { id: JobId, needs: List<List<Size>>, running_on: Crew? = none, has_failed: Bool = false }
 
 // The jobs are oldest first.
 type World {
@@ -21,6 +22,7 @@ type World {
   workers: List<Worker> = [],
   jobs: List<Job> = [],
   ended: List<JobId> = [],
+  gone: List<WorkerId> = [],
 }
 
 fn can_run(worker: Worker, needs: [Size]) -> Bool { needs.all(feature => worker.has.has(feature)) }
@@ -77,14 +79,16 @@ fn World.check(self) {
   @check_no_single_is_left_waiting()
   @check_oldest_go_first()
   for id in @ended.last_items(20) { expect @lab.status(id) == :ended }
+  for id in @gone.last_items(20) { expect not @lab.has_worker(id) }
+  for worker in @workers { expect @lab.has_worker(worker.id) }
 }
 
-// Rules 1, 2 and 4.
+// Rules 1, 2, 4 and 5.
 fn World.check_crews(self) {
   var promised = Set<WorkerId>()
   for job in @jobs {
     if job.running_on is some(crew) {
-      expect @lab.status(job.id) == :running(crew)
+      expect @lab.status(job.id) == if job.has_failed { :failing(crew) } else { :running(crew) }
     } else if @assigned_crew(job) is some(crew) {
       expect members(crew).size == job.needs.size
       for role, id in members(crew) {
@@ -172,13 +176,54 @@ fn World.finish(edit self, id: WorkerId) {
   expect @lab.finish(id) == @leave_job(id)
 }
 
-// Takes a worker off its job, and returns the job if that was its last worker.
-fn World.leave_job(edit self, id: WorkerId) -> JobId? {
-  job = try @worker(id).job.take()
+fn World.withdraw(edit self, id: WorkerId) {
+  @lab.withdraw(id)
+  @worker(id).has_withdrawn = true
+  if @worker(id).job is none { _ = @leave_job(id) }
+}
+
+fn World.report_failure(edit self, id: WorkerId) {
+  @worker(id).has_withdrawn = true
+  if @worker(id).job is some(job) {
+    @job(job).has_failed = true
+    for other in @workers.filter(each => each.job == job and each.id != id and not each.has_begun) {
+      _ = @leave_job(other.id)
+    }
+  }
+
+  expect @lab.report_failure(id) == @leave_job(id)
+}
+
+fn World.cancel(edit self, id: JobId) {
+  is_unstarted = @job(id).running_on is none
+  expect @lab.cancel(id) == is_unstarted
+  if is_unstarted { @end(id) }
+}
+
+// Calls that come too late change nothing.
+fn World.use_stale_ids(edit self) {
+  if @ended.last() is some(id) { expect not @lab.cancel(id) }
+  id = @gone.last() else return
+  expect @lab.start(id) fails :gone
+  expect @lab.finish(id) fails :gone
+  expect @lab.report_failure(id) is none
+  @lab.withdraw(id)
+}
+
+// Takes a worker off its job if it has one, and returns the ending if it was the job's last worker.
+fn World.leave_job(edit self, id: WorkerId) -> Ending? {
+  left = @worker(id).job.take()
   @worker(id).has_begun = false
+  if @worker(id).has_withdrawn {
+    @workers.retain(worker => worker.id != id)
+    @gone.push(id)
+  }
+
+  job = try left
   if @workers.any(worker => worker.job == job) { return none }
+  ending = Ending { job, outcome: if @job(job).has_failed { :failed } else { :finished } }
   @end(job)
-  job
+  ending
 }
 
 fn World.end(edit self, id: JobId) {
@@ -187,7 +232,16 @@ fn World.end(edit self, id: JobId) {
 }
 
 // A step's number picks a worker or a job, or is a mask of features.
-type Step = add_worker(u8) | submit(u8) | submit_pair(u8, u8) | start(u8) | finish(u8)
+type Step =
+  | add_worker(u8)
+  | submit(u8)
+  | submit_pair(u8, u8)
+  | start(u8)
+  | finish(u8)
+  | withdraw(u8)
+  | report_failure(u8)
+  | cancel(u8)
+  | use_stale_ids
 
 // Features 1 and 65 have the same bit in a signature.
 const feature_numbers: [Size; 6] = [0, 1, 2, 65, 3, 130]
@@ -213,6 +267,10 @@ fn World.apply(edit self, step: Step, kinds: Size) {
     :submit_pair(first, second) => @submit([features_in(first, kinds), features_in(second, kinds)])
     :start(pick) => if @pick_worker(pick) is some(id) { @start(id) }
     :finish(pick) => if @pick_worker(pick) is some(id) { @finish(id) }
+    :withdraw(pick) => if @pick_worker(pick) is some(id) { @withdraw(id) }
+    :report_failure(pick) => if @pick_worker(pick) is some(id) { @report_failure(id) }
+    :cancel(pick) => if not @jobs.is_empty() { @cancel(@jobs[Int(pick) % @jobs.size].id) }
+    :use_stale_ids => @use_stale_ids()
   }
 }
 
@@ -239,8 +297,12 @@ fn World.next_step(self, edit rng: random.Rng, size: Size) -> Step {
     return if rng.chance(0.35) { :submit_pair(first, sparse(edit rng)) } else { :submit(first) }
   }
 
-  match rng.below(5) {
-    0 | 1 => :start(byte(edit rng))
+  match rng.below(20) {
+    0 => :withdraw(byte(edit rng))
+    1 => :report_failure(byte(edit rng))
+    2 | 3 => :cancel(byte(edit rng))
+    4 => :use_stale_ids
+    5..=10 => :start(byte(edit rng))
     else => :finish(byte(edit rng))
   }
 }
@@ -261,4 +323,6 @@ test "it agrees with the model when the workers fill more than one word" {
     world.apply(world.next_step(edit rng, 80), 6)
     if count % 25 == 0 { world.check() }
   }
+
+  expect world.workers.size > 64
 }
