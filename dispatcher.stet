@@ -234,6 +234,8 @@ fn Dispatcher.settle(edit self, newly_free: Size?) {
 
     if only_change is not none { break }
   }
+
+  @matching.spare_rare_workers()
 }
 
 // Assigns and returns the oldest waiting job that fits, of those that are younger than `after`.

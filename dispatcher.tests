@@ -25,7 +25,30 @@ test "a job that anything could run doesn't take the rare worker" {
   expect lab.status(lab.submit(anything)) == on(common)
 }
 
-test "an arrival moves a whole chain of jobs, across several words of workers" {
+test "a job leaves the rare worker when a common one becomes free" {
+  var lab = Dispatcher.new()
+  rare = lab.add_worker(of([:camera, :thermal]))
+  common = lab.add_worker(of([:camera]))
+  _ = lab.submit(anything)
+  _ = lab.start(common)
+  job = lab.submit(anything)
+  expect lab.status(job) == on(rare)
+  _ = lab.finish(common)
+  expect lab.status(job) == on(common) and lab.start(rare) is none
+}
+
+test "an arrival moves a chain of jobs to make room" {
+  var lab = Dispatcher.new()
+  workers =
+    [of([:camera, :gps]), of([:gps, :nfc]), of([:nfc, :thermal])].map(has => lab.add_worker(has))
+  (gps, nfc) = (lab.submit(of([:gps])), lab.submit(of([:nfc])))
+  expect lab.status(gps) == on(workers[1]) and lab.status(nfc) == on(workers[2])
+  thermal = lab.submit(of([:thermal]))
+  expect lab.status(thermal) == on(workers[2])
+  expect lab.status(gps) == on(workers[0]) and lab.status(nfc) == on(workers[1])
+}
+
+test "a new worker moves a whole chain of jobs, across several words of workers" {
   var lab = Dispatcher.new()
   var workers = List.filled_by(200, n => lab.add_worker(Features.of([n, n + 1])))
   jobs = List.filled_by(200, n => lab.submit(Features.of([n + 1])))

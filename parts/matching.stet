@@ -1,6 +1,7 @@
 // The tentative assignments: a matching between unstarted jobs and idle workers. A job that has
 // started isn't here, and nor are its workers, so nothing here can move it.
 
+import bitset { BitSet }
 import ../features { Features }
 import ./request { Job, Request, Role }
 import ./search { Board, Part, Search }
@@ -9,6 +10,8 @@ pub type Matching {
   board: Board = Board {},
   crews: List<[Size?; 2]> = [],  // The workers of each job, by slot and then by role.
   bumped: List<Job> = [],
+  freed: List<Size> = [],  // The workers that `spare_rare_workers` hasn't looked at yet.
+  candidates: BitSet = BitSet.new(),
   search: Search = Search.new(),
   first_path: List<Size> = [],
   second_path: List<Size> = [],
@@ -35,6 +38,7 @@ pub fn Matching.set_free(edit self, worker: Size) {
   @board.parts[worker] = none
   @board.taken.remove(worker)
   @board.free.add(worker)
+  @freed.push(worker)
   @search.forget_stuck()
 }
 
@@ -101,6 +105,35 @@ fn Matching.bump(edit self, job: Job) {
 
 // Returns a job that has lost its place to an older one, until there are no more.
 pub fn Matching.next_bumped(edit self) -> Job? { @bumped.pop() }
+
+// Moves jobs from rarer workers to those that have become free. Otherwise a job that was assigned
+// to a rare worker for lack of any other could go on to start there. Each move is to a less rare
+// worker, so the moves come to an end.
+pub fn Matching.spare_rare_workers(edit self) {
+  while @freed.pop() is some(worker) {
+    while @board.free.has(worker) and @rarest_replaced_by(worker) is some(rare) {
+      _ = @board.roster.select(@board.free, @board.part_on(rare).needs, edit @candidates)
+      target = @board.roster.least_rare(edit @candidates)
+      var part = @board.parts[rare].take()
+      @set_free(rare)
+      exchange(edit @board, target, edit part)
+      @record_move(target)
+    }
+  }
+}
+
+// Returns the rarest taken worker whose part `worker` could do, if that's rarer than `worker`.
+fn Matching.rarest_replaced_by(self, worker: Size) -> Size? {
+  has = @board.roster.features_of(worker)
+  var rarest = worker
+  for other in @board.taken.iter() {
+    if has.has_all(@board.part_on(other).needs) and @board.roster.is_rarer(other, rarest) {
+      rarest = other
+    }
+  }
+
+  if rarest == worker { none } else { rarest }
+}
 
 // Takes a job out of the matching, and frees its workers.
 pub fn Matching.release(edit self, job: Job) {

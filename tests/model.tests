@@ -78,6 +78,7 @@ fn World.check(self) {
   @check_crews()
   @check_no_single_is_left_waiting()
   @check_oldest_go_first()
+  @check_no_worker_is_wasted()
   for id in @ended.last_items(20) { expect @lab.status(id) == :ended }
   for id in @gone.last_items(20) { expect not @lab.has_worker(id) }
   for worker in @workers { expect @lab.has_worker(worker.id) }
@@ -128,6 +129,21 @@ fn World.check_oldest_go_first(self) {
   for job in @jobs {
     if job.running_on is not none { continue }
     expect (@assigned_crew(job) is not none) == seating.add(workers, job)
+  }
+}
+
+// No job is assigned to a worker while a free one with only some of its features would do.
+fn World.check_no_worker_is_wasted(self) {
+  promised = @jobs.filter_map(job => @assigned_crew(job)).flat_map(members)
+  free = @idle_workers().filter(worker => not promised.has(worker.id))
+  for job in @jobs {
+    for role, id in members(@assigned_crew(job) else continue) {
+      chosen = @worker(id)
+      for other in free {
+        is_plainer = can_run(chosen, other.has) and not can_run(other, chosen.has)
+        expect not (is_plainer and can_run(other, job.needs[role]))
+      }
+    }
   }
 }
 
