@@ -13,9 +13,12 @@ import ./features
 import ./parts/backlog { Backlog }
 import ./parts/matching { Matching }
 import ./parts/request { Job, Request, Ticket }
+import ./parts/shortage
 
 pub type Features = features.Features
 pub type Role = request.Role
+pub type Lack = shortage.Lack
+pub type Shortage = shortage.Shortage
 
 // An id is never reused, so one that has outlived its worker or job can't be taken for another.
 // Nothing ties it to one dispatcher, so use it only with the one that it came from.
@@ -271,6 +274,13 @@ pub fn Dispatcher.status(self, id: JobId) -> Status {
   }
 
   if @crew_in(@matching.crew_of(id.job)) is some(crew) { :assigned(crew) } else { :waiting }
+}
+
+// Says what a waiting job lacks, with an entry for each role that's short of something. The list
+// is empty only if the job isn't waiting.
+pub fn Dispatcher.lacks(self, id: JobId) -> List<Shortage> {
+  if @status(id) is not :waiting { return [] }
+  shortage.shortages(@matching, @record_of(id.job).request, id.job.ticket)
 }
 
 // Returns false once a worker is gone.

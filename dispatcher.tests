@@ -169,3 +169,27 @@ test "canceling a pair makes room for two jobs" {
   expect lab.start(workers[0])?.job == singles[0] and lab.start(workers[1])?.job == singles[1]
   expect not lab.cancel(singles[0])
 }
+
+test "what a job lacks changes as the lab does" {
+  var lab = Dispatcher.new()
+  _ = lab.submit(of([:gps]))
+  job = lab.submit(of([:camera, :gps, :nfc]))
+  expect lab.lacks(job) == [Shortage { role: :first, lack: :any_worker }]
+  _ = lab.add_worker(of([:nfc]))
+  expect lab.lacks(job) == [Shortage { role: :first, lack: :features(of([:camera, :gps])) }]
+  full = lab.add_worker(of([:camera, :gps, :nfc]))
+  expect lab.lacks(job) == [Shortage { role: :first, lack: :idle_worker }]
+  _ = lab.add_worker(of([:camera, :gps]))
+  expect lab.lacks(job).is_empty()
+  lab.withdraw(full)
+  expect lab.lacks(job) == [Shortage { role: :first, lack: :features(of([:nfc])) }]
+}
+
+test "a pair learns which of its roles is short" {
+  var lab = Dispatcher.new()
+  _ = lab.add_worker(of([:nfc]))
+  both_nfc = lab.submit_pair(of([:nfc]), of([:nfc]))
+  expect lab.lacks(both_nfc) == [Shortage { role: :second, lack: :another_worker }]
+  needs_gps = lab.submit_pair(of([:gps]), of([:nfc]))
+  expect lab.lacks(needs_gps) == [Shortage { role: :first, lack: :features(of([:gps])) }]
+}

@@ -3,7 +3,8 @@
 
 import bitset { BitSet }
 import ../features { Features }
-import ./request { Job, Request, Role }
+import ./request { Job, Request, Role, Ticket }
+import ./roster { Roster }
 import ./search { Board, Part, Search }
 
 pub type Matching {
@@ -42,6 +43,8 @@ pub fn Matching.set_free(edit self, worker: Size) {
   @search.forget_stuck()
 }
 
+pub fn Matching.roster(self) -> read Roster { @board.roster }
+
 pub fn Matching.part_on(self, worker: Size) -> read Part? { try @board.parts[worker] }
 
 pub fn Matching.crew_of(self, job: Job) -> [Size?; 2] { @crews.get(job.slot) else [none, none] }
@@ -78,6 +81,12 @@ pub fn Matching.place(edit self, job: Job, request: Request) -> Bool {
   if first is some(part) { @bump(part.job) }
   if second is some(part) and part.job != first?.job { @bump(part.job) }
   true
+}
+
+// Says whether a single-worker job with these needs and this ticket could be placed.
+pub fn Matching.has_room_for(self, needs: Features, ticket: Ticket) -> Bool {
+  var search = Search.new(), path = List<Size>()
+  search.find_path(@board, needs, ticket, edit path)
 }
 
 // Swaps an idle worker's part with the one in hand. Doing that along a path moves each part one

@@ -5,6 +5,7 @@ import bitset { BitSet }
 import ../features { Features }
 
 pub type Roster {
+  pub readonly members: BitSet = BitSet.new(),
   features: List<Features> = [],  // By worker.
   holders: List<Holders> = [],    // By feature.
   rarest_first: List<Size> = [],  // The features that some worker has.
@@ -25,6 +26,7 @@ pub fn Roster.add(edit self, worker: Size, take features: Features) {
 
   @features.grow_to(max(@features.size, worker + 1), Features.of_mask(0))
   @features[worker] = features
+  @members.add(worker)
   @rank_features()
 }
 
@@ -35,6 +37,7 @@ pub fn Roster.remove(edit self, worker: Size) {
     holders.count -= 1
   })
 
+  @members.remove(worker)
   @rank_features()
 }
 
@@ -65,6 +68,13 @@ pub fn Roster.select(self, among: BitSet, needs: Features, edit found: BitSet) -
   })
 
   not found.is_empty()
+}
+
+// Returns the needs that the closest worker doesn't meet, or none if there are no workers.
+pub fn Roster.fewest_missing(self, needs: Features) -> Features? {
+  wanted = needs.list()
+  closest = try @members.list().max_by(worker => wanted.count(each => @features[worker].has(each)))
+  needs.without(@features[closest])
 }
 
 // Of two workers, the rarer is the one with the rarest feature that only one of them has.

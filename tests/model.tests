@@ -2,7 +2,7 @@
 // as lists of numbers, and after every step it works out from scratch which jobs should have
 // workers.
 
-import dispatcher { Crew, Dispatcher, Ending, Features, JobId, WorkerId }
+import dispatcher { Crew, Dispatcher, Ending, Features, JobId, Lack, WorkerId }
 import random
 
 type Worker {
@@ -79,6 +79,7 @@ fn World.check(self) {
   @check_no_single_is_left_waiting()
   @check_oldest_go_first()
   @check_no_worker_is_wasted()
+  @check_lacks()
   for id in @ended.last_items(20) { expect @lab.status(id) == :ended }
   for id in @gone.last_items(20) { expect not @lab.has_worker(id) }
   for worker in @workers { expect @lab.has_worker(worker.id) }
@@ -144,6 +145,48 @@ fn World.check_no_worker_is_wasted(self) {
         expect not (is_plainer and can_run(other, job.needs[role]))
       }
     }
+  }
+}
+
+// Rule 7.
+fn World.check_lacks(self) {
+  idle = @idle_workers()
+  var older = empty_seating(idle)
+  for job in @jobs {
+    shortages = @lab.lacks(job.id)
+    if job.running_on is not none or older.add(idle, job) {
+      expect shortages.is_empty()
+      continue
+    }
+
+    expect not shortages.is_empty() and shortages.all(each => Int(each.role) < job.needs.size)
+    fits_alone = job.needs.map(needs => {
+      var attempt = copy older
+      attempt.add(idle, Job { id: job.id, needs: [copy needs] })
+    })
+
+    for role in 0..job.needs.size {
+      is_short = not fits_alone[role] or (role == 1 and fits_alone[0])
+      @check_lack(job, role, shortages.first_where(each => Int(each.role) == role)?.lack, is_short)
+    }
+  }
+}
+
+fn World.check_lack(self, job: Job, role: Size, lack: Lack?, is_short: Bool) {
+  staff = @workers.filter(worker => not worker.has_withdrawn)
+  gaps = staff.map(worker => job.needs[role].filter(feature => not worker.has.has(feature)))
+  fewest = gaps.map(gap => gap.size).min() else {
+    expect lack == :any_worker
+    return
+  }
+
+  able = staff.filter(worker => job.needs.any(needs => can_run(worker, needs)))
+  if fewest > 0 {
+    expect gaps.any(gap => gap.size == fewest and lack == :features(Features.of(gap)))
+  } else if role == 1 and able is [only] and can_run(only, job.needs[0]) {
+    expect lack == :another_worker
+  } else {
+    expect lack == if is_short { :idle_worker } else { none }
   }
 }
 
