@@ -165,6 +165,18 @@ pub fn Dispatcher.cancel(edit self, id: JobId) -> Bool {
   true
 }
 
+// Returns a worker that has been given something to start, or none once all have been returned.
+// After any change, have each of these call `start`, and no worker will need to poll. A worker may
+// still find nothing by the time it calls, and then it's returned again when it next has a job.
+pub fn Dispatcher.next_to_wake(edit self) -> WorkerId? {
+  while @matching.next_newly_taken() is some(slot) {
+    is_called = @workers[slot]?.state is some(:called(_))
+    if is_called or @matching.part_on(slot) is not none { return @id_of(slot) }
+  }
+
+  none
+}
+
 // Starts the job that's assigned to a worker, or returns none if there isn't one. From then on the
 // job is never moved. The first of a pair to call this starts the job for both of them, and the
 // other gets its task when it calls.

@@ -12,6 +12,7 @@ pub type Matching {
   crews: List<[Size?; 2]> = [],  // The workers of each job, by slot and then by role.
   bumped: List<Job> = [],
   freed: List<Size> = [],  // The workers that `spare_rare_workers` hasn't looked at yet.
+  newly_taken: BitSet = BitSet.new(),  // The workers that `next_newly_taken` hasn't returned yet.
   candidates: BitSet = BitSet.new(),
   search: Search = Search.new(),
   first_path: List<Size> = [],
@@ -105,6 +106,14 @@ fn exchange(edit board: Board, worker: Size, edit in_hand: Part?) {
 fn Matching.record_move(edit self, worker: Size) {
   part = @board.part_on(worker)
   @crews[part.job.slot][Int(part.role)] = worker
+  @newly_taken.add(worker)
+}
+
+// Returns a worker that has been given a part, though it may have lost it since.
+pub fn Matching.next_newly_taken(edit self) -> Size? {
+  worker = try @newly_taken.first_from(0)
+  @newly_taken.remove(worker)
+  worker
 }
 
 fn Matching.bump(edit self, job: Job) {

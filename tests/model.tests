@@ -11,6 +11,7 @@ type Worker {
   job: JobId? = none,       // The started job that it belongs to.
   has_begun: Bool = false,  // Whether it has called `start` itself.
   has_withdrawn: Bool = false,
+  is_woken: Bool = false,  // Whether it has been told to call `start`, and hasn't yet.
 }
 
 // `needs` has one list for each worker that the job takes.
@@ -190,6 +191,18 @@ fn World.check_lack(self, job: Job, role: Size, lack: Lack?, is_short: Bool) {
   }
 }
 
+// Only workers that have something to start are woken, and none of those is left asleep.
+fn World.wake_workers(edit self) {
+  promised = @jobs.filter_map(job => @assigned_crew(job)).flat_map(members)
+  called = @workers.filter(each => each.job is not none and not each.has_begun).map(each => each.id)
+  while @lab.next_to_wake() is some(id) {
+    expect promised.has(id) or called.has(id)
+    @worker(id).is_woken = true
+  }
+
+  for id in promised + called { expect @worker(id).is_woken }
+}
+
 fn World.add_worker(edit self, has: [Size]) {
   @workers.push(Worker { id: @lab.add_worker(Features.of(has)), has: copy has })
 }
@@ -219,6 +232,7 @@ fn World.start(edit self, id: WorkerId) {
   }
 
   started = @lab.start(id)
+  @worker(id).is_woken = false
   expect started?.job == @worker(id).job
   task = started else return
   crew = members(@job(task.job).running_on else panic("it has started"))
@@ -301,6 +315,7 @@ type Step =
   | report_failure(u8)
   | cancel(u8)
   | use_stale_ids
+  | wake_workers
 
 // Features 1 and 65 have the same bit in a signature.
 const feature_numbers: [Size; 6] = [0, 1, 2, 65, 3, 130]
@@ -330,6 +345,7 @@ fn World.apply(edit self, step: Step, kinds: Size) {
     :report_failure(pick) => if @pick_worker(pick) is some(id) { @report_failure(id) }
     :cancel(pick) => if not @jobs.is_empty() { @cancel(@jobs[Int(pick) % @jobs.size].id) }
     :use_stale_ids => @use_stale_ids()
+    :wake_workers => @wake_workers()
   }
 }
 
@@ -356,12 +372,13 @@ fn World.next_step(self, edit rng: random.Rng, size: Size) -> Step {
     return if rng.chance(0.35) { :submit_pair(first, sparse(edit rng)) } else { :submit(first) }
   }
 
-  match rng.below(20) {
+  match rng.below(22) {
     0 => :withdraw(byte(edit rng))
     1 => :report_failure(byte(edit rng))
     2 | 3 => :cancel(byte(edit rng))
     4 => :use_stale_ids
-    5..=10 => :start(byte(edit rng))
+    5 | 6 => :wake_workers
+    7..=12 => :start(byte(edit rng))
     else => :finish(byte(edit rng))
   }
 }
