@@ -255,7 +255,7 @@ fn Dispatcher.settle(edit self, newly_free: Size?) {
 
 // Assigns and returns the oldest waiting job that fits, of those that are younger than `after`.
 fn Dispatcher.place_oldest(edit self, after: Ticket, newly_free: Size?) -> Job? {
-  openings = @matching.openings(newly_free)
+  var openings = @matching.openings(after, newly_free)
   var tried = after, single = @backlog.find_single(after, needs => openings.may_fit(needs))
   loop {
     pair = if openings.has_two_workers {
@@ -272,7 +272,9 @@ fn Dispatcher.place_oldest(edit self, after: Ticket, newly_free: Size?) -> Job? 
       return job
     }
 
+    // The search has shown some workers to be stuck, which rules out every job that needs them.
     tried = job.ticket
+    openings = @matching.openings(tried, newly_free)
     if pair is none {
       single = @backlog.find_single(tried, needs => openings.may_fit(needs))
     }

@@ -3,6 +3,7 @@
 
 import bitset { BitSet }
 import ../features { Features }
+import ./openings { Openings }
 import ./request { Job, Request, Role, Ticket }
 import ./roster { Roster }
 import ./search { Board, Part, Search }
@@ -174,24 +175,8 @@ pub fn Matching.take_crew(edit self, job: Job) -> [Size?; 2] {
 
 pub fn Matching.has_free_worker(self) -> Bool { not @board.free.is_empty() }
 
-// A summary of the idle workers, which rules out most waiting jobs by their signatures alone.
-pub type Openings {
-  anywhere: u64,  // The features of all of them.
-  in_reach: u64,  // The features of those where a path that didn't exist before could begin.
-  pub readonly has_two_workers: Bool,
-}
-
-// If no waiting job fitted until one worker became free, pass it as `newly_free`.
-pub fn Matching.openings(self, newly_free: Size?) -> Openings {
-  roster = @board.roster
-  taken = roster.signature_of(@board.taken)
-  anywhere = taken | roster.signature_of(@board.free)
-  in_reach = newly_free.map(worker => taken | roster.features_of(worker).signature()) else anywhere
-  Openings { anywhere, in_reach, has_two_workers: @board.free.count() + @board.taken.count() >= 2 }
-}
-
-pub fn Openings.may_fit(self, needs: u64) -> Bool { (needs & ~@in_reach) == 0 }
-
-pub fn Openings.may_fit_pair(self, first: u64, second: u64) -> Bool {
-  ((first | second) & ~@anywhere) == 0 and (@may_fit(first) or @may_fit(second))
+// Sums up the workers that may be of use to the jobs that are younger than `after`.
+pub fn Matching.openings(edit self, after: Ticket, newly_free: Size?) -> Openings {
+  @search.begin(@board, after)
+  Openings.new(@board, @search.unseen, newly_free)
 }

@@ -22,7 +22,7 @@ pub fn Board.part_on(self, worker: Size) -> read Part {
 
 // The lists and masks are kept from one search to the next, so that a search doesn't allocate.
 pub type Search {
-  unseen: BitSet = BitSet.new(),
+  pub readonly unseen: BitSet = BitSet.new(),
   found: BitSet = BitSet.new(),
   visits: List<Visit> = [],
 
@@ -54,17 +54,17 @@ pub fn Search.find_path(
     return true
   }
 
-  if ticket < @stuck_from { @forget_stuck() }
-  @visits.clear()
-  @unseen.clear()
-  @unseen.add_all(board.taken)
-  @unseen.remove_all(@stuck)
+  @begin(board, ticket)
   @reach_from(none, board, needs)
+  if @visits.is_empty() { return false }
 
+  // A long search has few free workers, so their signature saves most of the looks at them.
+  free_features = board.roster.signature_of(board.free)
   var next: Size = 0, youngest: Size? = none, youngest_ticket = ticket
   while next < @visits.size {
     part = board.part_on(@visits[next].worker)
-    if board.roster.select(board.free, part.needs, edit @found) {
+    may_be_free = (part.needs.signature() & ~free_features) == 0
+    if may_be_free and board.roster.select(board.free, part.needs, edit @found) {
       @trace(next, edit path)
       path.push(board.roster.least_rare(edit @found))
       return true
@@ -81,6 +81,15 @@ pub fn Search.find_path(
 
   if youngest is some(visit) { @trace(visit, edit path) }
   youngest is not none
+}
+
+// Sets `unseen` to the taken workers that may be of use to a job with this ticket or a later one.
+pub fn Search.begin(edit self, board: Board, ticket: Ticket) {
+  if ticket < @stuck_from { @forget_stuck() }
+  @visits.clear()
+  @unseen.clear()
+  @unseen.add_all(board.taken)
+  @unseen.remove_all(@stuck)
 }
 
 fn Search.reach_from(edit self, from: Size?, board: Board, needs: Features) {
