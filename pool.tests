@@ -1,0 +1,136 @@
+import cores
+import sim
+
+locked port Lab = Pool<Int>
+
+// What the workers have actually done.
+locked port Runs = RunLog { add, all }
+
+data Run { order: Int, worker: WorkerId, task: Task }
+type RunLog { runs: List<Run> = [] }
+
+fn RunLog.add(edit self, run: Run) { @runs.push(run) }
+
+fn RunLog.all(self) -> List<Run> { @runs }
+
+with Lab = new<Int>(), Runs = RunLog {}
+
+data Unplugged {}
+
+const anything = Features.of([])
+const camera = Features.of([0])
+
+fn serve_and_log(worker: WorkerId) {
+  serve(Lab, worker, (task, order) => {
+    Runs.add(Run { order, worker, task })
+    _ = tasks.sleep(10ms)
+  })
+}
+
+fn collect(count: Size) -> List<Report<Int>> {
+  List.filled_by(count, _ => next_report(Lab) else panic("the test isn't canceled"))
+}
+
+test "on several threads, each job runs once, on workers that have its features" {
+  workers = [Lab.add_worker(camera), Lab.add_worker(anything)]
+  simulate(only: [], () => cores.each(4, thread => match thread {
+    0 | 1 => serve_and_log(workers[thread])
+    2 => _ = [Lab.submit(anything, 1), Lab.submit(camera, 2)]
+    else => {
+      _ = [Lab.submit_pair(anything, camera, 3), Lab.submit(anything, 4)]
+      reports = collect(4)
+      expect reports.map(report => report.order).sorted() == [1, 2, 3, 4]
+      expect reports.all(report => report.outcome == :finished)
+      for worker in workers { Lab.withdraw(worker) }
+    }
+  }))
+
+  runs = Runs.all()
+  expect runs.map(run => run.order).sorted() == [1, 2, 3, 3, 4]
+  for run in runs {
+    if run.order == 2 or run.task.role == :second { expect run.worker == workers[0] }
+    if run.order == 3 and run.task.role == :first { expect run.worker == workers[1] }
+  }
+}
+
+test "no job is lost or run twice, whenever a worker fails and another withdraws" {
+  workers = List.filled_by(4, _ => Lab.add_worker(anything))
+  simulate(only: [], () => cores.each(6, thread => match thread {
+    0..=3 => serve_and_log(workers[thread])
+    4 => {
+      _ = tasks.sleep(5ms * Sim.below(4))
+      Lab.report_failure(workers[Sim.below(2)])
+      Lab.withdraw(workers[2])
+    }
+    else => {
+      _ = Lab.submit_pair(anything, anything, 0)
+      for order in 1..5 { _ = Lab.submit(anything, order) }
+      reports = collect(5)
+      expect reports.map(report => report.order).sorted() == [0, 1, 2, 3, 4]
+      expect reports.count(report => report.outcome == :failed) <= 1
+      for worker in workers { Lab.withdraw(worker) }
+      for report in reports {
+        roles = Runs.all().filter(run => run.order == report.order).map(run => run.task.role)
+        expect Set.of(roles).size == roles.size
+        if report.outcome == :finished {
+          expect roles.size == if report.order == 0 { 2 } else { 1 }
+        }
+      }
+    }
+  }))
+
+  expect tasks.limit_waits(1s, () => next_report(Lab)) is none
+}
+
+test "a worker whose task fails or panics is removed, and the order comes back" {
+  does_panic = each(false, true)
+  if does_panic { sim.allow_panics(1) }
+  worker = Lab.add_worker(anything)
+  (job, next) = (Lab.submit(anything, 7), Lab.submit(anything, 8))
+  if does_panic {
+    expect serve(Lab, worker, (_, _) => panic("the screen fell off")) fails tasks.StopReport { .. }
+  } else {
+    expect serve(Lab, worker, (_, _) => fail Unplugged {}) fails Unplugged {}
+  }
+
+  expect next_report(Lab) == Report { job, order: 7, outcome: :failed }
+  expect Lab.lacks(next) == [Shortage { role: :first, lack: :any_worker }]
+}
+
+test "a job that a cancel interrupts isn't reported as finished" {
+  worker = Lab.add_worker(anything)
+  _ = Lab.submit(anything, 1)
+  _ = tasks.within(1s, () => serve(Lab, worker, (_, _) => { _ = tasks.sleep(1h) }))
+  expect next_report(Lab)?.outcome == :failed
+}
+
+test "a worker that's canceled while idle gets no more jobs" {
+  worker = Lab.add_worker(anything)
+  _ = tasks.within(1s, () => serve_and_log(worker))
+  expect Lab.status(Lab.submit(anything, 1)) == :waiting
+}
+
+test "a job that's canceled while a worker wakes for it is either run or returned" {
+  worker = Lab.add_worker(anything)
+  simulate(only: [], () => cores.each(2, thread => if thread == 0 {
+    serve_and_log(worker)
+  } else {
+    returned = Lab.cancel(Lab.submit(anything, 1))
+    if returned is none { expect next_report(Lab)?.order == 1 }
+    Lab.withdraw(worker)
+    _ = tasks.sleep(1s)
+    expect Runs.all().size == if returned == 1 { 0 } else { 1 }
+  }))
+}
+
+test "two tasks can't serve one worker" {
+  worker = Lab.add_worker(anything)
+  _ = tasks.all(
+    () => serve_and_log(worker),
+    () => {
+      _ = tasks.sleep(1s)
+      expect serve_and_log(worker) fails AlreadyServed { .. }
+      Lab.withdraw(worker)
+    },
+  )
+}
