@@ -11,6 +11,8 @@ pub type Features { low: u64, high: List<u64> }
 pub Features is Equal
 
 pub fn Features.of(numbers: [Size]) -> Features {
+  claim every number: Size { result.has(number) == numbers.has(number) }
+
   var features = Features.of_mask(0)
   for number in numbers { features.add(number) }
   features
@@ -20,6 +22,8 @@ pub fn Features.of(numbers: [Size]) -> Features {
 pub fn Features.of_mask(mask: u64) -> Features { Features { low: mask, high: [] } }
 
 pub fn Features.add(edit self, number: Size) {
+  claim every other: Size { @has(other) == (other == number or (old self).has(other)) }
+
   bit = u64(1) << (number % 64)
   if number < 64 {
     @low |= bit
@@ -34,9 +38,17 @@ pub fn Features.has(self, number: Size) -> Bool {
 }
 
 pub fn Features.has_all(self, needs: Features) -> Bool {
-  if (needs.low & ~@low) != 0 { return false }
-  for index, word in needs.high {
-    if (word & ~@word(index + 1)) != 0 { return false }
+  claim result == every number: Size {
+    if needs.has(number) { @has(number) }
+  }
+
+  for index in 0..=needs.high.size {
+    missing = needs.word(index) & ~@word(index)
+    if missing != 0 {
+      spec witness = index * 64 + missing.trailing_zeros()
+      prove needs.has(witness) and not @has(witness)
+      return false
+    }
   }
 
   true
