@@ -193,3 +193,13 @@ test "a pair learns which of its roles is short" {
   needs_gps = lab.submit_pair(of([:gps]), of([:nfc]))
   expect lab.lacks(needs_gps) == [Shortage { role: :first, lack: :features(of([:gps])) }]
 }
+
+test "a job that once had nowhere to go can move after a worker joins" {
+  var lab = Dispatcher.new()
+  both = lab.add_worker(of([:camera, :thermal]))
+  _ = lab.add_worker(anything)
+  _ = lab.submit(of([:camera]))
+  expect lab.cancel(lab.submit(of([:thermal])))
+  _ = lab.add_worker(of([:camera, :gps]))
+  expect lab.status(lab.submit(of([:thermal]))) == on(both)
+}

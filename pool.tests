@@ -134,3 +134,43 @@ test "two tasks can't serve one worker" {
     },
   )
 }
+
+test "a sleeping worker is woken when another's job moves to it" {
+  does_fail = each(false, true)
+  (sleeper, unserved) = (Lab.add_worker(camera), Lab.add_worker(anything))
+  _ = Lab.submit(anything, 1)
+  expect_to_wake(sleeper, () => if does_fail {
+    Lab.report_failure(unserved)
+  } else {
+    Lab.withdraw(unserved)
+  })
+}
+
+test "a sleeping worker is woken when a new one completes its pair" {
+  sleeper = Lab.add_worker(camera)
+  _ = Lab.submit_pair(camera, anything, 1)
+  expect_to_wake(sleeper, () => { _ = Lab.add_worker(anything) })
+}
+
+test "a sleeping worker is woken when a cancel completes its pair" {
+  (sleeper, _) = (Lab.add_worker(camera), Lab.add_worker(anything))
+  blocker = Lab.submit(anything, 2)
+  _ = Lab.submit_pair(camera, anything, 1)
+  expect_to_wake(sleeper, () => { _ = Lab.cancel(blocker) })
+}
+
+// Makes a change once a worker's thread has gone to sleep, and expects it to run order 1 then. The
+// thread also has to wake and return when its worker is reported as failed.
+fn expect_to_wake(sleeper: WorkerId, change: fn()) {
+  _ = tasks.all(
+    () => {
+      _ = tasks.sleep(1s)
+      expect Runs.all().is_empty()
+      change()
+      _ = tasks.sleep(1s)
+      expect Runs.all().map(run => (run.order, run.worker)) == [(1, sleeper)]
+      Lab.report_failure(sleeper)
+    },
+    () => serve_and_log(sleeper),
+  )
+}
