@@ -10,5 +10,12 @@
 3. My single-worker job isn't left waiting if rearranging unstarted assignments could fit it.
 4. Once my job is running, it stays on its workers, and they're given nothing else.
 5. My job is never lost or started twice, whenever workers withdraw or fail.
-6. My job doesn't wait behind a younger one that hasn't started.
+6. My job is never kept waiting by a younger one that hasn't started.
 7. When I ask what my waiting job lacks, the answer is true.
+
+## Other rules
+- A worker's features are fixed. To change them, withdraw it and add it again.
+- Rarity is judged among the workers that haven't withdrawn, running or not. Of two workers, the rarer has the rarest feature that only one of them has, and between equally rare features the lower number counts as rarer.
+- Each worker of a pair is idle again as soon as it finishes its own task. The two threads don't wait for each other, so a job that needs them in step has to arrange that.
+- If a paired job's worker fails, a partner that hasn't called `start` is let off, and one that has stays busy until it finishes. A worker that fails after finishing its own task doesn't fail the job.
+- Withdrawing a worker that's gone, or reporting it as failed, does nothing.

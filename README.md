@@ -1,3 +1,114 @@
 # dispatcher
 
-Matches jobs to workers with different capabilities. SPEC.md describes it.
+Matches jobs to worker threads that have different features, such as the phones of a testing lab. A job names the features that it needs of one worker, or of two at once. Until it starts, its assignment is tentative, and the dispatcher reshuffles assignments along augmenting paths so that a rare device isn't wasted on a job that anything could run.
+
+Add it to a program with `stet add DIR lab/dispatcher`, where DIR is this folder.
+
+## On one thread
+
+```stet
+import lab/dispatcher { Crew, Dispatcher, Features }
+
+fn main() {
+  (camera, gps, thermal) = (0, 1, 2)  // Features are small numbers, as many as you like.
+  var lab = Dispatcher.new()
+  rugged = lab.add_worker(Features.of([gps, thermal]))
+  flagship = lab.add_worker(Features.of([camera, gps]))
+
+  maps = lab.submit(Features.of([gps]))  // This is assigned to rugged.
+  _ = lab.submit(Features.of([thermal]))  // Only rugged can run this, so maps moves.
+  Console.print("maps moved: {lab.status(maps) == :assigned(Crew { first: flagship })}")
+
+  selfie = lab.submit(Features.of([camera, thermal]))
+  if lab.lacks(selfie)[0].lack is :features(missing) { Console.print("lacks {missing.list()}") }
+
+  while lab.next_to_wake() is some(worker) {
+    if lab.start(worker) is some(task) { Console.print("{worker} runs {task.job}") }
+  }
+
+  if lab.finish(rugged) is some(ending) { Console.print("{ending.job} {ending.outcome}") }
+}
+```
+
+| Call | What it does |
+|-|-|
+| `add_worker(has)` | Adds an idle worker. |
+| `submit(needs)`, `submit_pair(first, second)` | Adds a job, and assigns it if it fits. Otherwise it waits, even if no worker could run it yet. |
+| `next_to_wake()` | Returns each worker that has been given something to start. |
+| `start(worker)` | Starts the worker's job, which is never moved after that. A pair starts on both workers when either calls this. |
+| `finish(worker)` | Makes the worker idle, and returns the job's ending if it was the last to finish. |
+| `withdraw(worker)` | Removes a worker, after its task if its job has started. An unstarted job keeps its turn. |
+| `report_failure(worker)` | Removes a worker at once. A job that it had started ends as `:failed`, and isn't run again. |
+| `cancel(job)` | Removes a job that hasn't started. |
+| `status(job)` | Says whether a job is waiting, assigned, running, failing or ended, and on which workers. |
+| `lacks(job)` | Says what each role of a waiting job is short of: features, a second suitable worker, an idle worker, or any worker at all. |
+
+Older jobs come first, and take workers from younger ones that haven't started. A job gets the least rare free worker that will do. **A waiting pair doesn't reserve a worker,** so it can wait indefinitely while single-worker jobs keep the lab busy (see NOTES.md).
+
+## On many threads
+
+A `Pool` is a dispatcher behind a lock. Each job carries a value of your own type, and each worker's thread sleeps in `serve` until it has a job. Put `may use tasks` under the package's entry in your package.stet.
+
+```stet
+import cores
+import lab/dispatcher { Features }
+import lab/dispatcher/pool
+
+locked port Lab = pool.Pool<Text>
+
+fn main() {
+  with Lab = pool.new() {
+    nfc = Features.of([0])
+    phones = [Lab.add_worker(nfc), Lab.add_worker(nfc)]
+    cores.each(3, thread => {
+      if thread < 2 {
+        pool.serve(
+          Lab,
+          phones[thread],
+          (task, name) => Console.print("{name}: {task.role}"),
+        ) catch why {
+          Log.line("{phones[thread]} has failed: {why}")
+        }
+      } else {
+        _ = Lab.submit_pair(nfc, nfc, "tap to pay")
+        if pool.next_report(Lab) is some(report) {
+          Console.print("{report.order} {report.outcome}")
+        }
+
+        for phone in phones { Lab.withdraw(phone) }
+      }
+    })
+  }
+}
+```
+
+If the function that you give `serve` fails or panics, its worker is removed and its job is reported as failed. demo/main.stet is a fuller program, which submits such a job again. Build it with `stet build demo/main.stet -o tmp/demo`.
+
+## Speed
+
+Sets of workers are bit masks, so one AND tests 64 workers for a feature. These are the times per job that bench/main.stet measured on one core, with a million jobs, 32 features and a tenth of the jobs paired.
+
+| | 64 workers | 1,000 workers |
+|-|-:|-:|
+| Submit, start and finish, with half the lab busy | 0.2 µs | 0.4 µs |
+| Submit, with all the jobs arriving at once | 0.2 µs | 0.2 µs |
+| Start and finish those, one at a time | 0.4 µs | 0.6 µs |
+| The same, with a quarter of the lab finishing before any starts again | 1 µs | 4.5 µs |
+| Submit and cancel, with every worker assigned and nothing started | 2.3 µs | 40 µs |
+
+An arrival takes at most one search for each worker that it needs, however many jobs are waiting. Freeing a worker may look at each *different* request that's waiting, which takes from under 1 ns to about 200 ns apiece. So cancel jobs that can never run, if there are many thousands of kinds. A waiting job takes about 200 bytes.
+
+## What's proved and what's tested
+
+**Proved:** a `Features` made by `of` or `add` holds exactly the features that were put in it, and `has_all` is true exactly when no needed feature is missing. Nothing is proved about the matching, which finds workers through masks of its own.
+
+**Tested,** against a plain model after each of many generated steps:
+- A job goes only to workers with all its features, and a paired job gets two or none.
+- No job, single or paired, waits if it could be fitted by rearranging unstarted assignments, or by taking workers from younger unstarted jobs.
+- A running job is never moved, and no job is lost or started twice as workers withdraw and fail.
+- No job is assigned to a worker while a free one with only some of that worker's features would do.
+- What `lacks` says is true, and every worker that has a job is woken.
+
+The pool is tested under simulated orders of threads, and with 100,000 jobs on 37 real threads while workers fail and withdraw.
+
+**Checked at run time:** indexes, sums and the package's own bookkeeping. A bug there panics, which in a pool ends the process.

@@ -5,7 +5,7 @@
 // every call, the assigned jobs are those that you'd get by going through the unstarted jobs from
 // oldest to youngest, and taking each one that can be fitted in with those taken so far.
 //
-// A Dispatcher is a plain value that never waits or locks.
+// A Dispatcher is a plain value that never waits or locks. To share one among threads, use Pool.
 
 pub module
 
