@@ -8,13 +8,6 @@ pub type Role = first | second
 // What a job needs of its worker, or of each of its two workers.
 pub data Request { first: Features, second: Features? = none }
 
-pub fn Request.needs(self, role: Role) -> read Features {
-  match role {
-    :first => @first
-    :second => @second else panic("only a paired job has a second role")
-  }
-}
-
 // Jobs are numbered as they arrive, so a lower ticket is an older job.
 pub type Ticket = Int
 
