@@ -1,0 +1,293 @@
+// A plain dispatcher, which defines every answer that the real one has to give, down to the choice
+// of worker and the order of wake-ups. It has no masks or indexes, and remembers nothing from one
+// search to the next. It shares no code with the package.
+
+// Workers and jobs are each numbered from 1, and a role is 0 or 1.
+pub data Part { job: Int, role: Size }
+
+type State = free | assigned(Part) | called(Part) | running(Part)
+
+type Worker {
+  number: Int,
+  has: List<Size>,
+  state: State = :free,
+  has_withdrawn: Bool = false,
+}
+
+type Job { needs: List<List<Size>>, started_on: List<Int> = [], has_failed: Bool = false }
+
+// A worker's place in `workers` is its slot, and ties go to the lowest slot.
+pub type Plain {
+  workers: List<Worker?> = [],
+  vacant: List<Size> = [],
+  last_worker: Int = 0,
+  jobs: Map<Int, Job> = Map(),
+  last_job: Int = 0,
+  freed: List<Size> = [],
+  to_wake: List<Size> = [],
+  rarest_first: List<Size> = [],
+}
+
+pub fn Plain.new() -> Plain { Plain {} }
+
+fn Plain.worker(self, slot: Size) -> edit Worker { @workers[slot] else panic("it isn't gone") }
+
+fn Plain.slots_where(self, test: fn(Worker) -> Bool) -> List<Size> {
+  var slots = List<Size>()
+  for slot, entry in @workers {
+    if entry is some(worker) and test(worker) { slots.push(slot) }
+  }
+
+  slots
+}
+
+fn Plain.slot_of(self, number: Int) -> Size? { @workers.find_where(each => each?.number == number) }
+
+fn Worker.part(self) -> Part? {
+  match @state {
+    :free => none
+    :assigned(part) | :called(part) | :running(part) => part
+  }
+}
+
+fn Worker.can_run(self, needs: [Size]) -> Bool { needs.all(feature => @has.has(feature)) }
+
+fn Plain.part_on(self, slot: Size) -> Part { @worker(slot).part() else panic("it isn't free") }
+
+fn Plain.needs_of(self, part: Part) -> List<Size> { @jobs[part.job].needs[part.role] }
+
+fn Plain.crew_of(self, job: Int) -> List<Size> {
+  @slots_where(each => each.part()?.job == job).sorted_by(slot => @part_on(slot).role)
+}
+
+fn Plain.rank_features(edit self) {
+  var counts = Map<Size, Int>()
+  for slot in @slots_where(each => not each.has_withdrawn) {
+    for feature in @worker(slot).has { counts.increment(feature) }
+  }
+
+  @rarest_first = counts.keys().sorted_by(feature => (counts[feature], feature))
+}
+
+fn Plain.is_rarer(self, slot: Size, than: Size) -> Bool {
+  for feature in @rarest_first {
+    has = @worker(slot).has.has(feature)
+    if has != @worker(than).has.has(feature) { return has }
+  }
+
+  false
+}
+
+fn Plain.least_rare_free(self, needs: [Size]) -> Size? {
+  able = @slots_where(each => each.state is :free and each.can_run(needs))
+  var best = try able.first()
+  for slot in able {
+    if @is_rarer(best, slot) { best = slot }
+  }
+
+  best
+}
+
+// Searches breadth first for a chain of workers that ends at a free one, or failing that, at the
+// youngest job within reach that's younger than this one.
+fn Plain.find_path(self, part: Part) -> List<Size>? {
+  var paths: List<List<Size>> = [[]], seen = Set<Size>(), next: Size = 0
+  var youngest = part.job, best: List<Size>? = none
+  while next < paths.size {
+    path = copy paths[next]
+    mover = path.last().map(slot => @part_on(slot)) else part
+    needs = @needs_of(mover)
+    if @least_rare_free(needs) is some(slot) { return path + [slot] }
+    if mover.job > youngest { (youngest, best) = (mover.job, path) }
+    for slot in @slots_where(each => each.state is :assigned(_) and each.can_run(needs)) {
+      if seen.add(slot) { paths.push(path + [slot]) }
+    }
+
+    next += 1
+  }
+
+  best
+}
+
+fn Plain.place(edit self, job: Int) {
+  var before = List<(Size, State)>(), bumped = List<Int>()
+  for role in 0..@jobs[job].needs.size {
+    path = @find_path(Part { job, role }) else {
+      for (slot, state) in reverse before { @worker(slot).state = state }
+      return
+    }
+
+    var in_hand = State.assigned(Part { job, role })
+    for slot in path {
+      swap(edit @worker(slot).state, edit in_hand)
+      before.push((slot, in_hand))
+    }
+
+    if in_hand is :assigned(part) { bumped.push(part.job) }
+  }
+
+  for (slot, _) in before { _ = @to_wake.push_unique(slot) }
+  for other in bumped { @release(other) }
+}
+
+fn Plain.release(edit self, job: Int) {
+  for slot in @crew_of(job) { @set_free(slot) }
+}
+
+fn Plain.set_free(edit self, slot: Size) {
+  if @worker(slot).has_withdrawn {
+    @workers[slot] = none
+    @vacant.push(slot)
+  } else {
+    @worker(slot).state = :free
+    @freed.push(slot)
+  }
+}
+
+// Tries every waiting job from the oldest, and then moves jobs off rare workers.
+fn Plain.settle(edit self) {
+  for job in @jobs.keys().sorted() {
+    if @jobs[job].started_on.is_empty() and @crew_of(job).is_empty() { @place(job) }
+  }
+
+  while @freed.pop() is some(slot) {
+    while @workers[slot]?.state == :free and @rarest_replaced_by(slot) is some(rare) {
+      part = @part_on(rare)
+      target = @least_rare_free(@needs_of(part)) else panic("the freed worker would do")
+      @worker(target).state = :assigned(part)
+      _ = @to_wake.push_unique(target)
+      @set_free(rare)
+    }
+  }
+}
+
+fn Plain.rarest_replaced_by(self, slot: Size) -> Size? {
+  var rarest = slot
+  for other in @slots_where(each => each.state is :assigned(_)) {
+    if @worker(slot).can_run(@needs_of(@part_on(other))) and @is_rarer(other, rarest) {
+      rarest = other
+    }
+  }
+
+  if rarest == slot { none } else { rarest }
+}
+
+pub fn Plain.add_worker(edit self, take has: List<Size>) -> Int {
+  @last_worker += 1
+  slot = @vacant.pop() else @workers.size
+  if slot == @workers.size { @workers.push(none) }
+  @workers[slot] = Worker { number: @last_worker, has }
+  @rank_features()
+  @set_free(slot)
+  @settle()
+  @last_worker
+}
+
+pub fn Plain.withdraw(edit self, number: Int) {
+  slot = @slot_of(number) else return
+  @worker(slot).has_withdrawn = true
+  @rank_features()
+  match @worker(slot).state {
+    :free => @set_free(slot)
+    :assigned(part) => @release(part.job)
+    :called(_) | :running(_) => {}
+  }
+
+  @settle()
+}
+
+pub fn Plain.report_failure(edit self, number: Int) -> Text? {
+  @withdraw(number)
+  slot = try @slot_of(number)
+  job = @part_on(slot).job
+  @jobs[job].has_failed = true
+  ending = @end_task(slot)
+  if @crew_of(job) is [partner] and @worker(partner).state is :called(_) {
+    return @end_task(partner)
+  }
+
+  ending
+}
+
+pub fn Plain.submit(edit self, take needs: List<List<Size>>) -> Int {
+  @last_job += 1
+  @jobs[@last_job] = Job { needs }
+  @place(@last_job)
+  @last_job
+}
+
+pub fn Plain.cancel(edit self, job: Int) -> Bool {
+  if not @jobs.has(job) or not @jobs[job].started_on.is_empty() { return false }
+  @release(job)
+  _ = @jobs.swap_remove(job)
+  @settle()
+  true
+}
+
+pub fn Plain.next_to_wake(edit self) -> Int? {
+  while @to_wake.min() is some(slot) {
+    @to_wake.retain(other => other != slot)
+    if @workers[slot]?.state is some(:assigned(_) | :called(_)) { return @worker(slot).number }
+  }
+
+  none
+}
+
+// The worker has to be there, and not running.
+pub fn Plain.start(edit self, number: Int) -> Part? {
+  slot = @slot_of(number) else panic("it isn't gone")
+  part = try @worker(slot).part()
+  if @worker(slot).state is :assigned(_) {
+    for member in @crew_of(part.job) {
+      @jobs[part.job].started_on.push(@worker(member).number)
+      @worker(member).state = :called(@part_on(member))
+    }
+  }
+
+  @worker(slot).state = :running(part)
+  part
+}
+
+// The worker has to be running.
+pub fn Plain.finish(edit self, number: Int) -> Text? {
+  @end_task(@slot_of(number) else panic("it isn't gone"))
+}
+
+fn Plain.end_task(edit self, slot: Size) -> Text? {
+  job = @part_on(slot).job
+  @set_free(slot)
+  @settle()
+  if not @crew_of(job).is_empty() { return none }
+  "job {job} {if (try @jobs.swap_remove(job)).has_failed { "failed" } else { "finished" }}"
+}
+
+pub fn Plain.has_worker(self, number: Int) -> Bool { @slot_of(number) is not none }
+
+pub fn Plain.status(self, number: Int) -> Text {
+  job = @jobs.get(number) else return "ended"
+  if job.has_failed { return "failing {job.started_on}" }
+  if not job.started_on.is_empty() { return "running {job.started_on}" }
+  crew = @crew_of(number).map(slot => @worker(slot).number)
+  if crew.is_empty() { "waiting" } else { "assigned {crew}" }
+}
+
+// Returns each role that's short of something, and what that is.
+pub fn Plain.lacks(self, job: Int) -> List<(Int, Text)> {
+  if @status(job) != "waiting" { return [] }
+  staff = @slots_where(each => not each.has_withdrawn)
+  able = @jobs[job].needs.map(needs => staff.filter(slot => @worker(slot).can_run(needs)))
+  var found = List<(Int, Text)>()
+  for role, needs in @jobs[job].needs {
+    if able[role].is_empty() {
+      gaps = staff.map(slot => needs.filter(feature => not @worker(slot).has.has(feature)))
+      closest = gaps.min_by(gap => gap.size)
+      found.push((role, if closest is some(gap) { "features {gap.sorted()}" } else { "any_worker" }))
+    } else if role == 1 and able[1].size == 1 and able[0] == able[1] {
+      found.push((role, "another_worker"))
+    } else if @find_path(Part { job, role }) is none or (role == 1 and found.is_empty()) {
+      found.push((role, "idle_worker"))
+    }
+  }
+
+  found
+}

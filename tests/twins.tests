@@ -1,0 +1,222 @@
+// Makes the same calls on a Dispatcher and on the plain version, and compares all of their answers.
+
+import dispatcher { Crew, Dispatcher, Ending, Features, JobId, Shortage, Status, WorkerId }
+import random
+import ./plain { Plain }
+
+// The sort of lab to make up. `backlog` is about how many jobs there are at the height of a burst.
+data Shape {
+  workers: Size,
+  features: Size,
+  backlog: Size,
+  most_needs: Size = 4,
+  pair_chance: F64 = 0.1,
+  churn: F64 = 0.03,
+  spacing: Size = 1,  // Between the features' numbers.
+}
+
+data Phone { id: WorkerId, number: Int, has: List<Size> }
+
+type Twins {
+  shape: Shape,
+  rng: random.Rng,
+  fast: Dispatcher = Dispatcher.new(),
+  plain: Plain = Plain.new(),
+  phones: List<Phone> = [],
+  numbers: Map<WorkerId, Int> = Map(),
+  running: List<WorkerId> = [],
+  jobs: List<(JobId, Int)> = [],
+}
+
+fn describe_ending(ending: Ending?) -> Text? { ending.map(each => "{each.job} {each.outcome}") }
+
+fn describe_shortage(shortage: Shortage) -> (Int, Text) {
+  lack: Text = match shortage.lack {
+    :any_worker => "any_worker"
+    :features(missing) => "features {missing.list()}"
+    :another_worker => "another_worker"
+    :idle_worker => "idle_worker"
+  }
+
+  (Int(shortage.role), lack)
+}
+
+fn Twins.numbers_of(self, crew: Crew) -> List<Int> {
+  second = crew.second else return [@numbers[crew.first]]
+  [@numbers[crew.first], @numbers[second]]
+}
+
+fn Twins.describe_status(self, status: Status) -> Text {
+  match status {
+    :waiting => "waiting"
+    :assigned(crew) => "assigned {@numbers_of(crew)}"
+    :running(crew) => "running {@numbers_of(crew)}"
+    :failing(crew) => "failing {@numbers_of(crew)}"
+    :ended => "ended"
+  }
+}
+
+fn Twins.compare_jobs(edit self) {
+  for (id, number) in @jobs {
+    expect @describe_status(@fast.status(id)) == @plain.status(number)
+    expect @fast.lacks(id).map(describe_shortage) == @plain.lacks(number)
+  }
+
+  @jobs.retain(((id, _)) => @fast.status(id) != :ended)
+}
+
+// Features run from nearly universal to held by a phone or two.
+fn Twins.add_worker(edit self) {
+  ratio = (1.0 / F64(@shape.workers + 1)).pow(1.0 / F64(@shape.features))
+  var has = List<Size>()
+  for feature in 0..@shape.features {
+    if @rng.chance(0.95 * ratio.powi(feature * 101 % @shape.features)) {
+      has.push(feature * @shape.spacing)
+    }
+  }
+
+  if @rng.chance(0.2) and @rng.choice(@phones) is some(other) { has = other.has }
+  (id, number) = (@fast.add_worker(Features.of(has)), @plain.add_worker(has))
+  expect "{id}" == "worker {number}"
+  @numbers[id] = number
+  @phones.push(Phone { id, number, has })
+}
+
+fn Twins.remove_worker(edit self) {
+  if @phones.is_empty() { return }
+  Phone { id, number, .. } = @phones.swap_remove(@rng.below(@phones.size))
+  if @rng.chance(0.5) {
+    @fast.withdraw(id)
+    @plain.withdraw(number)
+  } else {
+    expect describe_ending(@fast.report_failure(id)) == @plain.report_failure(number)
+  }
+
+  expect @fast.has_worker(id) == @plain.has_worker(number)
+}
+
+// Most needs are modeled on a phone. The rest may be more than any phone has.
+fn Twins.needs(edit self) -> List<Size> {
+  choices = if @rng.chance(0.95) and @rng.choice(@phones) is some(phone) {
+    phone.has
+  } else {
+    List.filled_by(@shape.features, feature => Size(feature * @shape.spacing))
+  }
+
+  count = min(@rng.below(@shape.most_needs + 1), choices.size)
+  @rng.sample(choices, count)
+}
+
+fn Twins.submit(edit self) {
+  first = @needs()
+  (id, number) = if @rng.chance(@shape.pair_chance) {
+    second = @needs()
+    (@fast.submit_pair(Features.of(first), Features.of(second)), @plain.submit([first, second]))
+  } else {
+    (@fast.submit(Features.of(first)), @plain.submit([first]))
+  }
+
+  expect "{id}" == "job {number}"
+  @jobs.push((id, number))
+}
+
+fn Twins.cancel(edit self) {
+  (id, number) = @rng.choice(@jobs) else return
+  expect @fast.cancel(id) == @plain.cancel(number)
+}
+
+fn Twins.start(edit self, limit: Size) {
+  for _ in 0..limit {
+    woken = @fast.next_to_wake()
+    expect woken.map(id => @numbers[id]) == @plain.next_to_wake()
+    id = woken else return
+    task = @fast.start(id) else panic("a woken worker has a task")
+    part = @plain.start(@numbers[id]) else panic("a woken worker has a part")
+    expect "{task.job}" == "job {part.job}" and Int(task.role) == part.role
+    @running.push(id)
+  }
+}
+
+fn Twins.finish(edit self) {
+  if @running.is_empty() { return }
+  id = @running.swap_remove(@rng.below(@running.size))
+  expect @fast.has_worker(id) == @plain.has_worker(@numbers[id])
+  if not @fast.has_worker(id) { return }
+  expect describe_ending(@fast.finish(id)) == @plain.finish(@numbers[id])
+}
+
+// Some phones finish while jobs and phones come and go, and then most of those with a job start it.
+fn Twins.play_round(edit self, largest_batch: Size, has_arrivals: Bool) {
+  for _ in 0..=@rng.below(largest_batch) {
+    @finish()
+    while has_arrivals and @rng.chance(0.5) { @submit() }
+    if @rng.chance(0.15) { @cancel() }
+    if @rng.chance(@shape.churn) { @remove_worker() }
+    if @rng.chance(@shape.churn * if @phones.size < @shape.workers { 3.0 } else { 0.5 }) {
+      @add_worker()
+    }
+  }
+
+  if @rng.chance(0.3) { @compare_jobs() }
+  @start(if @rng.chance(0.8) { 2 * @shape.workers } else { @rng.below(largest_batch + 1) })
+}
+
+// Half of the phones join after the first jobs have. Then each phase is a burst or a steady stream,
+// in which phones finish either one at a time or in batches, about `finishes` times.
+fn play(shape: Shape, seed: Int, phases: Size, finishes: Size) {
+  var twins = Twins { shape, rng: random.new(seed) }
+  for count in 0..shape.workers {
+    twins.add_worker()
+    if count >= shape.workers / 2 { twins.submit() }
+  }
+
+  for phase in 0..phases {
+    (is_burst, is_batched) = (phase % 2 == 0, (seed + phase / 2) % 2 == 0)
+    twins.compare_jobs()
+    while is_burst and twins.jobs.size < shape.workers + shape.backlog {
+      twins.submit()
+      if twins.rng.chance(0.2) { twins.start(shape.workers) }
+    }
+
+    batch = if is_batched { min(shape.workers / 2 + 1, 24) } else { 1 }
+    for _ in 0..2 * finishes / (batch + 1) { twins.play_round(batch, not is_burst) }
+  }
+
+  twins.compare_jobs()
+}
+
+test "it gives the plain answers in any small lab" (seed: u32) {
+  set_time_limit(120s)
+  var rng = random.new(seed)
+  shape = Shape {
+    workers: rng.between(1, 12),
+    features: rng.between(2, 16),
+    backlog: rng.below(25),
+    most_needs: rng.between(1, 7),
+    pair_chance: 0.7 * rng.float(),
+    churn: 0.2 * rng.float(),
+    spacing: [1, 1, 13, 5000][rng.below(4)],
+  }
+
+  play(shape, seed, 4, 30)
+}
+
+test "it gives the plain answers with hundreds of jobs waiting" {
+  set_time_limit(120s)
+  play(Shape { workers: 8, features: 12, backlog: 250, pair_chance: 0.35 }, each(1, 2), 4, 180)
+}
+
+test "it gives the plain answers in a lab of 64 phones" {
+  set_time_limit(120s)
+  play(Shape { workers: 64, features: 100, backlog: 100 }, 1, 4, 120)
+}
+
+test "it gives the plain answers in a lab of 140 phones" {
+  set_time_limit(120s)
+  play(Shape { workers: 140, features: 40, backlog: 70, pair_chance: 0.2 }, 1, 4, 60)
+}
+
+test "it gives the plain answers in a lab of 1,050 phones" {
+  set_time_limit(120s)
+  play(Shape { workers: 1050, features: 12, backlog: 0 }, 1, 4, 25)
+}
