@@ -3,15 +3,15 @@
 pub module
 
 // Features are numbered from 0, and what each number means is up to the program. A mask has a bit
-// for every number up to its largest, so keep them close together. Those below 64 need no heap.
+// for every number up to its largest, so keep them close together. Those below 128 need no heap.
 //
-// `high` never ends with a zero, so that equal sets have equal fields.
-pub type Features { low: u64, high: List<u64> }
+// `high` is never empty and never ends with a zero, so that equal sets have equal fields.
+pub type Features { low: u64, middle: u64, high: Box<List<u64>>? }
 
 pub Features is Equal
 
 pub fn Features.of(numbers: [Size]) -> Features {
-  claim every number: Size { result.has(number) == numbers.has(number) }
+  tested claim every number: Size { result.has(number) == numbers.has(number) }
 
   var features = Features.of_mask(0)
   for number in numbers { features.add(number) }
@@ -19,18 +19,28 @@ pub fn Features.of(numbers: [Size]) -> Features {
 }
 
 // Returns the set that has feature n if bit n of the mask is set.
-pub fn Features.of_mask(mask: u64) -> Features { Features { low: mask, high: [] } }
+pub fn Features.of_mask(mask: u64) -> Features { Features { low: mask, middle: 0, high: none } }
 
 pub fn Features.add(edit self, number: Size) {
-  claim every other: Size { @has(other) == (other == number or (old self).has(other)) }
+  tested claim every other: Size { @has(other) == (other == number or (old self).has(other)) }
 
+  if number >= 128 { return @add_high(number) }
+
+  // A branch on the word would often be mispredicted.
   bit = u64(1) << (number % 64)
-  if number < 64 {
-    @low |= bit
-  } else {
-    @high.grow_to(max(@high.size, number / 64), 0)
-    @high[number / 64 - 1] |= bit
-  }
+  in_middle = u64(number / 64) << (number % 64)
+  @low |= bit ^ in_middle
+  @middle |= in_middle
+}
+
+fn Features.add_high(edit self, number: Size) {
+  require number >= 128
+  tested claim every other: Size { @has(other) == (other == number or (old self).has(other)) }
+
+  var high = @high.take() else Box.of(List<u64>())
+  high.value.grow_to(max(high.value.size, number / 64 - 1), 0)
+  high.value[number / 64 - 2] |= u64(1) << (number % 64)
+  @high = high
 }
 
 pub fn Features.has(self, number: Size) -> Bool {
@@ -38,11 +48,11 @@ pub fn Features.has(self, number: Size) -> Bool {
 }
 
 pub fn Features.has_all(self, needs: Features) -> Bool {
-  claim result == every number: Size {
+  tested claim result == every number: Size {
     if needs.has(number) { @has(number) }
   }
 
-  for index in 0..=needs.high.size {
+  for index in 0..needs.word_count() {
     missing = needs.word(index) & ~@word(index)
     if missing != 0 {
       spec witness = index * 64 + missing.trailing_zeros()
@@ -63,7 +73,7 @@ pub fn Features.without(self, other: Features) -> Features {
 
 // Calls `visit` with each feature, in ascending order.
 pub inline fn Features.each(self, visit: fn(Size)) {
-  for index in 0..=@high.size {
+  for index in 0..@word_count() {
     var rest = @word(index)
     while rest != 0 {
       visit(index * 64 + rest.trailing_zeros())
@@ -82,10 +92,16 @@ pub fn Features.list(self) -> List<Size> {
 // then a's signature has all the bits of b's. For features below 64 the test is exact.
 internal fn Features.signature(self) -> u64 {
   var folded = @low
-  for word in @high { folded |= word }
+  for index in 1..@word_count() { folded |= @word(index) }
   folded
 }
 
-fn Features.word(self, index: Size) -> u64 {
-  if index == 0 { @low } else if index <= @high.size { @high[index - 1] } else { 0 }
+internal fn Features.word_count(self) -> Int {
+  if @high is some(high) { 2 + high.value.size } else { 2 }
+}
+
+internal fn Features.word(self, index: Int) -> u64 {
+  if index == 0 { return @low }
+  if index == 1 { return @middle }
+  if @high is some(high) { high.value.get(index - 2) else 0 } else { 0 }
 }

@@ -25,3 +25,9 @@ test "a signature never rules out a worker that fits" (needs: List<u8>, extras: 
   expect has.has_all(features_of(needs))
   expect (features_of(needs).signature() & ~has.signature()) == 0
 }
+
+const far_apart = Features.of([3, 100, 700])
+
+test "a set can be a constant and a key, however high its features are" {
+  expect Set.of([Features.of([700, 100, 3])]).has(far_apart)
+}

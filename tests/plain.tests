@@ -7,12 +7,7 @@ pub data Part { job: Int, role: Size }
 
 type State = free | assigned(Part) | called(Part) | running(Part)
 
-type Worker {
-  number: Int,
-  has: List<Size>,
-  state: State = :free,
-  has_withdrawn: Bool = false,
-}
+type Worker { number: Int, has: List<Size>, state: State = :free, has_withdrawn: Bool = false }
 
 type Job { needs: List<List<Size>>, started_on: List<Int> = [], has_failed: Bool = false }
 
@@ -281,7 +276,9 @@ pub fn Plain.lacks(self, job: Int) -> List<(Int, Text)> {
     if able[role].is_empty() {
       gaps = staff.map(slot => needs.filter(feature => not @worker(slot).has.has(feature)))
       closest = gaps.min_by(gap => gap.size)
-      found.push((role, if closest is some(gap) { "features {gap.sorted()}" } else { "any_worker" }))
+      found.push(
+        (role, if closest is some(gap) { "features {gap.sorted()}" } else { "any_worker" })
+      )
     } else if role == 1 and able[1].size == 1 and able[0] == able[1] {
       found.push((role, "another_worker"))
     } else if @find_path(Part { job, role }) is none or (role == 1 and found.is_empty()) {
