@@ -31,6 +31,8 @@ pub inline fn Bits.add(edit self, member: Size) { @words[member / 64] |= bit(mem
 
 pub inline fn Bits.remove(edit self, member: Size) { @words[member / 64] &= ~bit(member) }
 
+pub inline fn Bits.flip(edit self, member: Size) { @words[member / 64] ^= bit(member) }
+
 pub fn Bits.clear(edit self) { @words.fill(0) }
 
 pub fn Bits.copy_from(edit self, other: Bits) { @words.copy_from(other.words) }
@@ -67,7 +69,7 @@ pub simd fn Bits.list_shared(self, other: Bits, edit found: List<Size>) {
 // A square of 64 by 64 bits for each word of a set. It's filled with 64 sets, as rows. Once it has
 // been transposed, it has a word for each worker, which says which of those sets had the worker.
 // Transposing it again turns those words back into rows.
-pub type Grid { width: Size = 0, cells: List<u64> = [] }
+pub type Grid { pub readonly width: Size, cells: List<u64> }
 
 pub fn Grid.new(width: Size) -> Grid { Grid { width, cells: List.filled(64 * width, u64(0)) } }
 

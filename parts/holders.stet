@@ -52,6 +52,9 @@ pub fn Holders.add(edit self, worker: Size, feature: Size) {
 
 pub fn Holders.remove(edit self, worker: Size, feature: Size) {
   @of(feature, :by_slot)[worker / 64] &= ~bit(worker)
+
+  // The next ranking fills this in again, unless the feature has no holders left.
+  @of(feature, :by_rank).fill(0)
 }
 
 // Returns the holders of a feature that some worker has had.

@@ -1,0 +1,59 @@
+import ../features { Features }
+
+// All of its workers start out free.
+type Lab { holders: Holders = Holders.new(), ranking: Ranking = Ranking.new() }
+
+fn lab_of(workers: [List<Size>]) -> Lab {
+  var lab = Lab {}
+  for worker, features in workers {
+    lab.ranking.add_slot(lab.holders.width)
+    lab.ranking.flip_free(worker)
+    for feature in features {
+      lab.holders.add(worker, feature)
+      lab.ranking.recount(feature, 1)
+    }
+  }
+
+  lab
+}
+
+fn Lab.least_rare(edit self, features: [Size]) -> Size? {
+  needs = @holders.pack(Features.of(features))
+  @ranking.least_rare_free(edit @holders, needs)
+}
+
+fn Lab.remove(edit self, worker: Size, feature: Size) {
+  @holders.remove(worker, feature)
+  @ranking.recount(feature, -1)
+  @ranking.flip_free(worker)
+}
+
+test "one rare feature counts for more than several common ones" {
+  var lab = lab_of([[3], [0, 1, 2], [0, 1, 2]])
+  expect lab.least_rare([]) == 1 and lab.least_rare([3]) == 0 and lab.least_rare([0, 3]) is none
+}
+
+test "a feature gets rarer as its workers leave, until nobody has it" {
+  var lab = lab_of([[0], [0], [0], [1], [1]])
+  expect lab.least_rare([]) == 0
+  lab.remove(1, 0)
+  lab.remove(2, 0)
+  expect lab.least_rare([]) == 3
+  lab.remove(0, 0)
+  expect lab.least_rare([0]) is none
+}
+
+test "the rarest taken worker is the lowest of its kind, and is never merely as rare" {
+  var lab = lab_of([[], [1], [1], [1], [1], [1]])
+  for worker in 2..6 { lab.ranking.flip_taken(worker) }
+  expect lab.ranking.rarest_taken(edit lab.holders, 0, (_, worker) => worker != 2) == 3
+  expect lab.ranking.rarest_taken(edit lab.holders, 1, (_, _) => true) is none
+}
+
+test "the ranks follow a key of several words, from any order" {
+  var lab = lab_of(List.filled_by(128, worker => [Size(worker)].list()))
+  for worker in reverse 0..128 {
+    expect lab.least_rare([]) == worker
+    lab.ranking.flip_free(worker)
+  }
+}
