@@ -150,6 +150,13 @@ pub inline fn Holders.can_run(self, worker: Size, needs: Needs) -> Bool {
   (@word(needs, worker / 64) & bit(worker)) != 0
 }
 
+// Returns those of the lanes whose needs a worker meets.
+pub fn Holders.met_by(self, worker: Size, needs: [Needs; 64], lanes: u64) -> u64 {
+  var found: u64 = 0
+  each_bit(lanes, lane => { found |= u64(Int(@can_run(worker, needs[lane]))) << lane })
+  found
+}
+
 // Sets `set` to the workers that meet some needs, along with those that it had if `keeps` is true.
 pub simd fn Holders.write_able(self, needs: Needs, edit set: [u64], keeps: Bool) {
   kept = if keeps { u64.max_value() } else { 0 }
