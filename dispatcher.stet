@@ -11,19 +11,19 @@ pub module
 
 import ./features
 import ./parts/backlog { Backlog }
+import ./parts/jobs { Area, Job, Part, Ticket }
 import ./parts/matching { Matching }
-import ./parts/request { Job, Request, Ticket }
 import ./parts/shortage
 
 pub type Features = features.Features
-pub type Role = request.Role
+pub type Role = jobs.Role
 pub type Lack = shortage.Lack
 pub type Shortage = shortage.Shortage
 
 // An id is never reused, so one that has outlived its worker or job can't be taken for another.
 // Nothing ties it to one dispatcher, so use it only with the one that it came from.
-pub type WorkerId { slot: Size, number: Int }
-pub type JobId { job: Job }
+pub type WorkerId { internal slot: Size, number: Int }
+pub type JobId { internal slot: Size, ticket: Ticket }
 
 pub WorkerId is Equal
 pub JobId is Equal
@@ -33,7 +33,7 @@ pub WorkerId is Shown {
 }
 
 pub JobId is Shown {
-  fn text(self) -> Text { "job {@job.ticket}" }
+  fn text(self) -> Text { "job {@ticket}" }
 }
 
 // A job's workers. Only a paired job has a second.
@@ -63,47 +63,50 @@ pub WorkerError is Shown {
 }
 
 pub type Dispatcher {
-  workers: List<WorkerRecord?> = [],
+  workers: List<WorkerRecord> = [],
   vacant_workers: List<Size> = [],
   last_worker_number: Int = 0,
-  jobs: List<JobRecord?> = [],
-  vacant_jobs: List<Size> = [],
   last_ticket: Ticket = 0,
   matching: Matching = Matching.new(),
   backlog: Backlog = Backlog.new(),
 }
 
-type WorkerRecord { number: Int, state: WorkerState = :idle, has_withdrawn: Bool = false }
+// `partner` and `outcome` are those of the worker's job, once that has started.
+type WorkerRecord {
+  number: Int,
+  partner: WorkerId = WorkerId { slot: 0, number: 0 },  // Only a paired job sets this.
+  state: WorkerState = :idle,
+  outcome: Outcome = :finished,
+  has_withdrawn: Bool = false,
+}
 
 // A worker is `called` once its partner has started their job, until it calls `start` itself.
-type WorkerState = idle | called(Task) | running(Task)
-
-type JobRecord { ticket: Ticket, request: Request, run: Run? = none }
-type Run { crew: Crew, parts_left: Int, outcome: Outcome = :finished }
+type WorkerState = idle | called | running | gone
 
 pub fn Dispatcher.new() -> Dispatcher { Dispatcher {} }
 
 // Adds an idle worker.
 pub fn Dispatcher.add_worker(edit self, take has: Features) -> WorkerId {
   @last_worker_number += 1
+  record = WorkerRecord { number: @last_worker_number }
   slot = @vacant_workers.pop() else @workers.size
-  if slot == @workers.size { @workers.push(none) }
-  @workers[slot] = WorkerRecord { number: @last_worker_number }
+  if slot == @workers.size { @workers.push(record) } else { @workers[slot] = record }
   @matching.enroll(slot, has)
-  @relieve(slot)
+  @backlog.welcome(edit @matching, slot)
+  @backlog.offer(edit @matching, slot)
   @id_of(slot)
 }
 
 // Takes a worker out of service. An idle one is gone at once, and any job that was assigned to it
 // keeps its turn. One whose job has started stays until it has done its task, and gets no other.
 pub fn Dispatcher.withdraw(edit self, worker: WorkerId) {
-  if not @has_worker(worker) or @worker_in(worker.slot).has_withdrawn { return }
-  @worker_in(worker.slot).has_withdrawn = true
+  if not @has_worker(worker) or @workers[worker.slot].has_withdrawn { return }
+  @workers[worker.slot].has_withdrawn = true
   unassigned = @matching.retire(worker.slot)
-  if @worker_in(worker.slot).state is :idle { @relieve(worker.slot) }
+  if @workers[worker.slot].state is :idle { @relieve(worker.slot) }
   if unassigned is some(job) {
-    @backlog.add(job, record_in(@jobs, job).request)
-    @settle(none)
+    @backlog.add(edit @matching, job)
+    @settle(job.ticket - 1)
   }
 }
 
@@ -112,57 +115,62 @@ pub fn Dispatcher.withdraw(edit self, worker: WorkerId) {
 pub fn Dispatcher.report_failure(edit self, worker: WorkerId) -> Ending? {
   @withdraw(worker)
   if not @has_worker(worker) { return none }
-  task = @worker_in(worker.slot).task() else panic("an idle worker is gone once it withdraws")
-  @run_of(task.job).outcome = :failed
-  ending = @end_task(worker.slot, task.job)
+  @workers[worker.slot].outcome = :failed
+  partner = @busy_partner(worker.slot)
+  ending = @end_task(worker.slot)
 
   // A partner that hasn't begun is let off, so that it doesn't run half of the job alone.
-  if task.partner is some(partner) and @has_worker(partner) {
-    if @worker_in(partner.slot).state is :called(other) and other.job == task.job {
-      return @end_task(partner.slot, task.job)
-    }
-  }
-
-  ending
+  if partner is some(slot) and @workers[slot].state is :called { @end_task(slot) } else { ending }
 }
 
 // Adds a job for one worker. It's accepted even if no worker could run it, since one may join.
 pub fn Dispatcher.submit(edit self, take needs: Features) -> JobId {
-  @admit(Request { first: needs })
+  (packed, slot) = (@matching.board.roster.holders.pack(needs), @matching.places.claim_slot())
+  @admit(Job { ticket: @last_ticket + 1, slots: [slot, slot], needs: [packed, packed] })
 }
 
 // Adds a job for two workers at once.
 pub fn Dispatcher.submit_pair(edit self, take first: Features, take second: Features) -> JobId {
-  @admit(Request { first, second })
+  edit holders = @matching.board.roster.holders
+  needs = [holders.pack(first), holders.pack(second)]
+  (a, b) = (@matching.places.claim_slot(), @matching.places.claim_slot())
+  @admit(Job { ticket: @last_ticket + 1, slots: [min(a, b), max(a, b)], needs })
 }
 
-fn Dispatcher.admit(edit self, take request: Request) -> JobId {
-  @last_ticket += 1
-  job = Job { slot: @vacant_jobs.pop() else @jobs.size, ticket: @last_ticket }
-
-  // The youngest job can't bump another, so it has no chance unless some worker is free.
-  if not (@matching.has_free_worker() and @matching.place(job, request)) {
-    @backlog.add(job, request)
-  }
-
-  if job.slot == @jobs.size { @jobs.push(none) }
-  @jobs[job.slot] = JobRecord { ticket: job.ticket, request }
-  JobId { job }
+inline fn Dispatcher.admit(edit self, job: Job) -> JobId {
+  @last_ticket = job.ticket
+  if not @matching.place_arrival(job) { @backlog.add(edit @matching, job) }
+  JobId { slot: job.slots[0], ticket: job.ticket }
 }
 
 // Removes a job and returns true, unless it has already started or ended.
 pub fn Dispatcher.cancel(edit self, id: JobId) -> Bool {
-  match @status(id) {
-    :waiting => @backlog.remove(id.job, record_in(@jobs, id.job).request)
-    :assigned(_) => {
-      @matching.release(id.job)
-      @settle(none)
-    }
-    :running(_) | :failing(_) | :ended => return false
+  (area, index) = @locate(id) else return false
+  if area is not :on_worker {
+    job = @backlog.job(area, index)
+    @backlog.remove(edit @matching, area, index)
+    @forget(job)
+  } else if @workers[index].state is :idle {
+    @forget(@matching.release(index))
+    @settle(id.ticket)
+  } else {
+    return false
   }
 
-  @forget(id.job)
   true
+}
+
+fn Dispatcher.forget(edit self, job: Job) {
+  for role in 0..=Int(job.is_pair()) {
+    @matching.places.vacate(job.slots[role])
+    @matching.board.roster.holders.discard(job.needs[role])
+  }
+}
+
+// Call this when a job has lost its workers. That can't make room for any job that's older.
+fn Dispatcher.settle(edit self, after: Ticket) {
+  @backlog.settle(edit @matching, after)
+  @matching.spare_rare_workers()
 }
 
 // Returns a worker that has been given something to start, or none once all have been returned.
@@ -170,8 +178,7 @@ pub fn Dispatcher.cancel(edit self, id: JobId) -> Bool {
 // still find nothing by the time it calls, and then it's returned again when it next has a job.
 pub fn Dispatcher.next_to_wake(edit self) -> WorkerId? {
   while @matching.next_newly_taken() is some(slot) {
-    is_called = @workers[slot]?.state is some(:called(_))
-    if is_called or @matching.part_on(slot) is not none { return @id_of(slot) }
+    if @matching.is_taken(slot) or @workers[slot].state is :called { return @id_of(slot) }
   }
 
   none
@@ -182,155 +189,122 @@ pub fn Dispatcher.next_to_wake(edit self) -> WorkerId? {
 // other gets its task when it calls.
 pub fn Dispatcher.start(edit self, worker: WorkerId) -> Task? fails WorkerError {
   if not @has_worker(worker) { fail :gone }
-  if @worker_in(worker.slot).state is :idle { @call_crew((try @matching.part_on(worker.slot)).job) }
-  :called(task) = @worker_in(worker.slot).state else fail :already_running
-  @worker_in(worker.slot).state = :running(task)
-  task
+  (state, part) = (@workers[worker.slot].state, @part_on(worker.slot))
+  if state is :running { fail :already_running }
+  if state is :idle {
+    if part.ticket == 0 { return none }
+    @matching.start(worker.slot)
+    if part.is_paired() { @call_partner(worker, @matching.worker_of_mate(part)) }
+  }
+
+  @workers[worker.slot].state = :running
+  partner = if part.is_paired() { @workers[worker.slot].partner } else { none }
+  Task { job: id_of_job(part), role: part.role(), partner }
 }
 
-fn Dispatcher.call_crew(edit self, job: Job) {
-  crew = @crew_in(@matching.take_crew(job)) else panic("a job with a part on a worker has a crew")
-  @record_of(job).run = Run { crew, parts_left: if crew.second is none { 1 } else { 2 } }
-  id = JobId { job }
-  @worker_in(crew.first.slot).state = :called(Task { job: id, role: :first, partner: crew.second })
-  if crew.second is some(second) {
-    @worker_in(second.slot).state = :called(Task { job: id, role: :second, partner: crew.first })
-  }
+fn Dispatcher.call_partner(edit self, worker: WorkerId, partner: Size) {
+  @matching.start(partner)
+  @workers[partner].state = :called
+  @workers[partner].partner = worker
+  @workers[worker.slot].partner = @id_of(partner)
 }
 
 // Records that a worker has done its task. Returns the job's ending, unless the job is paired and
 // its other worker isn't done yet.
 pub fn Dispatcher.finish(edit self, worker: WorkerId) -> Ending? fails WorkerError {
   if not @has_worker(worker) { fail :gone }
-  :running(task) = @worker_in(worker.slot).state else fail :not_running
-  @end_task(worker.slot, task.job)
+  if @workers[worker.slot].state is not :running { fail :not_running }
+  @end_task(worker.slot)
 }
 
-fn Dispatcher.end_task(edit self, slot: Size, id: JobId) -> Ending? {
+inline fn Dispatcher.end_task(edit self, slot: Size) -> Ending? {
+  (part, partner) = (@part_on(slot), @busy_partner(slot))
+  ending = Ending { job: id_of_job(part), outcome: replace(edit @workers[slot].outcome, :finished) }
+  @matching.board.roster.holders.discard(part.needs)
+  if partner is some(other) {
+    @matching.places.set(ending.job.slot, :on_worker, other)
+    @workers[other].outcome = ending.outcome
+  } else {
+    @matching.places.vacate(part.slot)
+    if part.is_paired() { @matching.places.vacate(part.mate) }
+  }
+
   @relieve(slot)
-  edit run = @run_of(id)
-  run.parts_left -= 1
-  if run.parts_left > 0 { return none }
-  ending = Ending { job: id, outcome: run.outcome }
-  @forget(id.job)
-  ending
+  if partner is none { ending } else { none }
 }
 
-fn Dispatcher.forget(edit self, job: Job) {
-  @jobs[job.slot] = none
-  @vacant_jobs.push(job.slot)
+// Returns the other worker of a busy worker's job, unless that one is done with its task.
+inline fn Dispatcher.busy_partner(self, slot: Size) -> Size? {
+  if not @part_on(slot).is_paired() { return none }
+  other = @workers[slot].partner.slot
+  is_busy = @workers[other].state is :called | :running
+  if is_busy and @part_on(other).ticket == @part_on(slot).ticket { other } else { none }
 }
 
 // Offers a worker that has no task to the waiting jobs, or lets it go if it has withdrawn.
-fn Dispatcher.relieve(edit self, slot: Size) {
-  if @worker_in(slot).has_withdrawn {
-    @workers[slot] = none
+inline fn Dispatcher.relieve(edit self, slot: Size) {
+  if @workers[slot].has_withdrawn {
+    @workers[slot] = WorkerRecord { number: 0, state: :gone }
     @vacant_workers.push(slot)
   } else {
-    @worker_in(slot).state = :idle
-    @matching.set_free(slot)
-    @settle(slot)
-  }
-}
-
-// Goes through the waiting jobs from the oldest, and assigns each one that now fits.
-//
-// Pass `newly_free` if that worker becoming free is all that has changed. Then only a job that can
-// reach it may fit. And one more worker makes room for at most one more job, so the first to fit is
-// also the last, unless it bumps another.
-fn Dispatcher.settle(edit self, newly_free: Size?) {
-  var only_change = newly_free, after: Ticket = 0
-  while not @backlog.is_empty() {
-    after = (@place_oldest(after, only_change) else break).ticket
-    while @matching.next_bumped() is some(bumped) {
-      @backlog.add(bumped, record_in(@jobs, bumped).request)
-      only_change = none
-    }
-
-    if only_change is not none { break }
-  }
-
-  @matching.spare_rare_workers()
-}
-
-// Assigns and returns the oldest waiting job that fits, of those that are younger than `after`.
-fn Dispatcher.place_oldest(edit self, after: Ticket, newly_free: Size?) -> Job? {
-  var openings = @matching.openings(after, newly_free)
-  var tried = after, single = @backlog.find_single(after, needs => openings.may_fit(needs))
-  loop {
-    pair = if openings.has_two_workers {
-      before = single?.ticket else Int.max_value()
-      @backlog.find_pair(tried, before, (first, second) => openings.may_fit_pair(first, second))
-    } else {
-      none
-    }
-
-    job = try (pair else single)
-    request = record_in(@jobs, job).request
-    if @matching.place(job, request) {
-      @backlog.remove(job, request)
-      return job
-    }
-
-    // The search has shown some workers to be stuck, which rules out every job that needs them.
-    tried = job.ticket
-    openings = @matching.openings(tried, newly_free)
-    if pair is none {
-      single = @backlog.find_single(tried, needs => openings.may_fit(needs))
-    }
+    @workers[slot].state = :idle
+    @backlog.offer(edit @matching, slot)
   }
 }
 
 pub fn Dispatcher.status(self, id: JobId) -> Status {
-  if not @has_job(id) { return :ended }
-  if @record_of(id.job).run is some(run) {
-    return if run.outcome is :failed { :failing(run.crew) } else { :running(run.crew) }
+  (area, slot) = @locate(id) else return :ended
+  if area is not :on_worker { return :waiting }
+  (record, part) = (@workers[slot], @part_on(slot))
+  var crew = Crew { first: @id_of(slot) }
+  if part.is_paired() {
+    partner = if record.state is :idle {
+      @id_of(@matching.worker_of_mate(part))
+    } else {
+      record.partner
+    }
+
+    crew.second = if part.role() is :first { partner } else { replace(edit crew.first, partner) }
   }
 
-  if @crew_in(@matching.crew_of(id.job)) is some(crew) { :assigned(crew) } else { :waiting }
+  if record.state is :idle { return :assigned(crew) }
+  if record.outcome is :failed { :failing(crew) } else { :running(crew) }
 }
 
 // Says what a waiting job lacks, with an entry for each role that's short of something. The list
 // is empty only if the job isn't waiting.
 pub fn Dispatcher.lacks(self, id: JobId) -> List<Shortage> {
-  if @status(id) is not :waiting { return [] }
-  shortage.shortages(@matching, @record_of(id.job).request, id.job.ticket)
+  (area, index) = @locate(id) else return []
+  if area is :on_worker {
+    []
+  } else {
+    shortage.shortages(@matching.board, @backlog.job(area, index))
+  }
 }
 
 // Returns false once a worker is gone.
 pub fn Dispatcher.has_worker(self, worker: WorkerId) -> Bool {
-  @workers.get(worker.slot) is some(some(record)) and record.number == worker.number
+  @workers.get(worker.slot) is some(record) and record.number == worker.number
 }
 
-fn Dispatcher.has_job(self, id: JobId) -> Bool {
-  @jobs.get(id.job.slot) is some(some(record)) and record.ticket == id.job.ticket
-}
-
-fn Dispatcher.record_of(self, job: Job) -> edit JobRecord { record_in(edit @jobs, job) }
-
-fn record_in(jobs: [JobRecord?], job: Job) -> edit JobRecord {
-  jobs[job.slot] else panic("the job hasn't ended")
-}
-
-fn Dispatcher.run_of(self, id: JobId) -> edit Run {
-  @record_of(id.job).run else panic("a worker's task is part of a running job")
-}
-
-fn Dispatcher.worker_in(self, slot: Size) -> edit WorkerRecord {
-  @workers[slot] else panic("the worker isn't gone")
-}
-
-fn WorkerRecord.task(self) -> Task? {
-  match @state {
-    :idle => none
-    :called(task) | :running(task) => task
+// Says where a job is, or returns none if it has ended.
+inline fn Dispatcher.locate(self, id: JobId) -> (Area, Size)? {
+  (area, index) = try @matching.places.get(id.slot)
+  ticket = if area is :on_worker {
+    @part_on(index).ticket
+  } else {
+    @backlog.job(area, index).ticket
   }
+
+  if ticket == id.ticket { (area, index) } else { none }
 }
 
-fn Dispatcher.id_of(self, slot: Size) -> WorkerId {
-  WorkerId { slot, number: @worker_in(slot).number }
+inline fn Dispatcher.part_on(self, slot: Size) -> Part { @matching.board.parts[slot] }
+
+inline fn Dispatcher.id_of(self, slot: Size) -> WorkerId {
+  WorkerId { slot, number: @workers[slot].number }
 }
 
-fn Dispatcher.crew_in(self, slots: [Size?; 2]) -> Crew? {
-  Crew { first: @id_of(try slots[0]), second: slots[1].map(slot => @id_of(slot)) }
+inline fn id_of_job(part: Part) -> JobId {
+  JobId { slot: min(part.slot, part.mate), ticket: part.ticket }
 }

@@ -101,7 +101,7 @@ test "an ended job isn't mistaken for the one that takes its slot" {
   _ = lab.start(worker)
   _ = lab.finish(worker)
   later = lab.submit(anything)
-  expect later.job.slot == earlier.job.slot and lab.status(earlier) == :ended
+  expect later.slot == earlier.slot and lab.status(earlier) == :ended
 }
 
 test "a worker can't start twice, or finish what it hasn't started" {

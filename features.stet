@@ -88,14 +88,6 @@ pub fn Features.list(self) -> List<Size> {
   numbers
 }
 
-// Folds the set into one word, for a quick test that rules out most workers: if `a.has_all(b)`,
-// then a's signature has all the bits of b's. For features below 64 the test is exact.
-internal fn Features.signature(self) -> u64 {
-  var folded = @low
-  for index in 1..@word_count() { folded |= @word(index) }
-  folded
-}
-
 internal fn Features.word_count(self) -> Int {
   if @high is some(high) { 2 + high.value.size } else { 2 }
 }

@@ -20,10 +20,9 @@ test "it behaves like a list of numbers" (mine: List<u8>, theirs: List<u8>, prob
   expect a.without(b) == features_of(mine.filter(number => not theirs.has(number)))
 }
 
-test "a signature never rules out a worker that fits" (needs: List<u8>, extras: List<u8>) {
+test "extra features never rule out a worker" (needs: List<u8>, extras: List<u8>) {
   has = features_of(needs + extras)
   expect has.has_all(features_of(needs))
-  expect (features_of(needs).signature() & ~has.signature()) == 0
 }
 
 const far_apart = Features.of([3, 100, 700])

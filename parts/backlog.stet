@@ -1,102 +1,323 @@
-// The waiting jobs. Those with the same request stand in one line, oldest first. If the job at the
-// front of a line doesn't fit then none behind it does, so only the fronts are ever searched.
+// The waiting jobs, and the search among them for the oldest that fits.
 
-import sorted { SortedMap }
-import ./request { Job, Request, Ticket }
+import ./bits { Bits, bit }
+import ./block { first_lanes, mates_of }
+import ./holders { Holders, Needs }
+import ./jobs { Area, Job, Ticket }
+import ./matching { Matching }
+import ./queue { Queue }
+import ./stranded { Stranded }
 
 pub type Backlog {
-  lines: Map<Request, Line> = Map(),
-  links: List<Link> = [],  // By job slot.
+  singles: Queue = Queue.for_singles(),
 
   // Pairs are kept apart because they tend to be the oldest, and can all be skipped while fewer
   // than two workers are idle.
-  single_fronts: SortedMap<Ticket, Front> = SortedMap.new(),
-  pair_fronts: SortedMap<Ticket, Front> = SortedMap.new(),
+  pairs: Queue = Queue.for_pairs(),
+  stranded: Stranded = Stranded.new(),
+
+  // These last for one pass over a queue.
+  open: Bits = Bits {},    // The idle workers that haven't been found to be of no use.
+  few: List<Size> = [],    // All of the idle workers, if there are only a few.
+  vital: List<Size> = [],  // If there are any, a pair has no chance without one of these.
 }
 
-// A line is a doubly linked list of slots, and is never empty.
-type Line { oldest: Size, youngest: Size }
-type Link { ticket: Ticket = 0, older: Size? = none, younger: Size? = none }
+// Up to this many idle workers are matched with a block of pairs one by one.
+const most_few = 6
 
-// The job at the front of a line, with the signatures of its needs.
-type Front { slot: Size, first: u64, second: u64 }
+// A job that fits, and its index in its queue.
+type Pick { ticket: Ticket, index: Size }
 
 pub fn Backlog.new() -> Backlog { Backlog {} }
 
-pub fn Backlog.is_empty(self) -> Bool { @lines.is_empty() }
+pub inline fn Backlog.add(edit self, edit matching: Matching, job: Job) {
+  roster = matching.board.roster
+  if not roster.can_run(job) {
+    @stranded.add(edit matching.places, roster, job)
+  } else if job.is_pair() {
+    choosy = Int(roster.rarest_of(job.needs[1]).1 < roster.rarest_of(job.needs[0]).1)
+    @pairs.add(edit matching.places, roster.holders, job, choosy)
+  } else {
+    @singles.add(edit matching.places, roster.holders, job, 0)
+  }
+}
 
-pub fn Backlog.add(edit self, job: Job, request: Request) {
-  @links.grow_to(max(@links.size, job.slot + 1), Link {})
-  var link = Link { ticket: job.ticket }
-  edit line = @lines.get_or_insert(request, Line { oldest: job.slot, youngest: job.slot })
-  if line.oldest != job.slot {
-    if job.ticket > @links[line.youngest].ticket {
-      link.older = line.youngest
+fn Backlog.add_all(edit self, edit matching: Matching, jobs: [Job]) {
+  for job in jobs { @add(edit matching, job) }
+}
+
+pub inline fn Backlog.job(self, area: Area, index: Size) -> Job {
+  match area {
+    :among_singles => @singles.job(index)
+    :among_pairs => @pairs.job(index)
+    :stranded => @stranded.job(index)
+    :on_worker => panic("the job is waiting")
+  }
+}
+
+pub inline fn Backlog.remove(edit self, edit matching: Matching, area: Area, index: Size) {
+  if area is :stranded {
+    _ = @stranded.remove(edit matching.places, index)
+    return
+  }
+
+  edit from = if area is :among_pairs { @pairs } else { @singles }
+  from.remove(edit matching.places, index, job => matching.board.roster.can_run(job))
+  if from.dropped.is_empty() { return }
+  dropped = from.dropped.take()
+  @add_all(edit matching, dropped)
+}
+
+// Call this when a worker has joined, before it's offered.
+pub fn Backlog.welcome(edit self, edit matching: Matching, worker: Size) {
+  @open.widen(matching.board.roster.holders.width)
+  @singles.welcome(matching.board.roster.holders, worker)
+  @pairs.welcome(matching.board.roster.holders, worker)
+  rescued = @stranded.rescue(edit matching.places, matching.board.roster, worker)
+  @add_all(edit matching, rescued)
+}
+
+// Makes a worker idle, and assigns whatever then fits.
+//
+// No waiting job fitted before, so a single-worker job fits only by a path that ends at this
+// worker. And one more worker makes room for at most one more job, so the first to fit is also the
+// last, unless it bumps a pair and so frees that pair's other worker.
+pub fn Backlog.offer(edit self, edit matching: Matching, worker: Size) {
+  matching.set_idle(worker)
+  is_direct = matching.board.taken_count == 0
+  single = if is_direct {
+    @oldest_single_for(matching.board.roster.holders, worker)
+  } else {
+    @oldest_single_reaching(edit matching, worker)
+  }
+
+  if may_fit_a_pair(matching) and @place_oldest_pair(edit matching, 0, single) is not none {
+    if @take_back_bumped(edit matching) is some(pair) { @settle(edit matching, pair) }
+  } else if single is some(Pick { index, .. }) {
+    part = @singles.job(index).part(:first)
+    if is_direct { matching.seat(worker, part) } else { matching.carry_out(part) }
+    @remove(edit matching, :among_singles, index)
+  }
+
+  matching.spare_rarer_than(worker)
+}
+
+inline fn may_fit_a_pair(matching: Matching) -> Bool {
+  matching.board.free_count + matching.board.taken_count >= 2
+}
+
+// Goes through the waiting jobs that are younger than `after`, and assigns each one that fits.
+pub fn Backlog.settle(edit self, edit matching: Matching, after: Ticket) {
+  var done = after
+  loop {
+    single = @oldest_single(edit matching, done)
+    if may_fit_a_pair(matching) and @place_oldest_pair(edit matching, done, single) is some(pair) {
+      done = pair
     } else {
-      // The job has lost its workers. Only others that have lost theirs can be ahead of it, so the
-      // walk is short.
-      link.younger = line.oldest
-      while link.younger is some(slot) and @links[slot].ticket < job.ticket {
-        link.older = slot
-        link.younger = @links[slot].younger
-      }
+      Pick { ticket, index } = single else return
+      matching.carry_out(@singles.job(index).part(:first))
+      @remove(edit matching, :among_singles, index)
+      done = ticket
+    }
+
+    _ = @take_back_bumped(edit matching)
+  }
+}
+
+// Returns the ticket of the oldest pair among the bumped jobs.
+fn Backlog.take_back_bumped(edit self, edit matching: Matching) -> Ticket? {
+  var oldest: Ticket? = none
+  while matching.next_bumped() is some(job) {
+    @add(edit matching, job)
+    if job.is_pair() { oldest = min(job.ticket, oldest else job.ticket) }
+  }
+
+  oldest
+}
+
+// A pass over a queue's blocks. If it goes on for long, it tries leaping over some.
+type Pass { position: Size, next_leap: Int, patience: Int = 12 }
+
+inline fn Pass.new(position: Size) -> Pass { Pass { position, next_leap: position + 12 } }
+
+// Moves on by a block, and says whether it's time to try a leap.
+inline fn Pass.step(edit self) -> Bool {
+  @position += 1
+  @position == @next_leap
+}
+
+fn Pass.leap(edit self, edit over: Queue, holders: Holders, workers: Bits) {
+  landing = over.leap(holders, @position, workers)
+  @patience = if landing > @position + 1 { 1 } else { 2 * @patience }
+  (@position, @next_leap) = (landing, landing + @patience)
+}
+
+// Returns the oldest single-worker job that a worker can run itself.
+inline fn Backlog.oldest_single_for(edit self, holders: Holders, worker: Size) -> Pick? {
+  var pass = Pass.new(@singles.start)
+  while pass.position < @singles.end() {
+    lanes = @singles.lanes_for(holders, pass.position, worker)
+    if lanes != 0 { return @pick(pass.position, lanes.trailing_zeros()) }
+    if pass.step() {
+      @open.clear()
+      @open.add(worker)
+      pass.leap(edit @singles, holders, @open)
     }
   }
 
-  if link.older is some(slot) { @links[slot].younger = job.slot } else { line.oldest = job.slot }
-  if link.younger is some(slot) { @links[slot].older = job.slot } else { line.youngest = job.slot }
-  @links[job.slot] = link
-  if link.older is none { @change_front(request, link.younger, job.slot) }
+  none
 }
 
-pub fn Backlog.remove(edit self, job: Job, request: Request) {
-  Link { older, younger, .. } = @links[job.slot]
-  if older is some(slot) { @links[slot].younger = younger }
-  if younger is some(slot) { @links[slot].older = older }
-  match (older, younger) {
-    (none, none) => _ = @lines.swap_remove(request)
-    (none, some(slot)) => @line_of(request).oldest = slot
-    (some(slot), none) => @line_of(request).youngest = slot
-    (some(_), some(_)) => {}
-  }
+// Returns the oldest single-worker job that has a path to a worker, and leaves that path planned.
+fn Backlog.oldest_single_reaching(edit self, edit matching: Matching, worker: Size) -> Pick? {
+  var pass = Pass.new(@singles.start)
+  while pass.position < @singles.end() {
+    var lanes =
+      @singles.hopeful(matching.board.roster.holders, pass.position, matching.search.usable)
+    while lanes != 0 {
+      lane = lanes.trailing_zeros()
+      lanes &= lanes - 1
+      if matching.plan_toward(@singles.block(pass.position).needs[lane], worker) {
+        return @pick(pass.position, lane)
+      }
 
-  if older is none { @change_front(request, job.slot, younger) }
-}
+      @singles.watch(matching.board.roster.holders, pass.position, lane)
+    }
 
-fn Backlog.line_of(self, request: Request) -> edit Line {
-  @lines.get(request) else panic("a waiting job is in a line")
-}
-
-fn Backlog.change_front(edit self, request: Request, from: Size?, to: Size?) {
-  edit fronts = if request.second is none { @single_fronts } else { @pair_fronts }
-  if from is some(slot) { _ = fronts.remove(@links[slot].ticket) }
-  if to is some(slot) {
-    second = request.second.map(needs => needs.signature()) else 0
-    _ = fronts.put(@links[slot].ticket, Front { slot, first: request.first.signature(), second })
-  }
-}
-
-// Returns the oldest single-worker job at the front of a line that's younger than `after`, and
-// whose signature passes a test.
-pub fn Backlog.find_single(self, after: Ticket, may_fit: fn(u64) -> Bool) -> Job? {
-  for entry in @single_fronts.iter().greater_than(after) {
-    if may_fit(entry.value.first) { return Job { slot: entry.value.slot, ticket: entry.key } }
+    if pass.step() {
+      pass.leap(edit @singles, matching.board.roster.holders, matching.search.usable)
+    }
   }
 
   none
 }
 
-// Does the same for paired jobs, and looks only at those that are older than `before`.
-pub fn Backlog.find_pair(
-  self,
+// Returns the oldest single-worker job that fits, of those that are younger than `after`, and
+// leaves its path planned.
+fn Backlog.oldest_single(edit self, edit matching: Matching, after: Ticket) -> Pick? {
+  @open.copy_from(matching.board.idle)
+  var pass = Pass.new(@singles.position_of(after + 1))
+  while pass.position < @singles.end() {
+    var lanes = @singles.hopeful(matching.board.roster.holders, pass.position, @open)
+    while lanes != 0 {
+      lane = lanes.trailing_zeros()
+      lanes &= lanes - 1
+      job = @singles.block(pass.position).job(lane, 1)
+      if job.ticket <= after { continue }
+      if matching.board.free_count == 0 and job.ticket > matching.youngest { return none }
+      if matching.board.roster.holders.is_any_able(job.needs[0], @open) {
+        if matching.plan(job.needs[0], job.ticket) { return @pick(pass.position, lane) }
+        @rule_out(matching.board.roster.holders, job.needs[0])
+      }
+
+      @singles.watch(matching.board.roster.holders, pass.position, lane)
+    }
+
+    if pass.step() {
+      pass.leap(edit @singles, matching.board.roster.holders, @open)
+    }
+  }
+
+  none
+}
+
+inline fn Backlog.pick(self, position: Size, lane: Size) -> Pick {
+  Pick { ticket: @singles.block(position).tickets[lane], index: @singles.index_of(position, lane) }
+}
+
+// If some needs found no room, then no younger job can get a worker that meets them.
+fn Backlog.rule_out(edit self, holders: Holders, needs: Needs) {
+  _ = holders.take_able(needs, edit @open, _ => false)
+}
+
+// Assigns the oldest pair that fits, of those between `after` and `rival`, and returns its ticket.
+fn Backlog.place_oldest_pair(
+  edit self,
+  edit matching: Matching,
   after: Ticket,
-  before: Ticket,
-  may_fit: fn(u64, u64) -> Bool,
-) -> Job? {
-  for entry in @pair_fronts.iter().greater_than(after).less_than(before) {
-    front = entry.value
-    if may_fit(front.first, front.second) { return Job { slot: front.slot, ticket: entry.key } }
+  rival: Pick?,
+) -> Ticket? {
+  var before = rival?.ticket else Int.max_value()
+  if matching.board.free_count < 2 { before = min(before, matching.youngest) }
+  var pass = Pass.new(@pairs.position_of(after + 1))
+  if not @pairs.begins_before(pass.position, before) { return none }
+
+  @open.copy_from(matching.board.idle)
+  @vital.clear()
+  @few.clear()
+  if matching.board.free_count + matching.board.taken_count <= most_few {
+    @open.list_shared(matching.board.idle, edit @few)
+  }
+
+  while @pairs.begins_before(pass.position, before) {
+    var lanes = @hopeful_pairs(matching.board.roster.holders, pass.position)
+    while lanes != 0 {
+      lane = lanes.trailing_zeros()
+      lanes &= lanes - 1
+      ticket = @pairs.block(pass.position).tickets[lane]
+      if ticket >= before { return none }
+      if ticket > after and (try @try_pair(edit matching, pass.position, lane)) {
+        @remove(edit matching, :among_pairs, @pairs.index_of(pass.position, lane))
+        return ticket
+      }
+    }
+
+    if pass.step() { pass.leap(edit @pairs, matching.board.roster.holders, @open) }
   }
 
   none
+}
+
+// Returns the first lane of each pair in a block that can't be ruled out without a search.
+inline fn Backlog.hopeful_pairs(edit self, holders: Holders, position: Size) -> u64 {
+  var suited: u64 = 0, staffed: u64 = 0
+  if not @few.is_empty() {
+    for worker in @few {
+      lanes = @pairs.lanes_for(holders, position, worker)
+      staffed |= suited & mates_of(lanes)
+      suited |= lanes
+    }
+
+    return first_lanes(staffed, 2)
+  }
+
+  if @vital.is_empty() { return @pairs.hopeful(holders, position, @open) }
+  for worker in @vital { suited |= @pairs.lanes_for(holders, position, worker) }
+  if suited == 0 {
+    0
+  } else {
+    @pairs.hopeful(holders, position, @open) & first_lanes(suited, 2)
+  }
+}
+
+// Says whether a pair has been placed, or returns none if neither it nor any younger one can be.
+fn Backlog.try_pair(edit self, edit matching: Matching, position: Size, lane: Size) -> Bool? {
+  job = @pairs.block(position).job(lane, 2)
+  choosy = Int((@pairs.block(position).choosy & bit(lane)) == 0)
+  for role in [choosy, 1 - choosy] {
+    if not matching.board.roster.holders.is_any_able(job.needs[role], @open) {
+      @pairs.watch(matching.board.roster.holders, position, lane + role)
+      return false
+    }
+  }
+
+  match matching.place_pair(job) {
+    :placed => return true
+    :blocked(role) => {
+      @rule_out(matching.board.roster.holders, job.needs[Int(role)])
+      @pairs.watch(matching.board.roster.holders, position, lane + Int(role))
+    }
+    :crowded => {
+      // A list of the workers outside the crowd is only worth having if it's short.
+      crowd = matching.search.visits
+      if 2 * crowd.size < matching.board.free_count + matching.board.taken_count { return false }
+      var outside = copy @open
+      for visit in crowd { outside.remove(visit.worker) }
+      outside.list_shared(@open, edit @vital)
+      if @vital.is_empty() { return none }
+    }
+    :full => return none
+  }
+
+  false
 }

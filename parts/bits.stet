@@ -66,6 +66,35 @@ pub simd fn Bits.list_shared(self, other: Bits, edit found: List<Size>) {
   }
 }
 
+// A set that's emptied from the lowest member. `busy` says which of its words aren't zero.
+pub type Worklist { members: Bits = Bits {}, busy: Bits = Bits { words: [0] } }
+
+pub fn Worklist.new() -> Worklist { Worklist {} }
+
+pub fn Worklist.widen(edit self, width: Size) {
+  @members.widen(width)
+  @busy.widen(width.ceil_div(64))
+}
+
+pub inline fn Worklist.add(edit self, member: Size) {
+  @members.add(member)
+  @busy.add(member / 64)
+}
+
+pub inline fn Worklist.pop_lowest(edit self) -> Size? {
+  for group, edit busy in @busy.words {
+    if busy == 0 { continue }
+    index = group * 64 + busy.trailing_zeros()
+    word = @members.words[index]
+    rest = word & (word - 1)
+    @members.words[index] = rest
+    busy &= busy - u64(Int(rest == 0))
+    return index * 64 + word.trailing_zeros()
+  }
+
+  none
+}
+
 // A square of 64 by 64 bits for each word of a set. It's filled with 64 sets, as rows. Once it has
 // been transposed, it has a word for each worker, which says which of those sets had the worker.
 // Transposing it again turns those words back into rows.

@@ -188,6 +188,24 @@ simd fn Holders.touched(self, needs: Needs, among: Bits, from: Size, half: Size)
   touched
 }
 
+pub inline fn Holders.is_any_able(
+  self,
+  needs: Needs,
+  among: Bits,
+  order: Order = :by_slot,
+) -> Bool {
+  half = Int(order) * @width
+  if @width == narrow {
+    return ((@word(needs, half) & among.words[0]) | (@word(needs, half + 1) & among.words[1])) != 0
+  }
+
+  for from in 0..@width by 64 {
+    if @touched(needs, among, from, half) != 0 { return true }
+  }
+
+  false
+}
+
 // Returns the lowest member of `among` that meets some needs.
 pub inline fn Holders.first_able(
   self,

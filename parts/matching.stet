@@ -1,182 +1,301 @@
 // The tentative assignments: a matching between unstarted jobs and idle workers. A job that has
-// started isn't here, and nor are its workers, so nothing here can move it.
+// started has no idle workers, so nothing here can move it.
 
-import bitset { BitSet }
 import ../features { Features }
-import ./openings { Openings }
-import ./request { Job, Request, Role, Ticket }
-import ./roster { Roster }
-import ./search { Board, Part, Search }
+import ./bits { Worklist }
+import ./holders { Needs, no_needs }
+import ./jobs { Job, Part, Places, Role, Ticket }
+import ./search { Board, Search }
 
 pub type Matching {
-  board: Board = Board {},
-  crews: List<[Size?; 2]> = [],  // The workers of each job, by slot and then by role.
+  pub board: Board = Board {},
+  pub places: Places = Places.new(),
+  pub readonly search: Search = Search.new(),
+
+  // No assigned job is younger than this. It was last seen on these workers, by role.
+  pub readonly youngest: Ticket = 0,
+  youngest_on: [Size; 2] = [0, 0],
+
   bumped: List<Job> = [],
   freed: List<Size> = [],  // The workers that `spare_rare_workers` hasn't looked at yet.
-  newly_taken: BitSet = BitSet.new(),  // The workers that `next_newly_taken` hasn't returned yet.
-  candidates: BitSet = BitSet.new(),
-  search: Search = Search.new(),
+  newly_taken: Worklist = Worklist.new(),
+  planned: List<Size> = [],
   first_path: List<Size> = [],
   second_path: List<Size> = [],
 }
 
+// What came of trying to place a pair. If it failed, each case says what younger pairs can't have.
+pub type Attempt =
+  | placed
+  | blocked(Role)  // This role has no room even by itself.
+  | crowded        // There's room for only one part among the workers that the search last visited.
+  | full           // There's room for only one part anywhere.
+
+type Room = found | not_in_reach | nowhere
+
+const no_part = Part { needs: no_needs, ticket: 0, slot: 0, mate: 0 }
+
 pub fn Matching.new() -> Matching { Matching {} }
 
-// Adds a worker to the roster. It isn't idle until `set_free` is called.
+// Adds a worker to the roster. It isn't idle until `set_idle` is called.
 pub fn Matching.enroll(edit self, worker: Size, take features: Features) {
   @board.roster.add(worker, features)
-  @board.parts.grow_to(max(@board.parts.size, worker + 1), none)
+  @board.parts.grow_to(max(@board.parts.size, worker + 1), no_part)
+  @board.idle.widen(@board.roster.holders.width)
+  @newly_taken.widen(@board.roster.holders.width)
+  @search.note_join(@board)
 }
 
 // Takes a worker off the roster. If a job was assigned to it, releases that job and returns it.
 pub fn Matching.retire(edit self, worker: Size) -> Job? {
-  job = @part_on(worker)?.job
-  if job is some(assigned) { @release(assigned) }
-  @board.free.remove(worker)
+  job = if @is_taken(worker) { @release(worker) } else { none }
+  if @board.idle.has(worker) {
+    @count_free(worker, -1)
+    @set_busy(worker)
+  }
+
   @board.roster.remove(worker)
   job
 }
 
-pub fn Matching.set_free(edit self, worker: Size) {
-  @board.parts[worker] = none
-  @board.taken.remove(worker)
-  @board.free.add(worker)
-  @freed.push(worker)
-  @search.forget_stuck()
+// The caller has to offer the worker to the waiting jobs, and then pass it to `spare_rarer_than`.
+pub inline fn Matching.set_idle(edit self, worker: Size) {
+  @board.parts[worker].ticket = 0
+  @board.idle.add(worker)
+  @count_free(worker, 1)
+  @search.note_free(@board, worker)
 }
 
-pub fn Matching.roster(self) -> read Roster { @board.roster }
+// Takes a taken worker out of the matching, along with its part.
+pub inline fn Matching.start(edit self, worker: Size) {
+  @count_taken(worker, -1)
+  @set_busy(worker)
+  @youngest *= Int(@board.taken_count > 0)
+}
 
-pub fn Matching.part_on(self, worker: Size) -> read Part? { try @board.parts[worker] }
+inline fn Matching.set_busy(edit self, worker: Size) {
+  @board.idle.remove(worker)
+  @search.note_busy(worker)
+}
 
-pub fn Matching.crew_of(self, job: Job) -> [Size?; 2] { @crews.get(job.slot) else [none, none] }
+// `change` is 1 if the worker has become free, or -1 if it no longer is.
+inline fn Matching.count_free(edit self, worker: Size, change: Int) {
+  @board.free_count += change
+  @board.free_sum += change * worker
+  @board.roster.ranking.flip_free(worker)
+}
 
-// Finds workers for all of a job, moving other jobs to make room, or else changes nothing and
-// returns false. Younger jobs lose their places if that's the only way, and `next_bumped` has them.
-pub fn Matching.place(edit self, job: Job, request: Request) -> Bool {
-  if not @search.find_path(@board, request.first, job.ticket, edit @first_path) {
-    @search.remember_stuck(job.ticket)
-    return false
+inline fn Matching.count_taken(edit self, worker: Size, change: Int) {
+  @board.taken_count += change
+  @board.roster.ranking.flip_taken(worker)
+}
+
+pub inline fn Matching.is_taken(self, worker: Size) -> Bool {
+  @board.idle.has(worker) and @board.parts[worker].ticket != 0
+}
+
+// Returns the worker that has the other part of an unstarted job, or the same one if it's unpaired.
+pub inline fn Matching.worker_of_mate(self, part: Part) -> Size {
+  (@places.get(part.mate) else panic("an assigned job's slots aren't vacant")).1
+}
+
+// Places a job that's younger than all others, and so can't bump any, or else returns false.
+pub inline fn Matching.place_arrival(edit self, job: Job) -> Bool {
+  if job.is_pair() {
+    return @board.free_count >= 2 and @place_pair(job) is :placed
   }
 
-  var first: Part? = Part { job, role: :first, needs: request.first }, second: Part? = none
-  for worker in @first_path { exchange(edit @board, worker, edit first) }
-  @second_path.clear()
-  if request.second is some(needs) {
-    if not @search.find_path(@board, needs, job.ticket, edit @second_path) {
-      for worker in reverse @first_path { exchange(edit @board, worker, edit first) }
-      return false
-    }
-
-    second = Part { job, role: :second, needs }
-    for worker in @second_path { exchange(edit @board, worker, edit second) }
+  if @board.free_count == 0 { return false }
+  part = job.part(:first)
+  if @board.least_rare_free(part.needs) is some(worker) {
+    @seat(worker, part)
+    return true
   }
 
-  @crews.grow_to(max(@crews.size, job.slot + 1), [none, none])
+  if @board.taken_count == 0 or not @plan(part.needs, part.ticket) { return false }
+  @carry_out(part)
+  true
+}
+
+// Says whether a single-worker job fits, and if so keeps a path for `carry_out`.
+pub fn Matching.plan(edit self, needs: Needs, ticket: Ticket) -> Bool {
+  @find_room(needs, ticket) is :found
+}
+
+// Does the same for a job that didn't fit until one worker became free.
+pub inline fn Matching.plan_toward(edit self, needs: Needs, worker: Size) -> Bool {
+  @search.find_free(edit @board, needs, worker, edit @planned)
+}
+
+pub fn Matching.carry_out(edit self, part: Part) {
+  var in_hand = part
+  for index in 0..@planned.size {
+    @exchange(@planned[index], edit in_hand)
+    @record_move(@planned[index])
+  }
+
+  if in_hand.ticket != 0 { @bump(in_hand) }
+}
+
+// Gives a part to a free worker.
+pub inline fn Matching.seat(edit self, worker: Size, part: Part) {
+  @board.parts[worker] = part
+  @count_free(worker, -1)
+  @count_taken(worker, 1)
+  @record_move(worker)
+}
+
+// Finds workers for both parts of a pair, moving other jobs to make room, or else changes nothing.
+// Younger jobs lose their places if that's the only way, and `next_bumped` has them.
+pub fn Matching.place_pair(edit self, job: Job) -> Attempt {
+  var first = job.part(:first), second = job.part(:second)
+  swap(edit @planned, edit @first_path)
+  for_first = @find_room(first.needs, job.ticket)
+  swap(edit @planned, edit @first_path)
+  if for_first is not :found { return :blocked(:first) }
+  for index in 0..@first_path.size { @exchange(@first_path[index], edit first) }
+
+  (youngest, youngest_on) = (@youngest, @youngest_on)
+  swap(edit @planned, edit @second_path)
+  for_second = @find_room(second.needs, job.ticket)
+  swap(edit @planned, edit @second_path)
+  if for_second is not :found {
+    for index in reverse 0..@first_path.size { @exchange(@first_path[index], edit first) }
+    (@youngest, @youngest_on) = (youngest, youngest_on)
+    if for_second is :nowhere { return :full }
+    has_met_first = @search.visits.any(visit => visit.worker == @first_path[0])
+    return if has_met_first { :crowded } else { :blocked(:second) }
+  }
+
+  for index in 0..@second_path.size { @exchange(@second_path[index], edit second) }
   for index in 0..@first_path.size { @record_move(@first_path[index]) }
   for index in 0..@second_path.size { @record_move(@second_path[index]) }
 
   // Each variable now has the part that was pushed off the end of its path, if one was. They may be
-  // two halves of one job, so both have to be off their crews before either job is released.
-  if first is some(part) { @crews[part.job.slot][Int(part.role)] = none }
-  if second is some(part) { @crews[part.job.slot][Int(part.role)] = none }
-  if first is some(part) { @bump(part.job) }
-  if second is some(part) and part.job != first?.job { @bump(part.job) }
-  true
+  // two halves of one job.
+  if first.ticket != 0 and first.ticket == second.ticket {
+    @bumped.push(first.join(second))
+  } else {
+    if first.ticket != 0 { @bump(first) }
+    if second.ticket != 0 { @bump(second) }
+  }
+
+  :placed
 }
 
-// Says whether a single-worker job with these needs and this ticket could be placed.
-pub fn Matching.has_room_for(self, needs: Features, ticket: Ticket) -> Bool {
-  var search = Search.new(), path = List<Size>()
-  search.find_path(@board, needs, ticket, edit path)
+// Sets `planned` to a path that ends at a free worker if possible, and otherwise at a younger part.
+fn Matching.find_room(edit self, needs: Needs, ticket: Ticket) -> Room {
+  if @board.free_count > 0 {
+    only = if @board.free_count == 1 { Size(@board.free_sum) } else { none }
+    if @search.find_free(edit @board, needs, only, edit @planned) { return :found }
+  }
+
+  if ticket < @youngest { @find_youngest() }
+  if ticket >= @youngest {
+    return if @board.free_count > 0 { :not_in_reach } else { :nowhere }
+  }
+
+  [a, b] = @youngest_on
+  is_found = @search.find_younger(@board, needs, ticket, [min(a, b), max(a, b)], edit @planned)
+  if is_found { :found } else { :not_in_reach }
+}
+
+// Makes `youngest` and `youngest_on` exact.
+fn Matching.find_youngest(edit self) {
+  [a, b] = @youngest_on
+  is_there =
+    @youngest_on.all(worker => @board.idle.has(worker) and @board.parts[worker].ticket == @youngest)
+  if is_there and @board.parts[a].is_paired() == (a != b) { return }
+  var youngest = 0, found = @youngest_on
+  @board.roster.ranking.each_taken(worker => {
+    ticket = @board.parts[worker].ticket
+    if ticket >= youngest {
+      found = [if ticket == youngest { found[0] } else { worker }, worker]
+      youngest = ticket
+    }
+  })
+
+  (@youngest, @youngest_on) = (youngest, found)
 }
 
 // Swaps an idle worker's part with the one in hand. Doing that along a path moves each part one
 // step forward, and doing it again in reverse undoes that.
-fn exchange(edit board: Board, worker: Size, edit in_hand: Part?) {
-  swap(edit board.parts[worker], edit in_hand)
-  if board.parts[worker] is none {
-    board.taken.remove(worker)
-    board.free.add(worker)
-  } else {
-    board.free.remove(worker)
-    board.taken.add(worker)
+inline fn Matching.exchange(edit self, worker: Size, edit in_hand: Part) {
+  swap(edit @board.parts[worker], edit in_hand)
+  change = Int(in_hand.ticket == 0) - Int(@board.parts[worker].ticket == 0)
+  if change != 0 {
+    @count_free(worker, -change)
+    @count_taken(worker, change)
+  }
+
+  @search.note_new_part(@board, worker)
+}
+
+inline fn Matching.record_move(edit self, worker: Size) {
+  part = @board.parts[worker]
+  @places.set(part.slot, :on_worker, worker)
+  @newly_taken.add(worker)
+  if part.ticket >= @youngest {
+    @youngest = part.ticket
+    if part.is_paired() {
+      @youngest_on[Int(part.role())] = worker
+    } else {
+      @youngest_on = [worker, worker]
+    }
   }
 }
 
-fn Matching.record_move(edit self, worker: Size) {
-  part = @board.part_on(worker)
-  @crews[part.job.slot][Int(part.role)] = worker
-  @newly_taken.add(worker)
-}
-
 // Returns a worker that has been given a part, though it may have lost it since.
-pub fn Matching.next_newly_taken(edit self) -> Size? {
-  worker = try @newly_taken.first_from(0)
-  @newly_taken.remove(worker)
-  worker
-}
+pub inline fn Matching.next_newly_taken(edit self) -> Size? { @newly_taken.pop_lowest() }
 
-fn Matching.bump(edit self, job: Job) {
-  @release(job)
-  @bumped.push(job)
+// A part has been pushed off its worker, so its mate has to go too.
+fn Matching.bump(edit self, part: Part) {
+  @bumped.push(part.join(if part.is_paired() { @unseat(@worker_of_mate(part)) } else { part }))
 }
 
 // Returns a job that has lost its place to an older one, until there are no more.
-pub fn Matching.next_bumped(edit self) -> Job? { @bumped.pop() }
+pub inline fn Matching.next_bumped(edit self) -> Job? { @bumped.pop() }
+
+// Takes the job that's assigned to a worker out of the matching, and frees its workers.
+pub fn Matching.release(edit self, worker: Size) -> Job {
+  part = @board.parts[worker]
+  other = @worker_of_mate(part)
+  first = @unseat(if part.role() is :first { worker } else { other })
+  first.join(if part.is_paired() { @unseat(@worker_of_mate(first)) } else { first })
+}
+
+inline fn Matching.unseat(edit self, worker: Size) -> Part {
+  part = @board.parts[worker]
+  @count_taken(worker, -1)
+  @set_idle(worker)
+  @freed.push(worker)
+  part
+}
 
 // Moves jobs from rarer workers to those that have become free. Otherwise a job that was assigned
 // to a rare worker for lack of any other could go on to start there. Each move is to a less rare
 // worker, so the moves come to an end.
 pub fn Matching.spare_rare_workers(edit self) {
   while @freed.pop() is some(worker) {
-    while @board.free.has(worker) and @rarest_replaced_by(worker) is some(rare) {
-      _ = @board.roster.select(@board.free, @board.part_on(rare).needs, edit @candidates)
-      target = @board.roster.least_rare(edit @candidates)
-      var part = @board.parts[rare].take()
-      @set_free(rare)
-      exchange(edit @board, target, edit part)
-      @record_move(target)
+    if @board.taken_count == 0 or not @board.idle.has(worker) { continue }
+    while @board.parts[worker].ticket == 0 and @rarest_replaced_by(worker) is some(rare) {
+      target =
+        @board.least_rare_free(@board.parts[rare].needs) else panic("the freed worker would do")
+      @seat(target, @unseat(rare))
     }
   }
+}
+
+// Does the same, with a worker that became free before the others did.
+pub inline fn Matching.spare_rarer_than(edit self, worker: Size) {
+  if @board.taken_count == 0 or (@board.parts[worker].ticket != 0 and @freed.is_empty()) { return }
+  if @freed.is_empty() { @freed.push(worker) } else { @freed.insert(0, worker) }
+  @spare_rare_workers()
 }
 
 // Returns the rarest taken worker whose part `worker` could do, if that's rarer than `worker`.
-fn Matching.rarest_replaced_by(self, worker: Size) -> Size? {
-  has = @board.roster.features_of(worker)
-  var rarest = worker
-  for other in @board.taken.iter() {
-    if has.has_all(@board.part_on(other).needs) and @board.roster.is_rarer(other, rarest) {
-      rarest = other
-    }
-  }
-
-  if rarest == worker { none } else { rarest }
-}
-
-// Takes a job out of the matching, and frees its workers.
-pub fn Matching.release(edit self, job: Job) {
-  for member in replace(edit @crews[job.slot], [none, none]) {
-    if member is some(worker) { @set_free(worker) }
-  }
-}
-
-// Takes a job out of the matching along with its workers, and returns them by role.
-pub fn Matching.take_crew(edit self, job: Job) -> [Size?; 2] {
-  crew = replace(edit @crews[job.slot], [none, none])
-  for member in crew {
-    worker = member else continue
-    @board.parts[worker] = none
-    @board.taken.remove(worker)
-  }
-
-  crew
-}
-
-pub fn Matching.has_free_worker(self) -> Bool { not @board.free.is_empty() }
-
-// Sums up the workers that may be of use to the jobs that are younger than `after`.
-pub fn Matching.openings(edit self, after: Ticket, newly_free: Size?) -> Openings {
-  @search.begin(@board, after)
-  Openings.new(@board, @search.unseen, newly_free)
+inline fn Matching.rarest_replaced_by(edit self, worker: Size) -> Size? {
+  @board.roster.ranking.rarest_taken(edit @board.roster.holders, worker, (holders, other) => {
+    holders.can_run(worker, @board.parts[other].needs)
+  })
 }

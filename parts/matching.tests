@@ -2,55 +2,110 @@ fn matching_of(masks: [u64]) -> Matching {
   var matching = Matching.new()
   for worker, mask in masks {
     matching.enroll(worker, Features.of_mask(mask))
-    matching.set_free(worker)
+    matching.set_idle(worker)
   }
 
   matching
 }
 
-fn job(ticket: Size) -> Job { Job { slot: ticket, ticket } }
+// A job has a mask for each role.
+fn Matching.place(edit self, ticket: Ticket, masks: [u64]) -> Bool {
+  needs = masks.map(mask => @board.roster.holders.pack(Features.of_mask(mask)))
+  (slots, last) = (masks.map(_ => @places.claim_slot()), masks.size - 1)
+  job = Job { ticket, slots: [slots[0], slots[last]], needs: [needs[0], needs[last]] }
+  if job.is_pair() { return @place_pair(job) is :placed }
+  if not @plan(needs[0], ticket) { return false }
+  @carry_out(job.part(:first))
+  true
+}
 
-fn single(mask: u64) -> Request { Request { first: Features.of_mask(mask) } }
+fn Matching.crew_of(self, ticket: Ticket) -> List<Size> {
+  var crew = List<Size>()
+  @board.idle.each(worker => if @board.parts[worker].ticket == ticket { crew.push(worker) })
+  for worker in crew {
+    expect @places.get(@board.parts[worker].slot) == (:on_worker, worker)
+  }
 
-fn pair(first: u64, second: u64) -> Request {
-  Request { first: Features.of_mask(first), second: Features.of_mask(second) }
+  crew.sorted_by(worker => Int(@board.parts[worker].role()))
 }
 
 test "a job moves aside for one that has no other choice" {
   var matching = matching_of([0b011, 0b110])
-  expect matching.place(job(1), single(0b010)) and matching.crew_of(job(1)) == [1, none]
-  expect matching.place(job(2), single(0b100))
-  expect matching.crew_of(job(1)) == [0, none] and matching.crew_of(job(2)) == [1, none]
+  expect matching.place(1, [0b010]) and matching.crew_of(1) == [1]
+  expect matching.place(2, [0b100])
+  expect matching.crew_of(1) == [0] and matching.crew_of(2) == [1]
 }
 
 test "a pair that doesn't fit puts back what its first half moved" {
   var matching = matching_of([0b011, 0b110])
-  expect matching.place(job(1), single(0b010))
-  expect not matching.place(job(2), pair(0b100, 0))
-  expect matching.part_on(1)?.job == job(1) and matching.part_on(0) is none
-  expect matching.crew_of(job(2)) == [none, none]
+  expect matching.place(1, [0b010])
+  expect not matching.place(2, [0b100, 0])
+  expect matching.crew_of(1) == [1] and not matching.is_taken(0)
+  expect matching.crew_of(2) == []
 }
 
 test "a pair's second half can move its first" {
   var matching = matching_of([0b011, 0b110])
-  expect matching.place(job(1), pair(0b010, 0b100)) and matching.crew_of(job(1)) == [0, 1]
+  expect matching.place(1, [0b010, 0b100]) and matching.crew_of(1) == [0, 1]
 }
 
 test "a pair that loses one worker to an older job loses both" {
   var matching = matching_of([0b01, 0b10])
-  expect matching.place(job(2), pair(0b01, 0b10)) and matching.place(job(1), single(0b10))
-  expect matching.next_bumped() == job(2) and matching.next_bumped() is none
-  expect matching.part_on(0) is none and matching.crew_of(job(2)) == [none, none]
+  expect matching.place(2, [0b01, 0b10]) and matching.place(1, [0b10])
+  expect matching.next_bumped()?.ticket == 2 and matching.next_bumped() is none
+  expect not matching.is_taken(0) and matching.crew_of(2) == []
 }
 
 test "a pair that loses both workers is bumped once" {
   var matching = matching_of([0, 0])
-  expect matching.place(job(2), pair(0, 0)) and matching.place(job(1), pair(0, 0))
-  expect matching.next_bumped() == job(2) and matching.next_bumped() is none
+  expect matching.place(2, [0, 0]) and matching.place(1, [0, 0])
+  expect matching.next_bumped()?.ticket == 2 and matching.next_bumped() is none
 }
 
 test "a started job's workers are out of reach" {
   var matching = matching_of([0])
-  expect matching.place(job(2), single(0)) and matching.take_crew(job(2)) == [0, none]
-  expect not matching.place(job(1), single(0))
+  expect matching.place(2, [0]) and matching.crew_of(2) == [0]
+  matching.start(0)
+  expect not matching.place(1, [0])
+}
+
+// Worker n has features n and n + 1. The first workers are taken, each by a part that needs the
+// feature which it shares with the next worker, and whose ticket is given.
+fn chain(workers: Size, tickets: [Ticket]) -> Matching {
+  var matching = matching_of(List.filled_by(workers, worker => u64(3) << worker))
+  for worker, ticket in tickets {
+    needs = matching.board.roster.holders.pack(Features.of([worker + 1]))
+    slot = matching.places.claim_slot()
+    matching.seat(worker, Part { needs, ticket, slot, mate: slot })
+  }
+
+  matching
+}
+
+fn Matching.path(edit self, feature: Size, ticket: Ticket) -> List<Size>? {
+  needs = @board.roster.holders.pack(Features.of([feature]))
+  if @plan(needs, ticket) { @planned } else { none }
+}
+
+test "a path follows a chain of moves to a free worker" {
+  var matching = chain(4, [1, 2, 3])
+  expect matching.path(3, 9) == [3]
+  expect matching.path(0, 9) == [0, 1, 2, 3]
+  expect matching.path(7, 9) is none
+}
+
+test "a younger part gives way only if no free worker is in reach" {
+  var roomy = chain(4, [6, 8, 7]), full = chain(3, [6, 8, 7])
+  expect roomy.path(0, 5) == [0, 1, 2, 3]
+  expect full.path(0, 5) == [0, 1]
+  expect full.path(0, 9) is none
+}
+
+test "what stops a young job doesn't stop an older one" {
+  var matching = chain(3, [6, 8, 7])
+  matching.enroll(3, Features.of([]))  // There's no search unless some worker is free.
+  matching.set_idle(3)
+  expect matching.path(0, 9) is none and matching.search.visits.size == 3
+  expect matching.path(0, 10) is none and matching.search.visits.is_empty()
+  expect matching.path(0, 5) == [0, 1]
 }

@@ -47,6 +47,11 @@ pub inline fn Queue.end(self) -> Size { @order.size }
 
 pub inline fn Queue.block(self, position: Size) -> edit Block { @blocks[@order[position]] }
 
+// Says whether there's a block at this position that may have jobs older than a ticket.
+pub inline fn Queue.begins_before(self, position: Size, ticket: Ticket) -> Bool {
+  position < @end() and @block(position).tickets[0] < ticket
+}
+
 // Returns the index that Places has for the job in a lane.
 pub inline fn Queue.index_of(self, position: Size, lane: Size) -> Size {
   @order[position] * 64 + lane

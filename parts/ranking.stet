@@ -68,6 +68,12 @@ pub inline fn Ranking.least_rare_free(edit self, edit holders: Holders, needs: N
   @ranked[try holders.first_able(needs, @free, :by_rank)].worker
 }
 
+// Says whether there is one. Call `least_rare_free` first, to bring the ranks up to date.
+pub inline fn Ranking.has_free_for(self, holders: Holders, needs: Needs) -> Bool {
+  if @is_stale { panic("the ranks are up to date") }
+  holders.is_any_able(needs, @free, :by_rank)
+}
+
 // Returns the rarest taken worker that passes a test, if that's rarer than `than`.
 pub inline fn Ranking.rarest_taken(
   edit self,

@@ -1,105 +1,104 @@
-// Which workers have which features, and how rare each feature is. A worker here is a small number,
-// so that a set of workers is a bit mask, and one AND tests 64 of them for a feature.
+// The workers that haven't withdrawn, whether or not they're idle, and their features.
 
-import bitset { BitSet }
 import ../features { Features }
+import ./bits { Bits, width_for }
+import ./holders { Holders, Needs }
+import ./jobs { Job }
+import ./ranking { Ranking }
 
-pub type Roster {
-  pub readonly members: BitSet = BitSet.new(),
+pub data Roster {
+  members: Bits = Bits {},
   features: List<Features> = [],  // By worker.
-  holders: List<Holders> = [],    // By feature.
-  rarest_first: List<Size> = [],  // The features that some worker has.
+  holders: Holders = Holders.new(),
+  ranking: Ranking = Ranking.new(),
 }
 
-type Holders { workers: BitSet = BitSet.new(), count: Size = 0 }
-
-pub fn Roster.new() -> Roster { Roster {} }
-
+// The worker's slot is either a vacant one, or the next after the last.
 pub fn Roster.add(edit self, worker: Size, take features: Features) {
+  if worker == @features.size {
+    if worker == @holders.width * 64 { @holders.widen(width_for(worker + 1)) }
+    @members.widen(@holders.width)
+    @ranking.add_slot(@holders.width)
+    @features.push(Features.of_mask(0))
+  }
+
   features.each(feature => {
-    @holders.grow_to(max(@holders.size, feature + 1), Holders {})
-    edit holders = @holders[feature]
-    holders.workers.add(worker)
-    holders.count += 1
-    if holders.count == 1 { @rarest_first.push(feature) }
+    @holders.add(worker, feature)
+    @ranking.recount(feature, 1)
   })
 
-  @features.grow_to(max(@features.size, worker + 1), Features.of_mask(0))
   @features[worker] = features
   @members.add(worker)
-  @rank_features()
 }
 
 pub fn Roster.remove(edit self, worker: Size) {
   replace(edit @features[worker], Features.of_mask(0)).each(feature => {
-    edit holders = @holders[feature]
-    holders.workers.remove(worker)
-    holders.count -= 1
+    @holders.remove(worker, feature)
+    @ranking.recount(feature, -1)
   })
 
   @members.remove(worker)
-  @rank_features()
 }
 
-fn Roster.rank_features(edit self) {
-  @rarest_first.retain(feature => @holders[feature].count > 0)
-  @rarest_first.sort_by(feature => (@holders[feature].count, feature))
+pub inline fn Roster.can_meet(self, needs: Needs) -> Bool { @holders.is_any_able(needs, @members) }
+
+// Says whether a job would fit if every worker were free.
+pub inline fn Roster.can_run(self, job: Job) -> Bool {
+  @can_meet(job.needs[0])
+    and (not job.is_pair() or (@can_meet(job.needs[1]) and not @must_share_a_worker(job)))
 }
 
-pub fn Roster.features_of(self, worker: Size) -> read Features { @features[worker] }
+pub fn Roster.must_share_a_worker(self, pair: Job) -> Bool {
+  var count = 0
+  for index, members in @members.words {
+    able = @holders.word(pair.needs[0], index) & members
+    count += able.count_ones()
+    if count > 1 or able != (@holders.word(pair.needs[1], index) & members) { return false }
+  }
 
-// Returns the signature of all the features that these workers have between them.
-pub fn Roster.signature_of(self, workers: BitSet) -> u64 {
-  var signature: u64 = 0
-  for worker in workers.iter() { signature |= @features[worker].signature() }
-  signature
+  count == 1
 }
 
-// Sets `found` to the workers of `among` that have all of `needs`, and says whether there are any.
-pub fn Roster.select(self, among: BitSet, needs: Features, edit found: BitSet) -> Bool {
-  found.clear()
-  found.add_all(among)
-  needs.each(feature => {
-    if feature < @holders.size {
-      found.retain_all(@holders[feature].workers)
-    } else {
-      found.clear()
+// Returns the needed feature that has the fewest holders, and their number.
+pub fn Roster.rarest_of(self, needs: Needs) -> (Size?, Int) {
+  var rarest: Size? = none, fewest = Int.max_value()
+  @holders.each_feature(needs, feature => {
+    if @ranking.count_of(feature) < fewest {
+      (rarest, fewest) = (feature, @ranking.count_of(feature))
     }
   })
 
-  not found.is_empty()
+  (rarest, fewest)
 }
 
 // Returns the needs that the closest worker doesn't meet, or none if there are no workers.
-pub fn Roster.fewest_missing(self, needs: Features) -> Features? {
-  wanted = needs.list()
-  closest = try @members.list().max_by(worker => wanted.count(each => @features[worker].has(each)))
-  needs.without(@features[closest])
-}
+pub fn Roster.fewest_missing(self, needs: Needs) -> Features? {
+  var closest: Size? = none, most = -1, wanted = Features.of_mask(0), wanted_count = 0
+  @holders.each_feature(needs, feature => {
+    wanted.add(feature)
+    wanted_count += 1
+  })
 
-// Of two workers, the rarer is the one with the rarest feature that only one of them has.
-pub fn Roster.is_rarer(self, worker: Size, than: Size) -> Bool {
-  if @features[worker] == @features[than] { return false }
-  for feature in @rarest_first {
-    having = @holders[feature].workers
-    if having.has(worker) != having.has(than) { return having.has(worker) }
-  }
+  // This counts what 64 workers have at once. Each word has one binary digit of all their counts.
+  var digits = List.filled(u64(wanted_count).bit_width(), u64(0))
+  for index, members in @members.words {
+    if members == 0 { continue }
+    digits.fill(0)
+    wanted.each(feature => {
+      var carry = @holders.word_with(feature, index)
+      for edit digit in digits { (digit, carry) = (digit ^ carry, digit & carry) }
+    })
 
-  false
-}
+    var best = members, count = 0
+    for digit in reverse digits {
+      count = count * 2 + Int((best & digit) != 0)
+      if (best & digit) != 0 { best &= digit }
+    }
 
-// Returns the candidate that would be missed least, and uses `candidates` as scratch space.
-pub fn Roster.least_rare(self, edit candidates: BitSet) -> Size {
-  var count = candidates.count()
-  for feature in @rarest_first {
-    if count <= 1 { break }
-    having = @holders[feature].workers
-    rare = candidates.count_shared(having)
-    if 0 < rare < count {
-      candidates.remove_all(having)
-      count -= rare
+    if count > most {
+      (closest, most) = (index * 64 + best.trailing_zeros(), count)
     }
   }
 
-  candidates.first_from(0) else panic("there has to be a candidate")
+  wanted.without(@features[try closest])
 }

@@ -1,121 +1,200 @@
 // The breadth-first search for an augmenting path.
+//
+// A *path* is a chain of workers. A new part can go to the first of them if each one's part moves
+// to the next. The last is free, or else has a part that has to give way.
 
-import bitset { BitSet }
-import ../features { Features }
-import ./request { Job, Role, Ticket }
+import ./bits { Bits }
+import ./holders { Needs }
+import ./jobs { Part, Ticket }
 import ./roster { Roster }
 
-// The part of a job that one worker does.
-pub data Part { job: Job, role: Role, needs: Features }
-
-// The idle workers. Each is either free, or taken by a part of a job that hasn't started.
+// Each idle worker is either free, or taken by a part of a job that hasn't started.
 pub data Board {
-  roster: Roster = Roster.new(),
-  free: BitSet = BitSet.new(),
-  taken: BitSet = BitSet.new(),
-  parts: List<Part?> = [],  // By worker.
+  roster: Roster = Roster {},
+  idle: Bits = Bits {},
+  parts: List<Part> = [],  // By worker. A free one's has ticket 0, and a busy one keeps its part.
+  free_count: Int = 0,
+  taken_count: Int = 0,
+  free_sum: Int = 0,  // Of the free workers' slots, which names the worker if there's only one.
 }
 
-pub fn Board.part_on(self, worker: Size) -> read Part {
-  @parts[worker] else panic("a taken worker has a part")
+pub inline fn Board.can_run(self, worker: Size, needs: Needs) -> Bool {
+  @roster.holders.can_run(worker, needs)
 }
+
+pub inline fn Board.least_rare_free(edit self, needs: Needs) -> Size? {
+  if @free_count == 1 {
+    return if @can_run(@free_sum, needs) { @free_sum } else { none }
+  }
+
+  @roster.ranking.least_rare_free(edit @roster.holders, needs)
+}
+
+// Says whether a single-worker job with these needs and this ticket could be placed.
+pub fn Board.has_room_for(self, needs: Needs, ticket: Ticket) -> Bool {
+  nearest = @roster.holders.first_able(needs, @idle) else return false
+  if gives_way(@parts[nearest], ticket) { return true }
+  var unseen = copy @idle, visits = List<Visit>()
+  explore(self, needs, edit unseen, edit visits, part => gives_way(part, ticket))
+}
+
+fn gives_way(part: Part, to: Ticket) -> Bool { part.ticket == 0 or part.ticket > to }
 
 // The lists and masks are kept from one search to the next, so that a search doesn't allocate.
 pub type Search {
-  pub readonly unseen: BitSet = BitSet.new(),
-  found: BitSet = BitSet.new(),
-  visits: List<Visit> = [],
+  // The idle workers, less those that are *stuck*: a search that visited them found no free worker,
+  // so their parts can only trade places with each other. That lasts until one of them gets another
+  // part, or one of `rescuers` becomes free, which has every worker that could do a stuck part.
+  pub readonly usable: Bits = Bits {},
+  rescuers: Bits = Bits {},
 
-  // Workers that failed searches have visited. Their parts can only trade places with each other,
-  // so later searches skip them. That only holds for a job that can't bump those parts either,
-  // which is one whose ticket is at least `stuck_from`.
-  stuck: BitSet = BitSet.new(),
-  stuck_from: Ticket = 0,
+  unseen: Bits = Bits {},
+  pub readonly visits: List<Visit> = [],
 }
 
-// A taken worker that the search has reached, and the earlier visit whose part could move to it.
-type Visit { worker: Size, from: Size? }
+// A worker that the search has reached, and the earlier visit whose part could move to it, or -1.
+pub data Visit { worker: Size, from: Int }
 
 pub fn Search.new() -> Search { Search {} }
 
-// Looks for room for a part, and on success sets `path` to a chain of workers. The part can go to
-// the first of them if each one's part moves to the next. The last is free if possible. Otherwise
-// it has the youngest part within reach, which is younger than `ticket` and has to give way.
-pub fn Search.find_path(
-  edit self,
+// Visits the workers of `unseen` that some needs can reach, until one's part passes a test.
+inline fn explore(
   board: Board,
-  needs: Features,
-  ticket: Ticket,
+  needs: Needs,
+  edit unseen: Bits,
+  edit visits: List<Visit>,
+  is_goal: fn(Part) -> Bool,
+) -> Bool {
+  visits.clear()
+  var from = -1, moving = needs
+  loop {
+    is_found = board.roster.holders.take_able(moving, edit unseen, worker => {
+      visits.push(Visit { worker, from })
+      is_goal(board.parts[worker])
+    })
+
+    from += 1
+    if is_found or from == visits.size { return is_found }
+    moving = board.parts[visits[from].worker].needs
+  }
+}
+
+// Looks for the shortest path to a free worker. Pass `only` if no other free one can be in reach.
+pub fn Search.find_free(
+  edit self,
+  edit board: Board,
+  needs: Needs,
+  only: Size?,
   edit path: List<Size>,
 ) -> Bool {
   path.clear()
-  if board.roster.select(board.free, needs, edit @found) {
-    path.push(board.roster.least_rare(edit @found))
+  if only is some(target) {
+    if not board.can_run(target, needs) {
+      is_found =
+        explore(board, needs, edit @usable, edit @visits, part => board.can_run(target, part.needs))
+      if not @conclude(board, is_found, edit path) { return false }
+    }
+
+    path.push(target)
     return true
   }
 
-  @begin(board, ticket)
-  @reach_from(none, board, needs)
-  if @visits.is_empty() { return false }
+  var target = board.least_rare_free(needs)
+  if target is none {
+    is_found = explore(board, needs, edit @usable, edit @visits, part => {
+      board.roster.ranking.has_free_for(board.roster.holders, part.needs)
+    })
 
-  // A long search has few free workers, so their signature saves most of the looks at them.
-  free_features = board.roster.signature_of(board.free)
-  var next: Size = 0, youngest: Size? = none, youngest_ticket = ticket
-  while next < @visits.size {
-    part = board.part_on(@visits[next].worker)
-    may_be_free = (part.needs.signature() & ~free_features) == 0
-    if may_be_free and board.roster.select(board.free, part.needs, edit @found) {
-      @trace(next, edit path)
-      path.push(board.roster.least_rare(edit @found))
-      return true
-    }
-
-    if part.job.ticket > youngest_ticket {
-      youngest = next
-      youngest_ticket = part.job.ticket
-    }
-
-    @reach_from(next, board, part.needs)
-    next += 1
+    if not @conclude(board, is_found, edit path) { return false }
+    target = board.least_rare_free(board.parts[path[path.size - 1]].needs)
   }
 
-  if youngest is some(visit) { @trace(visit, edit path) }
-  youngest is not none
+  path.push(target else panic("the search ended next to a free worker"))
+  true
 }
 
-// Sets `unseen` to the taken workers that may be of use to a job with this ticket or a later one.
-pub fn Search.begin(edit self, board: Board, ticket: Ticket) {
-  if ticket < @stuck_from { @forget_stuck() }
-  @visits.clear()
-  @unseen.clear()
-  @unseen.add_all(board.taken)
-  @unseen.remove_all(@stuck)
-}
-
-fn Search.reach_from(edit self, from: Size?, board: Board, needs: Features) {
-  if not board.roster.select(@unseen, needs, edit @found) { return }
-  @unseen.remove_all(@found)
-  for worker in @found.iter() { @visits.push(Visit { worker, from }) }
-}
-
-fn Search.trace(self, last: Size, edit path: List<Size>) {
-  var at: Size? = last
-  while at is some(index) {
-    path.push(@visits[index].worker)
-    at = @visits[index].from
+// The visited workers become usable again if the search succeeded, and otherwise stay stuck.
+inline fn Search.conclude(edit self, board: Board, is_found: Bool, edit path: List<Size>) -> Bool {
+  if is_found {
+    for visit in @visits { @usable.add(visit.worker) }
+    @trace(@visits.size - 1, edit path)
+  } else {
+    for visit in @visits {
+      board.roster.holders.write_able(
+        board.parts[visit.worker].needs,
+        edit @rescuers.words,
+        keeps: true,
+      )
+    }
   }
 
-  path.reverse()
+  is_found
 }
 
-// Call this after a search has failed, unless the board that it saw is about to be undone.
-pub fn Search.remember_stuck(edit self, ticket: Ticket) {
-  for visit in @visits { @stuck.add(visit.worker) }
-  @stuck_from = ticket
+// Looks for a path to the youngest part within reach, if that's younger than `ticket`. No free
+// worker may be in reach. `youngest` has the workers of the youngest job of all, the lower first,
+// and the search can stop as soon as it's next to one of them.
+pub fn Search.find_younger(
+  edit self,
+  board: Board,
+  needs: Needs,
+  ticket: Ticket,
+  youngest: [Size; 2],
+  edit path: List<Size>,
+) -> Bool {
+  path.clear()
+  var last = needs
+  if not youngest.any(worker => board.can_run(worker, needs)) {
+    @unseen.copy_from(board.idle)
+    is_found = explore(board, needs, edit @unseen, edit @visits, part => {
+      youngest.any(worker => board.can_run(worker, part.needs))
+    })
+
+    end = if is_found {
+      @visits.size - 1
+    } else {
+      @visits.find_max_by(visit => board.parts[visit.worker].ticket) else return false
+    }
+
+    @trace(end, edit path)
+    part = board.parts[@visits[end].worker]
+    if not is_found { return part.ticket > ticket }
+    last = part.needs
+  }
+
+  path.push(youngest[Int(not board.can_run(youngest[0], last))])
+  true
 }
 
-// Call this whenever a worker becomes free.
-pub fn Search.forget_stuck(edit self) {
-  @stuck.clear()
-  @stuck_from = 0
+inline fn Search.trace(self, last: Int, edit path: List<Size>) {
+  var at = last
+  while at >= 0 {
+    path.push(@visits[at].worker)
+    at = @visits[at].from
+  }
+
+  if path.size > 1 { path.reverse() }
+}
+
+pub inline fn Search.note_free(edit self, board: Board, worker: Size) {
+  if @rescuers.has(worker) { @forget_stuck(board) } else { @usable.add(worker) }
+}
+
+pub inline fn Search.note_new_part(edit self, board: Board, worker: Size) {
+  if not @usable.has(worker) { @forget_stuck(board) }
+}
+
+pub inline fn Search.note_busy(edit self, worker: Size) { @usable.remove(worker) }
+
+pub fn Search.note_join(edit self, board: Board) {
+  width = board.roster.holders.width
+  @usable.widen(width)
+  @rescuers.widen(width)
+  @unseen.widen(width)
+  @forget_stuck(board)
+}
+
+fn Search.forget_stuck(edit self, board: Board) {
+  @usable.copy_from(board.idle)
+  @rescuers.clear()
 }

@@ -1,9 +1,8 @@
 // Works out why a job is waiting.
 
-import bitset { BitSet }
 import ../features { Features }
-import ./matching { Matching }
-import ./request { Request, Role, Ticket }
+import ./jobs { Job, Role }
+import ./search { Board }
 
 // What one role of a waiting job is short of. Workers that have withdrawn don't count.
 pub type Lack =
@@ -14,42 +13,29 @@ pub type Lack =
 
 pub data Shortage { role: Role, lack: Lack }
 
-pub fn shortages(matching: Matching, request: Request, ticket: Ticket) -> List<Shortage> {
-  first = lack_of(matching, request.first, ticket)
-  var second: Lack? = none
-  if request.second is some(needs) {
-    second = if must_share_a_worker(matching, request.first, needs) {
-      :another_worker
-    } else {
-      lack_of(matching, needs, ticket)
-    }
-
-    // If either role would fit by itself, then it's the first that leaves no room for the second.
-    if first is none and second is none { second = :idle_worker }
+pub fn shortages(board: Board, job: Job) -> List<Shortage> {
+  var found = List<Shortage>()
+  if lack_of(board, job, :first) is some(lack) { found.push(Shortage { role: :first, lack }) }
+  if not job.is_pair() { return found }
+  var second: Lack? = if board.roster.must_share_a_worker(job) {
+    :another_worker
+  } else {
+    lack_of(board, job, :second)
   }
 
-  var found = List<Shortage>()
-  if first is some(lack) { found.push(Shortage { role: :first, lack }) }
+  // If either role would fit by itself, then it's the first that leaves no room for the second.
+  if found.is_empty() and second is none { second = :idle_worker }
   if second is some(lack) { found.push(Shortage { role: :second, lack }) }
   found
 }
 
-fn lack_of(matching: Matching, needs: Features, ticket: Ticket) -> Lack? {
-  if capable(matching, needs).is_empty() {
-    missing = matching.roster().fewest_missing(needs) else return :any_worker
+fn lack_of(board: Board, job: Job, role: Role) -> Lack? {
+  needs = job.needs[Int(role)]
+  if not board.roster.can_meet(needs) {
+    missing = board.roster.fewest_missing(needs) else return :any_worker
     return :features(missing)
   }
 
-  if matching.has_room_for(needs, ticket) { none } else { :idle_worker }
-}
-
-fn must_share_a_worker(matching: Matching, first: Features, second: Features) -> Bool {
-  (for_first, for_second) = (capable(matching, first), capable(matching, second))
-  for_first.count() == 1 and for_second.count() == 1 and for_first.has_any(for_second)
-}
-
-fn capable(matching: Matching, needs: Features) -> BitSet {
-  var found = BitSet.new()
-  _ = matching.roster().select(matching.roster().members, needs, edit found)
-  found
+  // A single-worker job wouldn't be waiting if there were room for it.
+  if job.is_pair() and board.has_room_for(needs, job.ticket) { none } else { :idle_worker }
 }

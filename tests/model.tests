@@ -317,7 +317,7 @@ type Step =
   | use_stale_ids
   | wake_workers
 
-// Features 1 and 65 have the same bit in a signature.
+// These are spread over three words of a mask.
 const feature_numbers: [Size; 6] = [0, 1, 2, 65, 3, 130]
 
 fn features_in(mask: u8, kinds: Size) -> List<Size> {
