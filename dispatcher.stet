@@ -125,16 +125,18 @@ pub fn Dispatcher.report_failure(edit self, worker: WorkerId) -> Ending? {
 
 // Adds a job for one worker. It's accepted even if no worker could run it, since one may join.
 pub fn Dispatcher.submit(edit self, take needs: Features) -> JobId {
-  (packed, slot) = (@matching.board.roster.holders.pack(needs), @matching.places.claim_slot())
+  slot = @matching.places.claim_slot()
+  packed = @matching.board.roster.holders.pack(needs, slot)
   @admit(Job { ticket: @last_ticket + 1, slots: [slot, slot], needs: [packed, packed] })
 }
 
 // Adds a job for two workers at once.
 pub fn Dispatcher.submit_pair(edit self, take first: Features, take second: Features) -> JobId {
-  edit holders = @matching.board.roster.holders
-  needs = [holders.pack(first), holders.pack(second)]
   (a, b) = (@matching.places.claim_slot(), @matching.places.claim_slot())
-  @admit(Job { ticket: @last_ticket + 1, slots: [min(a, b), max(a, b)], needs })
+  slots: [Size; 2] = [min(a, b), max(a, b)]
+  edit holders = @matching.board.roster.holders
+  needs = [holders.pack(first, slots[0]), holders.pack(second, slots[1])]
+  @admit(Job { ticket: @last_ticket + 1, slots, needs })
 }
 
 inline fn Dispatcher.admit(edit self, job: Job) -> JobId {
@@ -161,10 +163,8 @@ pub fn Dispatcher.cancel(edit self, id: JobId) -> Bool {
 }
 
 fn Dispatcher.forget(edit self, job: Job) {
-  for role in 0..=Int(job.is_pair()) {
-    @matching.places.vacate(job.slots[role])
-    @matching.board.roster.holders.discard(job.needs[role])
-  }
+  @matching.places.vacate(job.slots[0])
+  if job.is_pair() { @matching.places.vacate(job.slots[1]) }
 }
 
 // Call this when a job has lost its workers. That can't make room for any job that's older.
@@ -220,7 +220,6 @@ pub fn Dispatcher.finish(edit self, worker: WorkerId) -> Ending? fails WorkerErr
 inline fn Dispatcher.end_task(edit self, slot: Size) -> Ending? {
   (part, partner) = (@part_on(slot), @busy_partner(slot))
   ending = Ending { job: id_of_job(part), outcome: replace(edit @workers[slot].outcome, :finished) }
-  @matching.board.roster.holders.discard(part.needs)
   if partner is some(other) {
     @matching.places.set(ending.job.slot, :on_worker, other)
     @workers[other].outcome = ending.outcome

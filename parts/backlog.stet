@@ -9,11 +9,11 @@ import ./queue { Queue }
 import ./stranded { Stranded }
 
 pub type Backlog {
-  singles: Queue = Queue.for_singles(),
+  singles: Queue<1> = Queue<1>.new(),
 
   // Pairs are kept apart because they tend to be the oldest, and can all be skipped while fewer
   // than two workers are idle.
-  pairs: Queue = Queue.for_pairs(),
+  pairs: Queue<2> = Queue<2>.new(),
   stranded: Stranded = Stranded.new(),
 
   // These last for one pass over a queue.
@@ -56,16 +56,19 @@ pub inline fn Backlog.job(self, area: Area, index: Size) -> Job {
 }
 
 pub inline fn Backlog.remove(edit self, edit matching: Matching, area: Area, index: Size) {
-  if area is :stranded {
-    _ = @stranded.remove(edit matching.places, index)
-    return
+  roster = matching.board.roster
+  match area {
+    :among_singles =>
+      @singles.remove(edit matching.places, roster.holders, index, job => roster.can_run(job))
+    :among_pairs =>
+      @pairs.remove(edit matching.places, roster.holders, index, job => roster.can_run(job))
+    :stranded => _ = @stranded.remove(edit matching.places, index)
+    :on_worker => panic("the job is waiting")
   }
 
-  edit from = if area is :among_pairs { @pairs } else { @singles }
-  from.remove(edit matching.places, index, job => matching.board.roster.can_run(job))
-  if from.dropped.is_empty() { return }
-  dropped = from.dropped.take()
-  @add_all(edit matching, dropped)
+  while (@singles.dropped.pop() else @pairs.dropped.pop()) is some(job) {
+    @stranded.add(edit matching.places, roster, job)
+  }
 }
 
 // Call this when a worker has joined, before it's offered.
@@ -146,7 +149,7 @@ inline fn Pass.step(edit self) -> Bool {
   @position == @next_leap
 }
 
-fn Pass.leap(edit self, edit over: Queue, holders: Holders, workers: Bits) {
+fn Pass.leap<span>(edit self, edit over: Queue<span>, holders: Holders, workers: Bits) {
   landing = over.leap(holders, @position, workers)
   @patience = if landing > @position + 1 { 1 } else { 2 * @patience }
   (@position, @next_leap) = (landing, landing + @patience)
@@ -156,7 +159,7 @@ fn Pass.leap(edit self, edit over: Queue, holders: Holders, workers: Bits) {
 inline fn Backlog.oldest_single_for(edit self, holders: Holders, worker: Size) -> Pick? {
   var pass = Pass.new(@singles.start)
   while pass.position < @singles.end() {
-    lanes = @singles.lanes_for(holders, pass.position, worker)
+    lanes = @singles.block(pass.position).lanes_for(holders, worker)
     if lanes != 0 { return @pick(pass.position, lanes.trailing_zeros()) }
     if pass.step() {
       @open.clear()
@@ -177,7 +180,7 @@ fn Backlog.oldest_single_reaching(edit self, edit matching: Matching, worker: Si
     while lanes != 0 {
       lane = lanes.trailing_zeros()
       lanes &= lanes - 1
-      if matching.plan_toward(@singles.block(pass.position).needs[lane], worker) {
+      if matching.plan_toward(@singles.block(pass.position).lanes.get(lane), worker) {
         return @pick(pass.position, lane)
       }
 
@@ -273,7 +276,7 @@ inline fn Backlog.hopeful_pairs(edit self, holders: Holders, position: Size) -> 
   var suited: u64 = 0, staffed: u64 = 0
   if not @few.is_empty() {
     for worker in @few {
-      lanes = @pairs.lanes_for(holders, position, worker)
+      lanes = @pairs.block(position).lanes_for(holders, worker)
       staffed |= suited & mates_of(lanes)
       suited |= lanes
     }
@@ -282,7 +285,7 @@ inline fn Backlog.hopeful_pairs(edit self, holders: Holders, position: Size) -> 
   }
 
   if @vital.is_empty() { return @pairs.hopeful(holders, position, @open) }
-  for worker in @vital { suited |= @pairs.lanes_for(holders, position, worker) }
+  for worker in @vital { suited |= @pairs.block(position).lanes_for(holders, worker) }
   if suited == 0 {
     0
   } else {

@@ -10,10 +10,12 @@ pub fn width_for(workers: Size) -> Size {
   if workers <= narrow * 64 { narrow } else { workers.ceil_div(vector * 64) * vector }
 }
 
+pub type Lane = Int where 0 <= it < 64
+
 pub inline fn bit(number: Size) -> u64 { u64(1) << (number % 64) }
 
 // Calls `visit` with the position of each set bit, from the lowest.
-pub inline fn each_bit(word: u64, visit: fn(Size)) {
+pub inline fn each_bit(word: u64, visit: fn(Lane)) {
   var rest = word
   while rest != 0 {
     visit(rest.trailing_zeros())

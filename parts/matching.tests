@@ -10,8 +10,11 @@ fn matching_of(masks: [u64]) -> Matching {
 
 // A job has a mask for each role.
 fn Matching.place(edit self, ticket: Ticket, masks: [u64]) -> Bool {
-  needs = masks.map(mask => @board.roster.holders.pack(Features.of_mask(mask)))
   (slots, last) = (masks.map(_ => @places.claim_slot()), masks.size - 1)
+  needs = List.filled_by(
+    masks.size,
+    role => @board.roster.holders.pack(Features.of_mask(masks[role]), slots[role]),
+  )
   job = Job { ticket, slots: [slots[0], slots[last]], needs: [needs[0], needs[last]] }
   if job.is_pair() { return @place_pair(job) is :placed }
   if not @plan(needs[0], ticket) { return false }
@@ -74,8 +77,8 @@ test "a started job's workers are out of reach" {
 fn chain(workers: Size, tickets: [Ticket]) -> Matching {
   var matching = matching_of(List.filled_by(workers, worker => u64(3) << worker))
   for worker, ticket in tickets {
-    needs = matching.board.roster.holders.pack(Features.of([worker + 1]))
     slot = matching.places.claim_slot()
+    needs = matching.board.roster.holders.pack(Features.of([worker + 1]), slot)
     matching.seat(worker, Part { needs, ticket, slot, mate: slot })
   }
 
@@ -83,7 +86,7 @@ fn chain(workers: Size, tickets: [Ticket]) -> Matching {
 }
 
 fn Matching.path(edit self, feature: Size, ticket: Ticket) -> List<Size>? {
-  needs = @board.roster.holders.pack(Features.of([feature]))
+  needs = @board.roster.holders.pack(Features.of([feature]), @places.claim_slot())
   if @plan(needs, ticket) { @planned } else { none }
 }
 

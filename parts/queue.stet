@@ -1,6 +1,6 @@
 // Waiting jobs in order of age, in blocks. One queue has single-worker jobs, and another has pairs.
 
-import ./bits { Bits, Grid, bit, each_bit }
+import ./bits { Bits, bit, each_bit }
 import ./block { Block, first_lanes, lanes_of_job }
 import ./holders { Holders }
 import ./jobs { Area, Job, Places, Ticket }
@@ -9,10 +9,8 @@ import ./jobs { Area, Job, Places, Ticket }
 const sparse = 12
 const roomy = 48
 
-pub type Queue {
-  pub readonly span: Size,
-  area: Area,
-
+// Each job has `span` lanes.
+pub type Queue<span> {
   // A block's *id* is its index here, and doesn't change. Its *position* is its index in `order`,
   // whose entries before `start` are unused.
   blocks: List<Block> = [],
@@ -20,10 +18,7 @@ pub type Queue {
   order: List<Size> = [],
   pub readonly start: Size = 0,
 
-  spare_grids: List<Grid> = [],
-  grid_count: Size = 0,
-
-  // No block that begins after this ticket has a grid or a watched lane.
+  // No block that begins after this ticket has a watched lane.
   reach: Ticket = 0,
 
   // By worker: it can do the choosy lane of no waiting job that's older than this.
@@ -39,9 +34,11 @@ pub type Queue {
 
 type Entry { job: Job, choosy: Size }
 
-pub fn Queue.for_singles() -> Queue { Queue { span: 1, area: :among_singles } }
+pub fn Queue.new() -> Queue<span> { Queue {} }
 
-pub fn Queue.for_pairs() -> Queue { Queue { span: 2, area: :among_pairs } }
+inline fn Queue.area(self) -> Area {
+  if span == 1 { :among_singles } else { :among_pairs }
+}
 
 pub inline fn Queue.end(self) -> Size { @order.size }
 
@@ -57,7 +54,7 @@ pub inline fn Queue.index_of(self, position: Size, lane: Size) -> Size {
   @order[position] * 64 + lane
 }
 
-pub inline fn Queue.job(self, index: Size) -> Job { @blocks[index / 64].job(index % 64, @span) }
+pub inline fn Queue.job(self, index: Size) -> Job { @blocks[index / 64].job(index % 64, span) }
 
 // Returns the position of the first block that reaches a ticket. It's usually near the front.
 pub fn Queue.position_of(self, ticket: Ticket) -> Size {
@@ -76,37 +73,43 @@ pub inline fn Queue.add(edit self, edit places: Places, holders: Holders, job: J
     id = @order[@end() - 1]
     edit last = @blocks[id]
     if last.filled < 64 and last.last_ticket < job.ticket {
-      return places.set(job.slots[0], @area, id * 64 + last.push(job, @span, choosy))
+      lane = last.push(holders, job, span, choosy)
+      return places.set(job.slots[0], @area(), id * 64 + lane)
     }
   }
 
-  @insert(edit places, Entry { job, choosy })
+  @insert(edit places, holders, Entry { job, choosy })
 }
 
-fn Queue.insert(edit self, edit places: Places, entry: Entry) {
+fn Queue.insert(edit self, edit places: Places, holders: Holders, entry: Entry) {
   ticket = entry.job.ticket
   position = @position_of(ticket)
   if position == @end() {
     // `remove` leaves the last block in place, even if it's empty.
     is_reused = position > @start and @block(position - 1).waiting == 0
     if is_reused { @block(position - 1).clear() } else { @order.push(@new_block()) }
-    return @push(edit places, @end() - 1, entry)
+    return @push(edit places, holders, @end() - 1, entry)
   }
 
   edit home = @block(position)
   lane = home.tickets[..home.filled].partition_point(other => other < ticket)
   if lane < home.filled and home.tickets[lane] == ticket {
-    home.waiting |= lanes_of_job(lane, @span)
-    return places.set(entry.job.slots[0], @area, @index_of(position, lane))
+    home.waiting |= lanes_of_job(lane, span)
+    return places.set(entry.job.slots[0], @area(), @index_of(position, lane))
   }
 
   @entries.clear()
   @empty_out(position)
   @entries.insert(@entries.partition_point(other => other.job.ticket < ticket), entry)
-  is_split = @entries.size * @span > 64
+  is_split = @entries.size * span > 64
   if is_split { @order.insert(position + 1, @new_block()) }
   for index in 0..@entries.size {
-    @push(edit places, position + Int(is_split and index >= @entries.size / 2), @entries[index])
+    @push(
+      edit places,
+      holders,
+      position + Int(is_split and index >= @entries.size / 2),
+      @entries[index],
+    )
   }
 }
 
@@ -116,16 +119,16 @@ fn Queue.new_block(edit self) -> Size {
   @blocks.size - 1
 }
 
-fn Queue.push(edit self, edit places: Places, position: Size, entry: Entry) {
-  lane = @block(position).push(entry.job, @span, entry.choosy)
-  places.set(entry.job.slots[0], @area, @index_of(position, lane))
+fn Queue.push(edit self, edit places: Places, holders: Holders, position: Size, entry: Entry) {
+  lane = @block(position).push(holders, entry.job, span, entry.choosy)
+  places.set(entry.job.slots[0], @area(), @index_of(position, lane))
 }
 
 // Moves a block's waiting jobs to the end of `entries`.
 fn Queue.empty_out(edit self, position: Size) {
   edit from = @blocks[@order[position]]
-  each_bit(first_lanes(from.waiting, @span), lane => {
-    @entries.push(Entry { job: from.job(lane, @span), choosy: Int((from.choosy & bit(lane)) == 0) })
+  each_bit(first_lanes(from.waiting, span), lane => {
+    @entries.push(Entry { job: from.job(lane, span), choosy: Int((from.choosy & bit(lane)) == 0) })
   })
 
   from.clear()
@@ -136,18 +139,25 @@ fn Queue.empty_out(edit self, position: Size) {
 pub inline fn Queue.remove(
   edit self,
   edit places: Places,
+  holders: Holders,
   index: Size,
   is_runnable: fn(Job) -> Bool,
 ) {
   edit home = @blocks[index / 64]
-  home.waiting &= ~lanes_of_job(index % 64, @span)
+  home.waiting &= ~lanes_of_job(index % 64, span)
   home.watched &= home.waiting
   if home.waiting.count_ones() <= sparse and index / 64 != @order[@end() - 1] {
-    @tidy(edit places, @position_of(@blocks[index / 64].last_ticket), is_runnable)
+    @tidy(edit places, holders, @position_of(@blocks[index / 64].last_ticket), is_runnable)
   }
 }
 
-fn Queue.tidy(edit self, edit places: Places, position: Size, is_runnable: fn(Job) -> Bool) {
+fn Queue.tidy(
+  edit self,
+  edit places: Places,
+  holders: Holders,
+  position: Size,
+  is_runnable: fn(Job) -> Bool,
+) {
   count = @block(position).waiting.count_ones()
   if count > 0
       and (position == @start or @block(position - 1).waiting.count_ones() + count > roomy) {
@@ -160,7 +170,7 @@ fn Queue.tidy(edit self, edit places: Places, position: Size, is_runnable: fn(Jo
   for index in 0..@entries.size {
     entry = @entries[index]
     if is_runnable(entry.job) {
-      @push(edit places, position - 1, entry)
+      @push(edit places, holders, position - 1, entry)
     } else {
       @dropped.push(entry.job)
     }
@@ -171,7 +181,6 @@ fn Queue.tidy(edit self, edit places: Places, position: Size, is_runnable: fn(Jo
 
 // Closes the gap from whichever end is nearer.
 fn Queue.delete(edit self, position: Size) {
-  @take_grid(position)
   @vacant.push(@order[position])
   if position - @start > @end() - position {
     _ = @order.remove(position)
@@ -186,14 +195,6 @@ fn Queue.delete(edit self, position: Size) {
   }
 }
 
-// Returns the waiting lanes of a block that a worker could do.
-pub inline fn Queue.lanes_for(edit self, holders: Holders, position: Size, worker: Size) -> u64 {
-  edit here = @block(position)
-  lanes = here.lanes_for(holders, worker, here.waiting)
-  if here.deserves_index(holders.width) { @index(holders, position) }
-  lanes
-}
-
 // Returns the first lane of each job in a block, unless it watches a lane that none of `among`
 // could do.
 pub inline fn Queue.hopeful(edit self, holders: Holders, position: Size, among: Bits) -> u64 {
@@ -202,45 +203,18 @@ pub inline fn Queue.hopeful(edit self, holders: Holders, position: Size, among: 
   if here.watched != 0 {
     here.wanted.list_shared(among, edit @workers)
     for worker in @workers {
-      lanes = here.lanes_for(holders, worker, here.watched)
+      lanes = holders.met_by(worker, here.lanes, here.watched)
       if lanes == 0 { here.wanted.remove(worker) }
       hits |= lanes
     }
   }
 
-  hopeful = first_lanes(here.waiting, @span) & ~first_lanes(here.watched & ~hits, @span)
-  if here.deserves_index(holders.width) { @index(holders, position) }
-  hopeful
+  first_lanes(here.waiting, span) & ~first_lanes(here.watched & ~hits, span)
 }
 
 pub fn Queue.watch(edit self, holders: Holders, position: Size, lane: Size) {
-  @block(position).watch(holders, lane, @span)
+  @block(position).watch(holders, lane, span)
   @reach = max(@reach, @block(position).last_ticket)
-}
-
-// The grids are only a cache. If there come to be too many, they're all taken back.
-fn Queue.index(edit self, holders: Holders, position: Size) {
-  if @block(position).grid.width == 0 {
-    if @grid_count >= max(512, 8192 / holders.width) {
-      for other in @start..@end() { @take_grid(other) }
-    }
-
-    if @spare_grids.pop() is some(spare) { @block(position).grid = spare }
-    @grid_count += 1
-  }
-
-  edit here = @block(position)
-  if here.grid.width != holders.width { here.grid = Grid.new(holders.width) }
-  here.index(holders)
-  @reach = max(@reach, @block(position).last_ticket)
-}
-
-fn Queue.take_grid(edit self, position: Size) {
-  edit here = @blocks[@order[position]]
-  if here.grid.width == 0 { return }
-  @spare_grids.push(replace(edit here.grid, Grid.new(0)))
-  here.indexed = 0
-  @grid_count -= 1
 }
 
 // Call this when a worker joins.
@@ -269,7 +243,7 @@ pub fn Queue.leap(edit self, holders: Holders, from: Size, workers: Bits) -> Siz
 fn Queue.advance_bookmark(edit self, holders: Holders, worker: Size, limit: Size) -> Size {
   var position = @position_of(@bookmarks[worker])
   while position < limit
-      and (@lanes_for(holders, position, worker) & @block(position).choosy) == 0 {
+      and (@block(position).lanes_for(holders, worker) & @block(position).choosy) == 0 {
     @bookmarks[worker] = @block(position).last_ticket + 1
     position += 1
   }

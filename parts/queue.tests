@@ -2,22 +2,23 @@ import random
 import ../features { Features }
 
 // Worker n has feature n. No worker has feature 3 at first. `waiting` has tickets.
-type Rig {
-  queue: Queue,
+type Rig<span> {
+  queue: Queue<span>,
   holders: Holders = Holders.new(),
   places: Places = Places.new(),
   jobs: List<Job> = [],
   waiting: Set<Ticket> = Set(),
 }
 
-fn Rig.join(edit self, worker: Size, feature: Size) {
-  @holders.add(worker, feature)
+fn Rig.join(edit self, worker: Size, features: [Size]) {
+  @holders.add(worker, Features.of(features))
   @queue.welcome(@holders, worker)
 }
 
 fn Rig.submit(edit self, feature: Size) {
-  (needs, slot) = (@holders.pack(Features.of([feature])), @places.claim_slot())
-  mate = if @queue.span == 2 { @places.claim_slot() } else { slot }
+  slot = @places.claim_slot()
+  needs = @holders.pack(Features.of([feature]), slot)
+  mate = if span == 2 { @places.claim_slot() } else { slot }
   @jobs.push(Job { ticket: @jobs.size + 1, slots: [slot, mate], needs: [needs, needs] })
   @toggle(@jobs.size)
 }
@@ -25,12 +26,12 @@ fn Rig.submit(edit self, feature: Size) {
 fn Rig.toggle(edit self, ticket: Ticket) {
   job = @jobs[ticket - 1]
   if @waiting.add(ticket) {
-    return @queue.add(edit @places, @holders, job, ticket % @queue.span)
+    return @queue.add(edit @places, @holders, job, ticket % span)
   }
 
   (_, index) = @places.get(job.slots[0]) else panic("it's waiting")
   expect @queue.job(index) == job and @waiting.swap_remove(ticket)
-  @queue.remove(edit @places, index, _ => true)
+  @queue.remove(edit @places, @holders, index, _ => true)
 }
 
 // Expects to find all of a worker's jobs in order, after a leap.
@@ -38,7 +39,7 @@ fn Rig.check(edit self, worker: Size) {
   var only = Bits {}, found = List<Ticket>()
   only.add(worker)
   for position in @queue.leap(@holders, @queue.start, only)..@queue.end() {
-    lanes = first_lanes(@queue.lanes_for(@holders, position, worker), @queue.span)
+    lanes = first_lanes(@queue.block(position).lanes_for(@holders, worker), span)
     expect (lanes & ~@queue.hopeful(@holders, position, only)) == 0
     each_bit(lanes, lane => {
       found.push(@queue.block(position).tickets[lane])
@@ -51,13 +52,11 @@ fn Rig.check(edit self, worker: Size) {
     .filter(ticket => @holders.can_run(worker, @jobs[ticket - 1].needs[0]))
 }
 
-test "a worker finds its jobs in order, however they came and went" (seed: u16) {
-  set_time_limit(120s)
-  var rng = random.new(seed)
-  var rig = Rig { queue: if rng.chance(0.5) { Queue.for_singles() } else { Queue.for_pairs() } }
-  for worker in 0..3 { rig.join(worker, worker) }
+fn play<span>(take empty: Queue<span>, seed: u16) {
+  var rng = random.new(seed), rig = Rig { queue: empty }
+  for worker in 0..3 { rig.join(worker, [worker]) }
   for round in 0..12 {
-    if round == 8 { rig.join(0, 3) }
+    if round == 8 { rig.join(0, [0, 3]) }
     usual = rng.below(4)
     for _ in 0..rng.below(100) {
       rig.submit(if rng.chance(0.97) { usual } else { rng.below(4) })
@@ -70,4 +69,9 @@ test "a worker finds its jobs in order, however they came and went" (seed: u16) 
 
     for worker in 0..3 { rig.check(worker) }
   }
+}
+
+test "a worker finds its jobs in order, however they came and went" (seed: u16, has_pairs: Bool) {
+  set_time_limit(120s)
+  if has_pairs { play(Queue<2>.new(), seed) } else { play(Queue<1>.new(), seed) }
 }

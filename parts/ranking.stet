@@ -7,7 +7,7 @@
 //
 // The ranks only change when a worker joins or leaves, and aren't worked out until they're needed.
 
-import ./bits { Bits, Grid, bit }
+import ./bits { Bits, Grid, bit, vector }
 import ./holders { Holders, Needs }
 
 pub type Ranking {
@@ -123,7 +123,10 @@ fn Ranking.refresh(edit self, edit holders: Holders) {
     for rank, each in @ranked { @scratch.word_of(rank) = grid.word_of(each.worker) }
     @scratch.transpose()
     for index, feature in @rarest_first.chunk_up_to(number, 64) {
-      holders.of(feature, :by_rank).copy_from(@scratch.row(63 - index))
+      for at in 0..grid.width by vector {
+        holders.piece(feature, :by_rank, at)
+          .copy_from(@scratch.row(63 - index).chunk_up_to(at / vector, vector))
+      }
     }
   }
 
@@ -137,7 +140,11 @@ fn Ranking.make_keys(edit self, holders: Holders) {
   for number, edit grid in @keys {
     features = @rarest_first.chunk_up_to(number, 64)
     for index, feature in features {
-      grid.row(63 - index).copy_from(holders.of(feature, :by_slot))
+      for at in 0..holders.width by vector {
+        grid.row(63 - index)
+          .chunk_up_to(at / vector, vector)
+          .copy_from(holders.piece(feature, :by_slot, at))
+      }
     }
 
     for index in features.size..64 { grid.row(63 - index).fill(0) }

@@ -8,22 +8,20 @@ fn lab_of(workers: [List<Size>]) -> Lab {
   for worker, features in workers {
     lab.ranking.add_slot(lab.holders.width)
     lab.ranking.flip_free(worker)
-    for feature in features {
-      lab.holders.add(worker, feature)
-      lab.ranking.recount(feature, 1)
-    }
+    lab.holders.add(worker, Features.of(features))
+    for feature in features { lab.ranking.recount(feature, 1) }
   }
 
   lab
 }
 
 fn Lab.least_rare(edit self, features: [Size]) -> Size? {
-  needs = @holders.pack(Features.of(features))
+  needs = @holders.pack(Features.of(features), 0)
   @ranking.least_rare_free(edit @holders, needs)
 }
 
 fn Lab.remove(edit self, worker: Size, feature: Size) {
-  @holders.remove(worker, feature)
+  @holders.remove(worker, Features.of([feature]))
   @ranking.recount(feature, -1)
   @ranking.flip_free(worker)
 }

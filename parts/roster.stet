@@ -22,21 +22,16 @@ pub fn Roster.add(edit self, worker: Size, take features: Features) {
     @features.push(Features.of_mask(0))
   }
 
-  features.each(feature => {
-    @holders.add(worker, feature)
-    @ranking.recount(feature, 1)
-  })
-
+  @holders.add(worker, features)
+  features.each(feature => @ranking.recount(feature, 1))
   @features[worker] = features
   @members.add(worker)
 }
 
 pub fn Roster.remove(edit self, worker: Size) {
-  replace(edit @features[worker], Features.of_mask(0)).each(feature => {
-    @holders.remove(worker, feature)
-    @ranking.recount(feature, -1)
-  })
-
+  features = replace(edit @features[worker], Features.of_mask(0))
+  @holders.remove(worker, features)
+  features.each(feature => @ranking.recount(feature, -1))
   @members.remove(worker)
 }
 

@@ -120,11 +120,7 @@ inline fn Search.conclude(edit self, board: Board, is_found: Bool, edit path: Li
     @trace(@visits.size - 1, edit path)
   } else {
     for visit in @visits {
-      board.roster.holders.write_able(
-        board.parts[visit.worker].needs,
-        edit @rescuers.words,
-        keeps: true,
-      )
+      board.roster.holders.add_able(board.parts[visit.worker].needs, edit @rescuers)
     }
   }
 
