@@ -178,10 +178,14 @@ fn Dispatcher.settle(edit self, after: Ticket) {
 // still find nothing by the time it calls, and then it's returned again when it next has a job.
 pub fn Dispatcher.next_to_wake(edit self) -> WorkerId? {
   while @matching.next_newly_taken() is some(slot) {
-    if @matching.is_taken(slot) or @workers[slot].state is :called { return @id_of(slot) }
+    if @has_task_for(slot) { return @id_of(slot) }
   }
 
   none
+}
+
+internal inline fn Dispatcher.has_task_for(self, slot: Size) -> Bool {
+  @matching.is_taken(slot) or @workers[slot].state is :called
 }
 
 // Starts the job that's assigned to a worker, or returns none if there isn't one. From then on the

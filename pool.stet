@@ -14,15 +14,25 @@ import tasks
 import ./dispatcher {
   Dispatcher, Ending, Features, JobId, Outcome, Shortage, Status, Task, WorkerId,
 }
+import ./parts/dorm { Dorm, Wakes, doze }
 
 pub port type Pool<Order: Copy + Owned> {
   dispatcher: Dispatcher = Dispatcher.new(),
-  orders: Map<JobId, Order> = Map(),
+  orders: List<Order?> = [],  // By job slot.
   reports: Deque<Report<Order>> = Deque(),
   reported: tasks.Notify,
+  served: Set<WorkerId> = Set(),
+  dorm: Dorm = Dorm.new(),
+}
 
-  // Each worker that's being served has its own, so that a job wakes only the threads it needs.
-  wakers: Map<WorkerId, tasks.Notify> = Map(),
+// The threads that wait for reports share one bed. Each worker has its own, so that a job wakes
+// only the threads it needs.
+const report_bed = 0
+
+fn bed_of(worker: WorkerId) -> Size { worker.slot + 1 }
+
+fn has_work(bed: Size, lab: Dispatcher, reports: Size) -> Bool {
+  if bed == report_bed { reports > 0 } else { lab.has_task_for(bed - 1) }
 }
 
 // A job that has ended. Its order comes back, so that a failed job can be submitted again.
@@ -46,16 +56,18 @@ pub fn Pool.add_worker(edit self, take has: Features) -> WorkerId uses tasks {
 }
 
 pub fn Pool.withdraw(edit self, worker: WorkerId) uses tasks {
+  if not @dispatcher.has_worker(worker) { return }
   @dispatcher.withdraw(worker)
-  @wake(worker)
+  @dorm.evict(bed_of(worker))
   @announce(none)
 }
 
 // Any thread may call this, such as a watchdog that has found a device dead. It doesn't interrupt
 // the worker's own thread, whose `serve` returns when its task does.
 pub fn Pool.report_failure(edit self, worker: WorkerId) uses tasks {
+  if not @dispatcher.has_worker(worker) { return }
   ending = @dispatcher.report_failure(worker)
-  @wake(worker)
+  @dorm.evict(bed_of(worker))
   @announce(ending)
 }
 
@@ -73,7 +85,8 @@ pub fn Pool.submit_pair(
 }
 
 fn Pool.keep_order(edit self, job: JobId, take order: Order) -> JobId uses tasks {
-  @orders[job] = order
+  while @orders.size <= job.slot { @orders.push(none) }
+  @orders[job.slot] = order
   @announce(none)
   job
 }
@@ -82,7 +95,7 @@ fn Pool.keep_order(edit self, job: JobId, take order: Order) -> JobId uses tasks
 pub fn Pool.cancel(edit self, job: JobId) -> Order? uses tasks {
   if not @dispatcher.cancel(job) { return none }
   @announce(none)
-  @orders.swap_remove(job)
+  @orders[job.slot].take()
 }
 
 pub fn Pool.status(self, job: JobId) -> Status { @dispatcher.status(job) }
@@ -101,14 +114,21 @@ pub fn serve<Order: Copy + Owned, E: Copy>(
   run: concurrent fn(Task, Order) fails E,
 ) fails E | tasks.StopReport | AlreadyServed uses tasks {
   waker = pool.attach(worker)
-  while waker.wait_for_item(() => pool.next_turn(worker)) is :ok(:run(task, order)) {
+  var next: Turn<Order>? = none
+  loop {
+    if next is none {
+      next = wait_for(waker, is_dozing => pool.next_turn(worker, waker, is_dozing))
+    }
+
+    some(:run(task, order)) = next.take() else break
     tasks.isolated(() => run(task, order)) catch failure {
       pool.detach(worker)
       fail failure
     }
 
     if tasks.is_canceled() { break }
-    pool.finish(worker)
+    next = pass_on(pool.finish(worker, waker))
+    if next is none { _ = waker.wait(doze) }
   }
 
   pool.detach(worker)
@@ -117,50 +137,107 @@ pub fn serve<Order: Copy + Owned, E: Copy>(
 // Waits for a job to end, or returns none at a cancel or a deadline. Each job that has started gets
 // exactly one report, which the pool keeps until it's collected.
 pub fn next_report<Order: Copy + Owned>(pool: port Pool<Order>) -> Report<Order>? uses tasks {
-  next = pool.report_waker().wait_for_item(() => pool.take_report())
-  if take next is :ok(report) { report } else { none }
+  if tasks.may_wait() and take pool.take_report() is some(ready) { return ready }
+  report = wait_for(pool.report_waker(), is_dozing => pool.await_report(is_dozing))
+  if report is none { pool.stop_awaiting_report() }
+  report
+}
+
+// What a thread found when it looked, if anything, and the wakes that it has to send.
+internal data Found<T> { item: T?, wakes: Wakes }
+
+fn pass_on<T: Owned>(take found: Found<T>) -> T? uses tasks {
+  found.wakes.send()
+  take found.item
+}
+
+// Calls `look` until it finds something, or returns none at a cancel or a deadline. `look` is told
+// whether the next wait will be just a doze.
+fn wait_for<T: Owned>(waker: tasks.Notify, look: fn(Bool) -> Found<T>) -> T? uses tasks {
+  var is_dozing = true
+  while tasks.may_wait() {
+    if take pass_on(look(is_dozing)) is some(item) { return item }
+    is_dozing = waker.wait(if is_dozing { doze } else { forever }) is :woke
+  }
+
+  none
 }
 
 internal type Turn<Order> = run(Task, Order) | leave
 
 internal fn Pool.attach(edit self, worker: WorkerId) -> tasks.Notify fails AlreadyServed
     uses tasks {
-  if @wakers.has(worker) { fail AlreadyServed { worker } }
-  @wakers.get_or_insert(worker, tasks.Notify.new())
+  if not @served.add(worker) { fail AlreadyServed { worker } }
+  tasks.Notify.new()
 }
 
 // A worker that has no thread can't do what it's given, so it counts as failed if it's still here.
 internal fn Pool.detach(edit self, worker: WorkerId) uses tasks {
-  _ = @wakers.swap_remove(worker)
+  _ = @served.swap_remove(worker)
   @report_failure(worker)
 }
 
-internal fn Pool.next_turn(edit self, worker: WorkerId) -> Turn<Order>? {
-  if not @dispatcher.has_worker(worker) { return :leave }
-  task = try (@dispatcher.start(worker) catch _ { panic("a worker's one thread is between tasks") })
-  :run(task, @orders.get(task.job) else panic("an order is kept until its job ends"))
+internal fn Pool.next_turn(
+  edit self,
+  worker: WorkerId,
+  waker: tasks.Notify,
+  is_dozing: Bool,
+) -> Found<Turn<Order>> {
+  item = @start(worker, waker, is_dozing)
+  Found { item, wakes: @take_wakes() }
 }
 
-internal fn Pool.finish(edit self, worker: WorkerId) uses tasks {
-  if not @dispatcher.has_worker(worker) { return }  // Another thread has reported it as failed.
-  @announce(@dispatcher.finish(worker) catch _ {
-    panic("a worker's one thread was running a task")
-  })
+// Also starts the worker's next task, which saves taking the lock again.
+internal fn Pool.finish(edit self, worker: WorkerId, waker: tasks.Notify) -> Found<Turn<Order>>
+    uses tasks {
+  // It's gone if another thread has reported it as failed.
+  if @dispatcher.has_worker(worker) {
+    @record(@dispatcher.finish(worker) catch _ {
+      panic("a worker's one thread was running a task")
+    })
+  }
+
+  @next_turn(worker, waker, true)
+}
+
+fn Pool.start(edit self, worker: WorkerId, waker: tasks.Notify, is_dozing: Bool) -> Turn<Order>? {
+  if not @dispatcher.has_worker(worker) { return :leave }
+  @dorm.arrive(bed_of(worker))
+  started = @dispatcher.start(worker) catch _ { panic("a worker's one thread is between tasks") }
+  if started is none { @dorm.lie_down(bed_of(worker), waker, is_dozing) }
+  task = try started
+  :run(task, @orders[task.job.slot] else panic("an order is kept until its job ends"))
 }
 
 internal fn Pool.report_waker(self) -> tasks.Notify { @reported }
 
 internal fn Pool.take_report(edit self) -> Report<Order>? { @reports.pop_front() }
 
-// Every change to the dispatcher has to be followed by this, with the job that it ended, if any.
-fn Pool.announce(edit self, ending: Ending?) uses tasks {
-  while @dispatcher.next_to_wake() is some(worker) { @wake(worker) }
-  Ending { job, outcome } = ending else return
-  order = @orders.swap_remove(job) else panic("an order is kept until its job ends")
-  @reports.push_back(Report { job, order, outcome })
-  @reported.wake_all()
+internal fn Pool.await_report(edit self, is_dozing: Bool) -> Found<Report<Order>> {
+  @dorm.arrive_from_shared(report_bed)
+  if @reports.is_empty() { @dorm.lie_down(report_bed, @reported, is_dozing) }
+  Found { item: @reports.pop_front(), wakes: @take_wakes() }
 }
 
-fn Pool.wake(self, worker: WorkerId) uses tasks {
-  if @wakers.get(worker) is some(waker) { waker.wake_all() }
+internal fn Pool.stop_awaiting_report(edit self) uses tasks {
+  @dorm.arrive_from_shared(report_bed)
+  @announce(none)
+}
+
+// Every change that a caller makes has to be followed by this, with the job that it ended, if any.
+fn Pool.announce(edit self, ending: Ending?) uses tasks {
+  @record(ending)
+  @dorm.keep_one_coming(bed => has_work(bed, @dispatcher, @reports.size))
+}
+
+fn Pool.take_wakes(edit self) -> Wakes {
+  @dorm.take_wakes(bed => has_work(bed, @dispatcher, @reports.size))
+}
+
+fn Pool.record(edit self, ending: Ending?) uses tasks {
+  while @dispatcher.next_to_wake() is some(worker) { @dorm.rouse(bed_of(worker)) }
+  Ending { job, outcome } = ending else return
+  order = @orders[job.slot].take() else panic("an order is kept until its job ends")
+  @reports.push_back(Report { job, order, outcome })
+  @dorm.rouse(report_bed)
 }

@@ -174,3 +174,51 @@ fn expect_to_wake(sleeper: WorkerId, change: fn()) {
     () => serve_and_log(sleeper),
   )
 }
+
+// At 1 ms the other tasks are dozing, and at 1 s they're asleep.
+test "a burst of jobs starts every worker at once, and reaches every collector" {
+  pause = each(1ms, 1s)
+  workers = List.filled_by(6, _ => Lab.add_worker(anything))
+  since = Clock.monotonic()
+  tasks.each_index(13, task => match task {
+    0..=5 => serve(Lab, workers[task], (_, _) => { _ = tasks.sleep(2ms) })
+    6..=11 => {
+      expect next_report(Lab) is not none
+      expect Clock.monotonic() - since < pause + 3ms
+    }
+    else => {
+      _ = tasks.sleep(pause)
+      for order in 0..6 { _ = Lab.submit(anything, order) }
+      _ = tasks.sleep(1s)
+      for worker in workers { Lab.withdraw(worker) }
+    }
+  })
+}
+
+test "a worker whose thread is held up delays another by no more than a doze" {
+  (held_up, other) = (Lab.add_worker(camera), Lab.add_worker(anything))
+  _ = Lab.next_turn(held_up, Lab.attach(held_up), false)
+  _ = tasks.all(
+    () => {
+      _ = tasks.sleep(each(1ms, 1s))
+      _ = [Lab.submit(camera, 1), Lab.submit(anything, 2)]
+      _ = tasks.sleep(doze)
+      expect Runs.all().map(run => run.order) == [2]
+      Lab.withdraw(other)
+    },
+    () => serve_and_log(other),
+  )
+}
+
+test "collectors that come and go on several threads each get a report" {
+  worker = Lab.add_worker(anything)
+  simulate(only: [], () => cores.each(6, thread => {
+    _ = tasks.sleep(doze / 2 * Sim.below(5))
+    match thread {
+      0 => serve(Lab, worker, (_, order) => if order == 2 { Lab.withdraw(worker) })
+      1 => for order in 0..3 { _ = Lab.submit(anything, order) }
+      2 => expect tasks.limit_waits(0s, () => next_report(Lab)) is none
+      else => expect next_report(Lab) is not none
+    }
+  }))
+}
