@@ -134,6 +134,7 @@ pub fn Dispatcher.submit(edit self, take needs: Features) -> JobId {
 pub fn Dispatcher.submit_pair(edit self, take first: Features, take second: Features) -> JobId {
   (a, b) = (@matching.places.claim_slot(), @matching.places.claim_slot())
   slots: [Size; 2] = [min(a, b), max(a, b)]
+  @matching.places.unset(slots[1])
   edit holders = @matching.board.roster.holders
   needs = [holders.pack(first, slots[0]), holders.pack(second, slots[1])]
   @admit(Job { ticket: @last_ticket + 1, slots, needs })
@@ -292,7 +293,8 @@ pub fn Dispatcher.has_worker(self, worker: WorkerId) -> Bool {
 
 // Says where a job is, or returns none if it has ended.
 inline fn Dispatcher.locate(self, id: JobId) -> (Area, Size)? {
-  (area, index) = try @matching.places.get(id.slot)
+  if not @matching.places.has(id.slot) { return none }
+  (area, index) = @matching.places.get(id.slot)
   ticket = if area is :on_worker {
     @part_on(index).ticket
   } else {

@@ -203,3 +203,11 @@ test "a job that once had nowhere to go can move after a worker joins" {
   _ = lab.add_worker(of([:camera, :gps]))
   expect lab.status(lab.submit(of([:thermal]))) == on(both)
 }
+
+test "an ended job isn't mistaken for the second half of a waiting pair" {
+  var lab = Dispatcher.new()
+  earlier = [lab.submit(anything), lab.submit(anything)]
+  expect lab.cancel(earlier[1]) and lab.cancel(earlier[0])
+  _ = lab.submit_pair(anything, anything)
+  expect earlier.all(job => lab.status(job) == :ended)
+}

@@ -23,7 +23,7 @@ pub type Backlog {
 }
 
 // Up to this many idle workers are matched with a block of pairs one by one.
-const most_few = 6
+const most_few = 3
 
 // A job that fits, and its index in its queue.
 type Pick { ticket: Ticket, index: Size }

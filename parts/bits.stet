@@ -44,16 +44,15 @@ pub inline fn Bits.each(self, visit: fn(Size)) {
 }
 
 // Sets `found` to the members that are in both sets, from the lowest.
-pub simd fn Bits.list_shared(self, other: Bits, edit found: List<Size>) {
+pub inline fn Bits.list_shared(self, other: Bits, edit found: List<Size>) {
   found.clear()
-  if @words.size == narrow {
-    for index in 0..narrow {
-      each_bit(@words[index] & other.words[index], offset => found.push(index * 64 + offset))
-    }
-
-    return
+  if @words.size != narrow { return @list_shared_widely(other, edit found) }
+  for index in 0..narrow {
+    each_bit(@words[index] & other.words[index], offset => found.push(index * 64 + offset))
   }
+}
 
+simd fn Bits.list_shared_widely(self, other: Bits, edit found: List<Size>) {
   for at in 0..@words.size by vector {
     (mine, theirs) = (@words[at..at + vector], other.words[at..at + vector])
     var touched: u64 = 0
@@ -68,8 +67,13 @@ pub simd fn Bits.list_shared(self, other: Bits, edit found: List<Size>) {
   }
 }
 
-// A set that's emptied from the lowest member. `busy` says which of its words aren't zero.
-pub type Worklist { members: Bits = Bits {}, busy: Bits = Bits { words: [0] } }
+// A set that's emptied from the lowest member. `busy` says which of its words aren't zero, and its
+// own words are all zero before `start`.
+pub type Worklist {
+  members: Bits = Bits { words: [] },
+  busy: Bits = Bits { words: [] },
+  start: Size = 0,
+}
 
 pub fn Worklist.new() -> Worklist { Worklist {} }
 
@@ -78,20 +82,27 @@ pub fn Worklist.widen(edit self, width: Size) {
   @busy.widen(width.ceil_div(64))
 }
 
+pub inline fn Worklist.has(self, member: Size) -> Bool { @members.has(member) }
+
 pub inline fn Worklist.add(edit self, member: Size) {
   @members.add(member)
   @busy.add(member / 64)
+  @start = min(@start, member / (64 * 64))
 }
 
 pub inline fn Worklist.pop_lowest(edit self) -> Size? {
-  for group, edit busy in @busy.words {
-    if busy == 0 { continue }
-    index = group * 64 + busy.trailing_zeros()
-    word = @members.words[index]
-    rest = word & (word - 1)
-    @members.words[index] = rest
-    busy &= busy - u64(Int(rest == 0))
-    return index * 64 + word.trailing_zeros()
+  while @start < @busy.words.size {
+    edit busy = @busy.words[@start]
+    if busy != 0 {
+      index = @start * 64 + busy.trailing_zeros()
+      word = @members.words[index]
+      rest = word & (word - 1)
+      @members.words[index] = rest
+      busy &= busy - u64(Int(rest == 0))
+      return index * 64 + word.trailing_zeros()
+    }
+
+    @start += 1
   }
 
   none

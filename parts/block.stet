@@ -61,6 +61,13 @@ pub inline fn Block.push(edit self, holders: Holders, job: Job, span: Size, choo
   lane
 }
 
+pub fn Block.prefetch(self) {
+  for lane in 0..64 by 8 {
+    @tickets.prefetch(lane)
+    @lanes.slots.prefetch(lane)
+  }
+}
+
 pub fn Block.clear(edit self) { (@filled, @waiting, @choosy, @watched) = (0, 0, 0, 0) }
 
 // Returns the waiting lanes that a worker could do.

@@ -3,6 +3,7 @@
 // A job is a small value that's moved to wherever it's needed, so only a call that starts from a
 // job's id has to read the table.
 
+import ./bits { Worklist }
 import ./holders { Needs }
 
 // Which of a paired job's two workers is meant. A single-worker job has only a first.
@@ -39,29 +40,34 @@ pub fn Part.join(self, mate: Part) -> Job {
 
 pub type Area = on_worker | among_singles | among_pairs | stranded
 
-// An area and an index within it, in one word. A vacant slot's is negative, and links it to the
-// next vacant one.
-pub type Places { codes: List<Int> = [], next_vacant: Size = 0 }
+// Each code is an area and an index within it. A job gets the lowest vacant slot, so that the jobs
+// of a burst have theirs in order, and don't each miss the cache.
+pub type Places { codes: List<Int> = [], vacant: Worklist = Worklist.new() }
 
 pub fn Places.new() -> Places { Places {} }
 
-pub inline fn Places.claim_slot(edit self) -> Size {
-  slot = @next_vacant
-  if slot == @codes.size { @codes.push(-2 - slot) }
-  @next_vacant = -1 - @codes[slot]
-  slot
+pub inline fn Places.claim_slot(edit self) -> Size { @vacant.pop_lowest() else @add_slot() }
+
+fn Places.add_slot(edit self) -> Size {
+  @codes.push(0)
+  @vacant.widen(@codes.size.ceil_div(64))
+  @codes.size - 1
 }
 
-pub inline fn Places.vacate(edit self, slot: Size) {
-  @codes[slot] = -1 - @next_vacant
-  @next_vacant = slot
-}
+pub inline fn Places.vacate(edit self, slot: Size) { @vacant.add(slot) }
+
+// A pair's second slot has no place until it's assigned, and an old id mustn't find one there.
+pub inline fn Places.unset(edit self, slot: Size) { @codes[slot] = -1 }
 
 pub inline fn Places.set(edit self, slot: Size, area: Area, index: Size) {
   @codes[slot] = index * 4 + Int(area)
 }
 
-pub inline fn Places.get(self, slot: Size) -> (Area, Size)? {
-  code = try @codes.get(slot)
-  if code < 0 { none } else { (Area.all[code % 4], Size(code / 4)) }
+pub inline fn Places.has(self, slot: Size) -> Bool {
+  slot < @codes.size and not @vacant.has(slot) and @codes[slot] >= 0
+}
+
+pub inline fn Places.get(self, slot: Size) -> (Area, Size) {
+  code: Size = @codes[slot]
+  (Area.all[code % 4], code / 4)
 }

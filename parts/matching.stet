@@ -95,9 +95,7 @@ pub inline fn Matching.is_taken(self, worker: Size) -> Bool {
 }
 
 // Returns the worker that has the other part of an unstarted job, or the same one if it's unpaired.
-pub inline fn Matching.worker_of_mate(self, part: Part) -> Size {
-  (@places.get(part.mate) else panic("an assigned job's slots aren't vacant")).1
-}
+pub inline fn Matching.worker_of_mate(self, part: Part) -> Size { @places.get(part.mate).1 }
 
 // Places a job that's younger than all others, and so can't bump any, or else returns false.
 pub inline fn Matching.place_arrival(edit self, job: Job) -> Bool {

@@ -6,8 +6,8 @@ import ./holders { Holders }
 import ./jobs { Area, Job, Places, Ticket }
 
 // A block with this few waiting lanes is merged into the one before it, if there's room.
-const sparse = 12
-const roomy = 48
+const sparse = 16
+const roomy = 56
 
 // Each job has `span` lanes.
 pub type Queue<span> {
@@ -182,6 +182,9 @@ fn Queue.tidy(
 // Closes the gap from whichever end is nearer.
 fn Queue.delete(edit self, position: Size) {
   @vacant.push(@order[position])
+
+  // The blocks that follow one that has run out are the next to be used.
+  if position + 2 < @end() { @block(position + 2).prefetch() }
   if position - @start > @end() - position {
     _ = @order.remove(position)
     return

@@ -29,7 +29,7 @@ fn Rig.toggle(edit self, ticket: Ticket) {
     return @queue.add(edit @places, @holders, job, ticket % span)
   }
 
-  (_, index) = @places.get(job.slots[0]) else panic("it's waiting")
+  (_, index) = @places.get(job.slots[0])
   expect @queue.job(index) == job and @waiting.swap_remove(ticket)
   @queue.remove(edit @places, @holders, index, _ => true)
 }
