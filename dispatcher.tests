@@ -211,3 +211,28 @@ test "an ended job isn't mistaken for the second half of a waiting pair" {
   _ = lab.submit_pair(anything, anything)
   expect earlier.all(job => lab.status(job) == :ended)
 }
+
+test "a pile of alike pairs keeps its order once it has been lined up" {
+  var lab = Dispatcher.new()
+  phones = [of([:nfc]), of([:nfc]), anything, anything].map(has => lab.add_worker(has))
+  _ = lab.add_worker(anything)
+  _ = lab.submit(of([:nfc]))
+  _ = lab.start(phones[0])
+  var pairs = List.filled_by(100, _ => lab.submit_pair(of([:nfc]), of([:nfc])))
+  for _ in 0..20 {
+    _ = lab.submit(anything)
+    _ = lab.start(phones[2])
+    _ = lab.finish(phones[2])
+  }
+
+  expect lab.locate(pairs[1]) is some((:in_line, _))
+  expect lab.lacks(pairs[1]) == [Shortage { role: :second, lack: :idle_worker }]
+  for at in [99, 50, 1, 0] { expect lab.cancel(pairs.remove(at)) }
+  _ = lab.finish(phones[0])
+  for pair in pairs {
+    for phone in phones[..2] { expect lab.start(phone)?.job == pair }
+    for phone in phones[..2] { _ = lab.finish(phone) }
+  }
+
+  expect lab.start(phones[0]) is none
+}

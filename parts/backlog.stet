@@ -4,6 +4,7 @@ import ./bits { Bits, bit }
 import ./block { first_lanes, mates_of }
 import ./holders { Holders, Needs }
 import ./jobs { Area, Job, Ticket }
+import ./lines { Lines, kind_of }
 import ./matching { Matching }
 import ./queue { Queue }
 import ./stranded { Stranded }
@@ -16,6 +17,11 @@ pub type Backlog {
   pairs: Queue<2> = Queue<2>.new(),
   stranded: Stranded = Stranded.new(),
 
+  // Most pairs are unlike each other, so they're only lined up once passes over them have proved
+  // slow. `strain` measures that, in about the time that it takes to skip a block.
+  lines: Lines = Lines.new(),
+  strain: Int = 0,
+
   // These last for one pass over a queue.
   open: Bits = Bits {},    // The idle workers that haven't been found to be of no use.
   few: List<Size> = [],    // All of the idle workers, if there are only a few.
@@ -24,6 +30,11 @@ pub type Backlog {
 
 // Up to this many idle workers are matched with a block of pairs one by one.
 const most_few = 3
+
+const strain_of_a_try = 8
+const strain_of_a_leap = 32
+const strain_of_a_usual_pass = 16
+const strain_of_lining_up_a_block = 512
 
 // A job that fits, and its index in its queue.
 type Pick { ticket: Ticket, index: Size }
@@ -50,24 +61,55 @@ pub inline fn Backlog.job(self, area: Area, index: Size) -> Job {
   match area {
     :among_singles => @singles.job(index)
     :among_pairs => @pairs.job(index)
+    :in_line => @lines.job(index)
     :stranded => @stranded.job(index)
     :on_worker => panic("the job is waiting")
   }
 }
 
 pub inline fn Backlog.remove(edit self, edit matching: Matching, area: Area, index: Size) {
-  roster = matching.board.roster
+  if area is :among_singles {
+    dequeue(edit @singles, edit @stranded, edit matching, index)
+  } else {
+    @remove_other(edit matching, area, index)
+  }
+}
+
+fn Backlog.remove_other(edit self, edit matching: Matching, area: Area, index: Size) {
+  job = @job(area, index)
   match area {
-    :among_singles =>
-      @singles.remove(edit matching.places, roster.holders, index, job => roster.can_run(job))
-    :among_pairs =>
-      @pairs.remove(edit matching.places, roster.holders, index, job => roster.can_run(job))
+    :among_pairs => dequeue(edit @pairs, edit @stranded, edit matching, index)
     :stranded => _ = @stranded.remove(edit matching.places, index)
-    :on_worker => panic("the job is waiting")
+    :in_line => _ = @lines.remove(kind_of(matching.board.roster.holders, job), index)
+    :among_singles | :on_worker => panic("the job is waiting elsewhere")
   }
 
-  while (@singles.dropped.pop() else @pairs.dropped.pop()) is some(job) {
-    @stranded.add(edit matching.places, roster, job)
+  if area is :in_line or @lines.is_empty() or not job.is_pair() { return }
+  next = @lines.pop_oldest(kind_of(matching.board.roster.holders, job)) else return
+  @add(edit matching, next)
+}
+
+inline fn dequeue<span>(
+  edit from: Queue<span>,
+  edit aside: Stranded,
+  edit matching: Matching,
+  index: Size,
+) {
+  roster = matching.board.roster
+  from.remove(edit matching.places, roster.holders, index, job => roster.can_run(job))
+  while from.dropped.pop() is some(job) { aside.add(edit matching.places, roster, job) }
+}
+
+// Leaves only the oldest pair of each kind in the queue.
+fn Backlog.line_up_pairs(edit self, edit matching: Matching) {
+  @strain = 0
+  var seen = Set<lines.Kind>()
+  for pair in @pairs.list() {
+    kind = kind_of(matching.board.roster.holders, pair)
+    if not seen.add(kind) and matching.places.get(pair.slots[0]) is (:among_pairs, index) {
+      dequeue(edit @pairs, edit @stranded, edit matching, index)
+      @lines.add(edit matching.places, kind, pair)
+    }
   }
 }
 
@@ -240,12 +282,17 @@ fn Backlog.place_oldest_pair(
   after: Ticket,
   rival: Pick?,
 ) -> Ticket? {
+  if @strain > strain_of_lining_up_a_block * (@pairs.end() - @pairs.start) {
+    @line_up_pairs(edit matching)
+  }
+
   var before = rival?.ticket else Int.max_value()
   if matching.board.free_count < 2 { before = min(before, matching.youngest) }
   var pass = Pass.new(@pairs.position_of(after + 1))
   if not @pairs.begins_before(pass.position, before) { return none }
 
   @open.copy_from(matching.board.idle)
+  @strain = max(0, @strain - strain_of_a_usual_pass)
   @vital.clear()
   @few.clear()
   if matching.board.free_count + matching.board.taken_count <= most_few {
@@ -253,6 +300,7 @@ fn Backlog.place_oldest_pair(
   }
 
   while @pairs.begins_before(pass.position, before) {
+    @strain += 1
     var lanes = @hopeful_pairs(matching.board.roster.holders, pass.position)
     while lanes != 0 {
       lane = lanes.trailing_zeros()
@@ -265,7 +313,10 @@ fn Backlog.place_oldest_pair(
       }
     }
 
-    if pass.step() { pass.leap(edit @pairs, matching.board.roster.holders, @open) }
+    if pass.step() {
+      @strain += strain_of_a_leap
+      pass.leap(edit @pairs, matching.board.roster.holders, @open)
+    }
   }
 
   none
@@ -295,6 +346,7 @@ inline fn Backlog.hopeful_pairs(edit self, holders: Holders, position: Size) -> 
 
 // Says whether a pair has been placed, or returns none if neither it nor any younger one can be.
 fn Backlog.try_pair(edit self, edit matching: Matching, position: Size, lane: Size) -> Bool? {
+  @strain += strain_of_a_try
   job = @pairs.block(position).job(lane, 2)
   choosy = Int((@pairs.block(position).choosy & bit(lane)) == 0)
   for role in [choosy, 1 - choosy] {

@@ -127,6 +127,12 @@ pub inline fn Holders.each_feature(self, needs: Needs, visit: fn(Size)) {
   }
 }
 
+pub fn Holders.unpack(self, needs: Needs) -> Features {
+  var features = Features.of_mask(0)
+  @each_feature(needs, feature => features.add(feature))
+  features
+}
+
 // Returns one word of the set of workers that have a feature.
 pub inline fn Holders.word_with(self, feature: Size, index: Size) -> u64 {
   if @has_row(row_of(feature)) { @cell(row_of(feature), index) } else { 0 }

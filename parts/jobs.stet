@@ -38,7 +38,7 @@ pub fn Part.join(self, mate: Part) -> Job {
   Job { ticket: @ticket, slots: [first.slot, second.slot], needs: [first.needs, second.needs] }
 }
 
-pub type Area = on_worker | among_singles | among_pairs | stranded
+pub type Area = on_worker | among_singles | among_pairs | in_line | stranded
 
 // Each code is an area and an index within it. A job gets the lowest vacant slot, so that the jobs
 // of a burst have theirs in order, and don't each miss the cache.
@@ -60,7 +60,7 @@ pub inline fn Places.vacate(edit self, slot: Size) { @vacant.add(slot) }
 pub inline fn Places.unset(edit self, slot: Size) { @codes[slot] = -1 }
 
 pub inline fn Places.set(edit self, slot: Size, area: Area, index: Size) {
-  @codes[slot] = index * 4 + Int(area)
+  @codes[slot] = index * 8 + Int(area)
 }
 
 pub inline fn Places.has(self, slot: Size) -> Bool {
@@ -69,5 +69,5 @@ pub inline fn Places.has(self, slot: Size) -> Bool {
 
 pub inline fn Places.get(self, slot: Size) -> (Area, Size) {
   code: Size = @codes[slot]
-  (Area.all[code % 4], code / 4)
+  (Area.all[code % 8], code / 8)
 }

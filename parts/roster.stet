@@ -68,11 +68,9 @@ pub fn Roster.rarest_of(self, needs: Needs) -> (Size?, Int) {
 
 // Returns the needs that the closest worker doesn't meet, or none if there are no workers.
 pub fn Roster.fewest_missing(self, needs: Needs) -> Features? {
-  var closest: Size? = none, most = -1, wanted = Features.of_mask(0), wanted_count = 0
-  @holders.each_feature(needs, feature => {
-    wanted.add(feature)
-    wanted_count += 1
-  })
+  wanted = @holders.unpack(needs)
+  var closest: Size? = none, most = -1, wanted_count = 0
+  wanted.each(_ => { wanted_count += 1 })
 
   // This counts what 64 workers have at once. Each word has one binary digit of all their counts.
   var digits = List.filled(u64(wanted_count).bit_width(), u64(0))

@@ -1,0 +1,44 @@
+// Waiting pairs that stand in line behind an older one with the same needs. If that one doesn't fit
+// then none behind it does, so they're kept out of the queue, and come back to it one at a time.
+
+import sorted { SortedMap }
+import ../features { Features }
+import ./holders { Holders }
+import ./jobs { Job, Places, Ticket }
+
+pub type Kind = (Features, Features)
+
+pub fn kind_of(holders: Holders, pair: Job) -> Kind {
+  (holders.unpack(pair.needs[0]), holders.unpack(pair.needs[1]))
+}
+
+// A line has the first slot of each of its pairs, and is never empty.
+pub type Lines {
+  by_kind: Map<Kind, SortedMap<Ticket, Size>> = Map(),
+  by_slot: Map<Size, Job> = Map(),
+}
+
+pub fn Lines.new() -> Lines { Lines {} }
+
+pub fn Lines.is_empty(self) -> Bool { @by_slot.is_empty() }
+
+pub fn Lines.job(self, slot: Size) -> Job { @by_slot[slot] }
+
+pub fn Lines.add(edit self, edit places: Places, kind: Kind, pair: Job) {
+  slot = pair.slots[0]
+  _ = @by_kind.get_or_insert(kind, SortedMap.new()).put(pair.ticket, slot)
+  @by_slot[slot] = pair
+  places.set(slot, :in_line, slot)
+}
+
+pub fn Lines.remove(edit self, kind: Kind, slot: Size) -> Job {
+  pair = @by_slot.swap_remove(slot) else panic("the pair is in a line")
+  _ = @by_kind[kind].remove(pair.ticket)
+  if @by_kind[kind].is_empty() { _ = @by_kind.swap_remove(kind) }
+  pair
+}
+
+pub fn Lines.pop_oldest(edit self, kind: Kind) -> Job? {
+  slot = (try (try @by_kind.get(kind)).first()).value
+  @remove(kind, slot)
+}
