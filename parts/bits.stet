@@ -39,6 +39,11 @@ pub fn Bits.clear(edit self) { @words.fill(0) }
 
 pub fn Bits.copy_from(edit self, other: Bits) { @words.copy_from(other.words) }
 
+pub fn Bits.first(self) -> Size? {
+  index = try @words.find_where(word => word != 0)
+  index * 64 + @words[index].trailing_zeros()
+}
+
 pub inline fn Bits.each(self, visit: fn(Size)) {
   for index, word in @words { each_bit(word, offset => visit(index * 64 + offset)) }
 }

@@ -6,14 +6,20 @@
 // are numbered by rank, so the least rare worker that will do is just the first bit of an AND.
 //
 // The ranks only change when a worker joins or leaves, and aren't worked out until they're needed.
+// If workers come and go so often that this wouldn't pay, each question is answered by `sift`.
 
 import ./bits { Bits, Grid, bit, vector }
 import ./holders { Holders, Needs }
+
+// Ranking the workers costs about as much as sifting them this many times.
+const most_sifts = 8
 
 pub type Ranking {
   counts: List<Size> = [],        // How many workers have each feature.
   rarest_first: List<Size> = [],  // The features that some worker has.
   is_stale: Bool = false,
+  questions: Int = 0,              // Since the ranks last went stale.
+  is_worth_ranking: Bool = false,  // Whether it paid the time before.
   rank_of: List<Size> = [],
   ranked: List<Ranked> = [],
   free: Bits = Bits {},
@@ -35,8 +41,7 @@ pub fn Ranking.add_slot(edit self, width: Size) {
   @ranked.push(Ranked { top: 0, worker: @ranked.size })
   @free.widen(width)
   @taken.widen(width)
-  if @scratch.width != width { (@keys, @scratch) = ([], Grid.new(width)) }
-  @is_stale = true
+  @go_stale()
 }
 
 pub fn Ranking.count_of(self, feature: Size) -> Size { @counts.get(feature) else 0 }
@@ -47,11 +52,23 @@ pub fn Ranking.recount(edit self, feature: Size, change: Int) {
   if @counts[feature] > 0 { _ = @rarest_first.remove(@position_of(feature)) }
   @counts[feature] += change
   if @counts[feature] > 0 { @rarest_first.insert(@position_of(feature), feature) }
-  @is_stale = true
+  @go_stale()
 }
 
 fn Ranking.position_of(self, feature: Size) -> Size {
   @rarest_first.partition_point(other => (@counts[other], other) < (@counts[feature], feature))
+}
+
+fn Ranking.go_stale(edit self) {
+  if @questions > 0 { @is_worth_ranking = @questions > most_sifts }
+  (@is_stale, @questions) = (true, 0)
+}
+
+// Counts a question, and says whether the ranks can be used to answer it.
+inline fn Ranking.consult(edit self, edit holders: Holders) -> Bool {
+  @questions += 1
+  if @is_stale and (@is_worth_ranking or @questions > most_sifts) { @refresh(edit holders) }
+  not @is_stale
 }
 
 pub inline fn Ranking.flip_free(edit self, worker: Size) { @free.flip(@rank_of[worker]) }
@@ -63,12 +80,46 @@ pub inline fn Ranking.each_taken(self, visit: fn(Size)) {
 }
 
 // Returns the free worker that meets some needs, and would be missed least.
-pub inline fn Ranking.least_rare_free(edit self, edit holders: Holders, needs: Needs) -> Size? {
-  if @is_stale { @refresh(edit holders) }
+pub inline fn Ranking.least_rare_free(
+  edit self,
+  edit holders: Holders,
+  idle: Bits,
+  needs: Needs,
+) -> Size? {
+  if not @consult(edit holders) { return @sift_free(holders, idle, needs) }
   @ranked[try holders.first_able(needs, @free, :by_rank)].worker
 }
 
-// Says whether there is one. Call `least_rare_free` first, to bring the ranks up to date.
+fn Ranking.sift_free(self, holders: Holders, idle: Bits, needs: Needs) -> Size? {
+  var able = copy idle
+  for index, edit word in able.words { word &= holders.word(needs, index) }
+  @each_taken(worker => able.remove(worker))
+  @sift(holders, edit able, keeps_rarest: false)
+  able.first()
+}
+
+// Leaves only the rarest of some workers, or only the least rare.
+fn Ranking.sift(self, holders: Holders, edit workers: Bits, keeps_rarest: Bool) {
+  flip = if keeps_rarest { 0 } else { u64.max_value() }
+  var kept = copy workers
+  for feature in @rarest_first {
+    var any_kept: u64 = 0
+    for at in 0..holders.width by vector {
+      for k, having in holders.piece(feature, :by_slot, at) {
+        kept.words[at + k] = workers.words[at + k] & (having ^ flip)
+        any_kept |= kept.words[at + k]
+      }
+    }
+
+    if any_kept != 0 { swap(edit workers, edit kept) }
+  }
+}
+
+pub inline fn Ranking.bring_up_to_date(edit self, edit holders: Holders) {
+  if @is_stale { @refresh(edit holders) }
+}
+
+// Says whether any free worker meets some needs. Call `bring_up_to_date` first.
 pub inline fn Ranking.has_free_for(self, holders: Holders, needs: Needs) -> Bool {
   if @is_stale { panic("the ranks are up to date") }
   holders.is_any_able(needs, @free, :by_rank)
@@ -81,7 +132,14 @@ pub inline fn Ranking.rarest_taken(
   than: Size,
   test: fn(Holders, Size) -> Bool,
 ) -> Size? {
-  if @is_stale { @refresh(edit holders) }
+  if not @consult(edit holders) {
+    var rivals = Bits { words: List.filled(holders.width, u64(0)) }
+    rivals.add(than)
+    @each_taken(worker => if test(holders, worker) { rivals.add(worker) })
+    @sift(holders, edit rivals, keeps_rarest: true)
+    return if rivals.has(than) { none } else { rivals.first() }
+  }
+
   rank = try @last_taken_above(@rank_of[than], worker => test(holders, worker))
   if @are_alike(rank, @rank_of[than]) { return none }
   if not @are_alike(rank - 1, rank) { return @ranked[rank].worker }
@@ -112,6 +170,7 @@ inline fn Ranking.are_alike(self, rank: Size, other_rank: Size) -> Bool {
 }
 
 fn Ranking.refresh(edit self, edit holders: Holders) {
+  if @scratch.width != holders.width { (@keys, @scratch) = ([], Grid.new(holders.width)) }
   @make_keys(holders)
   for edit each in @ranked {
     each.top = if @keys.is_empty() { 0 } else { @keys[0].word_of(each.worker) }

@@ -13,8 +13,8 @@ test "the least rare worker is rarer than no other" (first: u8, others: List<u8>
   workers = [spread(first)] + others.map(spread)
   var roster = roster_of(workers)
   for worker in 0..workers.size { roster.ranking.flip_free(worker) }
-  chosen =
-    roster.ranking.least_rare_free(edit roster.holders, holders.no_needs) else panic("all are free")
+  chosen = roster.ranking.least_rare_free(edit roster.holders, roster.members, holders.no_needs)
+    else panic("all are free")
   roster.ranking.flip_taken(chosen)
   for other in 0..workers.size {
     expect roster.ranking.rarest_taken(edit roster.holders, other, (_, _) => true) is none

@@ -27,7 +27,7 @@ pub inline fn Board.least_rare_free(edit self, needs: Needs) -> Size? {
     return if @can_run(@free_sum, needs) { @free_sum } else { none }
   }
 
-  @roster.ranking.least_rare_free(edit @roster.holders, needs)
+  @roster.ranking.least_rare_free(edit @roster.holders, @idle, needs)
 }
 
 // Says whether a single-worker job with these needs and this ticket could be placed.
@@ -101,6 +101,10 @@ pub fn Search.find_free(
 
   var target = board.least_rare_free(needs)
   if target is none {
+    if board.taken_count > 0 {
+      board.roster.ranking.bring_up_to_date(edit board.roster.holders)
+    }
+
     is_found = explore(board, needs, edit @usable, edit @visits, part => {
       board.roster.ranking.has_free_for(board.roster.holders, part.needs)
     })
