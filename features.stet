@@ -11,7 +11,7 @@ pub type Features { low: u64, middle: u64, high: Box<List<u64>>? }
 pub Features is Equal
 
 pub fn Features.of(numbers: [Size]) -> Features {
-  tested claim every number: Size { result.has(number) == numbers.has(number) }
+  claim every number: Size { result.has(number) == numbers.has(number) }
 
   var features = Features.of_mask(0)
   for number in numbers { features.add(number) }
@@ -22,7 +22,7 @@ pub fn Features.of(numbers: [Size]) -> Features {
 pub fn Features.of_mask(mask: u64) -> Features { Features { low: mask, middle: 0, high: none } }
 
 pub fn Features.add(edit self, number: Size) {
-  tested claim every other: Size { @has(other) == (other == number or (old self).has(other)) }
+  claim every other: Size { @has(other) == (other == number or (old self).has(other)) }
 
   if number >= 128 { return @add_high(number) }
 
@@ -35,7 +35,7 @@ pub fn Features.add(edit self, number: Size) {
 
 fn Features.add_high(edit self, number: Size) {
   require number >= 128
-  tested claim every other: Size { @has(other) == (other == number or (old self).has(other)) }
+  claim every other: Size { @has(other) == (other == number or (old self).has(other)) }
 
   var high = @high.take() else Box.of(List<u64>())
   high.value.grow_to(max(high.value.size, number / 64 - 1), 0)
@@ -48,7 +48,7 @@ pub fn Features.has(self, number: Size) -> Bool {
 }
 
 pub fn Features.has_all(self, needs: Features) -> Bool {
-  tested claim result == every number: Size {
+  claim result == every number: Size {
     if needs.has(number) { @has(number) }
   }
 

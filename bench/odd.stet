@@ -59,7 +59,7 @@ fn time_tiny_labs() {
   since = Clock.monotonic()
   for _ in 0..10_000 {
     var lab = Dispatcher.new()
-    for has in [thermal, nfc] { _ = lab.add_worker(has) }
+    for feature in 0..2 { _ = lab.add_worker(Features.of([feature])) }
     run_plain_jobs(edit lab, 2)
   }
 
