@@ -4,7 +4,7 @@ import ./bits { Bits, bit }
 import ./block { first_lanes, mates_of }
 import ./holders { Holders, Needs }
 import ./jobs { Area, Job, Ticket }
-import ./lines { Lines, kind_of }
+import ./lines { Kind, Lines, kind_of }
 import ./matching { Matching }
 import ./queue { Queue }
 import ./stranded { Stranded }
@@ -21,6 +21,10 @@ pub type Backlog {
   // slow. `strain` measures that, in about the time that it takes to skip a block.
   lines: Lines = Lines.new(),
   strain: Int = 0,
+
+  // These are kept for `line_up_pairs`. In a pool, locals would leave memory behind on each thread.
+  kinds_seen: Set<Kind> = Set(),
+  repeats: List<Size> = [],
 
   // These last for one pass over a queue.
   open: Bits = Bits {},    // The idle workers that haven't been found to be of no use.
@@ -103,13 +107,18 @@ inline fn dequeue<span>(
 // Leaves only the oldest pair of each kind in the queue.
 fn Backlog.line_up_pairs(edit self, edit matching: Matching) {
   @strain = 0
-  var seen = Set<lines.Kind>()
-  for pair in @pairs.list() {
-    kind = kind_of(matching.board.roster.holders, pair)
-    if not seen.add(kind) and matching.places.get(pair.slots[0]) is (:among_pairs, index) {
-      dequeue(edit @pairs, edit @stranded, edit matching, index)
-      @lines.add(edit matching.places, kind, pair)
+  @kinds_seen.clear()
+  @pairs.each(pair => {
+    if not @kinds_seen.add(kind_of(matching.board.roster.holders, pair)) {
+      @repeats.push(pair.slots[0])
     }
+  })
+
+  while @repeats.pop() is some(slot) {
+    (:among_pairs, index) = matching.places.get(slot) else continue  // It has just been stranded.
+    pair = @pairs.job(index)
+    dequeue(edit @pairs, edit @stranded, edit matching, index)
+    @lines.add(edit matching.places, kind_of(matching.board.roster.holders, pair), pair)
   }
 }
 

@@ -12,7 +12,7 @@ import tasks
 pub const doze = 10ms
 
 // Waking more than this many at once only makes them fight over the lock.
-const most_coming = 2
+const most_coming = 3
 
 type State =
   | awake

@@ -56,14 +56,11 @@ pub inline fn Queue.index_of(self, position: Size, lane: Size) -> Size {
 
 pub inline fn Queue.job(self, index: Size) -> Job { @blocks[index / 64].job(index % 64, span) }
 
-pub fn Queue.list(self) -> List<Job> {
-  var found = List<Job>()
+pub fn Queue.each(self, visit: fn(Job)) {
   for position in @start..@end() {
     here = @block(position)
-    each_bit(first_lanes(here.waiting, span), lane => found.push(here.job(lane, span)))
+    each_bit(first_lanes(here.waiting, span), lane => visit(here.job(lane, span)))
   }
-
-  found
 }
 
 // Returns the position of the first block that reaches a ticket. It's usually near the front.
