@@ -236,3 +236,37 @@ test "a pile of alike pairs keeps its order once it has been lined up" {
 
   expect lab.start(phones[0]) is none
 }
+
+test "a pair that can use the odd phone is found behind many that can't" {
+  var lab = Dispatcher.new()
+  odd = lab.add_worker(of([:gps]))
+  for _ in 0..3 {
+    _ = lab.add_worker(of([:nfc]))
+    _ = lab.submit(of([:nfc]))
+  }
+
+  for _ in 0..40 { _ = lab.submit_pair(of([:nfc]), of([:nfc])) }
+  pair = lab.submit_pair(of([:nfc]), of([:gps]))
+  joined = lab.add_worker(of([:nfc]))
+  expect lab.status(pair) == :assigned(Crew { first: joined, second: odd })
+}
+
+test "a line of pairs outlasts its phones, and the pair at its front" {
+  var lab = Dispatcher.new()
+  phones = [of([:nfc]), of([:nfc]), anything, anything, anything].map(has => lab.add_worker(has))
+  _ = lab.submit(of([:nfc]))
+  _ = lab.start(phones[0])
+  pairs = List.filled_by(100, _ => lab.submit_pair(of([:nfc]), of([:nfc])))
+
+  // The front one is found to be stranded as the others are lined up.
+  _ = lab.report_failure(phones[0])
+  for _ in 0..20 {
+    _ = lab.submit(anything)
+    _ = lab.start(phones[2])
+    _ = lab.finish(phones[2])
+  }
+
+  for pair in pairs[..99] { expect lab.cancel(pair) }
+  _ = lab.add_worker(of([:nfc]))
+  expect lab.status(pairs[99]) is :assigned(_)
+}

@@ -21,6 +21,7 @@ pub port type Pool<Order: Copy + Owned> {
   orders: List<Order?> = [],  // By job slot.
   reports: Deque<Report<Order>> = Deque(),
   reported: tasks.Notify,
+  collectors: Size = 0,  // How many tasks are waiting for a report.
   served: Set<WorkerId> = Set(),
   dorm: Dorm = Dorm.new(),
 }
@@ -138,7 +139,7 @@ pub fn serve<Order: Copy + Owned, E: Copy>(
 // exactly one report, which the pool keeps until it's collected.
 pub fn next_report<Order: Copy + Owned>(pool: port Pool<Order>) -> Report<Order>? uses tasks {
   if tasks.may_wait() and take pool.take_report() is some(ready) { return ready }
-  report = wait_for(pool.report_waker(), is_dozing => pool.await_report(is_dozing))
+  report = wait_for(pool.start_awaiting_report(), is_dozing => pool.await_report(is_dozing))
   if report is none { pool.stop_awaiting_report() }
   report
 }
@@ -209,19 +210,34 @@ fn Pool.start(edit self, worker: WorkerId, waker: tasks.Notify, is_dozing: Bool)
   :run(task, @orders[task.job.slot] else panic("an order is kept until its job ends"))
 }
 
-internal fn Pool.report_waker(self) -> tasks.Notify { @reported }
-
 internal fn Pool.take_report(edit self) -> Report<Order>? { @reports.pop_front() }
+
+internal fn Pool.start_awaiting_report(edit self) -> tasks.Notify {
+  @collectors += 1
+  @reported
+}
 
 internal fn Pool.await_report(edit self, is_dozing: Bool) -> Found<Report<Order>> {
   @dorm.arrive_from_shared(report_bed)
-  if @reports.is_empty() { @dorm.lie_down(report_bed, @reported, is_dozing) }
+  if @reports.is_empty() {
+    @dorm.lie_down(report_bed, @reported, is_dozing)
+  } else {
+    @drop_collector()
+  }
+
   Found { item: @reports.pop_front(), wakes: @take_wakes() }
 }
 
 internal fn Pool.stop_awaiting_report(edit self) uses tasks {
   @dorm.arrive_from_shared(report_bed)
+  @drop_collector()
   @announce(none)
+}
+
+// Nobody would come from an empty bed, so it mustn't be counted on to pass wakes along.
+fn Pool.drop_collector(edit self) {
+  @collectors -= 1
+  if @collectors == 0 { @dorm.arrive(report_bed) }
 }
 
 // Every change that a caller makes has to be followed by this, with the job that it ended, if any.

@@ -222,3 +222,20 @@ test "collectors that come and go on several threads each get a report" {
     }
   }))
 }
+
+test "a collector that has given up doesn't hold up the workers" {
+  worker = Lab.add_worker(anything)
+  _ = tasks.all(
+    () => {
+      expect tasks.limit_waits(1s, () => next_report(Lab)) is none
+      for order in 0..3 {
+        job = Lab.submit(anything, order)
+        _ = tasks.sleep(1ms)
+        expect Lab.status(job) == :ended
+      }
+
+      Lab.withdraw(worker)
+    },
+    () => serve(Lab, worker, (_, _) => {}),
+  )
+}

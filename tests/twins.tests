@@ -76,6 +76,10 @@ fn Twins.add_worker(edit self) {
   }
 
   if @rng.chance(0.2) and @rng.choice(@phones) is some(other) { has = other.has }
+  @join(has)
+}
+
+fn Twins.join(edit self, take has: List<Size>) {
   (id, number) = (@fast.add_worker(Features.of(has)), @plain.add_worker(has))
   expect "{id}" == "worker {number}"
   @numbers[id] = number
@@ -108,14 +112,18 @@ fn Twins.needs(edit self) -> List<Size> {
 }
 
 fn Twins.submit(edit self) {
-  first = @needs()
-  (id, number) = if @rng.chance(@shape.pair_chance) {
-    second = @needs()
-    (@fast.submit_pair(Features.of(first), Features.of(second)), @plain.submit([first, second]))
+  roles = 1 + Int(@rng.chance(@shape.pair_chance))
+  @submit_for(List.filled_by(roles, _ => @needs()))
+}
+
+fn Twins.submit_for(edit self, take needs: List<List<Size>>) {
+  id = if needs is [first, second] {
+    @fast.submit_pair(Features.of(first), Features.of(second))
   } else {
-    (@fast.submit(Features.of(first)), @plain.submit([first]))
+    @fast.submit(Features.of(needs[0]))
   }
 
+  number = @plain.submit(needs)
   expect "{id}" == "job {number}"
   @jobs.push((id, number))
 }
@@ -204,6 +212,32 @@ test "it gives the plain answers in any small lab" (seed: u32) {
 test "it gives the plain answers with hundreds of jobs waiting" {
   set_time_limit(120s)
   play(Shape { workers: 8, features: 12, backlog: 250, pair_chance: 0.35 }, each(1, 2), 4, 180)
+}
+
+// The piles are long enough to be leapt over, and their pairs to be lined up.
+test "it gives the plain answers with jobs piled up for two busy phones" {
+  set_time_limit(120s)
+  shape = Shape { workers: 10, features: 6, backlog: 0, pair_chance: 0.3, churn: 0.005 }
+  var twins = Twins { shape, rng: random.new(each(1, 2)) }
+  special: List<Size> = [20, 21, 22, 23, 24, 25, 26, 27]
+  for _ in 0..2 {
+    twins.join(special)
+    twins.submit_for([special])
+  }
+
+  twins.start(2)
+  busy = twins.running.take()
+  for _ in 0..8 { twins.add_worker() }
+  for count in 0..1400 {
+    roles = 1 + Int(count % 5 < 2)
+    twins.submit_for(List.filled_by(roles, _ => twins.rng.sample(special, 3)))
+    if count % 20 == 0 { twins.submit() }
+  }
+
+  for round in 0..120 {
+    if round == 80 { twins.running.extend(busy) }
+    twins.play_round(1 + round % 4, true)
+  }
 }
 
 test "it gives the plain answers in a lab of 64 phones" {
