@@ -1,6 +1,5 @@
 // Which workers have each feature, and so which of them meet a job's needs.
 
-import hint
 import ../features { Features }
 import ./bits { Bits, Lane, bit, each_bit, narrow, vector }
 
@@ -112,7 +111,6 @@ pub inline fn Holders.pack(edit self, take features: Features, slot: Size) -> Ne
 }
 
 fn Holders.spill(edit self, take features: Features, slot: Size) -> Needs {
-  hint.no_inline()
   @spilled.grow_to(max(@spilled.size, slot + 1), Features.of_mask(0))
   @spilled[slot] = features
   Needs { code: -1 - slot }
@@ -140,10 +138,7 @@ pub inline fn Holders.word_with(self, feature: Size, index: Size) -> u64 {
 
 // Returns one word of the set of workers that meet some needs.
 pub inline fn Holders.word(self, needs: Needs, index: Size) -> u64 {
-  if needs.code < 0 {
-    hint.cold_path()
-    return @spilled_word(needs, index)
-  }
+  if needs.code < 0 { return @spilled_word(needs, index) }
 
   slab = @slabs[index / vector]
   var able = u64.max_value()
@@ -151,8 +146,8 @@ pub inline fn Holders.word(self, needs: Needs, index: Size) -> u64 {
   able
 }
 
-fn Holders.spilled_word(self, needs: Needs, index: Size) -> u64 {
-  hint.no_inline()
+// This and `spilled_met_by` are `simd` only so that they aren't inlined into the hot loops.
+simd fn Holders.spilled_word(self, needs: Needs, index: Size) -> u64 {
   var able = u64.max_value()
   @spilled[-1 - needs.code].each(feature => { able &= @word_with(feature, index) })
   able
@@ -162,7 +157,6 @@ fn Holders.spilled_word(self, needs: Needs, index: Size) -> u64 {
 inline fn Holders.words(self, needs: Needs, at: Size) -> [u64; vector] {
   var able = [u64.max_value(); vector]
   if needs.code < 0 {
-    hint.cold_path()
     spilled = @spilled_words(needs, at)
     for k in 0..vector { able[k] = spilled[k] }
   } else {
@@ -177,7 +171,6 @@ inline fn Holders.words(self, needs: Needs, at: Size) -> [u64; vector] {
 }
 
 simd fn Holders.spilled_words(self, needs: Needs, at: Size) -> [u64; vector] {
-  hint.no_inline()
   var able = [u64.max_value(); vector], is_known = true
   @spilled[-1 - needs.code].each(feature => {
     row = row_of(feature)
@@ -214,7 +207,6 @@ pub inline fn Lanes.set(edit self, holders: Holders, lane: Lane, slot: Size, nee
 }
 
 fn Holders.fold(self, needs: Needs) -> Needs {
-  hint.no_inline()
   var code = no_needs.code
   @each_feature(needs, feature => { code = (code >> 8) | ((feature % 128) << 24) })
   Needs { code }
@@ -234,8 +226,7 @@ pub inline fn Holders.met_by(self, worker: Size, lanes: Lanes, among: u64) -> u6
   (found & ~lanes.spilled) | @spilled_met_by(worker, lanes, lanes.spilled & among)
 }
 
-fn Holders.spilled_met_by(self, worker: Size, lanes: Lanes, among: u64) -> u64 {
-  hint.no_inline()
+simd fn Holders.spilled_met_by(self, worker: Size, lanes: Lanes, among: u64) -> u64 {
   var found: u64 = 0
   each_bit(lanes.clear_of(@gaps[worker].folded) & among, lane => {
     if @can_run(worker, lanes.get(lane)) { found |= bit(lane) }
