@@ -19,3 +19,5 @@
 - Each worker of a pair is idle again as soon as it finishes its own task. The two threads don't wait for each other, so a job that needs them in step has to arrange that.
 - If a paired job's worker fails, a partner that hasn't called `start` is let off, and one that has stays busy until it finishes. A worker that fails after finishing its own task doesn't fail the job.
 - Withdrawing a worker that's gone, or reporting it as failed, does nothing.
+- In a pool, a thread that has been waiting for under 10 ms may be woken by another of the pool's threads. If that one is held up, the sleeper finds its job or report by itself when the 10 ms are over.
+- In a pool, a worker that finishes a task starts its next in the same step, if one fits.

@@ -86,17 +86,23 @@ If the function that you give `serve` fails or panics, its worker is removed and
 
 ## Speed
 
-Sets of workers are bit masks, so one AND tests 64 workers for a feature. These are the times per job that bench/main.stet measured on one core, with a million jobs, 32 features and a tenth of the jobs paired.
+Sets of workers are bit masks, so one AND tests 64 workers for a feature. Waiting jobs are kept in blocks of 64, and a worker is tested against a whole block with a few vector instructions.
 
-| | 64 workers | 1,000 workers |
+bench/lab.stet runs four million jobs through a busy lab, in a steady stream and in bursts of 100,000, with pairs, cancels, questions, and phones that come and go. These times include the caller's own work. They were measured on one core of a shared machine, and vary by about a quarter from run to run.
+
+| With 100 features | 64 phones | 1,000 phones |
 |-|-:|-:|
-| Submit, start and finish, with half the lab busy | 0.2 µs | 0.4 µs |
-| Submit, with all the jobs arriving at once | 0.2 µs | 0.2 µs |
-| Start and finish those, one at a time | 0.4 µs | 0.6 µs |
-| The same, with a quarter of the lab finishing before any starts again | 1 µs | 4.5 µs |
-| Submit and cancel, with every worker assigned and nothing started | 2.3 µs | 40 µs |
+| A job in the stream, with phones finishing one at a time | 0.16 µs | 0.18 µs |
+| A job in a burst, likewise | 0.16 µs | 0.27 µs |
+| A job in the stream, with up to a quarter of the lab finishing before any starts again | 0.25 µs | 0.35 µs |
+| A job in a burst, likewise | 0.3 µs | 0.4 µs |
+| The whole program's peak memory | 5.3 MB | 6.6 MB |
 
-An arrival takes at most one search for each worker that it needs, however many jobs are waiting. Freeing a worker may look at each *different* request that's waiting, which takes from under 1 ns to about 200 ns apiece. So cancel jobs that can never run, if there are many thousands of kinds. A waiting job takes about 200 bytes.
+bench/threads.stet runs a million empty jobs through a pool of 64 threads in 1.3 to 3 s on four cores, which goes mostly on the lock and on waking threads. bench/main.stet and bench/odd.stet time other loads.
+
+- **Jobs are fastest if each role needs at most four features, all numbered below 128.** Any other job gets the same answers more slowly. With up to twelve features each, a job takes about 1.5 µs on 64 phones and 7 µs on 1,000.
+- An arrival takes at most one search for each worker that it needs, however many jobs are waiting. A job that no worker could run when it arrives is set aside, and only looked at when a worker joins.
+- A waiting job usually takes about 30 bytes for each worker that it needs, and an empty dispatcher about 17 KB.
 
 ## What's proved and what's tested
 
@@ -108,6 +114,8 @@ An arrival takes at most one search for each worker that it needs, however many 
 - A running job is never moved, and no job is lost or started twice as workers withdraw and fail.
 - No job is assigned to a worker while a free one with only some of that worker's features would do.
 - What `lacks` says is true, and every worker that has a job is woken.
+
+Every answer, down to the choice of worker and the order of wake-ups, is also compared with that of a plain dispatcher (tests/plain.tests), in generated labs of up to 1,050 workers.
 
 The pool is tested under simulated orders of threads, and with 100,000 jobs on 37 real threads while workers fail and withdraw.
 
