@@ -26,6 +26,8 @@ type Twins {
   numbers: Map<WorkerId, Int> = Map(),
   running: List<WorkerId> = [],
   jobs: List<(JobId, Int)> = [],
+  ended: List<JobId> = [],
+  gone: List<WorkerId> = [],
 }
 
 fn describe_ending(ending: Ending?) -> Text? { ending.map(each => "{each.job} {each.outcome}") }
@@ -57,12 +59,28 @@ fn Twins.describe_status(self, status: Status) -> Text {
 }
 
 fn Twins.compare_jobs(edit self) {
+  @use_old_ids()
   for (id, number) in @jobs {
     expect @describe_status(@fast.status(id)) == @plain.status(number)
     expect @fast.lacks(id).map(describe_shortage) == @plain.lacks(number)
+    if @fast.status(id) == :ended { @ended.push(id) }
   }
 
   @jobs.retain(((id, _)) => @fast.status(id) != :ended)
+}
+
+// The plain version isn't told of these calls, so any change that they make shows up later.
+fn Twins.use_old_ids(edit self) {
+  for id in @ended {
+    expect @fast.status(id) == :ended and @fast.lacks(id).is_empty() and not @fast.cancel(id)
+  }
+
+  for id in @gone {
+    expect @fast.start(id) fails :gone
+    expect @fast.finish(id) fails :gone
+    expect @fast.report_failure(id) is none
+    @fast.withdraw(id)
+  }
 }
 
 // Features run from nearly universal to held by a phone or two.
@@ -97,6 +115,7 @@ fn Twins.remove_worker(edit self) {
   }
 
   expect @fast.has_worker(id) == @plain.has_worker(number)
+  if not @fast.has_worker(id) { @gone.push(id) }
 }
 
 // Most needs are modeled on a phone. The rest may be more than any phone has.
