@@ -2,6 +2,8 @@
 
 pub module
 
+import ./parts/bits { take_lowest }
+
 // Features are numbered from 0, and what each number means is up to the program. A mask has a bit
 // for every number up to its largest, so keep them close together. Those below 128 need no heap.
 //
@@ -19,7 +21,11 @@ pub fn Features.of(numbers: [Size]) -> Features {
 }
 
 // Returns the set that has feature n if bit n of the mask is set.
-pub fn Features.of_mask(mask: u64) -> Features { Features { low: mask, middle: 0, high: none } }
+pub fn Features.of_mask(mask: u64) -> Features {
+  claim every number: Size { result.has(number) == has_bit(mask, number) }
+
+  Features { low: mask, middle: 0, high: none }
+}
 
 pub fn Features.add(edit self, number: Size) {
   claim every other: Size { @has(other) == (other == number or (old self).has(other)) }
@@ -66,20 +72,24 @@ pub fn Features.has_all(self, needs: Features) -> Bool {
 
 // Returns the features of this set that `other` doesn't have.
 pub fn Features.without(self, other: Features) -> Features {
+  claim every number: Size {
+    result.has(number) == (@has(number) and not other.has(number))
+  }
+
   var rest = Features.of_mask(0)
-  @each(number => if not other.has(number) { rest.add(number) })
+  for number in @walk() {
+    invariant every n: Size { rest.has(n) == (_rest.has_passed(n) and not other.has(n)) }
+    invariant _rest.features == self
+
+    if not other.has(number) { rest.add(number) }
+  }
+
   rest
 }
 
 // Calls `visit` with each feature, in ascending order.
 pub inline fn Features.each(self, visit: fn(Size)) {
-  for index in 0..@word_count() {
-    var rest = @word(index)
-    while rest != 0 {
-      visit(index * 64 + rest.trailing_zeros())
-      rest &= rest - 1
-    }
-  }
+  for number in @walk() { visit(number) }
 }
 
 pub fn Features.list(self) -> List<Size> {
@@ -96,4 +106,47 @@ internal fn Features.word(self, index: Int) -> u64 {
   if index == 0 { return @low }
   if index == 1 { return @middle }
   if @high is some(high) { high.value.get(index - 2) else 0 } else { 0 }
+}
+
+// Goes through a set's features in ascending order. Unlike `each`, it lets a loop's invariant say
+// which of them are done.
+internal type Walk { internal readonly features: read Features, index: Size, rest: u64 }
+  claim every k in 0..64 {
+    if has_bit(@rest, k) { has_bit(@features.word(@index), k) }
+  }
+
+internal inline fn Features.walk(self) -> Walk {
+  claim result.features == self and every number: Size { not result.has_passed(number) }
+
+  Walk { features: self, index: 0, rest: @low }
+}
+
+internal spec fn Walk.has_passed(self, number: Size) -> Bool {
+  @features.has(number)
+    and (number / 64 < @index or (number / 64 == @index and not has_bit(@rest, number % 64)))
+}
+
+pub Walk is Iterator {
+  inline fn next(edit self) -> Size? {
+    claim @features == old @features
+    claim every number: Size {
+      @has_passed(number) == ((old self).has_passed(number) or result == number)
+    }
+
+    claim if result is some(number) {
+      not (old self).has_passed(number) and @features.has(number)
+    } else {
+      every number: Size { @has_passed(number) == @features.has(number) }
+    }
+
+    while @rest == 0 {
+      invariant every number: Size { @has_passed(number) == (old self).has_passed(number) }
+
+      if @index + 1 >= @features.word_count() { return none }
+      @index += 1
+      @rest = @features.word(@index)
+    }
+
+    @index * 64 + take_lowest(edit @rest)
+  }
 }

@@ -12,34 +12,87 @@ pub fn width_for(workers: Size) -> Size {
 
 pub type Lane = Int where 0 <= it < 64
 
-pub inline fn bit(number: Size) -> u64 { u64(1) << (number % 64) }
+pub inline fn bit(number: Size) -> u64 {
+  claim every k in 0..64 { has_bit(result, k) == (k == number % 64) }
+
+  u64(1) << (number % 64)
+}
+
+// Clears a word's lowest set bit, and returns its position.
+pub inline fn take_lowest(edit word: u64) -> Lane {
+  require word != 0
+  claim has_bit(old word, result) and every k in 0..result { not has_bit(old word, k) }
+  claim every k in 0..64 { has_bit(word, k) == (has_bit(old word, k) and k != result) }
+
+  lowest = word.trailing_zeros()
+  word &= word - 1
+  lowest
+}
 
 // Calls `visit` with the position of each set bit, from the lowest.
 pub inline fn each_bit(word: u64, visit: fn(Lane)) {
   var rest = word
-  while rest != 0 {
-    visit(rest.trailing_zeros())
-    rest &= rest - 1
-  }
+  while rest != 0 { visit(take_lowest(edit rest)) }
 }
 
 pub data Bits { words: List<u64> = List.filled(narrow, u64(0)) }
 
-pub fn Bits.widen(edit self, width: Size) { @words.grow_to(width, 0) }
+pub spec fn Bits.contains(self, member: Int) -> Bool {
+  0 <= member < @words.size * 64 and has_bit(@words[member / 64], member % 64)
+}
 
-pub inline fn Bits.has(self, member: Size) -> Bool { (@words[member / 64] & bit(member)) != 0 }
+pub fn Bits.widen(edit self, width: Size) {
+  claim every member: Size { @contains(member) == (old self).contains(member) }
+  claim @words.size == max(width, old @words.size)
 
-pub inline fn Bits.add(edit self, member: Size) { @words[member / 64] |= bit(member) }
+  @words.grow_to(width, 0)
+}
 
-pub inline fn Bits.remove(edit self, member: Size) { @words[member / 64] &= ~bit(member) }
+pub inline fn Bits.has(self, member: Size) -> Bool {
+  claim result == @contains(member)
 
-pub inline fn Bits.flip(edit self, member: Size) { @words[member / 64] ^= bit(member) }
+  (@words[member / 64] & bit(member)) != 0
+}
 
-pub fn Bits.clear(edit self) { @words.fill(0) }
+pub inline fn Bits.add(edit self, member: Size) {
+  claim every other: Size {
+    @contains(other) == ((old self).contains(other) or other == member)
+  }
+
+  @words[member / 64] |= bit(member)
+}
+
+pub inline fn Bits.remove(edit self, member: Size) {
+  claim every other: Size {
+    @contains(other) == ((old self).contains(other) and other != member)
+  }
+
+  @words[member / 64] &= ~bit(member)
+}
+
+pub inline fn Bits.flip(edit self, member: Size) {
+  claim every other: Size {
+    @contains(other) == ((old self).contains(other) != (other == member))
+  }
+
+  @words[member / 64] ^= bit(member)
+}
+
+pub fn Bits.clear(edit self) {
+  claim every member: Size { not @contains(member) }
+
+  @words.fill(0)
+}
 
 pub fn Bits.copy_from(edit self, other: Bits) { @words.copy_from(other.words) }
 
 pub fn Bits.first(self) -> Size? {
+  claim if result is some(member) {
+    @contains(member)
+  } else {
+    every member: Size { not @contains(member) }
+  }
+
   index = try @words.find_where(word => word != 0)
   index * 64 + @words[index].trailing_zeros()
 }
@@ -79,10 +132,21 @@ pub type Worklist {
   busy: Bits = Bits { words: [] },
   start: Size = 0,
 }
+  claim every index: Size {
+    if @busy.contains(index) { index < @members.words.size and @members.words[index] != 0 }
+  }
 
-pub fn Worklist.new() -> Worklist { Worklist {} }
+pub spec fn Worklist.contains(self, member: Int) -> Bool { @members.contains(member) }
+
+pub fn Worklist.new() -> Worklist {
+  claim every member: Size { not result.contains(member) }
+
+  Worklist {}
+}
 
 pub fn Worklist.widen(edit self, width: Size) {
+  claim every member: Size { @contains(member) == (old self).contains(member) }
+
   @members.widen(width)
   @busy.widen(width.ceil_div(64))
 }
@@ -90,12 +154,21 @@ pub fn Worklist.widen(edit self, width: Size) {
 pub inline fn Worklist.has(self, member: Size) -> Bool { @members.has(member) }
 
 pub inline fn Worklist.add(edit self, member: Size) {
+  claim every other: Size {
+    @contains(other) == ((old self).contains(other) or other == member)
+  }
+
   @members.add(member)
   @busy.add(member / 64)
   @start = min(@start, member / (64 * 64))
 }
 
 pub inline fn Worklist.pop_lowest(edit self) -> Size? {
+  claim if result is some(member) { (old self).contains(member) }
+  claim every other: Size {
+    @contains(other) == ((old self).contains(other) and result != other)
+  }
+
   while @start < @busy.words.size {
     edit busy = @busy.words[@start]
     if busy != 0 {
