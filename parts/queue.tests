@@ -15,11 +15,12 @@ fn Rig.join(edit self, worker: Size, features: [Size]) {
   @queue.welcome(@holders, worker)
 }
 
-fn Rig.submit(edit self, feature: Size) {
+fn Rig.submit(edit self, feature: Size, second_feature: Size? = none) {
   slot = @places.claim_slot()
-  needs = @holders.pack(Features.of([feature]), slot)
   mate = if span == 2 { @places.claim_slot() } else { slot }
-  @jobs.push(Job { ticket: @jobs.size + 1, slots: [slot, mate], needs: [needs, needs] })
+  first = @holders.pack(Features.of([feature]), slot)
+  second = @holders.pack(Features.of([second_feature else feature]), mate)
+  @jobs.push(Job { ticket: @jobs.size + 1, slots: [slot, mate], needs: [first, second] })
   @toggle(@jobs.size)
 }
 
@@ -74,4 +75,26 @@ fn play<span>(take empty: Queue<span>, seed: u16) {
 test "a worker finds its jobs in order, however they came and went" (seed: u16, has_pairs: Bool) {
   set_time_limit(120s)
   if has_pairs { play(Queue<2>.new(), seed) } else { play(Queue<1>.new(), seed) }
+}
+
+test "a bookmark doesn't pass a job that's alone in its block" {
+  var rig = Rig { queue: Queue<1>.new() }
+  rig.join(0, [0])
+  for _ in 0..64 { rig.submit(1) }
+  rig.submit(0)
+  for _ in 0..2 { rig.check(0) }
+}
+
+test "a pair that comes back is found by a worker for its second role" {
+  var rig = Rig { queue: Queue<2>.new() }, only = Bits {}
+  rig.join(0, [0])
+  only.add(0)
+  for ticket in 1..=40 {
+    rig.submit(1, if ticket == 1 { 0 } else { 1 })
+  }
+
+  rig.toggle(1)
+  expect rig.queue.leap(rig.holders, 0, only) == 2
+  rig.toggle(1)
+  expect rig.queue.leap(rig.holders, 0, only) == 0
 }
