@@ -1,12 +1,20 @@
 // Which workers have each feature, and so which of them meet a job's needs.
 
 import ../features { Features }
-import ./bits { Bits, Lane, bit, each_bit, narrow, vector }
+import ./bits { Bits, Lane, bit, narrow, take_lowest, vector }
 
 // What one role of a job needs, in one word. Up to four features below 128 are kept as four bytes,
 // so that a test is four loads and no branch. Each byte names a row, and the spare ones name a row
 // that has everybody. Any other set is *spilled* to a list, and its code is negative.
 pub type Needs { code: Int }
+  claim @code < 0
+    or (@code < 1 << 32 and every index in 0..4 { byte_of(@code, index) <= everybody })
+
+spec fn byte_of(code: Int, index: Int) -> Int {
+  require 0 <= index < 4
+
+  (code >> (8 * index)) & 255
+}
 
 // Feature n has row n, or n + 1 from here on.
 const everybody = 128
@@ -23,17 +31,111 @@ type Slab = [[u64; vector]; 256]
 // takes two shuffles to look up. `folded` is the same for its features' remainders by 128.
 type Gaps { exact: [u8; 16] = [0xff; 16], folded: [u8; 16] = [0xff; 16] }
 
+const zeros = [u64(0); vector]
 const gap_bits: [u8; 16] = [1, 2, 4, 8, 16, 32, 64, 128, 0, 0, 0, 0, 0, 0, 0, 0]
 
 pub type Holders {
   pub readonly width: Size = narrow,
   slabs_across: Size = 1,  // How many it takes to hold a whole row.
   slabs: List<Slab> = blank_slabs(1, 1),
-  gaps: List<Gaps> = [],         // By worker.
-  spilled: List<Features> = [],  // By job slot.
+  gaps: List<Gaps> = [],                      // By worker.
+  pub readonly spilled: List<Features> = [],  // By job slot.
+}
+  claim (@width == narrow and @slabs_across == 1)
+    or (@width > 0 and @width % vector == 0 and @slabs_across * vector == 2 * @width)
+  claim @has_everybody()
+  claim every worker in 0..64 * @width { @has_true_gaps(worker) }
+  claim @gaps.size <= 64 * @width
+
+spec fn Holders.word_at(self, row: Int, index: Int) -> u64 {
+  word_in(@slabs, @slabs_across, row, index)
+}
+
+spec fn word_in(slabs: [Slab], across: Int, row: Int, index: Int) -> u64 {
+  at = row / 256 * across + index / vector
+  if row >= 0 and index >= 0 and 0 <= at < slabs.size {
+    slabs[at][row % 256][index % vector]
+  } else {
+    0
+  }
+}
+
+// A worker has two *columns*: its slot, and `64 * width` plus its rank.
+pub spec fn Holders.has(self, column: Int, feature: Size) -> Bool {
+  has_in(@slabs, @slabs_across, @width, column, feature)
+}
+
+spec fn has_in(slabs: [Slab], across: Int, width: Int, column: Int, feature: Size) -> Bool {
+  opaque
+  0 <= column < 128 * width
+    and has_bit(word_in(slabs, across, row_of(feature), column / 64), column % 64)
+}
+
+pub spec fn Holders.is_same_by_slot(self, other: Holders) -> Bool {
+  @width == other.width and @spilled == other.spilled and every worker in 0..64 * @width {
+    every feature: Size { @has(worker, feature) == other.has(worker, feature) }
+  }
+}
+
+// Says whether some needs include a feature.
+pub spec fn Needs.has(self, spilled: [Features], feature: Size) -> Bool {
+  if @code < 0 {
+    return spilled.get(-1 - @code) is some(features) and features.has(feature)
+  }
+
+  feature < everybody
+    and (byte_of(@code, 0) == feature
+      or byte_of(@code, 1) == feature
+      or byte_of(@code, 2) == feature
+      or byte_of(@code, 3) == feature)
+}
+
+// Says whether these needs could have been packed for a slot.
+pub spec fn Needs.is_for(self, slot: Int) -> Bool { @code >= 0 or @code == -1 - slot }
+
+pub spec fn Needs.is_kept_in(self, spilled: [Features]) -> Bool { -1 - @code < spilled.size }
+
+// Every test of a worker in this module is claimed to come to this.
+pub spec fn Holders.meets(self, column: Int, needs: Needs) -> Bool {
+  opaque
+  every feature: Size {
+    if needs.has(@spilled, feature) { @has(column, feature) }
+  }
+}
+
+spec fn Holders.has_everybody(self) -> Bool {
+  every index in 0..2 * @width { @word_at(everybody, index) == u64.max_value() }
+}
+
+spec fn is_gap(gaps: [u8; 16], row: Int) -> Bool {
+  0 <= row < 128 and has_bit(gaps[row % 16], row / 16)
+}
+
+spec fn Holders.gaps_of(self, worker: Int) -> Gaps { @gaps.get(worker) else Gaps {} }
+
+spec fn Holders.has_true_gaps(self, worker: Int) -> Bool {
+  every feature: Size { @gaps_of(worker).agree(feature, @has(worker, feature)) }
+}
+
+spec fn Gaps.agree(self, feature: Size, is_held: Bool) -> Bool {
+  opaque
+  if is_held {
+    not is_gap(@exact, feature) and not is_gap(@folded, feature % 128)
+  } else {
+    feature >= 128 or is_gap(@exact, feature)
+  }
 }
 
 fn blank_slabs(across: Size, down: Size) -> List<Slab> {
+  claim result.size == across * down
+  claim every at, slab in result {
+    every row in 0..256 {
+      every k in 0..vector {
+        slab[row][k] == if at < across and row == everybody { u64.max_value() } else { 0 }
+      }
+    }
+  }
+
   var slabs = List<Slab>.filled(across * down, [[0; vector]; 256])
   for edit slab in slabs[..across] { slab[everybody] = [u64.max_value(); vector] }
   slabs
@@ -41,73 +143,373 @@ fn blank_slabs(across: Size, down: Size) -> List<Slab> {
 
 fn row_of(feature: Size) -> Int { feature + Int(feature >= everybody) }
 
-pub fn Holders.new() -> Holders { Holders {} }
+pub fn Holders.new() -> Holders {
+  claim result.width == narrow
+  claim every column: Size {
+    every feature: Size { not result.has(column, feature) }
+  }
+
+  Holders {}
+}
 
 // The halves that are by rank have to be filled in again after this.
 pub fn Holders.widen(edit self, width: Size) {
-  (across, down) = (2 * width / vector, @slabs.size / @slabs_across)
-  var slabs = blank_slabs(across, down)
-  for row in 0..256 * down {
-    for index in 0..@width {
-      slabs[row / 256 * across + index / vector][row % 256][index % vector] = @cell(row, index)
+  require width > @width and width % vector == 0
+  claim @width == width
+  claim every column: Size {
+    every feature: Size {
+      @has(column, feature) == (column < 64 * old @width and (old self).has(column, feature))
     }
   }
 
+  (across, down) = (2 * width / vector, @slabs.size.ceil_div(@slabs_across))
+  var slabs = blank_slabs(across, down)
+  for row in 0..256 * down {
+    invariant @is_copied_to(slabs, across, row, 0)
+
+    for index in 0..@width {
+      invariant @is_copied_to(slabs, across, row, index)
+
+      store(edit slabs, across, row, index, @cell(row, index))
+    }
+  }
+
+  prove every row: Size {
+    every index in 0..@width { row < 256 * down or @word_at(row, index) == 0 }
+  }
+
   (@slabs, @slabs_across, @width) = (slabs, across, width)
+  prove every row: Int {
+    every index in 0..2 * width {
+      @word_at(row, index)
+        == if index < old @width { (old self).word_at(row, index) } else { blank_word(row) }
+    }
+  }
+
+  prove every column: Size {
+    every feature: Size {
+      @has(column, feature) == (column < 64 * old @width and (old self).has(column, feature))
+    }
+  }
+
+  prove every feature: Size { Gaps {}.agree(feature, false) }
+  prove every worker in 0..64 * @width { @has_true_gaps(worker) } by {
+    if worker < 64 * old @width { prove (old self).has_true_gaps(worker) }
+  }
 }
 
-inline fn Holders.cell(self, row: Size, index: Size) -> edit u64 {
+spec fn blank_word(row: Int) -> u64 {
+  if row == everybody { u64.max_value() } else { 0 }
+}
+
+// Says that `slabs` are blank, but for the words by slot that come before a row and an index.
+spec fn Holders.is_copied_to(
+  self,
+  slabs: [Slab],
+  across: Int,
+  end_row: Int,
+  end_index: Int,
+) -> Bool {
+  every row: Int {
+    every index in 0..across * vector {
+      is_copied = index < @width and (row < end_row or (row == end_row and index < end_index))
+      word_in(slabs, across, row, index)
+        == if is_copied { @word_at(row, index) } else { blank_word(row) }
+    }
+  }
+}
+
+inline fn Holders.cell(self, row: Size, index: Size) -> u64 {
+  claim result == @word_at(row, index)
+
   @slabs[row / 256 * @slabs_across + index / vector][row % 256][index % vector]
+}
+
+inline fn store(edit slabs: [Slab], across: Size, row: Size, index: Size, word: u64) {
+  proved require index < across * vector
+  claim every r: Int {
+    every i in 0..across * vector {
+      word_in(slabs, across, r, i)
+        == if r == row and i == index { word } else { word_in(old slabs, across, r, i) }
+    }
+  }
+
+  slabs[row / 256 * across + index / vector][row % 256][index % vector] = word
 }
 
 inline fn Holders.has_row(self, row: Size) -> Bool { row / 256 * @slabs_across < @slabs.size }
 
 pub fn Holders.add(edit self, worker: Size, features: Features) {
-  var gaps = Gaps {}
-  features.each(feature => {
-    while not @has_row(row_of(feature)) { @slabs.grow_by(@slabs_across, [[0; vector]; 256]) }
-    @cell(row_of(feature), worker / 64) |= bit(worker)
-    gaps.folded[feature % 16] &= ~gap_bits[feature / 16 % 8]
-    if feature < everybody { gaps.exact[feature % 16] &= ~gap_bits[feature / 16] }
-  })
+  require worker < 64 * @width
+  claim every column: Size {
+    every feature: Size {
+      @has(column, feature)
+        == ((old self).has(column, feature) or (column == worker and features.has(feature)))
+    }
+  }
 
-  @gaps.grow_to(max(@gaps.size, worker + 1), Gaps {})
+  var gaps = @gaps.get(worker) else Gaps {}
+  for feature in features.walk() {
+    invariant _rest.features == features and @has_everybody()
+    invariant every column: Size {
+      every each: Size {
+        @has(column, each)
+          == ((old self).has(column, each) or (column == worker and _rest.has_passed(each)))
+      }
+    }
+
+    invariant every each: Size {
+      gaps.agree(each, (old self).has(worker, each) or _rest.has_passed(each))
+    }
+
+    spec before = @slabs
+    size = (row_of(feature) / 256 + 1) * @slabs_across
+    if @slabs.size < size { @slabs.grow_to(size, [[0; vector]; 256]) }
+    prove every row: Int {
+      every index: Int {
+        @word_at(row, index) == word_in(before, @slabs_across, row, index)
+      }
+    }
+
+    store_bit(edit @slabs, @slabs_across, row_of(feature), worker, true)
+    prove every column: Size {
+      every each: Size {
+        @has(column, each)
+          == (has_in(before, @slabs_across, @width, column, each)
+            or (column == worker and each == feature))
+      }
+    }
+
+    close_gap(edit gaps.folded, feature % 128)
+    if feature < everybody { close_gap(edit gaps.exact, feature) }
+  }
+
+  @gaps.grow_to(worker + 1, Gaps {})
   @gaps[worker] = gaps
+  prove every other: Size {
+    @gaps_of(other) == if other == worker { gaps } else { (old self).gaps_of(other) }
+  }
+
+  prove every feature: Size { @gaps_of(worker).agree(feature, @has(worker, feature)) }
+  prove every other in 0..64 * @width {
+    every feature: Size {
+      other == worker or @has(other, feature) == (old self).has(other, feature)
+    }
+  }
 }
 
+inline fn close_gap(edit gaps: [u8; 16], row: Size) {
+  require row < 128
+  claim every other: Int {
+    is_gap(gaps, other) == (is_gap(old gaps, other) and other != row)
+  }
+
+  gaps[row % 16] &= ~gap_bits[row / 16]
+}
+
+inline fn store_run(edit slabs: [Slab], across: Size, row: Size, at: Size, words: [u64]) {
+  proved require at < across * vector
+  claim every r: Int {
+    every i in 0..across * vector {
+      is_new = r == row and 0 <= i - at < words.size
+      word_in(slabs, across, r, i)
+        == if is_new { words[i - at] } else { word_in(old slabs, across, r, i) }
+    }
+  }
+
+  slabs[row / 256 * across + at / vector][row % 256][at % vector
+    ..at % vector + words.size].copy_from(words)
+}
+
+inline fn store_bit(edit slabs: [Slab], across: Size, row: Size, column: Size, is_set: Bool) {
+  proved require column < 64 * across * vector
+  claim every r: Int {
+    every i in 0..across * vector {
+      (r == row and i == column / 64)
+        or word_in(slabs, across, r, i) == word_in(old slabs, across, r, i)
+    }
+  }
+
+  claim every k in 0..64 {
+    has_bit(word_in(slabs, across, row, column / 64), k)
+      == if k == column % 64 {
+        is_set
+      } else {
+        has_bit(word_in(old slabs, across, row, column / 64), k)
+      }
+  }
+
+  index = column / 64
+  word = slabs[row / 256 * across + index / vector][row % 256][index % vector]
+  store(
+    edit slabs,
+    across,
+    row,
+    index,
+    if is_set { word | bit(column) } else { word & ~bit(column) },
+  )
+}
+
+// Its features are taken from every rank too. The next ranking fills in those that are still held.
 pub fn Holders.remove(edit self, worker: Size, features: Features) {
-  features.each(feature => {
-    @cell(row_of(feature), worker / 64) &= ~bit(worker)
+  proved require worker < 64 * @width
+  proved require every feature: Size { @has(worker, feature) == features.has(feature) }
+  claim every column: Size {
+    every feature: Size {
+      is_cleared = features.has(feature) and (column == worker or column >= 64 * @width)
+      @has(column, feature) == ((old self).has(column, feature) and not is_cleared)
+    }
+  }
 
-    // The next ranking fills this in again, unless the feature has no holders left.
-    for at in 0..@width by vector { @piece(feature, :by_rank, at).fill(0) }
-  })
+  for feature in features.walk() {
+    invariant _rest.features == features and @has_everybody()
+    invariant every column: Size {
+      every each: Size {
+        is_cleared = _rest.has_passed(each) and (column == worker or column >= 64 * @width)
+        @has(column, each) == ((old self).has(column, each) and not is_cleared)
+      }
+    }
+
+    row = row_of(feature)
+    store_bit(edit @slabs, @slabs_across, row, worker, false)
+    spec before = @slabs
+    for number in 0..@width.ceil_div(vector) {
+      invariant every r: Int {
+        every i in 0..2 * @width {
+          @word_at(r, i)
+            == if r == row and 0 <= i - @width < number * vector {
+              0
+            } else {
+              word_in(before, @slabs_across, r, i)
+            }
+        }
+      }
+
+      store_run(
+        edit @slabs,
+        @slabs_across,
+        row,
+        @width + number * vector,
+        zeros[..min(@width, vector)],
+      )
+    }
+  }
+
+  @gaps[worker] = Gaps {}
+  prove every feature: Size { not @has(worker, feature) and Gaps {}.agree(feature, false) }
+  prove every other: Size {
+    @gaps_of(other) == if other == worker { Gaps {} } else { (old self).gaps_of(other) }
+  }
+
+  prove every feature: Size { @gaps_of(worker).agree(feature, @has(worker, feature)) }
+  prove every other in 0..64 * @width {
+    every feature: Size {
+      other == worker or @has(other, feature) == (old self).has(other, feature)
+    }
+  }
 }
 
-// Returns up to a vector of the words of a feature's row. Some worker must have had the feature.
-pub inline fn Holders.piece(self, feature: Size, order: Order, at: Size) -> edit [u64] {
-  (row, index) = (row_of(feature), Int(order) * @width + at)
-  @slabs[row / 256 * @slabs_across + index / vector][row % 256][index % vector..][..min(
-    @width, vector,
-  )]
+// Sets the half of a feature's row that's by rank. Some worker must have had the feature.
+pub fn Holders.set_ranks(edit self, feature: Size, ranks: [u64]) {
+  require ranks.size == @width
+  claim every column: Size {
+    every each: Size {
+      @has(column, each)
+        == if each == feature and 64 * @width <= column < 128 * @width {
+          has_bit(ranks[column / 64 - @width], column % 64)
+        } else {
+          (old self).has(column, each)
+        }
+    }
+  }
+
+  row = row_of(feature)
+  for number in 0..@width.ceil_div(vector) {
+    invariant every r: Int {
+      every i in 0..2 * @width {
+        @word_at(r, i)
+          == if r == row and 0 <= i - @width < number * vector {
+            ranks[i - @width]
+          } else {
+            (old self).word_at(r, i)
+          }
+      }
+    }
+
+    at = number * vector
+    store_run(edit @slabs, @slabs_across, row, @width + at, ranks[at..at + min(@width, vector)])
+  }
+}
+
+// Returns up to a vector of the words of a feature's row by slot. Some worker must have had it.
+pub inline fn Holders.piece(self, feature: Size, at: Size) -> [u64] {
+  proved require at < @width and at % vector == 0
+  claim result.size == min(@width, vector)
+  claim every i, word in result {
+    every k in 0..64 { has_bit(word, k) == @has(64 * (at + i) + k, feature) }
+  }
+
+  row = row_of(feature)
+  @slabs[row / 256 * @slabs_across + at / vector][row % 256][..min(@width, vector)]
 }
 
 // The result is good until the job's slot is used again.
 pub inline fn Holders.pack(edit self, take features: Features, slot: Size) -> Needs {
-  var low = features.word(0), middle = features.word(1), code = 0
+  claim every feature: Size { result.has(@spilled, feature) == features.has(feature) }
+  claim result.is_for(slot) and result.is_kept_in(@spilled) and @spilled.size >= old @spilled.size
+  claim every other in 0..old @spilled.size {
+    other == slot or @spilled.get(other) == (old @spilled)[other]
+  }
+
+  claim every column: Size {
+    every feature: Size { @has(column, feature) == (old self).has(column, feature) }
+  }
+
+  var low = features.word(0), middle = features.word(1), rows = [u8(0); 4]
+  prove every feature in 0..128 { features.has(feature) == is_among(low, middle, feature) }
   for index in 0..4 {
-    // With both words empty this comes to 128, which is everybody.
-    low_is_done = u64(Int(low == 0))
-    code |= (low.trailing_zeros() + Int(low_is_done) * middle.trailing_zeros()) << (8 * index)
-    middle &= middle -% low_is_done
-    low &= low -% 1
+    invariant every row in rows { row <= everybody }
+    invariant every feature in 0..128 {
+      features.has(feature)
+        == (is_among(low, middle, feature) or any i in 0..index { rows[i] == feature })
+    }
+
+    rows[index] = take_row(edit low, edit middle)
   }
 
   if (low | middle) == 0 and features.word_count() == 2 {
-    Needs { code }
+    prove low == 0 and middle == 0
+    prove every feature: Size { feature < 128 or not features.has(feature) }
+    Needs.of_rows(rows)
   } else {
     @spill(features, slot)
   }
+}
+
+spec fn is_among(low: u64, middle: u64, feature: Int) -> Bool {
+  has_bit(low, feature) or has_bit(middle, feature - 64)
+}
+
+// Removes the lowest feature of two words, and returns it. If both are empty, that's everybody.
+inline fn take_row(edit low: u64, edit middle: u64) -> u8 {
+  claim result <= everybody
+  claim every k in 0..64 { has_bit(old low, k) == (has_bit(low, k) or k == result) }
+  claim every k in 0..64 {
+    has_bit(old middle, k) == (has_bit(middle, k) or k + 64 == result)
+  }
+
+  low_is_done = u64(Int(low == 0))
+  row = low.trailing_zeros() + Int(low_is_done) * middle.trailing_zeros()
+  middle &= middle -% low_is_done
+  low &= low -% 1
+  u8(row)
+}
+
+inline fn Needs.of_rows(rows: [u8; 4]) -> Needs {
+  proved require every index in 0..4 { rows[index] <= everybody }
+  claim result.code >= 0 and every index in 0..4 { byte_of(result.code, index) == rows[index] }
+
+  Needs { code: Int(rows[0]) | (Int(rows[1]) << 8) | (Int(rows[2]) << 16) | (Int(rows[3]) << 24) }
 }
 
 fn Holders.spill(edit self, take features: Features, slot: Size) -> Needs {
@@ -116,7 +518,12 @@ fn Holders.spill(edit self, take features: Features, slot: Size) -> Needs {
   Needs { code: -1 - slot }
 }
 
-inline fn Needs.row(self, index: Size) -> u8 { u8.wrap(@code >> (8 * index)) }
+inline fn Needs.row(self, index: Size) -> u8 {
+  require index < 4
+  claim result == byte_of(@code, index)
+
+  u8.wrap(@code >> (8 * index))
+}
 
 pub inline fn Holders.each_feature(self, needs: Needs, visit: fn(Size)) {
   if needs.code < 0 { return @spilled[-1 - needs.code].each(visit) }
@@ -126,6 +533,9 @@ pub inline fn Holders.each_feature(self, needs: Needs, visit: fn(Size)) {
 }
 
 pub fn Holders.unpack(self, needs: Needs) -> Features {
+  claim every feature: Size { result.has(feature) == needs.has(@spilled, feature) }
+
+  if needs.code < 0 { return @spilled[-1 - needs.code] }
   var features = Features.of_mask(0)
   @each_feature(needs, feature => features.add(feature))
   features
@@ -133,28 +543,56 @@ pub fn Holders.unpack(self, needs: Needs) -> Features {
 
 // Returns one word of the set of workers that have a feature.
 pub inline fn Holders.word_with(self, feature: Size, index: Size) -> u64 {
+  claim if index < 2 * @width {
+    every k in 0..64 { has_bit(result, k) == @has(64 * index + k, feature) }
+  }
+
   if @has_row(row_of(feature)) { @cell(row_of(feature), index) } else { 0 }
 }
 
 // Returns one word of the set of workers that meet some needs.
 pub inline fn Holders.word(self, needs: Needs, index: Size) -> u64 {
+  claim if index < 2 * @width {
+    every k in 0..64 { has_bit(result, k) == @meets(64 * index + k, needs) }
+  }
+
   if needs.code < 0 { return @spilled_word(needs, index) }
 
   slab = @slabs[index / vector]
   var able = u64.max_value()
   for k in 0..4 { able &= slab[needs.row(k)][index % vector] }
+  proof if index < 2 * @width { rows_meet(self, needs, index, able) }
   able
 }
 
 // This and `spilled_met_by` are `simd` only so that they aren't inlined into the hot loops.
 simd fn Holders.spilled_word(self, needs: Needs, index: Size) -> u64 {
+  claim if index < 2 * @width {
+    every k in 0..64 { has_bit(result, k) == @meets(64 * index + k, needs) }
+  }
+
   var able = u64.max_value()
-  @spilled[-1 - needs.code].each(feature => { able &= @word_with(feature, index) })
+  for feature in @spilled[-1 - needs.code].walk() {
+    invariant _rest.features == @spilled[-1 - needs.code]
+    invariant index >= 2 * @width or every k in 0..64 {
+      has_bit(able, k) == every done: Size {
+        if _rest.has_passed(done) { @has(64 * index + k, done) }
+      }
+    }
+
+    able &= @word_with(feature, index)
+  }
+
   able
 }
 
 // Returns a vector of those words.
 inline fn Holders.words(self, needs: Needs, at: Size) -> [u64; vector] {
+  proved require at % vector == 0 and at + vector <= 2 * @width
+  claim every i in 0..vector {
+    every k in 0..64 { has_bit(result[i], k) == @meets(64 * (at + i) + k, needs) }
+  }
+
   var able = [u64.max_value(); vector]
   if needs.code < 0 {
     spilled = @spilled_words(needs, at)
@@ -165,26 +603,75 @@ inline fn Holders.words(self, needs: Needs, at: Size) -> [u64; vector] {
       having = slab[needs.row(index)]
       for k in 0..vector { able[k] &= having[k] }
     }
+
+    prove every i in 0..vector {
+      able[i]
+        == slab[needs.row(0)][i]
+          & slab[needs.row(1)][i]
+          & slab[needs.row(2)][i]
+          & slab[needs.row(3)][i]
+    }
+
+    prove every i in 0..vector {
+      every k in 0..64 { has_bit(able[i], k) == @meets(64 * (at + i) + k, needs) }
+    } by {
+      rows_meet(self, needs, at + i, able[i])
+    }
   }
 
   able
 }
 
-simd fn Holders.spilled_words(self, needs: Needs, at: Size) -> [u64; vector] {
-  var able = [u64.max_value(); vector], is_known = true
-  @spilled[-1 - needs.code].each(feature => {
-    row = row_of(feature)
-    is_known = @has_row(row)
-    if is_known {
-      having = @slabs[row / 256 * @slabs_across + at / vector][row % 256]
-      for k in 0..vector { able[k] &= having[k] }
-    }
-  })
+// The AND of the four rows that some packed needs name has the workers that meet them.
+proof fn rows_meet(holders: Holders, needs: Needs, index: Int, able: u64) {
+  require needs.code >= 0 and 0 <= index < 2 * holders.width
+  require able
+    == holders.word_at(needs.row(0), index)
+      & holders.word_at(needs.row(1), index)
+      & holders.word_at(needs.row(2), index)
+      & holders.word_at(needs.row(3), index)
+  claim every k in 0..64 { has_bit(able, k) == holders.meets(64 * index + k, needs) }
+}
 
-  if is_known { able } else { [0; vector] }
+simd fn Holders.spilled_words(self, needs: Needs, at: Size) -> [u64; vector] {
+  proved require at % vector == 0 and at + vector <= 2 * @width
+  claim every i in 0..vector {
+    every k in 0..64 { has_bit(result[i], k) == @meets(64 * (at + i) + k, needs) }
+  }
+
+  var able = [u64.max_value(); vector]
+  for feature in @spilled[-1 - needs.code].walk() {
+    invariant _rest.features == @spilled[-1 - needs.code]
+    invariant every i in 0..vector {
+      every k in 0..64 {
+        has_bit(able[i], k) == every done: Size {
+          if _rest.has_passed(done) { @has(64 * (at + i) + k, done) }
+        }
+      }
+    }
+
+    row = row_of(feature)
+    if not @has_row(row) { return [0; vector] }
+    having = @slabs[row / 256 * @slabs_across + at / vector][row % 256]
+    prove every i in 0..vector {
+      every k in 0..64 { has_bit(having[i], k) == @has(64 * (at + i) + k, feature) }
+    }
+
+    spec before = able
+    for k in 0..vector { able[k] &= having[k] }
+    prove every i in 0..vector {
+      every k in 0..64 {
+        has_bit(able[i], k) == (has_bit(before[i], k) and @has(64 * (at + i) + k, feature))
+      }
+    }
+  }
+
+  able
 }
 
 pub inline fn Holders.can_run(self, worker: Size, needs: Needs) -> Bool {
+  claim if worker < 64 * @width { result == @meets(worker, needs) }
+
   (@word(needs, worker / 64) & bit(worker)) != 0
 }
 
@@ -196,23 +683,63 @@ pub type Lanes {
   spilled: u64 = 0,
   pub readonly slots: [Size; 64] = [0; 64],
 }
+  claim every index in 0..4 {
+    every lane in 0..64 { @rows[index][lane] <= everybody }
+  }
+
+pub spec fn Lanes.is_same_as(self, other: Lanes, lane: Lane) -> Bool {
+  @get(lane) == other.get(lane)
+    and @slots[lane] == other.slots[lane]
+    and every index in 0..4 { @rows[index][lane] == other.rows[index][lane] }
+}
+
+// A spilled lane's remainders are only right for as long as its slot has the same features.
+pub spec fn Lanes.is_current(self, spilled: [Features], lane: Lane) -> Bool {
+  every index in 0..4 { is_remainder_of(spilled, @get(lane), @rows[index][lane]) }
+}
+
+spec fn is_remainder_of(spilled: [Features], needs: Needs, row: Int) -> Bool {
+  needs.code >= 0
+    or row == everybody
+    or any feature: Size { needs.has(spilled, feature) and feature % 128 == row }
+}
 
 pub fn Lanes.new() -> Lanes { Lanes {} }
 
 pub inline fn Lanes.set(edit self, holders: Holders, lane: Lane, slot: Size, needs: Needs) {
+  claim @slots[lane] == slot
+  claim if needs.is_for(slot) { @get(lane) == needs and @is_current(holders.spilled, lane) }
+  claim every other: Lane { other == lane or @is_same_as(old self, other) }
+
   @slots[lane] = slot
-  kept = if needs.code < 0 { holders.fold(needs) } else { needs }
-  for index in 0..4 { @rows[index][lane] = kept.row(index) }
+  kept = if needs.code < 0 {
+    holders.fold(needs)
+  } else {
+    [needs.row(0), needs.row(1), needs.row(2), needs.row(3)]
+  }
+
+  for index in 0..4 { @rows[index][lane] = kept[index] }
   @spilled = (@spilled & ~bit(lane)) | (u64(Int(needs.code < 0)) << lane)
 }
 
-fn Holders.fold(self, needs: Needs) -> Needs {
-  var code = no_needs.code
-  @each_feature(needs, feature => { code = (code >> 8) | ((feature % 128) << 24) })
-  Needs { code }
+fn Holders.fold(self, needs: Needs) -> [u8; 4] {
+  claim every row in result { row <= everybody and is_remainder_of(@spilled, needs, row) }
+
+  var rows = [u8(everybody); 4]
+  for feature in @spilled[-1 - needs.code].walk() {
+    invariant _rest.features == @spilled[-1 - needs.code]
+    invariant every row in rows { row <= everybody and is_remainder_of(@spilled, needs, row) }
+
+    rows = [rows[1], rows[2], rows[3], u8(feature % 128)]
+  }
+
+  rows
 }
 
 pub inline fn Lanes.get(self, lane: Lane) -> Needs {
+  claim result.is_for(@slots[lane]) and (result.code < 0) == has_bit(@spilled, lane)
+  claim result.code < 0 or every index in 0..4 { byte_of(result.code, index) == @rows[index][lane] }
+
   if (@spilled & bit(lane)) != 0 { return Needs { code: -1 - @slots[lane] } }
   var code = 0
   for index in 0..4 { code |= Int(@rows[index][lane]) << (8 * index) }
@@ -221,30 +748,93 @@ pub inline fn Lanes.get(self, lane: Lane) -> Needs {
 
 // Returns those of the lanes in `among` whose needs a worker meets.
 pub inline fn Holders.met_by(self, worker: Size, lanes: Lanes, among: u64) -> u64 {
+  claim every lane: Lane {
+    if worker < 64 * @width and lanes.is_current(@spilled, lane) {
+      has_bit(result, lane) == (has_bit(among, lane) and @meets(worker, lanes.get(lane)))
+    }
+  }
+
+  claim every lane: Lane { has_bit(among, lane) or not has_bit(result, lane) }
+
   found = lanes.clear_of(@gaps[worker].exact) & among
   if (lanes.spilled & among) == 0 { return found }
   (found & ~lanes.spilled) | @spilled_met_by(worker, lanes, lanes.spilled & among)
 }
 
 simd fn Holders.spilled_met_by(self, worker: Size, lanes: Lanes, among: u64) -> u64 {
-  var found: u64 = 0
-  each_bit(lanes.clear_of(@gaps[worker].folded) & among, lane => {
+  claim every lane: Lane {
+    if worker < 64 * @width and lanes.is_current(@spilled, lane) and has_bit(lanes.spilled, lane) {
+      has_bit(result, lane) == (has_bit(among, lane) and @meets(worker, lanes.get(lane)))
+    }
+  }
+
+  claim every lane: Lane { has_bit(among, lane) or not has_bit(result, lane) }
+
+  hopeful = lanes.clear_of(@gaps[worker].folded) & among
+  prove every lane: Lane {
+    if worker < 64 * @width
+        and lanes.is_current(@spilled, lane)
+        and has_bit(lanes.spilled, lane)
+        and @meets(worker, lanes.get(lane)) {
+      @has_true_gaps(worker)
+        and every index in 0..4 { not is_gap(@gaps[worker].folded, lanes.rows[index][lane]) }
+    }
+  }
+
+  var rest = hopeful, found: u64 = 0
+  while rest != 0 {
+    invariant every lane: Lane {
+      has_bit(hopeful, lane) or not (has_bit(rest, lane) or has_bit(found, lane))
+    }
+
+    invariant every lane: Lane {
+      if worker < 64 * @width {
+        has_bit(found, lane)
+          == (has_bit(hopeful, lane)
+            and not has_bit(rest, lane)
+            and @meets(worker, lanes.get(lane)))
+      }
+    }
+
+    lane = take_lowest(edit rest)
     if @can_run(worker, lanes.get(lane)) { found |= bit(lane) }
-  })
+  }
 
   found
 }
 
+inline fn gap_at(gaps: [u8; 16], row: u8) -> u8 {
+  claim (result != 0) == is_gap(gaps, row)
+
+  gaps[Int(row & 15)] & gap_bits[Int(row >> 4)]
+}
+
 simd fn Lanes.clear_of(self, gaps: [u8; 16]) -> u64 {
+  claim every lane in 0..64 {
+    has_bit(result, lane) == every index in 0..4 { not is_gap(gaps, @rows[index][lane]) }
+  }
+
   var missing = [u8(0); 64]
   for index in 0..4 {
+    invariant every lane in 0..64 {
+      (missing[lane] == 0) == every i in 0..index { not is_gap(gaps, @rows[i][lane]) }
+    }
+
+    spec before = missing
     for k in 0..64 {
-      missing[k] |= gaps[Int(@rows[index][k] & 15)] & gap_bits[Int(@rows[index][k] >> 4)]
+      invariant every lane in 0..64 {
+        (missing[lane] != 0)
+          == (before[lane] != 0 or (lane < k and is_gap(gaps, @rows[index][lane])))
+      }
+
+      missing[k] |= gap_at(gaps, @rows[index][k])
     }
   }
 
   var found: u64 = 0
   for k in 0..64 {
+    invariant every lane in 0..64 { has_bit(found, lane) == (lane < k and missing[lane] == 0) }
+
     found |= if missing[k] == 0 { u64(1) << k } else { 0 }
   }
 
@@ -253,32 +843,127 @@ simd fn Lanes.clear_of(self, gaps: [u8; 16]) -> u64 {
 
 // Adds the workers that meet some needs to a set.
 pub inline fn Holders.add_able(self, needs: Needs, edit set: Bits) {
+  claim every worker: Size {
+    set.contains(worker)
+      == ((old set).contains(worker) or (worker < 64 * @width and @meets(worker, needs)))
+  }
+
   if @width != narrow { return @add_able_widely(needs, edit set) }
   for index in 0..narrow { set.words[index] |= @word(needs, index) }
 }
 
 simd fn Holders.add_able_widely(self, needs: Needs, edit set: Bits) {
+  proved require @width != narrow
+  claim every worker: Size {
+    set.contains(worker)
+      == ((old set).contains(worker) or (worker < 64 * @width and @meets(worker, needs)))
+  }
+
   for at in 0..@width by vector {
+    invariant every worker: Size {
+      set.contains(worker)
+        == ((old set).contains(worker) or (worker < 64 * at and @meets(worker, needs)))
+    }
+
     able = @words(needs, at)
     edit part = set.words[at..][..vector]
     for k in 0..vector { part[k] |= able[k] }
   }
 }
 
+// Says whether a member of a set meets some needs. `half` is the row's word at which the set
+// begins.
+spec fn Holders.is_able(self, needs: Needs, among: Bits, half: Int, member: Int) -> Bool {
+  member < 64 * @width and among.contains(member) and @meets(64 * half + member, needs)
+}
+
+// Says whether one word of a set has such a member.
+spec fn Holders.has_able(self, needs: Needs, among: Bits, half: Int, index: Int) -> Bool {
+  opaque
+  any member in 64 * index..64 * index + 64 { @is_able(needs, among, half, member) }
+}
+
+proof fn able_word(holders: Holders, needs: Needs, among: Bits, half: Int, index: Int, able: u64) {
+  require 0 <= index < min(holders.width, among.words.size)
+  require every k in 0..64 {
+    has_bit(able, k) == holders.meets(64 * (half + index) + k, needs)
+  }
+
+  spec found = able & among.words[index]
+  claim every member in 64 * index..64 * index + 64 {
+    holders.is_able(needs, among, half, member) == has_bit(found, member % 64)
+  }
+
+  claim holders.has_able(needs, among, half, index) == (found != 0)
+
+  prove every member in 64 * index..64 * index + 64 {
+    holders.is_able(needs, among, half, member) == has_bit(found, member % 64)
+  }
+
+  prove found == 0 or holders.is_able(needs, among, half, 64 * index + found.trailing_zeros())
+}
+
 // Has a bit for each of the next 64 words of `among`, set if a worker in it meets the needs.
 simd fn Holders.touched(self, needs: Needs, among: Bits, from: Size, half: Size) -> u64 {
+  proved require @width != narrow and from % 64 == 0 and (half == 0 or half == @width)
+  claim every i in 0..64 {
+    has_bit(result, i) == @has_able(needs, among, half, from + i)
+  }
+
+  claim result == 0 or @has_able(needs, among, half, from + result.trailing_zeros())
+  claim every member in 64 * from..64 * (from + 64) {
+    if @is_able(needs, among, half, member) { has_bit(result, member / 64 - from) }
+  }
+
   var touched: u64 = 0
   for at in from..min(from + 64, @width) by vector {
+    invariant every i in 0..64 {
+      has_bit(touched, i) == (from + i < at and @has_able(needs, among, half, from + i))
+    }
+
     (able, part) = (@words(needs, half + at), among.words[at..][..vector])
     var found: u64 = 0
     for k in 0..vector {
       found |= if (able[k] & part[k]) != 0 { u64(1) << k } else { 0 }
     }
 
+    prove every k in 0..vector {
+      @has_able(needs, among, half, at + k) == ((able[k] & part[k]) != 0)
+    } by {
+      able_word(self, needs, among, half, at + k, able[k])
+    }
+
+    prove every k in 0..64 {
+      has_bit(found, k) == (k < vector and @has_able(needs, among, half, at + k))
+    }
+
+    proof shifted_in(touched, found, at - from)
     touched |= found <<% (at - from)
   }
 
   touched
+}
+
+proof fn shifted_in(word: u64, part: u64, shift: Int) {
+  require 0 <= shift < 64
+  claim every k in 0..64 {
+    has_bit(word | (part <<% shift), k) == (has_bit(word, k) or has_bit(part, k - shift))
+  }
+}
+
+// Returns one word of the members of `among` that meet some needs.
+inline fn Holders.able_in(self, needs: Needs, among: Bits, half: Size, index: Size) -> u64 {
+  proved require index < @width and half <= @width
+  claim every member in 64 * index..64 * index + 64 {
+    @is_able(needs, among, half, member) == has_bit(result, member % 64)
+  }
+
+  claim @has_able(needs, among, half, index) == (result != 0)
+
+  able = @word(needs, half + index)
+  found = able & among.words[index]
+  proof able_word(self, needs, among, half, index, able)
+  found
 }
 
 pub inline fn Holders.is_any_able(
@@ -287,12 +972,16 @@ pub inline fn Holders.is_any_able(
   among: Bits,
   order: Order = :by_slot,
 ) -> Bool {
+  claim result == any member: Size { @is_able(needs, among, Int(order) * @width, member) }
+
   half = Int(order) * @width
   if @width == narrow {
-    return ((@word(needs, half) & among.words[0]) | (@word(needs, half + 1) & among.words[1])) != 0
+    return (@able_in(needs, among, half, 0) | @able_in(needs, among, half, 1)) != 0
   }
 
   for from in 0..@width by 64 {
+    invariant every member in 0..64 * from { not @is_able(needs, among, half, member) }
+
     if @touched(needs, among, from, half) != 0 { return true }
   }
 
@@ -306,18 +995,25 @@ pub inline fn Holders.first_able(
   among: Bits,
   order: Order = :by_slot,
 ) -> Size? {
+  claim if result is some(first) { @is_able(needs, among, Int(order) * @width, first) }
+  claim every member in 0..(result else (64 * @width)) {
+    not @is_able(needs, among, Int(order) * @width, member)
+  }
+
   half = Int(order) * @width
   if @width == narrow {
-    (low, high) = (@word(needs, half) & among.words[0], @word(needs, half + 1) & among.words[1])
+    (low, high) = (@able_in(needs, among, half, 0), @able_in(needs, among, half, 1))
     if (low | high) == 0 { return none }
     return low.trailing_zeros() + Int(low == 0) * high.trailing_zeros()
   }
 
   for from in 0..@width by 64 {
+    invariant every member in 0..64 * from { not @is_able(needs, among, half, member) }
+
     touched = @touched(needs, among, from, half)
     if touched != 0 {
       index = from + touched.trailing_zeros()
-      return index * 64 + (@word(needs, half + index) & among.words[index]).trailing_zeros()
+      return index * 64 + @able_in(needs, among, half, index).trailing_zeros()
     }
   }
 

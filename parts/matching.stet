@@ -82,12 +82,12 @@ inline fn Matching.set_busy(edit self, worker: Size) {
 inline fn Matching.count_free(edit self, worker: Size, change: Int) {
   @board.free_count += change
   @board.free_sum += change * worker
-  @board.roster.ranking.flip_free(worker)
+  @board.roster.flip_free(worker)
 }
 
 inline fn Matching.count_taken(edit self, worker: Size, change: Int) {
   @board.taken_count += change
-  @board.roster.ranking.flip_taken(worker)
+  @board.roster.flip_taken(worker)
 }
 
 pub inline fn Matching.is_taken(self, worker: Size) -> Bool {
@@ -276,7 +276,8 @@ inline fn Matching.unseat(edit self, worker: Size) -> Part {
 pub fn Matching.spare_rare_workers(edit self) {
   while @freed.pop() is some(worker) {
     if @board.taken_count == 0 or not @board.idle.has(worker) { continue }
-    while @board.parts[worker].ticket == 0 and @rarest_replaced_by(worker) is some(rare) {
+    while @board.parts[worker].ticket == 0
+        and @board.roster.rarest_replaced_by(worker, @board.parts) is some(rare) {
       target =
         @board.least_rare_free(@board.parts[rare].needs) else panic("the freed worker would do")
       @seat(target, @unseat(rare))
@@ -289,11 +290,4 @@ pub inline fn Matching.spare_rarer_than(edit self, worker: Size) {
   if @board.taken_count == 0 or (@board.parts[worker].ticket != 0 and @freed.is_empty()) { return }
   if @freed.is_empty() { @freed.push(worker) } else { @freed.insert(0, worker) }
   @spare_rare_workers()
-}
-
-// Returns the rarest taken worker whose part `worker` could do, if that's rarer than `worker`.
-inline fn Matching.rarest_replaced_by(edit self, worker: Size) -> Size? {
-  @board.roster.ranking.rarest_taken(edit @board.roster.holders, worker, (holders, other) => {
-    holders.can_run(worker, @board.parts[other].needs)
-  })
 }

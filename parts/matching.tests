@@ -13,7 +13,7 @@ fn Matching.place(edit self, ticket: Ticket, masks: [u64]) -> Bool {
   (slots, last) = (masks.map(_ => @places.claim_slot()), masks.size - 1)
   needs = List.filled_by(
     masks.size,
-    role => @board.roster.holders.pack(Features.of_mask(masks[role]), slots[role]),
+    role => @board.roster.pack(Features.of_mask(masks[role]), slots[role]),
   )
   job = Job { ticket, slots: [slots[0], slots[last]], needs: [needs[0], needs[last]] }
   if job.is_pair() { return @place_pair(job) is :placed }
@@ -78,7 +78,7 @@ fn chain(workers: Size, tickets: [Ticket]) -> Matching {
   var matching = matching_of(List.filled_by(workers, worker => u64(3) << worker))
   for worker, ticket in tickets {
     slot = matching.places.claim_slot()
-    needs = matching.board.roster.holders.pack(Features.of([worker + 1]), slot)
+    needs = matching.board.roster.pack(Features.of([worker + 1]), slot)
     matching.seat(worker, Part { needs, ticket, slot, mate: slot })
   }
 
@@ -86,7 +86,7 @@ fn chain(workers: Size, tickets: [Ticket]) -> Matching {
 }
 
 fn Matching.path(edit self, feature: Size, ticket: Ticket) -> List<Size>? {
-  needs = @board.roster.holders.pack(Features.of([feature]), @places.claim_slot())
+  needs = @board.roster.pack(Features.of([feature]), @places.claim_slot())
   if @plan(needs, ticket) { @planned } else { none }
 }
 

@@ -105,7 +105,7 @@ fn Ranking.sift(self, holders: Holders, edit workers: Bits, keeps_rarest: Bool) 
   for feature in @rarest_first {
     var any_kept: u64 = 0
     for at in 0..holders.width by vector {
-      for k, having in holders.piece(feature, :by_slot, at) {
+      for k, having in holders.piece(feature, at) {
         kept.words[at + k] = workers.words[at + k] & (having ^ flip)
         any_kept |= kept.words[at + k]
       }
@@ -170,6 +170,8 @@ inline fn Ranking.are_alike(self, rank: Size, other_rank: Size) -> Bool {
 }
 
 fn Ranking.refresh(edit self, edit holders: Holders) {
+  claim holders.is_same_by_slot(old holders)
+
   if @scratch.width != holders.width { (@keys, @scratch) = ([], Grid.new(holders.width)) }
   @make_keys(holders)
   for edit each in @ranked {
@@ -182,10 +184,7 @@ fn Ranking.refresh(edit self, edit holders: Holders) {
     for rank, each in @ranked { @scratch.word_of(rank) = grid.word_of(each.worker) }
     @scratch.transpose()
     for index, feature in @rarest_first.chunk_up_to(number, 64) {
-      for at in 0..grid.width by vector {
-        holders.piece(feature, :by_rank, at)
-          .copy_from(@scratch.row(63 - index).chunk_up_to(at / vector, vector))
-      }
+      holders.set_ranks(feature, @scratch.row(63 - index))
     }
   }
 
@@ -200,9 +199,7 @@ fn Ranking.make_keys(edit self, holders: Holders) {
     features = @rarest_first.chunk_up_to(number, 64)
     for index, feature in features {
       for at in 0..holders.width by vector {
-        grid.row(63 - index)
-          .chunk_up_to(at / vector, vector)
-          .copy_from(holders.piece(feature, :by_slot, at))
+        grid.row(63 - index).chunk_up_to(at / vector, vector).copy_from(holders.piece(feature, at))
       }
     }
 

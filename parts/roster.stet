@@ -3,18 +3,33 @@
 import ../features { Features }
 import ./bits { Bits, width_for }
 import ./holders { Holders, Needs }
-import ./jobs { Job }
+import ./jobs { Job, Part }
 import ./ranking { Ranking }
 
-pub data Roster {
-  members: Bits = Bits {},
-  features: List<Features> = [],  // By worker.
-  holders: Holders = Holders.new(),
-  ranking: Ranking = Ranking.new(),
+pub type Roster {
+  pub readonly members: Bits = Bits {},
+  pub readonly features: List<Features> = [],  // By worker.
+  pub readonly holders: Holders = Holders.new(),
+  pub readonly ranking: Ranking = Ranking.new(),
 }
+  claim @features.size <= 64 * @holders.width and @members.words.size == @holders.width
+  claim has_rows_by_slot(@holders, @features)
+
+spec fn has_rows_by_slot(holders: Holders, workers: [Features]) -> Bool {
+  opaque
+  every worker in 0..64 * holders.width {
+    every feature: Size {
+      holders.has(worker, feature) == (worker < workers.size and workers[worker].has(feature))
+    }
+  }
+}
+
+pub fn Roster.new() -> Roster { Roster {} }
 
 // The worker's slot is either a vacant one, or the next after the last.
 pub fn Roster.add(edit self, worker: Size, take features: Features) {
+  require worker == @features.size or @features[worker] == Features.of_mask(0)
+
   if worker == @features.size {
     if worker == @holders.width * 64 { @holders.widen(width_for(worker + 1)) }
     @members.widen(@holders.width)
@@ -33,6 +48,37 @@ pub fn Roster.remove(edit self, worker: Size) {
   @holders.remove(worker, features)
   features.each(feature => @ranking.recount(feature, -1))
   @members.remove(worker)
+}
+
+pub inline fn Roster.pack(edit self, take features: Features, slot: Size) -> Needs {
+  claim @features == old @features
+
+  @holders.pack(features, slot)
+}
+
+pub inline fn Roster.flip_free(edit self, worker: Size) { @ranking.flip_free(worker) }
+
+pub inline fn Roster.flip_taken(edit self, worker: Size) { @ranking.flip_taken(worker) }
+
+pub inline fn Roster.bring_up_to_date(edit self) {
+  claim @features == old @features
+
+  @ranking.bring_up_to_date(edit @holders)
+}
+
+pub inline fn Roster.least_rare_free(edit self, idle: Bits, needs: Needs) -> Size? {
+  claim @features == old @features
+
+  @ranking.least_rare_free(edit @holders, idle, needs)
+}
+
+// Returns the rarest taken worker whose part `worker` could do, if that's rarer than `worker`.
+pub inline fn Roster.rarest_replaced_by(edit self, worker: Size, parts: [Part]) -> Size? {
+  claim @features == old @features
+
+  @ranking.rarest_taken(edit @holders, worker, (holders, other) => {
+    holders.can_run(worker, parts[other].needs)
+  })
 }
 
 pub inline fn Roster.can_meet(self, needs: Needs) -> Bool { @holders.is_any_able(needs, @members) }

@@ -1,5 +1,5 @@
 fn roster_of(workers: [Features]) -> Roster {
-  var roster = Roster {}
+  var roster = Roster.new()
   for worker, features in workers { roster.add(worker, features) }
   roster
 }
@@ -23,7 +23,7 @@ test "the least rare worker is rarer than no other" (first: u8, others: List<u8>
 
 test "the closest worker is the first of those that miss the fewest" (masks: List<u8>, mask: u8) {
   var roster = roster_of(masks.map(spread))
-  needs = roster.holders.pack(spread(mask), 0)
+  needs = roster.pack(spread(mask), 0)
   gaps = masks.map(has => mask & ~has)
   expect roster.fewest_missing(needs)
     == gaps.min_by(gap => gap.count_ones()).map(gap => spread(gap))

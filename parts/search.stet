@@ -10,7 +10,7 @@ import ./roster { Roster }
 
 // Each idle worker is either free, or taken by a part of a job that hasn't started.
 pub data Board {
-  roster: Roster = Roster {},
+  roster: Roster = Roster.new(),
   idle: Bits = Bits {},
   parts: List<Part> = [],  // By worker. A free one's has ticket 0, and a busy one keeps its part.
   free_count: Int = 0,
@@ -27,7 +27,7 @@ pub inline fn Board.least_rare_free(edit self, needs: Needs) -> Size? {
     return if @can_run(@free_sum, needs) { @free_sum } else { none }
   }
 
-  @roster.ranking.least_rare_free(edit @roster.holders, @idle, needs)
+  @roster.least_rare_free(@idle, needs)
 }
 
 // Says whether a single-worker job with these needs and this ticket could be placed.
@@ -101,9 +101,7 @@ pub fn Search.find_free(
 
   var target = board.least_rare_free(needs)
   if target is none {
-    if board.taken_count > 0 {
-      board.roster.ranking.bring_up_to_date(edit board.roster.holders)
-    }
+    if board.taken_count > 0 { board.roster.bring_up_to_date() }
 
     is_found = explore(board, needs, edit @usable, edit @visits, part => {
       board.roster.ranking.has_free_for(board.roster.holders, part.needs)
