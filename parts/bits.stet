@@ -5,6 +5,7 @@
 // A small lab has two words, which are handled one by one. A larger one has whole vectors.
 pub const narrow = 2
 pub const vector = 8
+pub const zeros = [u64(0); vector]
 
 pub fn width_for(workers: Size) -> Size {
   if workers <= narrow * 64 { narrow } else { workers.ceil_div(vector * 64) * vector }
@@ -184,63 +185,4 @@ pub inline fn Worklist.pop_lowest(edit self) -> Size? {
   }
 
   none
-}
-
-// A square of 64 by 64 bits for each word of a set. It's filled with 64 sets, as rows. Once it has
-// been transposed, it has a word for each worker, which says which of those sets had the worker.
-// Transposing it again turns those words back into rows.
-pub type Grid { pub readonly width: Size, cells: List<u64> }
-
-pub fn Grid.new(width: Size) -> Grid { Grid { width, cells: List.filled(64 * width, u64(0)) } }
-
-pub fn Grid.row(self, number: Size) -> edit [u64] { @cells[number * @width..][..@width] }
-
-pub inline fn Grid.word_of(self, worker: Size) -> edit u64 {
-  @cells[worker % 64 * @width + worker / 64]
-}
-
-pub simd fn Grid.transpose(edit self) {
-  if @width == narrow { return transpose_strip<narrow>(edit @cells, narrow) }
-  for at in 0..@width by vector { transpose_strip<vector>(edit @cells[at..], @width) }
-}
-
-// Transposes n squares side by side. Each half of the work is three rounds of swaps among groups of
-// eight rows, which stay in registers.
-inline fn transpose_strip<n>(edit cells: [u64], width: Size) {
-  for group in 0..8 {
-    swap_among<n>(edit cells[group * width..], 8 * width, 8, [
-      0x00ff_00ff_00ff_00ff, 0xffff_0000_ffff, 0xffff_ffff,
-    ])
-  }
-
-  for group in 0..8 {
-    swap_among<n>(edit cells[8 * group * width..], width, 1, [
-      0x5555_5555_5555_5555, 0x3333_3333_3333_3333, 0x0f0f_0f0f_0f0f_0f0f,
-    ])
-  }
-}
-
-inline fn swap_among<n>(edit cells: [u64], step: Size, shift: Size, masks: [u64; 3]) {
-  var rows = [[u64(0); n]; 8]
-  for r in 0..8 {
-    row = cells[r * step..][..n]
-    for k in 0..n { rows[r][k] = row[k] }
-  }
-
-  for round in 0..3 {
-    for r in 0..8 {
-      if (r & (1 << round)) == 0 {
-        for k in 0..n {
-          change = ((rows[r][k] >> (shift << round)) ^ rows[r | (1 << round)][k]) & masks[round]
-          rows[r][k] ^= change <<% (shift << round)
-          rows[r | (1 << round)][k] ^= change
-        }
-      }
-    }
-  }
-
-  for r in 0..8 {
-    edit row = cells[r * step..][..n]
-    for k in 0..n { row[k] = rows[r][k] }
-  }
 }

@@ -1,7 +1,7 @@
 // Which workers have each feature, and so which of them meet a job's needs.
 
 import ../features { Features }
-import ./bits { Bits, Lane, bit, narrow, take_lowest, vector }
+import ./bits { Bits, Lane, bit, narrow, take_lowest, vector, zeros }
 
 // What one role of a job needs, in one word. Up to four features below 128 are kept as four bytes,
 // so that a test is four loads and no branch. Each byte names a row, and the spare ones name a row
@@ -31,7 +31,6 @@ type Slab = [[u64; vector]; 256]
 // takes two shuffles to look up. `folded` is the same for its features' remainders by 128.
 type Gaps { exact: [u8; 16] = [0xff; 16], folded: [u8; 16] = [0xff; 16] }
 
-const zeros = [u64(0); vector]
 const gap_bits: [u8; 16] = [1, 2, 4, 8, 16, 32, 64, 128, 0, 0, 0, 0, 0, 0, 0, 0]
 
 pub type Holders {

@@ -8,7 +8,8 @@
 // The ranks only change when a worker joins or leaves, and aren't worked out until they're needed.
 // If workers come and go so often that this wouldn't pay, each question is answered by `sift`.
 
-import ./bits { Bits, Grid, bit, vector }
+import ./bits { Bits, bit, vector, zeros }
+import ./grid { Grid }
 import ./holders { Holders, Needs }
 
 // Ranking the workers costs about as much as sifting them this many times.
@@ -181,7 +182,7 @@ fn Ranking.refresh(edit self, edit holders: Holders) {
   sort_nearly_sorted(edit @ranked, @keys)
   @renumber()
   for number, grid in @keys {
-    for rank, each in @ranked { @scratch.word_of(rank) = grid.word_of(each.worker) }
+    for rank, each in @ranked { @scratch.set_word_of(rank, grid.word_of(each.worker)) }
     @scratch.transpose()
     for index, feature in @rarest_first.chunk_up_to(number, 64) {
       holders.set_ranks(feature, @scratch.row(63 - index))
@@ -196,16 +197,25 @@ fn Ranking.make_keys(edit self, holders: Holders) {
   @keys.truncate(count)
   while @keys.size < count { @keys.push(Grid.new(holders.width)) }
   for number, edit grid in @keys {
-    features = @rarest_first.chunk_up_to(number, 64)
-    for index, feature in features {
-      for at in 0..holders.width by vector {
-        grid.row(63 - index).chunk_up_to(at / vector, vector).copy_from(holders.piece(feature, at))
-      }
-    }
-
-    for index in features.size..64 { grid.row(63 - index).fill(0) }
-    grid.transpose()
+    make_key_words(edit grid, holders, @rarest_first.chunk_up_to(number, 64))
   }
+}
+
+fn make_key_words(edit grid: Grid, holders: Holders, features: [Size]) {
+  for index in 0..64 {
+    for number in 0..holders.width.ceil_div(vector) {
+      at = number * vector
+      words = if index < features.size {
+        holders.piece(features[index], at)
+      } else {
+        zeros[..min(holders.width, vector)]
+      }
+
+      grid.store(63 - index, at, words)
+    }
+  }
+
+  grid.transpose()
 }
 
 fn Ranking.renumber(edit self) {
