@@ -39,11 +39,21 @@ pub inline fn each_bit(word: u64, visit: fn(Lane)) {
 pub data Bits { words: List<u64> = List.filled(narrow, u64(0)) }
 
 pub spec fn Bits.contains(self, member: Int) -> Bool {
+  opaque
+
+  claim if result { 0 <= member < 64 * @words.size }
+
   0 <= member < @words.size * 64 and has_bit(@words[member / 64], member % 64)
 }
 
+pub fn Bits.empty(width: Size) -> Bits {
+  claim result.words.size == width and every member: Int { not result.contains(member) }
+
+  Bits { words: List.filled(width, u64(0)) }
+}
+
 pub fn Bits.widen(edit self, width: Size) {
-  claim every member: Size { @contains(member) == (old self).contains(member) }
+  claim every member: Int { @contains(member) == (old self).contains(member) }
   claim @words.size == max(width, old @words.size)
 
   @words.grow_to(width, 0)
@@ -56,7 +66,7 @@ pub inline fn Bits.has(self, member: Size) -> Bool {
 }
 
 pub inline fn Bits.add(edit self, member: Size) {
-  claim every other: Size {
+  claim every other: Int {
     @contains(other) == ((old self).contains(other) or other == member)
   }
 
@@ -64,7 +74,7 @@ pub inline fn Bits.add(edit self, member: Size) {
 }
 
 pub inline fn Bits.remove(edit self, member: Size) {
-  claim every other: Size {
+  claim every other: Int {
     @contains(other) == ((old self).contains(other) and other != member)
   }
 
@@ -72,7 +82,7 @@ pub inline fn Bits.remove(edit self, member: Size) {
 }
 
 pub inline fn Bits.flip(edit self, member: Size) {
-  claim every other: Size {
+  claim every other: Int {
     @contains(other) == ((old self).contains(other) != (other == member))
   }
 
@@ -80,18 +90,51 @@ pub inline fn Bits.flip(edit self, member: Size) {
 }
 
 pub fn Bits.clear(edit self) {
-  claim every member: Size { not @contains(member) }
+  claim every member: Int { not @contains(member) }
 
   @words.fill(0)
 }
 
-pub fn Bits.copy_from(edit self, other: Bits) { @words.copy_from(other.words) }
+pub fn Bits.copy_from(edit self, other: Bits) {
+  claim self == other
+
+  @words.copy_from(other.words)
+}
+
+pub fn Bits.keep_only(edit self, other: Bits) {
+  require @words.size == other.words.size
+  claim every member: Int {
+    @contains(member) == ((old self).contains(member) and other.contains(member))
+  }
+
+  for index, edit word in @words { word &= other.words[index] }
+}
+
+pub spec fn Bits.is_empty(self) -> Bool {
+  every member: Int { not @contains(member) }
+}
+
+pub spec fn Bits.is_part_of(self, other: Bits) -> Bool {
+  @words.size == other.words.size and every index, word in @words {
+    every k in 0..64 {
+      if has_bit(word, k) { has_bit(other.words[index], k) }
+    }
+  }
+}
+
+pub proof fn has_a_member(set: Bits) {
+  claim if set.words.any(word => word != 0) { not set.is_empty() }
+
+  if set.words.find_where(word => word != 0) is some(index) {
+    prove set.contains(64 * index + set.words[index].trailing_zeros())
+  }
+}
 
 pub fn Bits.first(self) -> Size? {
   claim if result is some(member) {
     @contains(member)
   } else {
-    every member: Size { not @contains(member) }
+    every member: Int { not @contains(member) }
   }
 
   index = try @words.find_where(word => word != 0)
@@ -99,7 +142,48 @@ pub fn Bits.first(self) -> Size? {
 }
 
 pub inline fn Bits.each(self, visit: fn(Size)) {
-  for index, word in @words { each_bit(word, offset => visit(index * 64 + offset)) }
+  for member in @walk() { visit(member) }
+}
+
+// Goes through a set's members from the lowest. Unlike `each`, it lets a loop's invariant say which
+// of them are done.
+pub type Walk { pub readonly set: read Bits, end: Size, rest: u64 }
+  claim every k in 0..64 {
+    if has_bit(@rest, k) { @set.contains(64 * (@end - 1) + k) }
+  }
+
+pub inline fn Bits.walk(self) -> Walk {
+  claim result.set == self and every member: Int { not result.has_passed(member) }
+
+  Walk { set: self, end: 0, rest: 0 }
+}
+
+pub spec fn Walk.has_passed(self, member: Int) -> Bool {
+  @set.contains(member) and member < 64 * @end and not has_bit(@rest, member - 64 * (@end - 1))
+}
+
+pub Walk is Iterator {
+  inline fn next(edit self) -> Size? {
+    claim @set == old @set
+    claim every member: Int {
+      @has_passed(member) == ((old self).has_passed(member) or result == member)
+    }
+
+    claim if result is some(member) {
+      not (old self).has_passed(member) and @set.contains(member)
+    } else {
+      every member: Int { @has_passed(member) == @set.contains(member) }
+    }
+
+    while @rest == 0 {
+      invariant every member: Int { @has_passed(member) == (old self).has_passed(member) }
+
+      @rest = try @set.words.get(@end)
+      @end += 1
+    }
+
+    64 * (@end - 1) + take_lowest(edit @rest)
+  }
 }
 
 // Sets `found` to the members that are in both sets, from the lowest.
@@ -140,13 +224,13 @@ pub type Worklist {
 pub spec fn Worklist.contains(self, member: Int) -> Bool { @members.contains(member) }
 
 pub fn Worklist.new() -> Worklist {
-  claim every member: Size { not result.contains(member) }
+  claim every member: Int { not result.contains(member) }
 
   Worklist {}
 }
 
 pub fn Worklist.widen(edit self, width: Size) {
-  claim every member: Size { @contains(member) == (old self).contains(member) }
+  claim every member: Int { @contains(member) == (old self).contains(member) }
 
   @members.widen(width)
   @busy.widen(width.ceil_div(64))
@@ -155,7 +239,7 @@ pub fn Worklist.widen(edit self, width: Size) {
 pub inline fn Worklist.has(self, member: Size) -> Bool { @members.has(member) }
 
 pub inline fn Worklist.add(edit self, member: Size) {
-  claim every other: Size {
+  claim every other: Int {
     @contains(other) == ((old self).contains(other) or other == member)
   }
 
@@ -166,7 +250,7 @@ pub inline fn Worklist.add(edit self, member: Size) {
 
 pub inline fn Worklist.pop_lowest(edit self) -> Size? {
   claim if result is some(member) { (old self).contains(member) }
-  claim every other: Size {
+  claim every other: Int {
     @contains(other) == ((old self).contains(other) and result != other)
   }
 

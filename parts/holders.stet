@@ -144,7 +144,7 @@ fn row_of(feature: Size) -> Int { feature + Int(feature >= everybody) }
 
 pub fn Holders.new() -> Holders {
   claim result.width == narrow
-  claim every column: Size {
+  claim every column: Int {
     every feature: Size { not result.has(column, feature) }
   }
 
@@ -155,7 +155,7 @@ pub fn Holders.new() -> Holders {
 pub fn Holders.widen(edit self, width: Size) {
   require width > @width and width % vector == 0
   claim @width == width
-  claim every column: Size {
+  claim every column: Int {
     every feature: Size {
       @has(column, feature) == (column < 64 * old @width and (old self).has(column, feature))
     }
@@ -185,7 +185,7 @@ pub fn Holders.widen(edit self, width: Size) {
     }
   }
 
-  prove every column: Size {
+  prove every column: Int {
     every feature: Size {
       @has(column, feature) == (column < 64 * old @width and (old self).has(column, feature))
     }
@@ -240,7 +240,7 @@ inline fn Holders.has_row(self, row: Size) -> Bool { row / 256 * @slabs_across <
 
 pub fn Holders.add(edit self, worker: Size, features: Features) {
   require worker < 64 * @width
-  claim every column: Size {
+  claim every column: Int {
     every feature: Size {
       @has(column, feature)
         == ((old self).has(column, feature) or (column == worker and features.has(feature)))
@@ -250,7 +250,7 @@ pub fn Holders.add(edit self, worker: Size, features: Features) {
   var gaps = @gaps.get(worker) else Gaps {}
   for feature in features.walk() {
     invariant _rest.features == features and @has_everybody()
-    invariant every column: Size {
+    invariant every column: Int {
       every each: Size {
         @has(column, each)
           == ((old self).has(column, each) or (column == worker and _rest.has_passed(each)))
@@ -271,7 +271,7 @@ pub fn Holders.add(edit self, worker: Size, features: Features) {
     }
 
     store_bit(edit @slabs, @slabs_across, row_of(feature), worker, true)
-    prove every column: Size {
+    prove every column: Int {
       every each: Size {
         @has(column, each)
           == (has_in(before, @slabs_across, @width, column, each)
@@ -353,7 +353,7 @@ inline fn store_bit(edit slabs: [Slab], across: Size, row: Size, column: Size, i
 pub fn Holders.remove(edit self, worker: Size, features: Features) {
   proved require worker < 64 * @width
   proved require every feature: Size { @has(worker, feature) == features.has(feature) }
-  claim every column: Size {
+  claim every column: Int {
     every feature: Size {
       is_cleared = features.has(feature) and (column == worker or column >= 64 * @width)
       @has(column, feature) == ((old self).has(column, feature) and not is_cleared)
@@ -362,7 +362,7 @@ pub fn Holders.remove(edit self, worker: Size, features: Features) {
 
   for feature in features.walk() {
     invariant _rest.features == features and @has_everybody()
-    invariant every column: Size {
+    invariant every column: Int {
       every each: Size {
         is_cleared = _rest.has_passed(each) and (column == worker or column >= 64 * @width)
         @has(column, each) == ((old self).has(column, each) and not is_cleared)
@@ -411,7 +411,7 @@ pub fn Holders.remove(edit self, worker: Size, features: Features) {
 // Sets the half of a feature's row that's by rank. Some worker must have had the feature.
 pub fn Holders.set_ranks(edit self, feature: Size, ranks: [u64]) {
   require ranks.size == @width
-  claim every column: Size {
+  claim every column: Int {
     every each: Size {
       @has(column, each)
         == if each == feature and 64 * @width <= column < 128 * @width {
@@ -460,7 +460,7 @@ pub inline fn Holders.pack(edit self, take features: Features, slot: Size) -> Ne
     other == slot or @spilled.get(other) == (old @spilled)[other]
   }
 
-  claim every column: Size {
+  claim every column: Int {
     every feature: Size { @has(column, feature) == (old self).has(column, feature) }
   }
 
@@ -842,9 +842,9 @@ simd fn Lanes.clear_of(self, gaps: [u8; 16]) -> u64 {
 
 // Adds the workers that meet some needs to a set.
 pub inline fn Holders.add_able(self, needs: Needs, edit set: Bits) {
-  claim every worker: Size {
+  claim every worker: Int {
     set.contains(worker)
-      == ((old set).contains(worker) or (worker < 64 * @width and @meets(worker, needs)))
+      == ((old set).contains(worker) or (0 <= worker < 64 * @width and @meets(worker, needs)))
   }
 
   if @width != narrow { return @add_able_widely(needs, edit set) }
@@ -853,15 +853,15 @@ pub inline fn Holders.add_able(self, needs: Needs, edit set: Bits) {
 
 simd fn Holders.add_able_widely(self, needs: Needs, edit set: Bits) {
   proved require @width != narrow
-  claim every worker: Size {
+  claim every worker: Int {
     set.contains(worker)
-      == ((old set).contains(worker) or (worker < 64 * @width and @meets(worker, needs)))
+      == ((old set).contains(worker) or (0 <= worker < 64 * @width and @meets(worker, needs)))
   }
 
   for at in 0..@width by vector {
-    invariant every worker: Size {
+    invariant every worker: Int {
       set.contains(worker)
-        == ((old set).contains(worker) or (worker < 64 * at and @meets(worker, needs)))
+        == ((old set).contains(worker) or (0 <= worker < 64 * at and @meets(worker, needs)))
     }
 
     able = @words(needs, at)

@@ -1,13 +1,13 @@
 // The idle workers, in order of rarity.
 //
 // Of two workers, the rarer is the one with the rarest feature that only one of them has. A
-// worker's
-// *rank* counts from the least rare, and among alike workers from the lowest slot. The sets here
-// are numbered by rank, so the least rare worker that will do is just the first bit of an AND.
+// worker's *rank* counts from the least rare, and among alike workers from the lowest slot. The
+// sets here are numbered by rank, so the least rare worker that will do is the first bit of an AND.
 //
 // The ranks only change when a worker joins or leaves, and aren't worked out until they're needed.
 // If workers come and go so often that this wouldn't pay, each question is answered by `sift`.
 
+import ../features { Features }
 import ./bits { Bits, bit, vector, zeros }
 import ./grid { Grid }
 import ./holders { Holders, Needs }
@@ -16,8 +16,8 @@ import ./holders { Holders, Needs }
 const most_sifts = 8
 
 pub type Ranking {
-  counts: List<Size> = [],        // How many workers have each feature.
-  rarest_first: List<Size> = [],  // The features that some worker has.
+  pub readonly counts: List<Size> = [],  // How many workers have each feature.
+  rarest_first: List<Size> = [],         // The features that some worker has.
   is_stale: Bool = false,
   questions: Int = 0,              // Since the ranks last went stale.
   is_worth_ranking: Bool = false,  // Whether it paid the time before.
@@ -31,13 +31,98 @@ pub type Ranking {
   keys: List<Grid> = [],
   scratch: Grid = Grid.new(0),
 }
+  claim are_inverses(@ranked, @rank_of)
+  claim every rank: Int {
+    rank < @ranked.size or not (@free.contains(rank) or @taken.contains(rank))
+  }
+  claim is_by_rarity(@rarest_first, @counts)
+  claim every feature: Size {
+    @rarest_first.has(feature) == ((@counts.get(feature) else 0) > 0)
+  }
+  claim every grid in @keys { grid.width == @scratch.width }
+
+spec fn are_inverses(ranked: [Ranked], rank_of: [Size]) -> Bool {
+  ranked.size == rank_of.size
+    and (every rank, each in ranked { rank_of.get(each.worker) == rank })
+    and (every worker, rank in rank_of { rank < ranked.size and ranked[rank].worker == worker })
+}
+
+spec fn is_rarer(counts: [Size], a: Size, b: Size) -> Bool {
+  (mine, theirs) = (counts.get(a) else 0, counts.get(b) else 0)
+  mine < theirs or (mine == theirs and a < b)
+}
+
+spec fn is_by_rarity(features: [Size], counts: [Size]) -> Bool {
+  every j in 0..features.size {
+    every i in 0..j { is_rarer(counts, features[i], features[j]) }
+  }
+}
+
+pub spec fn Ranking.slot_count(self) -> Int { @rank_of.size }
+
+pub spec fn Ranking.is_free(self, worker: Int) -> Bool { is_ranked_in(@free, @rank_of, worker) }
+
+pub spec fn Ranking.is_taken(self, worker: Int) -> Bool { is_ranked_in(@taken, @rank_of, worker) }
+
+spec fn is_ranked_in(set: Bits, rank_of: [Size], worker: Int) -> Bool {
+  opaque
+
+  claim if result { 0 <= worker < rank_of.size }
+
+  0 <= worker < rank_of.size and set.contains(rank_of[worker])
+}
+
+pub spec fn Ranking.has_same_workers(self, other: Ranking) -> Bool {
+  @slot_count() == other.slot_count() and @counts == other.counts and every worker: Int {
+    @is_free(worker) == other.is_free(worker) and @is_taken(worker) == other.is_taken(worker)
+  }
+}
+
+// Says that each of these workers is either free or taken, and no other is.
+pub spec fn Ranking.divides(self, idle: Bits) -> Bool {
+  every worker: Int {
+    Int(idle.contains(worker)) == Int(@is_free(worker)) + Int(@is_taken(worker))
+  }
+}
+
+// Unless the ranks are marked as stale, a worker has the same features by rank as it does by slot.
+pub spec fn Ranking.is_in_step(self, holders: Holders) -> Bool {
+  are_in_step(holders, @rank_of, @counts, @is_stale)
+}
+
+spec fn are_in_step(holders: Holders, rank_of: [Size], counts: [Size], is_stale: Bool) -> Bool {
+  rank_of.size <= 64 * holders.width
+    and (every column: Int {
+      every feature: Size {
+        if holders.has(column, feature) { (counts.get(feature) else 0) > 0 }
+      }
+    })
+    and (is_stale or every feature: Size { is_ranked(holders, rank_of, feature) })
+}
+
+spec fn is_ranked(holders: Holders, rank_of: [Size], feature: Size) -> Bool {
+  opaque
+  every worker, rank in rank_of {
+    holders.has(64 * holders.width + rank, feature) == holders.has(worker, feature)
+  }
+}
 
 // `top` is the highest word of the worker's key.
 type Ranked { top: u64, worker: Size }
 
-pub fn Ranking.new() -> Ranking { Ranking {} }
+pub fn Ranking.new() -> Ranking {
+  claim result.slot_count() == 0 and every feature: Size { result.count_of(feature) == 0 }
+
+  Ranking {}
+}
 
 pub fn Ranking.add_slot(edit self, width: Size) {
+  claim @is_stale and @slot_count() == (old self).slot_count() + 1
+  claim every worker: Int {
+    @is_free(worker) == (old self).is_free(worker)
+      and @is_taken(worker) == (old self).is_taken(worker)
+  }
+
   @rank_of.push(@ranked.size)
   @ranked.push(Ranked { top: 0, worker: @ranked.size })
   @free.widen(width)
@@ -49,15 +134,72 @@ pub fn Ranking.count_of(self, feature: Size) -> Size { @counts.get(feature) else
 
 // Records that a feature has one more holder, or one fewer.
 pub fn Ranking.recount(edit self, feature: Size, change: Int) {
+  claim @is_stale
+  claim every other: Size {
+    @count_of(other) == (old self).count_of(other) + if other == feature { change } else { 0 }
+  }
+
   @counts.grow_to(max(@counts.size, feature + 1), 0)
-  if @counts[feature] > 0 { _ = @rarest_first.remove(@position_of(feature)) }
+  prove every other: Size { (@counts.get(other) else 0) == (old self).count_of(other) }
+  if @counts[feature] > 0 { remove_feature(edit @rarest_first, @counts, feature) }
   @counts[feature] += change
-  if @counts[feature] > 0 { @rarest_first.insert(@position_of(feature), feature) }
+  prove is_by_rarity(@rarest_first, @counts)
+  if @counts[feature] > 0 { insert_feature(edit @rarest_first, @counts, feature) }
   @go_stale()
 }
 
-fn Ranking.position_of(self, feature: Size) -> Size {
-  @rarest_first.partition_point(other => (@counts[other], other) < (@counts[feature], feature))
+pub fn Ranking.recount_all(edit self, features: Features, change: Int) {
+  claim @is_stale or (not old @is_stale and every feature: Size { not features.has(feature) })
+  claim every feature: Size {
+    @count_of(feature)
+      == (old self).count_of(feature) + if features.has(feature) { change } else { 0 }
+  }
+
+  for each in features.walk() {
+    invariant _rest.features == features
+    invariant @is_stale
+      or (not old @is_stale and every feature: Size { not _rest.has_passed(feature) })
+    invariant every feature: Size {
+      @count_of(feature)
+        == (old self).count_of(feature) + if _rest.has_passed(feature) { change } else { 0 }
+    }
+
+    @recount(each, change)
+  }
+}
+
+fn position_of(features: [Size], counts: [Size], feature: Size) -> Size {
+  proved require is_by_rarity(features, counts)
+  claim result <= features.size
+    and every at, other in features { is_rarer(counts, other, feature) == (at < result) }
+
+  count = counts[feature]
+  position = features.partition_point(other => (counts[other], other) < (count, feature))
+  prove position == 0 or is_rarer(counts, features[position - 1], feature)
+  prove position == features.size or not is_rarer(counts, features[position], feature)
+  position
+}
+
+fn remove_feature(edit features: List<Size>, counts: [Size], feature: Size) {
+  proved require is_by_rarity(features, counts) and features.has(feature)
+  claim is_by_rarity(features, counts)
+  claim every other: Size {
+    features.has(other) == ((old features).has(other) and other != feature)
+  }
+
+  position = position_of(features, counts, feature)
+  prove position < features.size and features[position] == feature
+  _ = features.remove(position)
+}
+
+fn insert_feature(edit features: List<Size>, counts: [Size], feature: Size) {
+  proved require is_by_rarity(features, counts) and not features.has(feature)
+  claim is_by_rarity(features, counts)
+  claim every other: Size {
+    features.has(other) == ((old features).has(other) or other == feature)
+  }
+
+  features.insert(position_of(features, counts, feature), feature)
 }
 
 fn Ranking.go_stale(edit self) {
@@ -67,17 +209,48 @@ fn Ranking.go_stale(edit self) {
 
 // Counts a question, and says whether the ranks can be used to answer it.
 inline fn Ranking.consult(edit self, edit holders: Holders) -> Bool {
+  proved require @is_in_step(holders)
+  claim @is_in_step(holders)
+    and @has_same_workers(old self)
+    and holders.is_same_by_slot(old holders)
+  claim result == not @is_stale
+
   @questions += 1
   if @is_stale and (@is_worth_ranking or @questions > most_sifts) { @refresh(edit holders) }
   not @is_stale
 }
 
-pub inline fn Ranking.flip_free(edit self, worker: Size) { @free.flip(@rank_of[worker]) }
+pub inline fn Ranking.flip_free(edit self, worker: Size) {
+  claim every other: Int {
+    @is_free(other) == ((old self).is_free(other) != (other == worker))
+  }
 
-pub inline fn Ranking.flip_taken(edit self, worker: Size) { @taken.flip(@rank_of[worker]) }
+  @free.flip(@rank_of[worker])
+}
+
+pub inline fn Ranking.flip_taken(edit self, worker: Size) {
+  claim every other: Int {
+    @is_taken(other) == ((old self).is_taken(other) != (other == worker))
+  }
+
+  @taken.flip(@rank_of[worker])
+}
 
 pub inline fn Ranking.each_taken(self, visit: fn(Size)) {
   @taken.each(rank => visit(@ranked[rank].worker))
+}
+
+// Says that `choice` is a free worker that meets some needs, or is none because there isn't one.
+pub spec fn Ranking.is_choice(self, holders: Holders, needs: Needs, choice: Size?) -> Bool {
+  if choice is some(worker) { return @is_free(worker) and holders.meets(worker, needs) }
+  every worker: Int { not (@is_free(worker) and holders.meets(worker, needs)) }
+}
+
+proof fn ranks_meet_the_same(ranking: Ranking, holders: Holders, needs: Needs) {
+  require ranking.is_in_step(holders) and not ranking.is_stale
+  claim every worker, rank in ranking.rank_of {
+    holders.meets(64 * holders.width + rank, needs) == holders.meets(worker, needs)
+  }
 }
 
 // Returns the free worker that meets some needs, and would be missed least.
@@ -87,42 +260,96 @@ pub inline fn Ranking.least_rare_free(
   idle: Bits,
   needs: Needs,
 ) -> Size? {
+  proved require @is_in_step(holders)
+  claim @is_in_step(holders)
+    and @has_same_workers(old self)
+    and holders.is_same_by_slot(old holders)
+  claim if @divides(idle) { @is_choice(holders, needs, result) }
+
   if not @consult(edit holders) { return @sift_free(holders, idle, needs) }
+  proof ranks_meet_the_same(self, holders, needs)
   @ranked[try holders.first_able(needs, @free, :by_rank)].worker
 }
 
 fn Ranking.sift_free(self, holders: Holders, idle: Bits, needs: Needs) -> Size? {
-  var able = copy idle
-  for index, edit word in able.words { word &= holders.word(needs, index) }
-  @each_taken(worker => able.remove(worker))
+  claim if @divides(idle) { @is_choice(holders, needs, result) }
+
+  var able = Bits.empty(holders.width)
+  holders.add_able(needs, edit able)
+  able.keep_only(idle)
+  for rank in @taken.walk() {
+    invariant _rest.set == @taken
+    invariant every worker: Int {
+      is_done = @rank_of.get(worker) is some(its) and _rest.has_passed(its)
+      able.contains(worker)
+        == (idle.contains(worker) and holders.meets(worker, needs) and not is_done)
+    }
+
+    able.remove(@ranked[rank].worker)
+  }
+
+  prove every worker: Int {
+    able.contains(worker)
+      == (idle.contains(worker) and holders.meets(worker, needs) and not @is_taken(worker))
+  }
+
   @sift(holders, edit able, keeps_rarest: false)
   able.first()
 }
 
 // Leaves only the rarest of some workers, or only the least rare.
 fn Ranking.sift(self, holders: Holders, edit workers: Bits, keeps_rarest: Bool) {
+  claim every worker: Int {
+    if workers.contains(worker) { (old workers).contains(worker) }
+  }
+
+  claim workers.is_empty() == (old workers).is_empty()
+
   flip = if keeps_rarest { 0 } else { u64.max_value() }
   var kept = copy workers
   for feature in @rarest_first {
+    invariant workers.is_part_of(old workers) and kept.is_part_of(old workers)
+    invariant workers == old workers or workers.words.any(word => word != 0)
+
     var any_kept: u64 = 0
+    spec var found = 0
     for at in 0..holders.width by vector {
+      invariant kept.is_part_of(old workers)
+      invariant any_kept == 0 or (0 <= found < min(at, kept.words.size) and kept.words[found] != 0)
+
       for k, having in holders.piece(feature, at) {
+        invariant kept.is_part_of(old workers)
+        invariant any_kept == 0
+          or (0 <= found < min(at + k, kept.words.size) and kept.words[found] != 0)
+
         kept.words[at + k] = workers.words[at + k] & (having ^ flip)
         any_kept |= kept.words[at + k]
+        spec found = if kept.words[at + k] != 0 { at + k } else { found }
       }
     }
 
     if any_kept != 0 { swap(edit workers, edit kept) }
   }
+
+  proof bits.has_a_member(workers)
 }
 
 pub inline fn Ranking.bring_up_to_date(edit self, edit holders: Holders) {
+  proved require @is_in_step(holders)
+  claim @is_in_step(holders)
+    and @has_same_workers(old self)
+    and holders.is_same_by_slot(old holders)
+
   if @is_stale { @refresh(edit holders) }
 }
 
 // Says whether any free worker meets some needs. Call `bring_up_to_date` first.
 pub inline fn Ranking.has_free_for(self, holders: Holders, needs: Needs) -> Bool {
+  proved require @is_in_step(holders)
+  claim result or @is_choice(holders, needs, none)
+
   if @is_stale { panic("the ranks are up to date") }
+  proof ranks_meet_the_same(self, holders, needs)
   holders.is_any_able(needs, @free, :by_rank)
 }
 
@@ -133,10 +360,26 @@ pub inline fn Ranking.rarest_taken(
   than: Size,
   test: fn(Holders, Size) -> Bool,
 ) -> Size? {
+  proved require @is_in_step(holders)
+  claim @is_in_step(holders)
+    and @has_same_workers(old self)
+    and holders.is_same_by_slot(old holders)
+  claim if result is some(worker) { @is_taken(worker) and test(holders, worker) }
+
   if not @consult(edit holders) {
-    var rivals = Bits { words: List.filled(holders.width, u64(0)) }
+    var rivals = Bits.empty(holders.width)
     rivals.add(than)
-    @each_taken(worker => if test(holders, worker) { rivals.add(worker) })
+    for each in @taken.walk() {
+      invariant _rest.set == @taken
+      invariant every worker: Size {
+        if rivals.contains(worker) and worker != than {
+          @is_taken(worker) and test(holders, worker)
+        }
+      }
+
+      if test(holders, @ranked[each].worker) { rivals.add(@ranked[each].worker) }
+    }
+
     @sift(holders, edit rivals, keeps_rarest: true)
     return if rivals.has(than) { none } else { rivals.first() }
   }
@@ -152,9 +395,16 @@ pub inline fn Ranking.rarest_taken(
 }
 
 inline fn Ranking.last_taken_above(self, floor: Size, test: fn(Size) -> Bool) -> Size? {
+  claim if result is some(rank) { @taken.contains(rank) and test(@ranked[rank].worker) }
+
   for index in reverse floor / 64..@taken.words.size {
     var rest = @taken.words[index]
     while rest != 0 {
+      invariant every k in 0..64 {
+        if has_bit(rest, k) { @taken.contains(index * 64 + k) }
+      }
+
+      prove has_bit(rest, 63 - rest.leading_zeros())
       rank = index * 64 + 63 - rest.leading_zeros()
       if rank < floor { return none }
       if test(@ranked[rank].worker) { return rank }
@@ -171,39 +421,182 @@ inline fn Ranking.are_alike(self, rank: Size, other_rank: Size) -> Bool {
 }
 
 fn Ranking.refresh(edit self, edit holders: Holders) {
-  claim holders.is_same_by_slot(old holders)
+  proved require @is_in_step(holders)
+  claim @is_in_step(holders)
+    and @has_same_workers(old self)
+    and holders.is_same_by_slot(old holders)
 
   if @scratch.width != holders.width { (@keys, @scratch) = ([], Grid.new(holders.width)) }
   @make_keys(holders)
-  for edit each in @ranked {
-    each.top = if @keys.is_empty() { 0 } else { @keys[0].word_of(each.worker) }
+  @sort()
+  for number in 0..@keys.size {
+    invariant holders.is_same_by_slot(old holders) and are_in_step(holders, @rank_of, @counts, true)
+    invariant every at, feature in @rarest_first {
+      at >= 64 * number or is_ranked(holders, @rank_of, feature)
+    }
+
+    features = @rarest_first[64 * number..min(64 * number + 64, @rarest_first.size)]
+    prove has_key_words(@keys[number], old holders, features)
+    spec before = holders
+    reorder(@keys[number], @ranked, edit @scratch)
+    set_ranks(edit holders, @scratch, features)
+    prove every at, feature in features {
+      every worker, rank in @rank_of {
+        holders.has(64 * holders.width + rank, feature) == holders.has(worker, feature)
+      }
+    } by {
+      prove @ranked[rank].worker == worker
+      prove holders.has(64 * holders.width + rank, feature)
+        == has_bit(@scratch.cell(63 - at, rank / 64), rank % 64)
+      prove has_bit(@scratch.cell(63 - at, rank / 64), rank % 64)
+        == has_bit(@keys[number].cell(worker % 64, worker / 64), 63 - at)
+      prove has_bit(@keys[number].cell(worker % 64, worker / 64), 63 - at)
+        == (old holders).has(worker, feature)
+    }
+
+    prove every feature in features { is_ranked(holders, @rank_of, feature) }
+    prove every feature: Size {
+      if is_ranked(before, @rank_of, feature) { is_ranked(holders, @rank_of, feature) }
+    } by {
+      cases features.has(feature)
+    }
+
+    prove every at, feature in @rarest_first {
+      if 64 * number <= at < 64 * number + 64 { feature == features[at - 64 * number] }
+    }
   }
 
-  sort_nearly_sorted(edit @ranked, @keys)
-  @renumber()
-  for number, grid in @keys {
-    for rank, each in @ranked { @scratch.set_word_of(rank, grid.word_of(each.worker)) }
-    @scratch.transpose()
-    for index, feature in @rarest_first.chunk_up_to(number, 64) {
-      holders.set_ranks(feature, @scratch.row(63 - index))
-    }
+  prove every feature: Size { is_ranked(holders, @rank_of, feature) } by {
+    if not @rarest_first.has(feature) { unheld_is_ranked(holders, @rank_of, @counts, feature) }
   }
 
   @is_stale = false
 }
 
+proof fn unheld_is_ranked(holders: Holders, rank_of: [Size], counts: [Size], feature: Size) {
+  require are_in_step(holders, rank_of, counts, true) and (counts.get(feature) else 0) == 0
+  claim is_ranked(holders, rank_of, feature)
+}
+
+// Turns a word of each worker's key into rows that are numbered by rank.
+fn reorder(keys: Grid, ranked: [Ranked], edit rows: Grid) {
+  proved require ranked.size <= 64 * rows.width
+  claim every rank, each in ranked {
+    every row in 0..64 {
+      has_bit(rows.cell(row, rank / 64), rank % 64)
+        == has_bit(keys.cell(each.worker % 64, each.worker / 64), row)
+    }
+  }
+
+  for rank, each in ranked {
+    invariant every r in 0..rank {
+      rows.cell(r % 64, r / 64) == keys.cell(ranked[r].worker % 64, ranked[r].worker / 64)
+    }
+
+    rows.set_word_of(rank, keys.word_of(each.worker))
+  }
+
+  rows.transpose()
+}
+
+fn set_ranks(edit holders: Holders, rows: Grid, features: [Size]) {
+  proved require every j in 0..features.size {
+    every i in 0..j { features[i] != features[j] }
+  }
+
+  claim holders.is_same_by_slot(old holders)
+  claim has_ranks(holders, old holders, rows, features, features.size)
+
+  for index, feature in features {
+    invariant holders.is_same_by_slot(old holders)
+    invariant has_ranks(holders, old holders, rows, features, index)
+
+    holders.set_ranks(feature, rows.row(63 - index))
+  }
+}
+
+spec fn has_ranks(
+  holders: Holders,
+  before: Holders,
+  rows: Grid,
+  features: [Size],
+  end: Int,
+) -> Bool {
+  require 0 <= end <= features.size
+
+  (every at in 0..end {
+    every rank in 0..64 * holders.width {
+      holders.has(64 * holders.width + rank, features[at])
+        == has_bit(rows.cell(63 - at, rank / 64), rank % 64)
+    }
+  })
+    and every column: Int {
+      every feature: Size {
+        features.has(feature) or holders.has(column, feature) == before.has(column, feature)
+      }
+    }
+}
+
 fn Ranking.make_keys(edit self, holders: Holders) {
+  proved require @scratch.width == holders.width
+  claim @keys.size == @rarest_first.size.ceil_div(64)
+  claim every number, grid in @keys {
+    has_key_words(
+      grid,
+      holders,
+      @rarest_first[64 * number..min(64 * number + 64, @rarest_first.size)],
+    )
+  }
+
   count = @rarest_first.size.ceil_div(64)
   @keys.truncate(count)
   while @keys.size < count { @keys.push(Grid.new(holders.width)) }
-  for number, edit grid in @keys {
-    make_key_words(edit grid, holders, @rarest_first.chunk_up_to(number, 64))
+  for number in 0..count {
+    invariant every grid in @keys { grid.width == holders.width }
+    invariant every n in 0..number {
+      has_key_words(@keys[n], holders, @rarest_first[64 * n..min(64 * n + 64, @rarest_first.size)])
+    }
+
+    make_key_words(
+      edit @keys[number],
+      holders,
+      @rarest_first[64 * number..min(64 * number + 64, @rarest_first.size)],
+    )
+  }
+}
+
+spec fn has_key_words(grid: Grid, holders: Holders, features: [Size]) -> Bool {
+  opaque
+  every at, feature in features {
+    every worker in 0..64 * holders.width {
+      has_bit(grid.cell(worker % 64, worker / 64), 63 - at) == holders.has(worker, feature)
+    }
+  }
+}
+
+// Says that a grid has the rows of some features, up to an index in one of them.
+spec fn has_rows(grid: Grid, holders: Holders, features: [Size], end: Int, end_index: Int) -> Bool {
+  every at, feature in features {
+    every index in 0..holders.width {
+      if at < end or (at == end and index < end_index) {
+        every k in 0..64 {
+          has_bit(grid.cell(63 - at, index), k) == holders.has(64 * index + k, feature)
+        }
+      }
+    }
   }
 }
 
 fn make_key_words(edit grid: Grid, holders: Holders, features: [Size]) {
+  proved require grid.width == holders.width and features.size <= 64
+  claim has_key_words(grid, holders, features)
+
   for index in 0..64 {
+    invariant has_rows(grid, holders, features, index, 0)
+
     for number in 0..holders.width.ceil_div(vector) {
+      invariant has_rows(grid, holders, features, index, number * vector)
+
       at = number * vector
       words = if index < features.size {
         holders.piece(features[index], at)
@@ -218,33 +611,92 @@ fn make_key_words(edit grid: Grid, holders: Holders, features: [Size]) {
   grid.transpose()
 }
 
-fn Ranking.renumber(edit self) {
-  var free = Bits {}, taken = Bits {}
-  free.widen(@free.words.size)
-  taken.widen(@free.words.size)
-  for index in 0..@ranked.size.ceil_div(64) {
-    var free_word: u64 = 0, taken_word: u64 = 0
-    for offset, each in @ranked.chunk_up_to(index, 64) {
-      former = replace(edit @rank_of[each.worker], index * 64 + offset)
-      free_word |= u64(Int(@free.has(former))) << offset
-      taken_word |= u64(Int(@taken.has(former))) << offset
-    }
+// Puts the workers in the order of their keys.
+fn Ranking.sort(edit self) {
+  claim @has_same_workers(old self)
 
-    (free.words[index], taken.words[index]) = (free_word, taken_word)
+  for rank in 0..@ranked.size {
+    invariant every r, each in @ranked { each.worker == (old @ranked)[r].worker }
+
+    @ranked[rank].top = if @keys.is_empty() { 0 } else { @keys[0].word_of(@ranked[rank].worker) }
   }
 
-  (@free, @taken) = (free, taken)
+  prove has_each_once(@ranked)
+  spec unsorted = @ranked
+  sort_nearly_sorted(edit @ranked, @keys)
+  proof shuffling_keeps_each(unsorted, @ranked)
+  (@free, @taken) = (renumbered(@free, @ranked, @rank_of), renumbered(@taken, @ranked, @rank_of))
+  for rank, each in @ranked {
+    invariant every r in 0..rank { @rank_of[@ranked[r].worker] == r }
+
+    @rank_of[each.worker] = rank
+  }
+
+  prove are_inverses(@ranked, @rank_of)
+}
+
+spec fn has_each_once(ranked: [Ranked]) -> Bool {
+  (every j, each in ranked {
+    each.worker < ranked.size and every i in 0..j { ranked[i].worker != each.worker }
+  }) and every worker in 0..ranked.size { has_worker(ranked, worker) }
+}
+
+spec fn has_worker(ranked: [Ranked], worker: Int) -> Bool {
+  ranked.any(each => each.worker == worker)
+}
+
+proof fn shuffling_keeps_each(before: [Ranked], after: [Ranked]) {
+  require has_each_once(before) and is_permutation(after, before)
+  claim has_each_once(after)
+}
+
+// Returns a set by its members' new ranks.
+fn renumbered(set: Bits, ranked: [Ranked], former: [Size]) -> Bits {
+  claim every rank: Int {
+    result.contains(rank)
+      == (ranked.get(rank) is some(each) and is_ranked_in(set, former, each.worker))
+  }
+
+  var moved = Bits.empty(set.words.size)
+  for index in 0..ranked.size.ceil_div(64) {
+    invariant every rank: Int {
+      moved.contains(rank)
+        == (rank < 64 * index
+          and ranked.get(rank) is some(each)
+          and is_ranked_in(set, former, each.worker))
+    }
+
+    var word: u64 = 0
+    for offset in 0..min(64, ranked.size - 64 * index) {
+      invariant every k in 0..64 {
+        has_bit(word, k)
+          == (k < offset and is_ranked_in(set, former, ranked[64 * index + k].worker))
+      }
+
+      word |= u64(Int(set.has(former[ranked[64 * index + offset].worker]))) << offset
+    }
+
+    moved.words[index] = word
+  }
+
+  moved
 }
 
 // One worker joining or leaving disturbs the order only a little, which suits an insertion sort. If
 // that turns out to be slow, an ordinary sort takes over.
 fn sort_nearly_sorted(edit ranked: [Ranked], keys: [Grid]) {
+  claim is_permutation(ranked, old ranked)
+
   var moves = 0
   for next in 1..ranked.size {
+    invariant is_permutation(ranked, old ranked)
+
     if not comes_before(ranked[next], ranked[next - 1], keys) { continue }
     moving = ranked[next]
     var at = next
     while at > 0 and comes_before(moving, ranked[at - 1], keys) {
+      invariant is_permutation(ranked.with_item_at(at, moving), old ranked)
+
       ranked[at] = ranked[at - 1]
       at -= 1
     }

@@ -14,6 +14,56 @@ pub type Roster {
 }
   claim @features.size <= 64 * @holders.width and @members.words.size == @holders.width
   claim has_rows_by_slot(@holders, @features)
+  claim has_rows_by_rank(@holders, @ranking)
+  claim has_counts(@ranking.counts, @features)
+  claim @ranking.slot_count() == @features.size
+  claim every worker: Int {
+    if @members.contains(worker) { worker < @features.size }
+  }
+
+spec fn has_rows_by_rank(holders: Holders, order: Ranking) -> Bool {
+  opaque
+  order.is_in_step(holders)
+}
+
+spec fn has_counts(counts: [Size], workers: [Features]) -> Bool {
+  opaque
+  every feature: Size {
+    (counts.get(feature) else 0) == holder_count(workers, feature)
+  }
+}
+
+spec fn holder_count(workers: [Features], feature: Size) -> Int {
+  workers.count(each => each.has(feature))
+}
+
+// Says whether a worker has every feature of some needs.
+pub spec fn Roster.fits(self, worker: Int, needs: Needs) -> Bool {
+  suits(@features, @holders.spilled, worker, needs)
+}
+
+spec fn suits(workers: [Features], spilled: [Features], worker: Int, needs: Needs) -> Bool {
+  opaque
+
+  claim if result { 0 <= worker < workers.size }
+
+  0 <= worker < workers.size and every feature: Size {
+    if needs.has(spilled, feature) { workers[worker].has(feature) }
+  }
+}
+
+pub proof fn rows_agree(roster: Roster, needs: Needs) {
+  claim every worker in 0..roster.features.size {
+    roster.holders.meets(worker, needs) == roster.fits(worker, needs)
+  }
+}
+
+// Says that nothing has changed but the ranks, and which workers are free or taken.
+pub spec fn Roster.has_same_staff(self, other: Roster) -> Bool {
+  @features == other.features
+    and @holders.spilled == other.holders.spilled
+    and @members == other.members
+}
 
 spec fn has_rows_by_slot(holders: Holders, workers: [Features]) -> Bool {
   opaque
@@ -24,34 +74,126 @@ spec fn has_rows_by_slot(holders: Holders, workers: [Features]) -> Bool {
   }
 }
 
-pub fn Roster.new() -> Roster { Roster {} }
+pub fn Roster.new() -> Roster {
+  claim result.features.is_empty()
+
+  Roster {}
+}
 
 // The worker's slot is either a vacant one, or the next after the last.
 pub fn Roster.add(edit self, worker: Size, take features: Features) {
   require worker == @features.size or @features[worker] == Features.of_mask(0)
+  claim @features
+    == if worker == old @features.size {
+      old @features + [features]
+    } else {
+      (old @features).with_item_at(worker, features)
+    }
 
-  if worker == @features.size {
-    if worker == @holders.width * 64 { @holders.widen(width_for(worker + 1)) }
-    @members.widen(@holders.width)
-    @ranking.add_slot(@holders.width)
-    @features.push(Features.of_mask(0))
+  claim every other: Int {
+    @members.contains(other) == ((old @members).contains(other) or other == worker)
   }
 
+  claim every other: Int {
+    every needs: Needs {
+      other == worker or @fits(other, needs) == (old self).fits(other, needs)
+    }
+  }
+
+  claim @holders.width >= old @holders.width
+  claim every other: Int {
+    @ranking.is_free(other) == (old @ranking).is_free(other)
+      and @ranking.is_taken(other) == (old @ranking).is_taken(other)
+  }
+
+  if worker == @features.size { @add_slot() }
+  spec before = @features
   @holders.add(worker, features)
-  features.each(feature => @ranking.recount(feature, 1))
+  @ranking.recount_all(features, 1)
   @features[worker] = features
   @members.add(worker)
+  prove every feature: Size {
+    holder_count(@features, feature)
+      == holder_count(before, feature) + Int(@features[worker].has(feature))
+  }
+}
+
+fn Roster.add_slot(edit self) {
+  claim @features == old @features + [Features.of_mask(0)] and @holders.width >= old @holders.width
+  claim every other: Int { @members.contains(other) == (old @members).contains(other) }
+  claim every other: Int {
+    @ranking.is_free(other) == (old @ranking).is_free(other)
+      and @ranking.is_taken(other) == (old @ranking).is_taken(other)
+  }
+
+  if @features.size == @holders.width * 64 { @holders.widen(width_for(@features.size + 1)) }
+  @members.widen(@holders.width)
+  @ranking.add_slot(@holders.width)
+  @features.push(Features.of_mask(0))
+  prove every feature: Size {
+    holder_count(@features, feature) == holder_count(old @features, feature)
+  }
 }
 
 pub fn Roster.remove(edit self, worker: Size) {
+  claim @features == (old @features).with_item_at(worker, Features.of_mask(0))
+  claim every other: Int {
+    @members.contains(other) == ((old @members).contains(other) and other != worker)
+  }
+
+  claim every other: Int {
+    every needs: Needs {
+      other == worker or @fits(other, needs) == (old self).fits(other, needs)
+    }
+  }
+
+  claim every needs: Needs {
+    if @fits(worker, needs) { (old self).fits(worker, needs) }
+  }
+
+  claim every other: Int {
+    @ranking.is_free(other) == (old @ranking).is_free(other)
+      and @ranking.is_taken(other) == (old @ranking).is_taken(other)
+  }
+
   features = replace(edit @features[worker], Features.of_mask(0))
   @holders.remove(worker, features)
-  features.each(feature => @ranking.recount(feature, -1))
+  @ranking.recount_all(features, -1)
   @members.remove(worker)
+  prove every feature: Size {
+    holder_count(@features, feature)
+      == holder_count(old @features, feature) - Int(features.has(feature))
+  }
+
+  prove has_rows_by_slot(@holders, @features)
+  prove every other in 0..@features.size {
+    every feature: Size {
+      if @features[other].has(feature) { holder_count(@features, feature) > 0 }
+    }
+  }
+
+  prove every column: Int {
+    every feature: Size {
+      if @holders.has(column, feature) { @ranking.count_of(feature) > 0 }
+    }
+  } by {
+    cases features.has(feature)
+  }
 }
 
 pub inline fn Roster.pack(edit self, take features: Features, slot: Size) -> Needs {
-  claim @features == old @features
+  // Whichever way the needs are kept, a worker fits them just if `has_all` says so.
+  claim every worker, has in @features { @fits(worker, result) == has.has_all(features) }
+  claim every feature: Size {
+    result.has(@holders.spilled, feature) == features.has(feature)
+  }
+
+  claim result.is_for(slot)
+    and result.is_kept_in(@holders.spilled)
+    and @holders.spilled.size >= old @holders.spilled.size
+  claim every other, kept in old @holders.spilled {
+    other == slot or @holders.spilled[other] == kept
+  }
 
   @holders.pack(features, slot)
 }
@@ -61,27 +203,62 @@ pub inline fn Roster.flip_free(edit self, worker: Size) { @ranking.flip_free(wor
 pub inline fn Roster.flip_taken(edit self, worker: Size) { @ranking.flip_taken(worker) }
 
 pub inline fn Roster.bring_up_to_date(edit self) {
-  claim @features == old @features
+  claim @has_same_staff(old self) and @ranking.has_same_workers(old @ranking)
 
   @ranking.bring_up_to_date(edit @holders)
 }
 
 pub inline fn Roster.least_rare_free(edit self, idle: Bits, needs: Needs) -> Size? {
-  claim @features == old @features
+  claim @has_same_staff(old self) and @ranking.has_same_workers(old @ranking)
+  claim if @ranking.divides(idle) {
+    if result is some(worker) {
+      @ranking.is_free(worker) and @fits(worker, needs)
+    } else {
+      @has_none_free_for(needs)
+    }
+  }
 
-  @ranking.least_rare_free(edit @holders, idle, needs)
+  choice = @ranking.least_rare_free(edit @holders, idle, needs)
+  proof rows_agree(self, needs)
+  choice
+}
+
+// Call `bring_up_to_date` first.
+pub inline fn Roster.has_free_for(self, needs: Needs) -> Bool {
+  claim result or @has_none_free_for(needs)
+
+  proof rows_agree(self, needs)
+  @ranking.has_free_for(@holders, needs)
+}
+
+pub spec fn Roster.has_none_free_for(self, needs: Needs) -> Bool {
+  every worker: Int { not (@ranking.is_free(worker) and @fits(worker, needs)) }
 }
 
 // Returns the rarest taken worker whose part `worker` could do, if that's rarer than `worker`.
 pub inline fn Roster.rarest_replaced_by(edit self, worker: Size, parts: [Part]) -> Size? {
-  claim @features == old @features
+  claim @has_same_staff(old self) and @ranking.has_same_workers(old @ranking)
+  claim if result is some(rare) {
+    @ranking.is_taken(rare)
+      and (worker >= @features.size
+        or parts.size < @features.size
+        or @fits(worker, parts[rare].needs))
+  }
 
-  @ranking.rarest_taken(edit @holders, worker, (holders, other) => {
+  rarest = @ranking.rarest_taken(edit @holders, worker, (holders, other) => {
     holders.can_run(worker, parts[other].needs)
   })
+
+  proof if rarest is some(rare) and rare < parts.size { rows_agree(self, parts[rare].needs) }
+  rarest
 }
 
-pub inline fn Roster.can_meet(self, needs: Needs) -> Bool { @holders.is_any_able(needs, @members) }
+pub inline fn Roster.can_meet(self, needs: Needs) -> Bool {
+  claim result == any worker: Size { @members.contains(worker) and @fits(worker, needs) }
+
+  proof rows_agree(self, needs)
+  @holders.is_any_able(needs, @members)
+}
 
 // Says whether a job would fit if every worker were free.
 pub inline fn Roster.can_run(self, job: Job) -> Bool {

@@ -104,7 +104,7 @@ pub fn Search.find_free(
     if board.taken_count > 0 { board.roster.bring_up_to_date() }
 
     is_found = explore(board, needs, edit @usable, edit @visits, part => {
-      board.roster.ranking.has_free_for(board.roster.holders, part.needs)
+      board.roster.has_free_for(part.needs)
     })
 
     if not @conclude(board, is_found, edit path) { return false }
