@@ -126,7 +126,7 @@ pub fn Dispatcher.report_failure(edit self, worker: WorkerId) -> Ending? {
 // Adds a job for one worker. It's accepted even if no worker could run it, since one may join.
 pub fn Dispatcher.submit(edit self, take needs: Features) -> JobId {
   slot = @matching.places.claim_slot()
-  packed = @matching.board.roster.pack(needs, slot)
+  packed = @matching.board.pack(needs, slot)
   @admit(Job { ticket: @last_ticket + 1, slots: [slot, slot], needs: [packed, packed] })
 }
 
@@ -135,8 +135,8 @@ pub fn Dispatcher.submit_pair(edit self, take first: Features, take second: Feat
   (a, b) = (@matching.places.claim_slot(), @matching.places.claim_slot())
   slots: [Size; 2] = [min(a, b), max(a, b)]
   @matching.places.unset(slots[1])
-  edit roster = @matching.board.roster
-  needs = [roster.pack(first, slots[0]), roster.pack(second, slots[1])]
+  edit board = @matching.board
+  needs = [board.pack(first, slots[0]), board.pack(second, slots[1])]
   @admit(Job { ticket: @last_ticket + 1, slots, needs })
 }
 
@@ -186,7 +186,7 @@ pub fn Dispatcher.next_to_wake(edit self) -> WorkerId? {
 }
 
 internal inline fn Dispatcher.has_task_for(self, slot: Size) -> Bool {
-  @matching.is_taken(slot) or @workers[slot].state is :called
+  @matching.board.has_part_for(slot) or @workers[slot].state is :called
 }
 
 // Starts the job that's assigned to a worker, or returns none if there isn't one. From then on the

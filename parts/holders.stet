@@ -94,6 +94,16 @@ pub spec fn Needs.is_for(self, slot: Int) -> Bool { @code >= 0 or @code == -1 - 
 
 pub spec fn Needs.is_kept_in(self, spilled: [Features]) -> Bool { -1 - @code < spilled.size }
 
+pub spec fn Needs.stands_for(self, spilled: [Features], slot: Int, features: Features) -> Bool {
+  @is_for(slot)
+    and @is_kept_in(spilled)
+    and every feature: Size { @has(spilled, feature) == features.has(feature) }
+}
+
+pub spec fn Needs.is_unchanged(self, spilled: [Features], before: [Features]) -> Bool {
+  every feature: Size { @has(spilled, feature) == @has(before, feature) }
+}
+
 // Every test of a worker in this module is claimed to come to this.
 pub spec fn Holders.meets(self, column: Int, needs: Needs) -> Bool {
   opaque

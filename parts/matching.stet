@@ -3,12 +3,13 @@
 
 import ../features { Features }
 import ./bits { Worklist }
-import ./holders { Needs, no_needs }
+import ./board { Board, no_part }
+import ./holders { Needs }
 import ./jobs { Job, Part, Places, Role, Ticket }
-import ./search { Board, Search }
+import ./search { Search }
 
 pub type Matching {
-  pub board: Board = Board {},
+  pub board: Board = Board.new(),
   pub places: Places = Places.new(),
   pub readonly search: Search = Search.new(),
 
@@ -33,65 +34,34 @@ pub type Attempt =
 
 type Room = found | not_in_reach | nowhere
 
-const no_part = Part { needs: no_needs, ticket: 0, slot: 0, mate: 0 }
-
 pub fn Matching.new() -> Matching { Matching {} }
 
 // Adds a worker to the roster. It isn't idle until `set_idle` is called.
 pub fn Matching.enroll(edit self, worker: Size, take features: Features) {
-  @board.roster.add(worker, features)
-  @board.parts.grow_to(max(@board.parts.size, worker + 1), no_part)
-  @board.idle.widen(@board.roster.holders.width)
+  @board.enroll(worker, features)
   @newly_taken.widen(@board.roster.holders.width)
   @search.note_join(@board)
 }
 
 // Takes a worker off the roster. If a job was assigned to it, releases that job and returns it.
 pub fn Matching.retire(edit self, worker: Size) -> Job? {
-  job = if @is_taken(worker) { @release(worker) } else { none }
-  if @board.idle.has(worker) {
-    @count_free(worker, -1)
-    @set_busy(worker)
-  }
-
-  @board.roster.remove(worker)
+  job = if @board.has_part_for(worker) { @release(worker) } else { none }
+  @board.retire(worker)
+  @search.note_busy(worker)
   job
 }
 
 // The caller has to offer the worker to the waiting jobs, and then pass it to `spare_rarer_than`.
 pub inline fn Matching.set_idle(edit self, worker: Size) {
-  @board.parts[worker].ticket = 0
-  @board.idle.add(worker)
-  @count_free(worker, 1)
+  @board.set_idle(worker)
   @search.note_free(@board, worker)
 }
 
 // Takes a taken worker out of the matching, along with its part.
 pub inline fn Matching.start(edit self, worker: Size) {
-  @count_taken(worker, -1)
-  @set_busy(worker)
-  @youngest *= Int(@board.taken_count > 0)
-}
-
-inline fn Matching.set_busy(edit self, worker: Size) {
-  @board.idle.remove(worker)
+  @board.set_busy(worker)
   @search.note_busy(worker)
-}
-
-// `change` is 1 if the worker has become free, or -1 if it no longer is.
-inline fn Matching.count_free(edit self, worker: Size, change: Int) {
-  @board.free_count += change
-  @board.free_sum += change * worker
-  @board.roster.flip_free(worker)
-}
-
-inline fn Matching.count_taken(edit self, worker: Size, change: Int) {
-  @board.taken_count += change
-  @board.roster.flip_taken(worker)
-}
-
-pub inline fn Matching.is_taken(self, worker: Size) -> Bool {
-  @board.idle.has(worker) and @board.parts[worker].ticket != 0
+  @youngest *= Int(@board.taken_count > 0)
 }
 
 // Returns the worker that has the other part of an unstarted job, or the same one if it's unpaired.
@@ -137,9 +107,8 @@ pub fn Matching.carry_out(edit self, part: Part) {
 
 // Gives a part to a free worker.
 pub inline fn Matching.seat(edit self, worker: Size, part: Part) {
-  @board.parts[worker] = part
-  @count_free(worker, -1)
-  @count_taken(worker, 1)
+  var in_hand = part
+  @board.exchange(worker, edit in_hand)
   @record_move(worker)
 }
 
@@ -184,7 +153,7 @@ pub fn Matching.place_pair(edit self, job: Job) -> Attempt {
 // Sets `planned` to a path that ends at a free worker if possible, and otherwise at a younger part.
 fn Matching.find_room(edit self, needs: Needs, ticket: Ticket) -> Room {
   if @board.free_count > 0 {
-    only = if @board.free_count == 1 { Size(@board.free_sum) } else { none }
+    only = @board.only_free()
     if @search.find_free(edit @board, needs, only, edit @planned) { return :found }
   }
 
@@ -219,13 +188,7 @@ fn Matching.find_youngest(edit self) {
 // Swaps an idle worker's part with the one in hand. Doing that along a path moves each part one
 // step forward, and doing it again in reverse undoes that.
 inline fn Matching.exchange(edit self, worker: Size, edit in_hand: Part) {
-  swap(edit @board.parts[worker], edit in_hand)
-  change = Int(in_hand.ticket == 0) - Int(@board.parts[worker].ticket == 0)
-  if change != 0 {
-    @count_free(worker, -change)
-    @count_taken(worker, change)
-  }
-
+  @board.exchange(worker, edit in_hand)
   @search.note_new_part(@board, worker)
 }
 
@@ -263,9 +226,9 @@ pub fn Matching.release(edit self, worker: Size) -> Job {
 }
 
 inline fn Matching.unseat(edit self, worker: Size) -> Part {
-  part = @board.parts[worker]
-  @count_taken(worker, -1)
-  @set_idle(worker)
+  var part = no_part
+  @board.exchange(worker, edit part)
+  @search.note_free(@board, worker)
   @freed.push(worker)
   part
 }
@@ -276,8 +239,7 @@ inline fn Matching.unseat(edit self, worker: Size) -> Part {
 pub fn Matching.spare_rare_workers(edit self) {
   while @freed.pop() is some(worker) {
     if @board.taken_count == 0 or not @board.idle.has(worker) { continue }
-    while @board.parts[worker].ticket == 0
-        and @board.roster.rarest_replaced_by(worker, @board.parts) is some(rare) {
+    while @board.parts[worker].ticket == 0 and @board.rarest_replaced_by(worker) is some(rare) {
       target =
         @board.least_rare_free(@board.parts[rare].needs) else panic("the freed worker would do")
       @seat(target, @unseat(rare))

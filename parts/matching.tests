@@ -11,10 +11,8 @@ fn matching_of(masks: [u64]) -> Matching {
 // A job has a mask for each role.
 fn Matching.place(edit self, ticket: Ticket, masks: [u64]) -> Bool {
   (slots, last) = (masks.map(_ => @places.claim_slot()), masks.size - 1)
-  needs = List.filled_by(
-    masks.size,
-    role => @board.roster.pack(Features.of_mask(masks[role]), slots[role]),
-  )
+  needs =
+    List.filled_by(masks.size, role => @board.pack(Features.of_mask(masks[role]), slots[role]))
   job = Job { ticket, slots: [slots[0], slots[last]], needs: [needs[0], needs[last]] }
   if job.is_pair() { return @place_pair(job) is :placed }
   if not @plan(needs[0], ticket) { return false }
@@ -43,7 +41,7 @@ test "a pair that doesn't fit puts back what its first half moved" {
   var matching = matching_of([0b011, 0b110])
   expect matching.place(1, [0b010])
   expect not matching.place(2, [0b100, 0])
-  expect matching.crew_of(1) == [1] and not matching.is_taken(0)
+  expect matching.crew_of(1) == [1] and not matching.board.has_part_for(0)
   expect matching.crew_of(2) == []
 }
 
@@ -56,7 +54,7 @@ test "a pair that loses one worker to an older job loses both" {
   var matching = matching_of([0b01, 0b10])
   expect matching.place(2, [0b01, 0b10]) and matching.place(1, [0b10])
   expect matching.next_bumped()?.ticket == 2 and matching.next_bumped() is none
-  expect not matching.is_taken(0) and matching.crew_of(2) == []
+  expect not matching.board.has_part_for(0) and matching.crew_of(2) == []
 }
 
 test "a pair that loses both workers is bumped once" {
@@ -78,7 +76,7 @@ fn chain(workers: Size, tickets: [Ticket]) -> Matching {
   var matching = matching_of(List.filled_by(workers, worker => u64(3) << worker))
   for worker, ticket in tickets {
     slot = matching.places.claim_slot()
-    needs = matching.board.roster.pack(Features.of([worker + 1]), slot)
+    needs = matching.board.pack(Features.of([worker + 1]), slot)
     matching.seat(worker, Part { needs, ticket, slot, mate: slot })
   }
 
@@ -86,7 +84,7 @@ fn chain(workers: Size, tickets: [Ticket]) -> Matching {
 }
 
 fn Matching.path(edit self, feature: Size, ticket: Ticket) -> List<Size>? {
-  needs = @board.roster.pack(Features.of([feature]), @places.claim_slot())
+  needs = @board.pack(Features.of([feature]), @places.claim_slot())
   if @plan(needs, ticket) { @planned } else { none }
 }
 

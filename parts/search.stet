@@ -4,38 +4,16 @@
 // to the next. The last is free, or else has a part that has to give way.
 
 import ./bits { Bits }
+import ./board { Board }
 import ./holders { Needs }
 import ./jobs { Part, Ticket }
-import ./roster { Roster }
-
-// Each idle worker is either free, or taken by a part of a job that hasn't started.
-pub data Board {
-  roster: Roster = Roster.new(),
-  idle: Bits = Bits {},
-  parts: List<Part> = [],  // By worker. A free one's has ticket 0, and a busy one keeps its part.
-  free_count: Int = 0,
-  taken_count: Int = 0,
-  free_sum: Int = 0,  // Of the free workers' slots, which names the worker if there's only one.
-}
-
-pub inline fn Board.can_run(self, worker: Size, needs: Needs) -> Bool {
-  @roster.holders.can_run(worker, needs)
-}
-
-pub inline fn Board.least_rare_free(edit self, needs: Needs) -> Size? {
-  if @free_count == 1 {
-    return if @can_run(@free_sum, needs) { @free_sum } else { none }
-  }
-
-  @roster.least_rare_free(@idle, needs)
-}
 
 // Says whether a single-worker job with these needs and this ticket could be placed.
-pub fn Board.has_room_for(self, needs: Needs, ticket: Ticket) -> Bool {
-  nearest = @roster.holders.first_able(needs, @idle) else return false
-  if gives_way(@parts[nearest], ticket) { return true }
-  var unseen = copy @idle, visits = List<Visit>()
-  explore(self, needs, edit unseen, edit visits, part => gives_way(part, ticket))
+pub fn has_room_for(board: Board, needs: Needs, ticket: Ticket) -> Bool {
+  nearest = board.roster.holders.first_able(needs, board.idle) else return false
+  if gives_way(board.parts[nearest], ticket) { return true }
+  var unseen = copy board.idle, visits = List<Visit>()
+  explore(board, needs, edit unseen, edit visits, part => gives_way(part, ticket))
 }
 
 fn gives_way(part: Part, to: Ticket) -> Bool { part.ticket == 0 or part.ticket > to }
@@ -101,7 +79,7 @@ pub fn Search.find_free(
 
   var target = board.least_rare_free(needs)
   if target is none {
-    if board.taken_count > 0 { board.roster.bring_up_to_date() }
+    if board.taken_count > 0 { board.bring_up_to_date() }
 
     is_found = explore(board, needs, edit @usable, edit @visits, part => {
       board.roster.has_free_for(part.needs)

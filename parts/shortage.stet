@@ -1,8 +1,9 @@
 // Works out why a job is waiting.
 
 import ../features { Features }
+import ./board { Board }
 import ./jobs { Job, Role }
-import ./search { Board }
+import ./search
 
 // What one role of a waiting job is short of. Workers that have withdrawn don't count.
 pub type Lack =
@@ -37,5 +38,5 @@ fn lack_of(board: Board, job: Job, role: Role) -> Lack? {
   }
 
   // A single-worker job wouldn't be waiting if there were room for it.
-  if job.is_pair() and board.has_room_for(needs, job.ticket) { none } else { :idle_worker }
+  if job.is_pair() and search.has_room_for(board, needs, job.ticket) { none } else { :idle_worker }
 }
