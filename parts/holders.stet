@@ -763,7 +763,11 @@ pub inline fn Holders.met_by(self, worker: Size, lanes: Lanes, among: u64) -> u6
     }
   }
 
-  claim every lane: Lane { has_bit(among, lane) or not has_bit(result, lane) }
+  claim every lane: Lane {
+    if has_bit(result, lane) {
+      has_bit(among, lane) and (worker >= 64 * @width or @meets(worker, lanes.get(lane)))
+    }
+  }
 
   found = lanes.clear_of(@gaps[worker].exact) & among
   if (lanes.spilled & among) == 0 { return found }
@@ -777,7 +781,11 @@ simd fn Holders.spilled_met_by(self, worker: Size, lanes: Lanes, among: u64) -> 
     }
   }
 
-  claim every lane: Lane { has_bit(among, lane) or not has_bit(result, lane) }
+  claim every lane: Lane {
+    if has_bit(result, lane) {
+      has_bit(among, lane) and (worker >= 64 * @width or @meets(worker, lanes.get(lane)))
+    }
+  }
 
   hopeful = lanes.clear_of(@gaps[worker].folded) & among
   prove every lane: Lane {
@@ -1037,7 +1045,11 @@ pub inline fn Holders.take_able(
   edit among: Bits,
   visit: fn(Size) -> Bool,
 ) -> Bool {
+  claim result or every member: Int { not @is_able(needs, among, 0, member) }
+
   for from in 0..@width by 64 {
+    invariant every member in 0..64 * from { not @is_able(needs, among, 0, member) }
+
     var touched = if @width == narrow {
       u64(Int(among.words[0] != 0) + 2 * Int(among.words[1] != 0))
     } else {
@@ -1045,15 +1057,32 @@ pub inline fn Holders.take_able(
     }
 
     while touched != 0 {
-      index = from + touched.trailing_zeros()
-      var found = @word(needs, index) & among.words[index]
-      while found != 0 {
-        among.words[index] &= ~bit(found.trailing_zeros())
-        if visit(index * 64 + found.trailing_zeros()) { return true }
-        found &= found - 1
+      invariant every member in 0..64 * (from + 64) {
+        if @is_able(needs, among, 0, member) { has_bit(touched, member / 64 - from) }
       }
 
-      touched &= touched - 1
+      invariant every k in 0..64 {
+        if has_bit(touched, k) { from + k < @width }
+      }
+
+      index = from + take_lowest(edit touched)
+      spec before = among
+      var found = @able_in(needs, among, 0, index)
+      while found != 0 {
+        invariant every member: Int {
+          if among.contains(member) { before.contains(member) }
+        }
+
+        invariant every member in 64 * index..64 * index + 64 {
+          @is_able(needs, among, 0, member) == has_bit(found, member % 64)
+        }
+
+        worker = index * 64 + take_lowest(edit found)
+        prove @is_able(needs, among, 0, worker)
+        is_done = visit(worker)
+        among.remove(worker)
+        if is_done { return true }
+      }
     }
   }
 

@@ -7,6 +7,111 @@ import ./bits { Bits }
 import ./board { Board }
 import ./holders { Needs }
 import ./jobs { Part, Ticket }
+import ./roster
+
+pub spec fn is_path(board: Board, needs: Needs, path: [Size]) -> Bool {
+  path.size > 0
+    and board.fits(path[0], needs)
+    and (every j, worker in path {
+      board.idle.contains(worker) and every i in 0..j { path[i] != worker }
+    })
+    and every j in 1..path.size { can_move(board, path[j - 1], path[j]) }
+}
+
+pub spec fn can_move(board: Board, from: Int, to: Int) -> Bool {
+  board.is_taken(from) and board.fits(to, board.parts[from].needs)
+}
+
+// Says that a path ends at a free worker, or at a part that's younger than a ticket.
+pub spec fn makes_room(board: Board, needs: Needs, ticket: Ticket, path: [Size]) -> Bool {
+  is_path(board, needs, path) and gives_way(board.parts[path[path.size - 1]], ticket)
+}
+
+// A *crowd* is a set of taken workers that has every idle worker which could do one of their parts,
+// or a new one with these needs. So it's one worker short. Its members are those not in `outside`.
+pub spec fn is_crowd(board: Board, needs: Needs, outside: Bits) -> Bool {
+  every worker: Int {
+    if board.idle.contains(worker) {
+      if outside.contains(worker) {
+        not board.fits(worker, needs) and every other: Int {
+          outside.contains(other) or not can_move(board, other, worker)
+        }
+      } else {
+        board.is_taken(worker)
+      }
+    }
+  }
+}
+
+// Says that `moves` gives each taken worker's part an idle worker that could do it, that `extra`
+// could do a new part, and that no worker is used twice.
+pub spec fn is_rearrangement(board: Board, needs: Needs, moves: [Size], extra: Size) -> Bool {
+  moves.size == board.parts.size
+    and board.idle.contains(extra)
+    and board.fits(extra, needs)
+    and every from, to in moves {
+      if board.is_taken(from) {
+        board.idle.contains(to)
+          and can_move(board, from, to)
+          and to != extra
+          and every other in 0..from { not board.is_taken(other) or moves[other] != to }
+      }
+    }
+}
+
+pub spec fn has_no_room(board: Board, needs: Needs) -> Bool {
+  opaque
+  every moves: List<Size> {
+    every extra: Size { not is_rearrangement(board, needs, moves, extra) }
+  }
+}
+
+// This is the easy half of Hall's marriage theorem.
+pub proof fn crowd_has_no_room(board: Board, needs: Needs, outside: Bits) {
+  require is_crowd(board, needs, outside)
+  claim has_no_room(board, needs)
+
+  prove every moves: List<Size> {
+    every extra: Size { not is_rearrangement(board, needs, moves, extra) }
+  } by {
+    crowd_is_short(board, needs, outside, moves, extra)
+  }
+}
+
+proof fn crowd_is_short(board: Board, needs: Needs, outside: Bits, moves: [Size], extra: Size) {
+  require is_crowd(board, needs, outside)
+  claim not is_rearrangement(board, needs, moves, extra)
+
+  if is_rearrangement(board, needs, moves, extra) {
+    crowd = members_below(board, outside, moves.size)
+    used = crowd.map(worker => Int(moves[worker])) + [Int(extra)]
+    prove every worker in used { crowd.has(worker) }
+    prove every j in 0..used.size {
+      every i in 0..j { used[i] != used[j] }
+    }
+
+    pigeonhole(used, worker => worker, crowd)
+  }
+}
+
+spec fn members_below(board: Board, outside: Bits, end: Int) -> [Int] {
+  claim every worker: Int {
+    result.has(worker)
+      == (worker < end and board.idle.contains(worker) and not outside.contains(worker))
+  }
+
+  claim every j, worker in result {
+    0 <= worker < end and every i in 0..j { result[i] < worker }
+  }
+
+  if end <= 0 { return [] }
+  earlier = members_below(board, outside, end - 1)
+  if board.idle.contains(end - 1) and not outside.contains(end - 1) {
+    earlier + [end - 1]
+  } else {
+    earlier
+  }
+}
 
 // Says whether a single-worker job with these needs and this ticket could be placed.
 pub fn has_room_for(board: Board, needs: Needs, ticket: Ticket) -> Bool {
@@ -33,7 +138,56 @@ pub type Search {
 // A worker that the search has reached, and the earlier visit whose part could move to it, or -1.
 pub data Visit { worker: Size, from: Int }
 
-pub fn Search.new() -> Search { Search {} }
+pub fn Search.new() -> Search {
+  claim result.usable.is_empty()
+
+  Search {}
+}
+
+// Says that what's remembered of stuck workers is true.
+pub spec fn Search.is_sound(self, board: Board) -> Bool { are_stuck(board, @usable, @rescuers) }
+
+spec fn are_stuck(board: Board, usable: Bits, rescuers: Bits) -> Bool {
+  every worker: Int {
+    if usable.contains(worker) {
+      board.idle.contains(worker) and not rescuers.contains(worker)
+    } else {
+      not board.is_free(worker) and every other: Int {
+        if can_move(board, worker, other) { rescuers.contains(other) }
+      }
+    }
+  }
+}
+
+spec fn has_visited(visits: [Visit], worker: Int) -> Bool {
+  visits.any(visit => visit.worker == worker)
+}
+
+// Says that each visit is to another worker of `among`, which could take the part that leads to it.
+spec fn is_tree(board: Board, needs: Needs, among: Bits, visits: [Visit]) -> Bool {
+  every at, visit in visits {
+    among.contains(visit.worker)
+      and board.idle.contains(visit.worker)
+      and -1 <= visit.from < at
+      and (every earlier in 0..at { visits[earlier].worker != visit.worker })
+      and if visit.from < 0 {
+        board.fits(visit.worker, needs)
+      } else {
+        can_move(board, visits[visit.from].worker, visit.worker)
+      }
+  }
+}
+
+// Says that neither the new part nor those of the first visits could go to a worker of `unseen`.
+spec fn is_closed(board: Board, needs: Needs, unseen: Bits, visits: [Visit], end: Int) -> Bool {
+  (end < 0 or every worker: Int { not (unseen.contains(worker) and board.fits(worker, needs)) })
+    and every at, visit in visits {
+      at >= end
+        or (board.is_taken(visit.worker) and every worker: Int {
+          not (unseen.contains(worker) and can_move(board, visit.worker, worker))
+        })
+    }
+}
 
 // Visits the workers of `unseen` that some needs can reach, until one's part passes a test.
 inline fn explore(
@@ -43,18 +197,62 @@ inline fn explore(
   edit visits: List<Visit>,
   is_goal: fn(Part) -> Bool,
 ) -> Bool {
+  proved require every worker: Int {
+    if unseen.contains(worker) { board.idle.contains(worker) }
+  }
+
+  claim is_tree(board, needs, old unseen, visits)
+  claim every worker: Int {
+    unseen.contains(worker) == ((old unseen).contains(worker) and not has_visited(visits, worker))
+  }
+
+  claim every at, visit in visits {
+    is_goal(board.parts[visit.worker]) == (result and at == visits.size - 1)
+  }
+
+  claim if result { visits.size > 0 } else { is_closed(board, needs, unseen, visits, visits.size) }
+
   visits.clear()
   var from = -1, moving = needs
   loop {
+    invariant is_tree(board, needs, old unseen, visits)
+    invariant every worker: Int {
+      unseen.contains(worker) == ((old unseen).contains(worker) and not has_visited(visits, worker))
+    }
+
+    invariant every visit in visits { not is_goal(board.parts[visit.worker]) }
+    invariant -1 <= from < visits.size and is_closed(board, needs, unseen, visits, from)
+    invariant if from < 0 {
+      moving == needs
+    } else {
+      board.is_taken(visits[from].worker) and moving == board.parts[visits[from].worker].needs
+    }
+
+    proof roster.rows_agree(board.roster, moving)
+    spec earlier = visits
     is_found = board.roster.holders.take_able(moving, edit unseen, worker => {
+      invariant is_tree(board, needs, old unseen, visits) and earlier.is_prefix_of(visits)
+      invariant every each: Int {
+        unseen.contains(each) == ((old unseen).contains(each) and not has_visited(visits, each))
+      }
+
+      invariant every visit in visits { not is_goal(board.parts[visit.worker]) }
+
       visits.push(Visit { worker, from })
       is_goal(board.parts[worker])
     })
 
     from += 1
     if is_found or from == visits.size { return is_found }
-    moving = board.parts[visits[from].worker].needs
+    moving = part_to_move(board, visits[from]).needs
   }
+}
+
+// A search that's told that no free worker is in reach mustn't run into one.
+inline fn part_to_move(board: Board, visit: Visit) -> Part {
+  part = board.parts[visit.worker]
+  if part.ticket == 0 { panic("no waiting job could have had a free worker") }
+  part
 }
 
 // Looks for the shortest path to a free worker. Pass `only` if no other free one can be in reach.
@@ -65,12 +263,20 @@ pub fn Search.find_free(
   only: Size?,
   edit path: List<Size>,
 ) -> Bool {
+  proved require @is_sound(board)
+  proved require if only is some(worker) { board.is_free(worker) }
+  claim @is_sound(board) and board.is_same_as(old board)
+  claim if result {
+    is_path(board, needs, path) and board.is_free(path[path.size - 1])
+  } else {
+    is_crowd(board, needs, @usable)
+  }
+
   path.clear()
   if only is some(target) {
     if not board.can_run(target, needs) {
-      is_found =
-        explore(board, needs, edit @usable, edit @visits, part => board.can_run(target, part.needs))
-      if not @conclude(board, is_found, edit path) { return false }
+      is_found = @reach(board, needs, edit path, part => board.can_run(target, part.needs))
+      if not is_found { return false }
     }
 
     path.push(target)
@@ -81,11 +287,8 @@ pub fn Search.find_free(
   if target is none {
     if board.taken_count > 0 { board.bring_up_to_date() }
 
-    is_found = explore(board, needs, edit @usable, edit @visits, part => {
-      board.roster.has_free_for(part.needs)
-    })
-
-    if not @conclude(board, is_found, edit path) { return false }
+    is_found = @reach(board, needs, edit path, part => board.roster.has_free_for(part.needs))
+    if not is_found { return false }
     target = board.least_rare_free(board.parts[path[path.size - 1]].needs)
   }
 
@@ -93,18 +296,61 @@ pub fn Search.find_free(
   true
 }
 
-// The visited workers become usable again if the search succeeded, and otherwise stay stuck.
-inline fn Search.conclude(edit self, board: Board, is_found: Bool, edit path: List<Size>) -> Bool {
-  if is_found {
-    for visit in @visits { @usable.add(visit.worker) }
-    @trace(@visits.size - 1, edit path)
+// Looks for a path to a part that passes a test. If there's none, the visited workers are stuck.
+inline fn Search.reach(
+  edit self,
+  board: Board,
+  needs: Needs,
+  edit path: List<Size>,
+  is_goal: fn(Part) -> Bool,
+) -> Bool {
+  proved require @is_sound(board)
+  claim @is_sound(board)
+  claim if result {
+    is_path(board, needs, path)
+      and board.is_taken(path[path.size - 1])
+      and is_goal(board.parts[path[path.size - 1]])
   } else {
-    for visit in @visits {
-      board.roster.holders.add_able(board.parts[visit.worker].needs, edit @rescuers)
-    }
+    is_crowd(board, needs, @usable)
   }
 
-  is_found
+  if not explore(board, needs, edit @usable, edit @visits, is_goal) {
+    @list_rescuers(board)
+    return false
+  }
+
+  spec unseen = @usable
+  for at, visit in @visits {
+    invariant every worker: Int {
+      @usable.contains(worker) == (unseen.contains(worker) or has_visited(@visits[..at], worker))
+    }
+
+    @usable.add(visit.worker)
+  }
+
+  prove every worker: Int { @usable.contains(worker) == (old @usable).contains(worker) }
+  @trace(board, proof_only(needs), @visits.size - 1, edit path)
+  true
+}
+
+inline fn Search.list_rescuers(edit self, board: Board) {
+  proved require every visit in @visits { board.is_taken(visit.worker) }
+  claim every worker in 0..board.parts.size {
+    @rescuers.contains(worker)
+      == ((old @rescuers).contains(worker)
+        or any visit in @visits { can_move(board, visit.worker, worker) })
+  }
+
+  for at, visit in @visits {
+    invariant every worker in 0..board.parts.size {
+      @rescuers.contains(worker)
+        == ((old @rescuers).contains(worker)
+          or any i in 0..at { can_move(board, @visits[i].worker, worker) })
+    }
+
+    proof roster.rows_agree(board.roster, board.parts[visit.worker].needs)
+    board.roster.holders.add_able(board.parts[visit.worker].needs, edit @rescuers)
+  }
 }
 
 // Looks for a path to the youngest part within reach, if that's younger than `ticket`. No free
@@ -118,12 +364,19 @@ pub fn Search.find_younger(
   youngest: [Size; 2],
   edit path: List<Size>,
 ) -> Bool {
+  proved require every worker in youngest {
+    board.is_taken(worker) and board.parts[worker].ticket > ticket
+  }
+
+  claim if result { makes_room(board, needs, ticket, path) }
+
   path.clear()
   var last = needs
-  if not youngest.any(worker => board.can_run(worker, needs)) {
+  if not can_either_run(board, youngest, needs) {
     @unseen.copy_from(board.idle)
+    for worker in youngest { @unseen.remove(worker) }
     is_found = explore(board, needs, edit @unseen, edit @visits, part => {
-      youngest.any(worker => board.can_run(worker, part.needs))
+      can_either_run(board, youngest, part.needs)
     })
 
     end = if is_found {
@@ -132,20 +385,58 @@ pub fn Search.find_younger(
       @visits.find_max_by(visit => board.parts[visit.worker].ticket) else return false
     }
 
-    @trace(end, edit path)
+    @trace(board, proof_only(needs), end, edit path)
     part = board.parts[@visits[end].worker]
     if not is_found { return part.ticket > ticket }
     last = part.needs
+    prove every visit in @visits { visit.worker != youngest[0] and visit.worker != youngest[1] }
   }
 
   path.push(youngest[Int(not board.can_run(youngest[0], last))])
   true
 }
 
-inline fn Search.trace(self, last: Int, edit path: List<Size>) {
-  var at = last
+inline fn can_either_run(board: Board, workers: [Size; 2], needs: Needs) -> Bool {
+  claim if max(workers[0], workers[1]) < board.parts.size {
+    result == (board.fits(workers[0], needs) or board.fits(workers[1], needs))
+  }
+
+  board.can_run(workers[0], needs) or board.can_run(workers[1], needs)
+}
+
+// Sets `path` to the workers that lead to a visit.
+inline fn Search.trace(
+  self,
+  board: Board,
+  needs: ProofOnly<Needs>,
+  last: Size,
+  edit path: List<Size>,
+) {
+  proved require is_tree(board, needs, board.idle, @visits)
+  claim is_path(board, needs, path) and path[path.size - 1] == @visits[last].worker
+  claim board.is_taken(@visits[last].worker)
+  claim every worker in path { has_visited(@visits, worker) }
+
+  _ = part_to_move(board, @visits[last])
+  path.clear()
+  var at: Int = last
+  spec var steps = List<Int>()
   while at >= 0 {
+    invariant steps.size == path.size and -1 <= at <= last
+    invariant every i, step in steps { at < step <= last and path[i] == @visits[step].worker }
+    invariant every j in 0..steps.size {
+      every i in 0..j { path[i] != path[j] }
+    }
+
+    invariant every i in 1..path.size { can_move(board, path[i], path[i - 1]) }
+    invariant if steps.is_empty() {
+      at == last
+    } else {
+      steps[0] == last and at == @visits[steps[steps.size - 1]].from
+    }
+
     path.push(@visits[at].worker)
+    spec steps = steps + [at]
     at = @visits[at].from
   }
 
@@ -163,6 +454,8 @@ pub inline fn Search.note_new_part(edit self, board: Board, worker: Size) {
 pub inline fn Search.note_busy(edit self, worker: Size) { @usable.remove(worker) }
 
 pub fn Search.note_join(edit self, board: Board) {
+  claim @is_sound(board)
+
   width = board.roster.holders.width
   @usable.widen(width)
   @rescuers.widen(width)
@@ -171,6 +464,8 @@ pub fn Search.note_join(edit self, board: Board) {
 }
 
 fn Search.forget_stuck(edit self, board: Board) {
+  claim @is_sound(board)
+
   @usable.copy_from(board.idle)
   @rescuers.clear()
 }
