@@ -102,7 +102,13 @@ pub fn Dispatcher.add_worker(edit self, take has: Features) -> WorkerId {
 pub fn Dispatcher.withdraw(edit self, worker: WorkerId) {
   if not @has_worker(worker) or @workers[worker.slot].has_withdrawn { return }
   @workers[worker.slot].has_withdrawn = true
-  unassigned = @matching.retire(worker.slot)
+  unassigned = if @matching.board.has_part_for(worker.slot) {
+    @matching.release(worker.slot)
+  } else {
+    none
+  }
+
+  @matching.retire(worker.slot)
   if @workers[worker.slot].state is :idle { @relieve(worker.slot) }
   if unassigned is some(job) {
     @backlog.add(edit @matching, job)
@@ -198,8 +204,9 @@ pub fn Dispatcher.start(edit self, worker: WorkerId) -> Task? fails WorkerError 
   if state is :running { fail :already_running }
   if state is :idle {
     if part.ticket == 0 { return none }
-    @matching.start(worker.slot)
-    if part.is_paired() { @call_partner(worker, @matching.worker_of_mate(part)) }
+    other = @matching.partner_of(worker.slot)
+    @matching.start(worker.slot, other)
+    if part.is_paired() { @call_partner(worker, other) }
   }
 
   @workers[worker.slot].state = :running
@@ -208,7 +215,6 @@ pub fn Dispatcher.start(edit self, worker: WorkerId) -> Task? fails WorkerError 
 }
 
 fn Dispatcher.call_partner(edit self, worker: WorkerId, partner: Size) {
-  @matching.start(partner)
   @workers[partner].state = :called
   @workers[partner].partner = worker
   @workers[worker.slot].partner = @id_of(partner)
@@ -263,7 +269,7 @@ pub fn Dispatcher.status(self, id: JobId) -> Status {
   var crew = Crew { first: @id_of(slot) }
   if part.is_paired() {
     partner = if record.state is :idle {
-      @id_of(@matching.worker_of_mate(part))
+      @id_of(@matching.partner_of(slot))
     } else {
       record.partner
     }

@@ -60,21 +60,7 @@ pub fn Board.new() -> Board {
 
 // Adds a worker to the roster. It isn't idle until `set_idle` is called.
 pub fn Board.enroll(edit self, worker: Size, take features: Features) {
-  claim @parts.size == max(old @parts.size, worker + 1) and (old @parts).is_prefix_of(@parts)
-  claim every other, has in @roster.features {
-    has == if other == worker { features } else { (old @roster.features).get(other) }
-  }
-
-  claim every other: Int { @idle.contains(other) == (old @idle).contains(other) }
-  claim every other: Int {
-    @roster.members.contains(other) == ((old @roster.members).contains(other) or other == worker)
-  }
-
-  claim every other: Int {
-    every needs: Needs {
-      other == worker or @fits(other, needs) == (old self).fits(other, needs)
-    }
-  }
+  claim @has_enrolled(old self, worker, features)
 
   @roster.add(worker, features)
   @parts.grow_to(worker + 1, no_part)
@@ -82,42 +68,55 @@ pub fn Board.enroll(edit self, worker: Size, take features: Features) {
   proof retally(old @idle, old @parts, @idle, @parts, worker, old @parts.size)
 }
 
+pub spec fn Board.has_enrolled(self, before: Board, worker: Size, features: Features) -> Bool {
+  (@parts.size == max(before.parts.size, worker + 1) and before.parts.is_prefix_of(@parts))
+    and (every other, has in @roster.features {
+      has == if other == worker { features } else { before.roster.features.get(other) }
+    })
+    and (every other: Int { @idle.contains(other) == before.idle.contains(other) })
+    and (every other: Int {
+      @roster.members.contains(other) == (before.roster.members.contains(other) or other == worker)
+    })
+    and (every other: Int {
+      every needs: Needs {
+        other == worker or @fits(other, needs) == before.fits(other, needs)
+      }
+    })
+}
+
 // Takes a worker that's free or busy off the roster.
 pub fn Board.retire(edit self, worker: Size) {
   require not @has_part_for(worker)
-  claim every other, has in @roster.features {
-    other == worker or has == (old @roster.features).get(other)
-  }
-
-  claim every other: Int {
-    @idle.contains(other) == ((old @idle).contains(other) and other != worker)
-  }
-
-  claim every other: Int {
-    @roster.members.contains(other) == ((old @roster.members).contains(other) and other != worker)
-  }
-
-  claim every other: Int {
-    every needs: Needs {
-      other == worker or @fits(other, needs) == (old self).fits(other, needs)
-    }
-  }
-
-  claim every needs: Needs {
-    if @fits(worker, needs) { (old self).fits(worker, needs) }
-  }
+  claim @has_retired(old self, worker)
 
   if @idle.has(worker) { @set_busy(worker) }
   @roster.remove(worker)
 }
 
+pub spec fn Board.has_retired(self, before: Board, worker: Size) -> Bool {
+  (@parts.size == before.parts.size)
+    and (every other, has in @roster.features {
+      other == worker or has == before.roster.features.get(other)
+    })
+    and (every other: Int {
+      @idle.contains(other) == (before.idle.contains(other) and other != worker)
+    })
+    and (every other: Int {
+      @roster.members.contains(other) == (before.roster.members.contains(other) and other != worker)
+    })
+    and (every other: Int {
+      every needs: Needs {
+        other == worker or @fits(other, needs) == before.fits(other, needs)
+      }
+    })
+    and (every needs: Needs {
+      if @fits(worker, needs) { before.fits(worker, needs) }
+    })
+}
+
 pub inline fn Board.set_idle(edit self, worker: Size) {
   require not @idle.has(worker)
-  claim @roster.has_same_staff(old @roster) and @is_free(worker)
-  claim every other, part in @parts { other == worker or part == (old @parts)[other] }
-  claim every other: Int {
-    @idle.contains(other) == ((old @idle).contains(other) or other == worker)
-  }
+  claim @has_set_idle(old self, worker)
 
   @parts[worker].ticket = 0
   @idle.add(worker)
@@ -125,6 +124,15 @@ pub inline fn Board.set_idle(edit self, worker: Size) {
   @free_sum += worker
   @roster.flip_free(worker)
   proof retally(old @idle, old @parts, @idle, @parts, worker, @parts.size)
+}
+
+pub spec fn Board.has_set_idle(self, before: Board, worker: Size) -> Bool {
+  (@parts.size == before.parts.size)
+    and (@roster.has_same_staff(before.roster) and @is_free(worker))
+    and (every other, part in @parts { other == worker or part == before.parts[other] })
+    and (every other: Int {
+      @idle.contains(other) == (before.idle.contains(other) or other == worker)
+    })
 }
 
 // The worker keeps its part, if it has one.

@@ -21,12 +21,18 @@ pub data Part { needs: Needs, ticket: Ticket, slot: Size, mate: Size }
 
 pub inline fn Job.is_pair(self) -> Bool { @slots[0] != @slots[1] }
 
+pub spec fn Job.has_slot(self, slot: Int) -> Bool { slot == @slots[0] or slot == @slots[1] }
+
 pub inline fn Job.part(self, role: Role) -> Part {
   index = Int(role)
   Part { needs: @needs[index], ticket: @ticket, slot: @slots[index], mate: @slots[1 - index] }
 }
 
 pub inline fn Part.is_paired(self) -> Bool { @slot != @mate }
+
+pub spec fn Part.is_mate_of(self, other: Part) -> Bool {
+  @ticket == other.ticket and @slot == other.mate and @mate == other.slot
+}
 
 pub inline fn Part.role(self) -> Role {
   if @slot <= @mate { :first } else { :second }
@@ -43,10 +49,48 @@ pub type Area = on_worker | among_singles | among_pairs | in_line | stranded
 // Each code is an area and an index within it. A job gets the lowest vacant slot, so that the jobs
 // of a burst have theirs in order, and don't each miss the cache.
 pub type Places { codes: List<Int> = [], vacant: Worklist = Worklist.new() }
+  claim every slot: Int {
+    if @vacant.contains(slot) { slot < @codes.size }
+  }
+
+pub spec fn Places.is_claimed(self, slot: Int) -> Bool {
+  0 <= slot < @codes.size and not @vacant.contains(slot)
+}
+
+pub spec data Spot { area: Area, index: Int }
+
+// Where a slot's job was last put.
+pub spec fn Places.spot(self, slot: Int) -> Spot? { spot_of(@codes.get(slot) else -1) }
+
+spec fn spot_of(code: Int) -> Spot? {
+  opaque
+  if code >= 0 and Area.all.get(code % 8) is some(area) {
+    Spot { area, index: code / 8 }
+  } else {
+    none
+  }
+}
+
+pub spec fn Places.is_at(self, slot: Int, area: Area, index: Int) -> Bool {
+  @spot(slot) == Spot { area, index }
+}
+
+pub spec fn Places.is_in(self, slot: Int, area: Area) -> Bool {
+  @spot(slot) is some(spot) and spot.area == area
+}
 
 pub fn Places.new() -> Places { Places {} }
 
-pub inline fn Places.claim_slot(edit self) -> Size { @vacant.pop_lowest() else @add_slot() }
+pub inline fn Places.claim_slot(edit self) -> Size {
+  claim not (old self).is_claimed(result)
+  claim every slot: Int {
+    @is_claimed(slot) == ((old self).is_claimed(slot) or slot == result)
+  }
+
+  claim every slot: Int { slot == result or @spot(slot) == (old self).spot(slot) }
+
+  @vacant.pop_lowest() else @add_slot()
+}
 
 fn Places.add_slot(edit self) -> Size {
   @codes.push(0)
@@ -54,20 +98,39 @@ fn Places.add_slot(edit self) -> Size {
   @codes.size - 1
 }
 
-pub inline fn Places.vacate(edit self, slot: Size) { @vacant.add(slot) }
+pub inline fn Places.vacate(edit self, slot: Size) {
+  proved require @is_claimed(slot)
+  claim every other: Int {
+    @is_claimed(other) == ((old self).is_claimed(other) and other != slot)
+  }
+
+  @vacant.add(slot)
+}
 
 // A pair's second slot has no place until it's assigned, and an old id mustn't find one there.
-pub inline fn Places.unset(edit self, slot: Size) { @codes[slot] = -1 }
+pub inline fn Places.unset(edit self, slot: Size) {
+  claim @spot(slot) is none
+  claim every other: Int { other == slot or @spot(other) == (old self).spot(other) }
+
+  @codes[slot] = -1
+}
 
 pub inline fn Places.set(edit self, slot: Size, area: Area, index: Size) {
+  claim @is_at(slot, area, index)
+  claim every other: Int { other == slot or @spot(other) == (old self).spot(other) }
+
   @codes[slot] = index * 8 + Int(area)
 }
 
 pub inline fn Places.has(self, slot: Size) -> Bool {
+  claim if result { @is_claimed(slot) } else { not @is_claimed(slot) or @spot(slot) is none }
+
   slot < @codes.size and not @vacant.has(slot) and @codes[slot] >= 0
 }
 
 pub inline fn Places.get(self, slot: Size) -> (Area, Size) {
+  claim @is_at(slot, result.0, result.1)
+
   code: Size = @codes[slot]
   (Area.all[code % 8], code / 8)
 }

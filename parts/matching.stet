@@ -2,27 +2,117 @@
 // started has no idle workers, so nothing here can move it.
 
 import ../features { Features }
-import ./bits { Worklist }
+import ./bits { Bits, Worklist }
 import ./board { Board, no_part }
 import ./holders { Needs }
 import ./jobs { Job, Part, Places, Role, Ticket }
-import ./search { Search }
+import ./ledger { Ledger }
+import ./search { Search, has_no_room, is_path, makes_room }
 
 pub type Matching {
   pub board: Board = Board.new(),
   pub places: Places = Places.new(),
   pub readonly search: Search = Search.new(),
+  pub ledger: ProofOnly<Ledger> = proof_only(Ledger {}),
 
   // No assigned job is younger than this. It was last seen on these workers, by role.
   pub readonly youngest: Ticket = 0,
   youngest_on: [Size; 2] = [0, 0],
 
-  bumped: List<Job> = [],
+  pub readonly bumped: List<Job> = [],
   freed: List<Size> = [],  // The workers that `spare_rare_workers` hasn't looked at yet.
   newly_taken: Worklist = Worklist.new(),
-  planned: List<Size> = [],
+  pub readonly planned: List<Size> = [],
   first_path: List<Size> = [],
   second_path: List<Size> = [],
+}
+
+pub spec fn Matching.is_sound(self) -> Bool { @is_sound_but(no_part, no_part) }
+
+// Says the same, except that these two parts, if they're real, have been pushed off their workers.
+spec fn Matching.is_sound_but(self, a: Part, b: Part) -> Bool {
+  @search.is_sound(@board)
+    and all_fit(@board)
+    and @ledger.is_sound()
+    and @are_bumped_sound()
+    and @is_pushed_off(a, b)
+    and @is_pushed_off(b, a)
+    and every worker, part in @board.parts {
+      if @board.is_taken(worker) {
+        @ledger.has_part(part)
+          and @places.is_at(part.slot, :on_worker, worker)
+          and (@is_seated(part.mate) or is_in(a, part.mate) or is_in(b, part.mate))
+      }
+    }
+}
+
+spec fn is_in(part: Part, slot: Int) -> Bool { part.ticket != 0 and part.slot == slot }
+
+spec fn Matching.is_pushed_off(self, part: Part, other: Part) -> Bool {
+  part.ticket == 0
+    or (@ledger.has_part(part)
+      and not @holds(part.slot)
+      and not is_in(other, part.slot)
+      and @places.is_in(part.slot, :on_worker)
+      and (not part.is_paired() or @is_seated(part.mate) or is_in(other, part.mate)))
+}
+
+spec fn Matching.are_bumped_sound(self) -> Bool {
+  every at, job in @bumped {
+    @ledger.has(job)
+      and (every earlier in 0..at { @bumped[earlier] != job })
+      and @places.is_in(job.slots[0], :on_worker)
+      and @places.is_in(job.slots[1], :on_worker)
+      and not @is_seated(job.slots[0])
+      and not @is_seated(job.slots[1])
+  }
+}
+
+spec fn all_fit(on: Board) -> Bool {
+  every worker, part in on.parts {
+    if on.is_taken(worker) { on.fits(worker, part.needs) }
+  }
+}
+
+// Says that the part in a slot is assigned to the worker that `places` names.
+pub spec fn Matching.is_seated(self, slot: Int) -> Bool {
+  @places.spot(slot) is some(spot)
+    and spot.area is :on_worker
+    and @board.is_taken(spot.index)
+    and @board.parts[spot.index].slot == slot
+}
+
+pub spec fn Matching.holds(self, slot: Int) -> Bool {
+  @is_seated(slot) or @bumped.any(job => job.has_slot(slot))
+}
+
+// Says that a job hasn't started, and isn't here.
+pub spec fn Matching.lacks(self, job: Job) -> Bool {
+  @ledger.has(job) and not @holds(job.slots[0]) and not @holds(job.slots[1])
+}
+
+// Says that the jobs here are the same as before, and that only they and idle workers are changed.
+pub spec fn Matching.is_reshuffle_of(self, before: Matching) -> Bool { @has_gained(before, -1, -1) }
+
+// Says the same, except that the parts in two slots have been added.
+pub spec fn Matching.has_gained(self, before: Matching, a: Int, b: Int) -> Bool {
+  @board.is_reshuffle_of(before.board)
+    and (every slot: Size {
+      @holds(slot) == (before.holds(slot) or slot == a or slot == b)
+    })
+    and every slot: Size {
+      @holds(slot) or @places.spot(slot) == before.places.spot(slot)
+    }
+}
+
+pub spec fn Matching.is_same_as(self, before: Matching) -> Bool {
+  @board.is_same_as(before.board) and @places == before.places and @bumped == before.bumped
+}
+
+pub spec fn Matching.has_planned(self, needs: Needs) -> Bool { is_path(@board, needs, @planned) }
+
+pub spec fn Matching.has_planned_no_bump(self) -> Bool {
+  @planned.last() is some(last) and @board.is_free(last)
 }
 
 // What came of trying to place a pair. If it failed, each case says what younger pairs can't have.
@@ -34,45 +124,111 @@ pub type Attempt =
 
 type Room = found | not_in_reach | nowhere
 
-pub fn Matching.new() -> Matching { Matching {} }
+pub fn Matching.new() -> Matching {
+  claim result.is_sound() and result.board.parts.is_empty() and result.bumped.is_empty()
+  claim result.ledger.parts.is_empty()
+
+  Matching {}
+}
 
 // Adds a worker to the roster. It isn't idle until `set_idle` is called.
 pub fn Matching.enroll(edit self, worker: Size, take features: Features) {
+  proved require @is_sound() and not @board.idle.contains(worker)
+  claim @is_sound() and @board.has_enrolled(old @board, worker, features)
+  claim every slot: Size { @is_seated(slot) == (old self).is_seated(slot) }
+
   @board.enroll(worker, features)
   @newly_taken.widen(@board.roster.holders.width)
   @search.note_join(@board)
 }
 
-// Takes a worker off the roster. If a job was assigned to it, releases that job and returns it.
-pub fn Matching.retire(edit self, worker: Size) -> Job? {
-  job = if @board.has_part_for(worker) { @release(worker) } else { none }
+// Takes a worker that's free or busy off the roster.
+pub fn Matching.retire(edit self, worker: Size) {
+  proved require @is_sound()
+  claim @is_sound() and @board.has_retired(old @board, worker)
+  claim every slot: Size { @is_seated(slot) == (old self).is_seated(slot) }
+
   @board.retire(worker)
   @search.note_busy(worker)
-  job
 }
 
 // The caller has to offer the worker to the waiting jobs, and then pass it to `spare_rarer_than`.
 pub inline fn Matching.set_idle(edit self, worker: Size) {
+  proved require @is_sound()
+  claim @is_sound() and @board.has_set_idle(old @board, worker)
+  claim every slot: Size { @is_seated(slot) == (old self).is_seated(slot) }
+
   @board.set_idle(worker)
   @search.note_free(@board, worker)
 }
 
-// Takes a taken worker out of the matching, along with its part.
-pub inline fn Matching.start(edit self, worker: Size) {
-  @board.set_busy(worker)
-  @search.note_busy(worker)
+// Takes a worker's job out of the matching, along with its workers, which keep their parts.
+pub inline fn Matching.start(edit self, worker: Size, partner: Size) {
+  proved require @is_sound() and @are_mates(worker, partner)
+  spec part = (old @board.parts)[worker]
+  claim @is_sound() and @board.roster.has_same_staff(old @board.roster)
+  claim identical(@ledger, (old @ledger).without(part))
+  claim every other: Int {
+    @board.idle.contains(other)
+      == ((old @board.idle).contains(other) and other != worker and other != partner)
+  }
+
+  claim every slot: Size {
+    @is_seated(slot) == ((old self).is_seated(slot) and slot != part.slot and slot != part.mate)
+  }
+
+  @ledger = proof_only(@ledger.without(@board.parts[worker]))
+  @set_busy(worker)
+  if partner != worker { @set_busy(partner) }
   @youngest *= Int(@board.taken_count > 0)
 }
 
+inline fn Matching.set_busy(edit self, worker: Size) {
+  proved require @search.is_sound(@board)
+  claim @search.is_sound(@board) and @board.roster.has_same_staff(old @board.roster)
+  claim every other: Int {
+    @board.idle.contains(other) == ((old @board.idle).contains(other) and other != worker)
+  }
+
+  @board.set_busy(worker)
+  @search.note_busy(worker)
+}
+
+// Says that two workers have been assigned all of one job. They're the same unless it's paired.
+pub spec fn Matching.are_mates(self, worker: Int, partner: Int) -> Bool {
+  @board.is_taken(worker)
+    and @board.is_taken(partner)
+    and @board.parts[worker].is_mate_of(@board.parts[partner])
+    and (worker != partner) == @board.parts[worker].is_paired()
+}
+
 // Returns the worker that has the other part of an unstarted job, or the same one if it's unpaired.
-pub inline fn Matching.worker_of_mate(self, part: Part) -> Size { @places.get(part.mate).1 }
+pub inline fn Matching.partner_of(self, worker: Size) -> Size {
+  proved require @is_sound() and @board.is_taken(worker)
+  claim @are_mates(worker, result)
+
+  part = @board.parts[worker]
+  if part.is_paired() { @places.get(part.mate).1 } else { worker }
+}
 
 // Places a job that's younger than all others, and so can't bump any, or else returns false.
 pub inline fn Matching.place_arrival(edit self, job: Job) -> Bool {
+  proved require @is_sound() and @lacks(job)
+  proved require every _, part in @ledger.parts { part.ticket <= job.ticket }
+  claim @is_sound() and @bumped == old @bumped
+  claim if result {
+    @has_gained(old self, job.slots[0], job.slots[1])
+  } else {
+    @is_same_as(old self)
+  }
+
+  claim result or job.is_pair() or has_no_room(@board, job.needs[0])
+
   if job.is_pair() {
     return @board.free_count >= 2 and @place_pair(job) is :placed
   }
 
+  proof no_free_no_room(@board, job.needs[0])
   if @board.free_count == 0 { return false }
   part = job.part(:first)
   if @board.least_rare_free(part.needs) is some(worker) {
@@ -80,33 +236,229 @@ pub inline fn Matching.place_arrival(edit self, job: Job) -> Bool {
     return true
   }
 
+  proof no_free_no_room(@board, job.needs[0])
   if @board.taken_count == 0 or not @plan(part.needs, part.ticket) { return false }
   @carry_out(part)
   true
 }
 
+proof fn no_free_no_room(on: Board, needs: Needs) {
+  claim if on.free_count <= 0 or (on.taken_count == 0 and on.has_none_free_for(needs)) {
+    has_no_room(on, needs)
+  }
+
+  board.counts_are_true(on)
+  if on.free_count <= 0 { search.crowd_has_no_room(on, needs, Bits { words: [] }) }
+  if on.taken_count == 0 and on.has_none_free_for(needs) {
+    search.crowd_has_no_room(on, needs, on.idle)
+  }
+}
+
 // Says whether a single-worker job fits, and if so keeps a path for `carry_out`.
 pub fn Matching.plan(edit self, needs: Needs, ticket: Ticket) -> Bool {
+  proved require @is_sound() and ticket > 0
+  claim @is_sound() and @is_same_as(old self)
+  claim if result {
+    makes_room(@board, needs, ticket, @planned)
+  } else {
+    has_no_room(@board, needs)
+  }
+
   @find_room(needs, ticket) is :found
 }
 
 // Does the same for a job that didn't fit until one worker became free.
 pub inline fn Matching.plan_toward(edit self, needs: Needs, worker: Size) -> Bool {
+  proved require @is_sound() and @board.is_free(worker)
+  claim @is_sound() and @is_same_as(old self)
+  claim if result { @has_planned(needs) and @has_planned_no_bump() }
+
   @search.find_free(edit @board, needs, worker, edit @planned)
 }
 
 pub fn Matching.carry_out(edit self, part: Part) {
+  proved require @is_sound() and @has_planned(part.needs)
+  proved require @ledger.has_part(part) and not part.is_paired() and not @holds(part.slot)
+  claim @is_sound() and @has_gained(old self, part.slot, part.slot)
+  claim if (old self).has_planned_no_bump() { @bumped == old @bumped }
+
   var in_hand = part
-  for index in 0..@planned.size {
-    @exchange(@planned[index], edit in_hand)
-    @record_move(@planned[index])
+  shift(edit @board, edit @search, @planned, edit in_hand)
+  @record_moves(:planned)
+  proof after_moves(old self, self, part, no_part, in_hand, no_part)
+  if in_hand.ticket != 0 { @bump(in_hand, proof_only(no_part)) }
+}
+
+spec fn is_on(on: Board, part: Part) -> Bool {
+  any worker, each in on.parts { on.is_taken(worker) and each == part }
+}
+
+// Says that no two workers have been assigned the same slot's part.
+spec fn has_no_repeats(on: Board) -> Bool {
+  every worker, part in on.parts {
+    every other, its in on.parts {
+      if on.is_taken(worker) and on.is_taken(other) and part.slot == its.slot { worker == other }
+    }
+  }
+}
+
+spec fn is_new_to(on: Board, part: Part) -> Bool {
+  every worker, each in on.parts { not on.is_taken(worker) or each.slot != part.slot }
+}
+
+// Says that the parts along the first `end` workers of a path have each moved one step forward.
+spec fn is_shifted(parts: [Part], before: [Part], path: [Size], given: Part, end: Int) -> Bool {
+  parts.size == before.size
+    and 0 <= end <= path.size
+    and (every worker in path { worker < parts.size })
+    and (every at, worker in path {
+      parts[worker]
+        == if at >= end { before[worker] } else if at == 0 { given } else { before[path[at - 1]] }
+    })
+    and every worker, part in parts { path.has(worker) or part == before[worker] }
+}
+
+// Gives the part in hand to a path's first worker, and takes the last one's.
+inline fn shift(edit on: Board, edit stuck: Search, path: [Size], edit in_hand: Part) {
+  proved require stuck.is_sound(on) and all_fit(on) and has_no_repeats(on)
+  proved require is_path(on, in_hand.needs, path) and in_hand.ticket != 0 and is_new_to(on, in_hand)
+  claim stuck.is_sound(on) and on.is_reshuffle_of(old on)
+  claim is_shifted(on.parts, old on.parts, path, old in_hand, path.size)
+  claim in_hand == (old on.parts)[path[path.size - 1]]
+  claim has_shifted(on, old on, path, old in_hand, in_hand)
+
+  for at, worker in path {
+    invariant stuck.is_sound(on) and on.roster.has_same_staff(old on.roster)
+    invariant is_shifted(on.parts, old on.parts, path, old in_hand, at)
+    invariant in_hand == if at == 0 { old in_hand } else { (old on.parts)[path[at - 1]] }
+
+    exchange(edit on, edit stuck, worker, edit in_hand)
   }
 
-  if in_hand.ticket != 0 { @bump(in_hand) }
+  proof after_shift(on, old on, path, old in_hand)
+}
+
+spec fn has_shifted(on: Board, before: Board, path: [Size], given: Part, taken: Part) -> Bool {
+  all_fit(on)
+    and has_no_repeats(on)
+    and (taken.ticket == 0 or (is_new_to(on, taken) and is_on(before, taken)))
+    and (every worker in path { on.is_taken(worker) })
+    and every part: Part {
+      is_on(on, part) == (part == given or (is_on(before, part) and part != taken))
+    }
+}
+
+proof fn after_shift(on: Board, before: Board, path: [Size], given: Part) {
+  require all_fit(before)
+    and has_no_repeats(before)
+    and is_new_to(before, given)
+    and given.ticket != 0
+  require is_path(before, given.needs, path)
+    and is_shifted(on.parts, before.parts, path, given, path.size)
+  require on.roster.has_same_staff(before.roster) and on.idle == before.idle
+
+  spec taken = before.parts[path[path.size - 1]]
+  claim has_shifted(on, before, path, given, taken)
+
+  prove every worker in path { on.is_taken(worker) }
+  prove all_fit(on)
+  prove has_no_repeats(on)
+  prove taken.ticket == 0 or is_new_to(on, taken)
+  prove is_on(on, given)
+  prove every at in 0..path.size - 1 {
+    on.parts[path[at + 1]] == before.parts[path[at]] and is_on(on, before.parts[path[at]])
+  }
+
+  prove every worker, part in before.parts {
+    if before.is_taken(worker) and part != taken { is_on(on, part) }
+  }
+
+  prove every worker, part in on.parts {
+    if on.is_taken(worker) and part != given { is_on(before, part) }
+  }
+}
+
+fn unshift(
+  edit on: Board,
+  edit stuck: Search,
+  path: [Size],
+  edit in_hand: Part,
+  before: ProofOnly<List<Part>>,
+  given: ProofOnly<Part>,
+) {
+  proved require stuck.is_sound(on) and is_shifted(on.parts, before, path, given, path.size)
+  proved require every j in 0..path.size {
+    every i in 0..j { path[i] != path[j] }
+  }
+
+  proved require path.size > 0 and in_hand == before[path[path.size - 1]]
+  claim stuck.is_sound(on) and on.roster.has_same_staff(old on.roster) and on.parts == before
+
+  for at in reverse 0..path.size {
+    invariant stuck.is_sound(on) and on.roster.has_same_staff(old on.roster)
+    invariant is_shifted(on.parts, before, path, given, at)
+    invariant at == 0 or in_hand == before[path[at - 1]]
+
+    exchange(edit on, edit stuck, path[at], edit in_hand)
+  }
+}
+
+// What's been done once the parts `x` and `y` have been shifted on, and `a` and `b` off.
+proof fn after_moves(before: Matching, now: Matching, x: Part, y: Part, a: Part, b: Part) {
+  require before.is_sound() and now.search.is_sound(now.board) and all_fit(now.board)
+  require identical(now.ledger, before.ledger) and now.bumped == before.bumped
+  require before.ledger.has_part(x) and not before.holds(x.slot) and not before.holds(x.mate)
+  require if x.is_paired() { before.ledger.has_part(y) and y.slot == x.mate } else { y.ticket == 0 }
+  require a.ticket == 0 or is_on(before.board, a),
+    b.ticket == 0 or (is_on(before.board, b) and b != a)
+  require every part: Part {
+    is_on(now.board, part)
+      == (part.ticket != 0
+        and (part == x or part == y or (is_on(before.board, part) and part != a and part != b)))
+  }
+
+  require every worker in 0..now.board.parts.size { now.is_recorded(worker) }
+  require every slot: Size {
+    now.is_seated(slot) or now.places.spot(slot) == before.places.spot(slot)
+  }
+
+  claim now.is_sound_but(a, b)
+  claim every slot: Size {
+    (now.holds(slot) or is_in(a, slot) or is_in(b, slot))
+      == (before.holds(slot) or slot == x.slot or slot == x.mate)
+  }
+
+  prove every part: Part {
+    is_on(before.board, part) == (before.ledger.has_part(part) and before.is_seated(part.slot))
+  }
+
+  prove every worker, part in now.board.parts {
+    if now.board.is_taken(worker) { is_on(now.board, part) and now.ledger.has_part(part) }
+  }
+
+  prove every part: Part {
+    is_on(now.board, part) == (now.ledger.has_part(part) and now.is_seated(part.slot))
+  }
+
+  prove every slot: Size {
+    now.is_seated(slot)
+      == (slot == x.slot
+        or slot == x.mate
+        or (before.is_seated(slot) and not is_in(a, slot) and not is_in(b, slot)))
+  } by {
+    if before.ledger.parts.get(slot) is some(part) {
+      prove is_on(now.board, part) == now.is_seated(slot)
+      prove is_on(before.board, part) == before.is_seated(slot)
+    }
+  }
 }
 
 // Gives a part to a free worker.
 pub inline fn Matching.seat(edit self, worker: Size, part: Part) {
+  proved require @is_sound() and @board.is_free(worker) and @board.fits(worker, part.needs)
+  proved require @ledger.has_part(part) and not part.is_paired() and not @holds(part.slot)
+  claim @is_sound() and @has_gained(old self, part.slot, part.slot)
+
   var in_hand = part
   @board.exchange(worker, edit in_hand)
   @record_move(worker)
@@ -115,48 +467,108 @@ pub inline fn Matching.seat(edit self, worker: Size, part: Part) {
 // Finds workers for both parts of a pair, moving other jobs to make room, or else changes nothing.
 // Younger jobs lose their places if that's the only way, and `next_bumped` has them.
 pub fn Matching.place_pair(edit self, job: Job) -> Attempt {
+  proved require @is_sound() and @lacks(job) and job.is_pair()
+  claim @is_sound() and @planned == old @planned
+  claim if result is :placed {
+    @has_gained(old self, job.slots[0], job.slots[1])
+  } else {
+    @is_same_as(old self)
+  }
+
+  claim if every _, part in @ledger.parts { part.ticket <= job.ticket } { @bumped == old @bumped }
+
   var first = job.part(:first), second = job.part(:second)
+  attempt = @shift_pair(edit first, edit second)
+  if attempt is not :placed { return attempt }
+  @record_moves(:first_path)
+  @record_moves(:second_path)
+  proof after_moves(old self, self, job.part(:first), job.part(:second), first, second)
+  @bump_both(first, second)
+  :placed
+}
+
+// If this places the parts, it leaves in each variable what was pushed off the end of its path.
+inline fn Matching.shift_pair(edit self, edit first: Part, edit second: Part) -> Attempt {
+  proved require @search.is_sound(@board) and all_fit(@board) and has_no_repeats(@board)
+  proved require first.ticket == second.ticket and first.ticket > 0 and first.slot != second.slot
+  proved require is_new_to(@board, first) and is_new_to(@board, second)
+  claim @search.is_sound(@board) and @planned == old @planned
+  claim if result is not :placed { @board.is_same_as(old @board) }
+  claim if result is :placed {
+    @board.is_reshuffle_of(old @board)
+      and all_fit(@board)
+      and has_no_repeats(@board)
+      and (every worker in @first_path { @board.is_taken(worker) })
+      and (every worker in @second_path { @board.is_taken(worker) })
+      and every worker, part in @board.parts {
+        @first_path.has(worker) or @second_path.has(worker) or part == (old @board.parts)[worker]
+      }
+  }
+
+  claim if result is :placed {
+    (first.ticket == 0 or (first.ticket > old first.ticket and is_on(old @board, first)))
+      and (second.ticket == 0
+        or (second.ticket > old first.ticket and is_on(old @board, second) and second != first))
+  }
+
+  claim if result is :placed {
+    every part: Part {
+      is_on(@board, part)
+        == (part == old first
+          or part == old second
+          or (is_on(old @board, part) and part != first and part != second))
+    }
+  }
+
   swap(edit @planned, edit @first_path)
-  for_first = @find_room(first.needs, job.ticket)
+  for_first = @find_room(first.needs, first.ticket)
   swap(edit @planned, edit @first_path)
   if for_first is not :found { return :blocked(:first) }
-  for index in 0..@first_path.size { @exchange(@first_path[index], edit first) }
+  prove every part: Part { is_on(@board, part) == is_on(old @board, part) }
+  shift(edit @board, edit @search, @first_path, edit first)
 
+  spec halfway = @board
   (youngest, youngest_on) = (@youngest, @youngest_on)
   swap(edit @planned, edit @second_path)
-  for_second = @find_room(second.needs, job.ticket)
+  for_second = @find_room(second.needs, second.ticket)
   swap(edit @planned, edit @second_path)
-  if for_second is not :found {
-    for index in reverse 0..@first_path.size { @exchange(@first_path[index], edit first) }
-    (@youngest, @youngest_on) = (youngest, youngest_on)
-    if for_second is :nowhere { return :full }
-    has_met_first = @search.visits.any(visit => visit.worker == @first_path[0])
-    return if has_met_first { :crowded } else { :blocked(:second) }
+  if for_second is :found {
+    prove every part: Part { is_on(@board, part) == is_on(halfway, part) }
+    shift(edit @board, edit @search, @second_path, edit second)
+    return :placed
   }
 
-  for index in 0..@second_path.size { @exchange(@second_path[index], edit second) }
-  for index in 0..@first_path.size { @record_move(@first_path[index]) }
-  for index in 0..@second_path.size { @record_move(@second_path[index]) }
-
-  // Each variable now has the part that was pushed off the end of its path, if one was. They may be
-  // two halves of one job.
-  if first.ticket != 0 and first.ticket == second.ticket {
-    @bumped.push(first.join(second))
-  } else {
-    if first.ticket != 0 { @bump(first) }
-    if second.ticket != 0 { @bump(second) }
-  }
-
-  :placed
+  unshift(
+    edit @board,
+    edit @search,
+    @first_path,
+    edit first,
+    proof_only(old @board.parts),
+    proof_only(old first),
+  )
+  (@youngest, @youngest_on) = (youngest, youngest_on)
+  if for_second is :nowhere { return :full }
+  has_met_first = @search.visits.any(visit => visit.worker == @first_path[0])
+  if has_met_first { :crowded } else { :blocked(:second) }
 }
 
 // Sets `planned` to a path that ends at a free worker if possible, and otherwise at a younger part.
 fn Matching.find_room(edit self, needs: Needs, ticket: Ticket) -> Room {
+  proved require @search.is_sound(@board) and ticket > 0
+  claim @search.is_sound(@board) and @board.is_same_as(old @board)
+  claim if result is :found {
+    makes_room(@board, needs, ticket, @planned)
+  } else {
+    has_no_room(@board, needs)
+  }
+
   if @board.free_count > 0 {
     only = @board.only_free()
     if @search.find_free(edit @board, needs, only, edit @planned) { return :found }
+    proof search.crowd_has_no_room(@board, needs, @search.usable)
   }
 
+  proof no_free_no_room(@board, needs)
   if ticket < @youngest { @find_youngest() }
   if ticket >= @youngest {
     return if @board.free_count > 0 { :not_in_reach } else { :nowhere }
@@ -169,12 +581,21 @@ fn Matching.find_room(edit self, needs: Needs, ticket: Ticket) -> Room {
 
 // Makes `youngest` and `youngest_on` exact.
 fn Matching.find_youngest(edit self) {
+  claim @youngest == 0 or every worker in @youngest_on {
+    @board.is_taken(worker) and @board.parts[worker].ticket == @youngest
+  }
+
   [a, b] = @youngest_on
   is_there =
     @youngest_on.all(worker => @board.idle.has(worker) and @board.parts[worker].ticket == @youngest)
   if is_there and @board.parts[a].is_paired() == (a != b) { return }
   var youngest = 0, found = @youngest_on
   @board.roster.ranking.each_taken(worker => {
+    invariant youngest == 0 or every each in found {
+      @board.is_taken(each) and @board.parts[each].ticket == youngest
+    }
+
+    prove @board.roster.ranking.is_taken(worker)
     ticket = @board.parts[worker].ticket
     if ticket >= youngest {
       found = [if ticket == youngest { found[0] } else { worker }, worker]
@@ -185,11 +606,50 @@ fn Matching.find_youngest(edit self) {
   (@youngest, @youngest_on) = (youngest, found)
 }
 
-// Swaps an idle worker's part with the one in hand. Doing that along a path moves each part one
-// step forward, and doing it again in reverse undoes that.
-inline fn Matching.exchange(edit self, worker: Size, edit in_hand: Part) {
-  @board.exchange(worker, edit in_hand)
-  @search.note_new_part(@board, worker)
+inline fn exchange(edit on: Board, edit stuck: Search, worker: Size, edit in_hand: Part) {
+  proved require stuck.is_sound(on)
+  claim stuck.is_sound(on) and on.roster.has_same_staff(old on.roster)
+  claim in_hand == (old on.parts)[worker]
+    and on.parts == (old on.parts).with_item_at(worker, old in_hand)
+
+  on.exchange(worker, edit in_hand)
+  stuck.note_new_part(on, worker)
+}
+
+type Which = planned | first_path | second_path
+
+inline fn Matching.path_of(self, which: Which) -> [Size] {
+  match which {
+    :planned => @planned
+    :first_path => @first_path
+    :second_path => @second_path
+  }
+}
+
+spec fn Matching.is_recorded(self, worker: Int) -> Bool {
+  not @board.is_taken(worker) or @places.is_at(@board.parts[worker].slot, :on_worker, worker)
+}
+
+inline fn Matching.record_moves(edit self, which: Which) {
+  proved require has_no_repeats(@board)
+    and every worker in @path_of(which) { @board.is_taken(worker) }
+  claim @has_recorded(old self, @path_of(which))
+
+  for at in 0..@path_of(which).size {
+    invariant @has_recorded(old self, @path_of(which)[..at])
+
+    @record_move(@path_of(which)[at])
+  }
+}
+
+spec fn Matching.has_recorded(self, before: Matching, workers: [Size]) -> Bool {
+  (every worker in workers { @is_recorded(worker) })
+    and (every worker: Int {
+      if before.is_recorded(worker) { @is_recorded(worker) }
+    })
+    and every slot: Size {
+      @is_seated(slot) or @places.spot(slot) == before.places.spot(slot)
+    }
 }
 
 inline fn Matching.record_move(edit self, worker: Size) {
@@ -210,22 +670,91 @@ inline fn Matching.record_move(edit self, worker: Size) {
 pub inline fn Matching.next_newly_taken(edit self) -> Size? { @newly_taken.pop_lowest() }
 
 // A part has been pushed off its worker, so its mate has to go too.
-fn Matching.bump(edit self, part: Part) {
-  @bumped.push(part.join(if part.is_paired() { @unseat(@worker_of_mate(part)) } else { part }))
+fn Matching.bump(edit self, part: Part, other: ProofOnly<Part>) {
+  proved require @is_sound_but(part, other) and part.ticket != 0 and other.ticket != part.ticket
+  claim @is_sound_but(other, no_part) and @board.is_reshuffle_of(old @board)
+  claim every slot: Size {
+    @holds(slot) == ((old self).holds(slot) or slot == part.slot)
+  }
+
+  job = part.join(if part.is_paired() { @unseat(@places.get(part.mate).1) } else { part })
+  prove @ledger.has(job) and every slot: Size {
+    job.has_slot(slot) == (slot == part.slot or slot == part.mate)
+  }
+
+  prove every slot: Size {
+    @is_seated(slot) == ((old self).is_seated(slot) and slot != part.mate)
+  }
+
+  @bumped.push(job)
+}
+
+// The parts may be two halves of one job.
+inline fn Matching.bump_both(edit self, a: Part, b: Part) {
+  proved require @is_sound_but(a, b)
+  claim @is_sound() and @board.is_reshuffle_of(old @board)
+  claim every slot: Size {
+    @holds(slot) == ((old self).holds(slot) or is_in(a, slot) or is_in(b, slot))
+  }
+
+  claim if a.ticket == 0 and b.ticket == 0 { @bumped == old @bumped }
+
+  if a.ticket != 0 and a.ticket == b.ticket {
+    prove a.mate == b.slot and @ledger.has(a.join(b))
+    return @bumped.push(a.join(b))
+  }
+
+  if a.ticket != 0 { @bump(a, proof_only(b)) }
+  if b.ticket != 0 { @bump(b, proof_only(no_part)) }
 }
 
 // Returns a job that has lost its place to an older one, until there are no more.
-pub inline fn Matching.next_bumped(edit self) -> Job? { @bumped.pop() }
+pub inline fn Matching.next_bumped(edit self) -> Job? {
+  proved require @is_sound()
+  claim @is_sound()
+  claim if result is some(job) {
+    @lacks(job)
+      and (old self).holds(job.slots[0])
+      and every slot: Size { job.has_slot(slot) or @holds(slot) == (old self).holds(slot) }
+  } else {
+    @bumped.is_empty() and @is_same_as(old self)
+  }
+
+  @bumped.pop()
+}
 
 // Takes the job that's assigned to a worker out of the matching, and frees its workers.
 pub fn Matching.release(edit self, worker: Size) -> Job {
-  part = @board.parts[worker]
-  other = @worker_of_mate(part)
-  first = @unseat(if part.role() is :first { worker } else { other })
-  first.join(if part.is_paired() { @unseat(@worker_of_mate(first)) } else { first })
+  proved require @is_sound() and @board.is_taken(worker)
+  claim @is_sound() and @board.is_reshuffle_of(old @board) and @board.is_free(worker)
+  claim @ledger.has(result)
+    and (old self).holds(result.slots[0])
+    and result.ticket == (old @board.parts)[worker].ticket
+  claim every slot: Size {
+    @holds(slot) == ((old self).holds(slot) and not result.has_slot(slot))
+  }
+
+  (part, partner) = (@board.parts[worker], @partner_of(worker))
+  (leader, follower) = if part.role() is :first { (worker, partner) } else { (partner, worker) }
+  first = @unseat(leader)
+  job = first.join(if part.is_paired() { @unseat(follower) } else { first })
+  prove @ledger.has(job) and every slot: Size {
+    job.has_slot(slot) == (slot == part.slot or slot == part.mate)
+  }
+
+  prove every slot: Size {
+    @is_seated(slot) == ((old self).is_seated(slot) and not job.has_slot(slot))
+  }
+
+  job
 }
 
 inline fn Matching.unseat(edit self, worker: Size) -> Part {
+  proved require @search.is_sound(@board) and @board.is_taken(worker)
+  claim @search.is_sound(@board) and @board.roster.has_same_staff(old @board.roster)
+  claim result == (old @board.parts)[worker]
+    and @board.parts == (old @board.parts).with_item_at(worker, no_part)
+
   var part = no_part
   @board.exchange(worker, edit part)
   @search.note_free(@board, worker)
@@ -237,18 +766,37 @@ inline fn Matching.unseat(edit self, worker: Size) -> Part {
 // to a rare worker for lack of any other could go on to start there. Each move is to a less rare
 // worker, so the moves come to an end.
 pub fn Matching.spare_rare_workers(edit self) {
+  proved require @is_sound()
+  claim @is_sound() and @is_reshuffle_of(old self)
+
   while @freed.pop() is some(worker) {
+    invariant @is_sound() and @is_reshuffle_of(old self)
+
     if @board.taken_count == 0 or not @board.idle.has(worker) { continue }
     while @board.parts[worker].ticket == 0 and @board.rarest_replaced_by(worker) is some(rare) {
-      target =
-        @board.least_rare_free(@board.parts[rare].needs) else panic("the freed worker would do")
-      @seat(target, @unseat(rare))
+      invariant @is_sound() and @is_reshuffle_of(old self)
+
+      @spare(rare)
     }
   }
 }
 
+inline fn Matching.spare(edit self, rare: Size) {
+  proved require @is_sound() and @board.is_taken(rare)
+  claim @is_sound() and @is_reshuffle_of(old self)
+
+  target = @board.least_rare_free(@board.parts[rare].needs) else panic("the freed worker would do")
+  var part = @unseat(rare)
+  exchange(edit @board, edit @search, target, edit part)
+  @record_move(target)
+  prove every slot: Size { @is_seated(slot) == (old self).is_seated(slot) }
+}
+
 // Does the same, with a worker that became free before the others did.
 pub inline fn Matching.spare_rarer_than(edit self, worker: Size) {
+  proved require @is_sound()
+  claim @is_sound() and @is_reshuffle_of(old self)
+
   if @board.taken_count == 0 or (@board.parts[worker].ticket != 0 and @freed.is_empty()) { return }
   if @freed.is_empty() { @freed.push(worker) } else { @freed.insert(0, worker) }
   @spare_rare_workers()

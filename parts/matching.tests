@@ -66,7 +66,7 @@ test "a pair that loses both workers is bumped once" {
 test "a started job's workers are out of reach" {
   var matching = matching_of([0])
   expect matching.place(2, [0]) and matching.crew_of(2) == [0]
-  matching.start(0)
+  matching.start(0, 0)
   expect not matching.place(1, [0])
 }
 
