@@ -23,12 +23,40 @@ pub data Block {
   lanes: Lanes = Lanes.new(),
 }
 
+pub spec fn Block.is_sound(self, span: Size) -> Bool {
+  (span == 1 or span == 2) and (span == 1 or @filled % 2 == 0) and every lane in 0..64 {
+    if has_bit(@waiting, lane) {
+      lane < @filled and has_bit(@waiting, if span == 1 { lane } else { lane - lane % 2 })
+    }
+  }
+}
+
+pub spec fn is_first_lane(lane: Int, span: Int) -> Bool {
+  0 <= lane < 64 and (span == 1 or (span == 2 and lane % 2 == 0))
+}
+
+// The waiting job whose first lane this is.
+pub spec fn Block.job_at(self, lane: Int, span: Size) -> Job? {
+  if is_first_lane(lane, span) and has_bit(@waiting, lane) { @job(lane, span) } else { none }
+}
+
 const even_lanes: u64 = 0x5555_5555_5555_5555
 
-pub inline fn lanes_of_job(lane: Size, span: Size) -> u64 { bit(lane) | bit(lane + span - 1) }
+pub inline fn lanes_of_job(lane: Size, span: Size) -> u64 {
+  proved require is_first_lane(lane, span)
+  claim every k in 0..64 { has_bit(result, k) == (lane <= k < lane + span) }
+
+  bit(lane) | bit(lane + span - 1)
+}
 
 // Returns the first lane of each job that has one of these.
 pub inline fn first_lanes(lanes: u64, span: Size) -> u64 {
+  proved require span == 1 or span == 2
+  claim every k in 0..64 {
+    has_bit(result, k)
+      == (is_first_lane(k, span) and (has_bit(lanes, k) or has_bit(lanes, k + span - 1)))
+  }
+
   if span == 1 { lanes } else { (lanes | (lanes >> 1)) & even_lanes }
 }
 
@@ -48,8 +76,24 @@ pub inline fn Block.job(self, lane: Lane, span: Size) -> Job {
 
 // Adds a job at the end, and returns its lane. `choosy` is 0 or 1, for a role.
 pub inline fn Block.push(edit self, holders: Holders, job: Job, span: Size, choosy: Size) -> Lane {
+  proved require @is_sound(span) and job.has_span(span)
+  claim @is_sound(span) and (old self).job_at(result, span) is none
+  claim every k in 0..64 {
+    @job_at(k, span) == if k == result { job } else { (old self).job_at(k, span) }
+  }
+
   lane: Lane = @filled
   for role in 0..span {
+    invariant every k in 0..64 {
+      if lane <= k < lane + role {
+        @tickets[k] == job.ticket
+          and @lanes.slots[k] == job.slots[k - lane]
+          and @lanes.get(k) == job.needs[k - lane]
+      } else {
+        @tickets[k] == (old @tickets)[k] and @lanes.is_same_as(old @lanes, k)
+      }
+    }
+
     @tickets[lane + role] = job.ticket
     @lanes.set(holders, lane + role, job.slots[role], job.needs[role])
   }
@@ -58,6 +102,7 @@ pub inline fn Block.push(edit self, holders: Holders, job: Job, span: Size, choo
   @choosy |= bit(lane + choosy)
   @last_ticket = job.ticket
   @filled += span
+  prove @job_at(lane, span) == job
   lane
 }
 

@@ -23,6 +23,19 @@ pub inline fn Job.is_pair(self) -> Bool { @slots[0] != @slots[1] }
 
 pub spec fn Job.has_slot(self, slot: Int) -> Bool { slot == @slots[0] or slot == @slots[1] }
 
+// Says that a job has this many roles, each with needs that were packed for its slot.
+pub spec fn Job.has_span(self, span: Int) -> Bool {
+  @needs[0].is_for(@slots[0])
+    and @needs[1].is_for(@slots[1])
+    and if @is_pair() { span == 2 } else { span == 1 and @needs[0] == @needs[1] }
+}
+
+pub spec fn are_apart(jobs: [Job]) -> Bool {
+  every j, job in jobs {
+    every i in 0..j { jobs[i].slots[0] != job.slots[0] }
+  }
+}
+
 pub inline fn Job.part(self, role: Role) -> Part {
   index = Int(role)
   Part { needs: @needs[index], ticket: @ticket, slot: @slots[index], mate: @slots[1 - index] }

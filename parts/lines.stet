@@ -18,13 +18,36 @@ pub type Lines {
   by_slot: Map<Size, Job> = Map(),
 }
 
-pub fn Lines.new() -> Lines { Lines {} }
+pub spec fn Lines.job_at(self, slot: Size) -> Job? { @by_slot.get(slot) }
+
+pub spec fn Lines.has(self, job: Job) -> Bool { @job_at(job.slots[0]) == job }
+
+pub spec fn Lines.is_filed(self, places: Places) -> Bool {
+  every slot: Size {
+    if @job_at(slot) is some(job) { job.slots[0] == slot and places.is_at(slot, :in_line, slot) }
+  }
+}
+
+pub fn Lines.new() -> Lines {
+  claim every slot: Size { result.job_at(slot) is none }
+
+  Lines {}
+}
 
 pub fn Lines.is_empty(self) -> Bool { @by_slot.is_empty() }
 
 pub fn Lines.job(self, slot: Size) -> Job { @by_slot[slot] }
 
 pub fn Lines.add(edit self, edit places: Places, kind: Kind, pair: Job) {
+  claim every other: Size {
+    @job_at(other) == if other == pair.slots[0] { pair } else { (old self).job_at(other) }
+  }
+
+  claim places.is_at(pair.slots[0], :in_line, pair.slots[0])
+  claim every other: Size {
+    other == pair.slots[0] or places.spot(other) == (old places).spot(other)
+  }
+
   slot = pair.slots[0]
   _ = @by_kind.get_or_insert(kind, SortedMap.new()).put(pair.ticket, slot)
   @by_slot[slot] = pair
@@ -32,6 +55,11 @@ pub fn Lines.add(edit self, edit places: Places, kind: Kind, pair: Job) {
 }
 
 pub fn Lines.remove(edit self, kind: Kind, slot: Size) -> Job {
+  claim result == (old self).job_at(slot)
+  claim every other: Size {
+    @job_at(other) == if other == slot { none } else { (old self).job_at(other) }
+  }
+
   pair = @by_slot.swap_remove(slot) else panic("the pair is in a line")
   _ = @by_kind[kind].remove(pair.ticket)
   if @by_kind[kind].is_empty() { _ = @by_kind.swap_remove(kind) }

@@ -1,9 +1,9 @@
 // Waiting jobs in order of age, in blocks. One queue has single-worker jobs, and another has pairs.
 
-import ./bits { Bits, bit, each_bit }
-import ./block { Block, first_lanes, lanes_of_job }
+import ./bits { Bits, bit, each_bit, take_lowest }
+import ./block { Block, first_lanes, is_first_lane, lanes_of_job }
 import ./holders { Holders }
-import ./jobs { Area, Job, Places, Ticket }
+import ./jobs { Area, Job, Places, Ticket, are_apart }
 
 // A block with this few waiting lanes is merged into the one before it, if there's room.
 const sparse = 16
@@ -31,10 +31,77 @@ pub type Queue<span> {
   entries: List<Entry> = [],
   workers: List<Size> = [],
 }
+  claim every each in @blocks { each.is_sound(span) }
+
+pub spec fn Queue.job_at(self, index: Int) -> Job? { job_in(@blocks, index, span) }
+
+spec fn job_in(blocks: [Block], index: Int, span: Size) -> Job? {
+  opaque
+  if 0 <= index < 64 * blocks.size { blocks[index / 64].job_at(index % 64, span) } else { none }
+}
+
+proof fn in_block(blocks: [Block], id: Int, lane: Int, span: Size) {
+  require 0 <= id < blocks.size and 0 <= lane < 64
+  claim job_in(blocks, id * 64 + lane, span) == blocks[id].job_at(lane, span)
+}
+
+pub spec fn Queue.has(self, job: Job) -> Bool { is_in(@blocks, job, span) }
+
+spec fn is_in(blocks: [Block], job: Job, span: Size) -> Bool {
+  any index: Size { job_in(blocks, index, span) == job }
+}
+
+pub spec fn Queue.has_slot(self, slot: Int) -> Bool {
+  any job: Job { @has(job) and job.slots[0] == slot }
+}
+
+pub spec fn Queue.has_same_jobs(self, other: Queue<span>) -> Bool {
+  every index: Size { @job_at(index) == other.job_at(index) }
+}
+
+// Says that `places` has the index of each job.
+pub spec fn Queue.is_filed(self, places: Places) -> Bool {
+  every index: Size {
+    if @job_at(index) is some(job) {
+      job.has_span(span) and places.is_at(job.slots[0], @area(), index)
+    }
+  }
+}
+
+// Says the same of all but one job, which may already have been put somewhere else.
+pub spec fn Queue.is_filed_but(self, places: Places, leaving: Int) -> Bool {
+  @job_at(leaving) is some(left) and every index: Size {
+    if index != leaving and @job_at(index) is some(job) {
+      job.has_span(span)
+        and places.is_at(job.slots[0], @area(), index)
+        and job.slots[0] != left.slots[0]
+    }
+  }
+}
+
+// Says that `places` has the index of each job, and is otherwise as it was.
+pub spec fn Queue.has_filed(self, places: Places, before: Places) -> Bool {
+  @is_filed(places)
+    and every slot: Size { places.spot(slot) == before.spot(slot) or @has_slot(slot) }
+}
+
+spec fn Queue.can_take(self, entries: [Entry]) -> Bool {
+  every j, entry in entries {
+    entry.job.has_span(span)
+      and not @has_slot(entry.job.slots[0])
+      and every i in 0..j { entries[i].job.slots[0] != entry.job.slots[0] }
+  }
+}
+
+spec fn has_entry(entries: [Entry], job: Job) -> Bool { entries.any(entry => entry.job == job) }
 
 type Entry { job: Job, choosy: Size }
 
-pub fn Queue.new() -> Queue<span> { Queue {} }
+pub fn Queue.new() -> Queue<span> {
+  claim result.dropped.is_empty() and every index: Size { result.job_at(index) is none }
+
+  Queue {}
+}
 
 inline fn Queue.area(self) -> Area {
   if span == 1 { :among_singles } else { :among_pairs }
@@ -42,7 +109,7 @@ inline fn Queue.area(self) -> Area {
 
 pub inline fn Queue.end(self) -> Size { @order.size }
 
-pub inline fn Queue.block(self, position: Size) -> edit Block { @blocks[@order[position]] }
+pub inline fn Queue.block(self, position: Size) -> read Block { @blocks[@order[position]] }
 
 // Says whether there's a block at this position that may have jobs older than a ticket.
 pub inline fn Queue.begins_before(self, position: Size, ticket: Ticket) -> Bool {
@@ -54,7 +121,11 @@ pub inline fn Queue.index_of(self, position: Size, lane: Size) -> Size {
   @order[position] * 64 + lane
 }
 
-pub inline fn Queue.job(self, index: Size) -> Job { @blocks[index / 64].job(index % 64, span) }
+pub inline fn Queue.job(self, index: Size) -> Job {
+  claim if @job_at(index) is some(job) { result == job }
+
+  @blocks[index / 64].job(index % 64, span)
+}
 
 pub fn Queue.each(self, visit: fn(Job)) {
   for position in @start..@end() {
@@ -75,13 +146,15 @@ pub fn Queue.position_of(self, ticket: Ticket) -> Size {
 
 // `choosy` is 0 or 1, for the role that's likely to suit fewer workers.
 pub inline fn Queue.add(edit self, edit places: Places, holders: Holders, job: Job, choosy: Size) {
+  proved require @is_filed(places) and job.has_span(span) and not @has_slot(job.slots[0])
+  claim @has_filed(places, old places)
+  claim every other: Job { @has(other) == ((old self).has(other) or other == job) }
+
   if job.ticket < @last_bookmark { @rewind_bookmarks(holders, job) }
   if @start < @end() {
-    id = @order[@end() - 1]
-    edit last = @blocks[id]
+    last = @block(@end() - 1)
     if last.filled < 64 and last.last_ticket < job.ticket {
-      lane = last.push(holders, job, span, choosy)
-      return places.set(job.slots[0], @area(), id * 64 + lane)
+      return @push(edit places, holders, @end() - 1, Entry { job, choosy })
     }
   }
 
@@ -89,56 +162,181 @@ pub inline fn Queue.add(edit self, edit places: Places, holders: Holders, job: J
 }
 
 fn Queue.insert(edit self, edit places: Places, holders: Holders, entry: Entry) {
+  proved require @is_filed(places)
+    and entry.job.has_span(span)
+    and not @has_slot(entry.job.slots[0])
+  claim @has_filed(places, old places)
+  claim every other: Job { @has(other) == ((old self).has(other) or other == entry.job) }
+
   ticket = entry.job.ticket
   position = @position_of(ticket)
   if position == @end() {
-    // `remove` leaves the last block in place, even if it's empty.
-    is_reused = position > @start and @block(position - 1).waiting == 0
-    if is_reused { @block(position - 1).clear() } else { @order.push(@new_block()) }
+    @open_last_block()
     return @push(edit places, holders, @end() - 1, entry)
   }
 
-  edit home = @block(position)
-  lane = home.tickets[..home.filled].partition_point(other => other < ticket)
-  if lane < home.filled and home.tickets[lane] == ticket {
-    home.waiting |= lanes_of_job(lane, span)
-    return places.set(entry.job.slots[0], @area(), @index_of(position, lane))
+  if @revive(edit places, position, entry.job) { return }
+  @entries.clear()
+  @empty_out(position, proof_only(places))
+  spec emptied = @entries
+  @entries.insert(@entries.partition_point(other => other.job.ticket < ticket), entry)
+  prove every job: Job {
+    has_entry(@entries, job) == (has_entry(emptied, job) or job == entry.job)
   }
 
-  @entries.clear()
-  @empty_out(position)
-  @entries.insert(@entries.partition_point(other => other.job.ticket < ticket), entry)
+  prove every each in emptied {
+    (old self).has(each.job) and each.job.slots[0] != entry.job.slots[0]
+  }
+
+  prove @can_take(@entries)
+  @refill(edit places, holders, position)
+}
+
+// `remove` leaves the last block in place, even if it's empty.
+inline fn Queue.open_last_block(edit self) {
+  claim @has_same_jobs(old self)
+
+  is_reused = @end() > @start and @block(@end() - 1).waiting == 0
+  if is_reused { @blocks[@order[@end() - 1]].clear() } else { @order.push(@new_block()) }
+}
+
+// Puts a job back in the lanes that it once had in a block, or returns false if they're gone.
+inline fn Queue.revive(edit self, edit places: Places, position: Size, job: Job) -> Bool {
+  proved require @is_filed(places) and job.has_span(span) and not @has_slot(job.slots[0])
+  claim if result {
+    @has_filed(places, old places)
+  } else {
+    places == old places and @has_same_jobs(old self)
+  }
+
+  claim every other: Job {
+    @has(other) == ((old self).has(other) or (result and other == job))
+  }
+
+  id = @order[position]
+  home = @blocks[id]
+  lane = home.tickets[..home.filled].partition_point(other => other < job.ticket) / span * span
+  if lane >= home.filled or home.job(lane, span) != job { return false }
+  prove @job_at(id * 64 + lane) is none by { prove not @has(job) }
+  @blocks[id].waiting |= lanes_of_job(lane, span)
+  places.set(job.slots[0], @area(), id * 64 + lane)
+  prove @blocks[id].is_sound(span)
+  prove every index: Size {
+    @job_at(index) == if index == id * 64 + lane { job } else { (old self).job_at(index) }
+  }
+
+  prove @has(job)
+  true
+}
+
+// Puts `entries` in an empty block, and in a new one after it if they need two.
+inline fn Queue.refill(edit self, edit places: Places, holders: Holders, position: Size) {
+  proved require @is_filed(places) and @can_take(@entries)
+  claim @has_filed(places, old places)
+  claim every job: Job {
+    @has(job) == ((old self).has(job) or has_entry(@entries, job))
+  }
+
   is_split = @entries.size * span > 64
   if is_split { @order.insert(position + 1, @new_block()) }
   for index in 0..@entries.size {
-    @push(
-      edit places,
-      holders,
-      position + Int(is_split and index >= @entries.size / 2),
-      @entries[index],
-    )
+    invariant @has_filed(places, old places)
+    invariant every job: Job {
+      @has(job) == ((old self).has(job) or has_entry(@entries[..index], job))
+    }
+
+    is_later = is_split and index >= @entries.size / 2
+    @push(edit places, holders, position + Int(is_later), @entries[index])
   }
 }
 
 fn Queue.new_block(edit self) -> Size {
+  claim @has_same_jobs(old self)
+
   if @vacant.pop() is some(id) { return id }
   @blocks.push(Block {})
   @blocks.size - 1
 }
 
-fn Queue.push(edit self, edit places: Places, holders: Holders, position: Size, entry: Entry) {
-  lane = @block(position).push(holders, entry.job, span, entry.choosy)
-  places.set(entry.job.slots[0], @area(), @index_of(position, lane))
+inline fn Queue.push(
+  edit self,
+  edit places: Places,
+  holders: Holders,
+  position: Size,
+  entry: Entry,
+) {
+  proved require @is_filed(places)
+    and entry.job.has_span(span)
+    and not @has_slot(entry.job.slots[0])
+  claim @has_filed(places, old places)
+  claim every other: Job { @has(other) == ((old self).has(other) or other == entry.job) }
+
+  id = @order[position]
+  lane = @blocks[id].push(holders, entry.job, span, entry.choosy)
+  places.set(entry.job.slots[0], @area(), id * 64 + lane)
+  prove (old self).job_at(id * 64 + lane) is none
+  prove every index: Size {
+    @job_at(index) == if index == id * 64 + lane { entry.job } else { (old self).job_at(index) }
+  }
+
+  prove @has(entry.job)
 }
 
 // Moves a block's waiting jobs to the end of `entries`.
-fn Queue.empty_out(edit self, position: Size) {
-  edit from = @blocks[@order[position]]
-  each_bit(first_lanes(from.waiting, span), lane => {
-    @entries.push(Entry { job: from.job(lane, span), choosy: Int((from.choosy & bit(lane)) == 0) })
-  })
+fn Queue.empty_out(edit self, position: Size, places: ProofOnly<Places>) {
+  proved require @is_filed(places) and @can_take(@entries)
+  claim @is_filed(places) and @can_take(@entries)
+  claim every job: Job {
+    (@has(job) or has_entry(@entries, job)) == ((old self).has(job) or has_entry(old @entries, job))
+  }
 
-  from.clear()
+  id = @order[position]
+  while @blocks[id].waiting != 0 {
+    invariant @is_filed(places) and @can_take(@entries)
+    invariant every job: Job {
+      (@has(job) or has_entry(@entries, job))
+        == ((old self).has(job) or has_entry(old @entries, job))
+    }
+
+    from = @blocks[id]
+    lane = from.waiting.trailing_zeros()
+    index: Size = id * 64 + lane
+    prove has_bit(from.waiting, lane)
+      and not has_bit(from.waiting, lane - 1)
+      and from.is_sound(span)
+    entry = Entry { job: from.job(lane, span), choosy: Int((from.choosy & bit(lane)) == 0) }
+    prove is_first_lane(lane, span) and from.job_at(lane, span) == entry.job
+    proof in_block(@blocks, id, lane, span)
+    prove @has(entry.job)
+    spec before = self
+    @strike(index, places)
+    prove every slot: Int {
+      if @has_slot(slot) { before.has_slot(slot) }
+    }
+
+    prove not @has_slot(entry.job.slots[0]) and before.has_slot(entry.job.slots[0])
+    @entries.push(entry)
+  }
+
+  spec emptied = self
+  @blocks[id].clear()
+  prove @has_same_jobs(emptied)
+}
+
+// Marks a job as no longer waiting.
+inline fn Queue.strike(edit self, index: Size, places: ProofOnly<Places>) {
+  proved require @is_filed_but(places, index)
+  claim @is_filed(places) and (old self).job_at(index) is some(job) and not @has_slot(job.slots[0])
+  claim every job: Job {
+    @has(job) == ((old self).has(job) and job != (old self).job_at(index))
+  }
+
+  @blocks[index / 64].waiting &= ~lanes_of_job(index % 64, span)
+  @blocks[index / 64].watched &= @blocks[index / 64].waiting
+  prove @blocks[index / 64].is_sound(span)
+  prove every other: Size {
+    @job_at(other) == if other == index { none } else { (old self).job_at(other) }
+  }
 }
 
 // Removes a job, which may change the positions of blocks and the indexes of other jobs. Any job
@@ -150,10 +348,15 @@ pub inline fn Queue.remove(
   index: Size,
   is_runnable: fn(Job) -> Bool,
 ) {
-  edit home = @blocks[index / 64]
-  home.waiting &= ~lanes_of_job(index % 64, span)
-  home.watched &= home.waiting
-  if home.waiting.count_ones() <= sparse and index / 64 != @order[@end() - 1] {
+  proved require @is_filed_but(places, index) and @dropped.is_empty()
+  claim @has_filed(places, old places)
+  claim are_apart(@dropped) and every job in @dropped { not @has_slot(job.slots[0]) }
+  claim every job: Job {
+    (@has(job) or @dropped.has(job)) == ((old self).has(job) and job != (old self).job_at(index))
+  }
+
+  @strike(index, proof_only(places))
+  if @blocks[index / 64].waiting.count_ones() <= sparse and index / 64 != @order[@end() - 1] {
     @tidy(edit places, holders, @position_of(@blocks[index / 64].last_ticket), is_runnable)
   }
 }
@@ -165,6 +368,11 @@ fn Queue.tidy(
   position: Size,
   is_runnable: fn(Job) -> Bool,
 ) {
+  proved require @is_filed(places) and @dropped.is_empty()
+  claim @has_filed(places, old places)
+  claim are_apart(@dropped) and every job in @dropped { not @has_slot(job.slots[0]) }
+  claim every job: Job { (@has(job) or @dropped.has(job)) == (old self).has(job) }
+
   count = @block(position).waiting.count_ones()
   if count > 0
       and (position == @start or @block(position - 1).waiting.count_ones() + count > roomy) {
@@ -172,18 +380,46 @@ fn Queue.tidy(
   }
 
   @entries.clear()
-  if count > 0 and @block(position - 1).filled + count > 64 { @empty_out(position - 1) }
-  @empty_out(position)
+  if count > 0 and @block(position - 1).filled + count > 64 {
+    @empty_out(position - 1, proof_only(places))
+  }
+
+  @empty_out(position, proof_only(places))
+  @merge(edit places, holders, position - 1, is_runnable)
+  @delete(position)
+}
+
+inline fn Queue.merge(
+  edit self,
+  edit places: Places,
+  holders: Holders,
+  position: Int,
+  is_runnable: fn(Job) -> Bool,
+) {
+  proved require @is_filed(places) and @can_take(@entries) and @dropped.is_empty()
+  claim @has_filed(places, old places)
+  claim are_apart(@dropped) and every job in @dropped { not @has_slot(job.slots[0]) }
+  claim every job: Job {
+    (@has(job) or @dropped.has(job)) == ((old self).has(job) or has_entry(@entries, job))
+  }
+
   for index in 0..@entries.size {
+    invariant @has_filed(places, old places) and are_apart(@dropped)
+    invariant every job in @dropped {
+      not @has_slot(job.slots[0]) and has_entry(@entries[..index], job)
+    }
+
+    invariant every job: Job {
+      (@has(job) or @dropped.has(job)) == ((old self).has(job) or has_entry(@entries[..index], job))
+    }
+
     entry = @entries[index]
     if is_runnable(entry.job) {
-      @push(edit places, holders, position - 1, entry)
+      @push(edit places, holders, position, entry)
     } else {
       @dropped.push(entry.job)
     }
   }
-
-  @delete(position)
 }
 
 // Closes the gap from whichever end is nearer.
@@ -205,14 +441,32 @@ fn Queue.delete(edit self, position: Size) {
   }
 }
 
+pub spec fn Queue.has_jobs_in(self, position: Size, lanes: u64) -> Bool {
+  every lane in 0..64 {
+    if has_bit(lanes, lane) { @job_in_lane(position, lane) is not none }
+  }
+}
+
+pub spec fn Queue.job_in_lane(self, position: Size, lane: Int) -> Job? {
+  if position < @order.size and 0 <= lane < 64 {
+    @job_at(@order[position] * 64 + lane)
+  } else {
+    none
+  }
+}
+
 // Returns the first lane of each job in a block, unless it watches a lane that none of `among`
 // could do.
 pub inline fn Queue.hopeful(edit self, holders: Holders, position: Size, among: Bits) -> u64 {
+  claim @has_same_jobs(old self) and @has_jobs_in(position, result)
+
   edit here = @blocks[@order[position]]
   var hits: u64 = 0
   if here.watched != 0 {
     here.wanted.list_shared(among, edit @workers)
     for worker in @workers {
+      invariant here == Block { ..(old @blocks)[@order[position]], wanted: here.wanted }
+
       lanes = holders.met_by(worker, here.lanes, here.watched)
       if lanes == 0 { here.wanted.remove(worker) }
       hits |= lanes
@@ -223,17 +477,23 @@ pub inline fn Queue.hopeful(edit self, holders: Holders, position: Size, among: 
 }
 
 pub fn Queue.watch(edit self, holders: Holders, position: Size, lane: Size) {
-  @block(position).watch(holders, lane, span)
+  claim @has_same_jobs(old self)
+
+  @blocks[@order[position]].watch(holders, lane, span)
   @reach = max(@reach, @block(position).last_ticket)
 }
 
 // Call this when a worker joins.
 pub fn Queue.welcome(edit self, holders: Holders, worker: Size) {
+  claim @has_same_jobs(old self)
+
   @bookmarks.grow_to(max(@bookmarks.size, worker + 1), 0)
   @bookmarks[worker] = 0
   for position in @start..@end() {
+    invariant @has_same_jobs(old self)
+
     if @block(position).tickets[0] > @reach { break }
-    @block(position).welcome(holders, worker)
+    @blocks[@order[position]].welcome(holders, worker)
   }
 }
 
