@@ -93,6 +93,7 @@ pub fn Dispatcher.add_worker(edit self, take has: Features) -> WorkerId {
   if slot == @workers.size { @workers.push(record) } else { @workers[slot] = record }
   @matching.enroll(slot, has)
   @backlog.welcome(edit @matching, slot)
+  @matching.set_idle(slot)
   @backlog.offer(edit @matching, slot)
   @id_of(slot)
 }
@@ -156,9 +157,7 @@ inline fn Dispatcher.admit(edit self, job: Job) -> JobId {
 pub fn Dispatcher.cancel(edit self, id: JobId) -> Bool {
   (area, index) = @locate(id) else return false
   if area is not :on_worker {
-    job = @backlog.job(area, index)
-    @backlog.remove(edit @matching, area, index)
-    @forget(job)
+    @forget(@backlog.remove(edit @matching, area, index))
   } else if @workers[index].state is :idle {
     @forget(@matching.release(index))
     @settle(id.ticket)
@@ -258,6 +257,7 @@ inline fn Dispatcher.relieve(edit self, slot: Size) {
     @vacant_workers.push(slot)
   } else {
     @workers[slot].state = :idle
+    @matching.set_idle(slot)
     @backlog.offer(edit @matching, slot)
   }
 }

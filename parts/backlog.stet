@@ -1,12 +1,13 @@
 // The waiting jobs, and the search among them for the oldest that fits.
 
-import ./bits { Bits, bit }
+import ./bits { Bits, bit, take_lowest }
 import ./block { first_lanes, mates_of }
 import ./holders { Holders, Needs }
-import ./jobs { Area, Job, Ticket }
+import ./jobs { Area, Job, Places, Ticket }
 import ./lines { Kind, Lines, kind_of }
-import ./matching { Matching }
+import ./matching { Matching, holds_whole_jobs, spots_stay_the_same, stays_sound }
 import ./queue { Queue }
+import ./roster { Roster, rows_agree }
 import ./stranded { Stranded }
 
 pub type Backlog {
@@ -43,25 +44,146 @@ const strain_of_lining_up_a_block = 512
 // A job that fits, and its index in its queue.
 type Pick { ticket: Ticket, index: Size }
 
-pub fn Backlog.new() -> Backlog { Backlog {} }
+pub spec fn Backlog.has(self, job: Job) -> Bool {
+  @singles.has(job) or @pairs.has(job) or @stranded.has(job) or @lines.has(job)
+}
 
-pub inline fn Backlog.add(edit self, edit matching: Matching, job: Job) {
-  roster = matching.board.roster
-  if not roster.can_run(job) {
-    @stranded.add(edit matching.places, roster, job)
-  } else if job.is_pair() {
-    choosy = Int(roster.rarest_of(job.needs[1]).1 < roster.rarest_of(job.needs[0]).1)
-    @pairs.add(edit matching.places, roster.holders, job, choosy)
-  } else {
-    @singles.add(edit matching.places, roster.holders, job, 0)
+pub spec fn Backlog.has_slot(self, slot: Int) -> Bool {
+  any job: Job { @has(job) and job.slots[0] == slot }
+}
+
+pub spec fn Backlog.job_at(self, area: Area, index: Size) -> Job? {
+  match area {
+    :among_singles => @singles.job_at(index)
+    :among_pairs => @pairs.job_at(index)
+    :in_line => @lines.job_at(index)
+    :stranded => @stranded.job_at(index)
+    :on_worker => none
   }
 }
 
-fn Backlog.add_all(edit self, edit matching: Matching, jobs: [Job]) {
-  for job in jobs { @add(edit matching, job) }
+// Says that `places` says where each waiting job is.
+pub spec fn Backlog.is_filed(self, places: Places) -> Bool {
+  @pairs.is_filed(places) and @are_others_filed(places)
+}
+
+spec fn Backlog.are_others_filed(self, places: Places) -> Bool {
+  @singles.is_filed(places)
+    and @stranded.is_filed(places)
+    and @lines.is_filed(places)
+    and @singles.dropped.is_empty()
+    and @pairs.dropped.is_empty()
+    and every job: Job {
+      if @has(job) { job.has_span(1) or job.has_span(2) }
+    }
+}
+
+// Says the same, and that `places` has only changed for jobs that are waiting, or were.
+spec fn Backlog.has_filed(self, places: Places, before: Backlog, were: Places) -> Bool {
+  @is_filed(places) and every slot: Size {
+    places.spot(slot) == were.spot(slot) or @has_slot(slot) or before.has_slot(slot)
+  }
+}
+
+// Says that each unstarted job is either here or in the matching, just as it was submitted.
+pub spec fn Backlog.is_sound(self, matching: Matching) -> Bool { @is_sound_but(matching, -1) }
+
+// Says the same, except that the job in one slot may be in the caller's hands.
+pub spec fn Backlog.is_sound_but(self, matching: Matching, slot: Int) -> Bool {
+  matching.is_sound()
+    and @is_filed(matching.places)
+    and (every job: Job {
+      if @has(job) { matching.ledger.has(job) and job.slots[0] != slot }
+    })
+    and every job: Job {
+      if matching.ledger.has(job) {
+        @has(job) or matching.holds(job.slots[0]) or job.slots[0] == slot
+      }
+    }
+}
+
+// Each waiting job is where `places` says, and so isn't in any other area.
+pub proof fn places_are_true(backlog: Backlog, places: Places) {
+  require backlog.is_filed(places)
+  claim every job: Job {
+    if backlog.has(job) {
+      places.spot(job.slots[0]) is some(spot)
+        and spot.area is not :on_worker
+        and every index: Size {
+          if index == spot.index { backlog.job_at(spot.area, index) == job }
+        }
+    }
+  }
+}
+
+pub proof fn stays_filed(backlog: Backlog, were: Places, places: Places) {
+  require backlog.is_filed(were)
+  require every job: Job {
+    if backlog.has(job) { places.spot(job.slots[0]) == were.spot(job.slots[0]) }
+  }
+
+  claim backlog.is_filed(places)
+}
+
+pub proof fn waiting_is_not_held(backlog: Backlog, matching: Matching, slot: Int) {
+  require backlog.is_sound_but(matching, slot)
+  claim every job: Job {
+    if backlog.has(job) { matching.lacks(job) }
+  }
+
+  places_are_true(backlog, matching.places)
+  holds_whole_jobs(matching)
+}
+
+pub fn Backlog.new() -> Backlog {
+  claim every places: Places { result.is_filed(places) }
+  claim every job: Job { not result.has(job) }
+
+  Backlog {}
+}
+
+pub inline fn Backlog.add(edit self, edit matching: Matching, job: Job) {
+  proved require @is_sound_but(matching, job.slots[0]) and matching.lacks(job)
+  claim @is_sound(matching) and matching.has_same_spots(old matching) and @has(job)
+
+  proof waiting_is_not_held(self, matching, job.slots[0])
+  @file(edit matching.places, matching.board.roster, job)
+  proof stays_sound(old matching, matching)
+}
+
+inline fn Backlog.file(edit self, edit places: Places, roster: Roster, job: Job) {
+  proved require @is_filed(places)
+    and not @has_slot(job.slots[0])
+    and (job.has_span(1) or job.has_span(2))
+  claim @has_filed(places, old self, old places)
+  claim every other: Job { @has(other) == ((old self).has(other) or other == job) }
+
+  if not roster.can_run(job) {
+    @stranded.add(edit places, roster, job)
+  } else if job.is_pair() {
+    choosy = Int(roster.rarest_of(job.needs[1]).1 < roster.rarest_of(job.needs[0]).1)
+    @pairs.add(edit places, roster.holders, job, choosy)
+    prove every slot: Size {
+      places.spot(slot) == (old places).spot(slot)
+        or slot == job.slots[0]
+        or (old places).is_in(slot, :among_pairs)
+    }
+  } else {
+    @singles.add(edit places, roster.holders, job, 0)
+    prove every slot: Size {
+      places.spot(slot) == (old places).spot(slot)
+        or slot == job.slots[0]
+        or (old places).is_in(slot, :among_singles)
+    }
+  }
+
+  prove @has(job) and @singles.is_filed(places) and @pairs.is_filed(places)
+  prove @stranded.is_filed(places) and @lines.is_filed(places)
 }
 
 pub inline fn Backlog.job(self, area: Area, index: Size) -> Job {
+  claim if @job_at(area, index) is some(job) { result == job }
+
   match area {
     :among_singles => @singles.job(index)
     :among_pairs => @pairs.job(index)
@@ -71,89 +193,301 @@ pub inline fn Backlog.job(self, area: Area, index: Size) -> Job {
   }
 }
 
-pub inline fn Backlog.remove(edit self, edit matching: Matching, area: Area, index: Size) {
+pub inline fn Backlog.remove(edit self, edit matching: Matching, area: Area, index: Size) -> Job {
+  proved require @is_sound(matching) and @job_at(area, index) is not none
+  claim result == (old self).job_at(area, index) and matching.lacks(result)
+  claim @is_sound_but(matching, result.slots[0]) and matching.has_same_spots(old matching)
+
+  proof waiting_is_not_held(self, matching, -1)
+  job = @job(area, index)
+  prove @has(job)
   if area is :among_singles {
-    dequeue(edit @singles, edit @stranded, edit matching, index)
+    @remove_single(edit matching.places, matching.board.roster, index)
   } else {
-    @remove_other(edit matching, area, index)
+    @remove_other(edit matching.places, matching.board.roster, area, index)
   }
+
+  proof stays_sound(old matching, matching)
+  job
 }
 
-fn Backlog.remove_other(edit self, edit matching: Matching, area: Area, index: Size) {
+spec fn Backlog.has_removed(
+  self,
+  job: Job?,
+  places: Places,
+  before: Backlog,
+  were: Places,
+) -> Bool {
+  @has_filed(places, before, were)
+    and every other: Job { @has(other) == (before.has(other) and other != job) }
+}
+
+inline fn Backlog.remove_single(edit self, edit places: Places, roster: Roster, index: Size) {
+  proved require @is_filed(places) and @singles.job_at(index) is not none
+  claim @has_removed((old @singles).job_at(index), places, old self, old places)
+
+  dequeue(edit @singles, edit @stranded, edit places, roster, index)
+}
+
+// The pair may already have been given workers.
+fn Backlog.remove_pair(edit self, edit places: Places, roster: Roster, index: Size) {
+  proved require @pairs.is_filed_but(places, index) and @are_others_filed(places)
+  proved require @pairs.job_at(index) is some(job)
+    and (places.is_in(job.slots[0], :among_pairs) or places.is_in(job.slots[0], :on_worker))
+  claim @has_removed((old @pairs).job_at(index), places, old self, old places)
+  claim every slot: Size {
+    places.spot(slot) == (old places).spot(slot) or @has_slot(slot)
+  }
+
+  claim (old @pairs).job_at(index) is some(job) and not @has_slot(job.slots[0])
+
+  dequeue(edit @pairs, edit @stranded, edit places, roster, index)
+}
+
+fn Backlog.remove_other(edit self, edit places: Places, roster: Roster, area: Area, index: Size) {
+  proved require @is_filed(places) and @job_at(area, index) is not none
+  claim @has_removed((old self).job_at(area, index), places, old self, old places)
+
   job = @job(area, index)
   match area {
-    :among_pairs => dequeue(edit @pairs, edit @stranded, edit matching, index)
-    :stranded => _ = @stranded.remove(edit matching.places, index)
-    :in_line => _ = @lines.remove(kind_of(matching.board.roster.holders, job), index)
+    :among_pairs => @remove_pair(edit places, roster, index)
+    :stranded => _ = @stranded.remove(edit places, index)
+    :in_line => _ = @lines.remove(kind_of(roster.holders, job), index)
     :among_singles | :on_worker => panic("the job is waiting elsewhere")
   }
 
-  if area is :in_line or @lines.is_empty() or not job.is_pair() { return }
-  next = @lines.pop_oldest(kind_of(matching.board.roster.holders, job)) else return
-  @add(edit matching, next)
+  prove @has_removed(job, places, old self, old places)
+  if area is not :in_line { @call_next_in_line(edit places, roster, job) }
+}
+
+// Call this when a job that may have had others in line behind it has left.
+inline fn Backlog.call_next_in_line(edit self, edit places: Places, roster: Roster, left: Job) {
+  proved require @is_filed(places)
+  claim @has_removed(none, places, old self, old places)
+
+  if @lines.is_empty() or not left.is_pair() { return }
+  next = @lines.pop_oldest(kind_of(roster.holders, left)) else return
+  prove (old @lines).has(next) and @has_removed(next, places, old self, places)
+  @file(edit places, roster, next)
 }
 
 inline fn dequeue<span>(
   edit from: Queue<span>,
   edit aside: Stranded,
-  edit matching: Matching,
+  edit places: Places,
+  roster: Roster,
   index: Size,
 ) {
-  roster = matching.board.roster
-  from.remove(edit matching.places, roster.holders, index, job => roster.can_run(job))
-  while from.dropped.pop() is some(job) { aside.add(edit matching.places, roster, job) }
+  proved require from.is_filed_but(places, index)
+    and from.dropped.is_empty()
+    and aside.is_filed(places)
+  claim from.is_filed(places) and from.dropped.is_empty() and aside.is_filed(places)
+  claim every job: Job {
+    (from.has(job) or aside.has(job))
+      == (((old from).has(job) and job != (old from).job_at(index)) or (old aside).has(job))
+  }
+
+  claim every slot: Size {
+    places.spot(slot) == (old places).spot(slot) or stays(old from, index, slot)
+  }
+
+  from.remove(edit places, roster.holders, index, job => roster.can_run(job))
+  while from.dropped.pop() is some(job) {
+    invariant from.is_filed(places) and aside.is_filed(places) and jobs.are_apart(from.dropped)
+    invariant every each in from.dropped {
+      not from.has_slot(each.slots[0])
+        and not aside.has_slot(each.slots[0])
+        and stays(old from, index, each.slots[0])
+    }
+
+    invariant every each: Job {
+      (from.has(each) or aside.has(each) or from.dropped.has(each))
+        == (((old from).has(each) and each != (old from).job_at(index)) or (old aside).has(each))
+    }
+
+    invariant every slot: Size {
+      places.spot(slot) == (old places).spot(slot) or stays(old from, index, slot)
+    }
+
+    aside.add(edit places, roster, job)
+  }
+}
+
+// Says that a slot's job is in a queue, and isn't the one that's leaving.
+spec fn stays<span>(from: Queue<span>, leaving: Size, slot: Size) -> Bool {
+  any job: Job {
+    from.has(job) and job != from.job_at(leaving) and job.slots[0] == slot
+  }
 }
 
 // Leaves only the oldest pair of each kind in the queue.
-fn Backlog.line_up_pairs(edit self, edit matching: Matching) {
+fn Backlog.line_up_pairs(edit self, edit places: Places, roster: Roster) {
+  proved require @is_filed(places)
+  claim @has_removed(none, places, old self, old places)
+
   @strain = 0
   @kinds_seen.clear()
+  @repeats.clear()
   @pairs.each(pair => {
-    if not @kinds_seen.add(kind_of(matching.board.roster.holders, pair)) {
-      @repeats.push(pair.slots[0])
-    }
+    invariant every slot in @repeats { @pairs.has_slot(slot) }
+
+    prove @pairs.has(pair)
+    if not @kinds_seen.add(kind_of(roster.holders, pair)) { @repeats.push(pair.slots[0]) }
   })
 
   while @repeats.pop() is some(slot) {
-    (:among_pairs, index) = matching.places.get(slot) else continue  // It has just been stranded.
-    pair = @pairs.job(index)
-    dequeue(edit @pairs, edit @stranded, edit matching, index)
-    @lines.add(edit matching.places, kind_of(matching.board.roster.holders, pair), pair)
+    invariant @has_removed(none, places, old self, old places)
+    invariant every each in @repeats { (old @pairs).has_slot(each) }
+
+    @line_up(edit places, roster, slot)
   }
+}
+
+fn Backlog.line_up(edit self, edit places: Places, roster: Roster, slot: Size) {
+  proved require @is_filed(places) and @has_slot(slot)
+  claim @has_removed(none, places, old self, old places)
+
+  proof places_are_true(self, places)
+  (:among_pairs, index) = places.get(slot) else return  // It has just been stranded.
+  pair = @pairs.job(index)
+  prove @pairs.job_at(index) == pair and @has(pair)
+  @remove_pair(edit places, roster, index)
+  @put_in_line(edit places, kind_of(roster.holders, pair), pair)
+}
+
+inline fn Backlog.put_in_line(edit self, edit places: Places, kind: Kind, pair: Job) {
+  proved require @is_filed(places) and not @has_slot(pair.slots[0]) and pair.has_span(2)
+  claim @has_filed(places, old self, old places)
+  claim every other: Job { @has(other) == ((old self).has(other) or other == pair) }
+
+  @lines.add(edit places, kind, pair)
+  prove @has(pair) and @singles.is_filed(places) and @pairs.is_filed(places)
 }
 
 // Call this when a worker has joined, before it's offered.
 pub fn Backlog.welcome(edit self, edit matching: Matching, worker: Size) {
+  proved require @is_sound(matching)
+  claim @is_sound(matching) and matching.has_same_spots(old matching)
+
+  proof waiting_is_not_held(self, matching, -1)
   @open.widen(matching.board.roster.holders.width)
   @singles.welcome(matching.board.roster.holders, worker)
   @pairs.welcome(matching.board.roster.holders, worker)
-  rescued = @stranded.rescue(edit matching.places, matching.board.roster, worker)
-  @add_all(edit matching, rescued)
+  proof same_jobs(old self, matching, self, matching)
+  @rescue(edit matching.places, matching.board.roster, worker)
+  proof stays_sound(old matching, matching)
 }
 
-// Makes a worker idle, and assigns whatever then fits.
+fn Backlog.rescue(edit self, edit places: Places, roster: Roster, worker: Size) {
+  proved require @is_filed(places)
+  claim @has_removed(none, places, old self, old places)
+
+  rescued = @stranded.rescue(edit places, roster, worker)
+  for at, job in rescued {
+    invariant @has_filed(places, old self, old places)
+    invariant every each: Job {
+      (old self).has(each) == (@has(each) or rescued[at..].has(each))
+    }
+
+    invariant every later in at..rescued.size { not @has_slot(rescued[later].slots[0]) }
+
+    @file(edit places, roster, job)
+  }
+}
+
+// Says that a pass over the jobs has changed only what it remembers of them.
+spec fn Backlog.has_only_looked(self, matching: Matching, before: Backlog, was: Matching) -> Bool {
+  @has_same_jobs(before) and matching.is_sound() and matching.is_same_as(was)
+}
+
+spec fn Backlog.has_same_jobs(self, other: Backlog) -> Bool {
+  @singles.has_same_jobs(other.singles)
+    and @pairs.has_same_jobs(other.pairs)
+    and @singles.dropped == other.singles.dropped
+    and @pairs.dropped == other.pairs.dropped
+    and @stranded == other.stranded
+    and identical(@lines, other.lines)
+}
+
+proof fn same_jobs(before: Backlog, was: Matching, backlog: Backlog, matching: Matching) {
+  require before.is_sound(was)
+    and backlog.has_only_looked(matching, before, was)
+    and identical(matching.ledger, was.ledger)
+  claim backlog.is_sound(matching) and every job: Job { backlog.has(job) == before.has(job) }
+}
+
+// Assigns whatever fits now that a worker has become idle.
 //
 // No waiting job fitted before, so a single-worker job fits only by a path that ends at this
 // worker. And one more worker makes room for at most one more job, so the first to fit is also the
 // last, unless it bumps a pair and so frees that pair's other worker.
 pub fn Backlog.offer(edit self, edit matching: Matching, worker: Size) {
-  matching.set_idle(worker)
+  proved require @is_sound(matching) and matching.bumped.is_empty()
+  proved require matching.board.is_free(worker)
+  claim @is_sound(matching) and matching.bumped.is_empty() and matching.spares_started(old matching)
+
   is_direct = matching.board.taken_count == 0
   single = if is_direct {
-    @oldest_single_for(matching.board.roster.holders, worker)
+    @oldest_single_for(matching.board.roster, worker)
   } else {
     @oldest_single_reaching(edit matching, worker)
   }
 
+  proof same_jobs(old self, old matching, self, matching)
   if may_fit_a_pair(matching) and @place_oldest_pair(edit matching, 0, single) is not none {
-    if @take_back_bumped(edit matching) is some(pair) { @settle(edit matching, pair) }
+    spec placed = matching
+    bumped = @take_back_bumped(edit matching)
+    proof spots_stay_the_same(old matching, placed, matching)
+    spec unsettled = matching
+    prove matching.spares_started(old matching)
+    if bumped is some(pair) { @settle(edit matching, pair) }
+    proof spots_stay_the_same(old matching, unsettled, matching)
   } else if single is some(Pick { index, .. }) {
-    part = @singles.job(index).part(:first)
-    if is_direct { matching.seat(worker, part) } else { matching.carry_out(part) }
-    @remove(edit matching, :among_singles, index)
+    @place_single(edit matching, index, if is_direct { worker } else { none })
   }
 
+  prove matching.spares_started(old matching)
+  spec before = matching
   matching.spare_rarer_than(worker)
+  proof after_placing(self, before, matching, -1, -1)
+}
+
+// Gives a waiting job to a free worker, or if none is named, moves it along the planned path.
+inline fn Backlog.place_single(edit self, edit matching: Matching, index: Size, worker: Size?) {
+  proved require @is_sound(matching)
+  proved require @singles.job_at(index) is some(job)
+    and if worker is some(free) {
+      matching.board.is_free(free) and matching.board.fits(free, job.needs[0])
+    } else {
+      matching.has_planned(job.needs[0])
+    }
+
+  claim @is_sound(matching) and matching.spares_started(old matching)
+  claim if worker is not none or (old matching).has_planned_no_bump() {
+    matching.bumped == old matching.bumped
+  }
+
+  part = @remove(edit matching, :among_singles, index).part(:first)
+  spec before = matching
+  if worker is some(free) { matching.seat(free, part) } else { matching.carry_out(part) }
+  proof after_placing(self, before, matching, part.slot, part.slot)
+}
+
+pub proof fn after_placing(
+  backlog: Backlog,
+  before: Matching,
+  matching: Matching,
+  slot: Int,
+  mate: Int,
+) {
+  require backlog.is_sound_but(before, slot) and matching.is_sound()
+  require matching.has_gained(before, slot, mate) and identical(matching.ledger, before.ledger)
+  require mate == slot or (mate > slot and matching.ledger.parts.get(slot)?.mate == mate)
+  claim backlog.is_sound(matching) and matching.spares_started(before)
+
+  waiting_is_not_held(backlog, before, slot)
+  holds_whole_jobs(matching)
+  stays_filed(backlog, before.places, matching.places)
 }
 
 inline fn may_fit_a_pair(matching: Matching) -> Bool {
@@ -162,15 +496,24 @@ inline fn may_fit_a_pair(matching: Matching) -> Bool {
 
 // Goes through the waiting jobs that are younger than `after`, and assigns each one that fits.
 pub fn Backlog.settle(edit self, edit matching: Matching, after: Ticket) {
+  proved require @is_sound(matching) and matching.bumped.is_empty()
+  claim @is_sound(matching) and matching.bumped.is_empty() and matching.spares_started(old matching)
+
   var done = after
   loop {
+    invariant @is_sound(matching)
+      and matching.bumped.is_empty()
+      and matching.spares_started(old matching)
+
+    spec before = self
+    spec was = matching
     single = @oldest_single(edit matching, done)
+    proof same_jobs(before, was, self, matching)
     if may_fit_a_pair(matching) and @place_oldest_pair(edit matching, done, single) is some(pair) {
       done = pair
     } else {
       Pick { ticket, index } = single else return
-      matching.carry_out(@singles.job(index).part(:first))
-      @remove(edit matching, :among_singles, index)
+      @place_single(edit matching, index, none)
       done = ticket
     }
 
@@ -180,13 +523,18 @@ pub fn Backlog.settle(edit self, edit matching: Matching, after: Ticket) {
 
 // Returns the ticket of the oldest pair among the bumped jobs.
 fn Backlog.take_back_bumped(edit self, edit matching: Matching) -> Ticket? {
+  proved require @is_sound(matching)
+  claim @is_sound(matching) and matching.bumped.is_empty() and matching.spares_started(old matching)
+
   var oldest: Ticket? = none
-  while matching.next_bumped() is some(job) {
+  loop {
+    invariant @is_sound(matching) and matching.has_same_spots(old matching)
+
+    proof waiting_is_not_held(self, matching, -1)
+    job = matching.next_bumped() else return oldest
     @add(edit matching, job)
     if job.is_pair() { oldest = min(job.ticket, oldest else job.ticket) }
   }
-
-  oldest
 }
 
 // A pass over a queue's blocks. If it goes on for long, it tries leaping over some.
@@ -207,11 +555,26 @@ fn Pass.leap<span>(edit self, edit over: Queue<span>, holders: Holders, workers:
 }
 
 // Returns the oldest single-worker job that a worker can run itself.
-inline fn Backlog.oldest_single_for(edit self, holders: Holders, worker: Size) -> Pick? {
+inline fn Backlog.oldest_single_for(edit self, roster: Roster, worker: Size) -> Pick? {
+  proved require worker < roster.features.size
+  claim if result is some(found) {
+    @singles.job_at(found.index) is some(job) and roster.fits(worker, job.needs[0])
+  }
+
+  holders = roster.holders
   var pass = Pass.new(@singles.start)
   while pass.position < @singles.end() {
     lanes = @singles.block(pass.position).lanes_for(holders, worker)
-    if lanes != 0 { return @pick(pass.position, lanes.trailing_zeros()) }
+    if lanes != 0 {
+      lane = lanes.trailing_zeros()
+      prove has_bit(lanes, lane)
+      proof if @singles.job_in_lane(pass.position, lane) is some(job) {
+        rows_agree(roster, job.needs[0])
+      }
+
+      return @pick(pass.position, lane)
+    }
+
     if pass.step() {
       @open.clear()
       @open.add(worker)
@@ -224,13 +587,23 @@ inline fn Backlog.oldest_single_for(edit self, holders: Holders, worker: Size) -
 
 // Returns the oldest single-worker job that has a path to a worker, and leaves that path planned.
 fn Backlog.oldest_single_reaching(edit self, edit matching: Matching, worker: Size) -> Pick? {
+  proved require matching.is_sound() and matching.board.is_free(worker)
+  claim @has_only_looked(matching, old self, old matching)
+  claim if result is some(found) {
+    @is_planned(matching, found) and matching.has_planned_no_bump()
+  }
+
   var pass = Pass.new(@singles.start)
   while pass.position < @singles.end() {
+    invariant @has_only_looked(matching, old self, old matching)
+
     var lanes =
       @singles.hopeful(matching.board.roster.holders, pass.position, matching.search.usable)
     while lanes != 0 {
-      lane = lanes.trailing_zeros()
-      lanes &= lanes - 1
+      invariant @has_only_looked(matching, old self, old matching)
+      invariant @singles.has_jobs_in(pass.position, lanes)
+
+      lane = take_lowest(edit lanes)
       if matching.plan_toward(@singles.block(pass.position).lanes.get(lane), worker) {
         return @pick(pass.position, lane)
       }
@@ -249,13 +622,22 @@ fn Backlog.oldest_single_reaching(edit self, edit matching: Matching, worker: Si
 // Returns the oldest single-worker job that fits, of those that are younger than `after`, and
 // leaves its path planned.
 fn Backlog.oldest_single(edit self, edit matching: Matching, after: Ticket) -> Pick? {
+  require after >= 0
+  proved require matching.is_sound()
+  claim @has_only_looked(matching, old self, old matching)
+  claim if result is some(found) { @is_planned(matching, found) }
+
   @open.copy_from(matching.board.idle)
   var pass = Pass.new(@singles.position_of(after + 1))
   while pass.position < @singles.end() {
+    invariant @has_only_looked(matching, old self, old matching)
+
     var lanes = @singles.hopeful(matching.board.roster.holders, pass.position, @open)
     while lanes != 0 {
-      lane = lanes.trailing_zeros()
-      lanes &= lanes - 1
+      invariant @has_only_looked(matching, old self, old matching)
+      invariant @singles.has_jobs_in(pass.position, lanes)
+
+      lane = take_lowest(edit lanes)
       job = @singles.block(pass.position).job(lane, 1)
       if job.ticket <= after { continue }
       if matching.board.free_count == 0 and job.ticket > matching.youngest { return none }
@@ -275,6 +657,10 @@ fn Backlog.oldest_single(edit self, edit matching: Matching, after: Ticket) -> P
   none
 }
 
+spec fn Backlog.is_planned(self, matching: Matching, found: Pick) -> Bool {
+  @singles.job_at(found.index) is some(job) and matching.has_planned(job.needs[0])
+}
+
 inline fn Backlog.pick(self, position: Size, lane: Size) -> Pick {
   Pick { ticket: @singles.block(position).tickets[lane], index: @singles.index_of(position, lane) }
 }
@@ -291,8 +677,98 @@ fn Backlog.place_oldest_pair(
   after: Ticket,
   rival: Pick?,
 ) -> Ticket? {
+  proved require @is_sound(matching)
+  claim @is_sound(matching) and matching.spares_started(old matching)
+  claim if result is none {
+    @singles == old @singles
+      and matching.board.is_same_as(old matching.board)
+      and matching.planned == old matching.planned
+      and matching.bumped == old matching.bumped
+  }
+
   if @strain > strain_of_lining_up_a_block * (@pairs.end() - @pairs.start) {
-    @line_up_pairs(edit matching)
+    proof waiting_is_not_held(self, matching, -1)
+    @line_up_pairs(edit matching.places, matching.board.roster)
+    proof stays_sound(old matching, matching)
+  }
+
+  prove @is_sound(matching) and matching.has_same_spots(old matching)
+  spec before = self
+  spec was = matching
+  placed = @seat_oldest_pair(edit matching, after, rival) else {
+    proof same_jobs(before, was, self, matching)
+    return none
+  }
+
+  @remove_placed(edit matching, placed.index, proof_only(before), proof_only(was))
+  placed.ticket
+}
+
+// Says that the pair at an index has been given workers, though it's still in the queue.
+spec fn Backlog.has_placed(
+  self,
+  matching: Matching,
+  index: Size,
+  before: Backlog,
+  was: Matching,
+) -> Bool {
+  @has_same_jobs(before)
+    and matching.is_sound()
+    and @pairs.job_at(index) is some(pair)
+    and matching.has_gained(was, pair.slots[0], pair.slots[1])
+}
+
+inline fn Backlog.remove_placed(
+  edit self,
+  edit matching: Matching,
+  index: Size,
+  before: ProofOnly<Backlog>,
+  was: ProofOnly<Matching>,
+) {
+  proved require before.is_sound(was)
+    and @has_placed(matching, index, before, was)
+    and identical(matching.ledger, was.ledger)
+  claim @is_sound(matching) and matching.spares_started(was)
+
+  pair = @pairs.job(index)
+  proof same_jobs(before, was, self, was)
+  proof waiting_is_not_held(self, was, -1)
+  proof holds_whole_jobs(matching)
+  prove @has(pair) and matching.has_same_spots(was)
+  prove every job: Job {
+    if @has(job) and job != pair {
+      not matching.holds(job.slots[0])
+        and matching.places.spot(job.slots[0]) == was.places.spot(job.slots[0])
+    }
+  }
+
+  @remove_pair(edit matching.places, matching.board.roster, index)
+  @call_next_in_line(edit matching.places, matching.board.roster, pair)
+  proof stays_sound(old matching, matching)
+  prove every slot: Size {
+    matching.places.spot(slot) == (old matching.places).spot(slot) or @has_slot(slot)
+  }
+
+  prove every slot: Size {
+    if @has_slot(slot) { matching.ledger.allows(slot, none) }
+  }
+
+  proof spots_stay_the_same(was, old matching, matching)
+}
+
+// Gives workers to the oldest pair that fits, and leaves it in the queue.
+inline fn Backlog.seat_oldest_pair(
+  edit self,
+  edit matching: Matching,
+  after: Ticket,
+  rival: Pick?,
+) -> Pick? {
+  proved require @is_sound(matching)
+  claim matching.planned == old matching.planned
+  claim if result is some(placed) {
+    @has_placed(matching, placed.index, old self, old matching)
+  } else {
+    @has_only_looked(matching, old self, old matching)
   }
 
   var before = rival?.ticket else Int.max_value()
@@ -309,16 +785,22 @@ fn Backlog.place_oldest_pair(
   }
 
   while @pairs.begins_before(pass.position, before) {
+    invariant @has_only_looked(matching, old self, old matching)
+      and matching.planned == old matching.planned
+
     @strain += 1
     var lanes = @hopeful_pairs(matching.board.roster.holders, pass.position)
     while lanes != 0 {
-      lane = lanes.trailing_zeros()
-      lanes &= lanes - 1
+      invariant @has_only_looked(matching, old self, old matching)
+        and matching.planned == old matching.planned
+      invariant @pairs.has_jobs_in(pass.position, lanes)
+
+      proof same_jobs(old self, old matching, self, matching)
+      lane = take_lowest(edit lanes)
       ticket = @pairs.block(pass.position).tickets[lane]
       if ticket >= before { return none }
       if ticket > after and (try @try_pair(edit matching, pass.position, lane)) {
-        @remove(edit matching, :among_pairs, @pairs.index_of(pass.position, lane))
-        return ticket
+        return Pick { ticket, index: @pairs.index_of(pass.position, lane) }
       }
     }
 
@@ -333,10 +815,17 @@ fn Backlog.place_oldest_pair(
 
 // Returns the first lane of each pair in a block that can't be ruled out without a search.
 inline fn Backlog.hopeful_pairs(edit self, holders: Holders, position: Size) -> u64 {
+  claim @has_same_jobs(old self) and @pairs.has_jobs_in(position, result)
+
   var suited: u64 = 0, staffed: u64 = 0
   if not @few.is_empty() {
+    here = @pairs.block(position)
     for worker in @few {
-      lanes = @pairs.block(position).lanes_for(holders, worker)
+      invariant every k in 0..64 {
+        if has_bit(suited, k) or has_bit(staffed, k) { has_bit(here.waiting, k) }
+      }
+
+      lanes = here.lanes_for(holders, worker)
       staffed |= suited & mates_of(lanes)
       suited |= lanes
     }
@@ -355,8 +844,21 @@ inline fn Backlog.hopeful_pairs(edit self, holders: Holders, position: Size) -> 
 
 // Says whether a pair has been placed, or returns none if neither it nor any younger one can be.
 fn Backlog.try_pair(edit self, edit matching: Matching, position: Size, lane: Size) -> Bool? {
+  proved require @is_sound(matching) and @pairs.job_in_lane(position, lane) is not none
+  claim @has_same_jobs(old self)
+    and matching.is_sound()
+    and matching.planned == old matching.planned
+  claim if result == true {
+    @pairs.job_in_lane(position, lane) is some(pair)
+      and matching.has_gained(old matching, pair.slots[0], pair.slots[1])
+  } else {
+    matching.is_same_as(old matching)
+  }
+
   @strain += strain_of_a_try
   job = @pairs.block(position).job(lane, 2)
+  proof waiting_is_not_held(old self, matching, -1)
+  prove @pairs.has(job) and job.is_pair() and matching.lacks(job)
   choosy = Int((@pairs.block(position).choosy & bit(lane)) == 0)
   for role in [choosy, 1 - choosy] {
     if not matching.board.roster.holders.is_any_able(job.needs[role], @open) {

@@ -1,6 +1,6 @@
 // What the proofs remember of the jobs that haven't started. None of this exists at run time.
 
-import ./jobs { Job, Part }
+import ./jobs { Job, Part, Spot }
 
 pub spec data Ledger { parts: SpecMap<Size, Part> = SpecMap<Size, Part>() }  // By slot.
 
@@ -46,4 +46,8 @@ pub spec fn Ledger.without(self, part: Part) -> Ledger {
   }
 
   Ledger { parts: @parts.without(part.slot).without(part.mate) }
+}
+
+pub spec fn Ledger.allows(self, slot: Size, spot: Spot?) -> Bool {
+  @parts.get(slot) is some(part) and (slot <= part.mate or spot?.area == :on_worker)
 }

@@ -115,6 +115,51 @@ pub spec fn Matching.has_planned_no_bump(self) -> Bool {
   @planned.last() is some(last) and @board.is_free(last)
 }
 
+// Jobs that aren't here can be put anywhere.
+pub proof fn stays_sound(before: Matching, now: Matching) {
+  require before.is_sound() and now.board == before.board and now.search == before.search
+  require identical(now.ledger, before.ledger) and now.bumped == before.bumped
+  require every slot: Size {
+    not before.holds(slot) or now.places.spot(slot) == before.places.spot(slot)
+  }
+
+  claim now.is_sound() and every slot: Size { now.holds(slot) == before.holds(slot) }
+
+  prove every slot: Size { now.is_seated(slot) == before.is_seated(slot) }
+}
+
+pub proof fn holds_whole_jobs(matching: Matching) {
+  require matching.is_sound()
+  claim every slot: Size {
+    if matching.holds(slot) {
+      matching.places.is_in(slot, :on_worker) and matching.ledger.parts.has(slot)
+    }
+  }
+
+  claim every job: Job {
+    if matching.ledger.has(job) { matching.holds(job.slots[0]) == matching.holds(job.slots[1]) }
+  }
+}
+
+// Says that nothing has changed that has to do with a job that has started.
+pub spec fn Matching.spares_started(self, before: Matching) -> Bool {
+  @board.is_reshuffle_of(before.board) and @has_same_spots(before)
+}
+
+// Says that only unstarted jobs have new places, and that no second slot has one in the backlog.
+pub spec fn Matching.has_same_spots(self, before: Matching) -> Bool {
+  every slot: Size {
+    @places.spot(slot) == before.places.spot(slot) or @ledger.allows(slot, @places.spot(slot))
+  }
+}
+
+pub proof fn spots_stay_the_same(first: Matching, second: Matching, third: Matching) {
+  require second.has_same_spots(first)
+    and third.has_same_spots(second)
+    and identical(third.ledger, second.ledger)
+  claim third.has_same_spots(first)
+}
+
 // What came of trying to place a pair. If it failed, each case says what younger pairs can't have.
 pub type Attempt =
   | placed

@@ -109,7 +109,12 @@ inline fn Queue.area(self) -> Area {
 
 pub inline fn Queue.end(self) -> Size { @order.size }
 
-pub inline fn Queue.block(self, position: Size) -> read Block { @blocks[@order[position]] }
+pub inline fn Queue.block(self, position: Size) -> read Block {
+  claim result.is_sound(span)
+    and every lane in 0..64 { result.job_at(lane, span) == @job_in_lane(position, lane) }
+
+  @blocks[@order[position]]
+}
 
 // Says whether there's a block at this position that may have jobs older than a ticket.
 pub inline fn Queue.begins_before(self, position: Size, ticket: Ticket) -> Bool {
@@ -118,6 +123,8 @@ pub inline fn Queue.begins_before(self, position: Size, ticket: Ticket) -> Bool 
 
 // Returns the index that Places has for the job in a lane.
 pub inline fn Queue.index_of(self, position: Size, lane: Size) -> Size {
+  claim if lane < 64 { @job_at(result) == @job_in_lane(position, lane) }
+
   @order[position] * 64 + lane
 }
 
@@ -127,10 +134,14 @@ pub inline fn Queue.job(self, index: Size) -> Job {
   @blocks[index / 64].job(index % 64, span)
 }
 
-pub fn Queue.each(self, visit: fn(Job)) {
+pub inline fn Queue.each(self, visit: fn(Job)) {
   for position in @start..@end() {
-    here = @block(position)
-    each_bit(first_lanes(here.waiting, span), lane => visit(here.job(lane, span)))
+    var rest = first_lanes(@block(position).waiting, span)
+    while rest != 0 {
+      invariant @has_jobs_in(position, rest)
+
+      visit(@job(@index_of(position, take_lowest(edit rest))))
+    }
   }
 }
 
