@@ -225,7 +225,7 @@ test "a pile of alike pairs keeps its order once it has been lined up" {
     _ = lab.finish(phones[2])
   }
 
-  expect lab.locate(pairs[1]) is some((:in_line, _))
+  expect lab.core.locate(pairs[1]) is some((:in_line, _))
   expect lab.lacks(pairs[1]) == [Shortage { role: :second, lack: :idle_worker }]
   for at in [99, 50, 1, 0] { expect lab.cancel(pairs.remove(at)) }
   _ = lab.finish(phones[0])

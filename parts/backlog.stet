@@ -8,6 +8,7 @@ import ./lines { Kind, Lines, kind_of }
 import ./matching { Matching, holds_whole_jobs, spots_stay_the_same, stays_sound }
 import ./queue { Queue }
 import ./roster { Roster, rows_agree }
+import ./search { has_no_room }
 import ./stranded { Stranded }
 
 pub type Backlog {
@@ -80,7 +81,7 @@ spec fn Backlog.are_others_filed(self, places: Places) -> Bool {
 
 // Says the same, and that `places` has only changed for jobs that are waiting, or were.
 spec fn Backlog.has_filed(self, places: Places, before: Backlog, were: Places) -> Bool {
-  @is_filed(places) and every slot: Size {
+  @is_filed(places) and places.has_same_slots(were) and every slot: Size {
     places.spot(slot) == were.spot(slot) or @has_slot(slot) or before.has_slot(slot)
   }
 }
@@ -140,6 +141,31 @@ pub fn Backlog.new() -> Backlog {
   claim every job: Job { not result.has(job) }
 
   Backlog {}
+}
+
+// Assigns a new job if it fits, and otherwise keeps it.
+pub inline fn Backlog.admit(edit self, edit matching: Matching, job: Job) {
+  proved require @is_sound(matching)
+    and matching.bumped.is_empty()
+    and matching.ledger.can_take(job)
+  claim @is_sound(matching) and matching.bumped.is_empty()
+  claim matching.board.is_reshuffle_of(old matching.board) and matching.has_same_spots(old matching)
+  claim identical(matching.ledger, (old matching.ledger).with_job(job))
+  claim job.is_pair()
+    or matching.is_seated(job.slots[0])
+    or has_no_room(matching.board, job.needs[0])
+
+  proof holds_whole_jobs(matching)
+  matching.ledger = proof_only(matching.ledger.with_job(job))
+  prove matching.is_sound() and matching.lacks(job)
+  prove @is_sound_but(matching, job.slots[0])
+  spec before = matching
+  if matching.place_arrival(job) {
+    proof after_placing(self, before, matching, job.slots[0], job.slots[1])
+  } else {
+    prove every slot: Size { matching.holds(slot) == before.holds(slot) }
+    @add(edit matching, job)
+  }
 }
 
 pub inline fn Backlog.add(edit self, edit matching: Matching, job: Job) {
@@ -323,7 +349,7 @@ spec fn stays<span>(from: Queue<span>, leaving: Size, slot: Size) -> Bool {
 // Leaves only the oldest pair of each kind in the queue.
 fn Backlog.line_up_pairs(edit self, edit places: Places, roster: Roster) {
   proved require @is_filed(places)
-  claim @has_removed(none, places, old self, old places)
+  claim @has_removed(none, places, old self, old places) and identical(@singles, old @singles)
 
   @strain = 0
   @kinds_seen.clear()
@@ -345,7 +371,7 @@ fn Backlog.line_up_pairs(edit self, edit places: Places, roster: Roster) {
 
 fn Backlog.line_up(edit self, edit places: Places, roster: Roster, slot: Size) {
   proved require @is_filed(places) and @has_slot(slot)
-  claim @has_removed(none, places, old self, old places)
+  claim @has_removed(none, places, old self, old places) and identical(@singles, old @singles)
 
   proof places_are_true(self, places)
   (:among_pairs, index) = places.get(slot) else return  // It has just been stranded.
@@ -362,6 +388,123 @@ inline fn Backlog.put_in_line(edit self, edit places: Places, kind: Kind, pair: 
 
   @lines.add(edit places, kind, pair)
   prove @has(pair) and @singles.is_filed(places) and @pairs.is_filed(places)
+}
+
+// Removes a job that's waiting or assigned.
+pub inline fn Backlog.discard(edit self, edit matching: Matching, area: Area, index: Size) -> Job {
+  proved require @is_sound(matching) and matching.bumped.is_empty()
+  proved require if area is :on_worker {
+    matching.board.is_taken(index)
+  } else {
+    @job_at(area, index) is not none
+  }
+
+  claim @is_sound(matching) and matching.board.is_reshuffle_of(old matching.board)
+  claim matching.bumped.is_empty() and matching.places.has_same_slots(old matching.places)
+  claim (old matching.ledger).has(result)
+    and identical(matching.ledger, (old matching.ledger).without(result.part(:first)))
+  claim if area is :on_worker {
+    result.ticket == (old matching.board.parts)[index].ticket
+  } else {
+    result == (old self).job_at(area, index)
+  }
+
+  claim every slot: Size {
+    result.has_slot(slot)
+      or matching.places.spot(slot) == (old matching.places).spot(slot)
+      or matching.ledger.allows(slot, matching.places.spot(slot))
+  }
+
+  proof waiting_is_not_held(self, matching, -1)
+  job = if area is :on_worker {
+    matching.release(index)
+  } else {
+    @remove(edit matching, area, index)
+  }
+
+  prove @is_sound_but(matching, job.slots[0])
+    and matching.lacks(job)
+    and matching.has_same_spots(old matching)
+  matching.ledger = proof_only(matching.ledger.without(job.part(:first)))
+  prove matching.is_sound()
+  job
+}
+
+// Starts the job that's assigned to two workers, which are the same unless it's paired.
+pub inline fn Backlog.start(self, edit matching: Matching, worker: Size, partner: Size) {
+  proved require @is_sound(matching) and matching.are_mates(worker, partner)
+  claim @is_sound(matching) and matching.board.roster.has_same_staff(old matching.board.roster)
+  claim identical(matching.ledger, (old matching.ledger).without(matching.board.parts[worker]))
+  claim every other: Int {
+    matching.board.idle.contains(other)
+      == ((old matching.board.idle).contains(other) and other != worker and other != partner)
+  }
+
+  proof waiting_is_not_held(self, matching, -1)
+  matching.start(worker, partner)
+}
+
+// Takes a worker off the roster. A job that was assigned to it waits, and its ticket is returned.
+pub fn Backlog.retire(edit self, edit matching: Matching, worker: Size) -> Ticket? {
+  proved require @is_sound(matching)
+  spec was = old matching.board
+  claim @is_sound(matching) and matching.has_same_spots(old matching)
+  claim every other: Int {
+    matching.board.idle.contains(other) == (was.idle.contains(other) and other != worker)
+  }
+
+  claim every other, part in matching.board.parts {
+    was.idle.contains(other) or part == was.parts[other]
+  }
+
+  claim every other: Size {
+    other == worker or matching.board.roster.features.get(other) == was.roster.features.get(other)
+  }
+
+  proof waiting_is_not_held(self, matching, -1)
+  unassigned = if matching.board.has_part_for(worker) { matching.release(worker) } else { none }
+  spec before = matching
+  matching.retire(worker)
+  prove every slot: Size { matching.holds(slot) == before.holds(slot) }
+  job = try unassigned
+  @add(edit matching, job)
+  job.ticket
+}
+
+pub proof fn ignores_other_slots(backlog: Backlog, before: Matching, matching: Matching) {
+  require backlog.is_sound(before)
+    and matching.board == before.board
+    and matching.search == before.search
+  require identical(matching.ledger, before.ledger) and matching.bumped == before.bumped
+  require every slot: Size {
+    if before.ledger.parts.has(slot) { matching.places.spot(slot) == before.places.spot(slot) }
+  }
+
+  claim backlog.is_sound(matching)
+
+  holds_whole_jobs(before)
+  stays_sound(before, matching)
+  stays_filed(backlog, before.places, matching.places)
+}
+
+// An unstarted job can be found from its first slot.
+pub proof fn finds(backlog: Backlog, matching: Matching, slot: Size) {
+  require backlog.is_sound(matching) and matching.bumped.is_empty()
+  claim if matching.ledger.parts.get(slot) is some(part)
+      and slot <= part.mate
+      and not matching.is_seated(slot) {
+    matching.places.spot(slot) is some(spot) and spot.area is not :on_worker and every index: Size {
+      if index == spot.index {
+        backlog.job_at(spot.area, index) is some(job) and job.ticket == part.ticket
+      }
+    }
+  }
+
+  places_are_true(backlog, matching.places)
+  if matching.ledger.parts.get(slot) is some(part)
+      and matching.ledger.parts.get(part.mate) is some(mate) {
+    prove matching.ledger.has(part.join(mate))
+  }
 }
 
 // Call this when a worker has joined, before it's offered.
@@ -549,6 +692,8 @@ inline fn Pass.step(edit self) -> Bool {
 }
 
 fn Pass.leap<span>(edit self, edit over: Queue<span>, holders: Holders, workers: Bits) {
+  claim over.has_same_jobs(old over) and over.dropped == old over.dropped
+
   landing = over.leap(holders, @position, workers)
   @patience = if landing > @position + 1 { 1 } else { 2 * @patience }
   (@position, @next_leap) = (landing, landing + @patience)
@@ -680,9 +825,10 @@ fn Backlog.place_oldest_pair(
   proved require @is_sound(matching)
   claim @is_sound(matching) and matching.spares_started(old matching)
   claim if result is none {
-    @singles == old @singles
+    identical(@singles, old @singles)
       and matching.board.is_same_as(old matching.board)
       and matching.planned == old matching.planned
+      and identical(@singles, old @singles)
       and matching.bumped == old matching.bumped
   }
 
@@ -764,7 +910,7 @@ inline fn Backlog.seat_oldest_pair(
   rival: Pick?,
 ) -> Pick? {
   proved require @is_sound(matching)
-  claim matching.planned == old matching.planned
+  claim matching.planned == old matching.planned and identical(@singles, old @singles)
   claim if result is some(placed) {
     @has_placed(matching, placed.index, old self, old matching)
   } else {
@@ -787,12 +933,14 @@ inline fn Backlog.seat_oldest_pair(
   while @pairs.begins_before(pass.position, before) {
     invariant @has_only_looked(matching, old self, old matching)
       and matching.planned == old matching.planned
+      and identical(@singles, old @singles)
 
     @strain += 1
     var lanes = @hopeful_pairs(matching.board.roster.holders, pass.position)
     while lanes != 0 {
       invariant @has_only_looked(matching, old self, old matching)
         and matching.planned == old matching.planned
+        and identical(@singles, old @singles)
       invariant @pairs.has_jobs_in(pass.position, lanes)
 
       proof same_jobs(old self, old matching, self, matching)
@@ -848,6 +996,11 @@ fn Backlog.try_pair(edit self, edit matching: Matching, position: Size, lane: Si
   claim @has_same_jobs(old self)
     and matching.is_sound()
     and matching.planned == old matching.planned
+  claim identical(@singles, old @singles)
+  claim every each in 0..64 {
+    @pairs.job_in_lane(position, each) == (old @pairs).job_in_lane(position, each)
+  }
+
   claim if result == true {
     @pairs.job_in_lane(position, lane) is some(pair)
       and matching.has_gained(old matching, pair.slots[0], pair.slots[1])

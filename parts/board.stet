@@ -183,14 +183,7 @@ pub inline fn Board.has_part_for(self, worker: Size) -> Bool {
 
 pub inline fn Board.pack(edit self, take features: Features, slot: Size) -> Needs {
   claim result.stands_for(@roster.holders.spilled, slot, features)
-  claim every needs: Needs {
-    every other: Size {
-      if other != slot and needs.is_for(other) and needs.is_kept_in(old @roster.holders.spilled) {
-        needs.is_kept_in(@roster.holders.spilled)
-          and needs.is_unchanged(@roster.holders.spilled, old @roster.holders.spilled)
-      }
-    }
-  }
+  claim holders.keeps_other_slots(@roster.holders.spilled, old @roster.holders.spilled, slot)
 
   @roster.pack(features, slot)
 }

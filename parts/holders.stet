@@ -104,6 +104,11 @@ pub spec fn Needs.is_unchanged(self, spilled: [Features], before: [Features]) ->
   every feature: Size { @has(spilled, feature) == @has(before, feature) }
 }
 
+pub spec fn keeps_other_slots(spilled: [Features], before: [Features], slot: Int) -> Bool {
+  spilled.size >= before.size
+    and every other, kept in before { other == slot or spilled[other] == kept }
+}
+
 // Every test of a worker in this module is claimed to come to this.
 pub spec fn Holders.meets(self, column: Int, needs: Needs) -> Bool {
   opaque

@@ -47,6 +47,8 @@ pub spec fn Part.is_mate_of(self, other: Part) -> Bool {
   @ticket == other.ticket and @slot == other.mate and @mate == other.slot
 }
 
+pub spec fn Part.uses(self, slot: Int) -> Bool { slot == @slot or slot == @mate }
+
 pub inline fn Part.role(self) -> Role {
   if @slot <= @mate { :first } else { :second }
 }
@@ -68,6 +70,10 @@ pub type Places { codes: List<Int> = [], vacant: Worklist = Worklist.new() }
 
 pub spec fn Places.is_claimed(self, slot: Int) -> Bool {
   0 <= slot < @codes.size and not @vacant.contains(slot)
+}
+
+pub spec fn Places.has_same_slots(self, other: Places) -> Bool {
+  @codes.size == other.codes.size and @vacant == other.vacant
 }
 
 pub spec data Spot { area: Area, index: Int }
@@ -92,7 +98,11 @@ pub spec fn Places.is_in(self, slot: Int, area: Area) -> Bool {
   @spot(slot) is some(spot) and spot.area == area
 }
 
-pub fn Places.new() -> Places { Places {} }
+pub fn Places.new() -> Places {
+  claim every slot: Int { not result.is_claimed(slot) }
+
+  Places {}
+}
 
 pub inline fn Places.claim_slot(edit self) -> Size {
   claim not (old self).is_claimed(result)
@@ -118,6 +128,16 @@ pub inline fn Places.vacate(edit self, slot: Size) {
   }
 
   @vacant.add(slot)
+}
+
+pub inline fn Places.vacate_job(edit self, part: Part) {
+  proved require @is_claimed(part.slot) and @is_claimed(part.mate)
+  claim every slot: Int {
+    @is_claimed(slot) == ((old self).is_claimed(slot) and not part.uses(slot))
+  }
+
+  @vacate(part.slot)
+  if part.is_paired() { @vacate(part.mate) }
 }
 
 // A pair's second slot has no place until it's assigned, and an old id mustn't find one there.

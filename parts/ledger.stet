@@ -30,7 +30,29 @@ pub spec fn Ledger.is_sound(self) -> Bool {
     }
 }
 
+pub spec fn Ledger.can_take(self, job: Job) -> Bool {
+  job.ticket > 0
+    and job.slots[0] <= job.slots[1]
+    and (job.has_span(1) or job.has_span(2))
+    and every slot: Size {
+      if @parts.get(slot) is some(part) { not job.has_slot(slot) and part.ticket < job.ticket }
+    }
+}
+
 pub spec fn Ledger.with_job(self, job: Job) -> Ledger {
+  claim every slot: Size {
+    result.parts.get(slot)
+      == if slot == job.slots[0] {
+        job.part(:first)
+      } else if slot == job.slots[1] {
+        job.part(:second)
+      } else {
+        @parts.get(slot)
+      }
+  }
+
+  claim if @is_sound() and @can_take(job) { result.is_sound() and result.has(job) }
+
   Ledger {
     parts: @parts
       .with_entry(job.slots[1], job.part(:second))

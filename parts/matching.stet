@@ -92,11 +92,15 @@ pub spec fn Matching.lacks(self, job: Job) -> Bool {
 }
 
 // Says that the jobs here are the same as before, and that only they and idle workers are changed.
-pub spec fn Matching.is_reshuffle_of(self, before: Matching) -> Bool { @has_gained(before, -1, -1) }
+pub spec fn Matching.is_reshuffle_of(self, before: Matching) -> Bool {
+  @has_gained(before, -1, -1) and @bumped == before.bumped
+}
 
 // Says the same, except that the parts in two slots have been added.
 pub spec fn Matching.has_gained(self, before: Matching, a: Int, b: Int) -> Bool {
-  @board.is_reshuffle_of(before.board)
+  identical(@ledger, before.ledger)
+    and @places.has_same_slots(before.places)
+    and @board.is_reshuffle_of(before.board)
     and (every slot: Size {
       @holds(slot) == (before.holds(slot) or slot == a or slot == b)
     })
@@ -106,7 +110,10 @@ pub spec fn Matching.has_gained(self, before: Matching, a: Int, b: Int) -> Bool 
 }
 
 pub spec fn Matching.is_same_as(self, before: Matching) -> Bool {
-  @board.is_same_as(before.board) and @places == before.places and @bumped == before.bumped
+  identical(@ledger, before.ledger)
+    and @board.is_same_as(before.board)
+    and @places == before.places
+    and @bumped == before.bumped
 }
 
 pub spec fn Matching.has_planned(self, needs: Needs) -> Bool { is_path(@board, needs, @planned) }
@@ -143,12 +150,14 @@ pub proof fn holds_whole_jobs(matching: Matching) {
 
 // Says that nothing has changed that has to do with a job that has started.
 pub spec fn Matching.spares_started(self, before: Matching) -> Bool {
-  @board.is_reshuffle_of(before.board) and @has_same_spots(before)
+  identical(@ledger, before.ledger)
+    and @board.is_reshuffle_of(before.board)
+    and @has_same_spots(before)
 }
 
 // Says that only unstarted jobs have new places, and that no second slot has one in the backlog.
 pub spec fn Matching.has_same_spots(self, before: Matching) -> Bool {
-  every slot: Size {
+  @places.has_same_slots(before.places) and every slot: Size {
     @places.spot(slot) == before.places.spot(slot) or @ledger.allows(slot, @places.spot(slot))
   }
 }
@@ -171,9 +180,38 @@ type Room = found | not_in_reach | nowhere
 
 pub fn Matching.new() -> Matching {
   claim result.is_sound() and result.board.parts.is_empty() and result.bumped.is_empty()
-  claim result.ledger.parts.is_empty()
+  claim result.ledger.parts.is_empty() and every slot: Size { not result.places.is_claimed(slot) }
 
   Matching {}
+}
+
+// The result is good until the slot is used again.
+pub inline fn Matching.pack(edit self, take features: Features, slot: Size) -> Needs {
+  spec spilled = old @board.roster.holders.spilled
+  proved require @is_sound()
+  proved require every other, part in @ledger.parts {
+    other != slot and part.needs.is_kept_in(spilled)
+  }
+
+  claim @is_sound() and result.stands_for(@board.roster.holders.spilled, slot, features)
+  claim holders.keeps_other_slots(@board.roster.holders.spilled, spilled, slot)
+  claim every _, part in @ledger.parts {
+    part.needs.is_kept_in(@board.roster.holders.spilled)
+      and part.needs.is_unchanged(@board.roster.holders.spilled, spilled)
+  }
+
+  needs = @board.pack(features, slot)
+  prove every _, part in @ledger.parts {
+    part.needs.is_unchanged(@board.roster.holders.spilled, spilled)
+  }
+
+  prove every _, part in @ledger.parts {
+    every worker: Int {
+      @board.fits(worker, part.needs) == (old @board).fits(worker, part.needs)
+    }
+  }
+
+  needs
 }
 
 // Adds a worker to the roster. It isn't idle until `set_idle` is called.

@@ -82,6 +82,7 @@ pub spec fn Queue.is_filed_but(self, places: Places, leaving: Int) -> Bool {
 // Says that `places` has the index of each job, and is otherwise as it was.
 pub spec fn Queue.has_filed(self, places: Places, before: Places) -> Bool {
   @is_filed(places)
+    and places.has_same_slots(before)
     and every slot: Size { places.spot(slot) == before.spot(slot) or @has_slot(slot) }
 }
 

@@ -135,6 +135,7 @@ pub spec fn Stranded.has_given_up(
   were: Places,
 ) -> Bool {
   @is_filed(places)
+    and places.has_same_slots(were)
     and are_apart(jobs)
     and (every job in jobs { not @has_slot(job.slots[0]) })
     and (every job: Job { before.has(job) == (@has(job) or jobs.has(job)) })

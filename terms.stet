@@ -1,0 +1,132 @@
+// The terms that a Dispatcher's claims are stated in. None of this exists at run time.
+
+part of dispatcher
+
+// All that callers have passed in, and the workers that each job started on.
+spec data History {
+  features: SpecMap<WorkerId, Features> = SpecMap<WorkerId, Features>(),
+  requests: SpecMap<Ticket, Request> = SpecMap<Ticket, Request>(),
+  crews: SpecMap<Ticket, Crew> = SpecMap<Ticket, Crew>(),
+}
+
+// `slot` is that of the job's id.
+data Request { slot: Size, first: Features, second: Features? }
+
+spec fn History.with_worker(self, worker: WorkerId, has: Features) -> History {
+  History { ..self, features: @features.with_entry(worker, has) }
+}
+
+spec fn History.with_job(self, job: JobId, first: Features, second: Features?) -> History {
+  History {
+    ..self,
+    requests: @requests.with_entry(job.ticket, Request { slot: job.slot, first, second }),
+  }
+}
+
+spec fn History.with_crew(self, ticket: Ticket, crew: Crew) -> History {
+  History { ..self, crews: @crews.with_entry(ticket, crew) }
+}
+
+// Says that nothing in an earlier history has been changed.
+spec fn History.follows(self, earlier: History) -> Bool {
+  (every worker, has in earlier.features { @features.get(worker) == has })
+    and (every ticket, request in earlier.requests { @requests.get(ticket) == request })
+    and every ticket, crew in earlier.crews { @crews.get(ticket) == crew }
+}
+
+// Says that an id came from this dispatcher.
+spec fn History.has_job(self, job: JobId) -> Bool { @requests.get(job.ticket)?.slot == job.slot }
+
+spec fn History.crew_of(self, job: JobId) -> Crew? { @crews.get(job.ticket) }
+
+// Says that a crew has a different worker for each role of a job, with every feature of that role.
+spec fn History.is_fit(self, ticket: Ticket, crew: Crew) -> Bool {
+  request = @requests.get(ticket) else return false
+  @can_do(crew.first, request.first)
+    and if request.second is some(needs) {
+      crew.second is some(worker) and worker != crew.first and @can_do(worker, needs)
+    } else {
+      crew.second is none
+    }
+}
+
+spec fn History.can_do(self, worker: WorkerId, needs: Features) -> Bool {
+  @features.get(worker) is some(has) and every feature: Size {
+    if needs.has(feature) { has.has(feature) }
+  }
+}
+
+spec fn Task.crew(self, worker: WorkerId) -> Crew {
+  if @role is :first {
+    Crew { first: worker, second: @partner }
+  } else {
+    Crew { first: @partner else worker, second: worker }
+  }
+}
+
+spec fn Core.is_unstarted(self, job: JobId) -> Bool {
+  @matching.ledger.parts.get(job.slot) is some(part) and id_of_job(part) == job
+}
+
+spec fn Core.is_waiting(self, job: JobId) -> Bool {
+  @is_unstarted(job) and not @matching.is_seated(job.slot)
+}
+
+spec fn Core.is_running(self, job: JobId) -> Bool {
+  any slot, part in @matching.board.parts { @is_busy(slot) and id_of_job(part) == job }
+}
+
+// The started job that a worker is busy with.
+spec fn Core.job_on(self, worker: WorkerId) -> JobId? {
+  if @has_worker(worker) and @is_busy(worker.slot) {
+    id_of_job(@matching.board.parts[worker.slot])
+  } else {
+    none
+  }
+}
+
+// The unstarted job that's assigned to a worker.
+spec fn Core.job_for(self, worker: WorkerId) -> JobId? {
+  if @has_worker(worker) and @matching.board.is_taken(worker.slot) {
+    id_of_job(@matching.board.parts[worker.slot])
+  } else {
+    none
+  }
+}
+
+// Says that a worker has been given its task by `start`.
+spec fn Core.has_begun(self, worker: WorkerId) -> Bool {
+  @has_worker(worker) and @workers.get(worker.slot)?.state == :running
+}
+
+// Says that if a worker was busy with a job then it still is, and has got at least as far.
+spec fn Core.keeps_job_on(self, before: Core, worker: WorkerId) -> Bool {
+  before.job_on(worker) is none
+    or (@job_on(worker) == before.job_on(worker)
+      and (@has_begun(worker) or not before.has_begun(worker)))
+}
+
+// Says that a job's ending is returned just if it has no workers left.
+spec fn Core.has_reported(self, job: JobId?, ending: Ending?) -> Bool {
+  ending?.job == if job is some(id) and @is_running(id) { none } else { job }
+}
+
+// Says that there's no way to give idle workers to both a job and all those that are assigned.
+spec fn Core.has_no_room_for(self, job: JobId) -> Bool {
+  @matching.ledger.parts.get(job.slot) is some(part)
+    and search.has_no_room(@matching.board, part.needs)
+}
+
+spec fn Core.is_true(self, job: JobId, status: Status) -> Bool {
+  match status {
+    :waiting => @is_waiting(job)
+    :assigned(crew) => @is_unstarted(job)
+      and @history.is_fit(job.ticket, crew)
+      and every worker in [crew.first, crew.second else crew.first] {
+        @job_for(worker) == job and @job_on(worker) is none
+      }
+    :running(crew) | :failing(crew) =>
+      @is_running(job) and @history.crew_of(job) == crew and @history.is_fit(job.ticket, crew)
+    :ended => not @is_unstarted(job) and not @is_running(job)
+  }
+}
