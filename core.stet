@@ -186,7 +186,6 @@ inline fn Core.admit(edit self, job: Job, request: ProofOnly<Request>) {
     @is_unstarted(each) == ((old self).is_unstarted(each) or each == id)
   }
 
-  claim not (old @history).requests.has(job.ticket)
   claim identical(@history, (old @history).with_job(id, request.first, request.second))
   claim job.is_pair() or @matching.is_seated(id.slot) or @has_no_room_for(id)
 
@@ -477,13 +476,21 @@ inline fn crew_with(part: Part, worker: WorkerId, partner: WorkerId) -> Crew {
 fn Core.lacks(self, id: JobId) -> List<Shortage> {
   proved require @is_sound()
   claim if @history.has_job(id) { result.is_empty() != @is_waiting(id) }
+  claim every entry in result { @is_short(id, entry) }
 
   (area, index) = @locate(id) else return []
-  if area is :on_worker {
-    []
-  } else {
-    shortage.shortages(@matching.board, @backlog.job(area, index))
+  if area is :on_worker { return [] }
+  job = @backlog.job(area, index)
+  found = shortage.shortages(@matching.board, job)
+  prove @backlog.has(job) and @matching.ledger.has(job)
+  prove every entry in found { @is_short(id, entry) } by {
+    if @history.requests.get(id.ticket) is some(request) {
+      needs = if entry.role is :first { request.first } else { request.second else request.first }
+      lack_is_true(self, job.part(entry.role).needs, needs, entry.lack)
+    }
   }
+
+  found
 }
 
 inline fn Core.has_worker(self, worker: WorkerId) -> Bool {

@@ -216,6 +216,7 @@ pub fn Dispatcher.status(self, id: JobId) -> Status {
 // is empty only if the job isn't waiting.
 pub fn Dispatcher.lacks(self, id: JobId) -> List<Shortage> {
   claim if @core.history.has_job(id) { result.is_empty() != @core.is_waiting(id) }
+  claim every entry in result { @core.is_short(id, entry) }
 
   @core.lacks(id)
 }

@@ -130,3 +130,32 @@ spec fn Core.is_true(self, job: JobId, status: Status) -> Bool {
     :ended => not @is_unstarted(job) and not @is_running(job)
   }
 }
+
+// Says that a worker has been added, and hasn't withdrawn or failed.
+spec fn Core.is_in_service(self, worker: WorkerId) -> Bool {
+  @workers.get(worker.slot) is some(record)
+    and record.number == worker.number
+    and not record.has_withdrawn
+}
+
+// This doesn't say that the missing features are the fewest, or tell the last two cases apart.
+spec fn Core.is_lacking(self, needs: Features, lack: Lack) -> Bool {
+  is_possible = any worker: WorkerId { @is_in_service(worker) and @history.can_do(worker, needs) }
+  match lack {
+    :any_worker => every worker: WorkerId { not @is_in_service(worker) }
+    :features(missing) => not is_possible and any worker: WorkerId {
+      @is_in_service(worker)
+        and @history.features.get(worker) is some(has)
+        and every feature: Size {
+          missing.has(feature) == (needs.has(feature) and not has.has(feature))
+        }
+    }
+    :another_worker | :idle_worker => is_possible
+  }
+}
+
+spec fn Core.is_short(self, job: JobId, entry: Shortage) -> Bool {
+  request = @history.requests.get(job.ticket) else return false
+  if entry.role is :first { return @is_lacking(request.first, entry.lack) }
+  request.second is some(needs) and @is_lacking(needs, entry.lack)
+}

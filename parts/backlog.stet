@@ -453,6 +453,11 @@ pub fn Backlog.retire(edit self, edit matching: Matching, worker: Size) -> Ticke
     matching.board.idle.contains(other) == (was.idle.contains(other) and other != worker)
   }
 
+  claim every other: Int {
+    matching.board.roster.members.contains(other)
+      == (was.roster.members.contains(other) and other != worker)
+  }
+
   claim every other, part in matching.board.parts {
     was.idle.contains(other) or part == was.parts[other]
   }

@@ -291,6 +291,16 @@ pub fn Roster.rarest_of(self, needs: Needs) -> (Size?, Int) {
 
 // Returns the needs that the closest worker doesn't meet, or none if there are no workers.
 pub fn Roster.fewest_missing(self, needs: Needs) -> Features? {
+  claim if result is some(missing) {
+    any worker, has in @features {
+      @members.contains(worker) and every feature: Size {
+        missing.has(feature) == (needs.has(@holders.spilled, feature) and not has.has(feature))
+      }
+    }
+  } else {
+    @members.is_empty()
+  }
+
   wanted = @holders.unpack(needs)
   var closest: Size? = none, most = -1, wanted_count = 0
   wanted.each(_ => { wanted_count += 1 })
@@ -298,6 +308,12 @@ pub fn Roster.fewest_missing(self, needs: Needs) -> Features? {
   // This counts what 64 workers have at once. Each word has one binary digit of all their counts.
   var digits = List.filled(u64(wanted_count).bit_width(), u64(0))
   for index, members in @members.words {
+    invariant if closest is some(worker) {
+      @members.contains(worker)
+    } else {
+      most == -1 and every worker in 0..64 * index { not @members.contains(worker) }
+    }
+
     if members == 0 { continue }
     digits.fill(0)
     wanted.each(feature => {
@@ -307,10 +323,13 @@ pub fn Roster.fewest_missing(self, needs: Needs) -> Features? {
 
     var best = members, count = 0
     for digit in reverse digits {
+      invariant count >= 0 and best != 0 and (best & members) == best
+
       count = count * 2 + Int((best & digit) != 0)
       if (best & digit) != 0 { best &= digit }
     }
 
+    prove has_bit(members, best.trailing_zeros())
     if count > most {
       (closest, most) = (index * 64 + best.trailing_zeros(), count)
     }

@@ -2,6 +2,7 @@
 
 import ../features { Features }
 import ./board { Board }
+import ./holders { Needs }
 import ./jobs { Job, Role }
 import ./search
 
@@ -15,10 +16,15 @@ pub type Lack =
 pub data Shortage { role: Role, lack: Lack }
 
 pub fn shortages(board: Board, job: Job) -> List<Shortage> {
+  claim not result.is_empty() and every each in result {
+    (each.role is :first or job.is_pair()) and is_true(board, job.part(each.role).needs, each.lack)
+  }
+
   var found = List<Shortage>()
   if lack_of(board, job, :first) is some(lack) { found.push(Shortage { role: :first, lack }) }
   if not job.is_pair() { return found }
-  var second: Lack? = if board.roster.must_share_a_worker(job) {
+  var second: Lack? = if board.roster.can_meet(job.needs[1])
+      and board.roster.must_share_a_worker(job) {
     :another_worker
   } else {
     lack_of(board, job, :second)
@@ -31,6 +37,8 @@ pub fn shortages(board: Board, job: Job) -> List<Shortage> {
 }
 
 fn lack_of(board: Board, job: Job, role: Role) -> Lack? {
+  claim is_true(board, job.part(role).needs, result else :idle_worker)
+
   needs = job.needs[Int(role)]
   if not board.roster.can_meet(needs) {
     missing = board.roster.fewest_missing(needs) else return :any_worker
@@ -39,4 +47,18 @@ fn lack_of(board: Board, job: Job, role: Role) -> Lack? {
 
   // A single-worker job wouldn't be waiting if there were room for it.
   if job.is_pair() and search.has_room_for(board, needs, job.ticket) { none } else { :idle_worker }
+}
+
+pub spec fn is_true(on: Board, needs: Needs, lack: Lack) -> Bool {
+  staff = on.roster
+  is_possible = any worker: Size { staff.members.contains(worker) and staff.fits(worker, needs) }
+  match lack {
+    :any_worker => staff.members.is_empty()
+    :features(missing) => not is_possible and any worker, has in staff.features {
+      staff.members.contains(worker) and every feature: Size {
+        missing.has(feature) == (needs.has(staff.holders.spilled, feature) and not has.has(feature))
+      }
+    }
+    :another_worker | :idle_worker => is_possible
+  }
 }

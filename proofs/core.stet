@@ -27,7 +27,8 @@ spec fn Core.are_workers_sound(self) -> Bool {
     and (every slot, record in @workers {
       @matching.board.idle.contains(slot) == (record.state is :idle)
         and not (record.state is :idle and record.has_withdrawn)
-        and (record.state is :gone or @has_true_features(slot))
+        and @has_true_features(slot)
+        and @matching.board.roster.members.contains(slot) != record.has_withdrawn
     })
     and every at, slot in @vacant_workers {
       slot < @workers.size
@@ -237,4 +238,25 @@ proof fn assigned_is_fit(core: Core, slot: Size, other: Size) {
   prove core.matching.board.fits(other, core.matching.board.parts[other].needs)
     and core.matching.ledger.has_part(core.matching.board.parts[other])
   prove core.has_true_features(slot) and core.has_true_features(other)
+}
+
+proof fn lack_is_true(core: Core, packed: Needs, needs: Features, lack: Lack) {
+  require core.are_workers_sound() and shortage.is_true(core.matching.board, packed, lack)
+  require every feature: Size { packed.has(core.spilled(), feature) == needs.has(feature) }
+  claim core.is_lacking(needs, lack)
+
+  roster = core.matching.board.roster
+  prove every worker: WorkerId {
+    if core.is_in_service(worker) {
+      roster.members.contains(worker.slot)
+        and core.history.features.get(worker) == roster.features.get(worker.slot)
+        and core.history.can_do(worker, needs) == roster.fits(worker.slot, packed)
+    }
+  }
+
+  prove every slot, record in core.workers {
+    if roster.members.contains(slot) {
+      core.is_in_service(WorkerId { slot, number: record.number })
+    }
+  }
 }
