@@ -25,6 +25,10 @@ pub port type Pool<Order: Copy + Owned> {
   served: Set<WorkerId> = Set(),
   dorm: Dorm = Dorm.new(),
 }
+  // No call lets the lock go while a wake is owed and no thread is on its way to send it.
+  claim every pub method {
+    if (old @dorm).is_attended() { @dorm.is_attended() }
+  }
 
 // The threads that wait for reports share one bed. Each worker has its own, so that a job wakes
 // only the threads it needs.
