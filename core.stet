@@ -34,9 +34,7 @@ fn Core.add_worker(edit self, take has: Features) -> WorkerId {
   claim identical(@history, (old @history).with_worker(result, has))
 
   worker = @enroll(has)
-  spec before = self
   @backlog.welcome(edit @matching, worker.slot)
-  proof after_reshuffle(before, self)
   @relieve(worker.slot)
   worker
 }
@@ -58,10 +56,7 @@ fn Core.enroll(edit self, take has: Features) -> WorkerId {
   worker = @id_of(slot)
   @history = proof_only(@history.with_worker(worker, has))
   @matching.enroll(slot, has)
-  prove @are_unstarted_sound()
   prove @are_workers_sound()
-  prove @keeps_busy_workers(old self, -1)
-  proof started_stay_sound(old self, self)
   worker
 }
 
@@ -92,9 +87,6 @@ fn Core.retire(edit self, slot: Size) -> Ticket? {
   unassigned = @backlog.retire(edit @matching, slot)
   @workers[slot].has_withdrawn = true
   if @workers[slot].state is :idle { @workers[slot].state = :gone }
-  prove @are_unstarted_sound()
-  prove @are_workers_sound()
-  prove @keeps_busy_workers(old self, -1)
   proof started_stay_sound(old self, self)
   unassigned
 }
@@ -112,10 +104,6 @@ fn Core.report_failure(edit self, worker: WorkerId) -> Ending? {
   if not @has_worker(worker) { return none }
   partner = @busy_partner(worker.slot)
   ending = @end_task(worker.slot, has_failed: true)
-  prove @keeps_busy_workers(old self, worker.slot) and (old self).is_let_off(worker.slot, worker)
-  prove if partner is some(slot) and @workers[slot].state is :called {
-    (old self).is_let_off(slot, worker)
-  }
 
   // A partner that hasn't begun is let off, so that it doesn't run half of the job alone.
   if partner is some(slot) and @workers[slot].state is :called { @end_task(slot) } else { ending }
@@ -157,8 +145,6 @@ inline fn Core.claim_slot(edit self) -> Size {
   slot = @matching.places.claim_slot()
   @matching.places.unset(slot)
   proof backlog.ignores_other_slots(@backlog, old @matching, @matching)
-  prove @are_unstarted_sound()
-  proof started_stay_sound(old self, self)
   slot
 }
 
@@ -169,7 +155,6 @@ inline fn Core.pack(edit self, take features: Features, slot: Size) -> Needs {
 
   needs = @matching.pack(features, slot)
   prove @are_unstarted_sound()
-  proof started_stay_sound(old self, self)
   needs
 }
 
@@ -342,7 +327,6 @@ inline fn Core.begin(edit self, slot: Size) {
       == (old @workers).with_item_at(slot, WorkerRecord { ..(old @workers)[slot], state: :running })
 
   @workers[slot].state = :running
-  prove every each: Int { @is_busy(each) == (old self).is_busy(each) }
 }
 
 inline fn Core.finish(edit self, worker: WorkerId) -> Ending? fails WorkerError {
@@ -399,7 +383,6 @@ inline fn Core.leave_job(edit self, slot: Size, has_failed: Bool) -> Ending? {
     @matching.places.vacate_job(part)
   }
 
-  proof backlog.ignores_other_slots(@backlog, old @matching, @matching)
   prove @are_unstarted_sound()
   prove @are_workers_sound()
   prove @keeps_busy_workers(old self, slot)
@@ -407,7 +390,6 @@ inline fn Core.leave_job(edit self, slot: Size, has_failed: Bool) -> Ending? {
     if @is_busy(each) { (old self).is_task_sound(each) and @is_task_sound(each) }
   }
 
-  prove @are_started_sound()
   if partner is none { ending } else { none }
 }
 
@@ -439,7 +421,6 @@ inline fn Core.relieve(edit self, slot: Size) {
   @matching.set_idle(slot)
   prove @are_unstarted_sound()
   prove @are_workers_sound()
-  prove @keeps_busy_workers(old self, -1)
   proof started_stay_sound(old self, self)
   spec before = self
   @backlog.offer(edit @matching, slot)

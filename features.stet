@@ -79,7 +79,6 @@ pub fn Features.without(self, other: Features) -> Features {
   var rest = Features.of_mask(0)
   for number in @walk() {
     invariant every n: Size { rest.has(n) == (_rest.has_passed(n) and not other.has(n)) }
-    invariant _rest.features == self
 
     if not other.has(number) { rest.add(number) }
   }

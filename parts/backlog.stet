@@ -203,7 +203,6 @@ inline fn Backlog.file(edit self, edit places: Places, roster: Roster, job: Job)
     }
   }
 
-  prove @has(job) and @singles.is_filed(places) and @pairs.is_filed(places)
   prove @stranded.is_filed(places) and @lines.is_filed(places)
 }
 
@@ -226,7 +225,6 @@ pub inline fn Backlog.remove(edit self, edit matching: Matching, area: Area, ind
 
   proof waiting_is_not_held(self, matching, -1)
   job = @job(area, index)
-  prove @has(job)
   if area is :among_singles {
     @remove_single(edit matching.places, matching.board.roster, index)
   } else {
@@ -331,10 +329,6 @@ inline fn dequeue<span>(
         == (((old from).has(each) and each != (old from).job_at(index)) or (old aside).has(each))
     }
 
-    invariant every slot: Size {
-      places.spot(slot) == (old places).spot(slot) or stays(old from, index, slot)
-    }
-
     aside.add(edit places, roster, job)
   }
 }
@@ -357,7 +351,6 @@ fn Backlog.line_up_pairs(edit self, edit places: Places, roster: Roster) {
   @pairs.each(pair => {
     invariant every slot in @repeats { @pairs.has_slot(slot) }
 
-    prove @pairs.has(pair)
     if not @kinds_seen.add(kind_of(roster.holders, pair)) { @repeats.push(pair.slots[0]) }
   })
 
@@ -373,10 +366,8 @@ fn Backlog.line_up(edit self, edit places: Places, roster: Roster, slot: Size) {
   proved require @is_filed(places) and @has_slot(slot)
   claim @has_removed(none, places, old self, old places) and identical(@singles, old @singles)
 
-  proof places_are_true(self, places)
   (:among_pairs, index) = places.get(slot) else return  // It has just been stranded.
   pair = @pairs.job(index)
-  prove @pairs.job_at(index) == pair and @has(pair)
   @remove_pair(edit places, roster, index)
   @put_in_line(edit places, kind_of(roster.holders, pair), pair)
 }
@@ -583,18 +574,12 @@ pub fn Backlog.offer(edit self, edit matching: Matching, worker: Size) {
 
   proof same_jobs(old self, old matching, self, matching)
   if may_fit_a_pair(matching) and @place_oldest_pair(edit matching, 0, single) is not none {
-    spec placed = matching
     bumped = @take_back_bumped(edit matching)
-    proof spots_stay_the_same(old matching, placed, matching)
-    spec unsettled = matching
-    prove matching.spares_started(old matching)
     if bumped is some(pair) { @settle(edit matching, pair) }
-    proof spots_stay_the_same(old matching, unsettled, matching)
   } else if single is some(Pick { index, .. }) {
     @place_single(edit matching, index, if is_direct { worker } else { none })
   }
 
-  prove matching.spares_started(old matching)
   spec before = matching
   matching.spare_rarer_than(worker)
   proof after_placing(self, before, matching, -1, -1)
@@ -676,8 +661,6 @@ fn Backlog.take_back_bumped(edit self, edit matching: Matching) -> Ticket? {
 
   var oldest: Ticket? = none
   loop {
-    invariant @is_sound(matching) and matching.has_same_spots(old matching)
-
     proof waiting_is_not_held(self, matching, -1)
     job = matching.next_bumped() else return oldest
     @add(edit matching, job)
@@ -717,7 +700,6 @@ inline fn Backlog.oldest_single_for(edit self, roster: Roster, worker: Size) -> 
     lanes = @singles.block(pass.position).lanes_for(holders, worker)
     if lanes != 0 {
       lane = lanes.trailing_zeros()
-      prove has_bit(lanes, lane)
       proof if @singles.job_in_lane(pass.position, lane) is some(job) {
         rows_agree(roster, job.needs[0])
       }
@@ -745,12 +727,9 @@ fn Backlog.oldest_single_reaching(edit self, edit matching: Matching, worker: Si
 
   var pass = Pass.new(@singles.start)
   while pass.position < @singles.end() {
-    invariant @has_only_looked(matching, old self, old matching)
-
     var lanes =
       @singles.hopeful(matching.board.roster.holders, pass.position, matching.search.usable)
     while lanes != 0 {
-      invariant @has_only_looked(matching, old self, old matching)
       invariant @singles.has_jobs_in(pass.position, lanes)
 
       lane = take_lowest(edit lanes)
@@ -780,11 +759,8 @@ fn Backlog.oldest_single(edit self, edit matching: Matching, after: Ticket) -> P
   @open.copy_from(matching.board.idle)
   var pass = Pass.new(@singles.position_of(after + 1))
   while pass.position < @singles.end() {
-    invariant @has_only_looked(matching, old self, old matching)
-
     var lanes = @singles.hopeful(matching.board.roster.holders, pass.position, @open)
     while lanes != 0 {
-      invariant @has_only_looked(matching, old self, old matching)
       invariant @singles.has_jobs_in(pass.position, lanes)
 
       lane = take_lowest(edit lanes)

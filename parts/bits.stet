@@ -124,10 +124,6 @@ pub spec fn Bits.is_part_of(self, other: Bits) -> Bool {
 
 pub proof fn has_a_member(set: Bits) {
   claim if set.words.any(word => word != 0) { not set.is_empty() }
-
-  if set.words.find_where(word => word != 0) is some(index) {
-    prove set.contains(64 * index + set.words[index].trailing_zeros())
-  }
 }
 
 pub fn Bits.first(self) -> Size? {
@@ -176,8 +172,6 @@ pub Walk is Iterator {
     }
 
     while @rest == 0 {
-      invariant every member: Int { @has_passed(member) == (old self).has_passed(member) }
-
       @rest = try @set.words.get(@end)
       @end += 1
     }

@@ -65,7 +65,6 @@ pub fn Board.enroll(edit self, worker: Size, take features: Features) {
   @roster.add(worker, features)
   @parts.grow_to(worker + 1, no_part)
   @idle.widen(@roster.holders.width)
-  proof retally(old @idle, old @parts, @idle, @parts, worker, old @parts.size)
 }
 
 pub spec fn Board.has_enrolled(self, before: Board, worker: Size, features: Features) -> Bool {
@@ -191,7 +190,6 @@ pub inline fn Board.pack(edit self, take features: Features, slot: Size) -> Need
 pub inline fn Board.can_run(self, worker: Size, needs: Needs) -> Bool {
   claim if worker < @parts.size { result == @fits(worker, needs) }
 
-  proof roster.rows_agree(@roster, needs)
   @roster.holders.can_run(worker, needs)
 }
 

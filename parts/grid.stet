@@ -87,7 +87,6 @@ inline fn Grid.transpose_strip<n>(edit self, at: Size) {
   claim @is_transposed(old self, at, at + n)
 
   @swap_digits<n, 8>(at)
-  spec halfway = self
   @swap_digits<n, 1>(at)
   prove every row in 0..64 {
     every i in 0..@width {
@@ -100,8 +99,6 @@ inline fn Grid.transpose_strip<n>(edit self, at: Size) {
   } by {
     (r, b) = (with_digit<1>(row, k), with_digit<1>(k, row))
     prove 0 <= r < 64 and 0 <= b < 64 and with_digit<8>(r, b) == k and with_digit<8>(b, r) == row
-    prove halfway.is_swapped<8>(old self, r, at, at + n)
-    prove has_bit(@cell(row, i), k) == has_bit(halfway.cell(r, i), b)
   }
 }
 
@@ -183,11 +180,9 @@ inline fn swap_among<n, unit>(edit rows: [[u64; n]; 8]) {
   } by {
     (r2, k2) = source<unit, 4>(r, k)
     (r1, k1) = source<unit, 2>(r2, k2)
-    (r0, k0) = source<unit, 1>(r1, k1)
     three_rounds<unit>(r, k)
     prove has_bit(rows[r][i], k) == has_bit(second[r2][i], k2)
     prove has_bit(second[r2][i], k2) == has_bit(first[r1][i], k1)
-    prove has_bit(first[r1][i], k1) == has_bit((old rows)[r0][i], k0)
   }
 }
 
@@ -205,8 +200,6 @@ proof fn three_rounds<unit>(r: Int, k: Int) {
   spec second = source<unit, 4>(r, k)
   spec first = source<unit, 2>(second.0, second.1)
   claim source<unit, 1>(first.0, first.1) == (k / unit % 8, with_digit<unit>(k, r * unit))
-
-  cases r
 }
 
 inline fn swap_round<n, unit, step>(edit rows: [[u64; n]; 8]) {
@@ -250,11 +243,7 @@ inline fn swap_halves<n, unit, step>(a: [u64; n], b: [u64; n]) -> ([u64; n], [u6
   }
 
   var low = a, high = b
-  for i in 0..n {
-    invariant every j in 0..i { are_swapped<unit, step>(low[j], high[j], a[j], b[j]) }
-
-    (low[i], high[i]) = swap_words<unit, step>(a[i], b[i])
-  }
+  for i in 0..n { (low[i], high[i]) = swap_words<unit, step>(a[i], b[i]) }
 
   (low, high)
 }

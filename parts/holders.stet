@@ -188,10 +188,6 @@ pub fn Holders.widen(edit self, width: Size) {
     }
   }
 
-  prove every row: Size {
-    every index in 0..@width { row < 256 * down or @word_at(row, index) == 0 }
-  }
-
   (@slabs, @slabs_across, @width) = (slabs, across, width)
   prove every row: Int {
     every index in 0..2 * width {
@@ -207,9 +203,6 @@ pub fn Holders.widen(edit self, width: Size) {
   }
 
   prove every feature: Size { Gaps {}.agree(feature, false) }
-  prove every worker in 0..64 * @width { @has_true_gaps(worker) } by {
-    if worker < 64 * old @width { prove (old self).has_true_gaps(worker) }
-  }
 }
 
 spec fn blank_word(row: Int) -> u64 {
@@ -264,7 +257,6 @@ pub fn Holders.add(edit self, worker: Size, features: Features) {
 
   var gaps = @gaps.get(worker) else Gaps {}
   for feature in features.walk() {
-    invariant _rest.features == features and @has_everybody()
     invariant every column: Int {
       every each: Size {
         @has(column, each)
@@ -279,11 +271,6 @@ pub fn Holders.add(edit self, worker: Size, features: Features) {
     spec before = @slabs
     size = (row_of(feature) / 256 + 1) * @slabs_across
     if @slabs.size < size { @slabs.grow_to(size, [[0; vector]; 256]) }
-    prove every row: Int {
-      every index: Int {
-        @word_at(row, index) == word_in(before, @slabs_across, row, index)
-      }
-    }
 
     store_bit(edit @slabs, @slabs_across, row_of(feature), worker, true)
     prove every column: Int {
@@ -300,16 +287,6 @@ pub fn Holders.add(edit self, worker: Size, features: Features) {
 
   @gaps.grow_to(worker + 1, Gaps {})
   @gaps[worker] = gaps
-  prove every other: Size {
-    @gaps_of(other) == if other == worker { gaps } else { (old self).gaps_of(other) }
-  }
-
-  prove every feature: Size { @gaps_of(worker).agree(feature, @has(worker, feature)) }
-  prove every other in 0..64 * @width {
-    every feature: Size {
-      other == worker or @has(other, feature) == (old self).has(other, feature)
-    }
-  }
 }
 
 inline fn close_gap(edit gaps: [u8; 16], row: Size) {
@@ -410,17 +387,6 @@ pub fn Holders.remove(edit self, worker: Size, features: Features) {
   }
 
   @gaps[worker] = Gaps {}
-  prove every feature: Size { not @has(worker, feature) and Gaps {}.agree(feature, false) }
-  prove every other: Size {
-    @gaps_of(other) == if other == worker { Gaps {} } else { (old self).gaps_of(other) }
-  }
-
-  prove every feature: Size { @gaps_of(worker).agree(feature, @has(worker, feature)) }
-  prove every other in 0..64 * @width {
-    every feature: Size {
-      other == worker or @has(other, feature) == (old self).has(other, feature)
-    }
-  }
 }
 
 // Sets the half of a feature's row that's by rank. Some worker must have had the feature.
@@ -480,9 +446,7 @@ pub inline fn Holders.pack(edit self, take features: Features, slot: Size) -> Ne
   }
 
   var low = features.word(0), middle = features.word(1), rows = [u8(0); 4]
-  prove every feature in 0..128 { features.has(feature) == is_among(low, middle, feature) }
   for index in 0..4 {
-    invariant every row in rows { row <= everybody }
     invariant every feature in 0..128 {
       features.has(feature)
         == (is_among(low, middle, feature) or any i in 0..index { rows[i] == feature })
@@ -492,8 +456,6 @@ pub inline fn Holders.pack(edit self, take features: Features, slot: Size) -> Ne
   }
 
   if (low | middle) == 0 and features.word_count() == 2 {
-    prove low == 0 and middle == 0
-    prove every feature: Size { feature < 128 or not features.has(feature) }
     Needs.of_rows(rows)
   } else {
     @spill(features, slot)
@@ -587,7 +549,6 @@ simd fn Holders.spilled_word(self, needs: Needs, index: Size) -> u64 {
 
   var able = u64.max_value()
   for feature in @spilled[-1 - needs.code].walk() {
-    invariant _rest.features == @spilled[-1 - needs.code]
     invariant index >= 2 * @width or every k in 0..64 {
       has_bit(able, k) == every done: Size {
         if _rest.has_passed(done) { @has(64 * index + k, done) }
@@ -655,7 +616,6 @@ simd fn Holders.spilled_words(self, needs: Needs, at: Size) -> [u64; vector] {
 
   var able = [u64.max_value(); vector]
   for feature in @spilled[-1 - needs.code].walk() {
-    invariant _rest.features == @spilled[-1 - needs.code]
     invariant every i in 0..vector {
       every k in 0..64 {
         has_bit(able[i], k) == every done: Size {
@@ -741,9 +701,6 @@ fn Holders.fold(self, needs: Needs) -> [u8; 4] {
 
   var rows = [u8(everybody); 4]
   for feature in @spilled[-1 - needs.code].walk() {
-    invariant _rest.features == @spilled[-1 - needs.code]
-    invariant every row in rows { row <= everybody and is_remainder_of(@spilled, needs, row) }
-
     rows = [rows[1], rows[2], rows[3], u8(feature % 128)]
   }
 
@@ -842,15 +799,7 @@ simd fn Lanes.clear_of(self, gaps: [u8; 16]) -> u64 {
       (missing[lane] == 0) == every i in 0..index { not is_gap(gaps, @rows[i][lane]) }
     }
 
-    spec before = missing
-    for k in 0..64 {
-      invariant every lane in 0..64 {
-        (missing[lane] != 0)
-          == (before[lane] != 0 or (lane < k and is_gap(gaps, @rows[index][lane])))
-      }
-
-      missing[k] |= gap_at(gaps, @rows[index][k])
-    }
+    for k in 0..64 { missing[k] |= gap_at(gaps, @rows[index][k]) }
   }
 
   var found: u64 = 0
@@ -917,12 +866,6 @@ proof fn able_word(holders: Holders, needs: Needs, among: Bits, half: Int, index
   }
 
   claim holders.has_able(needs, among, half, index) == (found != 0)
-
-  prove every member in 64 * index..64 * index + 64 {
-    holders.is_able(needs, among, half, member) == has_bit(found, member % 64)
-  }
-
-  prove found == 0 or holders.is_able(needs, among, half, 64 * index + found.trailing_zeros())
 }
 
 // Has a bit for each of the next 64 words of `among`, set if a worker in it meets the needs.
@@ -959,18 +902,10 @@ simd fn Holders.touched(self, needs: Needs, among: Bits, from: Size, half: Size)
       has_bit(found, k) == (k < vector and @has_able(needs, among, half, at + k))
     }
 
-    proof shifted_in(touched, found, at - from)
     touched |= found <<% (at - from)
   }
 
   touched
-}
-
-proof fn shifted_in(word: u64, part: u64, shift: Int) {
-  require 0 <= shift < 64
-  claim every k in 0..64 {
-    has_bit(word | (part <<% shift), k) == (has_bit(word, k) or has_bit(part, k - shift))
-  }
 }
 
 // Returns one word of the members of `among` that meet some needs.
@@ -984,7 +919,6 @@ inline fn Holders.able_in(self, needs: Needs, among: Bits, half: Size, index: Si
 
   able = @word(needs, half + index)
   found = able & among.words[index]
-  proof able_word(self, needs, among, half, index, able)
   found
 }
 

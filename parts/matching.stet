@@ -131,8 +131,6 @@ pub proof fn stays_sound(before: Matching, now: Matching) {
   }
 
   claim now.is_sound() and every slot: Size { now.holds(slot) == before.holds(slot) }
-
-  prove every slot: Size { now.is_seated(slot) == before.is_seated(slot) }
 }
 
 pub proof fn holds_whole_jobs(matching: Matching) {
@@ -319,7 +317,6 @@ pub inline fn Matching.place_arrival(edit self, job: Job) -> Bool {
     return true
   }
 
-  proof no_free_no_room(@board, job.needs[0])
   if @board.taken_count == 0 or not @plan(part.needs, part.ticket) { return false }
   @carry_out(part)
   true
@@ -332,6 +329,8 @@ proof fn no_free_no_room(on: Board, needs: Needs) {
 
   board.counts_are_true(on)
   if on.free_count <= 0 { search.crowd_has_no_room(on, needs, Bits { words: [] }) }
+
+  // With no worker taken, the crowd is empty, and so has no worker for the new part.
   if on.taken_count == 0 and on.has_none_free_for(needs) {
     search.crowd_has_no_room(on, needs, on.idle)
   }
@@ -411,7 +410,6 @@ inline fn shift(edit on: Board, edit stuck: Search, path: [Size], edit in_hand: 
   claim has_shifted(on, old on, path, old in_hand, in_hand)
 
   for at, worker in path {
-    invariant stuck.is_sound(on) and on.roster.has_same_staff(old on.roster)
     invariant is_shifted(on.parts, old on.parts, path, old in_hand, at)
     invariant in_hand == if at == 0 { old in_hand } else { (old on.parts)[path[at - 1]] }
 
@@ -447,13 +445,8 @@ proof fn after_shift(on: Board, before: Board, path: [Size], given: Part) {
   prove all_fit(on)
   prove has_no_repeats(on)
   prove taken.ticket == 0 or is_new_to(on, taken)
-  prove is_on(on, given)
   prove every at in 0..path.size - 1 {
     on.parts[path[at + 1]] == before.parts[path[at]] and is_on(on, before.parts[path[at]])
-  }
-
-  prove every worker, part in before.parts {
-    if before.is_taken(worker) and part != taken { is_on(on, part) }
   }
 
   prove every worker, part in on.parts {
@@ -478,7 +471,6 @@ fn unshift(
   claim stuck.is_sound(on) and on.roster.has_same_staff(old on.roster) and on.parts == before
 
   for at in reverse 0..path.size {
-    invariant stuck.is_sound(on) and on.roster.has_same_staff(old on.roster)
     invariant is_shifted(on.parts, before, path, given, at)
     invariant at == 0 or in_hand == before[path[at - 1]]
 
@@ -718,11 +710,7 @@ inline fn Matching.record_moves(edit self, which: Which) {
     and every worker in @path_of(which) { @board.is_taken(worker) }
   claim @has_recorded(old self, @path_of(which))
 
-  for at in 0..@path_of(which).size {
-    invariant @has_recorded(old self, @path_of(which)[..at])
-
-    @record_move(@path_of(which)[at])
-  }
+  for at in 0..@path_of(which).size { @record_move(@path_of(which)[at]) }
 }
 
 spec fn Matching.has_recorded(self, before: Matching, workers: [Size]) -> Bool {
@@ -782,10 +770,7 @@ inline fn Matching.bump_both(edit self, a: Part, b: Part) {
 
   claim if a.ticket == 0 and b.ticket == 0 { @bumped == old @bumped }
 
-  if a.ticket != 0 and a.ticket == b.ticket {
-    prove a.mate == b.slot and @ledger.has(a.join(b))
-    return @bumped.push(a.join(b))
-  }
+  if a.ticket != 0 and a.ticket == b.ticket { return @bumped.push(a.join(b)) }
 
   if a.ticket != 0 { @bump(a, proof_only(b)) }
   if b.ticket != 0 { @bump(b, proof_only(no_part)) }

@@ -192,15 +192,11 @@ fn Queue.insert(edit self, edit places: Places, holders: Holders, entry: Entry) 
   @empty_out(position, proof_only(places))
   spec emptied = @entries
   @entries.insert(@entries.partition_point(other => other.job.ticket < ticket), entry)
-  prove every job: Job {
-    has_entry(@entries, job) == (has_entry(emptied, job) or job == entry.job)
-  }
 
   prove every each in emptied {
     (old self).has(each.job) and each.job.slots[0] != entry.job.slots[0]
   }
 
-  prove @can_take(@entries)
   @refill(edit places, holders, position)
 }
 
@@ -232,7 +228,6 @@ inline fn Queue.revive(edit self, edit places: Places, position: Size, job: Job)
   prove @job_at(id * 64 + lane) is none by { prove not @has(job) }
   @blocks[id].waiting |= lanes_of_job(lane, span)
   places.set(job.slots[0], @area(), id * 64 + lane)
-  prove @blocks[id].is_sound(span)
   prove every index: Size {
     @job_at(index) == if index == id * 64 + lane { job } else { (old self).job_at(index) }
   }
@@ -252,7 +247,6 @@ inline fn Queue.refill(edit self, edit places: Places, holders: Holders, positio
   is_split = @entries.size * span > 64
   if is_split { @order.insert(position + 1, @new_block()) }
   for index in 0..@entries.size {
-    invariant @has_filed(places, old places)
     invariant every job: Job {
       @has(job) == ((old self).has(job) or has_entry(@entries[..index], job))
     }
@@ -322,9 +316,6 @@ fn Queue.empty_out(edit self, position: Size, places: ProofOnly<Places>) {
     prove @has(entry.job)
     spec before = self
     @strike(index, places)
-    prove every slot: Int {
-      if @has_slot(slot) { before.has_slot(slot) }
-    }
 
     prove not @has_slot(entry.job.slots[0]) and before.has_slot(entry.job.slots[0])
     @entries.push(entry)
@@ -416,7 +407,6 @@ inline fn Queue.merge(
   }
 
   for index in 0..@entries.size {
-    invariant @has_filed(places, old places) and are_apart(@dropped)
     invariant every job in @dropped {
       not @has_slot(job.slots[0]) and has_entry(@entries[..index], job)
     }
@@ -502,8 +492,6 @@ pub fn Queue.welcome(edit self, holders: Holders, worker: Size) {
   @bookmarks.grow_to(max(@bookmarks.size, worker + 1), 0)
   @bookmarks[worker] = 0
   for position in @start..@end() {
-    invariant @has_same_jobs(old self)
-
     if @block(position).tickets[0] > @reach { break }
     @blocks[@order[position]].welcome(holders, worker)
   }

@@ -140,10 +140,8 @@ pub fn Ranking.recount(edit self, feature: Size, change: Int) {
   }
 
   @counts.grow_to(max(@counts.size, feature + 1), 0)
-  prove every other: Size { (@counts.get(other) else 0) == (old self).count_of(other) }
   if @counts[feature] > 0 { remove_feature(edit @rarest_first, @counts, feature) }
   @counts[feature] += change
-  prove is_by_rarity(@rarest_first, @counts)
   if @counts[feature] > 0 { insert_feature(edit @rarest_first, @counts, feature) }
   @go_stale()
 }
@@ -156,9 +154,6 @@ pub fn Ranking.recount_all(edit self, features: Features, change: Int) {
   }
 
   for each in features.walk() {
-    invariant _rest.features == features
-    invariant @is_stale
-      or (not old @is_stale and every feature: Size { not _rest.has_passed(feature) })
     invariant every feature: Size {
       @count_of(feature)
         == (old self).count_of(feature) + if _rest.has_passed(feature) { change } else { 0 }
@@ -175,7 +170,6 @@ fn position_of(features: [Size], counts: [Size], feature: Size) -> Size {
 
   count = counts[feature]
   position = features.partition_point(other => (counts[other], other) < (count, feature))
-  prove position == 0 or is_rarer(counts, features[position - 1], feature)
   prove position == features.size or not is_rarer(counts, features[position], feature)
   position
 }
@@ -188,7 +182,6 @@ fn remove_feature(edit features: List<Size>, counts: [Size], feature: Size) {
   }
 
   position = position_of(features, counts, feature)
-  prove position < features.size and features[position] == feature
   _ = features.remove(position)
 }
 
@@ -278,7 +271,6 @@ fn Ranking.sift_free(self, holders: Holders, idle: Bits, needs: Needs) -> Size? 
   holders.add_able(needs, edit able)
   able.keep_only(idle)
   for rank in @taken.walk() {
-    invariant _rest.set == @taken
     invariant every worker: Int {
       is_done = @rank_of.get(worker) is some(its) and _rest.has_passed(its)
       able.contains(worker)
@@ -318,7 +310,6 @@ fn Ranking.sift(self, holders: Holders, edit workers: Bits, keeps_rarest: Bool) 
       invariant any_kept == 0 or (0 <= found < min(at, kept.words.size) and kept.words[found] != 0)
 
       for k, having in holders.piece(feature, at) {
-        invariant kept.is_part_of(old workers)
         invariant any_kept == 0
           or (0 <= found < min(at + k, kept.words.size) and kept.words[found] != 0)
 
@@ -436,8 +427,6 @@ fn Ranking.refresh(edit self, edit holders: Holders) {
     }
 
     features = @rarest_first[64 * number..min(64 * number + 64, @rarest_first.size)]
-    prove has_key_words(@keys[number], old holders, features)
-    spec before = holders
     reorder(@keys[number], @ranked, edit @scratch)
     set_ranks(edit holders, @scratch, features)
     prove every at, feature in features {
@@ -448,34 +437,10 @@ fn Ranking.refresh(edit self, edit holders: Holders) {
       prove @ranked[rank].worker == worker
       prove holders.has(64 * holders.width + rank, feature)
         == has_bit(@scratch.cell(63 - at, rank / 64), rank % 64)
-      prove has_bit(@scratch.cell(63 - at, rank / 64), rank % 64)
-        == has_bit(@keys[number].cell(worker % 64, worker / 64), 63 - at)
-      prove has_bit(@keys[number].cell(worker % 64, worker / 64), 63 - at)
-        == (old holders).has(worker, feature)
     }
-
-    prove every feature in features { is_ranked(holders, @rank_of, feature) }
-    prove every feature: Size {
-      if is_ranked(before, @rank_of, feature) { is_ranked(holders, @rank_of, feature) }
-    } by {
-      cases features.has(feature)
-    }
-
-    prove every at, feature in @rarest_first {
-      if 64 * number <= at < 64 * number + 64 { feature == features[at - 64 * number] }
-    }
-  }
-
-  prove every feature: Size { is_ranked(holders, @rank_of, feature) } by {
-    if not @rarest_first.has(feature) { unheld_is_ranked(holders, @rank_of, @counts, feature) }
   }
 
   @is_stale = false
-}
-
-proof fn unheld_is_ranked(holders: Holders, rank_of: [Size], counts: [Size], feature: Size) {
-  require are_in_step(holders, rank_of, counts, true) and (counts.get(feature) else 0) == 0
-  claim is_ranked(holders, rank_of, feature)
 }
 
 // Turns a word of each worker's key into rows that are numbered by rank.
@@ -488,13 +453,7 @@ fn reorder(keys: Grid, ranked: [Ranked], edit rows: Grid) {
     }
   }
 
-  for rank, each in ranked {
-    invariant every r in 0..rank {
-      rows.cell(r % 64, r / 64) == keys.cell(ranked[r].worker % 64, ranked[r].worker / 64)
-    }
-
-    rows.set_word_of(rank, keys.word_of(each.worker))
-  }
+  for rank, each in ranked { rows.set_word_of(rank, keys.word_of(each.worker)) }
 
   rows.transpose()
 }
@@ -507,12 +466,7 @@ fn set_ranks(edit holders: Holders, rows: Grid, features: [Size]) {
   claim holders.is_same_by_slot(old holders)
   claim has_ranks(holders, old holders, rows, features, features.size)
 
-  for index, feature in features {
-    invariant holders.is_same_by_slot(old holders)
-    invariant has_ranks(holders, old holders, rows, features, index)
-
-    holders.set_ranks(feature, rows.row(63 - index))
-  }
+  for index, feature in features { holders.set_ranks(feature, rows.row(63 - index)) }
 }
 
 spec fn has_ranks(
@@ -552,11 +506,6 @@ fn Ranking.make_keys(edit self, holders: Holders) {
   @keys.truncate(count)
   while @keys.size < count { @keys.push(Grid.new(holders.width)) }
   for number in 0..count {
-    invariant every grid in @keys { grid.width == holders.width }
-    invariant every n in 0..number {
-      has_key_words(@keys[n], holders, @rarest_first[64 * n..min(64 * n + 64, @rarest_first.size)])
-    }
-
     make_key_words(
       edit @keys[number],
       holders,
@@ -592,8 +541,6 @@ fn make_key_words(edit grid: Grid, holders: Holders, features: [Size]) {
   claim has_key_words(grid, holders, features)
 
   for index in 0..64 {
-    invariant has_rows(grid, holders, features, index, 0)
-
     for number in 0..holders.width.ceil_div(vector) {
       invariant has_rows(grid, holders, features, index, number * vector)
 
@@ -616,38 +563,14 @@ fn Ranking.sort(edit self) {
   claim @has_same_workers(old self)
 
   for rank in 0..@ranked.size {
-    invariant every r, each in @ranked { each.worker == (old @ranked)[r].worker }
-
     @ranked[rank].top = if @keys.is_empty() { 0 } else { @keys[0].word_of(@ranked[rank].worker) }
   }
 
-  prove has_each_once(@ranked)
-  spec unsorted = @ranked
   sort_nearly_sorted(edit @ranked, @keys)
-  proof shuffling_keeps_each(unsorted, @ranked)
   (@free, @taken) = (renumbered(@free, @ranked, @rank_of), renumbered(@taken, @ranked, @rank_of))
-  for rank, each in @ranked {
-    invariant every r in 0..rank { @rank_of[@ranked[r].worker] == r }
-
-    @rank_of[each.worker] = rank
-  }
+  for rank, each in @ranked { @rank_of[each.worker] = rank }
 
   prove are_inverses(@ranked, @rank_of)
-}
-
-spec fn has_each_once(ranked: [Ranked]) -> Bool {
-  (every j, each in ranked {
-    each.worker < ranked.size and every i in 0..j { ranked[i].worker != each.worker }
-  }) and every worker in 0..ranked.size { has_worker(ranked, worker) }
-}
-
-spec fn has_worker(ranked: [Ranked], worker: Int) -> Bool {
-  ranked.any(each => each.worker == worker)
-}
-
-proof fn shuffling_keeps_each(before: [Ranked], after: [Ranked]) {
-  require has_each_once(before) and is_permutation(after, before)
-  claim has_each_once(after)
 }
 
 // Returns a set by its members' new ranks.
@@ -659,13 +582,6 @@ fn renumbered(set: Bits, ranked: [Ranked], former: [Size]) -> Bits {
 
   var moved = Bits.empty(set.words.size)
   for index in 0..ranked.size.ceil_div(64) {
-    invariant every rank: Int {
-      moved.contains(rank)
-        == (rank < 64 * index
-          and ranked.get(rank) is some(each)
-          and is_ranked_in(set, former, each.worker))
-    }
-
     var word: u64 = 0
     for offset in 0..min(64, ranked.size - 64 * index) {
       invariant every k in 0..64 {
@@ -689,8 +605,6 @@ fn sort_nearly_sorted(edit ranked: [Ranked], keys: [Grid]) {
 
   var moves = 0
   for next in 1..ranked.size {
-    invariant is_permutation(ranked, old ranked)
-
     if not comes_before(ranked[next], ranked[next - 1], keys) { continue }
     moving = ranked[next]
     var at = next

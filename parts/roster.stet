@@ -176,8 +176,6 @@ pub fn Roster.remove(edit self, worker: Size) {
     every feature: Size {
       if @holders.has(column, feature) { @ranking.count_of(feature) > 0 }
     }
-  } by {
-    cases features.has(feature)
   }
 }
 
@@ -249,7 +247,6 @@ pub inline fn Roster.rarest_replaced_by(edit self, worker: Size, parts: [Part]) 
     holders.can_run(worker, parts[other].needs)
   })
 
-  proof if rarest is some(rare) and rare < parts.size { rows_agree(self, parts[rare].needs) }
   rarest
 }
 

@@ -85,7 +85,6 @@ proof fn crowd_is_short(board: Board, needs: Needs, outside: Bits, moves: [Size]
   if is_rearrangement(board, needs, moves, extra) {
     crowd = members_below(board, outside, moves.size)
     used = crowd.map(worker => Int(moves[worker])) + [Int(extra)]
-    prove every worker in used { crowd.has(worker) }
     prove every j in 0..used.size {
       every i in 0..j { used[i] != used[j] }
     }
@@ -220,7 +219,6 @@ inline fn explore(
       unseen.contains(worker) == ((old unseen).contains(worker) and not has_visited(visits, worker))
     }
 
-    invariant every visit in visits { not is_goal(board.parts[visit.worker]) }
     invariant -1 <= from < visits.size and is_closed(board, needs, unseen, visits, from)
     invariant if from < 0 {
       moving == needs
@@ -328,7 +326,6 @@ inline fn Search.reach(
     @usable.add(visit.worker)
   }
 
-  prove every worker: Int { @usable.contains(worker) == (old @usable).contains(worker) }
   @trace(board, proof_only(needs), @visits.size - 1, edit path)
   true
 }
@@ -341,13 +338,7 @@ inline fn Search.list_rescuers(edit self, board: Board) {
         or any visit in @visits { can_move(board, visit.worker, worker) })
   }
 
-  for at, visit in @visits {
-    invariant every worker in 0..board.parts.size {
-      @rescuers.contains(worker)
-        == ((old @rescuers).contains(worker)
-          or any i in 0..at { can_move(board, @visits[i].worker, worker) })
-    }
-
+  for visit in @visits {
     proof roster.rows_agree(board.roster, board.parts[visit.worker].needs)
     board.roster.holders.add_able(board.parts[visit.worker].needs, edit @rescuers)
   }
@@ -428,7 +419,6 @@ inline fn Search.trace(
       every i in 0..j { path[i] != path[j] }
     }
 
-    invariant every i in 1..path.size { can_move(board, path[i], path[i - 1]) }
     invariant if steps.is_empty() {
       at == last
     } else {

@@ -112,8 +112,6 @@ pub fn Stranded.rescue(edit self, edit places: Places, roster: Roster, worker: S
     var end = @shelves[shelf].size
     while @shelves[shelf][..end].find_last_where(job => has_role_for(roster.holders, job, worker))
         is some(at) {
-      invariant @has_given_up(old self, rescued, places, old places)
-
       found = @shelves[shelf][at]
       if roster.can_run(found) or shelf_for(roster, found) != shelf {
         rescued.push(@remove(edit places, at * shelf_count + shelf))

@@ -222,9 +222,6 @@ proof fn after_reshuffle(before: Core, now: Core) {
 
   prove now.are_unstarted_sound()
   prove now.are_workers_sound()
-  prove now.keeps_busy_workers(before, -1)
-
-  started_stay_sound(before, now)
 }
 
 proof fn assigned_is_fit(core: Core, slot: Size, other: Size) {
