@@ -1,5 +1,7 @@
 // The waiting jobs, and the search among them for the oldest that fits.
 
+part proofs/backlog
+
 import ./bits { Bits, bit, take_lowest }
 import ./block { first_lanes, mates_of }
 import ./holders { Holders, Needs }
@@ -44,97 +46,6 @@ const strain_of_lining_up_a_block = 512
 
 // A job that fits, and its index in its queue.
 type Pick { ticket: Ticket, index: Size }
-
-pub spec fn Backlog.has(self, job: Job) -> Bool {
-  @singles.has(job) or @pairs.has(job) or @stranded.has(job) or @lines.has(job)
-}
-
-pub spec fn Backlog.has_slot(self, slot: Int) -> Bool {
-  any job: Job { @has(job) and job.slots[0] == slot }
-}
-
-pub spec fn Backlog.job_at(self, area: Area, index: Size) -> Job? {
-  match area {
-    :among_singles => @singles.job_at(index)
-    :among_pairs => @pairs.job_at(index)
-    :in_line => @lines.job_at(index)
-    :stranded => @stranded.job_at(index)
-    :on_worker => none
-  }
-}
-
-// Says that `places` says where each waiting job is.
-pub spec fn Backlog.is_filed(self, places: Places) -> Bool {
-  @pairs.is_filed(places) and @are_others_filed(places)
-}
-
-spec fn Backlog.are_others_filed(self, places: Places) -> Bool {
-  @singles.is_filed(places)
-    and @stranded.is_filed(places)
-    and @lines.is_filed(places)
-    and @singles.dropped.is_empty()
-    and @pairs.dropped.is_empty()
-    and every job: Job {
-      if @has(job) { job.has_span(1) or job.has_span(2) }
-    }
-}
-
-// Says the same, and that `places` has only changed for jobs that are waiting, or were.
-spec fn Backlog.has_filed(self, places: Places, before: Backlog, were: Places) -> Bool {
-  @is_filed(places) and places.has_same_slots(were) and every slot: Size {
-    places.spot(slot) == were.spot(slot) or @has_slot(slot) or before.has_slot(slot)
-  }
-}
-
-// Says that each unstarted job is either here or in the matching, just as it was submitted.
-pub spec fn Backlog.is_sound(self, matching: Matching) -> Bool { @is_sound_but(matching, -1) }
-
-// Says the same, except that the job in one slot may be in the caller's hands.
-pub spec fn Backlog.is_sound_but(self, matching: Matching, slot: Int) -> Bool {
-  matching.is_sound()
-    and @is_filed(matching.places)
-    and (every job: Job {
-      if @has(job) { matching.ledger.has(job) and job.slots[0] != slot }
-    })
-    and every job: Job {
-      if matching.ledger.has(job) {
-        @has(job) or matching.holds(job.slots[0]) or job.slots[0] == slot
-      }
-    }
-}
-
-// Each waiting job is where `places` says, and so isn't in any other area.
-pub proof fn places_are_true(backlog: Backlog, places: Places) {
-  require backlog.is_filed(places)
-  claim every job: Job {
-    if backlog.has(job) {
-      places.spot(job.slots[0]) is some(spot)
-        and spot.area is not :on_worker
-        and every index: Size {
-          if index == spot.index { backlog.job_at(spot.area, index) == job }
-        }
-    }
-  }
-}
-
-pub proof fn stays_filed(backlog: Backlog, were: Places, places: Places) {
-  require backlog.is_filed(were)
-  require every job: Job {
-    if backlog.has(job) { places.spot(job.slots[0]) == were.spot(job.slots[0]) }
-  }
-
-  claim backlog.is_filed(places)
-}
-
-pub proof fn waiting_is_not_held(backlog: Backlog, matching: Matching, slot: Int) {
-  require backlog.is_sound_but(matching, slot)
-  claim every job: Job {
-    if backlog.has(job) { matching.lacks(job) }
-  }
-
-  places_are_true(backlog, matching.places)
-  holds_whole_jobs(matching)
-}
 
 pub fn Backlog.new() -> Backlog {
   claim every places: Places { result.is_filed(places) }
@@ -235,17 +146,6 @@ pub inline fn Backlog.remove(edit self, edit matching: Matching, area: Area, ind
   job
 }
 
-spec fn Backlog.has_removed(
-  self,
-  job: Job?,
-  places: Places,
-  before: Backlog,
-  were: Places,
-) -> Bool {
-  @has_filed(places, before, were)
-    and every other: Job { @has(other) == (before.has(other) and other != job) }
-}
-
 inline fn Backlog.remove_single(edit self, edit places: Places, roster: Roster, index: Size) {
   proved require @is_filed(places) and @singles.job_at(index) is not none
   claim @has_removed((old @singles).job_at(index), places, old self, old places)
@@ -266,6 +166,11 @@ fn Backlog.remove_pair(edit self, edit places: Places, roster: Roster, index: Si
   claim (old @pairs).job_at(index) is some(job) and not @has_slot(job.slots[0])
 
   dequeue(edit @pairs, edit @stranded, edit places, roster, index)
+
+  // Only pairs have moved, so the other areas are as they were.
+  prove every slot: Size {
+    places.spot(slot) == (old places).spot(slot) or (old places).is_in(slot, :among_pairs)
+  }
 }
 
 fn Backlog.remove_other(edit self, edit places: Places, roster: Roster, area: Area, index: Size) {
@@ -330,13 +235,6 @@ inline fn dequeue<span>(
     }
 
     aside.add(edit places, roster, job)
-  }
-}
-
-// Says that a slot's job is in a queue, and isn't the one that's leaving.
-spec fn stays<span>(from: Queue<span>, leaving: Size, slot: Size) -> Bool {
-  any job: Job {
-    from.has(job) and job != from.job_at(leaving) and job.slots[0] == slot
   }
 }
 
@@ -467,42 +365,6 @@ pub fn Backlog.retire(edit self, edit matching: Matching, worker: Size) -> Ticke
   job.ticket
 }
 
-pub proof fn ignores_other_slots(backlog: Backlog, before: Matching, matching: Matching) {
-  require backlog.is_sound(before)
-    and matching.board == before.board
-    and matching.search == before.search
-  require identical(matching.ledger, before.ledger) and matching.bumped == before.bumped
-  require every slot: Size {
-    if before.ledger.parts.has(slot) { matching.places.spot(slot) == before.places.spot(slot) }
-  }
-
-  claim backlog.is_sound(matching)
-
-  holds_whole_jobs(before)
-  stays_sound(before, matching)
-  stays_filed(backlog, before.places, matching.places)
-}
-
-// An unstarted job can be found from its first slot.
-pub proof fn finds(backlog: Backlog, matching: Matching, slot: Size) {
-  require backlog.is_sound(matching) and matching.bumped.is_empty()
-  claim if matching.ledger.parts.get(slot) is some(part)
-      and slot <= part.mate
-      and not matching.is_seated(slot) {
-    matching.places.spot(slot) is some(spot) and spot.area is not :on_worker and every index: Size {
-      if index == spot.index {
-        backlog.job_at(spot.area, index) is some(job) and job.ticket == part.ticket
-      }
-    }
-  }
-
-  places_are_true(backlog, matching.places)
-  if matching.ledger.parts.get(slot) is some(part)
-      and matching.ledger.parts.get(part.mate) is some(mate) {
-    prove matching.ledger.has(part.join(mate))
-  }
-}
-
 // Call this when a worker has joined, before it's offered.
 pub fn Backlog.welcome(edit self, edit matching: Matching, worker: Size) {
   proved require @is_sound(matching)
@@ -532,27 +394,6 @@ fn Backlog.rescue(edit self, edit places: Places, roster: Roster, worker: Size) 
 
     @file(edit places, roster, job)
   }
-}
-
-// Says that a pass over the jobs has changed only what it remembers of them.
-spec fn Backlog.has_only_looked(self, matching: Matching, before: Backlog, was: Matching) -> Bool {
-  @has_same_jobs(before) and matching.is_sound() and matching.is_same_as(was)
-}
-
-spec fn Backlog.has_same_jobs(self, other: Backlog) -> Bool {
-  @singles.has_same_jobs(other.singles)
-    and @pairs.has_same_jobs(other.pairs)
-    and @singles.dropped == other.singles.dropped
-    and @pairs.dropped == other.pairs.dropped
-    and @stranded == other.stranded
-    and identical(@lines, other.lines)
-}
-
-proof fn same_jobs(before: Backlog, was: Matching, backlog: Backlog, matching: Matching) {
-  require before.is_sound(was)
-    and backlog.has_only_looked(matching, before, was)
-    and identical(matching.ledger, was.ledger)
-  claim backlog.is_sound(matching) and every job: Job { backlog.has(job) == before.has(job) }
 }
 
 // Assigns whatever fits now that a worker has become idle.
@@ -604,23 +445,6 @@ inline fn Backlog.place_single(edit self, edit matching: Matching, index: Size, 
   spec before = matching
   if worker is some(free) { matching.seat(free, part) } else { matching.carry_out(part) }
   proof after_placing(self, before, matching, part.slot, part.slot)
-}
-
-pub proof fn after_placing(
-  backlog: Backlog,
-  before: Matching,
-  matching: Matching,
-  slot: Int,
-  mate: Int,
-) {
-  require backlog.is_sound_but(before, slot) and matching.is_sound()
-  require matching.has_gained(before, slot, mate) and identical(matching.ledger, before.ledger)
-  require mate == slot or (mate > slot and matching.ledger.parts.get(slot)?.mate == mate)
-  claim backlog.is_sound(matching) and matching.spares_started(before)
-
-  waiting_is_not_held(backlog, before, slot)
-  holds_whole_jobs(matching)
-  stays_filed(backlog, before.places, matching.places)
 }
 
 inline fn may_fit_a_pair(matching: Matching) -> Bool {
@@ -783,10 +607,6 @@ fn Backlog.oldest_single(edit self, edit matching: Matching, after: Ticket) -> P
   none
 }
 
-spec fn Backlog.is_planned(self, matching: Matching, found: Pick) -> Bool {
-  @singles.job_at(found.index) is some(job) and matching.has_planned(job.needs[0])
-}
-
 inline fn Backlog.pick(self, position: Size, lane: Size) -> Pick {
   Pick { ticket: @singles.block(position).tickets[lane], index: @singles.index_of(position, lane) }
 }
@@ -829,20 +649,6 @@ fn Backlog.place_oldest_pair(
 
   @remove_placed(edit matching, placed.index, proof_only(before), proof_only(was))
   placed.ticket
-}
-
-// Says that the pair at an index has been given workers, though it's still in the queue.
-spec fn Backlog.has_placed(
-  self,
-  matching: Matching,
-  index: Size,
-  before: Backlog,
-  was: Matching,
-) -> Bool {
-  @has_same_jobs(before)
-    and matching.is_sound()
-    and @pairs.job_at(index) is some(pair)
-    and matching.has_gained(was, pair.slots[0], pair.slots[1])
 }
 
 inline fn Backlog.remove_placed(

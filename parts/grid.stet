@@ -2,16 +2,11 @@
 // been transposed, it has a word for each worker, which says which of those sets had the worker.
 // Transposing it again turns those words back into rows.
 
+part proofs/grid
+
 import ./bits { narrow, vector }
 
 pub type Grid { pub readonly width: Size, cells: List<u64> }
-
-spec fn cell_in(cells: [u64], width: Int, row: Int, index: Int) -> u64 {
-  opaque
-  cells.get(row * width + index) else 0
-}
-
-pub spec fn Grid.cell(self, row: Int, index: Int) -> u64 { cell_in(@cells, @width, row, index) }
 
 pub fn Grid.new(width: Size) -> Grid { Grid { width, cells: List.filled(64 * width, u64(0)) } }
 
@@ -65,22 +60,6 @@ pub simd fn Grid.transpose(edit self) {
   }
 }
 
-// Says that the squares from one index up to another have been transposed, and no others.
-pub spec fn Grid.is_transposed(self, before: Grid, from: Int, to: Int) -> Bool {
-  every row in 0..64 {
-    every i in 0..@width {
-      every k in 0..64 {
-        has_bit(@cell(row, i), k)
-          == if from <= i < to {
-            has_bit(before.cell(k, i), row)
-          } else {
-            has_bit(before.cell(row, i), k)
-          }
-      }
-    }
-  }
-}
-
 // Transposes n squares side by side. A bit's row and its place in the word each have two octal
 // digits, and each half of the work swaps one digit of the two.
 inline fn Grid.transpose_strip<n>(edit self, at: Size) {
@@ -100,11 +79,6 @@ inline fn Grid.transpose_strip<n>(edit self, at: Size) {
     (r, b) = (with_digit<1>(row, k), with_digit<1>(k, row))
     prove 0 <= r < 64 and 0 <= b < 64 and with_digit<8>(r, b) == k and with_digit<8>(b, r) == row
   }
-}
-
-// Returns a number with the octal digit that counts `unit`s replaced by another number's.
-spec fn with_digit<unit>(number: Int, other: Int) -> Int {
-  if unit == 1 { number / 8 * 8 + other % 8 } else { other / 8 * 8 + number % 8 }
 }
 
 // This works on groups of eight rows, which stay in registers.
@@ -142,19 +116,6 @@ inline fn Grid.swap_digits<n, unit>(edit self, at: Size) {
   }
 }
 
-spec fn Grid.is_swapped<unit>(self, before: Grid, row: Int, from: Int, to: Int) -> Bool {
-  every i in 0..@width {
-    every k in 0..64 {
-      has_bit(@cell(row, i), k)
-        == if from <= i < to {
-          has_bit(before.cell(with_digit<unit>(row, k), i), with_digit<unit>(k, row))
-        } else {
-          has_bit(before.cell(row, i), k)
-        }
-    }
-  }
-}
-
 inline fn swap_among<n, unit>(edit rows: [[u64; n]; 8]) {
   claim every r in 0..8 {
     every i in 0..n {
@@ -186,22 +147,6 @@ inline fn swap_among<n, unit>(edit rows: [[u64; n]; 8]) {
   }
 }
 
-// A round swaps one binary digit of a bit's row with one of its place in the word.
-spec fn source<unit, step>(r: Int, k: Int) -> (Int, Int) {
-  claim if 0 <= r < 8 and 0 <= k < 64 { 0 <= result.0 < 8 and 0 <= result.1 < 64 }
-
-  change = k / (unit * step) % 2 - r / step % 2
-  (r + change * step, k - change * unit * step)
-}
-
-proof fn three_rounds<unit>(r: Int, k: Int) {
-  require 0 <= r < 8, 0 <= k < 64
-
-  spec second = source<unit, 4>(r, k)
-  spec first = source<unit, 2>(second.0, second.1)
-  claim source<unit, 1>(first.0, first.1) == (k / unit % 8, with_digit<unit>(k, r * unit))
-}
-
 inline fn swap_round<n, unit, step>(edit rows: [[u64; n]; 8]) {
   claim every r in 0..8 { has_had_round<n, unit, step>(rows[r], r, old rows) }
 
@@ -224,19 +169,6 @@ inline fn swap_round<n, unit, step>(edit rows: [[u64; n]; 8]) {
   }
 }
 
-spec fn has_had_round<n, unit, step>(row: [u64; n], r: Int, before: [[u64; n]; 8]) -> Bool {
-  opaque
-
-  require 0 <= r < 8
-
-  every i in 0..n {
-    every k in 0..64 {
-      (q, b) = source<unit, step>(r, k)
-      has_bit(row[i], k) == has_bit(before[q][i], b)
-    }
-  }
-}
-
 inline fn swap_halves<n, unit, step>(a: [u64; n], b: [u64; n]) -> ([u64; n], [u64; n]) {
   claim every i in 0..n {
     are_swapped<unit, step>(result.0[i], result.1[i], a[i], b[i])
@@ -255,15 +187,4 @@ inline fn swap_words<unit, step>(a: u64, b: u64) -> (u64, u64) {
   low_halves = u64.max_value() / ((u64(1) << shift) + 1)
   change = ((a >> shift) ^ b) & low_halves
   (a ^ (change <<% shift), b ^ change)
-}
-
-spec fn are_swapped<unit, step>(low: u64, high: u64, a: u64, b: u64) -> Bool {
-  shift = unit * step
-  every k in 0..64 {
-    if k / shift % 2 == 0 {
-      has_bit(low, k) == has_bit(a, k) and has_bit(high, k) == has_bit(a, k + shift)
-    } else {
-      has_bit(low, k) == has_bit(b, k - shift) and has_bit(high, k) == has_bit(b, k)
-    }
-  }
 }

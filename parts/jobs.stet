@@ -140,7 +140,7 @@ pub inline fn Places.vacate_job(edit self, part: Part) {
   if part.is_paired() { @vacate(part.mate) }
 }
 
-// A pair's second slot has no place until it's assigned, and an old id mustn't find one there.
+// A pair's second slot gets no place until it's assigned, and an old id mustn't find a stale one.
 pub inline fn Places.unset(edit self, slot: Size) {
   claim @spot(slot) is none
   claim every other: Int { other == slot or @spot(other) == (old self).spot(other) }

@@ -3,114 +3,13 @@
 // A *path* is a chain of workers. A new part can go to the first of them if each one's part moves
 // to the next. The last is free, or else has a part that has to give way.
 
+part proofs/search
+
 import ./bits { Bits }
 import ./board { Board }
 import ./holders { Needs }
 import ./jobs { Part, Ticket }
 import ./roster
-
-pub spec fn is_path(board: Board, needs: Needs, path: [Size]) -> Bool {
-  path.size > 0
-    and board.fits(path[0], needs)
-    and (every j, worker in path {
-      board.idle.contains(worker) and every i in 0..j { path[i] != worker }
-    })
-    and every j in 1..path.size { can_move(board, path[j - 1], path[j]) }
-}
-
-pub spec fn can_move(board: Board, from: Int, to: Int) -> Bool {
-  board.is_taken(from) and board.fits(to, board.parts[from].needs)
-}
-
-// Says that a path ends at a free worker, or at a part that's younger than a ticket.
-pub spec fn makes_room(board: Board, needs: Needs, ticket: Ticket, path: [Size]) -> Bool {
-  is_path(board, needs, path) and gives_way(board.parts[path[path.size - 1]], ticket)
-}
-
-// A *crowd* is a set of taken workers that has every idle worker which could do one of their parts,
-// or a new one with these needs. So it's one worker short. Its members are those not in `outside`.
-pub spec fn is_crowd(board: Board, needs: Needs, outside: Bits) -> Bool {
-  every worker: Int {
-    if board.idle.contains(worker) {
-      if outside.contains(worker) {
-        not board.fits(worker, needs) and every other: Int {
-          outside.contains(other) or not can_move(board, other, worker)
-        }
-      } else {
-        board.is_taken(worker)
-      }
-    }
-  }
-}
-
-// Says that `moves` gives each taken worker's part an idle worker that could do it, that `extra`
-// could do a new part, and that no worker is used twice.
-pub spec fn is_rearrangement(board: Board, needs: Needs, moves: [Size], extra: Size) -> Bool {
-  moves.size == board.parts.size
-    and board.idle.contains(extra)
-    and board.fits(extra, needs)
-    and every from, to in moves {
-      if board.is_taken(from) {
-        board.idle.contains(to)
-          and can_move(board, from, to)
-          and to != extra
-          and every other in 0..from { not board.is_taken(other) or moves[other] != to }
-      }
-    }
-}
-
-pub spec fn has_no_room(board: Board, needs: Needs) -> Bool {
-  opaque
-  every moves: List<Size> {
-    every extra: Size { not is_rearrangement(board, needs, moves, extra) }
-  }
-}
-
-// This is the easy half of Hall's marriage theorem.
-pub proof fn crowd_has_no_room(board: Board, needs: Needs, outside: Bits) {
-  require is_crowd(board, needs, outside)
-  claim has_no_room(board, needs)
-
-  prove every moves: List<Size> {
-    every extra: Size { not is_rearrangement(board, needs, moves, extra) }
-  } by {
-    crowd_is_short(board, needs, outside, moves, extra)
-  }
-}
-
-proof fn crowd_is_short(board: Board, needs: Needs, outside: Bits, moves: [Size], extra: Size) {
-  require is_crowd(board, needs, outside)
-  claim not is_rearrangement(board, needs, moves, extra)
-
-  if is_rearrangement(board, needs, moves, extra) {
-    crowd = members_below(board, outside, moves.size)
-    used = crowd.map(worker => Int(moves[worker])) + [Int(extra)]
-    prove every j in 0..used.size {
-      every i in 0..j { used[i] != used[j] }
-    }
-
-    pigeonhole(used, worker => worker, crowd)
-  }
-}
-
-spec fn members_below(board: Board, outside: Bits, end: Int) -> [Int] {
-  claim every worker: Int {
-    result.has(worker)
-      == (worker < end and board.idle.contains(worker) and not outside.contains(worker))
-  }
-
-  claim every j, worker in result {
-    0 <= worker < end and every i in 0..j { result[i] < worker }
-  }
-
-  if end <= 0 { return [] }
-  earlier = members_below(board, outside, end - 1)
-  if board.idle.contains(end - 1) and not outside.contains(end - 1) {
-    earlier + [end - 1]
-  } else {
-    earlier
-  }
-}
 
 // Says whether a single-worker job with these needs and this ticket could be placed.
 pub fn has_room_for(board: Board, needs: Needs, ticket: Ticket) -> Bool {
@@ -141,51 +40,6 @@ pub fn Search.new() -> Search {
   claim result.usable.is_empty()
 
   Search {}
-}
-
-// Says that what's remembered of stuck workers is true.
-pub spec fn Search.is_sound(self, board: Board) -> Bool { are_stuck(board, @usable, @rescuers) }
-
-spec fn are_stuck(board: Board, usable: Bits, rescuers: Bits) -> Bool {
-  every worker: Int {
-    if usable.contains(worker) {
-      board.idle.contains(worker) and not rescuers.contains(worker)
-    } else {
-      not board.is_free(worker) and every other: Int {
-        if can_move(board, worker, other) { rescuers.contains(other) }
-      }
-    }
-  }
-}
-
-spec fn has_visited(visits: [Visit], worker: Int) -> Bool {
-  visits.any(visit => visit.worker == worker)
-}
-
-// Says that each visit is to another worker of `among`, which could take the part that leads to it.
-spec fn is_tree(board: Board, needs: Needs, among: Bits, visits: [Visit]) -> Bool {
-  every at, visit in visits {
-    among.contains(visit.worker)
-      and board.idle.contains(visit.worker)
-      and -1 <= visit.from < at
-      and (every earlier in 0..at { visits[earlier].worker != visit.worker })
-      and if visit.from < 0 {
-        board.fits(visit.worker, needs)
-      } else {
-        can_move(board, visits[visit.from].worker, visit.worker)
-      }
-  }
-}
-
-// Says that neither the new part nor those of the first visits could go to a worker of `unseen`.
-spec fn is_closed(board: Board, needs: Needs, unseen: Bits, visits: [Visit], end: Int) -> Bool {
-  (end < 0 or every worker: Int { not (unseen.contains(worker) and board.fits(worker, needs)) })
-    and every at, visit in visits {
-      at >= end
-        or (board.is_taken(visit.worker) and every worker: Int {
-          not (unseen.contains(worker) and can_move(board, visit.worker, worker))
-        })
-    }
 }
 
 // Visits the workers of `unseen` that some needs can reach, until one's part passes a test.
@@ -246,7 +100,8 @@ inline fn explore(
   }
 }
 
-// A search that's told that no free worker is in reach mustn't run into one.
+// A search stops next to a free worker, or is told that no other is in reach. That rests on no job
+// having been left waiting, which isn't proved, so it's checked here.
 inline fn part_to_move(board: Board, visit: Visit) -> Part {
   part = board.parts[visit.worker]
   if part.ticket == 0 { panic("no waiting job could have had a free worker") }
