@@ -236,7 +236,8 @@ test "it gives the plain answers with hundreds of jobs waiting" {
 // The piles are long enough to be leapt over, and their pairs to be lined up.
 test "it gives the plain answers with jobs piled up for two busy phones" {
   set_time_limit(120s)
-  shape = Shape { workers: 10, features: 6, backlog: 0, pair_chance: 0.3, churn: 0.005 }
+  churn = each(0.005, 0.1)
+  shape = Shape { workers: 10, features: 6, backlog: 0, pair_chance: 0.3, churn }
   var twins = Twins { shape, rng: random.new(each(1, 2)) }
   special: List<Size> = [20, 21, 22, 23, 24, 25, 26, 27]
   for _ in 0..2 {
