@@ -675,6 +675,7 @@ inline fn Backlog.remove_placed(
     }
   }
 
+  proof others_stay_filed(self, was.places, matching.places, index)
   @remove_pair(edit matching.places, matching.board.roster, index)
   @call_next_in_line(edit matching.places, matching.board.roster, pair)
   proof stays_sound(old matching, matching)

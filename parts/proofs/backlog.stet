@@ -202,3 +202,21 @@ pub proof fn after_placing(
   holds_whole_jobs(matching)
   stays_filed(backlog, before.places, matching.places)
 }
+
+proof fn others_stay_filed(backlog: Backlog, were: Places, places: Places, index: Size) {
+  require backlog.is_filed(were) and backlog.pairs.job_at(index) is not none
+  require every job: Job {
+    if backlog.has(job) and job != backlog.pairs.job_at(index) {
+      places.spot(job.slots[0]) == were.spot(job.slots[0])
+    }
+  }
+
+  claim backlog.pairs.is_filed_but(places, index) and backlog.are_others_filed(places)
+
+  // The one pair that may have moved is in no other area.
+  if backlog.pairs.job_at(index) is some(pair) {
+    prove not backlog.singles.has(pair)
+      and not backlog.stranded.has(pair)
+      and not backlog.lines.has(pair)
+  }
+}
