@@ -50,6 +50,8 @@ pub AlreadyServed is Shown {
 }
 
 pub fn new<Order: Copy + Owned>() -> Pool<Order> uses tasks {
+  claim result.dorm.is_attended()
+
   Pool { reported: tasks.Notify.new() }
 }
 
