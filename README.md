@@ -106,17 +106,35 @@ bench/threads.stet runs a million empty jobs through a pool of 64 threads in 1.3
 
 ## What's proved and what's tested
 
-**Proved:** a `Features` made by `of` or `add` holds exactly the features that were put in it, and `has_all` is true exactly when no needed feature is missing. Nothing is proved about the matching, which finds workers through masks of its own.
+The claims to read are in dispatcher.stet, and terms.stet defines their words. They cover every sequence of calls on a `Dispatcher`, with ids that came from it. `stet doc FILE --code` prints a file without its proofs.
 
-**Tested,** against a plain model after each of many generated steps:
-- A job goes only to workers with all its features, and a paired job gets two or none.
-- No job, single or paired, waits if it could be fitted by rearranging unstarted assignments, or by taking workers from younger unstarted jobs.
-- A running job is never moved, and no job is lost or started twice as workers withdraw and fail.
-- No job is assigned to a worker while a free one with only some of that worker's features would do.
-- What `lacks` says is true, and every worker that has a job is woken.
+**Proved:**
+- A job is only assigned to, or started on, workers that were added with every feature it was submitted with. That covers each tuned test of a worker: packed and spilled needs, the rows by slot and by rank, and the byte shuffles over a block.
+- A paired job has two different workers or none, and starts on both at once.
+- A job that has started stays on its workers, and they're given nothing else. A worker only leaves it by finishing or failing, or because its partner failed before it had begun.
+- A job is waiting or assigned until it's started or canceled, whichever workers withdraw or fail. It's never started twice, and its ending is returned just when its last worker leaves it.
+- `status` says truly whether a job is waiting, assigned, started or ended, and on which workers. An old id never finds or cancels another job.
+- A single-worker job only has to wait **as it arrives** if no rearrangement of unstarted assignments could fit it in.
+- `lacks` has an entry just if the job is waiting. It only says `:any_worker` if there are no workers, and `:features` if no worker has all of a role's, and then it names exactly what some worker is missing. Its other answers are only given for a role that some worker could do.
+- A `Features` holds exactly what was put in it, and `has_all` and `without` agree with `has`.
+- By a `Pool`'s own records, no call ends with a wake owed and no thread on its way to send it.
 
-Every answer, down to the choice of worker and the order of wake-ups, is also compared with that of a plain dispatcher (tests/plain.tests), in generated labs of up to 1,050 workers.
+**Where the proofs stop.** They're about calls that return, and don't rule out a panic or a call that never ends. The rest is **only tested**:
+- A job that's already waiting gets its workers as soon as it fits, and is never kept waiting by a younger one that hasn't started. So does a pair as it arrives. The shortcuts that skip waiting jobs are proved not to lose or change one, but could still pass over one that fits.
+- A job gets the least rare free worker that will do.
+- The features that `lacks` names are the fewest, it lists the right roles, and it chooses rightly between `:another_worker` and `:idle_worker`.
+- A job is `:failing` or `:failed` just if one of its workers failed, and a worker stays until it's withdrawn or fails, and gets no job after that.
+- `next_to_wake` returns every worker that has a job.
+- Everything else about a pool, including that its wakes reach their threads, and that each job gets one report.
 
-The pool is tested under simulated orders of threads, and with 100,000 jobs on 37 real threads while workers fail and withdraw.
+| Test | What it does |
+|-|-|
+| tests/model.tests | Checks every rule against a plain model, after each of many generated steps. |
+| tests/twins.tests | Compares every answer with a plain dispatcher's, down to the choice of worker and the order of wake-ups, in labs of up to 1,050 workers. It keeps using the ids of ended jobs and gone workers. |
+| test/piles.stet | Checks piles of up to 2,500 jobs against a textbook matching, in 300 labs whose phones come and go. |
+| tests/wakes.tests | Runs a pool under simulated orders of threads, and fails if one has work for 1 ms, which is too soon for a doze to hide a lost wake. |
+| test/threads.stet | Runs 100,000 jobs on 37 real threads, while workers fail and withdraw. |
 
-**Checked at run time:** indexes, sums and the package's own bookkeeping. A bug there panics, which in a pool ends the process.
+**Checked at run time:** indexes, sums and some of the package's own bookkeeping, such as that a search never runs into a free worker that a waiting job could have had. A bug there panics, which in a pool ends the process.
+
+A program that imports the package proves many of these claims again in its first `stet prove` or release, which takes about a minute on four cores.
