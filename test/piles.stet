@@ -2,10 +2,12 @@
 // some. After each call, a textbook matching works out which jobs should have workers.
 //
 // To try other labs, give it the first seed and the number of labs.
+import cores
 import dispatcher { Crew, Dispatcher, Ending, Features, JobId, WorkerId }
 import random
 
 const most_phones = 16
+const thread_count = 3
 
 // A set of phones is a mask, with a bit for each index of `Lab.phones`.
 type Phones = u64
@@ -267,5 +269,7 @@ fn play(seed: Int) {
 fn main() {
   numbers = Env.args().filter_map(arg => arg.to_int())
   (first, count) = (numbers.get(0) else 0, numbers.get(1) else 300)
-  for seed in first..first + count { play(seed) }
+  cores.each(thread_count, thread => {
+    for seed in first + thread..first + count by thread_count { play(seed) }
+  })
 }
