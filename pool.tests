@@ -110,6 +110,34 @@ test "a worker that's canceled while idle gets no more jobs" {
   expect Lab.status(Lab.submit(anything, 1)) == :waiting
 }
 
+// The worker's thread has a second task, whose panic stops both of them.
+fn serve_until_stopped(worker: WorkerId, after: Duration) {
+  sim.allow_panics(1)
+  _ = tasks.isolated(
+    () => tasks.all(
+      () => serve_and_log(worker),
+      () => {
+        _ = tasks.sleep(after)
+        panic("the phone's log reader fell over")
+      },
+    )
+  ) catch _ {}
+}
+
+test "a job fails if a panic elsewhere stops its worker's thread" {
+  worker = Lab.add_worker(anything)
+  job = Lab.submit(anything, 1)
+  serve_until_stopped(worker, 1ms)
+  if each(false, true) { expect Lab.status(job) == :ended }
+  report = tasks.limit_waits(1s, () => next_report(Lab))
+  expect report == Report { job, order: 1, outcome: :failed }
+}
+
+test "a worker whose thread was stopped while idle gets no more jobs" {
+  serve_until_stopped(Lab.add_worker(anything), 1s)
+  expect Lab.lacks(Lab.submit(anything, 1)) == [Shortage { role: :first, lack: :any_worker }]
+}
+
 test "a job that's canceled while a worker wakes for it is either run or returned" {
   worker = Lab.add_worker(anything)
   simulate(only: [], () => cores.each(2, thread => if thread == 0 {
