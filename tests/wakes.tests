@@ -63,25 +63,53 @@ fn pause(count: Int) {
   if count > 0 { _ = tasks.sleep(tick * count) }
 }
 
-fn run_phone(edit rng: random.Rng) {
+// How a call of the pool is cut off, if it takes more than some ticks.
+type Cutoff = deadline(Int) | cancel(Int) | stop(Int)
+
+fn any_cutoff(edit rng: random.Rng) -> Cutoff {
+  count = 1 + any_pause(edit rng) * rng.between(1, 3)
+  [Cutoff.deadline(count), :cancel(count), :stop(count), :stop(count)][rng.below(4)]
+}
+
+fn until<T: Copy + Owned>(cutoff: Cutoff?, call: concurrent fn() -> T?) -> T? {
+  match cutoff else return call() {
+    :deadline(count) => tasks.limit_waits(tick * count, call)
+    :cancel(count) => tasks.cancel_when(call, () => pause(count))
+    :stop(count) => tasks.isolated(() => tasks.cancel_when(call, () => {
+      if tasks.sleep(tick * count) is :woke { panic("another task on the thread fell over") }
+    })) catch _ {
+      none
+    }
+  }
+}
+
+fn serve_phone(worker: WorkerId) -> Bool? {
+  pool.serve(Lab, worker, (task, length) => {
+    Facts.change(:began(worker, task))
+    pause(length)
+    Facts.change(:finished(worker))
+  }) catch _ {
+    panic("a phone's tasks don't fail")
+  }
+
+  true
+}
+
+fn run_phone(edit rng: random.Rng, has_cutoffs: Bool) {
   while not Facts.read().is_over {
     worker = Lab.add_worker(Features.of_mask(rng.next() % 4))
     Facts.change(:joined(worker))
-    pool.serve(Lab, worker, (task, length) => {
-      Facts.change(:began(worker, task))
-      pause(length)
-      Facts.change(:finished(worker))
-    })
-
+    _ = until(if has_cutoffs { any_cutoff(edit rng) } else { none }, () => serve_phone(worker))
     Facts.change(:left(worker))
     pause(any_pause(edit rng))
   }
 }
 
-fn collect_reports(edit rng: random.Rng) {
+fn collect_reports(edit rng: random.Rng, has_cutoffs: Bool) {
   while not Facts.read().is_over {
     Facts.change(:collecting)
-    report = tasks.limit_waits(tick * (1 + any_pause(edit rng)), () => pool.next_report(Lab))
+    cutoff = if has_cutoffs { any_cutoff(edit rng) } else { :deadline(1 + any_pause(edit rng)) }
+    report = until(cutoff, () => pool.next_report(Lab))
     Facts.change(:collected(report?.job))
     pause(any_pause(edit rng))
   }
@@ -112,7 +140,9 @@ fn Caller.expect_nothing_left_to_do(self) {
     expect status is not :assigned(_)
     if status is :ended { expect facts.reported.has(job) or facts.collectors == 0 }
     if status is :running(crew) {
-      expect [crew.first, crew.second else crew.first].all(each => facts.has_run.has((job, each)))
+      members = [crew.first, crew.second else crew.first]
+      expect members.all(each => facts.has_run.has((job, each)))
+      expect members.any(each => facts.busy.has(each) and facts.serving.has(each))
     }
   }
 }
@@ -133,16 +163,25 @@ fn Caller.run(edit self) {
   for worker in Facts.read().serving { Lab.withdraw(worker) }
 }
 
-test "no thread has to find its own work, however the threads are ordered" (seed: u32) {
+fn play(seed: u32, has_cutoffs: Bool) {
   simulate(only: [], () => {
     sim.set_max_delay(0s)
+    if has_cutoffs { sim.allow_panics(1000) }
     cores.each(1 + collector_count + phone_count, thread => {
       var caller = Caller { rng: random.new(Int(seed) * 16 + thread) }
       match thread {
         0 => caller.run()
-        _ if thread <= collector_count => collect_reports(edit caller.rng)
-        else => run_phone(edit caller.rng)
+        _ if thread <= collector_count => collect_reports(edit caller.rng, has_cutoffs)
+        else => run_phone(edit caller.rng, has_cutoffs)
       }
     })
   })
+}
+
+test "no thread has to find its own work, however the threads are ordered" (seed: u32) {
+  play(seed, has_cutoffs: false)
+}
+
+test "no job or report is held up by a thread that has gone, however it went" (seed: u32) {
+  play(seed, has_cutoffs: true)
 }
