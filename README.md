@@ -82,7 +82,7 @@ fn main() {
 }
 ```
 
-If the function that you give `serve` fails or panics, its worker is removed and its job is reported as failed. demo/main.stet is a fuller program, which submits such a job again. Build it with `stet build demo/main.stet -o tmp/demo`.
+If the function that you give `serve` fails or panics, its worker is removed and its job is reported as failed. The same goes if the call of `serve` is canceled, or is stopped by a panic or a limit around it. demo/main.stet is a fuller program, which submits such a job again. Build it with `stet build demo/main.stet -o tmp/demo`.
 
 ## Speed
 
@@ -132,7 +132,7 @@ The claims to read are in dispatcher.stet, and terms.stet defines their words. T
 | tests/model.tests | Checks every rule against a plain model, after each of many generated steps. |
 | tests/twins.tests | Compares every answer with a plain dispatcher's, down to the choice of worker and the order of wake-ups, in labs of up to 1,050 workers. It keeps using the ids of ended jobs and gone workers. |
 | test/piles.stet | Checks piles of up to 2,500 jobs against a textbook matching, in 300 labs whose phones come and go. |
-| tests/wakes.tests | Runs a pool under simulated orders of threads, and fails if one has work for 1 ms, which is too soon for a doze to hide a lost wake. |
+| tests/wakes.tests | Runs a pool under simulated orders of threads, and fails if one has work for 1 ms, which is too soon for a doze to hide a lost wake. It also cancels and stops threads at any moment. |
 | test/threads.stet | Runs 100,000 jobs on 37 real threads, while workers fail and withdraw. |
 
 **Checked at run time:** indexes, sums and some of the package's own bookkeeping, such as that a search never runs into a free worker that a waiting job could have had. A bug there panics, which in a pool ends the process.

@@ -15,14 +15,16 @@ import ./dispatcher {
   Dispatcher, Ending, Features, JobId, Outcome, Shortage, Status, Task, WorkerId,
 }
 import ./parts/dorm { Dorm, Wakes, doze }
+import ./parts/stops { Stay, Stops }
 
 pub port type Pool<Order: Copy + Owned> {
   dispatcher: Dispatcher = Dispatcher.new(),
   orders: List<Order?> = [],  // By job slot.
   reports: Deque<Report<Order>> = Deque(),
   reported: tasks.Notify,
-  collectors: Size = 0,  // How many tasks are waiting for a report.
-  served: Set<WorkerId> = Set(),
+  collectors: List<Stay> = [],  // The tasks that are waiting for a report.
+  served: Map<WorkerId, Stay> = Map(),
+  stops: Stops,
   dorm: Dorm = Dorm.new(),
 }
   // No call lets the lock go while a wake is owed and no thread is on its way to send it.
@@ -52,7 +54,7 @@ pub AlreadyServed is Shown {
 pub fn new<Order: Copy + Owned>() -> Pool<Order> uses tasks {
   claim result.dorm.is_attended()
 
-  Pool { reported: tasks.Notify.new() }
+  Pool { reported: tasks.Notify.new(), stops: Stops.new() }
 }
 
 // The worker may be assigned a job at once, so see that some thread calls `serve` for it.
@@ -105,26 +107,33 @@ pub fn Pool.cancel(edit self, job: JobId) -> Order? uses tasks {
   @orders[job.slot].take()
 }
 
-pub fn Pool.status(self, job: JobId) -> Status { @dispatcher.status(job) }
+pub fn Pool.status(edit self, job: JobId) -> Status uses tasks {
+  @notice_stops()
+  @dispatcher.status(job)
+}
 
-pub fn Pool.lacks(self, job: JobId) -> List<Shortage> { @dispatcher.lacks(job) }
+pub fn Pool.lacks(edit self, job: JobId) -> List<Shortage> uses tasks {
+  @notice_stops()
+  @dispatcher.lacks(job)
+}
 
 // Calls `run` with each task that a worker gets, and returns once the worker is gone.
 //
 // If `run` fails or panics, the worker is taken to be broken: it's removed, its job is reported as
 // failed, and this call fails. So a test that merely doesn't pass shouldn't make `run` fail.
 //
-// A cancel removes the worker too. A job that it interrupts may be half done, so that's failed.
+// A cancel removes the worker too, and so does a panic or a limit that stops the caller. A job that
+// either interrupts may be half done, so that's failed.
 pub fn serve<Order: Copy + Owned, E: Copy>(
   pool: port Pool<Order>,
   worker: WorkerId,
   run: concurrent fn(Task, Order) fails E,
 ) fails E | tasks.StopReport | AlreadyServed uses tasks {
-  waker = pool.attach(worker)
+  bell = pool.attach(worker)
   var next: Turn<Order>? = none
   loop {
     if next is none {
-      next = wait_for(waker, is_dozing => pool.next_turn(worker, waker, is_dozing))
+      next = wait_for(bell, is_dozing => pool.next_turn(worker, bell.waker, is_dozing))
     }
 
     some(:run(task, order)) = next.take() else break
@@ -134,8 +143,8 @@ pub fn serve<Order: Copy + Owned, E: Copy>(
     }
 
     if tasks.is_canceled() { break }
-    next = pass_on(pool.finish(worker, waker))
-    if next is none { _ = waker.wait(doze) }
+    next = pass_on(pool.finish(worker, bell.waker))
+    if next is none { _ = bell.wait(doze) }
   }
 
   pool.detach(worker)
@@ -150,6 +159,13 @@ pub fn next_report<Order: Copy + Owned>(pool: port Pool<Order>) -> Report<Order>
   report
 }
 
+// What a waiting task listens for: its own wakes, and the alarm that another task has been stopped.
+internal data Bell { waker: tasks.Notify, alarm: tasks.Notify }
+
+fn Bell.wait(self, timeout: Duration) -> tasks.WaitEnd uses tasks {
+  tasks.cancel_on_wake(@alarm, () => @waker.wait(timeout))
+}
+
 // What a thread found when it looked, if anything, and the wakes that it has to send.
 internal data Found<T> { item: T?, wakes: Wakes }
 
@@ -160,11 +176,11 @@ fn pass_on<T: Owned>(take found: Found<T>) -> T? uses tasks {
 
 // Calls `look` until it finds something, or returns none at a cancel or a deadline. `look` is told
 // whether the next wait will be just a doze.
-fn wait_for<T: Owned>(waker: tasks.Notify, look: fn(Bool) -> Found<T>) -> T? uses tasks {
+fn wait_for<T: Owned>(bell: Bell, look: fn(Bool) -> Found<T>) -> T? uses tasks {
   var is_dozing = true
   while tasks.may_wait() {
     if take pass_on(look(is_dozing)) is some(item) { return item }
-    is_dozing = waker.wait(if is_dozing { doze } else { forever }) is :woke
+    is_dozing = bell.wait(if is_dozing { doze } else { forever }) is :woke
   }
 
   none
@@ -172,16 +188,36 @@ fn wait_for<T: Owned>(waker: tasks.Notify, look: fn(Bool) -> Found<T>) -> T? use
 
 internal type Turn<Order> = run(Task, Order) | leave
 
-internal fn Pool.attach(edit self, worker: WorkerId) -> tasks.Notify fails AlreadyServed
-    uses tasks {
-  if not @served.add(worker) { fail AlreadyServed { worker } }
-  tasks.Notify.new()
+internal fn Pool.attach(edit self, worker: WorkerId) -> Bell fails AlreadyServed uses tasks {
+  @notice_stops()
+  if @served.has(worker) { fail AlreadyServed { worker } }
+  @served[worker] = @stops.begin_stay()
+  Bell { waker: tasks.Notify.new(), alarm: @stops.alarm }
 }
 
 // A worker that has no thread can't do what it's given, so it counts as failed if it's still here.
 internal fn Pool.detach(edit self, worker: WorkerId) uses tasks {
-  _ = @served.swap_remove(worker)
+  if @served.swap_remove(worker) is some(stay) { stay.end() }
   @report_failure(worker)
+  @notice_stops()
+}
+
+// Does for each task that has been stopped what it would have done as it left. The alarm may wake
+// just one task, so whatever a task calls after a wait has to call this.
+fn Pool.notice_stops(edit self) uses tasks {
+  if not @stops.take_news() { return }
+  for worker in @served.keys() {
+    if not @served[worker].was_stopped() { continue }
+    _ = @served.swap_remove(worker)
+    @report_failure(worker)
+  }
+
+  while @collectors.find_where(stay => stay.was_stopped()) is some(index) {
+    @dorm.arrive_from_shared(report_bed)
+    @drop_collector(index)
+  }
+
+  @announce(none)
 }
 
 internal fn Pool.next_turn(
@@ -189,7 +225,8 @@ internal fn Pool.next_turn(
   worker: WorkerId,
   waker: tasks.Notify,
   is_dozing: Bool,
-) -> Found<Turn<Order>> {
+) -> Found<Turn<Order>> uses tasks {
+  @notice_stops()
   item = @start(worker, waker, is_dozing)
   Found { item, wakes: @take_wakes() }
 }
@@ -218,32 +255,38 @@ fn Pool.start(edit self, worker: WorkerId, waker: tasks.Notify, is_dozing: Bool)
 
 internal fn Pool.take_report(edit self) -> Report<Order>? { @reports.pop_front() }
 
-internal fn Pool.start_awaiting_report(edit self) -> tasks.Notify {
-  @collectors += 1
-  @reported
+internal fn Pool.start_awaiting_report(edit self) -> Bell uses tasks {
+  @collectors.push(@stops.begin_stay())
+  Bell { waker: @reported, alarm: @stops.alarm }
 }
 
-internal fn Pool.await_report(edit self, is_dozing: Bool) -> Found<Report<Order>> {
+internal fn Pool.await_report(edit self, is_dozing: Bool) -> Found<Report<Order>> uses tasks {
+  @notice_stops()
   @dorm.arrive_from_shared(report_bed)
   if @reports.is_empty() {
     @dorm.lie_down(report_bed, @reported, is_dozing)
   } else {
-    @drop_collector()
+    @drop_collector(@own_collector())
   }
 
   Found { item: @reports.pop_front(), wakes: @take_wakes() }
 }
 
 internal fn Pool.stop_awaiting_report(edit self) uses tasks {
+  @notice_stops()
   @dorm.arrive_from_shared(report_bed)
-  @drop_collector()
+  @drop_collector(@own_collector())
   @announce(none)
 }
 
+fn Pool.own_collector(self) -> Size uses tasks {
+  @collectors.find_where(stay => stay.is_callers()) else panic("the caller is awaiting a report")
+}
+
 // Nobody would come from an empty bed, so it mustn't be counted on to pass wakes along.
-fn Pool.drop_collector(edit self) {
-  @collectors -= 1
-  if @collectors == 0 { @dorm.arrive(report_bed) }
+fn Pool.drop_collector(edit self, index: Size) uses tasks {
+  @collectors.swap_remove(index).end()
+  if @collectors.is_empty() { @dorm.arrive(report_bed) }
 }
 
 // Every change that a caller makes has to be followed by this, with the job that it ended, if any.

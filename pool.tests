@@ -225,7 +225,7 @@ test "a burst of jobs starts every worker at once, and reaches every collector" 
 
 test "a worker whose thread is held up delays another by no more than a doze" {
   (held_up, other) = (Lab.add_worker(camera), Lab.add_worker(anything))
-  _ = Lab.next_turn(held_up, Lab.attach(held_up), false)
+  _ = Lab.next_turn(held_up, Lab.attach(held_up).waker, false)
   _ = tasks.all(
     () => {
       _ = tasks.sleep(each(1ms, 1s))

@@ -34,7 +34,8 @@ type Event =
   | finished(WorkerId)
   | left(WorkerId)
   | collecting
-  | collected(JobId?)
+  | collected(JobId)
+  | done_collecting
   | over
 
 fn Ledger.change(edit self, event: Event) {
@@ -44,10 +45,8 @@ fn Ledger.change(edit self, event: Event) {
     :finished(worker) => _ = @busy.swap_remove(worker)
     :left(worker) => _ = @serving.swap_remove(worker)
     :collecting => @collectors += 1
-    :collected(report) => {
-      @collectors -= 1
-      if report is some(job) { expect @reported.add(job) }
-    }
+    :collected(job) => expect @reported.add(job)
+    :done_collecting => @collectors -= 1
     :over => @is_over = true
   }
 }
@@ -71,19 +70,17 @@ fn any_cutoff(edit rng: random.Rng) -> Cutoff {
   [Cutoff.deadline(count), :cancel(count), :stop(count), :stop(count)][rng.below(4)]
 }
 
-fn until<T: Copy + Owned>(cutoff: Cutoff?, call: concurrent fn() -> T?) -> T? {
+fn until(cutoff: Cutoff?, call: concurrent fn()) {
   match cutoff else return call() {
     :deadline(count) => tasks.limit_waits(tick * count, call)
     :cancel(count) => tasks.cancel_when(call, () => pause(count))
     :stop(count) => tasks.isolated(() => tasks.cancel_when(call, () => {
       if tasks.sleep(tick * count) is :woke { panic("another task on the thread fell over") }
-    })) catch _ {
-      none
-    }
+    })) catch _ {}
   }
 }
 
-fn serve_phone(worker: WorkerId) -> Bool? {
+fn serve_phone(worker: WorkerId) {
   pool.serve(Lab, worker, (task, length) => {
     Facts.change(:began(worker, task))
     pause(length)
@@ -91,15 +88,13 @@ fn serve_phone(worker: WorkerId) -> Bool? {
   }) catch _ {
     panic("a phone's tasks don't fail")
   }
-
-  true
 }
 
 fn run_phone(edit rng: random.Rng, has_cutoffs: Bool) {
   while not Facts.read().is_over {
     worker = Lab.add_worker(Features.of_mask(rng.next() % 4))
     Facts.change(:joined(worker))
-    _ = until(if has_cutoffs { any_cutoff(edit rng) } else { none }, () => serve_phone(worker))
+    until(if has_cutoffs { any_cutoff(edit rng) } else { none }, () => serve_phone(worker))
     Facts.change(:left(worker))
     pause(any_pause(edit rng))
   }
@@ -109,8 +104,13 @@ fn collect_reports(edit rng: random.Rng, has_cutoffs: Bool) {
   while not Facts.read().is_over {
     Facts.change(:collecting)
     cutoff = if has_cutoffs { any_cutoff(edit rng) } else { :deadline(1 + any_pause(edit rng)) }
-    report = until(cutoff, () => pool.next_report(Lab))
-    Facts.change(:collected(report?.job))
+
+    // A report is recorded inside, since a stop that comes later would discard it as a result.
+    until(cutoff, () => if pool.next_report(Lab) is some(report) {
+      Facts.change(:collected(report.job))
+    })
+
+    Facts.change(:done_collecting)
     pause(any_pause(edit rng))
   }
 }
