@@ -1,6 +1,8 @@
-// Drains piles of unlike jobs in a lab, and panics if the time goes on jobs that have to keep
-// waiting. Each pile is timed against the same needs as single-worker jobs, so the speed of the
-// machine doesn't matter.
+// Drains piles of unlike jobs in labs of many shapes, and panics if the time goes on jobs that have
+// to keep waiting. Each pile is timed against the same needs as single-worker jobs, so the speed of
+// the machine doesn't matter.
+//
+// To try other labs, give it the first seed and the number of labs.
 import dispatcher { Dispatcher, Features, WorkerId }
 import random
 
@@ -80,4 +82,22 @@ fn Shape.check(self, seed: Int) {
   Console.print("  {pairs} with pairs, and {singles} without")
 }
 
-fn main() { Shape {}.check(0) }
+fn any_shape(seed: Int) -> Shape {
+  var rng = random.new(seed)
+  Shape {
+    families: [1, 1, 2, 3, 6][rng.below(5)],
+    family_size: rng.between(2, 7),
+    flagships: rng.below(3),
+    plain_phones: [0, 1, 3, 60, 500][rng.below(5)],
+    mixed_chance: [0.0, 0.0, 0.5, 1.0][rng.below(4)],
+    single_chance: [0.0, 0.01, 0.3][rng.below(3)],
+    batch: [1, 1, 3, 100][rng.below(4)],
+  }
+}
+
+fn main() {
+  numbers = Env.args().filter_map(arg => arg.to_int())
+  (first, count) = (numbers.get(0) else 0, numbers.get(1) else 24)
+  Shape {}.check(0)
+  for seed in first..first + count { any_shape(seed).check(seed) }
+}
