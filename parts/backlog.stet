@@ -3,14 +3,15 @@
 part proofs/backlog
 
 import ./bits { Bits, bit, take_lowest }
-import ./block { first_lanes, mates_of }
+import ./block { first_lanes }
+import ./crowds { Crowds }
 import ./holders { Holders, Needs }
 import ./jobs { Area, Job, Places, Ticket }
 import ./lines { Kind, Lines, kind_of }
 import ./matching { Matching, holds_whole_jobs, spots_stay_the_same, stays_sound }
 import ./queue { Queue }
 import ./roster { Roster, rows_agree }
-import ./search { has_no_room }
+import ./search { Visit, has_no_room, has_room_for }
 import ./stranded { Stranded }
 
 pub type Backlog {
@@ -34,10 +35,16 @@ pub type Backlog {
   open: Bits = Bits {},    // The idle workers that haven't been found to be of no use.
   few: List<Size> = [],    // All of the idle workers, if there are only a few.
   vital: List<Size> = [],  // If there are any, a pair has no chance without one of these.
+  crowds: Crowds = Crowds.new(),
+  tries: Int = 0,
 }
 
 // Up to this many idle workers are matched with a block of pairs one by one.
 const most_few = 3
+
+// After this many tries in one pass, a pair that fails comes to watch both of its lanes, and crowds
+// are noted. That makes its block slower to skip, but saves trying it again in every pass.
+const most_usual_tries = 64
 
 const strain_of_a_try = 8
 const strain_of_a_leap = 32
@@ -372,6 +379,7 @@ pub fn Backlog.welcome(edit self, edit matching: Matching, worker: Size) {
 
   proof waiting_is_not_held(self, matching, -1)
   @open.widen(matching.board.roster.holders.width)
+  @crowds.welcome(worker)
   @singles.welcome(matching.board.roster.holders, worker)
   @pairs.welcome(matching.board.roster.holders, worker)
   proof same_jobs(old self, matching, self, matching)
@@ -714,6 +722,8 @@ inline fn Backlog.seat_oldest_pair(
   @strain = max(0, @strain - strain_of_a_usual_pass)
   @vital.clear()
   @few.clear()
+  @crowds.break_up()
+  @tries = 0
   if matching.board.free_count + matching.board.taken_count <= most_few {
     @open.list_shared(matching.board.idle, edit @few)
   }
@@ -741,6 +751,7 @@ inline fn Backlog.seat_oldest_pair(
     }
 
     if pass.step() {
+      @few.clear()  // In a long pass, it pays to try the pairs once, and then go by their watches.
       @strain += strain_of_a_leap
       pass.leap(edit @pairs, matching.board.roster.holders, @open)
     }
@@ -753,28 +764,33 @@ inline fn Backlog.seat_oldest_pair(
 inline fn Backlog.hopeful_pairs(edit self, holders: Holders, position: Size) -> u64 {
   claim @has_same_jobs(old self) and @pairs.has_jobs_in(position, result)
 
-  var suited: u64 = 0, staffed: u64 = 0
   if not @few.is_empty() {
     here = @pairs.block(position)
     for worker in @few {
-      invariant every k in 0..64 {
-        if has_bit(suited, k) or has_bit(staffed, k) { has_bit(here.waiting, k) }
-      }
-
-      lanes = here.lanes_for(holders, worker)
-      staffed |= suited & mates_of(lanes)
-      suited |= lanes
+      if @open.has(worker) { @crowds.add_lanes(worker, here.lanes_for(holders, worker)) }
     }
 
-    return first_lanes(staffed, 2)
+    return first_lanes(@crowds.take_staffed(@few) & here.waiting, 2)
   }
 
-  if @vital.is_empty() { return @pairs.hopeful(holders, position, @open) }
+  var suited: u64 = if @vital.is_empty() { u64.max_value() } else { 0 }
   for worker in @vital { suited |= @pairs.block(position).lanes_for(holders, worker) }
-  if suited == 0 {
-    0
-  } else {
-    @pairs.hopeful(holders, position, @open) & first_lanes(suited, 2)
+  if suited == 0 { return 0 }
+  @pairs.hopeful_pairs(holders, position, @open, edit @crowds) & first_lanes(suited, 2)
+}
+
+// Call this when a pair has been crowded out. The first role's path leaves the crowd by its gate.
+fn Backlog.note_crowd(edit self, matching: Matching, ticket: Ticket) {
+  (board, crowd, path) = (matching.board, matching.search.visits, matching.first_path)
+  gate = path[path.partition_point(worker => crowd.any(visit => visit.worker == worker)) - 1]
+  for Visit { worker, .. } in crowd {
+    // A worker that's in two crowds would keep changing sides, but usually it has no room at all.
+    if @crowds.is_in_another(worker, gate) and @open.has(worker) {
+      needs = board.parts[worker].needs
+      if not has_room_for(board, needs, ticket) { @rule_out(board.roster.holders, needs) }
+    }
+
+    @crowds.add(worker, gate)
   }
 }
 
@@ -797,13 +813,15 @@ fn Backlog.try_pair(edit self, edit matching: Matching, position: Size, lane: Si
   }
 
   @strain += strain_of_a_try
+  @tries += 1
+  is_usual = @tries <= most_usual_tries
   job = @pairs.block(position).job(lane, 2)
   proof waiting_is_not_held(old self, matching, -1)
   prove @pairs.has(job) and job.is_pair() and matching.lacks(job)
   choosy = Int((@pairs.block(position).choosy & bit(lane)) == 0)
   for role in [choosy, 1 - choosy] {
     if not matching.board.roster.holders.is_any_able(job.needs[role], @open) {
-      @pairs.watch(matching.board.roster.holders, position, lane + role)
+      @pairs.watch(matching.board.roster.holders, position, lane + role, drops_mate: is_usual)
       return false
     }
   }
@@ -812,9 +830,17 @@ fn Backlog.try_pair(edit self, edit matching: Matching, position: Size, lane: Si
     :placed => return true
     :blocked(role) => {
       @rule_out(matching.board.roster.holders, job.needs[Int(role)])
-      @pairs.watch(matching.board.roster.holders, position, lane + Int(role))
+      @pairs.watch(matching.board.roster.holders, position, lane + Int(role), drops_mate: is_usual)
     }
     :crowded => {
+      if not is_usual {
+        for role in 0..2 {
+          @pairs.watch(matching.board.roster.holders, position, lane + role)
+        }
+
+        @note_crowd(matching, job.ticket)
+      }
+
       // A list of the workers outside the crowd is only worth having if it's short.
       crowd = matching.search.visits
       if 2 * crowd.size < matching.board.free_count + matching.board.taken_count { return false }

@@ -15,6 +15,7 @@ pub data Block {
 
   // A job that was tried in vain *watches* the lane that found no room. `wanted` has at least the
   // workers that could do a watched lane, so those jobs are skipped while none of them is idle.
+  // A pair may watch both of its lanes.
   watched: u64 = 0,
   wanted: Bits = Bits { words: [] },
 
@@ -120,16 +121,25 @@ pub inline fn Block.lanes_for(self, holders: Holders, worker: Size) -> u64 {
   holders.met_by(worker, @lanes, @waiting)
 }
 
-pub inline fn Block.watch(edit self, holders: Holders, lane: Lane, span: Size) {
+pub inline fn Block.watch(edit self, holders: Holders, lane: Lane, drops_mate: Bool) {
   if (@watched & bit(lane)) != 0 { return }
   if @watched == 0 {
     @wanted.widen(holders.width)
     @wanted.clear()
   }
 
-  if span == 2 { @watched &= ~mates_of(bit(lane)) }
+  if drops_mate { @watched &= ~mates_of(bit(lane)) }
   @watched |= bit(lane)
   holders.add_able(@lanes.get(lane), edit @wanted)
+}
+
+// Returns the watched lanes that a worker could do. If there are none, it's no longer wanted.
+pub inline fn Block.watched_by(edit self, holders: Holders, worker: Size) -> u64 {
+  claim self == Block { ..old self, wanted: @wanted }
+
+  lanes = holders.met_by(worker, @lanes, @watched)
+  if lanes == 0 { @wanted.remove(worker) }
+  lanes
 }
 
 // Call this when a worker joins, since it may be able to do a watched lane.

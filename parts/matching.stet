@@ -25,7 +25,7 @@ pub type Matching {
   freed: List<Size> = [],  // The workers that `spare_rare_workers` hasn't looked at yet.
   newly_taken: Worklist = Worklist.new(),
   pub readonly planned: List<Size> = [],
-  first_path: List<Size> = [],
+  pub readonly first_path: List<Size> = [],
   second_path: List<Size> = [],
 }
 

@@ -3,7 +3,8 @@
 part proofs/queue
 
 import ./bits { Bits, bit, each_bit, take_lowest }
-import ./block { Block, first_lanes, is_first_lane, lanes_of_job }
+import ./block { Block, first_lanes, is_first_lane, lanes_of_job, mates_of }
+import ./crowds { Crowds }
 import ./holders { Holders }
 import ./jobs { Area, Job, Places, Ticket, are_apart }
 
@@ -395,19 +396,57 @@ pub inline fn Queue.hopeful(edit self, holders: Holders, position: Size, among: 
     for worker in @workers {
       invariant here == Block { ..(old @blocks)[@order[position]], wanted: here.wanted }
 
-      lanes = holders.met_by(worker, here.lanes, here.watched)
-      if lanes == 0 { here.wanted.remove(worker) }
-      hits |= lanes
+      hits |= here.watched_by(holders, worker)
     }
   }
 
   first_lanes(here.waiting, span) & ~first_lanes(here.watched & ~hits, span)
 }
 
-pub fn Queue.watch(edit self, holders: Holders, position: Size, lane: Size) {
+// Does the same, and also leaves out each pair that watches both of its lanes, unless they suit two
+// different crowds.
+pub inline fn Queue.hopeful_pairs(
+  edit self,
+  holders: Holders,
+  position: Size,
+  among: Bits,
+  edit crowds: Crowds,
+) -> u64 {
+  claim @has_same_jobs(old self) and @has_jobs_in(position, result)
+
+  edit here = @blocks[@order[position]]
+  both = here.watched & mates_of(here.watched)
+  var hits: u64 = 0, staffed: u64 = 0
+  if here.watched != 0 {
+    here.wanted.list_shared(among, edit @workers)
+    if both != here.watched or not crowds.are_one(@workers) {
+      for worker in @workers {
+        invariant here == Block { ..(old @blocks)[@order[position]], wanted: here.wanted }
+
+        lanes = here.watched_by(holders, worker)
+        hits |= lanes
+        crowds.add_lanes(worker, lanes)
+      }
+
+      staffed = crowds.take_staffed(@workers)
+    }
+  }
+
+  blocked = first_lanes(here.watched & ~hits, span)
+  crowded = first_lanes(both, span) & ~first_lanes(staffed, span)
+  first_lanes(here.waiting, span) & ~(blocked | crowded)
+}
+
+pub fn Queue.watch(
+  edit self,
+  holders: Holders,
+  position: Size,
+  lane: Size,
+  drops_mate: Bool = false,
+) {
   claim @has_same_jobs(old self)
 
-  @blocks[@order[position]].watch(holders, lane, span)
+  @blocks[@order[position]].watch(holders, lane, drops_mate)
   @reach = max(@reach, @block(position).last_ticket)
 }
 
