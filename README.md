@@ -102,7 +102,7 @@ bench/threads.stet runs a million empty jobs through a pool of 64 threads in 1.3
 
 - **Jobs are fastest if each role needs at most four features, all numbered below 128.** Any other job gets the same answers more slowly. With up to twelve features each, a job takes about 1.5 µs on 64 phones and 7 µs on 1,000.
 - An arrival takes at most one search for each worker that it needs, however many jobs are waiting. A job that no worker could run when it arrives is set aside, and only looked at when a worker joins.
-- **A long pile of unlike pairs is slower.** If they wait while a phone that suits them is idle, each `finish` looks through them, 32 at a time. In test/drains.stet, a pile of 20,000 takes about 0.3 s to run, and up to about 1 s. That grows with the square of the pile.
+- **A long pile of unlike pairs is slower.** If they wait while a phone that suits them is idle, each `finish` looks through them, 32 at a time. In bench/drains.stet, a pile of 20,000 takes about 0.3 s to run, and up to about 1.5 s, or 7 s if each role needs six features. That grows with the square of the pile.
 - A waiting job usually takes about 30 bytes for each worker that it needs, and an empty dispatcher about 17 KB.
 
 ## What's proved and what's tested
@@ -133,7 +133,7 @@ The claims to read are in dispatcher.stet, and terms.stet defines their words. T
 | tests/model.tests | Checks every rule against a plain model, after each of many generated steps. |
 | tests/twins.tests | Compares every answer with a plain dispatcher's, down to the choice of worker and the order of wake-ups, in labs of up to 1,050 workers. It keeps using the ids of ended jobs and gone workers. |
 | test/piles.stet | Checks piles of up to 2,500 jobs against a textbook matching, in 300 labs whose phones come and go. |
-| test/drains.stet | Times piles of 20,000 unlike pairs in 25 labs, and fails if one takes 1,000 times as long as single-worker jobs do. |
+| test/drains.sh | Times piles of 20,000 unlike pairs in 25 labs, and fails if one takes 1,000 times as long as single-worker jobs do. |
 | tests/wakes.tests | Runs a pool under simulated orders of threads, and fails if one has work for 1 ms, which is too soon for a doze to hide a lost wake. It also cancels and stops threads at any moment. |
 | test/threads.stet | Runs 100,000 jobs on 37 real threads, while workers fail and withdraw. |
 
