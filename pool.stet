@@ -205,6 +205,8 @@ internal fn Pool.detach(edit self, worker: WorkerId) uses tasks {
 // Does for each task that has been stopped what it would have done as it left. The alarm may wake
 // just one task, so whatever a task calls after a wait has to call this.
 fn Pool.notice_stops(edit self) uses tasks {
+  claim if (old @dorm).is_attended() { @dorm.is_attended() }
+
   if not @stops.take_news() { return }
   for worker in @served.keys() {
     if not @served[worker].was_stopped() { continue }
@@ -291,6 +293,8 @@ fn Pool.drop_collector(edit self, index: Size) uses tasks {
 
 // Every change that a caller makes has to be followed by this, with the job that it ended, if any.
 fn Pool.announce(edit self, ending: Ending?) uses tasks {
+  claim @dorm.is_attended()
+
   @record(ending)
   @dorm.keep_one_coming(bed => has_work(bed, @dispatcher, @reports.size))
 }
