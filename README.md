@@ -113,7 +113,7 @@ The claims to read are in dispatcher.stet, and terms.stet defines their words. T
 - A job is only assigned to, or started on, workers that were added with every feature it was submitted with. That covers each tuned test of a worker: packed and spilled needs, the rows by slot and by rank, and the byte shuffles over a block.
 - A paired job has two different workers or none, and starts on both at once.
 - A job that has started stays on its workers, and they're given nothing else. A worker only leaves it by finishing or failing, or because its partner failed before it had begun.
-- A job is waiting or assigned until it's started or canceled, whichever workers withdraw or fail. It's never started twice, and its ending is returned just when its last worker leaves it.
+- A job is waiting or assigned until it's started or canceled, whichever workers withdraw or fail. It's never started twice, or after it was canceled, and its ending is returned just when its last worker leaves it.
 - `status` says truly whether a job is waiting, assigned, started or ended, and on which workers. An old id never finds or cancels another job.
 - A single-worker job only has to wait **as it arrives** if no rearrangement of unstarted assignments could fit it in.
 - `lacks` has an entry just if the job is waiting. It only says `:any_worker` if there are no workers, and `:features` if no worker has all of a role's, and then it names exactly what some worker is missing. Its other answers are only given for a role that some worker could do.

@@ -75,11 +75,12 @@ pub type Dispatcher { core: Core }
   claim every pub method except [finish, report_failure] {
     every worker: WorkerId { @core.keeps_job_on(old @core, worker) }
   }
-  // A worker only becomes busy with a job that hadn't started.
+  // A worker only becomes busy with a job that hadn't started, and hadn't been canceled.
   claim every pub method {
     every worker: WorkerId {
       if @core.job_on(worker) is some(job) {
-        (old @core).job_on(worker) == job or (old @core.history).crew_of(job) is none
+        (old @core).job_on(worker) == job
+          or ((old @core).is_unstarted(job) and (old @core.history).crew_of(job) is none)
       }
     }
   }
@@ -87,6 +88,14 @@ pub type Dispatcher { core: Core }
   claim every pub method except [start, cancel] {
     every job: JobId {
       if (old @core).is_unstarted(job) { @core.is_unstarted(job) }
+    }
+  }
+  // A job that has been canceled or has started never waits again. `cancel` says so for itself.
+  claim every pub method except [cancel] {
+    every job: JobId {
+      if @core.is_unstarted(job) {
+        (old @core).is_unstarted(job) or not (old @core.history).has_job(job)
+      }
     }
   }
 
