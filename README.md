@@ -103,6 +103,7 @@ bench/threads.stet runs a million empty jobs through a pool of 64 threads in 1.3
 - **Jobs are fastest if each role needs at most four features, all numbered below 128.** Any other job gets the same answers more slowly. With up to twelve features each, a job takes about 1.5 µs on 64 phones and 7 µs on 1,000.
 - An arrival takes at most one search for each worker that it needs, however many jobs are waiting. A job that no worker could run when it arrives is set aside, and only looked at when a worker joins.
 - **A long pile of unlike pairs is slower.** If they wait while a phone that suits them is idle, each `finish` looks through them, 32 at a time. In bench/drains.stet, a pile of 20,000 takes about 0.3 s to run, and up to about 1.5 s, or 7 s if each role needs six features. That grows with the square of the pile.
+- Canceling an assigned job, or withdrawing its worker, may search all of the assigned jobs several times. If none of 1,000 phones has started its job, that takes up to about 0.5 ms, so cancel a pile from its youngest job.
 - A waiting job usually takes about 30 bytes for each worker that it needs, and an empty dispatcher about 17 KB.
 
 ## What's proved and what's tested
