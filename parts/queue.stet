@@ -393,11 +393,7 @@ pub inline fn Queue.hopeful(edit self, holders: Holders, position: Size, among: 
   var hits: u64 = 0
   if here.watched != 0 {
     here.wanted.list_shared(among, edit @workers)
-    for worker in @workers {
-      invariant here == Block { ..(old @blocks)[@order[position]], wanted: here.wanted }
-
-      hits |= here.watched_by(holders, worker)
-    }
+    for worker in @workers { hits |= here.watched_by(holders, worker) }
   }
 
   first_lanes(here.waiting, span) & ~first_lanes(here.watched & ~hits, span)
