@@ -1,21 +1,24 @@
 # Notes
 
 ## Open questions about the spec
-- **May a paired job starve?** The spec doesn't let a worker stay idle while a single-worker job could use it, so a pair can't hold one worker while it waits for the other. It gets its turn only when two suitable workers are idle together. In a lab that always has single-worker jobs waiting for those workers, that may be never. We follow the spec. Preventing it would take an exception to rule 3.
-- **What becomes of a job whose worker fails while running it?** We read "a running job is never moved" strictly: it ends as failed, and the caller decides whether to submit it again.
+None.
 
 ## Rules that must always hold
 1. My job only goes to a worker that has every feature I asked for.
 2. My paired job gets two different workers or none.
-3. My single-worker job isn't left waiting if rearranging unstarted assignments could fit it.
+3. My single-worker job isn't left waiting if rearranging unstarted assignments and reservations could fit it. The one exception is that it can't take a reservation away from an older pair.
 4. Once my job is running, it stays on its workers, and they're given nothing else.
 5. My job is never lost or started twice, whenever workers withdraw or fail.
 6. My job is never kept waiting by a younger one that hasn't started.
 7. When I ask what my waiting job lacks, the answer is true.
+8. With a reservation limit of 1 or more, once my possible pair is the oldest unstarted job that the lab could run, it's assigned by the time the tasks then running have finished, if no worker joins or leaves meanwhile.
+9. No more workers are reserved than the limit, and none for a pair that isn't possible.
+10. A reservation alone never starts anything.
 
 ## Other rules
 - A worker's features are fixed. To change them, withdraw it and add it again.
 - Rarity is judged among the workers that haven't withdrawn, running or not. Of two workers, the rarer has the rarest feature that only one of them has, and between equally rare features the lower number counts as rarer.
+- A pair that's assigned gets the least rare workers that will do, so the one that it had reserved may take its other role, or neither.
 - Each worker of a pair is idle again as soon as it finishes its own task. The two threads don't wait for each other, so a job that needs them in step has to arrange that.
 - If a paired job's worker fails, a partner that hasn't called `start` is let off, and one that has stays busy until it finishes. A worker that fails after finishing its own task doesn't fail the job.
 - Withdrawing a worker that's gone, or reporting it as failed, does nothing.
