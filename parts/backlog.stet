@@ -132,7 +132,7 @@ pub inline fn Backlog.job(self, area: Area, index: Size) -> Job {
     :among_pairs => @pairs.job(index)
     :in_line => @lines.job(index)
     :stranded => @stranded.job(index)
-    :on_worker => panic("the job is waiting")
+    :on_worker | :entitled => panic("the job is in the backlog")
   }
 }
 
@@ -189,7 +189,7 @@ fn Backlog.remove_other(edit self, edit places: Places, roster: Roster, area: Ar
     :among_pairs => @remove_pair(edit places, roster, index)
     :stranded => _ = @stranded.remove(edit places, index)
     :in_line => _ = @lines.remove(kind_of(roster.holders, job), index)
-    :among_singles | :on_worker => panic("the job is waiting elsewhere")
+    :among_singles | :on_worker | :entitled => panic("the job is waiting elsewhere")
   }
 
   prove @has_removed(job, places, old self, old places)

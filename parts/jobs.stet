@@ -59,7 +59,7 @@ pub fn Part.join(self, mate: Part) -> Job {
   Job { ticket: @ticket, slots: [first.slot, second.slot], needs: [first.needs, second.needs] }
 }
 
-pub type Area = on_worker | among_singles | among_pairs | in_line | stranded
+pub type Area = on_worker | among_singles | among_pairs | in_line | stranded | entitled
 
 // Each code is an area and an index within it. A job gets the lowest vacant slot, so that the jobs
 // of a burst have theirs in order, and don't each miss the cache.
@@ -140,7 +140,7 @@ pub inline fn Places.vacate_job(edit self, part: Part) {
   if part.is_paired() { @vacate(part.mate) }
 }
 
-// A pair's second slot gets no place until it's assigned, and an old id mustn't find a stale one.
+// A pair's second slot usually has no place while it waits, and an old id mustn't find a stale one.
 pub inline fn Places.unset(edit self, slot: Size) {
   claim @spot(slot) is none
   claim every other: Int { other == slot or @spot(other) == (old self).spot(other) }

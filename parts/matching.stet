@@ -1,7 +1,7 @@
 // The tentative assignments: a matching between unstarted jobs and idle workers. A job that has
 // started has no idle workers, so nothing here can move it.
 
-part proofs/matching
+part reservations, proofs/matching
 
 import ../features { Features }
 import ./bits { Bits, Worklist }
@@ -21,6 +21,7 @@ pub type Matching {
   pub readonly youngest: Ticket = 0,
   youngest_on: [Size; 2] = [0, 0],
 
+  pub readonly entitled: List<Job> = [],  // Oldest first.
   pub readonly bumped: List<Job> = [],
   freed: List<Size> = [],  // The workers that `spare_rare_workers` hasn't looked at yet.
   newly_taken: Worklist = Worklist.new(),
@@ -454,7 +455,7 @@ inline fn Matching.record_move(edit self, worker: Size) {
 // Returns a worker that has been given a part, though it may have lost it since.
 pub inline fn Matching.next_newly_taken(edit self) -> Size? { @newly_taken.pop_lowest() }
 
-// A part has been pushed off its worker, so its mate has to go too.
+// A part has been pushed off its worker, so its mate has to go too. An entitled pair stays so.
 fn Matching.bump(edit self, part: Part, other: ProofOnly<Part>) {
   proved require @is_sound_but(part, other) and part.ticket != 0 and other.ticket != part.ticket
   claim @is_sound_but(other, no_part) and @board.is_reshuffle_of(old @board)
@@ -462,6 +463,7 @@ fn Matching.bump(edit self, part: Part, other: ProofOnly<Part>) {
     @holds(slot) == ((old self).holds(slot) or slot == part.slot)
   }
 
+  if @is_reservation(part) { return @places.set(part.slot, :entitled, 0) }
   job = part.join(if part.is_paired() { @unseat(@places.get(part.mate).1) } else { part })
   prove @ledger.has(job) and every slot: Size {
     job.has_slot(slot) == (slot == part.slot or slot == part.mate)

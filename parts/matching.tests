@@ -9,13 +9,17 @@ fn matching_of(masks: [u64]) -> Matching {
 }
 
 // A job has a mask for each role.
-fn Matching.place(edit self, ticket: Ticket, masks: [u64]) -> Bool {
+fn Matching.job(edit self, ticket: Ticket, masks: [u64]) -> Job {
   (slots, last) = (masks.map(_ => @places.claim_slot()), masks.size - 1)
   needs =
     List.filled_by(masks.size, role => @board.pack(Features.of_mask(masks[role]), slots[role]))
-  job = Job { ticket, slots: [slots[0], slots[last]], needs: [needs[0], needs[last]] }
+  Job { ticket, slots: [slots[0], slots[last]], needs: [needs[0], needs[last]] }
+}
+
+fn Matching.place(edit self, ticket: Ticket, masks: [u64]) -> Bool {
+  job = @job(ticket, masks)
   if job.is_pair() { return @place_pair(job) is :placed }
-  if not @plan(needs[0], ticket) { return false }
+  if not @plan(job.needs[0], ticket) { return false }
   @carry_out(job.part(:first))
   true
 }
@@ -68,6 +72,36 @@ test "a started job's workers are out of reach" {
   expect matching.place(2, [0]) and matching.crew_of(2) == [0]
   matching.start(0, 0)
   expect not matching.place(1, [0])
+}
+
+fn Matching.add_entitled(edit self, ticket: Ticket, masks: [u64]) {
+  @entitle(@job(ticket, masks))
+  @try_entitled(@find_entitled(ticket) else panic("it has just been entitled"))
+}
+
+test "an entitled pair gets both workers, or else reserves one for the first role that fits" {
+  var matching = matching_of([0b001, 0b010, 0b100, 0b100])
+  matching.add_entitled(1, [0b100, 0b100])
+  expect matching.crew_of(1) == [2, 3] and matching.entitled.is_empty()
+  for ticket, masks in Map.of_pairs([(2, [u64(1), 1]), (3, [1, 2]), (4, [2, 1])]) {
+    matching.add_entitled(ticket, masks)
+  }
+
+  expect matching.reservation(0) == (0, :first) and matching.reservation(1) == (1, :second)
+  expect matching.reservation(2) is none
+  expect matching.is_reserved(0) and matching.is_reserved(1) and not matching.is_reserved(2)
+}
+
+test "a reservation moves for any job, and only gives way to an older one" {
+  var matching = matching_of([0b011, 0b110])
+  matching.add_entitled(2, [0b010, 0b1000])
+  expect matching.reservation(0) == (1, :first)
+  expect matching.place(3, [0b100]) and matching.reservation(0) == (0, :first)
+  expect not matching.place(4, [0b001])
+  _ = matching.release(1)
+  matching.retire(1)
+  expect matching.place(1, [0b001]) and matching.reservation(0) is none
+  expect matching.find_entitled(2) == 0 and matching.next_bumped() is none
 }
 
 // Worker n has features n and n + 1. The first workers are taken, each by a part that needs the

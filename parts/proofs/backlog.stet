@@ -16,7 +16,7 @@ pub spec fn Backlog.job_at(self, area: Area, index: Size) -> Job? {
     :among_pairs => @pairs.job_at(index)
     :in_line => @lines.job_at(index)
     :stranded => @stranded.job_at(index)
-    :on_worker => none
+    :on_worker | :entitled => none
   }
 }
 
