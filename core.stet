@@ -35,6 +35,7 @@ fn Core.add_worker(edit self, take has: Features) -> WorkerId {
 
   worker = @enroll(has)
   @backlog.welcome(edit @matching, worker.slot)
+  @update_reservations()
   @relieve(worker.slot)
   worker
 }
@@ -69,13 +70,13 @@ fn Core.withdraw(edit self, worker: WorkerId) {
 
   if not @has_worker(worker) or @workers[worker.slot].has_withdrawn { return }
   is_idle = @workers[worker.slot].state is :idle
-  unassigned = @retire(worker.slot)
+  affected = @retire(worker.slot)
   if is_idle { @relieve(worker.slot) }
-  if unassigned is some(ticket) { @settle(ticket - 1) }
+  if affected is some(ticket) { @settle(ticket - 1) }
 }
 
-// Takes a worker off the roster. If a job was assigned to it, that waits, and its ticket is
-// returned.
+// Takes a worker off the roster. If a job was assigned to it, that waits. Returns the ticket of the
+// oldest job that has lost its worker, or is no longer entitled to reserve one.
 fn Core.retire(edit self, slot: Size) -> Ticket? {
   proved require @is_sound() and slot < @workers.size
   claim @is_sound()
@@ -84,11 +85,12 @@ fn Core.retire(edit self, slot: Size) -> Ticket? {
     and @workers[slot].has_withdrawn
   claim if (old @workers)[slot].state is :idle { @can_relieve(slot) }
 
-  unassigned = @backlog.retire(edit @matching, slot)
+  unseated = @backlog.retire(edit @matching, slot)
+  impossible = @backlog.take_back_impossible(edit @matching)
   @workers[slot].has_withdrawn = true
   if @workers[slot].state is :idle { @workers[slot].state = :gone }
   proof started_stay_sound(old self, self)
-  unassigned
+  older_of(unseated, impossible)
 }
 
 fn Core.report_failure(edit self, worker: WorkerId) -> Ending? {
@@ -204,7 +206,7 @@ fn Core.cancel(edit self, id: JobId) -> Bool {
   (area, index) = @locate(id) else return false
   if area is :on_worker and @workers[index].state is not :idle { return false }
   @discard(area, index, proof_only(id.ticket))
-  if area is :on_worker { @settle(id.ticket) }
+  if area is :on_worker | :entitled { @settle(id.ticket) }
   true
 }
 
@@ -226,7 +228,18 @@ inline fn Core.discard(edit self, area: Area, index: Size, ticket: ProofOnly<Tic
   proof started_stay_sound(old self, self)
 }
 
-// Call this when a job has lost its workers. That can't make room for any job that's older.
+fn Core.set_reservation_limit(edit self, limit: ReservationLimit) {
+  @backlog.set_reservation_limit(limit)
+  @update_reservations()
+}
+
+// Call this when other pairs may have become entitled.
+inline fn Core.update_reservations(edit self) {
+  if @backlog.update_entitled(edit @matching) is some(ticket) { @settle(ticket - 1) }
+}
+
+// Call this when a job has lost its workers, or gained or lost its entitlement. That changes
+// nothing for any job that's older.
 fn Core.settle(edit self, after: Ticket) {
   proved require @is_sound()
   claim @is_sound() and @keeps_jobs(old self) and @keeps_busy_workers(old self, -1)
@@ -251,7 +264,8 @@ inline fn Core.next_to_wake(edit self) -> WorkerId? {
 }
 
 inline fn Core.has_task_for(self, slot: Size) -> Bool {
-  @matching.board.has_part_for(slot) or @workers[slot].state is :called
+  (@matching.board.has_part_for(slot) and not @matching.is_reserved(slot))
+    or @workers[slot].state is :called
 }
 
 inline fn Core.start(edit self, worker: WorkerId) -> Task? fails WorkerError {
@@ -275,7 +289,7 @@ inline fn Core.start(edit self, worker: WorkerId) -> Task? fails WorkerError {
   (state, part) = (@workers[worker.slot].state, @part_on(worker.slot))
   if state is :running { fail :already_running }
   if state is :idle {
-    if part.ticket == 0 { return none }
+    if part.ticket == 0 or @matching.is_reserved(worker.slot) { return none }
     @call_crew(worker.slot)
   }
 
@@ -461,8 +475,8 @@ fn Core.lacks(self, id: JobId) -> List<Shortage> {
 
   (area, index) = @locate(id) else return []
   if area is :on_worker { return [] }
-  job = @backlog.job(area, index)
-  found = shortage.shortages(@matching.board, job)
+  job = if area is :entitled { @matching.entitled[index] } else { @backlog.job(area, index) }
+  found = shortage.shortages(@matching.board, job, @reservation_of(id)?.role)
   prove @backlog.has(job) and @matching.ledger.has(job)
   prove every entry in found { @is_short(id, entry) } by {
     if @history.requests.get(id.ticket) is some(request) {
@@ -472,6 +486,16 @@ fn Core.lacks(self, id: JobId) -> List<Shortage> {
   }
 
   found
+}
+
+inline fn Core.reservation_of(self, id: JobId) -> Reservation? {
+  (slot, role) = try @matching.reservation(try @matching.find_entitled(id.ticket))
+  Reservation { worker: @id_of(slot), role }
+}
+
+fn Core.reserved_for(self, worker: WorkerId) -> JobId? {
+  if not @has_worker(worker) or not @matching.board.has_part_for(worker.slot) { return none }
+  if @matching.is_reserved(worker.slot) { id_of_job(@part_on(worker.slot)) } else { none }
 }
 
 inline fn Core.has_worker(self, worker: WorkerId) -> Bool {
@@ -492,8 +516,10 @@ inline fn Core.locate(self, id: JobId) -> (Area, Size)? {
   }
 
   proof backlog.finds(@backlog, @matching, id.slot)
+  if @matching.find_entitled(id.ticket) is some(found) { return (:entitled, found) }
   if not @matching.places.has(id.slot) { return none }
   (area, index) = @matching.places.get(id.slot)
+  if area is :entitled { return none }  // Another job has the slot now.
   if area is :on_worker and @workers[index].state is :gone { return none }
   ticket = if area is :on_worker {
     @part_on(index).ticket

@@ -5,6 +5,12 @@
 // every call, the assigned jobs are those that you'd get by going through the unstarted jobs from
 // oldest to youngest, and taking each one that can be fitted in with those taken so far.
 //
+// A pair is *possible* if two different workers that haven't withdrawn or failed could take its
+// roles. With a reservation limit of N, the N oldest possible pairs that are waiting
+// are *entitled*. When its turn comes, such a pair *reserves* one idle worker, for the first of its
+// roles that can be fitted in. That's as tentative as an assignment, but gives the worker nothing
+// to start.
+//
 // A Dispatcher is a plain value that never waits or locks. To share one among threads, use Pool.
 
 pub module
@@ -14,7 +20,7 @@ part core, terms, proofs/core
 import ./features
 import ./parts/backlog { Backlog }
 import ./parts/holders { Needs }
-import ./parts/jobs { Area, Job, Part, Ticket }
+import ./parts/jobs { Area, Job, Part, Ticket, older_of }
 import ./parts/matching { Matching }
 import ./parts/search
 import ./parts/shortage
@@ -45,6 +51,12 @@ pub data Crew { first: WorkerId, second: WorkerId? = none }
 
 // A paired job is `failing` if one of its workers has failed and the other hasn't finished yet.
 pub type Status = waiting | assigned(Crew) | running(Crew) | failing(Crew) | ended
+
+// How many waiting pairs may each reserve a worker.
+pub type ReservationLimit = Int where it >= 0
+
+// An idle worker that's being kept for one role of a waiting pair.
+pub data Reservation { worker: WorkerId, role: Role }
 
 // A job has `failed` if one of its workers failed after it started, and before finishing its task.
 pub type Outcome = finished | failed
@@ -101,6 +113,12 @@ pub type Dispatcher { core: Core }
 
 pub fn Dispatcher.new() -> Dispatcher { Dispatcher { core: Core {} } }
 
+// Lets this many of the oldest possible pairs each reserve a worker while they wait. It starts at
+// 0, and a change takes effect at once. Younger jobs may have to wait while such a worker is idle.
+pub fn Dispatcher.set_reservation_limit(edit self, limit: ReservationLimit) {
+  @core.set_reservation_limit(limit)
+}
+
 // Adds an idle worker.
 pub fn Dispatcher.add_worker(edit self, take has: Features) -> WorkerId {
   claim @has_worker(result)
@@ -111,7 +129,8 @@ pub fn Dispatcher.add_worker(edit self, take has: Features) -> WorkerId {
 }
 
 // Takes a worker out of service. An idle one is gone at once, and any job that was assigned to it
-// keeps its turn. One whose job has started stays until it has done its task, and gets no other.
+// or had reserved it keeps its turn. One whose job has started stays until it has done its task,
+// and gets no other.
 pub fn Dispatcher.withdraw(edit self, worker: WorkerId) { @core.withdraw(worker) }
 
 // Removes a worker at once. If its job had started then that job fails, and isn't run again. The
@@ -146,7 +165,9 @@ pub fn Dispatcher.submit_pair(edit self, take first: Features, take second: Feat
   claim @core.is_unstarted(result) and not (old @core.history).has_job(result)
   claim identical(@core.history, (old @core.history).with_job(result, first, second))
 
-  @core.submit(first, second)
+  job = @core.submit(first, second)
+  @core.update_reservations()
+  job
 }
 
 // Removes a job and returns true, unless it has already started or ended.
@@ -229,6 +250,12 @@ pub fn Dispatcher.lacks(self, id: JobId) -> List<Shortage> {
 
   @core.lacks(id)
 }
+
+// Returns the worker that a waiting pair has reserved, if any.
+pub fn Dispatcher.reservation_of(self, id: JobId) -> Reservation? { @core.reservation_of(id) }
+
+// Returns the waiting pair that has reserved a worker, if any.
+pub fn Dispatcher.reserved_for(self, worker: WorkerId) -> JobId? { @core.reserved_for(worker) }
 
 // Returns false once a worker is gone.
 pub fn Dispatcher.has_worker(self, worker: WorkerId) -> Bool { @core.has_worker(worker) }

@@ -1,12 +1,13 @@
 // The waiting jobs, and the search among them for the oldest that fits.
 
-part proofs/backlog
+part entitlement, proofs/backlog
 
 import ./bits { Bits, bit, take_lowest }
 import ./block { first_lanes }
+import ./board { Board }
 import ./crowds { Crowds }
 import ./holders { Holders, Needs }
-import ./jobs { Area, Job, Places, Ticket }
+import ./jobs { Area, Job, Places, Ticket, older_of }
 import ./lines { Kind, Lines, kind_of }
 import ./matching { Matching, holds_whole_jobs, spots_stay_the_same, stays_sound }
 import ./queue { Queue }
@@ -21,6 +22,7 @@ pub type Backlog {
   // than two workers are idle.
   pairs: Queue<2> = Queue<2>.new(),
   stranded: Stranded = Stranded.new(),
+  pub readonly reservation_limit: Int = 0,
 
   // Most pairs are unlike each other, so they're only lined up once passes over them have proved
   // slow. `strain` measures that, in about the time that it takes to skip a block.
@@ -314,6 +316,8 @@ pub inline fn Backlog.discard(edit self, edit matching: Matching, area: Area, in
   proof waiting_is_not_held(self, matching, -1)
   job = if area is :on_worker {
     matching.release(index)
+  } else if area is :entitled {
+    matching.release_entitled(index)
   } else {
     @remove(edit matching, area, index)
   }
@@ -340,7 +344,8 @@ pub inline fn Backlog.start(self, edit matching: Matching, worker: Size, partner
   matching.start(worker, partner)
 }
 
-// Takes a worker off the roster. A job that was assigned to it waits, and its ticket is returned.
+// Takes a worker off the roster. A job that was assigned to it or had reserved it comes back here,
+// and its ticket is returned.
 pub fn Backlog.retire(edit self, edit matching: Matching, worker: Size) -> Ticket? {
   proved require @is_sound(matching)
   spec was = old matching.board
@@ -408,7 +413,8 @@ fn Backlog.rescue(edit self, edit places: Places, roster: Roster, worker: Size) 
 //
 // No waiting job fitted before, so a single-worker job fits only by a path that ends at this
 // worker. And one more worker makes room for at most one more job, so the first to fit is also the
-// last, unless it bumps a pair and so frees that pair's other worker.
+// last, unless it bumps a pair and so frees that pair's other worker, or it's an entitled pair
+// and so lets another become entitled. A reservation counts as a job here.
 pub fn Backlog.offer(edit self, edit matching: Matching, worker: Size) {
   proved require @is_sound(matching) and matching.bumped.is_empty()
   proved require matching.board.is_free(worker)
@@ -422,9 +428,10 @@ pub fn Backlog.offer(edit self, edit matching: Matching, worker: Size) {
   }
 
   proof same_jobs(old self, old matching, self, matching)
-  if may_fit_a_pair(matching) and @place_oldest_pair(edit matching, 0, single) is not none {
+  if @advance_oldest_pair(edit matching, 0, single) is not none {
     bumped = @take_back_bumped(edit matching)
     if bumped is some(pair) { @settle(edit matching, pair) }
+    if @update_entitled(edit matching) is some(next) { @settle(edit matching, next - 1) }
   } else if single is some(Pick { index, .. }) {
     @place_single(edit matching, index, if is_direct { worker } else { none })
   }
@@ -455,11 +462,25 @@ inline fn Backlog.place_single(edit self, edit matching: Matching, index: Size, 
   proof after_placing(self, before, matching, part.slot, part.slot)
 }
 
-inline fn may_fit_a_pair(matching: Matching) -> Bool {
-  matching.board.free_count + matching.board.taken_count >= 2
+// Assigns a pair, or reserves a worker for it, and returns its ticket. It's the oldest that has
+// room, of those between `after` and `rival`.
+inline fn Backlog.advance_oldest_pair(
+  edit self,
+  edit matching: Matching,
+  after: Ticket,
+  rival: Pick?,
+) -> Ticket? {
+  if not matching.entitled.is_empty()
+      and @advance_oldest_entitled(edit matching, after, rival) is some(pair) {
+    return pair
+  }
+
+  if matching.board.free_count + matching.board.taken_count < 2 { return none }
+  @place_oldest_pair(edit matching, after, rival)
 }
 
 // Goes through the waiting jobs that are younger than `after`, and assigns each one that fits.
+// An entitled pair that doesn't fit reserves a worker if it can.
 pub fn Backlog.settle(edit self, edit matching: Matching, after: Ticket) {
   proved require @is_sound(matching) and matching.bumped.is_empty()
   claim @is_sound(matching) and matching.bumped.is_empty() and matching.spares_started(old matching)
@@ -470,11 +491,12 @@ pub fn Backlog.settle(edit self, edit matching: Matching, after: Ticket) {
       and matching.bumped.is_empty()
       and matching.spares_started(old matching)
 
+    _ = @update_entitled(edit matching)  // This only affects pairs that are still to come.
     spec before = self
     spec was = matching
     single = @oldest_single(edit matching, done)
     proof same_jobs(before, was, self, matching)
-    if may_fit_a_pair(matching) and @place_oldest_pair(edit matching, done, single) is some(pair) {
+    if @advance_oldest_pair(edit matching, done, single) is some(pair) {
       done = pair
     } else {
       Pick { ticket, index } = single else return
@@ -496,7 +518,7 @@ fn Backlog.take_back_bumped(edit self, edit matching: Matching) -> Ticket? {
     proof waiting_is_not_held(self, matching, -1)
     job = matching.next_bumped() else return oldest
     @add(edit matching, job)
-    if job.is_pair() { oldest = min(job.ticket, oldest else job.ticket) }
+    if job.is_pair() { oldest = older_of(oldest, job.ticket) }
   }
 }
 

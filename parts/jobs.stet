@@ -9,8 +9,14 @@ import ./holders { Needs }
 // Which of a paired job's two workers is meant. A single-worker job has only a first.
 pub type Role = first | second
 
+internal fn Role.other(self) -> Role {
+  if self is :first { :second } else { :first }
+}
+
 // Jobs are numbered from 1 as they arrive, so a lower ticket is an older job.
 pub type Ticket = Int
+
+pub inline fn older_of(a: Ticket?, b: Ticket?) -> Ticket? { min(a else return b, b else return a) }
 
 // Each role has a slot in the table, and the first role has the lower one. A single-worker job has
 // the same slot and needs twice.

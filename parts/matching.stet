@@ -507,7 +507,7 @@ pub inline fn Matching.next_bumped(edit self) -> Job? {
   @bumped.pop()
 }
 
-// Takes the job that's assigned to a worker out of the matching, and frees its workers.
+// Takes the job that has a part on a worker out of the matching, and frees its workers.
 pub fn Matching.release(edit self, worker: Size) -> Job {
   proved require @is_sound() and @board.is_taken(worker)
   claim @is_sound() and @board.is_reshuffle_of(old @board) and @board.is_free(worker)
@@ -518,6 +518,7 @@ pub fn Matching.release(edit self, worker: Size) -> Job {
     @holds(slot) == ((old self).holds(slot) and not result.has_slot(slot))
   }
 
+  if @find_entitled(@board.parts[worker].ticket) is some(index) { return @release_entitled(index) }
   (part, partner) = (@board.parts[worker], @partner_of(worker))
   (leader, follower) = if part.role() is :first { (worker, partner) } else { (partner, worker) }
   first = @unseat(leader)

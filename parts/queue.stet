@@ -75,6 +75,13 @@ pub inline fn Queue.job(self, index: Size) -> Job {
   @blocks[index / 64].job(index % 64, span)
 }
 
+// Returns the index of the oldest job. Only the last block can be empty.
+pub inline fn Queue.oldest(self) -> Size? {
+  if @start == @end() { return none }
+  lanes = first_lanes(@block(@start).waiting, span)
+  if lanes == 0 { none } else { @index_of(@start, lanes.trailing_zeros()) }
+}
+
 pub inline fn Queue.each(self, visit: fn(Job)) {
   for position in @start..@end() {
     var rest = first_lanes(@block(position).waiting, span)

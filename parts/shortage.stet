@@ -15,11 +15,13 @@ pub type Lack =
 
 pub data Shortage { role: Role, lack: Lack }
 
-pub fn shortages(board: Board, job: Job) -> List<Shortage> {
+// `reserved` is the role that a pair has reserved a worker for, if any.
+pub fn shortages(board: Board, job: Job, reserved: Role?) -> List<Shortage> {
   claim not result.is_empty() and every each in result {
     (each.role is :first or job.is_pair()) and is_true(board, job.part(each.role).needs, each.lack)
   }
 
+  if reserved is some(role) { return [Shortage { role: role.other(), lack: :idle_worker }] }
   var found = List<Shortage>()
   if lack_of(board, job, :first) is some(lack) { found.push(Shortage { role: :first, lack }) }
   if not job.is_pair() { return found }

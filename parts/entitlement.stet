@@ -1,0 +1,110 @@
+// Decides which waiting pairs are entitled to reserve a worker, and when to try them again.
+//
+// The matching holds those pairs, so they're older than any pair here that the roster could run.
+
+part of backlog
+
+// Follow this with `update_entitled`.
+pub fn Backlog.set_reservation_limit(edit self, limit: Int) { @reservation_limit = limit }
+
+// Entitles the oldest possible pairs, up to the limit, and takes back any others. Returns the
+// oldest ticket that this changes anything for, and the jobs have to be settled from that one on.
+pub inline fn Backlog.update_entitled(edit self, edit matching: Matching) -> Ticket? {
+  if @reservation_limit == 0 and matching.entitled.is_empty() { return none }
+  @exchange_entitled(edit matching)
+}
+
+fn Backlog.exchange_entitled(edit self, edit matching: Matching) -> Ticket? {
+  var oldest: Ticket? = none
+  loop {
+    changed = if matching.entitled.size > @reservation_limit {
+      @take_back_entitled(edit matching, matching.entitled.size - 1)
+    } else {
+      @entitle_next(edit matching) else return oldest
+    }
+
+    oldest = older_of(oldest, changed)
+  }
+}
+
+// Entitles the oldest possible pair that's here, unless the limit is used up by older ones.
+fn Backlog.entitle_next(edit self, edit matching: Matching) -> Ticket? {
+  loop {
+    index = try @pairs.oldest()
+    is_full = matching.entitled.size == @reservation_limit
+    if is_full and (try matching.entitled.last()).ticket < @pairs.job(index).ticket { return none }
+    pair = @remove(edit matching, :among_pairs, index)
+    if matching.board.roster.can_run(pair) {
+      matching.entitle(pair)
+      return pair.ticket
+    }
+
+    @add(edit matching, pair)  // This strands it, so it's out of the way.
+  }
+}
+
+fn Backlog.take_back_entitled(edit self, edit matching: Matching, index: Size) -> Ticket {
+  pair = matching.release_entitled(index)
+  @add(edit matching, pair)
+  pair.ticket
+}
+
+// Call this when a worker has left. Returns the oldest entitled pair that can't do without it.
+pub fn Backlog.take_back_impossible(edit self, edit matching: Matching) -> Ticket? {
+  var oldest: Ticket? = none
+  for index in reverse 0..matching.entitled.size {
+    if not matching.board.roster.can_run(matching.entitled[index]) {
+      oldest = @take_back_entitled(edit matching, index)
+    }
+  }
+
+  oldest
+}
+
+// Tries the oldest entitled pair that would gain by it, of those between `after` and `rival`, and
+// returns its ticket.
+fn Backlog.advance_oldest_entitled(
+  edit self,
+  edit matching: Matching,
+  after: Ticket,
+  rival: Pick?,
+) -> Ticket? {
+  Pick { ticket, index } = try @oldest_entitled_with_room(matching, after, rival)
+  matching.try_entitled(index)
+  ticket
+}
+
+inline fn Backlog.oldest_entitled_with_room(
+  edit self,
+  matching: Matching,
+  after: Ticket,
+  rival: Pick?,
+) -> Pick? {
+  (board, entitled) = (matching.board, matching.entitled)
+  var last = rival?.ticket else Int.max_value()
+  if board.free_count == 0 { last = min(last, matching.youngest) }
+  @open.copy_from(board.idle)
+  for index in entitled.partition_point(pair => pair.ticket <= after)..entitled.size {
+    Job { ticket, needs, .. } = entitled[index]
+    if ticket > last { return none }
+    has_room = match matching.reservation(index) {
+      none => @has_room(board, needs[0], ticket) or @has_room(board, needs[1], ticket)
+      some((_, :first)) => @has_room(board, needs[1], ticket)
+
+      // The first role is preferred, so it counts as older than the pair's own reservation.
+      some((_, :second)) => @has_room(board, needs[0], ticket - 1)
+    }
+
+    if has_room { return Pick { ticket, index } }
+  }
+
+  none
+}
+
+// In one pass, ask this from the oldest ticket to the youngest.
+inline fn Backlog.has_room(edit self, board: Board, needs: Needs, ticket: Ticket) -> Bool {
+  if not board.roster.holders.is_any_able(needs, @open) { return false }
+  if has_room_for(board, needs, ticket) { return true }
+  @rule_out(board.roster.holders, needs)
+  false
+}
