@@ -24,7 +24,15 @@ type World {
   jobs: List<Job> = [],
   ended: List<JobId> = [],
   gone: List<WorkerId> = [],
+  limit: Size = 0,
+  promise: Promise? = none,
 }
+
+// The pair that rule 8 applies to, and the workers that are still on the tasks that they had then.
+type Promise { pair: JobId, awaited: List<WorkerId> }
+
+// What an unstarted job has. A reservation is for a role.
+type Share = assigned | reserved(Size) | nothing
 
 fn can_run(worker: Worker, needs: [Size]) -> Bool { needs.all(feature => worker.has.has(feature)) }
 
@@ -33,7 +41,7 @@ fn members(crew: Crew) -> List<WorkerId> {
 }
 
 // A textbook matching. `seated` has the needs that each worker is meeting.
-type Seating { seated: List<List<Size>?> }
+type Seating { seated: List<List<Size>?>, entitled_count: Int = 0 }
 
 fn Seating.seat(edit self, workers: [Worker], needs: [Size], edit tried: List<Bool>) -> Bool {
   for index, worker in workers {
@@ -59,6 +67,10 @@ fn Seating.add(edit self, workers: [Worker], job: Job) -> Bool {
   true
 }
 
+fn Seating.add_role(edit self, workers: [Worker], job: Job, role: Size) -> Bool {
+  @add(workers, Job { id: job.id, needs: [copy job.needs[role]] })
+}
+
 fn empty_seating(workers: [Worker]) -> Seating { Seating { seated: workers.map(_ => none) } }
 
 fn World.idle_workers(self) -> List<Worker> { @workers.filter(worker => worker.job is none) }
@@ -75,12 +87,46 @@ fn World.assigned_crew(self, job: Job) -> Crew? {
   if @lab.status(job.id) is :assigned(crew) { crew } else { none }
 }
 
+fn World.share_of(self, job: Job) -> Share {
+  if @lab.reservation_of(job.id) is some(held) { return :reserved(Int(held.role)) }
+  if @assigned_crew(job) is none { :nothing } else { :assigned }
+}
+
+// Returns the worker that's assigned or reserved for each role.
+fn World.promised_to(self, job: Job) -> List<WorkerId?> {
+  if @assigned_crew(job) is some(crew) { return [crew.first, crew.second] }
+  held = @lab.reservation_of(job.id) else return []
+  if held.role is :first { [held.worker] } else { [none, held.worker] }
+}
+
+fn World.is_possible(self, job: Job) -> Bool {
+  staff = @workers.filter(worker => not worker.has_withdrawn)
+  var seating = empty_seating(staff)
+  seating.add(staff, job)
+}
+
+// Gives a job what it's due, once all older jobs have had their turns.
+fn World.take_turn(self, edit older: Seating, idle: [Worker], job: Job) -> Share {
+  if older.add(idle, job) { return :assigned }
+  if job.needs.size == 1 or older.entitled_count == @limit or not @is_possible(job) {
+    return :nothing
+  }
+
+  older.entitled_count += 1
+  for role in 0..2 {
+    if older.add_role(idle, job, role) { return :reserved(role) }
+  }
+
+  :nothing
+}
+
 fn World.check(self) {
   @check_crews()
   @check_no_single_is_left_waiting()
   @check_oldest_go_first()
   @check_no_worker_is_wasted()
   @check_lacks()
+  @check_reservations()
   for id in @ended.last_items(20) { expect @lab.status(id) == :ended }
   for id in @gone.last_items(20) { expect not @lab.has_worker(id) }
   for worker in @workers { expect @lab.has_worker(worker.id) }
@@ -104,12 +150,14 @@ fn World.check_crews(self) {
   }
 }
 
-// Rule 3, in the spec's words: pairs stay where they are, and the other assignments may move.
+// Rule 3, in the spec's words: pairs and their reservations stay where they are, and the other
+// assignments may move.
 fn World.check_no_single_is_left_waiting(self) {
   var workers = @idle_workers()
   for job in @jobs {
-    if job.needs.size == 2 and @assigned_crew(job) is some(crew) {
-      workers.retain(worker => not members(crew).has(worker.id))
+    if job.needs.size == 2 {
+      promised = @promised_to(job)
+      workers.retain(worker => not promised.has(worker.id))
     }
   }
 
@@ -130,17 +178,17 @@ fn World.check_oldest_go_first(self) {
   var seating = empty_seating(workers)
   for job in @jobs {
     if job.running_on is not none { continue }
-    expect (@assigned_crew(job) is not none) == seating.add(workers, job)
+    expect @share_of(job) == @take_turn(edit seating, workers, job)
   }
 }
 
-// No job is assigned to a worker while a free one with only some of its features would do.
+// No worker is assigned or reserved while a free one with only some of its features would do.
 fn World.check_no_worker_is_wasted(self) {
-  promised = @jobs.filter_map(job => @assigned_crew(job)).flat_map(members)
+  promised = @jobs.flat_map(job => @promised_to(job))
   free = @idle_workers().filter(worker => not promised.has(worker.id))
   for job in @jobs {
-    for role, id in members(@assigned_crew(job) else continue) {
-      chosen = @worker(id)
+    for role, id in @promised_to(job) {
+      chosen = @worker(id else continue)
       for other in free {
         is_plainer = can_run(chosen, other.has) and not can_run(other, chosen.has)
         expect not (is_plainer and can_run(other, job.needs[role]))
@@ -155,10 +203,13 @@ fn World.check_lacks(self) {
   var older = empty_seating(idle)
   for job in @jobs {
     shortages = @lab.lacks(job.id)
-    if job.running_on is not none or older.add(idle, job) {
-      expect shortages.is_empty()
-      continue
+    share = if job.running_on is none { @take_turn(edit older, idle, job) } else { :assigned }
+    if share is :assigned { expect shortages.is_empty() }
+    if share is :reserved(role) {
+      expect shortages is [only] and Int(only.role) == 1 - role and only.lack == :idle_worker
     }
+
+    if share is not :nothing { continue }
 
     expect not shortages.is_empty() and shortages.all(each => Int(each.role) < job.needs.size)
     fits_alone = job.needs.map(needs => {
@@ -189,6 +240,37 @@ fn World.check_lack(self, job: Job, role: Size, lack: Lack?, is_short: Bool) {
   } else {
     expect lack == if is_short { :idle_worker } else { none }
   }
+}
+
+// Rules 9 and 10. `start` and `wake_workers` check that a reserved worker is left alone.
+fn World.check_reservations(self) {
+  reserving = @jobs.filter(job => @lab.reservation_of(job.id) is not none)
+  expect reserving.size <= @limit
+  expect reserving.size == @workers.count(worker => @lab.reserved_for(worker.id) is not none)
+  assigned = @jobs.filter_map(job => @assigned_crew(job)).flat_map(members)
+  for job in reserving {
+    held = @lab.reservation_of(job.id) else panic("it has one")
+    expect job.needs.size == 2 and @is_possible(job) and @lab.status(job.id) == :waiting
+    expect @lab.reserved_for(held.worker) == job.id and not assigned.has(held.worker)
+    worker = @worker(held.worker)
+    expect worker.job is none and can_run(worker, job.needs[Int(held.role)])
+  }
+}
+
+// Rule 8, which knows nothing of reservations. Call this after every step.
+fn World.check_no_pair_starves(edit self) {
+  if @limit == 0 {
+    @promise = none
+    return
+  }
+
+  oldest = @jobs.first_where(job => job.running_on is none and @is_possible(job)) else return
+  if oldest.needs.size == 1 { return }
+  busy = @workers.filter(worker => worker.job is not none).map(worker => worker.id)
+  earlier = if @promise is some(made) and made.pair == oldest.id { made.awaited } else { busy }
+  awaited = earlier.filter(id => busy.has(id))
+  expect not awaited.is_empty() or @assigned_crew(oldest) is not none
+  @promise = Promise { pair: oldest.id, awaited }
 }
 
 // Only workers that have something to start are woken, and none of those is left asleep.
@@ -273,13 +355,21 @@ fn World.cancel(edit self, id: JobId) {
   if is_unstarted { @end(id) }
 }
 
+fn World.set_limit(edit self, limit: Size) {
+  @limit = limit
+  @lab.set_reservation_limit(limit)
+}
+
 // Calls that come too late change nothing.
 fn World.use_stale_ids(edit self) {
-  if @ended.last() is some(id) { expect not @lab.cancel(id) }
+  if @ended.last() is some(id) {
+    expect not @lab.cancel(id) and @lab.reservation_of(id) is none
+  }
+
   id = @gone.last() else return
   expect @lab.start(id) fails :gone
   expect @lab.finish(id) fails :gone
-  expect @lab.report_failure(id) is none
+  expect @lab.report_failure(id) is none and @lab.reserved_for(id) is none
   @lab.withdraw(id)
 }
 
@@ -304,7 +394,7 @@ fn World.end(edit self, id: JobId) {
   @ended.push(id)
 }
 
-// A step's number picks a worker or a job, or is a mask of features.
+// A step's number picks a worker, a job or a limit, or is a mask of features.
 type Step =
   | add_worker(u8)
   | submit(u8)
@@ -314,6 +404,7 @@ type Step =
   | withdraw(u8)
   | report_failure(u8)
   | cancel(u8)
+  | set_limit(u8)
   | use_stale_ids
   | wake_workers
 
@@ -344,9 +435,13 @@ fn World.apply(edit self, step: Step, kinds: Size) {
     :withdraw(pick) => if @pick_worker(pick) is some(id) { @withdraw(id) }
     :report_failure(pick) => if @pick_worker(pick) is some(id) { @report_failure(id) }
     :cancel(pick) => if not @jobs.is_empty() { @cancel(@jobs[Int(pick) % @jobs.size].id) }
+    :set_limit(pick) => @set_limit([0, 1, 1, 2, 4, 1000][Int(pick) % 6])
     :use_stale_ids => @use_stale_ids()
     :wake_workers => @wake_workers()
   }
+
+  if step is :add_worker(_) | :withdraw(_) | :report_failure(_) { @promise = none }
+  @check_no_pair_starves()
 }
 
 type Steps = List<Step> where it.size <= 60
@@ -392,9 +487,46 @@ test "it agrees with the model in a small, crowded lab" (seed: u32) {
   }
 }
 
+test "it agrees with the model while pairs reserve workers, and the limit changes" (seed: u32) {
+  set_time_limit(120s)
+  var world = World {}, rng = random.new(seed)
+  (size, kinds) = (rng.between(2, 8), rng.between(2, 6))
+  for count in 0..200 {
+    step = if count % 40 == 0 {
+      Step.set_limit(byte(edit rng))
+    } else {
+      world.next_step(edit rng, size)
+    }
+
+    world.apply(step, kinds)
+    world.check()
+  }
+}
+
+// Each worker starts its next job as soon as it finishes, which is what starves pairs at limit 0.
+test "no pair starves in a busy lab whose workers stay" (seed: u32) {
+  set_time_limit(120s)
+  var world = World {}, rng = random.new(seed)
+  world.set_limit(rng.between(1, 3))
+  for _ in 0..rng.between(2, 6) { world.apply(:add_worker(byte(edit rng)), 3) }
+  for _ in 0..40 {
+    first = sparse(edit rng)
+    world.apply(
+      if rng.chance(0.2) { :submit_pair(first, sparse(edit rng)) } else { :submit(first) },
+      3,
+    )
+  }
+
+  for _ in 0..60 {
+    worker = byte(edit rng)
+    for step in [Step.finish(worker), :start(worker)] { world.apply(step, 3) }
+  }
+}
+
 test "it agrees with the model when the workers fill more than one word" {
   set_time_limit(120s)
   var world = World {}, rng = random.new(each(1, 2))
+  world.set_limit(each(0, 4))
   for count in 0..1500 {
     world.apply(world.next_step(edit rng, 80), 6)
     if count % 25 == 0 { world.check() }
