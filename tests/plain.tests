@@ -5,7 +5,8 @@
 // Workers and jobs are each numbered from 1, and a role is 0 or 1.
 pub data Part { job: Int, role: Size }
 
-type State = free | assigned(Part) | called(Part) | running(Part)
+// A reservation is kept as a pair that's assigned to just one worker.
+type State = joining | free | assigned(Part) | called(Part) | running(Part)
 
 type Worker { number: Int, has: List<Size>, state: State = :free, has_withdrawn: Bool = false }
 
@@ -21,6 +22,7 @@ pub type Plain {
   freed: List<Size> = [],
   to_wake: List<Size> = [],
   rarest_first: List<Size> = [],
+  limit: Size = 0,
 }
 
 pub fn Plain.new() -> Plain { Plain {} }
@@ -40,7 +42,7 @@ fn Plain.slot_of(self, number: Int) -> Size? { @workers.find_where(each => each?
 
 fn Worker.part(self) -> Part? {
   match @state {
-    :free => none
+    :joining | :free => none
     :assigned(part) | :called(part) | :running(part) => part
   }
 }
@@ -104,12 +106,14 @@ fn Plain.find_path(self, part: Part) -> List<Size>? {
   best
 }
 
-fn Plain.place(edit self, job: Int) {
+// Places all of a job's roles, or just one if that's named, or else returns false.
+fn Plain.place(edit self, job: Int, only: Size? = none) -> Bool {
   var before = List<(Size, State)>(), bumped = List<Int>()
   for role in 0..@jobs[job].needs.size {
+    if role != (only else role) { continue }
     path = @find_path(Part { job, role }) else {
       for (slot, state) in reverse before { @worker(slot).state = state }
-      return
+      return false
     }
 
     var in_hand = State.assigned(Part { job, role })
@@ -123,7 +127,44 @@ fn Plain.place(edit self, job: Int) {
 
   for (slot, _) in before { _ = @to_wake.push_unique(slot) }
   for other in bumped { @release(other) }
+  true
 }
+
+fn Plain.is_waiting(self, job: Int) -> Bool {
+  @jobs[job].started_on.is_empty() and @crew_of(job).size < @jobs[job].needs.size
+}
+
+fn Plain.is_possible_pair(self, job: Int) -> Bool {
+  [first, second] = @jobs[job].needs else return false
+  others = @slots_where(each => not each.has_withdrawn and each.can_run(second))
+  @slots_where(each => not each.has_withdrawn and each.can_run(first))
+    .any(slot => others.any(other => other != slot))
+}
+
+// Returns the pairs that are entitled, and ends the reservations of any others.
+fn Plain.entitle(edit self) -> List<Int> {
+  var entitled = List<Int>()
+  pairs = @jobs.keys().sorted().filter(job => @jobs[job].needs.size == 2 and @is_waiting(job))
+  for job in pairs {
+    if entitled.size < @limit and @is_possible_pair(job) { entitled.push(job) }
+  }
+
+  for job in reverse pairs {
+    if not entitled.has(job) { @release(job) }
+  }
+
+  entitled
+}
+
+// A reservation stays where it is, unless the pair would do better without it.
+fn Plain.place_or_reserve(edit self, job: Int) {
+  var trial = copy self
+  trial.release(job)
+  _ = trial.place(job) or trial.place(job, 0) or trial.place(job, 1)
+  if trial.roles_of(job) != @roles_of(job) { self = trial }
+}
+
+fn Plain.roles_of(self, job: Int) -> List<Size> { @crew_of(job).map(slot => @part_on(slot).role) }
 
 fn Plain.release(edit self, job: Int) {
   for slot in @crew_of(job) { @set_free(slot) }
@@ -141,8 +182,11 @@ fn Plain.set_free(edit self, slot: Size) {
 
 // Tries every waiting job from the oldest, and then moves jobs off rare workers.
 fn Plain.settle(edit self) {
+  var entitled = @entitle()
   for job in @jobs.keys().sorted() {
-    if @jobs[job].started_on.is_empty() and @crew_of(job).is_empty() { @place(job) }
+    if not @is_waiting(job) { continue }
+    if entitled.has(job) { @place_or_reserve(job) } else { _ = @place(job) }
+    if not @crew_of(job).is_empty() { entitled = @entitle() }
   }
 
   while @freed.pop() is some(slot) {
@@ -171,8 +215,9 @@ pub fn Plain.add_worker(edit self, take has: List<Size>) -> Int {
   @last_worker += 1
   slot = @vacant.pop() else @workers.size
   if slot == @workers.size { @workers.push(none) }
-  @workers[slot] = Worker { number: @last_worker, has }
+  @workers[slot] = Worker { number: @last_worker, has, state: :joining }
   @rank_features()
+  if @limit > 0 { @settle() }  // Other pairs may be possible now.
   @set_free(slot)
   @settle()
   @last_worker
@@ -185,7 +230,7 @@ pub fn Plain.withdraw(edit self, number: Int) {
   match @worker(slot).state {
     :free => @set_free(slot)
     :assigned(part) => @release(part.job)
-    :called(_) | :running(_) => {}
+    :joining | :called(_) | :running(_) => {}
   }
 
   @settle()
@@ -207,8 +252,23 @@ pub fn Plain.report_failure(edit self, number: Int) -> Text? {
 pub fn Plain.submit(edit self, take needs: List<List<Size>>) -> Int {
   @last_job += 1
   @jobs[@last_job] = Job { needs }
-  @place(@last_job)
+  if not @place(@last_job) and @limit > 0 and @entitle().has(@last_job) {
+    @place_or_reserve(@last_job)
+  }
+
   @last_job
+}
+
+pub fn Plain.set_limit(edit self, limit: Size) {
+  @limit = limit
+  @settle()
+}
+
+// Returns the worker and the role.
+pub fn Plain.reservation_of(self, job: Int) -> (Int, Size)? {
+  if not @jobs.has(job) or not @is_waiting(job) { return none }
+  slot = try @crew_of(job).first()
+  (@worker(slot).number, @part_on(slot).role)
 }
 
 pub fn Plain.cancel(edit self, job: Int) -> Bool {
@@ -222,7 +282,10 @@ pub fn Plain.cancel(edit self, job: Int) -> Bool {
 pub fn Plain.next_to_wake(edit self) -> Int? {
   while @to_wake.min() is some(slot) {
     @to_wake.retain(other => other != slot)
-    if @workers[slot]?.state is some(:assigned(_) | :called(_)) { return @worker(slot).number }
+    if @workers[slot]?.state is some(:assigned(part) | :called(part))
+        and not @is_waiting(part.job) {
+      return @worker(slot).number
+    }
   }
 
   none
@@ -232,6 +295,7 @@ pub fn Plain.next_to_wake(edit self) -> Int? {
 pub fn Plain.start(edit self, number: Int) -> Part? {
   slot = @slot_of(number) else panic("it isn't gone")
   part = try @worker(slot).part()
+  if @is_waiting(part.job) { return none }
   if @worker(slot).state is :assigned(_) {
     for member in @crew_of(part.job) {
       @jobs[part.job].started_on.push(@worker(member).number)
@@ -263,7 +327,7 @@ pub fn Plain.status(self, number: Int) -> Text {
   if job.has_failed { return "failing {job.started_on}" }
   if not job.started_on.is_empty() { return "running {job.started_on}" }
   crew = @crew_of(number).map(slot => @worker(slot).number)
-  if crew.is_empty() { "waiting" } else { "assigned {crew}" }
+  if @is_waiting(number) { "waiting" } else { "assigned {crew}" }
 }
 
 // Returns each role that's short of something, and what that is.
@@ -273,6 +337,7 @@ pub fn Plain.lacks(self, job: Int) -> List<(Int, Text)> {
   able = @jobs[job].needs.map(needs => staff.filter(slot => @worker(slot).can_run(needs)))
   var found = List<(Int, Text)>()
   for role, needs in @jobs[job].needs {
+    if @roles_of(job).has(role) { continue }  // It has a reservation.
     if able[role].is_empty() {
       gaps = staff.map(slot => needs.filter(feature => not @worker(slot).has.has(feature)))
       closest = gaps.min_by(gap => gap.size)

@@ -12,7 +12,8 @@ data Shape {
   most_needs: Size = 4,
   pair_chance: F64 = 0.1,
   churn: F64 = 0.03,
-  spacing: Size = 1,  // Between the features' numbers.
+  most_reserved: Size = 0,  // The reservation limit keeps changing, up to this.
+  spacing: Size = 1,        // Between the features' numbers.
 }
 
 data Phone { id: WorkerId, number: Int, has: List<Size> }
@@ -63,6 +64,9 @@ fn Twins.compare_jobs(edit self) {
   for (id, number) in @jobs {
     expect @describe_status(@fast.status(id)) == @plain.status(number)
     expect @fast.lacks(id).map(describe_shortage) == @plain.lacks(number)
+    held = @fast.reservation_of(id)
+    expect held.map(each => (@numbers[each.worker], Size(Int(each.role))))
+      == @plain.reservation_of(number)
     if @fast.status(id) == :ended { @ended.push(id) }
   }
 
@@ -152,6 +156,12 @@ fn Twins.cancel(edit self) {
   expect @fast.cancel(id) == @plain.cancel(number)
 }
 
+fn Twins.change_limit(edit self) {
+  limit = @rng.between(0, @shape.most_reserved)
+  @fast.set_reservation_limit(limit)
+  @plain.set_limit(limit)
+}
+
 fn Twins.start(edit self, limit: Size) {
   for _ in 0..limit {
     woken = @fast.next_to_wake()
@@ -178,6 +188,7 @@ fn Twins.play_round(edit self, largest_batch: Size, has_arrivals: Bool) {
     @finish()
     while has_arrivals and @rng.chance(0.5) { @submit() }
     if @rng.chance(0.15) { @cancel() }
+    if @shape.most_reserved > 0 and @rng.chance(0.1) { @change_limit() }
     if @rng.chance(@shape.churn) { @remove_worker() }
     if @rng.chance(@shape.churn * if @phones.size < @shape.workers { 3.0 } else { 0.5 }) {
       @add_worker()
@@ -226,6 +237,7 @@ test "it gives the plain answers in any small lab" (seed: u32) {
   }
 
   play(shape, seed, 4, 30)
+  play(Shape { ..shape, most_reserved: rng.between(1, 8) }, seed, 4, 30)
 }
 
 test "it gives the plain answers with hundreds of jobs waiting" {
@@ -268,6 +280,12 @@ test "it gives the plain answers in a lab of 64 phones" {
 test "it gives the plain answers in a lab of 140 phones" {
   set_time_limit(120s)
   play(Shape { workers: 140, features: 40, backlog: 70, pair_chance: 0.2 }, 1, 4, 60)
+}
+
+test "it gives the plain answers in larger labs whose pairs reserve workers" {
+  set_time_limit(120s)
+  (workers, backlog) = each((8, 200), (140, 70))
+  play(Shape { workers, features: 12, backlog, pair_chance: 0.3, most_reserved: 12 }, 1, 4, 60)
 }
 
 test "it gives the plain answers in a lab of 1,050 phones" {
