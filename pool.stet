@@ -12,7 +12,8 @@ pub module
 
 import tasks
 import ./dispatcher {
-  Dispatcher, Ending, Features, JobId, Outcome, Shortage, Status, Task, WorkerId,
+  Dispatcher, Ending, Features, JobId, Outcome, Reservation, ReservationLimit, Shortage, Status,
+  Task, WorkerId,
 }
 import ./parts/dorm { Dorm, Wakes, doze }
 import ./parts/stops { Stay, Stops }
@@ -55,6 +56,11 @@ pub fn new<Order: Copy + Owned>() -> Pool<Order> uses tasks {
   claim result.dorm.is_attended()
 
   Pool { reported: tasks.Notify.new(), stops: Stops.new() }
+}
+
+pub fn Pool.set_reservation_limit(edit self, limit: ReservationLimit) uses tasks {
+  @dispatcher.set_reservation_limit(limit)
+  @announce(none)
 }
 
 // The worker may be assigned a job at once, so see that some thread calls `serve` for it.
@@ -115,6 +121,16 @@ pub fn Pool.status(edit self, job: JobId) -> Status uses tasks {
 pub fn Pool.lacks(edit self, job: JobId) -> List<Shortage> uses tasks {
   @notice_stops()
   @dispatcher.lacks(job)
+}
+
+pub fn Pool.reservation_of(edit self, job: JobId) -> Reservation? uses tasks {
+  @notice_stops()
+  @dispatcher.reservation_of(job)
+}
+
+pub fn Pool.reserved_for(edit self, worker: WorkerId) -> JobId? uses tasks {
+  @notice_stops()
+  @dispatcher.reserved_for(worker)
 }
 
 // Calls `run` with each task that a worker gets, and returns once the worker is gone.

@@ -187,6 +187,64 @@ test "a sleeping worker is woken when a cancel completes its pair" {
   expect_to_wake(sleeper, () => { _ = Lab.cancel(blocker) })
 }
 
+test "a sleeping worker is woken when its reservation ends" {
+  Lab.set_reservation_limit(1)
+  (busy, sleeper) = (add_busy(camera), Lab.add_worker(camera))
+  pair = Lab.submit_pair(camera, camera, 2)
+  _ = Lab.submit(camera, 1)
+  expect_to_wake(sleeper, () => match each(0..3) {
+    0 => Lab.set_reservation_limit(0)
+    1 => expect Lab.cancel(pair) == 2
+    else => Lab.withdraw(busy)
+  })
+}
+
+test "a reserved worker is gone once its thread has been stopped" {
+  Lab.set_reservation_limit(1)
+  (_, worker) = (add_busy(camera), Lab.add_worker(camera))
+  pair = Lab.submit_pair(camera, camera, 1)
+  expect Lab.reserved_for(worker) == pair
+  serve_until_stopped(worker, 1s)
+  if each(false, true) { expect Lab.reserved_for(worker) is none }
+  expect Lab.reservation_of(pair) is none and Lab.status(pair) == :waiting
+}
+
+// Adds a worker that has started a job, and never finishes it.
+fn add_busy(has: Features) -> WorkerId {
+  (worker, _) = (Lab.add_worker(has), Lab.submit(has, 0))
+  _ = Lab.next_turn(worker, Lab.attach(worker).waker, false)
+  worker
+}
+
+// Orders 0 and 1 keep the workers busy for 1 s and 2 s, and order 2 is the pair.
+test "a worker that finishes waits for its partner, however many younger jobs there are" {
+  set_time_limit(120s)
+  Lab.set_reservation_limit(1)
+  workers = [Lab.add_worker(camera), Lab.add_worker(camera)]
+  for order in 0..2 { _ = Lab.submit(camera, order) }
+  cores.each(3, thread => if thread < 2 {
+    worker = workers[thread]
+    serve(Lab, worker, (task, order) => {
+      Runs.add(Run { order, worker, task })
+      _ = tasks.sleep(if order < 2 { 1s * (order + 1) } else { 10ms })
+    })
+  } else {
+    _ = tasks.sleep(500ms)
+    pair = Lab.submit_pair(camera, camera, 2)
+    for order in 3..1003 { _ = Lab.submit(camera, order) }
+    _ = tasks.sleep(1s)
+    expect Lab.reservation_of(pair) == Reservation { worker: workers[0], role: :first }
+    expect Lab.reserved_for(workers[0]) == pair and Runs.all().size == 2
+    reports = collect(1003)
+    expect reports.map(report => report.order).sorted() == List.filled_by(1003, order => order)
+    expect reports.all(report => report.outcome == :finished)
+    for worker in workers { Lab.withdraw(worker) }
+  })
+
+  expect Runs.all()[2..4].all(run => run.order == 2) and Runs.all().size == 1004
+  expect tasks.limit_waits(1s, () => next_report(Lab)) is none
+}
+
 // Makes a change once a worker's thread has gone to sleep, and expects it to run order 1 then. The
 // thread also has to wake and return when its worker is reported as failed.
 fn expect_to_wake(sleeper: WorkerId, change: fn()) {

@@ -1,5 +1,6 @@
-// Runs many jobs on real threads, while workers keep failing, withdrawing and joining again. It
-// panics if a job reaches the wrong worker, or if one is lost or run twice.
+// Runs many jobs on real threads, while workers keep failing, withdrawing and joining again, and
+// the reservation limit keeps changing. It panics if a job reaches the wrong worker, or if one is
+// lost or run twice.
 import cores
 import dispatcher { Features, Role, Task, WorkerId }
 import random
@@ -82,6 +83,7 @@ fn supervise() {
       panic("{report.job} finished, but didn't run once in each role")
     }
 
+    if count % 500 == 0 { Lab.set_reservation_limit([0, 0, 1, 4][rng.below(4)]) }
     if count % 50 == 0 and Records.worker_at(rng.below(phone_count)) is some(worker) {
       if rng.chance(0.5) { Lab.withdraw(worker) } else { Lab.report_failure(worker) }
     }
