@@ -75,11 +75,14 @@ pub inline fn Queue.job(self, index: Size) -> Job {
   @blocks[index / 64].job(index % 64, span)
 }
 
-// Returns the index of the oldest job. Only the last block can be empty.
+// Returns the index of the oldest job. A block can be empty, if a merge dropped all of its jobs.
 pub inline fn Queue.oldest(self) -> Size? {
-  if @start == @end() { return none }
-  lanes = first_lanes(@block(@start).waiting, span)
-  if lanes == 0 { none } else { @index_of(@start, lanes.trailing_zeros()) }
+  for position in @start..@end() {
+    lanes = first_lanes(@block(position).waiting, span)
+    if lanes != 0 { return @index_of(position, lanes.trailing_zeros()) }
+  }
+
+  none
 }
 
 pub inline fn Queue.each(self, visit: fn(Job)) {

@@ -98,3 +98,16 @@ test "a pair that comes back is found by a worker for its second role" {
   rig.toggle(1)
   expect rig.queue.leap(rig.holders, 0, only) == 0
 }
+
+test "the oldest job is found behind a block whose jobs were all dropped" {
+  var rig = Rig { queue: Queue<1>.new() }
+  for _ in 0..129 { rig.submit(0) }
+  for index in 0..128 {
+    if index % 64 < 48 {
+      rig.queue.remove(edit rig.places, rig.holders, index, _ => false)
+    }
+  }
+
+  expect rig.queue.block(rig.queue.start).waiting == 0
+  expect rig.queue.oldest().map(index => rig.queue.job(index).ticket) == 129
+}

@@ -1,9 +1,10 @@
 // Piles thousands of jobs up in labs of many shapes, which is when the dispatcher starts to skip
 // some. After each call, a textbook matching works out which jobs should have workers.
 //
-// To try other labs, give it the first seed and the number of labs.
+// To try other labs, give it the first seed and the number of labs. With the word `reserving`,
+// each lab has a reservation limit that keeps changing.
 import cores
-import dispatcher { Crew, Dispatcher, Ending, Features, JobId, WorkerId }
+import dispatcher { Crew, Dispatcher, Ending, Features, JobId, Role, WorkerId }
 import random
 
 const most_phones = 16
@@ -31,6 +32,10 @@ type Lab {
   rng: random.Rng,
   features: List<Size>,
   size: Size,
+  fillers: Size = 0,
+  is_reserving: Bool,
+  limit: Size = 0,
+  withdrawn: Set<WorkerId> = Set(),
   dispatcher: Dispatcher = Dispatcher.new(),
   phones: List<Phone?> = List.filled(most_phones, none),
   jobs: List<Job> = [],  // Oldest first.
@@ -63,16 +68,28 @@ fn Seating.seat(edit self, able: Phones, edit untried: Phones) -> Bool {
   false
 }
 
-// Seats all of a job, or none of it.
-fn Seating.add(edit self, job: Job, idle: Phones) -> Bool {
-  if @free == 0 or job.able.any(able => (able & idle) == 0) { return false }
+// Seats all of these roles, or none of them.
+fn Seating.add(edit self, roles: [Phones], idle: Phones) -> Bool {
+  if @free == 0 or roles.any(able => (able & idle) == 0) { return false }
   var attempt = self
-  for able in job.able {
+  for able in roles {
     var untried = idle
     if not attempt.seat(able, edit untried) { return false }
   }
 
   self = attempt
+  true
+}
+
+// A role that needs nothing could be left to a filler.
+fn Lab.is_possible_pair(self, job: Job, staff: Phones) -> Bool {
+  if job.needs.size == 1 { return false }
+  var seating = Seating { free: staff }
+  for role, needs in job.needs {
+    if needs.is_empty() and @fillers > 0 { continue }
+    if not seating.add([job.able[role]], staff) { return false }
+  }
+
   true
 }
 
@@ -99,11 +116,27 @@ fn Lab.able_for(self, needs: [List<Size>]) -> List<Phones> {
 
 fn Lab.check_assignments(self) {
   idle = @phones_where(phone => phone.job is none)
-  var seating = Seating { free: idle }, unpromised = idle
+  staff = @phones_where(phone => not @withdrawn.has(phone.id))
+  var seating = Seating { free: idle }, unpromised = idle, entitled_count = 0
   for job in @jobs {
     status = @dispatcher.status(job.id)
-    if not seating.add(job, idle) {
+    if not seating.add(job.able, idle) {
       @check(status is :waiting, "a job waits if the older ones leave it no room")
+      var due: Role? = none
+      if entitled_count < @limit and @is_possible_pair(job, staff) {
+        entitled_count += 1
+        for role in Role.all {
+          if due is none and seating.add([job.able[Int(role)]], idle) { due = role }
+        }
+      }
+
+      if @is_reserving {
+        @check(
+          @dispatcher.reservation_of(job.id)?.role == due,
+          "an entitled pair reserves the first role that fits",
+        )
+      }
+
       continue
     }
 
@@ -204,7 +237,14 @@ fn Lab.leave(edit self) {
   id = @phones[@rng.below(@size)]?.id else return
   if @rng.chance(0.5) { return @record(@dispatcher.report_failure(id)) }
   @dispatcher.withdraw(id)
+  _ = @withdrawn.add(id)
   @record(none)
+}
+
+fn Lab.change_limit(edit self) {
+  @limit = [0, 1, 1, 2, 4, 4, 40, 5000][@rng.below(8)]
+  @dispatcher.set_reservation_limit(@limit)
+  @check_assignments()
 }
 
 fn Lab.record(edit self, ending: Ending?) {
@@ -243,17 +283,19 @@ fn Lab.take_steps(edit self, count: Size) {
 
     @check_old_id()
     @check_assignments()
+    if @is_reserving and @rng.chance(0.01) { @change_limit() }
   }
 }
 
-fn play(seed: Int) {
+fn play(seed: Int, is_reserving: Bool) {
   var rng = random.new(seed)
   spacing = [1, 1, 17, 64][rng.below(4)]
   features = List.filled_by(rng.between(2, 10), number => Size(number * spacing))
-  var lab = Lab { seed, features, size: rng.between(3, most_phones), rng }
+  var lab = Lab { seed, features, size: rng.between(3, most_phones), is_reserving, rng }
 
   // Workers that never finish push the phones' slots across the edge of a word, or of a vector.
-  for _ in 0..[0, 60, 124, 508][seed % 4] {
+  lab.fillers = [0, 60, 124, 508][seed % 4]
+  for _ in 0..lab.fillers {
     worker = lab.dispatcher.add_worker(Features.of([]))
     _ = lab.dispatcher.submit(Features.of([]))
     _ = lab.dispatcher.start(worker)
@@ -269,7 +311,8 @@ fn play(seed: Int) {
 fn main() {
   numbers = Env.args().filter_map(arg => arg.to_int())
   (first, count) = (numbers.get(0) else 0, numbers.get(1) else 300)
+  is_reserving = Env.args().any(arg => arg == "reserving")
   cores.each(thread_count, thread => {
-    for seed in first + thread..first + count by thread_count { play(seed) }
+    for seed in first + thread..first + count by thread_count { play(seed, is_reserving) }
   })
 }
