@@ -15,6 +15,7 @@ const most_times_slower = 1000
 // Each job needs a few of one family's features. A flagship has those of every family, and a plain
 // phone has none, so it's always idle.
 data Shape {
+  reservation_limit: Size = 0,
   families: Size = 1,
   family_size: Size = 4,
   flagships: Size = 0,
@@ -30,6 +31,7 @@ fn features_of(family: Size) -> List<Size> {
 
 fn Shape.make_lab(self) -> Dispatcher {
   var lab = Dispatcher.new()
+  lab.set_reservation_limit(@reservation_limit)
   for family in 0..@families {
     for _ in 0..@family_size { _ = lab.add_worker(Features.of(features_of(family))) }
   }
@@ -98,6 +100,8 @@ fn any_shape(seed: Int) -> Shape {
 fn main() {
   numbers = Env.args().filter_map(arg => arg.to_int())
   (first, count) = (numbers.get(0) else 0, numbers.get(1) else 24)
-  Shape {}.check(0)
-  for seed in first..first + count { any_shape(seed).check(seed) }
+  for reservation_limit in [0, 4] {
+    Shape { reservation_limit }.check(0)
+    for seed in first..first + count { Shape { ..any_shape(seed), reservation_limit }.check(seed) }
+  }
 }

@@ -148,8 +148,11 @@ fn Lab.run(edit self, jobs: Size) {
 
 fn main() -> u8 {
   args = Env.args()
-  [phones, features, jobs] = args.filter_map(arg => arg.to_int()) else {
-    Log.line("usage: lab PHONES FEATURES JOBS [skewed | fussy | drifting | restless]")
+  numbers = args.filter_map(arg => arg.to_int())
+  [phones, features, jobs, ..] = numbers else {
+    Log.line(
+      "usage: lab PHONES FEATURES JOBS [RESERVATION_LIMIT] [skewed | fussy | drifting | restless]"
+    )
     return 2
   }
 
@@ -160,6 +163,7 @@ fn main() -> u8 {
 
   mix = Mix.all.first_where(mix => args.any(arg => arg == mix.name)) else Mix.usual
   var lab = Lab.new(Fleet.new(phones, features, mix))
+  lab.dispatcher.set_reservation_limit(numbers.get(3) else 0)
   lab.run(jobs)
   Console.print("{lab.counts}")
   0
