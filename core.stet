@@ -70,13 +70,22 @@ fn Core.withdraw(edit self, worker: WorkerId) {
 
   if not @has_worker(worker) or @workers[worker.slot].has_withdrawn { return }
   is_idle = @workers[worker.slot].state is :idle
-  affected = @retire(worker.slot)
+  unseated = @retire(worker.slot)
   if is_idle { @relieve(worker.slot) }
-  if affected is some(ticket) { @settle(ticket - 1) }
+  if older_of(unseated, @take_back_impossible()) is some(ticket) { @settle(ticket - 1) }
 }
 
-// Takes a worker off the roster. If a job was assigned to it, that waits. Returns the ticket of the
-// oldest job that has lost its worker, or is no longer entitled to reserve one.
+inline fn Core.take_back_impossible(edit self) -> Ticket? {
+  proved require @is_sound()
+  claim @is_sound() and @keeps_jobs(old self) and @keeps_busy_workers(old self, -1)
+
+  oldest = @backlog.take_back_impossible(edit @matching)
+  proof after_reshuffle(old self, self)
+  oldest
+}
+
+// Takes a worker off the roster. If a job was assigned to it or had reserved it, that waits, and
+// its ticket is returned.
 fn Core.retire(edit self, slot: Size) -> Ticket? {
   proved require @is_sound() and slot < @workers.size
   claim @is_sound()
@@ -86,11 +95,10 @@ fn Core.retire(edit self, slot: Size) -> Ticket? {
   claim if (old @workers)[slot].state is :idle { @can_relieve(slot) }
 
   unseated = @backlog.retire(edit @matching, slot)
-  impossible = @backlog.take_back_impossible(edit @matching)
   @workers[slot].has_withdrawn = true
   if @workers[slot].state is :idle { @workers[slot].state = :gone }
   proof started_stay_sound(old self, self)
-  older_of(unseated, impossible)
+  unseated
 }
 
 fn Core.report_failure(edit self, worker: WorkerId) -> Ending? {
@@ -229,13 +237,21 @@ inline fn Core.discard(edit self, area: Area, index: Size, ticket: ProofOnly<Tic
 }
 
 fn Core.set_reservation_limit(edit self, limit: ReservationLimit) {
+  proved require @is_sound()
+  claim @is_sound() and @keeps_jobs(old self) and @keeps_busy_workers(old self, -1)
+
   @backlog.set_reservation_limit(limit)
   @update_reservations()
 }
 
 // Call this when other pairs may have become entitled.
 inline fn Core.update_reservations(edit self) {
-  if @backlog.update_entitled(edit @matching) is some(ticket) { @settle(ticket - 1) }
+  proved require @is_sound()
+  claim @is_sound() and @keeps_jobs(old self) and @keeps_busy_workers(old self, -1)
+
+  changed = @backlog.update_entitled(edit @matching)
+  proof after_reshuffle(old self, self)
+  if changed is some(ticket) { @settle(ticket - 1) }
 }
 
 // Call this when a job has lost its workers, or gained or lost its entitlement. That changes
@@ -300,7 +316,9 @@ inline fn Core.start(edit self, worker: WorkerId) -> Task? fails WorkerError {
 
 // Starts the job that's assigned to a worker, though none of its workers has begun its task yet.
 inline fn Core.call_crew(edit self, slot: Size) {
-  proved require @is_sound() and @matching.board.is_taken(slot)
+  proved require @is_sound()
+    and @matching.board.is_taken(slot)
+    and not @matching.is_entitled(@part_on(slot).slot)
   claim @is_sound()
     and @history.follows(old @history)
     and @is_busy(slot)
@@ -477,7 +495,7 @@ fn Core.lacks(self, id: JobId) -> List<Shortage> {
   if area is :on_worker { return [] }
   job = if area is :entitled { @matching.entitled[index] } else { @backlog.job(area, index) }
   found = shortage.shortages(@matching.board, job, @reservation_of(id)?.role)
-  prove @backlog.has(job) and @matching.ledger.has(job)
+  prove (area is :entitled or @backlog.has(job)) and @matching.ledger.has(job)
   prove every entry in found { @is_short(id, entry) } by {
     if @history.requests.get(id.ticket) is some(request) {
       needs = if entry.role is :first { request.first } else { request.second else request.first }
@@ -489,11 +507,15 @@ fn Core.lacks(self, id: JobId) -> List<Shortage> {
 }
 
 inline fn Core.reservation_of(self, id: JobId) -> Reservation? {
+  proved require @is_sound()
+
   (slot, role) = try @matching.reservation(try @matching.find_entitled(id.ticket))
   Reservation { worker: @id_of(slot), role }
 }
 
 fn Core.reserved_for(self, worker: WorkerId) -> JobId? {
+  proved require @is_sound()
+
   if not @has_worker(worker) or not @matching.board.has_part_for(worker.slot) { return none }
   if @matching.is_reserved(worker.slot) { id_of_job(@part_on(worker.slot)) } else { none }
 }
@@ -508,7 +530,8 @@ inline fn Core.has_worker(self, worker: WorkerId) -> Bool {
 inline fn Core.locate(self, id: JobId) -> (Area, Size)? {
   proved require @is_sound()
   claim if result is some((area, index)) {
-    @matching.places.is_at(id.slot, area, index)
+    (area is :entitled
+        or (@matching.places.is_at(id.slot, area, index) and not @matching.is_entitled(id.slot)))
       and (@has_unstarted_at(area, index, id.ticket)
         or (area is :on_worker and @is_busy(index) and @part_on(index).ticket == id.ticket))
   } else {
@@ -517,6 +540,10 @@ inline fn Core.locate(self, id: JobId) -> (Area, Size)? {
 
   proof backlog.finds(@backlog, @matching, id.slot)
   if @matching.find_entitled(id.ticket) is some(found) { return (:entitled, found) }
+  prove if @matching.ledger.parts.get(id.slot)?.ticket == id.ticket {
+    not @matching.is_entitled(id.slot)
+  }
+
   if not @matching.places.has(id.slot) { return none }
   (area, index) = @matching.places.get(id.slot)
   if area is :entitled { return none }  // Another job has the slot now.

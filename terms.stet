@@ -69,7 +69,14 @@ spec fn Core.is_unstarted(self, job: JobId) -> Bool {
 }
 
 spec fn Core.is_waiting(self, job: JobId) -> Bool {
-  @is_unstarted(job) and not @matching.is_seated(job.slot)
+  @is_unstarted(job) and not @is_assigned(job.slot)
+}
+
+// Says that every part of the unstarted job in a slot has a worker.
+spec fn Core.is_assigned(self, slot: Size) -> Bool {
+  @matching.ledger.parts.get(slot) is some(part)
+    and @matching.is_seated(slot)
+    and @matching.is_seated(part.mate)
 }
 
 spec fn Core.is_running(self, job: JobId) -> Bool {
@@ -87,7 +94,9 @@ spec fn Core.job_on(self, worker: WorkerId) -> JobId? {
 
 // The unstarted job that's assigned to a worker.
 spec fn Core.job_for(self, worker: WorkerId) -> JobId? {
-  if @has_worker(worker) and @matching.board.is_taken(worker.slot) {
+  if @has_worker(worker)
+      and @matching.board.is_taken(worker.slot)
+      and @is_assigned(@matching.board.parts[worker.slot].slot) {
     id_of_job(@matching.board.parts[worker.slot])
   } else {
     none
@@ -111,7 +120,8 @@ spec fn Core.has_reported(self, job: JobId?, ending: Ending?) -> Bool {
   ending?.job == if job is some(id) and @is_running(id) { none } else { job }
 }
 
-// Says that there's no way to give idle workers to both a job and all those that are assigned.
+// Says that there's no way to give idle workers to a job as well as to all of the assignments and
+// reservations.
 spec fn Core.has_no_room_for(self, job: JobId) -> Bool {
   @matching.ledger.parts.get(job.slot) is some(part)
     and search.has_no_room(@matching.board, part.needs)

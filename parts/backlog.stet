@@ -293,6 +293,8 @@ pub inline fn Backlog.discard(edit self, edit matching: Matching, area: Area, in
   proved require @is_sound(matching) and matching.bumped.is_empty()
   proved require if area is :on_worker {
     matching.board.is_taken(index)
+  } else if area is :entitled {
+    index < matching.entitled.size
   } else {
     @job_at(area, index) is not none
   }
@@ -303,6 +305,8 @@ pub inline fn Backlog.discard(edit self, edit matching: Matching, area: Area, in
     and identical(matching.ledger, (old matching.ledger).without(result.part(:first)))
   claim if area is :on_worker {
     result.ticket == (old matching.board.parts)[index].ticket
+  } else if area is :entitled {
+    result == (old matching.entitled)[index]
   } else {
     result == (old self).job_at(area, index)
   }
@@ -470,6 +474,15 @@ inline fn Backlog.advance_oldest_pair(
   after: Ticket,
   rival: Pick?,
 ) -> Ticket? {
+  proved require @is_sound(matching)
+  claim @is_sound(matching) and matching.spares_started(old matching)
+  claim if result is none {
+    identical(@singles, old @singles)
+      and matching.board.is_same_as(old matching.board)
+      and matching.planned == old matching.planned
+      and matching.bumped == old matching.bumped
+  }
+
   if not matching.entitled.is_empty()
       and @advance_oldest_entitled(edit matching, after, rival) is some(pair) {
     return pair
@@ -822,6 +835,7 @@ fn Backlog.try_pair(edit self, edit matching: Matching, position: Size, lane: Si
   claim @has_same_jobs(old self)
     and matching.is_sound()
     and matching.planned == old matching.planned
+    and matching.entitled == old matching.entitled
   claim identical(@singles, old @singles)
   claim every each in 0..64 {
     @pairs.job_in_lane(position, each) == (old @pairs).job_in_lane(position, each)

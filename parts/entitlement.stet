@@ -10,13 +10,27 @@ pub fn Backlog.set_reservation_limit(edit self, limit: Int) { @reservation_limit
 // Entitles the oldest possible pairs, up to the limit, and takes back any others. Returns the
 // oldest ticket that this changes anything for, and the jobs have to be settled from that one on.
 pub inline fn Backlog.update_entitled(edit self, edit matching: Matching) -> Ticket? {
+  proved require @is_sound(matching)
+  claim @is_sound(matching)
+    and matching.spares_started(old matching)
+    and matching.bumped == old matching.bumped
+
   if @reservation_limit == 0 and matching.entitled.is_empty() { return none }
   @exchange_entitled(edit matching)
 }
 
 fn Backlog.exchange_entitled(edit self, edit matching: Matching) -> Ticket? {
+  proved require @is_sound(matching)
+  claim @is_sound(matching)
+    and matching.spares_started(old matching)
+    and matching.bumped == old matching.bumped
+
   var oldest: Ticket? = none
   loop {
+    invariant @is_sound(matching)
+      and matching.spares_started(old matching)
+      and matching.bumped == old matching.bumped
+
     changed = if matching.entitled.size > @reservation_limit {
       @take_back_entitled(edit matching, matching.entitled.size - 1)
     } else {
@@ -29,13 +43,24 @@ fn Backlog.exchange_entitled(edit self, edit matching: Matching) -> Ticket? {
 
 // Entitles the oldest possible pair that's here, unless the limit is used up by older ones.
 fn Backlog.entitle_next(edit self, edit matching: Matching) -> Ticket? {
+  proved require @is_sound(matching)
+  claim @is_sound(matching)
+    and matching.spares_started(old matching)
+    and matching.bumped == old matching.bumped
+
   loop {
+    invariant @is_sound(matching)
+      and matching.spares_started(old matching)
+      and matching.bumped == old matching.bumped
+
     index = try @pairs.oldest()
     is_full = matching.entitled.size == @reservation_limit
     if is_full and (try matching.entitled.last()).ticket < @pairs.job(index).ticket { return none }
     pair = @remove(edit matching, :among_pairs, index)
     if matching.board.roster.can_run(pair) {
+      spec before = matching
       matching.entitle(pair)
+      proof after_placing(self, before, matching, pair.slots[0], pair.slots[1])
       return pair.ticket
     }
 
@@ -44,6 +69,13 @@ fn Backlog.entitle_next(edit self, edit matching: Matching) -> Ticket? {
 }
 
 fn Backlog.take_back_entitled(edit self, edit matching: Matching, index: Size) -> Ticket {
+  proved require @is_sound(matching) and index < matching.entitled.size
+  claim @is_sound(matching)
+    and matching.spares_started(old matching)
+    and matching.bumped == old matching.bumped
+  claim matching.entitled == (old matching.entitled)[..index] + (old matching.entitled)[index + 1..]
+
+  proof waiting_is_not_held(self, matching, -1)
   pair = matching.release_entitled(index)
   @add(edit matching, pair)
   pair.ticket
@@ -51,8 +83,18 @@ fn Backlog.take_back_entitled(edit self, edit matching: Matching, index: Size) -
 
 // Call this when a worker has left. Returns the oldest entitled pair that can't do without it.
 pub fn Backlog.take_back_impossible(edit self, edit matching: Matching) -> Ticket? {
+  proved require @is_sound(matching)
+  claim @is_sound(matching)
+    and matching.spares_started(old matching)
+    and matching.bumped == old matching.bumped
+
   var oldest: Ticket? = none
   for index in reverse 0..matching.entitled.size {
+    invariant index <= matching.entitled.size
+    invariant @is_sound(matching)
+      and matching.spares_started(old matching)
+      and matching.bumped == old matching.bumped
+
     if not matching.board.roster.can_run(matching.entitled[index]) {
       oldest = @take_back_entitled(edit matching, index)
     }
@@ -69,8 +111,13 @@ fn Backlog.advance_oldest_entitled(
   after: Ticket,
   rival: Pick?,
 ) -> Ticket? {
+  proved require @is_sound(matching)
+  claim @is_sound(matching) and matching.spares_started(old matching)
+  claim if result is none { identical(matching, old matching) }
+
   Pick { ticket, index } = try @oldest_entitled_with_room(matching, after, rival)
   matching.try_entitled(index)
+  proof after_placing(self, old matching, matching, -1, -1)
   ticket
 }
 
@@ -80,6 +127,9 @@ inline fn Backlog.oldest_entitled_with_room(
   after: Ticket,
   rival: Pick?,
 ) -> Pick? {
+  proved require matching.is_sound()
+  claim if result is some(found) { found.index < matching.entitled.size }
+
   (board, entitled) = (matching.board, matching.entitled)
   var last = rival?.ticket else Int.max_value()
   if board.free_count == 0 { last = min(last, matching.youngest) }

@@ -71,5 +71,6 @@ pub spec fn Ledger.without(self, part: Part) -> Ledger {
 }
 
 pub spec fn Ledger.allows(self, slot: Size, spot: Spot?) -> Bool {
-  @parts.get(slot) is some(part) and (slot <= part.mate or spot?.area == :on_worker)
+  @parts.get(slot) is some(part)
+    and (slot <= part.mate or spot?.area is some(:on_worker | :entitled))
 }

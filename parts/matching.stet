@@ -140,7 +140,9 @@ inline fn Matching.set_busy(edit self, worker: Size) {
 
 // Returns the worker that has the other part of an unstarted job, or the same one if it's unpaired.
 pub inline fn Matching.partner_of(self, worker: Size) -> Size {
-  proved require @is_sound() and @board.is_taken(worker)
+  proved require @is_sound()
+    and @board.is_taken(worker)
+    and not @is_entitled(@board.parts[worker].slot)
   claim @are_mates(worker, result)
 
   part = @board.parts[worker]
@@ -177,7 +179,7 @@ pub inline fn Matching.place_arrival(edit self, job: Job) -> Bool {
   true
 }
 
-// Says whether a single-worker job fits, and if so keeps a path for `carry_out`.
+// Says whether one more part fits, and if so keeps a path for `carry_out`.
 pub fn Matching.plan(edit self, needs: Needs, ticket: Ticket) -> Bool {
   proved require @is_sound() and ticket > 0
   claim @is_sound() and @is_same_as(old self)
@@ -200,8 +202,7 @@ pub inline fn Matching.plan_toward(edit self, needs: Needs, worker: Size) -> Boo
 }
 
 pub fn Matching.carry_out(edit self, part: Part) {
-  proved require @is_sound() and @has_planned(part.needs)
-  proved require @ledger.has_part(part) and not part.is_paired() and not @holds(part.slot)
+  proved require @is_sound() and @has_planned(part.needs) and @can_seat_alone(part)
   claim @is_sound() and @has_gained(old self, part.slot, part.slot)
   claim if (old self).has_planned_no_bump() { @bumped == old @bumped }
 
@@ -460,6 +461,10 @@ fn Matching.bump(edit self, part: Part, other: ProofOnly<Part>) {
   proved require @is_sound_but(part, other) and part.ticket != 0 and other.ticket != part.ticket
   claim @is_sound_but(other, no_part) and @board.is_reshuffle_of(old @board)
   claim every slot: Size {
+    @places.spot(slot) == (old @places).spot(slot) or @is_entitled(slot)
+  }
+
+  claim every slot: Size {
     @holds(slot) == ((old self).holds(slot) or slot == part.slot)
   }
 
@@ -482,6 +487,10 @@ inline fn Matching.bump_both(edit self, a: Part, b: Part) {
   claim @is_sound() and @board.is_reshuffle_of(old @board)
   claim every slot: Size {
     @holds(slot) == ((old self).holds(slot) or is_in(a, slot) or is_in(b, slot))
+  }
+
+  claim every slot: Size {
+    @places.spot(slot) == (old @places).spot(slot) or @is_entitled(slot)
   }
 
   claim if a.ticket == 0 and b.ticket == 0 { @bumped == old @bumped }

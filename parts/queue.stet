@@ -77,6 +77,8 @@ pub inline fn Queue.job(self, index: Size) -> Job {
 
 // Returns the index of the oldest job. A block can be empty, if a merge dropped all of its jobs.
 pub inline fn Queue.oldest(self) -> Size? {
+  claim if result is some(index) { @job_at(index) is not none }
+
   for position in @start..@end() {
     lanes = first_lanes(@block(position).waiting, span)
     if lanes != 0 { return @index_of(position, lanes.trailing_zeros()) }

@@ -21,7 +21,10 @@ pub fn shortages(board: Board, job: Job, reserved: Role?) -> List<Shortage> {
     (each.role is :first or job.is_pair()) and is_true(board, job.part(each.role).needs, each.lack)
   }
 
-  if reserved is some(role) { return [Shortage { role: role.other(), lack: :idle_worker }] }
+  if job.is_pair() and reserved?.other() is some(role) {
+    return [Shortage { role, lack: lack_of(board, job, role) else :idle_worker }]
+  }
+
   var found = List<Shortage>()
   if lack_of(board, job, :first) is some(lack) { found.push(Shortage { role: :first, lack }) }
   if not job.is_pair() { return found }

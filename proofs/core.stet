@@ -138,6 +138,7 @@ spec fn Core.is_spare(self, slot: Size) -> Bool {
 }
 
 spec fn Core.has_unstarted_at(self, area: Area, index: Size, ticket: Ticket) -> Bool {
+  if area is :entitled { return @matching.entitled.get(index)?.ticket == ticket }
   if area is not :on_worker {
     return @backlog.job_at(area, index) is some(job) and job.ticket == ticket
   }

@@ -107,6 +107,7 @@ spec fn Backlog.has_placed(
   @has_same_jobs(before)
     and matching.is_sound()
     and @pairs.job_at(index) is some(pair)
+    and matching.entitled == was.entitled
     and matching.has_gained(was, pair.slots[0], pair.slots[1])
 }
 
@@ -116,7 +117,7 @@ pub proof fn places_are_true(backlog: Backlog, places: Places) {
   claim every job: Job {
     if backlog.has(job) {
       places.spot(job.slots[0]) is some(spot)
-        and spot.area is not :on_worker
+        and spot.area is not :on_worker | :entitled
         and every index: Size {
           if index == spot.index { backlog.job_at(spot.area, index) == job }
         }
@@ -148,6 +149,7 @@ pub proof fn ignores_other_slots(backlog: Backlog, before: Matching, matching: M
     and matching.board == before.board
     and matching.search == before.search
   require identical(matching.ledger, before.ledger) and matching.bumped == before.bumped
+  require matching.entitled == before.entitled
   require every slot: Size {
     if before.ledger.parts.has(slot) { matching.places.spot(slot) == before.places.spot(slot) }
   }
@@ -159,17 +161,19 @@ pub proof fn ignores_other_slots(backlog: Backlog, before: Matching, matching: M
   stays_filed(backlog, before.places, matching.places)
 }
 
-// An unstarted job can be found from its first slot.
+// An unstarted job that isn't in the matching can be found from its first slot.
 pub proof fn finds(backlog: Backlog, matching: Matching, slot: Size) {
   require backlog.is_sound(matching) and matching.bumped.is_empty()
   claim if matching.ledger.parts.get(slot) is some(part)
       and slot <= part.mate
-      and not matching.is_seated(slot) {
-    matching.places.spot(slot) is some(spot) and spot.area is not :on_worker and every index: Size {
-      if index == spot.index {
-        backlog.job_at(spot.area, index) is some(job) and job.ticket == part.ticket
+      and not matching.holds(slot) {
+    matching.places.spot(slot) is some(spot)
+      and spot.area is not :on_worker | :entitled
+      and every index: Size {
+        if index == spot.index {
+          backlog.job_at(spot.area, index) is some(job) and job.ticket == part.ticket
+        }
       }
-    }
   }
 
   places_are_true(backlog, matching.places)

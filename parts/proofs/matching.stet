@@ -10,13 +10,17 @@ spec fn Matching.is_sound_but(self, a: Part, b: Part) -> Bool {
     and all_fit(@board)
     and @ledger.is_sound()
     and @are_bumped_sound()
+    and @are_entitled_sound(a, b)
     and @is_pushed_off(a, b)
     and @is_pushed_off(b, a)
     and every worker, part in @board.parts {
       if @board.is_taken(worker) {
         @ledger.has_part(part)
           and @places.is_at(part.slot, :on_worker, worker)
-          and (@is_seated(part.mate) or is_in(a, part.mate) or is_in(b, part.mate))
+          and (@is_seated(part.mate)
+            or is_in(a, part.mate)
+            or is_in(b, part.mate)
+            or @is_entitled(part.slot))
       }
     }
 }
@@ -26,10 +30,14 @@ spec fn is_in(part: Part, slot: Int) -> Bool { part.ticket != 0 and part.slot ==
 spec fn Matching.is_pushed_off(self, part: Part, other: Part) -> Bool {
   part.ticket == 0
     or (@ledger.has_part(part)
-      and not @holds(part.slot)
+      and not @is_seated(part.slot)
+      and not @is_bumped(part.slot)
       and not is_in(other, part.slot)
       and @places.is_in(part.slot, :on_worker)
-      and (not part.is_paired() or @is_seated(part.mate) or is_in(other, part.mate)))
+      and (not part.is_paired()
+        or @is_seated(part.mate)
+        or is_in(other, part.mate)
+        or @is_entitled(part.slot)))
 }
 
 spec fn Matching.are_bumped_sound(self) -> Bool {
@@ -43,13 +51,45 @@ spec fn Matching.are_bumped_sound(self) -> Bool {
   }
 }
 
+// The entitled pairs are in order, and each has at most one part on a worker.
+spec fn Matching.are_entitled_sound(self, a: Part, b: Part) -> Bool {
+  are_oldest_first(@entitled) and every pair in @entitled {
+    @ledger.has(pair)
+      and pair.is_pair()
+      and ((@is_unreserved(pair.slots[0]) and @is_accounted_for(pair.slots[1], a, b))
+        or (@is_unreserved(pair.slots[1]) and @is_accounted_for(pair.slots[0], a, b)))
+  }
+}
+
+spec fn are_oldest_first(pairs: [Job]) -> Bool {
+  every at, pair in pairs {
+    every earlier in 0..at { pairs[earlier].ticket < pair.ticket }
+  }
+}
+
+spec fn Matching.is_unreserved(self, slot: Int) -> Bool { @places.is_in(slot, :entitled) }
+
+spec fn Matching.is_accounted_for(self, slot: Int, a: Part, b: Part) -> Bool {
+  @is_unreserved(slot) or @is_seated(slot) or is_in(a, slot) or is_in(b, slot)
+}
+
+// Says that a part is a whole job that isn't here, or half of an entitled pair that has no worker.
+pub spec fn Matching.can_seat_alone(self, part: Part) -> Bool {
+  @ledger.has_part(part)
+    and if part.is_paired() {
+      @is_entitled(part.slot) and @is_unreserved(part.slot) and @is_unreserved(part.mate)
+    } else {
+      not @holds(part.slot)
+    }
+}
+
 spec fn all_fit(on: Board) -> Bool {
   every worker, part in on.parts {
     if on.is_taken(worker) { on.fits(worker, part.needs) }
   }
 }
 
-// Says that the part in a slot is assigned to the worker that `places` names.
+// Says that the part in a slot is on the worker that `places` names.
 pub spec fn Matching.is_seated(self, slot: Int) -> Bool {
   @places.spot(slot) is some(spot)
     and spot.area is :on_worker
@@ -58,7 +98,16 @@ pub spec fn Matching.is_seated(self, slot: Int) -> Bool {
 }
 
 pub spec fn Matching.holds(self, slot: Int) -> Bool {
-  @is_seated(slot) or @bumped.any(job => job.has_slot(slot))
+  @is_seated(slot) or @is_bumped(slot) or @is_entitled(slot)
+}
+
+spec fn Matching.is_bumped(self, slot: Int) -> Bool { @bumped.any(job => job.has_slot(slot)) }
+
+pub spec fn Matching.is_entitled(self, slot: Int) -> Bool { has_slot(@entitled, slot) }
+
+spec fn has_slot(pairs: [Job], slot: Int) -> Bool {
+  opaque
+  any pair in pairs { pair.has_slot(slot) }
 }
 
 // Says that a job hasn't started, and isn't here.
@@ -88,6 +137,7 @@ pub spec fn Matching.is_same_as(self, before: Matching) -> Bool {
   identical(@ledger, before.ledger)
     and @board.is_same_as(before.board)
     and @places == before.places
+    and @entitled == before.entitled
     and @bumped == before.bumped
 }
 
@@ -176,6 +226,7 @@ spec fn Matching.has_recorded(self, before: Matching, workers: [Size]) -> Bool {
 pub proof fn stays_sound(before: Matching, now: Matching) {
   require before.is_sound() and now.board == before.board and now.search == before.search
   require identical(now.ledger, before.ledger) and now.bumped == before.bumped
+  require now.entitled == before.entitled
   require every slot: Size {
     not before.holds(slot) or now.places.spot(slot) == before.places.spot(slot)
   }
@@ -187,7 +238,8 @@ pub proof fn holds_whole_jobs(matching: Matching) {
   require matching.is_sound()
   claim every slot: Size {
     if matching.holds(slot) {
-      matching.places.is_in(slot, :on_worker) and matching.ledger.parts.has(slot)
+      (matching.places.is_in(slot, :on_worker) or matching.places.is_in(slot, :entitled))
+        and matching.ledger.parts.has(slot)
     }
   }
 
@@ -246,8 +298,18 @@ proof fn after_shift(on: Board, before: Board, path: [Size], given: Part) {
 proof fn after_moves(before: Matching, now: Matching, x: Part, y: Part, a: Part, b: Part) {
   require before.is_sound() and now.search.is_sound(now.board) and all_fit(now.board)
   require identical(now.ledger, before.ledger) and now.bumped == before.bumped
-  require before.ledger.has_part(x) and not before.holds(x.slot) and not before.holds(x.mate)
-  require if x.is_paired() { before.ledger.has_part(y) and y.slot == x.mate } else { y.ticket == 0 }
+  require now.entitled == before.entitled
+  require if y.ticket == 0 {
+    before.can_seat_alone(x)
+  } else {
+    before.ledger.has_part(x)
+      and before.ledger.has_part(y)
+      and x.is_paired()
+      and y.slot == x.mate
+      and not before.holds(x.slot)
+      and not before.holds(x.mate)
+  }
+
   require a.ticket == 0 or is_on(before.board, a),
     b.ticket == 0 or (is_on(before.board, b) and b != a)
   require every part: Part {
@@ -282,7 +344,7 @@ proof fn after_moves(before: Matching, now: Matching, x: Part, y: Part, a: Part,
   prove every slot: Size {
     now.is_seated(slot)
       == (slot == x.slot
-        or slot == x.mate
+        or is_in(y, slot)
         or (before.is_seated(slot) and not is_in(a, slot) and not is_in(b, slot)))
   } by {
     if before.ledger.parts.get(slot) is some(part) {
