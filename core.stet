@@ -8,6 +8,7 @@ type Core {
   vacant_workers: List<Size> = [],
   last_worker_number: Int = 0,
   last_ticket: Ticket = 0,
+  reservation_limit: ReservationLimit = 0,
   matching: Matching = Matching.new(),
   backlog: Backlog = Backlog.new(),
   history: ProofOnly<History> = proof_only(History {}),
@@ -32,6 +33,7 @@ fn Core.add_worker(edit self, take has: Features) -> WorkerId {
   claim identical(@matching.ledger, old @matching.ledger)
   claim not (old @history).features.has(result)
   claim identical(@history, (old @history).with_worker(result, has))
+  claim if (old self).keeps_limit() { @keeps_limit() }
 
   worker = @enroll(has)
   @backlog.welcome(edit @matching, worker.slot)
@@ -49,6 +51,7 @@ fn Core.enroll(edit self, take has: Features) -> WorkerId {
   claim identical(@matching.ledger, old @matching.ledger)
   claim not (old @history).features.has(result)
   claim identical(@history, (old @history).with_worker(result, has))
+  claim if (old self).keeps_limit() { @keeps_limit() }
 
   @last_worker_number += 1
   record = WorkerRecord { number: @last_worker_number }
@@ -68,6 +71,8 @@ fn Core.withdraw(edit self, worker: WorkerId) {
     @is_busy(worker.slot) and @workers[worker.slot].has_withdrawn
   }
 
+  claim if (old self).keeps_limit() { @keeps_limit() }
+
   if not @has_worker(worker) or @workers[worker.slot].has_withdrawn { return }
   is_idle = @workers[worker.slot].state is :idle
   unseated = @retire(worker.slot)
@@ -78,6 +83,8 @@ fn Core.withdraw(edit self, worker: WorkerId) {
 inline fn Core.take_back_impossible(edit self) -> Ticket? {
   proved require @is_sound()
   claim @is_sound() and @keeps_jobs(old self) and @keeps_busy_workers(old self, -1)
+  claim @matching.are_entitled_possible() and @matching.entitled.size <= old @matching.entitled.size
+  claim @workers == old @workers and @vacant_workers == old @vacant_workers
 
   oldest = @backlog.take_back_impossible(edit @matching)
   proof after_reshuffle(old self, self)
@@ -93,6 +100,7 @@ fn Core.retire(edit self, slot: Size) -> Ticket? {
     and @keeps_busy_workers(old self, -1)
     and @workers[slot].has_withdrawn
   claim if (old @workers)[slot].state is :idle { @can_relieve(slot) }
+  claim @matching.entitled.size <= old @matching.entitled.size
 
   unseated = @backlog.retire(edit @matching, slot)
   @workers[slot].has_withdrawn = true
@@ -109,6 +117,7 @@ fn Core.report_failure(edit self, worker: WorkerId) -> Ending? {
   }
 
   claim @has_reported((old self).job_on(worker), result)
+  claim if (old self).keeps_limit() { @keeps_limit() }
 
   @withdraw(worker)
   if not @has_worker(worker) { return none }
@@ -130,6 +139,7 @@ inline fn Core.submit(edit self, take first: Features, take second: Features?) -
   claim not (old @history).requests.has(result.ticket)
   claim identical(@history, (old @history).with_job(result, first, second))
   claim second is not none or @matching.is_seated(result.slot) or @has_no_room_for(result)
+  claim if (old self).keeps_limit() { @keeps_limit() }
 
   slot = @claim_slot()
   other = if second is none { slot } else { @claim_slot() }
@@ -162,6 +172,7 @@ inline fn Core.pack(edit self, take features: Features, slot: Size) -> Needs {
   proved require @is_sound() and @is_spare(slot)
   claim @is_sound() and @keeps_jobs(old self) and result.stands_for(@spilled(), slot, features)
   claim holders.keeps_other_slots(@spilled(), (old self).spilled(), slot)
+  claim if (old self).keeps_limit() { @keeps_limit() }
 
   needs = @matching.pack(features, slot)
   prove @are_unstarted_sound()
@@ -183,6 +194,7 @@ inline fn Core.admit(edit self, job: Job, request: ProofOnly<Request>) {
 
   claim identical(@history, (old @history).with_job(id, request.first, request.second))
   claim job.is_pair() or @matching.is_seated(id.slot) or @has_no_room_for(id)
+  claim if (old self).keeps_limit() { @keeps_limit() }
 
   @last_ticket = job.ticket
   @history = proof_only(@history.with_job(id, request.first, request.second))
@@ -211,6 +223,8 @@ fn Core.cancel(edit self, id: JobId) -> Bool {
     }
   }
 
+  claim if (old self).keeps_limit() { @keeps_limit() }
+
   (area, index) = @locate(id) else return false
   if area is :on_worker and @workers[index].state is not :idle { return false }
   @discard(area, index, proof_only(id.ticket))
@@ -225,6 +239,8 @@ inline fn Core.discard(edit self, area: Area, index: Size, ticket: ProofOnly<Tic
     @is_unstarted(job) == ((old self).is_unstarted(job) and job.ticket != ticket)
   }
 
+  claim if (old self).keeps_limit() { @keeps_limit() }
+
   job = @backlog.discard(edit @matching, area, index)
   prove job.ticket == ticket
   spec before = @matching
@@ -238,9 +254,12 @@ inline fn Core.discard(edit self, area: Area, index: Size, ticket: ProofOnly<Tic
 
 fn Core.set_reservation_limit(edit self, limit: ReservationLimit) {
   proved require @is_sound()
-  claim @is_sound() and @keeps_jobs(old self) and @keeps_busy_workers(old self, -1)
+  claim @is_sound()
+    and @keeps_jobs(Core { ..old self, reservation_limit: limit })
+    and @keeps_busy_workers(old self, -1)
+  claim if (old @matching).are_entitled_possible() { @keeps_limit() }
 
-  @backlog.set_reservation_limit(limit)
+  @reservation_limit = limit
   @update_reservations()
 }
 
@@ -248,8 +267,10 @@ fn Core.set_reservation_limit(edit self, limit: ReservationLimit) {
 inline fn Core.update_reservations(edit self) {
   proved require @is_sound()
   claim @is_sound() and @keeps_jobs(old self) and @keeps_busy_workers(old self, -1)
+  claim if (old @matching).are_entitled_possible() { @keeps_limit() }
+  claim @workers == old @workers and @vacant_workers == old @vacant_workers
 
-  changed = @backlog.update_entitled(edit @matching)
+  changed = @backlog.update_entitled(edit @matching, @reservation_limit)
   proof after_reshuffle(old self, self)
   if changed is some(ticket) { @settle(ticket - 1) }
 }
@@ -259,8 +280,10 @@ inline fn Core.update_reservations(edit self) {
 fn Core.settle(edit self, after: Ticket) {
   proved require @is_sound()
   claim @is_sound() and @keeps_jobs(old self) and @keeps_busy_workers(old self, -1)
+  claim if (old @matching).are_entitled_possible() { @keeps_limit() }
+  claim @workers == old @workers and @vacant_workers == old @vacant_workers
 
-  @backlog.settle(edit @matching, after)
+  @backlog.settle(edit @matching, after, @reservation_limit)
   spec before = self
   proof after_reshuffle(old self, self)
   @matching.spare_rare_workers()
@@ -271,6 +294,7 @@ fn Core.settle(edit self, after: Ticket) {
 inline fn Core.next_to_wake(edit self) -> WorkerId? {
   proved require @is_sound()
   claim @is_sound()
+  claim if result is some(worker) { @reserver_of(worker) is none }
 
   while @matching.next_newly_taken() is some(slot) {
     if @has_task_for(slot) { return @id_of(slot) }
@@ -301,6 +325,8 @@ inline fn Core.start(edit self, worker: WorkerId) -> Task? fails WorkerError {
       and @has_started(old self, task.job)
   }
 
+  claim if (old self).keeps_limit() { @keeps_limit() }
+
   if not @has_worker(worker) { fail :gone }
   (state, part) = (@workers[worker.slot].state, @part_on(worker.slot))
   if state is :running { fail :already_running }
@@ -324,6 +350,7 @@ inline fn Core.call_crew(edit self, slot: Size) {
     and @is_busy(slot)
     and @id_of(slot) == (old self).id_of(slot)
   claim @has_started(old self, id_of_job(@part_on(slot)))
+  claim if (old self).keeps_limit() { @keeps_limit() }
 
   other = @matching.partner_of(slot)
   spec part = @part_on(slot)
@@ -372,6 +399,8 @@ inline fn Core.finish(edit self, worker: WorkerId) -> Ending? fails WorkerError 
       and @has_reported((old self).job_on(worker), result)
   }
 
+  claim if (old self).keeps_limit() { @keeps_limit() }
+
   if not @has_worker(worker) { fail :gone }
   if @workers[worker.slot].state is not :running { fail :not_running }
   @end_task(worker.slot)
@@ -389,6 +418,7 @@ inline fn Core.end_task(edit self, slot: Size, has_failed: Bool = false) -> Endi
   }
 
   claim @has_reported(id_of_job((old self).part_on(slot)), result)
+  claim if (old self).keeps_limit() { @keeps_limit() }
 
   ending = @leave_job(slot, has_failed)
   @relieve(slot)
@@ -447,6 +477,7 @@ inline fn Core.relieve(edit self, slot: Size) {
     and @keeps_busy_workers(old self, -1)
     and @id_of(slot) == (old self).id_of(slot)
   claim @workers[slot].state == if (old @workers)[slot].has_withdrawn { :gone } else { :idle }
+  claim if (old self).keeps_limit() { @keeps_limit() }
 
   if @workers[slot].has_withdrawn { return @vacant_workers.push(slot) }
   @workers[slot].state = :idle
@@ -455,7 +486,7 @@ inline fn Core.relieve(edit self, slot: Size) {
   prove @are_workers_sound()
   proof started_stay_sound(old self, self)
   spec before = self
-  @backlog.offer(edit @matching, slot)
+  @backlog.offer(edit @matching, slot, @reservation_limit)
   proof after_reshuffle(before, self)
 }
 
@@ -508,16 +539,25 @@ fn Core.lacks(self, id: JobId) -> List<Shortage> {
 
 inline fn Core.reservation_of(self, id: JobId) -> Reservation? {
   proved require @is_sound()
+  claim if @history.has_job(id) { @has_reserved(id, result) }
 
   (slot, role) = try @matching.reservation(try @matching.find_entitled(id.ticket))
   Reservation { worker: @id_of(slot), role }
 }
 
 fn Core.reserved_for(self, worker: WorkerId) -> JobId? {
-  proved require @is_sound()
+  proved require @is_sound() and @keeps_limit()
+  claim result == @reserver_of(worker)
+  claim if result is some(job) { @is_waiting(job) and @is_possible(job.ticket) }
 
   if not @has_worker(worker) or not @matching.board.has_part_for(worker.slot) { return none }
-  if @matching.is_reserved(worker.slot) { id_of_job(@part_on(worker.slot)) } else { none }
+  if not @matching.is_reserved(worker.slot) { return none }
+  proof reserved_is_entitled(self, worker)
+  prove every pair in @matching.entitled { @is_possible(pair.ticket) } by {
+    entitled_is_possible(self, pair)
+  }
+
+  id_of_job(@part_on(worker.slot))
 }
 
 inline fn Core.has_worker(self, worker: WorkerId) -> Bool {

@@ -53,7 +53,7 @@ pub data Crew { first: WorkerId, second: WorkerId? = none }
 pub type Status = waiting | assigned(Crew) | running(Crew) | failing(Crew) | ended
 
 // How many waiting pairs may each reserve a worker.
-pub type ReservationLimit = Int where it >= 0
+pub type ReservationLimit = backlog.ReservationLimit
 
 // An idle worker that's being kept for one role of a waiting pair.
 pub data Reservation { worker: WorkerId, role: Role }
@@ -80,7 +80,10 @@ pub WorkerError is Shown {
 
 // The words that the claims use are defined in terms.stet.
 pub type Dispatcher { core: Core }
-  claim @core.is_sound()
+  claim @core.is_sound() and @core.keeps_limit()
+  claim every pub method except [set_reservation_limit] {
+    @core.reservation_limit == (old @core).reservation_limit
+  }
   // Nothing changes a worker's features, a job's needs, or the workers that a job started on.
   claim every pub method { @core.history.follows(old @core.history) }
   // A running job stays on its workers, and they're given nothing else.
@@ -111,11 +114,26 @@ pub type Dispatcher { core: Core }
     }
   }
 
-pub fn Dispatcher.new() -> Dispatcher { Dispatcher { core: Core {} } }
+// No more workers are reserved than the limit.
+pub proof fn reservations_are_limited(lab: Dispatcher, workers: [WorkerId]) {
+  require workers.all_distinct(worker => worker)
+  require every worker in workers { lab.core.reserver_of(worker) is not none }
+  claim workers.size <= lab.core.reservation_limit
+
+  count_reserved(lab.core, workers)
+}
+
+pub fn Dispatcher.new() -> Dispatcher {
+  claim result.core.reservation_limit == 0
+
+  Dispatcher { core: Core {} }
+}
 
 // Lets this many of the oldest possible pairs each reserve a worker while they wait. It starts at
 // 0, and a change takes effect at once. Younger jobs may have to wait while such a worker is idle.
 pub fn Dispatcher.set_reservation_limit(edit self, limit: ReservationLimit) {
+  claim @core.reservation_limit == limit
+
   @core.set_reservation_limit(limit)
 }
 
@@ -154,7 +172,7 @@ pub fn Dispatcher.submit(edit self, take needs: Features) -> JobId {
   claim @core.is_unstarted(result) and not (old @core.history).has_job(result)
   claim identical(@core.history, (old @core.history).with_job(result, needs, none))
 
-  // It only has to wait if no rearrangement of the unstarted jobs would fit it in.
+  // It only has to wait if no rearrangement of the assignments and reservations would fit it in.
   claim if @core.is_waiting(result) { @core.has_no_room_for(result) }
 
   @core.submit(needs, none)
@@ -185,7 +203,11 @@ pub fn Dispatcher.cancel(edit self, id: JobId) -> Bool {
 // Returns a worker that has been given something to start, or none once all have been returned.
 // After any change, have each of these call `start`, and no worker will need to poll. A worker may
 // still find nothing by the time it calls, and then it's returned again when it next has a job.
-pub fn Dispatcher.next_to_wake(edit self) -> WorkerId? { @core.next_to_wake() }
+pub fn Dispatcher.next_to_wake(edit self) -> WorkerId? {
+  claim if result is some(worker) { @core.reserver_of(worker) is none }
+
+  @core.next_to_wake()
+}
 
 internal inline fn Dispatcher.has_task_for(self, slot: Size) -> Bool { @core.has_task_for(slot) }
 
@@ -200,6 +222,9 @@ pub fn Dispatcher.start(edit self, worker: WorkerId) -> Task? fails WorkerError 
   }
 
   claim if fails or result is none { identical(self, old self) }
+
+  // A reservation alone never starts anything.
+  claim if (old @core).reserver_of(worker) is not none { succeeds and result is none }
 
   // The job has a different worker for each role, with every feature that was asked for.
   claim if succeeds and result is some(task) {
@@ -252,10 +277,19 @@ pub fn Dispatcher.lacks(self, id: JobId) -> List<Shortage> {
 }
 
 // Returns the worker that a waiting pair has reserved, if any.
-pub fn Dispatcher.reservation_of(self, id: JobId) -> Reservation? { @core.reservation_of(id) }
+pub fn Dispatcher.reservation_of(self, id: JobId) -> Reservation? {
+  claim if @core.history.has_job(id) { @core.has_reserved(id, result) }
+
+  @core.reservation_of(id)
+}
 
 // Returns the waiting pair that has reserved a worker, if any.
-pub fn Dispatcher.reserved_for(self, worker: WorkerId) -> JobId? { @core.reserved_for(worker) }
+pub fn Dispatcher.reserved_for(self, worker: WorkerId) -> JobId? {
+  claim result == @core.reserver_of(worker)
+  claim if result is some(job) { @core.is_waiting(job) and @core.is_possible(job.ticket) }
+
+  @core.reserved_for(worker)
+}
 
 // Returns false once a worker is gone.
 pub fn Dispatcher.has_worker(self, worker: WorkerId) -> Bool { @core.has_worker(worker) }

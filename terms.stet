@@ -103,6 +103,29 @@ spec fn Core.job_for(self, worker: WorkerId) -> JobId? {
   }
 }
 
+// The waiting job that has one of its parts on a worker.
+spec fn Core.reserver_of(self, worker: WorkerId) -> JobId? {
+  if @has_worker(worker) and @matching.board.is_taken(worker.slot) and @job_for(worker) is none {
+    id_of_job(@matching.board.parts[worker.slot])
+  } else {
+    none
+  }
+}
+
+// Says that a job has reserved this worker and no other, and that the worker suits the role.
+spec fn Core.has_reserved(self, job: JobId, reservation: Reservation?) -> Bool {
+  (every worker: WorkerId {
+    (@reserver_of(worker) == job) == (reservation?.worker == worker)
+  })
+    and if reservation is some(held) {
+      @history.requests.get(job.ticket) is some(request)
+        and request.second is some(second)
+        and @history.can_do(held.worker, if held.role is :first { request.first } else { second })
+    } else {
+      true
+    }
+}
+
 // Says that a worker has been given its task by `start`.
 spec fn Core.has_begun(self, worker: WorkerId) -> Bool {
   @has_worker(worker) and @workers.get(worker.slot)?.state == :running
@@ -146,6 +169,17 @@ spec fn Core.is_in_service(self, worker: WorkerId) -> Bool {
   @workers.get(worker.slot) is some(record)
     and record.number == worker.number
     and not record.has_withdrawn
+}
+
+// Says that a job is a pair, and that two workers in service could take its roles.
+spec fn Core.is_possible(self, ticket: Ticket) -> Bool {
+  any first: WorkerId {
+    any second: WorkerId {
+      @is_in_service(first)
+        and @is_in_service(second)
+        and @history.is_fit(ticket, Crew { first, second })
+    }
+  }
 }
 
 // This doesn't say that the missing features are the fewest, or tell the last two cases apart.

@@ -22,7 +22,6 @@ pub type Backlog {
   // than two workers are idle.
   pairs: Queue<2> = Queue<2>.new(),
   stranded: Stranded = Stranded.new(),
-  pub readonly reservation_limit: Int = 0,
 
   // Most pairs are unlike each other, so they're only lined up once passes over them have proved
   // slow. `strain` measures that, in about the time that it takes to skip a block.
@@ -74,6 +73,7 @@ pub inline fn Backlog.admit(edit self, edit matching: Matching, job: Job) {
   claim job.is_pair()
     or matching.is_seated(job.slots[0])
     or has_no_room(matching.board, job.needs[0])
+  claim matching.entitled == old matching.entitled
 
   proof holds_whole_jobs(matching)
   matching.ledger = proof_only(matching.ledger.with_job(job))
@@ -317,6 +317,8 @@ pub inline fn Backlog.discard(edit self, edit matching: Matching, area: Area, in
       or matching.ledger.allows(slot, matching.places.spot(slot))
   }
 
+  claim matching.entitles_no_more(old matching)
+
   proof waiting_is_not_held(self, matching, -1)
   job = if area is :on_worker {
     matching.release(index)
@@ -371,6 +373,8 @@ pub fn Backlog.retire(edit self, edit matching: Matching, worker: Size) -> Ticke
     other == worker or matching.board.roster.features.get(other) == was.roster.features.get(other)
   }
 
+  claim matching.entitled.size <= old matching.entitled.size
+
   proof waiting_is_not_held(self, matching, -1)
   unassigned = if matching.board.has_part_for(worker) { matching.release(worker) } else { none }
   spec before = matching
@@ -419,10 +423,11 @@ fn Backlog.rescue(edit self, edit places: Places, roster: Roster, worker: Size) 
 // worker. And one more worker makes room for at most one more job, so the first to fit is also the
 // last, unless it bumps a pair and so frees that pair's other worker, or it's an entitled pair
 // and so lets another become entitled. A reservation counts as a job here.
-pub fn Backlog.offer(edit self, edit matching: Matching, worker: Size) {
+pub fn Backlog.offer(edit self, edit matching: Matching, worker: Size, limit: ReservationLimit) {
   proved require @is_sound(matching) and matching.bumped.is_empty()
   proved require matching.board.is_free(worker)
   claim @is_sound(matching) and matching.bumped.is_empty() and matching.spares_started(old matching)
+  claim if (old matching).keeps_limit(limit) { matching.keeps_limit(limit) }
 
   is_direct = matching.board.taken_count == 0
   single = if is_direct {
@@ -434,8 +439,10 @@ pub fn Backlog.offer(edit self, edit matching: Matching, worker: Size) {
   proof same_jobs(old self, old matching, self, matching)
   if @advance_oldest_pair(edit matching, 0, single) is not none {
     bumped = @take_back_bumped(edit matching)
-    if bumped is some(pair) { @settle(edit matching, pair) }
-    if @update_entitled(edit matching) is some(next) { @settle(edit matching, next - 1) }
+    if bumped is some(pair) { @settle(edit matching, pair, limit) }
+    if @update_entitled(edit matching, limit) is some(next) {
+      @settle(edit matching, next - 1, limit)
+    }
   } else if single is some(Pick { index, .. }) {
     @place_single(edit matching, index, if is_direct { worker } else { none })
   }
@@ -460,6 +467,8 @@ inline fn Backlog.place_single(edit self, edit matching: Matching, index: Size, 
     matching.bumped == old matching.bumped
   }
 
+  claim matching.entitled == old matching.entitled
+
   part = @remove(edit matching, :among_singles, index).part(:first)
   spec before = matching
   if worker is some(free) { matching.seat(free, part) } else { matching.carry_out(part) }
@@ -483,6 +492,8 @@ inline fn Backlog.advance_oldest_pair(
       and matching.bumped == old matching.bumped
   }
 
+  claim matching.entitles_no_more(old matching)
+
   if not matching.entitled.is_empty()
       and @advance_oldest_entitled(edit matching, after, rival) is some(pair) {
     return pair
@@ -494,17 +505,19 @@ inline fn Backlog.advance_oldest_pair(
 
 // Goes through the waiting jobs that are younger than `after`, and assigns each one that fits.
 // An entitled pair that doesn't fit reserves a worker if it can.
-pub fn Backlog.settle(edit self, edit matching: Matching, after: Ticket) {
+pub fn Backlog.settle(edit self, edit matching: Matching, after: Ticket, limit: ReservationLimit) {
   proved require @is_sound(matching) and matching.bumped.is_empty()
   claim @is_sound(matching) and matching.bumped.is_empty() and matching.spares_started(old matching)
+  claim if (old matching).are_entitled_possible() { matching.keeps_limit(limit) }
 
   var done = after
   loop {
     invariant @is_sound(matching)
       and matching.bumped.is_empty()
       and matching.spares_started(old matching)
+    invariant if (old matching).are_entitled_possible() { matching.are_entitled_possible() }
 
-    _ = @update_entitled(edit matching)  // This only affects pairs that are still to come.
+    _ = @update_entitled(edit matching, limit)  // This only affects pairs that are still to come.
     spec before = self
     spec was = matching
     single = @oldest_single(edit matching, done)
@@ -525,6 +538,7 @@ pub fn Backlog.settle(edit self, edit matching: Matching, after: Ticket) {
 fn Backlog.take_back_bumped(edit self, edit matching: Matching) -> Ticket? {
   proved require @is_sound(matching)
   claim @is_sound(matching) and matching.bumped.is_empty() and matching.spares_started(old matching)
+  claim matching.entitled == old matching.entitled
 
   var oldest: Ticket? = none
   loop {
@@ -675,6 +689,8 @@ fn Backlog.place_oldest_pair(
       and identical(@singles, old @singles)
       and matching.bumped == old matching.bumped
   }
+
+  claim matching.entitled == old matching.entitled
 
   if @strain > strain_of_lining_up_a_block * (@pairs.end() - @pairs.start) {
     proof waiting_is_not_held(self, matching, -1)

@@ -4,37 +4,47 @@
 
 part of backlog
 
-// Follow this with `update_entitled`.
-pub fn Backlog.set_reservation_limit(edit self, limit: Int) { @reservation_limit = limit }
+pub type ReservationLimit = Int where it >= 0
 
 // Entitles the oldest possible pairs, up to the limit, and takes back any others. Returns the
 // oldest ticket that this changes anything for, and the jobs have to be settled from that one on.
-pub inline fn Backlog.update_entitled(edit self, edit matching: Matching) -> Ticket? {
+pub inline fn Backlog.update_entitled(
+  edit self,
+  edit matching: Matching,
+  limit: ReservationLimit,
+) -> Ticket? {
   proved require @is_sound(matching)
   claim @is_sound(matching)
     and matching.spares_started(old matching)
     and matching.bumped == old matching.bumped
+  claim if (old matching).are_entitled_possible() { matching.keeps_limit(limit) }
 
-  if @reservation_limit == 0 and matching.entitled.is_empty() { return none }
-  @exchange_entitled(edit matching)
+  if limit == 0 and matching.entitled.is_empty() { return none }
+  @exchange_entitled(edit matching, limit)
 }
 
-fn Backlog.exchange_entitled(edit self, edit matching: Matching) -> Ticket? {
+fn Backlog.exchange_entitled(
+  edit self,
+  edit matching: Matching,
+  limit: ReservationLimit,
+) -> Ticket? {
   proved require @is_sound(matching)
   claim @is_sound(matching)
     and matching.spares_started(old matching)
     and matching.bumped == old matching.bumped
+  claim if (old matching).are_entitled_possible() { matching.keeps_limit(limit) }
 
   var oldest: Ticket? = none
   loop {
     invariant @is_sound(matching)
       and matching.spares_started(old matching)
       and matching.bumped == old matching.bumped
+    invariant if (old matching).are_entitled_possible() { matching.are_entitled_possible() }
 
-    changed = if matching.entitled.size > @reservation_limit {
+    changed = if matching.entitled.size > limit {
       @take_back_entitled(edit matching, matching.entitled.size - 1)
     } else {
-      @entitle_next(edit matching) else return oldest
+      @entitle_next(edit matching, limit) else return oldest
     }
 
     oldest = older_of(oldest, changed)
@@ -42,19 +52,22 @@ fn Backlog.exchange_entitled(edit self, edit matching: Matching) -> Ticket? {
 }
 
 // Entitles the oldest possible pair that's here, unless the limit is used up by older ones.
-fn Backlog.entitle_next(edit self, edit matching: Matching) -> Ticket? {
+fn Backlog.entitle_next(edit self, edit matching: Matching, limit: ReservationLimit) -> Ticket? {
   proved require @is_sound(matching)
   claim @is_sound(matching)
     and matching.spares_started(old matching)
     and matching.bumped == old matching.bumped
+  claim if (old matching).are_entitled_possible() { matching.are_entitled_possible() }
+  claim if result is none { matching.entitled == old matching.entitled }
 
   loop {
     invariant @is_sound(matching)
       and matching.spares_started(old matching)
       and matching.bumped == old matching.bumped
+    invariant matching.entitled == old matching.entitled
 
     index = try @pairs.oldest()
-    is_full = matching.entitled.size == @reservation_limit
+    is_full = matching.entitled.size == limit
     if is_full and (try matching.entitled.last()).ticket < @pairs.job(index).ticket { return none }
     pair = @remove(edit matching, :among_pairs, index)
     if matching.board.roster.can_run(pair) {
@@ -87,10 +100,15 @@ pub fn Backlog.take_back_impossible(edit self, edit matching: Matching) -> Ticke
   claim @is_sound(matching)
     and matching.spares_started(old matching)
     and matching.bumped == old matching.bumped
+  claim matching.are_entitled_possible() and matching.entitled.size <= old matching.entitled.size
 
   var oldest: Ticket? = none
   for index in reverse 0..matching.entitled.size {
-    invariant index <= matching.entitled.size
+    invariant index <= matching.entitled.size <= old matching.entitled.size
+    invariant every at in index..matching.entitled.size {
+      matching.board.roster.is_possible(matching.entitled[at])
+    }
+
     invariant @is_sound(matching)
       and matching.spares_started(old matching)
       and matching.bumped == old matching.bumped
@@ -114,6 +132,7 @@ fn Backlog.advance_oldest_entitled(
   proved require @is_sound(matching)
   claim @is_sound(matching) and matching.spares_started(old matching)
   claim if result is none { identical(matching, old matching) }
+  claim matching.entitles_no_more(old matching)
 
   Pick { ticket, index } = try @oldest_entitled_with_room(matching, after, rival)
   matching.try_entitled(index)

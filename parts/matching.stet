@@ -9,6 +9,7 @@ import ./board { Board, no_part }
 import ./holders { Needs }
 import ./jobs { Job, Part, Places, Role, Ticket }
 import ./ledger { Ledger }
+import ./roster
 import ./search { Search, has_no_room, is_path, makes_room }
 
 pub type Matching {
@@ -61,6 +62,8 @@ pub inline fn Matching.pack(edit self, take features: Features, slot: Size) -> N
       and part.needs.is_unchanged(@board.roster.holders.spilled, spilled)
   }
 
+  claim if (old self).are_entitled_possible() { @are_entitled_possible() }
+
   needs = @board.pack(features, slot)
   prove every _, part in @ledger.parts {
     part.needs.is_unchanged(@board.roster.holders.spilled, spilled)
@@ -72,6 +75,12 @@ pub inline fn Matching.pack(edit self, take features: Features, slot: Size) -> N
     }
   }
 
+  prove every pair in @entitled {
+    if (old @board.roster).is_possible(pair) { @board.roster.is_possible(pair) }
+  } by {
+    roster.stays_possible(old @board.roster, @board.roster, pair)
+  }
+
   needs
 }
 
@@ -80,10 +89,20 @@ pub fn Matching.enroll(edit self, worker: Size, take features: Features) {
   proved require @is_sound() and not @board.idle.contains(worker)
   claim @is_sound() and @board.has_enrolled(old @board, worker, features)
   claim every slot: Size { @is_seated(slot) == (old self).is_seated(slot) }
+  claim if (old self).are_entitled_possible() and not (old @board.roster.members).contains(worker) {
+    @are_entitled_possible()
+  }
 
   @board.enroll(worker, features)
   @newly_taken.widen(@board.roster.holders.width)
   @search.note_join(@board)
+  prove every pair in @entitled {
+    if (old @board.roster).is_possible(pair) and not (old @board.roster.members).contains(worker) {
+      @board.roster.is_possible(pair)
+    }
+  } by {
+    roster.stays_possible(old @board.roster, @board.roster, pair)
+  }
 }
 
 // Takes a worker that's free or busy off the roster.
@@ -526,6 +545,8 @@ pub fn Matching.release(edit self, worker: Size) -> Job {
   claim every slot: Size {
     @holds(slot) == ((old self).holds(slot) and not result.has_slot(slot))
   }
+
+  claim @entitles_no_more(old self)
 
   if @find_entitled(@board.parts[worker].ticket) is some(index) { return @release_entitled(index) }
   (part, partner) = (@board.parts[worker], @partner_of(worker))

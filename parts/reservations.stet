@@ -55,6 +55,8 @@ pub fn Matching.entitle(edit self, pair: Job) {
   proved require @is_sound() and @lacks(pair) and pair.is_pair()
   claim @is_sound() and @has_gained(old self, pair.slots[0], pair.slots[1])
   claim @can_seat_alone(pair.part(:first)) and @can_seat_alone(pair.part(:second))
+  claim @entitled.size == old @entitled.size + 1
+    and every each in @entitled { each == pair or (old @entitled).has(each) }
 
   prove every other in @entitled {
     other.ticket != pair.ticket
@@ -74,6 +76,8 @@ fn insert_by_age(edit pairs: List<Job>, pair: Job) {
   claim every slot: Size {
     has_slot(pairs, slot) == (has_slot(old pairs, slot) or pair.has_slot(slot))
   }
+
+  claim pairs.size == old pairs.size + 1
 
   pairs.insert(pairs.partition_point(other => other.ticket < pair.ticket), pair)
 }
@@ -102,6 +106,7 @@ pub fn Matching.release_entitled(edit self, index: Size) -> Job {
 pub fn Matching.try_entitled(edit self, index: Size) {
   proved require @is_sound() and index < @entitled.size
   claim @is_sound() and @has_gained(old self, -1, -1)
+  claim @entitles_no_more(old self)
 
   pair = @release_entitled(index)
   if @place_pair(pair) is :placed { return }

@@ -2,6 +2,7 @@
 
 part proofs/roster
 
+import lemmas
 import ../features { Features }
 import ./bits { Bits, width_for }
 import ./holders { Holders, Needs }
@@ -204,16 +205,36 @@ pub inline fn Roster.can_meet(self, needs: Needs) -> Bool {
 
 // Says whether a job would fit if every worker were free.
 pub inline fn Roster.can_run(self, job: Job) -> Bool {
+  claim if result and job.is_pair() { @is_possible(job) }
+
   @can_meet(job.needs[0])
     and (not job.is_pair() or (@can_meet(job.needs[1]) and not @must_share_a_worker(job)))
 }
 
 pub fn Roster.must_share_a_worker(self, pair: Job) -> Bool {
+  claim every worker: Size {
+    if @is_able(worker, pair.needs[0]) and @is_only_choice(worker, pair) { result }
+  }
+
   var count = 0
   for index, members in @members.words {
+    invariant every worker: Size {
+      if @is_only_choice(worker, pair) { count == Int(worker / 64 < index) }
+    }
+
     able = @holders.word(pair.needs[0], index) & members
+    also_able = @holders.word(pair.needs[1], index) & members
+    prove every worker: Size {
+      if @is_only_choice(worker, pair) {
+        able == also_able and able.count_ones() == Int(worker / 64 == index)
+      }
+    } by {
+      only_choice_in_word(self, pair, worker, index, 0, able)
+      only_choice_in_word(self, pair, worker, index, 1, also_able)
+    }
+
     count += able.count_ones()
-    if count > 1 or able != (@holders.word(pair.needs[1], index) & members) { return false }
+    if count > 1 or able != also_able { return false }
   }
 
   count == 1

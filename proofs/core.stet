@@ -9,6 +9,9 @@ spec fn Core.is_sound(self) -> Bool {
     and @are_started_sound()
 }
 
+// This is kept apart from `is_sound`, since it doesn't hold between all of a call's steps.
+spec fn Core.keeps_limit(self) -> Bool { @matching.keeps_limit(@reservation_limit) }
+
 spec fn History.is_sound(self, last_worker_number: Int, last_ticket: Int) -> Bool {
   last_ticket >= 0
     and (every worker: WorkerId {
@@ -33,6 +36,7 @@ spec fn Core.are_workers_sound(self) -> Bool {
     and every at, slot in @vacant_workers {
       slot < @workers.size
         and @workers[slot].state is :gone
+        and @workers[slot].has_withdrawn
         and every earlier in 0..at { @vacant_workers[earlier] != slot }
     }
 }
@@ -160,7 +164,9 @@ spec fn Core.keeps_busy_workers(self, before: Core, but: Int) -> Bool {
 }
 
 spec fn Core.keeps_jobs(self, before: Core) -> Bool {
-  identical(@history, before.history) and identical(@matching.ledger, before.matching.ledger)
+  @reservation_limit == before.reservation_limit
+    and identical(@history, before.history)
+    and identical(@matching.ledger, before.matching.ledger)
 }
 
 // Says that a slot has a failed worker, or its partner that hasn't begun.
@@ -257,4 +263,59 @@ proof fn lack_is_true(core: Core, packed: Needs, needs: Features, lack: Lack) {
       core.is_in_service(WorkerId { slot, number: record.number })
     }
   }
+}
+
+proof fn reserved_is_entitled(core: Core, worker: WorkerId) {
+  require core.is_sound() and core.reserver_of(worker) is not none
+
+  spec part = core.matching.board.parts[worker.slot]
+  claim any pair in core.matching.entitled { pair.ticket == part.ticket }
+  claim core.matching.ledger.has_part(part)
+    and core.matching.places.is_at(part.slot, :on_worker, worker.slot)
+    and not core.matching.is_seated(part.mate)
+}
+
+proof fn entitled_is_possible(core: Core, pair: Job) {
+  require core.is_sound() and core.matching.ledger.has(pair) and pair.is_pair()
+  require core.matching.board.roster.is_possible(pair)
+  claim core.is_possible(pair.ticket)
+
+  roster = core.matching.board.roster
+  prove every a: Size {
+    every b: Size {
+      if a != b
+          and roster.members.contains(a)
+          and roster.members.contains(b)
+          and roster.fits(a, pair.needs[0])
+          and roster.fits(b, pair.needs[1]) {
+        core.is_possible(pair.ticket)
+      }
+    }
+  } by {
+    prove core.has_true_features(a) and core.has_true_features(b)
+    prove core.is_in_service(core.id_of(a)) and core.is_in_service(core.id_of(b))
+    prove core.history.is_fit(pair.ticket, Crew { first: core.id_of(a), second: core.id_of(b) })
+  }
+}
+
+// Each reserved worker belongs to a different entitled pair.
+proof fn count_reserved(core: Core, workers: [WorkerId]) {
+  require core.is_sound() and workers.all_distinct(worker => worker)
+  require every worker in workers { core.reserver_of(worker) is not none }
+  claim workers.size <= core.matching.entitled.size
+
+  entitled = core.matching.entitled.map(pair => pair.ticket)
+  tickets = workers.map(worker => core.matching.board.parts.get(worker.slot)?.ticket else 0)
+  prove every at, ticket in tickets { entitled.has(ticket) } by {
+    reserved_is_entitled(core, workers[at])
+  }
+
+  prove every j in 0..tickets.size {
+    every i in 0..j { tickets[i] != tickets[j] }
+  } by {
+    reserved_is_entitled(core, workers[i])
+    reserved_is_entitled(core, workers[j])
+  }
+
+  pigeonhole(tickets, ticket => ticket, entitled)
 }

@@ -61,6 +61,19 @@ spec fn Matching.are_entitled_sound(self, a: Part, b: Part) -> Bool {
   }
 }
 
+// Says that no more pairs are entitled than the limit, and that they're all possible.
+pub spec fn Matching.keeps_limit(self, limit: Int) -> Bool {
+  @entitled.size <= limit and @are_entitled_possible()
+}
+
+pub spec fn Matching.entitles_no_more(self, before: Matching) -> Bool {
+  @entitled.size <= before.entitled.size and every pair in @entitled { before.entitled.has(pair) }
+}
+
+pub spec fn Matching.are_entitled_possible(self) -> Bool {
+  every pair in @entitled { @board.roster.is_possible(pair) }
+}
+
 spec fn are_oldest_first(pairs: [Job]) -> Bool {
   every at, pair in pairs {
     every earlier in 0..at { pairs[earlier].ticket < pair.ticket }
@@ -117,7 +130,7 @@ pub spec fn Matching.lacks(self, job: Job) -> Bool {
 
 // Says that the jobs here are the same as before, and that only they and idle workers are changed.
 pub spec fn Matching.is_reshuffle_of(self, before: Matching) -> Bool {
-  @has_gained(before, -1, -1) and @bumped == before.bumped
+  @has_gained(before, -1, -1) and @bumped == before.bumped and @entitled == before.entitled
 }
 
 // Says the same, except that the parts in two slots have been added.
