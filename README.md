@@ -42,8 +42,50 @@ fn main() {
 | `cancel(job)` | Removes a job that hasn't started. |
 | `status(job)` | Says whether a job is waiting, assigned, running, failing or ended, and on which workers. |
 | `lacks(job)` | Says what each role of a waiting job is short of: features, a second suitable worker, an idle worker, or any worker at all. |
+| `set_reservation_limit(limit)` | Lets that many waiting pairs each reserve a worker. It starts at 0. |
+| `reservation_of(job)`, `reserved_for(worker)` | Says which worker a job has reserved and for which role, or which job has reserved a worker. |
 
-Older jobs come first, and take workers from younger ones that haven't started. A job gets the least rare free worker that will do. **A waiting pair doesn't reserve a worker,** so it can wait indefinitely while single-worker jobs keep the lab busy (see NOTES.md).
+Older jobs come first, and take workers from younger ones that haven't started. A job gets the least rare free worker that will do. **Unless you set a reservation limit, a pair can wait indefinitely** while single-worker jobs keep the lab busy.
+
+## Letting pairs reserve a worker
+
+```stet
+import lab/dispatcher { Dispatcher, Features }
+
+fn main() {
+  nfc = Features.of([0])
+  var lab = Dispatcher.new()
+  lab.set_reservation_limit(1)  // A pool has this too. It can be changed at any time.
+  busy = lab.add_worker(nfc)
+  _ = lab.submit(nfc)
+  _ = lab.start(busy)
+
+  _ = lab.add_worker(nfc)
+  pair = lab.submit_pair(nfc, nfc)
+  younger = lab.submit(nfc)
+  if lab.reservation_of(pair) is some(held) { Console.print("{pair} has reserved {held.worker}") }
+  Console.print("{younger} waits: {lab.status(younger) == :waiting}")
+
+  _ = lab.finish(busy)  // The pair is assigned to both workers.
+}
+```
+
+A pair is *possible* if two different workers that haven't withdrawn or failed could take its roles. With a limit of N, each of the N oldest waiting possible pairs reserves one idle worker if it can, for its first role or else its second. It uses up its share of the limit even if it finds none.
+
+A reservation moves to make room for any job, and gives way to older jobs, but a younger one can't take it away. The pair is still waiting, and the worker isn't woken. Once a possible pair is the oldest unstarted job that the lab could run, it's assigned by the time the tasks then running have finished, if no worker joins or leaves meanwhile.
+
+**What it costs other jobs.** Up to N workers may stand idle while younger jobs that could use them wait, and `lacks` says that those jobs are short of an idle worker. So the lab gets less done, and the busier it is, the more that shows. Start with a limit of 1, and raise it if pairs wait for different kinds of worker.
+
+bench/waits.stet simulates 40 phones, 8 of them with NFC, whose tasks take 5 minutes on average. Of the jobs, 3% are NFC pairs and 5% need one NFC phone. These are the mean waits in minutes, and limits of 2 and 4 give the same as 1.
+
+| Load | Limit | NFC pairs | NFC jobs | Plain jobs |
+|-:|-:|-:|-:|-:|
+| 90% | 0 | 13.1 | 0.7 | 0.3 |
+| 90% | 1 | 1.8 | 1.3 | 0.5 |
+| 95% | 0 | 153.1 | 1.2 | 0.6 |
+| 95% | 1 | 3.7 | 3.1 | 1.9 |
+| 98% | 0 | weeks | 1.7 | 1.1 |
+| 98% | 1 | 8.7 | 8.0 | 6.6 |
 
 ## On many threads
 
@@ -88,7 +130,7 @@ If the function that you give `serve` fails or panics, its worker is removed and
 
 Sets of workers are bit masks, so one AND tests 64 workers for a feature. Waiting jobs are kept in blocks of 64, and a worker is tested against a whole block with a few vector instructions.
 
-bench/lab.stet runs four million jobs through a busy lab, in a steady stream and in bursts of 100,000, with pairs, cancels, questions, and phones that come and go. These times include the caller's own work. They were measured on one core of a shared machine, and vary by about a quarter from run to run.
+bench/lab.stet runs four million jobs through a busy lab, in a steady stream and in bursts of 100,000, with pairs, cancels, questions, and phones that come and go. These times are at reservation limit 0, and include the caller's own work. They were measured on one core of a shared machine, and vary by about a quarter from run to run.
 
 | With 100 features | 64 phones | 1,000 phones |
 |-|-:|-:|
@@ -101,9 +143,11 @@ bench/lab.stet runs four million jobs through a busy lab, in a steady stream and
 bench/threads.stet runs a million empty jobs through a pool of 64 threads in 1.3 to 3 s on four cores, which goes mostly on the lock and on waking threads. bench/main.stet and bench/odd.stet time other loads.
 
 - **Jobs are fastest if each role needs at most four features, all numbered below 128.** Any other job gets the same answers more slowly. With up to twelve features each, a job takes about 1.5 µs on 64 phones and 7 µs on 1,000.
-- An arrival takes at most one search for each worker that it needs, however many jobs are waiting. A job that no worker could run when it arrives is set aside, and only looked at when a worker joins.
+- An arrival takes at most one search for each worker that it needs, however many jobs are waiting, or a few more if it's a pair that may reserve one. A job that no worker could run when it arrives is set aside, and only looked at when a worker joins.
 - **A long pile of unlike pairs is slower.** If they wait while a phone that suits them is idle, each `finish` looks through them, 32 at a time. In bench/drains.stet, a pile of 20,000 takes about 0.3 s to run, and up to about 1.5 s, or 7 s if each role needs six features. That grows with the square of the pile.
-- Canceling an assigned job, or withdrawing its worker, may search all of the assigned jobs several times. If none of 1,000 phones has started its job, that takes up to about 0.5 ms, so cancel a pile from its youngest job.
+- Canceling an assigned job, or withdrawing its worker, may search all of the assigned jobs several times. With 1,000 phones, half of them yet to start their jobs, canceling 100,000 jobs from the oldest took 1.5 ms each, so cancel a pile from its youngest job. Any call that changes which pairs may reserve a worker makes the same search.
+- With a reservation limit of 4, bench/bursts.stet runs 100,000 jobs, a tenth paired, through 64 phones in 0.02 to 0.3 s, or about 0.5 s if unlike pairs pile up. The worst such pile that we found took 2 s, and 0.9 s at limit 0. That was on a machine that takes over twice the table's times.
+- **Keep the reservation limit small.** Each `finish` may look at every pair that's allowed to reserve. With all 10,000 allowed, those bursts take up to 13 s.
 - A waiting job usually takes about 30 bytes for each worker that it needs, and an empty dispatcher about 17 KB.
 
 ## What's proved and what's tested
@@ -112,18 +156,21 @@ The claims to read are in dispatcher.stet, and terms.stet defines their words. T
 
 **Proved:**
 - A job is only assigned to, or started on, workers that were added with every feature it was submitted with. That covers each tuned test of a worker: packed and spilled needs, the rows by slot and by rank, and the byte shuffles over a block.
-- A paired job has two different workers or none, and starts on both at once.
+- A paired job is assigned two different workers or none, and starts on both at once.
 - A job that has started stays on its workers, and they're given nothing else. A worker only leaves it by finishing or failing, or because its partner failed before it had begun.
 - A job is waiting or assigned until it's started or canceled, whichever workers withdraw or fail. It's never started twice, or after it was canceled, and its ending is returned just when its last worker leaves it.
 - `status` says truly whether a job is waiting, assigned, started or ended, and on which workers. An old id never finds or cancels another job.
-- A single-worker job only has to wait **as it arrives** if no rearrangement of unstarted assignments could fit it in.
+- A single-worker job only has to wait **as it arrives** if no rearrangement of unstarted assignments and reservations could fit it in.
+- No more workers are reserved than the limit, which starts at 0 and only changes when it's set. A reservation belongs to a waiting, possible pair, which has no other, and its worker suits the role. `reservation_of` and `reserved_for` say truly what's reserved.
+- A reserved worker gets nothing from `start`, and `next_to_wake` doesn't return it.
 - `lacks` has an entry just if the job is waiting. It only says `:any_worker` if there are no workers, and `:features` if no worker has all of a role's, and then it names exactly what some worker is missing. Its other answers are only given for a role that some worker could do.
 - A `Features` holds exactly what was put in it, and `has_all` and `without` agree with `has`.
 - By a `Pool`'s own records, no call ends with a wake owed and no thread on its way to send it.
 
 **Where the proofs stop.** They're about calls that return, and don't rule out a panic or a call that never ends. The rest is **only tested**:
 - A job that's already waiting gets its workers as soon as it fits, and is never kept waiting by a younger one that hasn't started. So does a pair as it arrives. The shortcuts that skip waiting jobs are proved not to lose or change one, but could still pass over one that fits.
-- A job gets the least rare free worker that will do.
+- The right pairs reserve, for the right roles, and keep their reservations from younger jobs, and so **the oldest pair doesn't starve.** The claims would let nothing ever be reserved.
+- A job or a reservation gets the least rare free worker that will do.
 - The features that `lacks` names are the fewest, it lists the right roles, and it chooses rightly between `:another_worker` and `:idle_worker`.
 - A job is `:failing` or `:failed` just if one of its workers failed, and a worker stays until it's withdrawn or fails, and gets no job after that.
 - `next_to_wake` returns every worker that has a job.
@@ -133,8 +180,9 @@ The claims to read are in dispatcher.stet, and terms.stet defines their words. T
 |-|-|
 | tests/model.tests | Checks every rule against a plain model, after each of many generated steps. |
 | tests/twins.tests | Compares every answer with a plain dispatcher's, down to the choice of worker and the order of wake-ups, in labs of up to 1,050 workers. It keeps using the ids of ended jobs and gone workers. |
-| test/piles.stet | Checks piles of up to 2,500 jobs against a textbook matching, in 300 labs whose phones come and go. |
-| test/drains.sh | Times piles of 20,000 unlike pairs in 25 labs, and fails if one takes 1,000 times as long as single-worker jobs do. |
+| test/piles.stet | Checks piles of up to 2,500 jobs against a textbook matching, in 300 labs whose phones come and go. test/reserving_piles.sh does it again with a reservation limit that keeps changing. |
+| test/drains.sh | Times piles of 20,000 unlike pairs in 25 labs, at limits 0 and 4, and fails if one takes 1,000 times as long as single-worker jobs do. |
+| test/bursts.sh | Times 20 bursts at limit 4, and fails if one takes over a second and also ten times as long as at limit 0. |
 | tests/wakes.tests | Runs a pool under simulated orders of threads, and fails if one has work for 1 ms, which is too soon for a doze to hide a lost wake. It also cancels and stops threads at any moment. |
 | test/threads.stet | Runs 100,000 jobs on 37 real threads, while workers fail and withdraw. |
 
