@@ -6,10 +6,9 @@
 // oldest to youngest, and taking each one that can be fitted in with those taken so far.
 //
 // A pair is *possible* if two different workers that haven't withdrawn or failed could take its
-// roles. With a reservation limit of N, the N oldest possible pairs that are waiting
-// are *entitled*. When its turn comes, such a pair *reserves* one idle worker, for the first of its
-// roles that can be fitted in. That's as tentative as an assignment, but gives the worker nothing
-// to start.
+// roles. With a reservation limit of N, the N oldest possible pairs that wait are *entitled*. In
+// its turn, such a pair *reserves* one idle worker, for the first of its roles that can be fitted
+// in. That's as tentative as an assignment, but gives the worker nothing to start.
 //
 // A Dispatcher is a plain value that never waits or locks. To share one among threads, use Pool.
 

@@ -224,6 +224,7 @@ pub fn Matching.carry_out(edit self, part: Part) {
   proved require @is_sound() and @has_planned(part.needs) and @can_seat_alone(part)
   claim @is_sound() and @has_gained(old self, part.slot, part.slot)
   claim if (old self).has_planned_no_bump() { @bumped == old @bumped }
+  claim @entitled == old @entitled
 
   var in_hand = part
   shift(edit @board, edit @search, @planned, edit in_hand)
@@ -299,6 +300,7 @@ pub fn Matching.place_pair(edit self, job: Job) -> Attempt {
   }
 
   claim if every _, part in @ledger.parts { part.ticket <= job.ticket } { @bumped == old @bumped }
+  claim @entitled == old @entitled
 
   var first = job.part(:first), second = job.part(:second)
   attempt = @shift_pair(edit first, edit second)

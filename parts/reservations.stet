@@ -97,6 +97,8 @@ pub fn Matching.release_entitled(edit self, index: Size) -> Job {
     part.ticket == 0 or part == (old @board.parts)[worker]
   }
 
+  claim @entitles_no_more(old self)
+
   if @reservation(index) is some((worker, _)) { _ = @unseat(worker) }
   @entitled.remove(index)
 }
@@ -118,6 +120,7 @@ fn Matching.reserve(edit self, part: Part) -> Bool {
   proved require @is_sound() and @can_seat_alone(part) and part.is_paired()
   claim @is_sound() and @has_gained(old self, -1, -1)
   claim result or @is_same_as(old self)
+  claim @entitled == old @entitled
 
   if not @plan(part.needs, part.ticket) { return false }
   @carry_out(part)
