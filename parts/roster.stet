@@ -2,7 +2,6 @@
 
 part proofs/roster
 
-import lemmas
 import ../features { Features }
 import ./bits { Bits, width_for }
 import ./holders { Holders, Needs }

@@ -130,5 +130,4 @@ proof fn only_choice_in_word(
   }
 
   prove every k in 0..64 { has_bit(word, k) == (64 * index + k == worker) }
-  lemmas.same_bits_are_equal(word, if worker / 64 == index { bits.bit(worker) } else { 0 })
 }
