@@ -36,11 +36,6 @@ fn Backlog.exchange_entitled(
 
   var oldest: Ticket? = none
   loop {
-    invariant @is_sound(matching)
-      and matching.spares_started(old matching)
-      and matching.bumped == old matching.bumped
-    invariant if (old matching).are_entitled_possible() { matching.are_entitled_possible() }
-
     changed = if matching.entitled.size > limit {
       @take_back_entitled(edit matching, matching.entitled.size - 1)
     } else {
@@ -61,11 +56,6 @@ fn Backlog.entitle_next(edit self, edit matching: Matching, limit: ReservationLi
   claim if result is none { matching.entitled == old matching.entitled }
 
   loop {
-    invariant @is_sound(matching)
-      and matching.spares_started(old matching)
-      and matching.bumped == old matching.bumped
-    invariant matching.entitled == old matching.entitled
-
     index = try @pairs.oldest()
     is_full = matching.entitled.size == limit
     if is_full and (try matching.entitled.last()).ticket < @pairs.job(index).ticket { return none }
@@ -104,7 +94,6 @@ pub fn Backlog.take_back_impossible(edit self, edit matching: Matching) -> Ticke
 
   var oldest: Ticket? = none
   for index in reverse 0..matching.entitled.size {
-    invariant index <= matching.entitled.size <= old matching.entitled.size
     invariant every at in index..matching.entitled.size {
       matching.board.roster.is_possible(matching.entitled[at])
     }

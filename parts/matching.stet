@@ -100,8 +100,6 @@ pub fn Matching.enroll(edit self, worker: Size, take features: Features) {
     if (old @board.roster).is_possible(pair) and not (old @board.roster.members).contains(worker) {
       @board.roster.is_possible(pair)
     }
-  } by {
-    roster.stays_possible(old @board.roster, @board.roster, pair)
   }
 }
 

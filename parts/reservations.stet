@@ -67,7 +67,6 @@ pub fn Matching.entitle(edit self, pair: Job) {
   insert_by_age(edit @entitled, pair)
   @places.set(pair.slots[0], :entitled, 0)
   @places.set(pair.slots[1], :entitled, 0)
-  prove every slot: Size { @is_seated(slot) == (old self).is_seated(slot) }
 }
 
 fn insert_by_age(edit pairs: List<Job>, pair: Job) {

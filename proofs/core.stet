@@ -292,7 +292,6 @@ proof fn entitled_is_possible(core: Core, pair: Job) {
       }
     }
   } by {
-    prove core.has_true_features(a) and core.has_true_features(b)
     prove core.is_in_service(core.id_of(a)) and core.is_in_service(core.id_of(b))
     prove core.history.is_fit(pair.ticket, Crew { first: core.id_of(a), second: core.id_of(b) })
   }
@@ -310,6 +309,7 @@ proof fn count_reserved(core: Core, workers: [WorkerId]) {
     reserved_is_entitled(core, workers[at])
   }
 
+  // Two reserved workers can't have the same ticket, or their pair would be assigned.
   prove every j in 0..tickets.size {
     every i in 0..j { tickets[i] != tickets[j] }
   } by {

@@ -125,9 +125,5 @@ proof fn only_choice_in_word(
     has_bit(roster.members.words[index], k) == roster.members.contains(64 * index + k)
   }
 
-  prove every k in 0..64 {
-    has_bit(word, k) == roster.is_able(64 * index + k, pair.needs[role])
-  }
-
   prove every k in 0..64 { has_bit(word, k) == (64 * index + k == worker) }
 }
