@@ -1,7 +1,7 @@
 # Notes
 
 ## Open questions about the spec
-None.
+- Should a job be stopped if its worker loses a feature that it needs after it has started? For now it isn't: rule 1 is judged up to the start, and rule 4 from then on. A pair starts on both workers when either calls `start`, so the other still gets its task if it loses the feature before its own call. To stop such a job, report the worker as failed.
 
 ## Rules that must always hold
 1. My job only goes to a worker that has every feature I asked for.
@@ -11,12 +11,16 @@ None.
 5. My job is never lost or started twice, whenever workers withdraw or fail.
 6. My job is never kept waiting by a younger one that hasn't started.
 7. When I ask what my waiting job lacks, the answer is true.
-8. With a reservation limit of 1 or more, once my possible pair is the oldest unstarted job that the lab could run, it's assigned by the time the tasks then running have finished, if no worker joins or leaves meanwhile.
+8. With a reservation limit of 1 or more, once my possible pair is the oldest unstarted job that the lab could run, it's assigned by the time the tasks then running have finished, if no worker joins, leaves or has its features changed meanwhile.
 9. No more workers are reserved than the limit, and none for a pair that isn't possible.
 10. A reservation alone never starts anything.
+11. Changing a worker's features never changes its id, or any job's turn.
+12. A change that's refused, or that gives a worker the set it already has, changes nothing.
 
 ## Other rules
-- A worker's features are fixed. To change them, withdraw it and add it again.
+- When an idle worker's features change, the job that it was assigned or reserved for is placed afresh. So that job may move even if the worker still suits it, and if it stays, the worker may be woken again.
+- A change of features can alter which of two other workers is the rarer, as a worker joining or leaving can. That alone moves no job between them.
+- In a pool, a worker whose `serve` has been canceled or stopped has failed, so a change of its features is refused.
 - Rarity is judged among the workers that haven't withdrawn, running or not. Of two workers, the rarer has the rarest feature that only one of them has, and between equally rare features the lower number counts as rarer.
 - A pair that's assigned gets the least rare workers that will do, so the one that it had reserved may take its other role, or neither.
 - Each worker of a pair is idle again as soon as it finishes its own task. The two threads don't wait for each other, so a job that needs them in step has to arrange that.
