@@ -24,7 +24,8 @@ type WorkerRecord {
 }
 
 // A worker is `called` once its partner has started their job, until it calls `start` itself. It's
-// also `gone` for a moment as it joins or ends a task, until it's passed to `relieve`.
+// also `gone` for a moment as it joins, ends a task or has its features changed while idle, until
+// it's passed to `relieve`.
 type WorkerState = idle | called | running | gone
 
 fn Core.add_worker(edit self, take has: Features) -> WorkerId {
@@ -62,6 +63,32 @@ fn Core.enroll(edit self, take has: Features) -> WorkerId {
   @matching.enroll(slot, has)
   prove @are_workers_sound()
   worker
+}
+
+// The jobs are settled as if the worker were busy, and then an idle one is offered to them.
+fn Core.set_features(edit self, worker: WorkerId, take has: Features) -> Bool {
+  proved require @is_sound()
+
+  if not @has_worker(worker) or @workers[worker.slot].has_withdrawn { return false }
+  if @matching.board.roster.features[worker.slot] == has { return true }
+  is_idle = @workers[worker.slot].state is :idle
+  unseated = @enroll_again(worker.slot, has)
+  @backlog.welcome(edit @matching, worker.slot)
+  @update_reservations(older_of(unseated, @take_back_impossible()))
+  if is_idle { @relieve(worker.slot) }
+  true
+}
+
+// Takes a worker off the roster, and puts it back with other features. If a job was assigned to it
+// or had reserved it, that waits, and its ticket is returned.
+fn Core.enroll_again(edit self, slot: Size, take has: Features) -> Ticket? {
+  proved require @is_sound() and slot < @workers.size
+
+  unseated = @backlog.retire(edit @matching, slot)
+  if @workers[slot].state is :idle { @workers[slot].state = :gone }
+  @history = proof_only(@history.with_worker(@id_of(slot), has))
+  @matching.enroll(slot, has)
+  unseated
 }
 
 fn Core.withdraw(edit self, worker: WorkerId) {
@@ -263,8 +290,9 @@ fn Core.set_reservation_limit(edit self, limit: ReservationLimit) {
   @update_reservations()
 }
 
-// Call this when other pairs may have become entitled.
-inline fn Core.update_reservations(edit self) {
+// Call this when other pairs may have become entitled. `unsettled` is the oldest job that has lost
+// its workers or its entitlement since the jobs were last settled.
+inline fn Core.update_reservations(edit self, unsettled: Ticket? = none) {
   proved require @is_sound()
   claim @is_sound() and @keeps_jobs(old self) and @keeps_busy_workers(old self, -1)
   claim if (old @matching).are_entitled_possible() { @keeps_limit() }
@@ -272,7 +300,7 @@ inline fn Core.update_reservations(edit self) {
 
   changed = @backlog.update_entitled(edit @matching, @reservation_limit)
   proof after_reshuffle(old self, self)
-  if changed is some(ticket) { @settle(ticket - 1) }
+  if older_of(unsettled, changed) is some(ticket) { @settle(ticket - 1) }
 }
 
 // Call this when a job has lost its workers, or gained or lost its entitlement. That changes

@@ -145,6 +145,13 @@ pub fn Dispatcher.add_worker(edit self, take has: Features) -> WorkerId {
   @core.add_worker(has)
 }
 
+// Replaces a worker's features and returns true, unless it has withdrawn or failed. The new set
+// counts at once, even if the worker is busy. A job that has started stays on it, whatever that
+// needs, and one that was assigned to it or had reserved it keeps its turn.
+pub fn Dispatcher.set_features(edit self, worker: WorkerId, take has: Features) -> Bool {
+  @core.set_features(worker, has)
+}
+
 // Takes a worker out of service. An idle one is gone at once, and any job that was assigned to it
 // or had reserved it keeps its turn. One whose job has started stays until it has done its task,
 // and gets no other.

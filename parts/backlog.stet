@@ -385,7 +385,8 @@ pub fn Backlog.retire(edit self, edit matching: Matching, worker: Size) -> Ticke
   job.ticket
 }
 
-// Call this when a worker has joined, before it's offered.
+// Call this when a worker has joined, before it's offered. One whose features change counts as
+// leaving and joining again, here and in all that this calls.
 pub fn Backlog.welcome(edit self, edit matching: Matching, worker: Size) {
   proved require @is_sound(matching)
   claim @is_sound(matching) and matching.has_same_spots(old matching)
