@@ -289,6 +289,29 @@ fn World.add_worker(edit self, has: [Size]) {
   @workers.push(Worker { id: @lab.add_worker(Features.of(has)), has: copy has })
 }
 
+// Only a change that makes a difference lets the oldest pair wait longer than it was promised.
+fn World.set_features(edit self, id: WorkerId, has: [Size]) {
+  before = @lab
+  is_accepted = not @worker(id).has_withdrawn
+  expect @lab.set_features(id, Features.of(has)) == is_accepted
+  if is_accepted and Set.of(has) != Set.of(@worker(id).has) {
+    @worker(id).has = copy has
+    @promise = none
+  } else {
+    @expect_same_answers(before)
+  }
+}
+
+fn World.expect_same_answers(self, take before: Dispatcher) {
+  for Job { id, .. } in @jobs {
+    expect @lab.status(id) == before.status(id) and @lab.lacks(id) == before.lacks(id)
+    expect @lab.reservation_of(id) == before.reservation_of(id)
+  }
+
+  var now = copy @lab
+  for _ in 0..=@workers.size { expect now.next_to_wake() == before.next_to_wake() }
+}
+
 fn World.submit(edit self, take needs: List<List<Size>>) {
   id = if needs is [first, second] {
     @lab.submit_pair(Features.of(first), Features.of(second))
@@ -370,6 +393,7 @@ fn World.use_stale_ids(edit self) {
   expect @lab.start(id) fails :gone
   expect @lab.finish(id) fails :gone
   expect @lab.report_failure(id) is none and @lab.reserved_for(id) is none
+  expect not @lab.set_features(id, Features.of(feature_numbers))
   @lab.withdraw(id)
 }
 
@@ -397,6 +421,7 @@ fn World.end(edit self, id: JobId) {
 // A step's number picks a worker, a job or a limit, or is a mask of features.
 type Step =
   | add_worker(u8)
+  | set_features(u8, u8)
   | submit(u8)
   | submit_pair(u8, u8)
   | start(u8)
@@ -428,6 +453,9 @@ fn World.pick_worker(self, pick: u8) -> WorkerId? {
 fn World.apply(edit self, step: Step, kinds: Size) {
   match step {
     :add_worker(has) => @add_worker(features_in(has, kinds))
+    :set_features(pick, has) => if @pick_worker(pick) is some(id) {
+      @set_features(id, features_in(has, kinds))
+    }
     :submit(needs) => @submit([features_in(needs, kinds)])
     :submit_pair(first, second) => @submit([features_in(first, kinds), features_in(second, kinds)])
     :start(pick) => if @pick_worker(pick) is some(id) { @start(id) }
@@ -494,6 +522,24 @@ test "it agrees with the model while pairs reserve workers, and the limit change
   for count in 0..200 {
     step = if count % 40 == 0 {
       Step.set_limit(byte(edit rng))
+    } else {
+      world.next_step(edit rng, size)
+    }
+
+    world.apply(step, kinds)
+    world.check()
+  }
+}
+
+test "it agrees with the model while workers' features change" (seed: u32) {
+  set_time_limit(120s)
+  var world = World {}, rng = random.new(seed)
+  (size, kinds) = (rng.between(2, 8), rng.between(2, 6))
+  for count in 0..200 {
+    step = if count % 40 == 0 {
+      Step.set_limit(byte(edit rng))
+    } else if rng.chance(0.2) {
+      :set_features(byte(edit rng), byte(edit rng))
     } else {
       world.next_step(edit rng, size)
     }

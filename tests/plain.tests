@@ -223,6 +223,31 @@ pub fn Plain.add_worker(edit self, take has: List<Size>) -> Int {
   @last_worker
 }
 
+// An idle worker is left out until the jobs have settled without it, like one that's joining.
+pub fn Plain.set_features(edit self, number: Int, take has: List<Size>) -> Bool {
+  slot = @slot_of(number) else return false
+  if @worker(slot).has_withdrawn { return false }
+  if has.sorted() == @worker(slot).has.sorted() { return true }
+  if @worker(slot).state is :assigned(part) { @release(part.job) }
+  is_idle = @worker(slot).state is :free
+  if is_idle { @worker(slot).state = :joining }
+  @worker(slot).has = has
+  @rank_features()
+
+  // Pairs that are no longer possible free their workers before any that are now over the limit.
+  for job in reverse @jobs.keys().sorted() {
+    if @is_waiting(job) and not @is_possible_pair(job) { @release(job) }
+  }
+
+  @settle()
+  if is_idle {
+    @set_free(slot)
+    @settle()
+  }
+
+  true
+}
+
 pub fn Plain.withdraw(edit self, number: Int) {
   slot = @slot_of(number) else return
   @worker(slot).has_withdrawn = true

@@ -12,6 +12,7 @@ data Shape {
   most_needs: Size = 4,
   pair_chance: F64 = 0.1,
   churn: F64 = 0.03,
+  change_chance: F64 = 0.0,
   most_reserved: Size = 0,  // The reservation limit keeps changing, up to this.
   spacing: Size = 1,        // Between the features' numbers.
 }
@@ -83,12 +84,13 @@ fn Twins.use_old_ids(edit self) {
     expect @fast.start(id) fails :gone
     expect @fast.finish(id) fails :gone
     expect @fast.report_failure(id) is none
+    expect not @fast.set_features(id, Features.of([0]))
     @fast.withdraw(id)
   }
 }
 
 // Features run from nearly universal to held by a phone or two.
-fn Twins.add_worker(edit self) {
+fn Twins.any_features(edit self) -> List<Size> {
   ratio = (1.0 / F64(@shape.workers + 1)).pow(1.0 / F64(@shape.features))
   var has = List<Size>()
   for feature in 0..@shape.features {
@@ -98,14 +100,26 @@ fn Twins.add_worker(edit self) {
   }
 
   if @rng.chance(0.2) and @rng.choice(@phones) is some(other) { has = other.has }
-  @join(has)
+  has
 }
+
+fn Twins.add_worker(edit self) { @join(@any_features()) }
 
 fn Twins.join(edit self, take has: List<Size>) {
   (id, number) = (@fast.add_worker(Features.of(has)), @plain.add_worker(has))
   expect "{id}" == "worker {number}"
   @numbers[id] = number
   @phones.push(Phone { id, number, has })
+}
+
+// The phone gets a whole new set, or some of the features that it has.
+fn Twins.change_features(edit self) {
+  if @phones.is_empty() { return }
+  at = @rng.below(@phones.size)
+  Phone { id, number, has } = copy @phones[at]
+  next = if @rng.chance(0.7) { @any_features() } else { has.filter(_ => @rng.chance(0.7)) }
+  expect @fast.set_features(id, Features.of(next)) == @plain.set_features(number, next)
+  @phones[at].has = next
 }
 
 fn Twins.remove_worker(edit self) {
@@ -189,6 +203,7 @@ fn Twins.play_round(edit self, largest_batch: Size, has_arrivals: Bool) {
     while has_arrivals and @rng.chance(0.5) { @submit() }
     if @rng.chance(0.15) { @cancel() }
     if @shape.most_reserved > 0 and @rng.chance(0.1) { @change_limit() }
+    while @shape.change_chance > 0.0 and @rng.chance(@shape.change_chance) { @change_features() }
     if @rng.chance(@shape.churn) { @remove_worker() }
     if @rng.chance(@shape.churn * if @phones.size < @shape.workers { 3.0 } else { 0.5 }) {
       @add_worker()
@@ -223,10 +238,8 @@ fn play(shape: Shape, seed: Int, phases: Size, finishes: Size) {
   twins.compare_jobs()
 }
 
-test "it gives the plain answers in any small lab" (seed: u32) {
-  set_time_limit(120s)
-  var rng = random.new(seed)
-  shape = Shape {
+fn any_small_shape(edit rng: random.Rng) -> Shape {
+  Shape {
     workers: rng.between(1, 12),
     features: rng.between(2, 16),
     backlog: rng.below(25),
@@ -235,9 +248,21 @@ test "it gives the plain answers in any small lab" (seed: u32) {
     churn: 0.2 * rng.float(),
     spacing: [1, 1, 13, 5000][rng.below(4)],
   }
+}
 
+test "it gives the plain answers in any small lab" (seed: u32) {
+  set_time_limit(120s)
+  var rng = random.new(seed)
+  shape = any_small_shape(edit rng)
   play(shape, seed, 4, 30)
   play(Shape { ..shape, most_reserved: rng.between(1, 8) }, seed, 4, 30)
+}
+
+test "it gives the plain answers in any small lab whose phones' features change" (seed: u32) {
+  set_time_limit(120s)
+  var rng = random.new(seed)
+  shape = Shape { ..any_small_shape(edit rng), change_chance: 0.6 * rng.float() }
+  play(Shape { ..shape, most_reserved: rng.below(8) }, seed, 4, 30)
 }
 
 test "it gives the plain answers with hundreds of jobs waiting" {
@@ -286,6 +311,13 @@ test "it gives the plain answers in larger labs whose pairs reserve workers" {
   set_time_limit(120s)
   (workers, backlog) = each((8, 200), (140, 70))
   play(Shape { workers, features: 12, backlog, pair_chance: 0.3, most_reserved: 12 }, 1, 4, 60)
+}
+
+test "it gives the plain answers in larger labs whose phones' features change" {
+  set_time_limit(120s)
+  (workers, backlog) = each((8, 200), (140, 70))
+  shape = Shape { workers, features: 12, backlog, pair_chance: 0.3, change_chance: 0.3 }
+  play(Shape { ..shape, most_reserved: each(0, 12) }, 1, 4, 60)
 }
 
 test "it gives the plain answers in a lab of 1,050 phones" {
