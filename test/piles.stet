@@ -2,7 +2,8 @@
 // some. After each call, a textbook matching works out which jobs should have workers.
 //
 // To try other labs, give it the first seed and the number of labs. With the word `reserving`,
-// each lab has a reservation limit that keeps changing.
+// each lab has a reservation limit that keeps changing. With `changing`, so do its phones'
+// features.
 import cores
 import dispatcher { Crew, Dispatcher, Ending, Features, JobId, Role, WorkerId }
 import random
@@ -34,6 +35,7 @@ type Lab {
   size: Size,
   fillers: Size = 0,
   is_reserving: Bool,
+  is_changing: Bool,
   limit: Size = 0,
   withdrawn: Set<WorkerId> = Set(),
   dispatcher: Dispatcher = Dispatcher.new(),
@@ -219,12 +221,31 @@ fn Lab.finish(edit self) {
   @record(@dispatcher.finish(phone.id))
 }
 
-// Some new phones are just what the pile is waiting for.
-fn Lab.join(edit self) {
-  index = @phones[..@size].find_where(entry => entry is none) else return
+// Some sets are just what the pile is waiting for.
+fn Lab.any_features(edit self) -> List<Size> {
   var has = @features.filter(_ => @rng.chance(0.5))
   if @rng.chance(0.2) and @rng.choice(@kinds) is some(kind) { has = kind[@rng.below(kind.size)] }
+  has
+}
+
+fn Lab.join(edit self) {
+  index = @phones[..@size].find_where(entry => entry is none) else return
+  has = @any_features()
   @phones[index] = Phone { id: @dispatcher.add_worker(Features.of(has)), has }
+  @note_features(index, has)
+}
+
+fn Lab.change_features(edit self) {
+  (index, has) = (@rng.below(@size), @any_features())
+  edit phone = @phones[index] else return
+  is_accepted = @dispatcher.set_features(phone.id, Features.of(has))
+  if is_accepted { phone.has = has }
+  @check(is_accepted != @withdrawn.has(phone.id), "only a withdrawn phone can't be changed")
+  if is_accepted { @note_features(index, has) }
+  @check_assignments()
+}
+
+fn Lab.note_features(edit self, index: Size, has: [Size]) {
   for edit job in @jobs {
     for role, needs in job.needs {
       job.able[role] &= ~only(index)
@@ -284,14 +305,22 @@ fn Lab.take_steps(edit self, count: Size) {
     @check_old_id()
     @check_assignments()
     if @is_reserving and @rng.chance(0.01) { @change_limit() }
+    if @is_changing and @rng.chance(0.1) { @change_features() }
   }
 }
 
-fn play(seed: Int, is_reserving: Bool) {
+fn play(seed: Int, is_reserving: Bool, is_changing: Bool) {
   var rng = random.new(seed)
   spacing = [1, 1, 17, 64][rng.below(4)]
   features = List.filled_by(rng.between(2, 10), number => Size(number * spacing))
-  var lab = Lab { seed, features, size: rng.between(3, most_phones), is_reserving, rng }
+  var lab = Lab {
+    seed,
+    features,
+    size: rng.between(3, most_phones),
+    is_reserving,
+    is_changing,
+    rng,
+  }
 
   // Workers that never finish push the phones' slots across the edge of a word, or of a vector.
   lab.fillers = [0, 60, 124, 508][seed % 4]
@@ -312,7 +341,10 @@ fn main() {
   numbers = Env.args().filter_map(arg => arg.to_int())
   (first, count) = (numbers.get(0) else 0, numbers.get(1) else 300)
   is_reserving = Env.args().any(arg => arg == "reserving")
+  is_changing = Env.args().any(arg => arg == "changing")
   cores.each(thread_count, thread => {
-    for seed in first + thread..first + count by thread_count { play(seed, is_reserving) }
+    for seed in first + thread..first + count by thread_count {
+      play(seed, is_reserving, is_changing)
+    }
   })
 }
