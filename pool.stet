@@ -70,6 +70,15 @@ pub fn Pool.add_worker(edit self, take has: Features) -> WorkerId uses tasks {
   worker
 }
 
+// Any thread may call this, and the worker's own goes on serving. It's refused if that thread has
+// been stopped, since the worker has then failed.
+pub fn Pool.set_features(edit self, worker: WorkerId, take has: Features) -> Bool uses tasks {
+  @notice_stops()
+  is_accepted = @dispatcher.set_features(worker, has)
+  @announce(none)
+  is_accepted
+}
+
 pub fn Pool.withdraw(edit self, worker: WorkerId) uses tasks {
   if not @dispatcher.has_worker(worker) { return }
   @dispatcher.withdraw(worker)

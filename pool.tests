@@ -209,6 +209,47 @@ test "a reserved worker is gone once its thread has been stopped" {
   expect Lab.reservation_of(pair) is none and Lab.status(pair) == :waiting
 }
 
+test "a sleeping worker runs the job that it lacked a feature for, once another thread adds it" {
+  (gps, nfc) = (1, 2)
+  worker = Lab.add_worker(Features.of([gps]))
+  job = Lab.submit(Features.of([nfc]), 1)
+  simulate(only: [], () => cores.each(2, thread => if thread == 0 {
+    serve_and_log(worker)
+  } else {
+    _ = tasks.sleep(1s)
+    expect Lab.status(job) == :waiting and Lab.set_features(worker, Features.of([gps, nfc]))
+    expect next_report(Lab) == Report { job, order: 1, outcome: :finished }
+    Lab.withdraw(worker)
+  }))
+
+  expect Runs.all().map(run => (run.order, run.worker)) == [(1, worker)]
+  expect tasks.limit_waits(1s, () => next_report(Lab)) is none
+}
+
+test "a sleeping worker is woken when another loses the feature that its job needs" {
+  (sleeper, unserved) = (Lab.add_worker(Features.of([0, 1])), Lab.add_worker(camera))
+  _ = Lab.submit(camera, 1)
+  expect_to_wake(sleeper, () => { expect Lab.set_features(unserved, anything) })
+}
+
+test "a task can change its own worker's features" {
+  worker = Lab.add_worker(anything)
+  _ = [Lab.submit(camera, 1), Lab.submit(anything, 2)]
+  serve(Lab, worker, (_, order) => {
+    if order == 1 { Lab.withdraw(worker) }
+    expect Lab.set_features(worker, camera) == (order == 2)
+  })
+
+  expect collect(2).map(report => (report.order, report.outcome))
+    == [(2, :finished), (1, :finished)]
+}
+
+test "a change is refused for a worker whose thread has been stopped" {
+  worker = Lab.add_worker(anything)
+  serve_until_stopped(worker, 1s)
+  expect not Lab.set_features(worker, camera)
+}
+
 // Adds a worker that has started a job, and never finishes it.
 fn add_busy(has: Features) -> WorkerId {
   (worker, _) = (Lab.add_worker(has), Lab.submit(has, 0))

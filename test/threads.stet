@@ -1,6 +1,6 @@
 // Runs many jobs on real threads, while workers keep failing, withdrawing and joining again, and
-// the reservation limit keeps changing. It panics if a job reaches the wrong worker, or if one is
-// lost or run twice.
+// the reservation limit and their features keep changing. It panics if a job reaches the wrong
+// worker, or if one is lost or run twice.
 import cores
 import dispatcher { Features, Role, Task, WorkerId }
 import random
@@ -41,7 +41,7 @@ fn Ledger.add_run(edit self, number: Size, role: Role) { @runs[number][Int(role)
 
 fn Ledger.runs_of(self, number: Size) -> [Int; 2] { @runs[number] }
 
-// A phone's number is also its mask of features.
+// A phone's number is the mask of all the features that it can have.
 fn run_phone(phone: Size) {
   loop {
     worker = Lab.add_worker(Features.of_mask(u64(phone)))
@@ -69,7 +69,17 @@ fn submit_jobs(submitter: Size) {
     } else {
       _ = Lab.submit(Features.of_mask(first), Order { number, first, second: none })
     }
+
+    if number % 20 == 0 { take_features_for_a_moment(edit rng) }
   }
+}
+
+fn take_features_for_a_moment(edit rng: random.Rng) {
+  phone = rng.below(phone_count)
+  worker = Records.worker_at(phone) else return
+  was_accepted = Lab.set_features(worker, Features.of_mask(u64(phone) & rng.next()))
+  is_accepted = Lab.set_features(worker, Features.of_mask(u64(phone)))
+  if is_accepted and not was_accepted { panic("{worker} came back after it had left") }
 }
 
 fn supervise() {

@@ -120,11 +120,15 @@ type Caller { rng: random.Rng, jobs: List<JobId> = [], dismissed: Set<WorkerId> 
 fn Caller.needs(edit self) -> Features { Features.of_mask(@rng.next() & @rng.next() & 3) }
 
 fn Caller.make_a_call(edit self) {
-  match @rng.below(11) {
+  match @rng.below(13) {
     0..=4 => @jobs.push(Lab.submit(@needs(), any_pause(edit @rng) / 2))
     5 | 6 => @jobs.push(Lab.submit_pair(@needs(), @needs(), any_pause(edit @rng) / 2))
     7 | 8 => if @jobs.last() is some(job) and Lab.cancel(job) is not none { _ = @jobs.pop() }
     9 => Lab.set_reservation_limit([0, 0, 1, 3][@rng.below(4)])
+    10 | 11 => if @rng.choice(Facts.read().serving.keys()) is some(worker) {
+      is_accepted = Lab.set_features(worker, Features.of_mask(@rng.next() % 4))
+      expect not (is_accepted and @dismissed.has(worker))
+    }
     else => {
       worker = @rng.choice(Facts.read().serving.keys()) else return
       if @rng.chance(0.5) { Lab.withdraw(worker) } else { Lab.report_failure(worker) }
