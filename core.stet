@@ -68,6 +68,16 @@ fn Core.enroll(edit self, take has: Features) -> WorkerId {
 // The jobs are settled as if the worker were busy, and then an idle one is offered to them.
 fn Core.set_features(edit self, worker: WorkerId, take has: Features) -> Bool {
   proved require @is_sound()
+  claim @is_sound() and @keeps_busy_workers(old self, -1) and @workers == old @workers
+  claim identical(@matching.ledger, old @matching.ledger)
+  claim result == ((old self).has_worker(worker) and (old self).is_in_service(worker))
+  claim if result and (old @history.features).get(worker) != has {
+    identical(@history, (old @history).with_worker(worker, has))
+  } else {
+    identical(self, old self)
+  }
+
+  claim if (old self).keeps_limit() { @keeps_limit() }
 
   if not @has_worker(worker) or @workers[worker.slot].has_withdrawn { return false }
   if @matching.board.roster.features[worker.slot] == has { return true }
@@ -82,12 +92,25 @@ fn Core.set_features(edit self, worker: WorkerId, take has: Features) -> Bool {
 // Takes a worker off the roster, and puts it back with other features. If a job was assigned to it
 // or had reserved it, that waits, and its ticket is returned.
 fn Core.enroll_again(edit self, slot: Size, take has: Features) -> Ticket? {
-  proved require @is_sound() and slot < @workers.size
+  proved require @is_sound() and slot < @workers.size and not @workers[slot].has_withdrawn
+  spec was = (old @workers)[slot]
+  claim @is_sound() and @keeps_busy_workers(old self, -1)
+  claim if was.state is :idle {
+    @can_relieve(slot)
+      and @workers == (old @workers).with_item_at(slot, WorkerRecord { ..was, state: :gone })
+  } else {
+    @workers == old @workers
+  }
+
+  claim identical(@matching.ledger, old @matching.ledger)
+  claim identical(@history, (old @history).with_worker((old self).id_of(slot), has))
 
   unseated = @backlog.retire(edit @matching, slot)
   if @workers[slot].state is :idle { @workers[slot].state = :gone }
   @history = proof_only(@history.with_worker(@id_of(slot), has))
   @matching.enroll(slot, has)
+  prove @are_workers_sound()
+  proof started_stay_sound(old self, self)
   unseated
 }
 
@@ -350,6 +373,7 @@ inline fn Core.start(edit self, worker: WorkerId) -> Task? fails WorkerError {
       and @has_begun(worker)
       and @history.crew_of(task.job) == task.crew(worker)
       and @history.follows(old @history)
+      and @history.are_new_crews_fit(old @history)
       and @has_started(old self, task.job)
   }
 
@@ -375,6 +399,7 @@ inline fn Core.call_crew(edit self, slot: Size) {
     and not @matching.is_entitled(@part_on(slot).slot)
   claim @is_sound()
     and @history.follows(old @history)
+    and @history.are_new_crews_fit(old @history)
     and @is_busy(slot)
     and @id_of(slot) == (old self).id_of(slot)
   claim @has_started(old self, id_of_job(@part_on(slot)))

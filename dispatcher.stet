@@ -83,8 +83,12 @@ pub type Dispatcher { core: Core }
   claim every pub method except [set_reservation_limit] {
     @core.reservation_limit == (old @core).reservation_limit
   }
-  // Nothing changes a worker's features, a job's needs, or the workers that a job started on.
-  claim every pub method { @core.history.follows(old @core.history) }
+  // Nothing changes a job's needs or the workers that it started on, and only `set_features`
+  // changes a worker's features.
+  claim every pub method { @core.history.has_jobs_of(old @core.history) }
+  claim every pub method except [set_features] { @core.history.follows(old @core.history) }
+  // As a job starts, it has a different worker for each role, with every feature that it asked for.
+  claim every pub method { @core.history.are_new_crews_fit(old @core.history) }
   // A running job stays on its workers, and they're given nothing else.
   claim every pub method except [finish, report_failure] {
     every worker: WorkerId { @core.keeps_job_on(old @core, worker) }
@@ -149,6 +153,23 @@ pub fn Dispatcher.add_worker(edit self, take has: Features) -> WorkerId {
 // counts at once, even if the worker is busy. A job that has started stays on it, whatever that
 // needs, and one that was assigned to it or had reserved it keeps its turn.
 pub fn Dispatcher.set_features(edit self, worker: WorkerId, take has: Features) -> Bool {
+  claim result == ((old self).has_worker(worker) and (old @core).is_in_service(worker))
+
+  // No other worker's features change. If it's refused, or the set is the same, nothing does.
+  claim if result and (old @core.history.features).get(worker) != has {
+    identical(@core.history, (old @core.history).with_worker(worker, has))
+  } else {
+    identical(self, old self)
+  }
+
+  // Every worker keeps its id, and every job its ticket, which is its turn.
+  claim every each: WorkerId {
+    @has_worker(each) == (old self).has_worker(each)
+      and @core.is_in_service(each) == (old @core).is_in_service(each)
+  }
+
+  claim every job: JobId { @core.is_unstarted(job) == (old @core).is_unstarted(job) }
+
   @core.set_features(worker, has)
 }
 
@@ -232,10 +253,12 @@ pub fn Dispatcher.start(edit self, worker: WorkerId) -> Task? fails WorkerError 
   // A reservation alone never starts anything.
   claim if (old @core).reserver_of(worker) is not none { succeeds and result is none }
 
-  // The job has a different worker for each role, with every feature that was asked for.
+  // The job has a different worker for each role, with every feature that was asked for. If this
+  // worker's partner started it, then that held of these same workers at the time.
   claim if succeeds and result is some(task) {
-    @core.history.is_fit(task.job.ticket, task.crew(worker))
-      and @core.history.crew_of(task.job) == task.crew(worker)
+    @core.history.crew_of(task.job) == task.crew(worker)
+      and (@core.history.is_fit(task.job.ticket, task.crew(worker))
+        or (old @core).job_on(worker) == task.job)
   }
 
   // It starts on all of its workers at once, and no other job starts or is lost.

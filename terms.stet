@@ -2,7 +2,8 @@
 
 part of dispatcher
 
-// All that callers have passed in, and the workers that each job started on.
+// All that callers have passed in, and the workers that each job started on. `features` has each
+// worker's latest set.
 spec data History {
   features: SpecMap<WorkerId, Features> = SpecMap<WorkerId, Features>(),
   requests: SpecMap<Ticket, Request> = SpecMap<Ticket, Request>(),
@@ -29,9 +30,18 @@ spec fn History.with_crew(self, ticket: Ticket, crew: Crew) -> History {
 
 // Says that nothing in an earlier history has been changed.
 spec fn History.follows(self, earlier: History) -> Bool {
-  (every worker, has in earlier.features { @features.get(worker) == has })
-    and (every ticket, request in earlier.requests { @requests.get(ticket) == request })
+  (every worker, has in earlier.features { @features.get(worker) == has }) and @has_jobs_of(earlier)
+}
+
+// Says the same, except that workers may have other features.
+spec fn History.has_jobs_of(self, earlier: History) -> Bool {
+  (every ticket, request in earlier.requests { @requests.get(ticket) == request })
     and every ticket, crew in earlier.crews { @crews.get(ticket) == crew }
+}
+
+// Says that each job that has started since an earlier history is on workers that suit it.
+spec fn History.are_new_crews_fit(self, earlier: History) -> Bool {
+  every ticket, crew in @crews { earlier.crews.has(ticket) or @is_fit(ticket, crew) }
 }
 
 // Says that an id came from this dispatcher.
@@ -158,8 +168,7 @@ spec fn Core.is_true(self, job: JobId, status: Status) -> Bool {
       and every worker in [crew.first, crew.second else crew.first] {
         @job_for(worker) == job and @job_on(worker) is none
       }
-    :running(crew) | :failing(crew) =>
-      @is_running(job) and @history.crew_of(job) == crew and @history.is_fit(job.ticket, crew)
+    :running(crew) | :failing(crew) => @is_running(job) and @history.crew_of(job) == crew
     :ended => not @is_unstarted(job) and not @is_running(job)
   }
 }

@@ -21,7 +21,7 @@ spec fn History.is_sound(self, last_worker_number: Int, last_ticket: Int) -> Boo
       if @requests.has(ticket) { 0 < ticket <= last_ticket }
     })
     and every ticket: Ticket {
-      if @crews.get(ticket) is some(crew) { @is_fit(ticket, crew) }
+      if @crews.has(ticket) { @requests.has(ticket) }
     }
 }
 
@@ -194,7 +194,7 @@ spec fn Core.has_started(self, before: Core, job: JobId) -> Bool {
 proof fn started_stay_sound(before: Core, now: Core) {
   require before.are_started_sound()
     and now.keeps_busy_workers(before, -1)
-    and now.history.follows(before.history)
+    and now.history.has_jobs_of(before.history)
   require every worker, part in before.matching.board.parts {
     if before.is_busy(worker) {
       is_left_alone(before, now, part.slot) and is_left_alone(before, now, part.mate)
