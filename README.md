@@ -33,6 +33,7 @@ fn main() {
 | Call | What it does |
 |-|-|
 | `add_worker(has)` | Adds an idle worker. |
+| `set_features(worker, has)` | Replaces a worker's features, and says whether that was accepted. |
 | `submit(needs)`, `submit_pair(first, second)` | Adds a job, and assigns it if it fits. Otherwise it waits, even if no worker could run it yet. |
 | `next_to_wake()` | Returns each worker that has been given something to start. |
 | `start(worker)` | Starts the worker's job, which is never moved after that. A pair starts on both workers when either calls this. |
@@ -46,6 +47,29 @@ fn main() {
 | `reservation_of(job)`, `reserved_for(worker)` | Says which worker a job has reserved and for which role, or which job has reserved a worker. |
 
 Older jobs come first, and take workers from younger ones that haven't started. A job gets the least rare free worker that will do. **Unless you set a reservation limit, a pair can wait indefinitely** while single-worker jobs keep the lab busy.
+
+## Changing a worker's features
+
+```stet
+import lab/dispatcher { Dispatcher, Features }
+
+fn main() {
+  (gps, nfc) = (0, 1)
+  var lab = Dispatcher.new()
+  phone = lab.add_worker(Features.of([gps]))
+  _ = lab.submit(Features.of([nfc]))  // This waits.
+
+  if lab.set_features(phone, Features.of([gps, nfc])) {
+    while lab.next_to_wake() is some(worker) { Console.print("{worker} has a job") }
+  }
+}
+```
+
+The new set may have more features, fewer, others or none, and the worker keeps its id. The set counts at once, even if the worker is busy: in matching, in rarity, in which pairs are possible and in what a job lacks. Whatever now fits is assigned, and a job that loses its worker keeps its turn. In a pool, any thread may make the call, and the worker's own thread goes on serving.
+
+It returns false, and changes nothing, if the worker has withdrawn or failed, even if it's still finishing its task. Giving a worker the set that it already has returns true, and changes nothing.
+
+**A job that has started stays on its workers, even if one loses a feature that it needs.** That includes a pair that only its other worker has called `start` for. If the job mustn't go on, use `report_failure`.
 
 ## Letting pairs reserve a worker
 
@@ -72,7 +96,7 @@ fn main() {
 
 A pair is *possible* if two different workers that haven't withdrawn or failed could take its roles. With a limit of N, each of the N oldest waiting possible pairs reserves one idle worker if it can, for its first role or else its second. It uses up its share of the limit even if it finds none.
 
-A reservation moves to make room for any job, and gives way to older jobs, but a younger one can't take it away. The pair is still waiting, and the worker isn't woken. Once a possible pair is the oldest unstarted job that the lab could run, it's assigned by the time the tasks then running have finished, if no worker joins or leaves meanwhile.
+A reservation moves to make room for any job, and gives way to older jobs, but a younger one can't take it away. The pair is still waiting, and the worker isn't woken. Once a possible pair is the oldest unstarted job that the lab could run, it's assigned by the time the tasks then running have finished, if no worker joins, leaves or has its features changed meanwhile.
 
 **What it costs other jobs.** Up to N workers may stand idle while younger jobs that could use them wait, and `lacks` says that those jobs are short of an idle worker. So the lab gets less done, and the busier it is, the more that shows. Start with a limit of 1, and raise it if pairs wait for different kinds of worker.
 
@@ -143,9 +167,10 @@ bench/lab.stet runs four million jobs through a busy lab, in a steady stream and
 bench/threads.stet runs a million empty jobs through a pool of 64 threads in 1.3 to 3 s on four cores, which goes mostly on the lock and on waking threads. bench/main.stet and bench/odd.stet time other loads.
 
 - **Jobs are fastest if each role needs at most four features, all numbered below 128.** Any other job gets the same answers more slowly. With up to twelve features each, a job takes about 1.5 µs on 64 phones and 7 µs on 1,000.
-- An arrival takes at most one search for each worker that it needs, however many jobs are waiting, or a few more if it's a pair that may reserve one. A job that no worker could run when it arrives is set aside, and only looked at when a worker joins.
+- An arrival takes at most one search for each worker that it needs, however many jobs are waiting, or a few more if it's a pair that may reserve one. A job that no worker could run when it arrives is set aside, and only looked at when a worker joins or its features change.
 - **A long pile of unlike pairs is slower.** If they wait while a phone that suits them is idle, each `finish` looks through them, 32 at a time. In bench/drains.stet, a pile of 20,000 takes about 0.3 s to run, and up to about 1.5 s, or 7 s if each role needs six features. That grows with the square of the pile.
 - Canceling an assigned job, or withdrawing its worker, may search all of the assigned jobs several times. With 1,000 phones, half of them yet to start their jobs, canceling 100,000 jobs from the oldest took 1.5 ms each, so cancel a pile from its youngest job. Any call that changes which pairs may reserve a worker makes the same search.
+- Changing a worker's features costs about as much as withdrawing it and adding another, or less, and may make that search too. In bench/changes.stet, with up to 1,000 phones and 100,000 jobs, a change takes 4 to 25 µs on average, on a machine that takes over twice the table's times.
 - With a reservation limit of 4, bench/bursts.stet runs 100,000 jobs, a tenth paired, through 64 phones in 0.02 to 0.3 s, or about 0.5 s if unlike pairs pile up. The worst such pile that we found took 2 s, and 0.9 s at limit 0. That was on a machine that takes over twice the table's times.
 - **Keep the reservation limit small.** Each `finish` may look at every pair that's allowed to reserve. With all 10,000 allowed, those bursts take up to 13 s.
 - A waiting job usually takes about 30 bytes for each worker that it needs, and an empty dispatcher about 17 KB.
@@ -155,10 +180,11 @@ bench/threads.stet runs a million empty jobs through a pool of 64 threads in 1.3
 The claims to read are in dispatcher.stet, and terms.stet defines their words. They cover every sequence of calls on a `Dispatcher`, with ids that came from it. `stet doc FILE --code` prints a file without its proofs.
 
 **Proved:**
-- A job is only assigned to, or started on, workers that were added with every feature it was submitted with. That covers each tuned test of a worker: packed and spilled needs, the rows by slot and by rank, and the byte shuffles over a block.
+- A job is only assigned to, or started on, workers that have, at that moment, every feature it was submitted with. That covers each tuned test of a worker: packed and spilled needs, the rows by slot and by rank, and the byte shuffles over a block.
 - A paired job is assigned two different workers or none, and starts on both at once.
 - A job that has started stays on its workers, and they're given nothing else. A worker only leaves it by finishing or failing, or because its partner failed before it had begun.
 - A job is waiting or assigned until it's started or canceled, whichever workers withdraw or fail. It's never started twice, or after it was canceled, and its ending is returned just when its last worker leaves it.
+- A worker's features are those that it was added with, or last given by `set_features`, which changes no other worker's. That call keeps every worker's id, and every job's id and age. It's refused just if the worker is gone or has withdrawn. If it's refused, or the set is the same, nothing changes at all.
 - `status` says truly whether a job is waiting, assigned, started or ended, and on which workers. An old id never finds or cancels another job.
 - A single-worker job only has to wait **as it arrives** if no rearrangement of unstarted assignments and reservations could fit it in.
 - No more workers are reserved than the limit, which starts at 0 and only changes when it's set. A reservation belongs to a waiting, possible pair, which has no other, and its worker suits the role. `reservation_of` and `reserved_for` say truly what's reserved.
@@ -168,7 +194,7 @@ The claims to read are in dispatcher.stet, and terms.stet defines their words. T
 - By a `Pool`'s own records, no call ends with a wake owed and no thread on its way to send it.
 
 **Where the proofs stop.** They're about calls that return, and don't rule out a panic or a call that never ends. The rest is **only tested**:
-- A job that's already waiting gets its workers as soon as it fits, and is never kept waiting by a younger one that hasn't started. So does a pair as it arrives. The shortcuts that skip waiting jobs are proved not to lose or change one, but could still pass over one that fits.
+- A job that's already waiting gets its workers as soon as it fits, and is never kept waiting by a younger one that hasn't started, also after a change of features. So does a pair as it arrives. The shortcuts that skip waiting jobs are proved not to lose or change one, but could still pass over one that fits.
 - The right pairs reserve, for the right roles, and keep their reservations from younger jobs, and so **the oldest pair doesn't starve.** The claims would let nothing ever be reserved.
 - A job or a reservation gets the least rare free worker that will do.
 - The features that `lacks` names are the fewest, it lists the right roles, and it chooses rightly between `:another_worker` and `:idle_worker`.
@@ -180,11 +206,12 @@ The claims to read are in dispatcher.stet, and terms.stet defines their words. T
 |-|-|
 | tests/model.tests | Checks every rule against a plain model, after each of many generated steps. |
 | tests/twins.tests | Compares every answer with a plain dispatcher's, down to the choice of worker and the order of wake-ups, in labs of up to 1,050 workers. It keeps using the ids of ended jobs and gone workers. |
-| test/piles.stet | Checks piles of up to 2,500 jobs against a textbook matching, in 300 labs whose phones come and go. test/reserving_piles.sh does it again with a reservation limit that keeps changing. |
+| test/piles.stet | Checks piles of up to 2,500 jobs against a textbook matching, in 300 labs whose phones come and go. test/reserving_piles.sh does it again with a reservation limit that keeps changing, and test/changing_piles.sh with features that do too. |
 | test/drains.sh | Times piles of 20,000 unlike pairs in 25 labs, at limits 0 and 4, and fails if one takes 1,000 times as long as single-worker jobs do. |
 | test/bursts.sh | Times 20 bursts at limit 4, and fails if one takes over a second and also ten times as long as at limit 0. |
+| test/changes.sh | Times changes of features in 16 labs, and fails if they take three times as long as withdrawing and adding workers does. |
 | tests/wakes.tests | Runs a pool under simulated orders of threads, and fails if one has work for 1 ms, which is too soon for a doze to hide a lost wake. It also cancels and stops threads at any moment. |
-| test/threads.stet | Runs 100,000 jobs on 37 real threads, while workers fail and withdraw. |
+| test/threads.stet | Runs 100,000 jobs on 37 real threads, while workers fail, withdraw and have their features changed. |
 
 **Checked at run time:** indexes, sums and some of the package's own bookkeeping, such as that a search never runs into a free worker that a waiting job could have had. A bug there panics, which in a pool ends the process.
 
