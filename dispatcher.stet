@@ -150,8 +150,8 @@ pub fn Dispatcher.add_worker(edit self, take has: Features) -> WorkerId {
 }
 
 // Replaces a worker's features and returns true, unless it has withdrawn or failed. The new set
-// counts at once, even if the worker is busy. A job that has started stays on it, whatever that
-// needs, and one that was assigned to it or had reserved it keeps its turn.
+// counts at once, even if the worker is busy. A job that has started stays on it, even without a
+// feature that it needs. One that was assigned to it or had reserved it keeps its turn.
 pub fn Dispatcher.set_features(edit self, worker: WorkerId, take has: Features) -> Bool {
   claim result == ((old self).has_worker(worker) and (old @core).is_in_service(worker))
 
