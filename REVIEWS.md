@@ -1,0 +1,32 @@
+# Reviews
+
+## 2027-01-08, at fbf1dbc
+
+I found two bugs, both of speed, and no wrong answer, lost job or panic. Times are from `stet build`, on a shared machine with four cores.
+
+### Bugs
+
+**1. With a reservation limit, a pile of pairs takes minutes if a phone that they need keeps dropping out.**
+- Input: set the limit to 1, add A {nfc} and B {nfc}, and submit 100,000 pairs (nfc, nfc). Until all have run: start both phones, finish both, change A to {}, and change it back to {nfc}. That's a phone whose NFC is reset after each test.
+- Right: about as long as at limit 0, where the same calls take 0.34 s. Only one pair may reserve, and README.md puts a change at 4 to 25 µs with 100,000 jobs. Its warnings are about unlike pairs and large limits, and this has neither.
+- Seen: **720 s**. Piles of 5,000, 10,000 and 20,000 took 1.7, 9 and 32 s, so it grows with the square. Withdrawing A and adding another, as for a reboot, is as slow: 30 s for 20,000, against 0.013 s at limit 0.
+
+**2. A caller that runs each job as `next_to_wake` returns it takes 1,000 times as long, if some jobs are pairs.**
+- Input: add the 1,000 phones of `Fleet.new(1000, 100, :usual)` in bench/fleet.stet, and submit 300,000 of its `order()`s, a tenth of which are pairs. The limit is 0, and nothing is canceled or changed. Then run `while lab.next_to_wake() is some(w) { if lab.start(w) is some(_) { _ = lab.finish(w) } }`, the plainest loop for one thread.
+- Right: under a second. The same jobs take 0.19 s if every woken phone starts before the next one finishes, and README.md gives 0.3 to 0.4 µs for a job in a burst. Its warning about unlike pairs allows 20,000 of them 1.5 s, and here just 1,250 take 4.4 s.
+- Seen: **247 s**. With 12,500, 25,000 and 100,000 jobs it took 4.4, 14 and 45 to 78 s. 100,000 took 16 s on 300 phones, 2 s on 64, and 0.09 s on 1,000 with no pairs. Limits of 1 and 4 are about as slow. A pool with 1,000 serving tasks ran a similar pile in 0.06 s.
+
+### For the owner to decide
+I saw each of these. README.md, NOTES.md or a comment allows them, but they could hurt a user.
+- **A phone can be handed a task after it has lost the feature.** Pair (nfc, nfc) is assigned to A and B. A calls `start`, B is changed to {}, and B's `start` still returns the task. This is NOTES.md's open question.
+- **By default a pair can starve.** At limit 0, an NFC pair was still waiting after 10,000 younger jobs had run on its two phones.
+- **The rarest phone can be used when a reshuffle would spare it.** Idle, from least rare: G {gps}, N {nfc} and R {gps, thermal, camera}. Submit a job that needs nothing, and then one that needs gps. They go to G and R, and N stays idle, though N and G would do.
+- **`lacks` can point at the wrong kind of phone.** With the only NFC phone idle and a plain one busy, pair ({}, nfc) is told that its NFC role needs an idle worker. Any second phone would do.
+- **An id from another dispatcher acts on the wrong job.** Given the first job of one lab, another lab's `cancel` returns true and removes its own first job. Only a comment in dispatcher.stet warns of it.
+- **Jobs that nothing can run slow down changes.** With 100,000 jobs that need two features which no phone has together, changing a phone that has one of them took 0.6 ms each time.
+
+### What else I tried
+- test/piles.stet on 5,000 new labs with changing features, 3,000 of them with reservations. The comparison of tests/twins.tests on 40 new labs of 17 to 70 phones. All agreed.
+- 600 timed labs of 4 to 1,000 phones and 100,000 jobs, with changes, cancels, slow phones and late starts. None panicked. Canceling 100,000 jobs from the oldest, which README.md warns of, took only 0.1 s in my lab.
+- A pool on 13 real threads, whose workers fail, withdraw, change each other's features, and are canceled or stopped by panics. Of 12 million jobs, each got one report with its own order, or was still there to cancel.
+- Programs that import the package: README.md's four examples run and prove, in 95 s, and the pool's test above releases.
