@@ -180,25 +180,27 @@ bench/threads.stet runs a million empty jobs through a pool of 64 threads in 1.3
 The claims to read are in dispatcher.stet, and terms.stet defines their words. They cover every sequence of calls on a `Dispatcher`, with ids that came from it. `stet doc FILE --code` prints a file without its proofs.
 
 **Proved:**
-- A job is only assigned to, or started on, workers that have, at that moment, every feature it was submitted with. That covers each tuned test of a worker: packed and spilled needs, the rows by slot and by rank, and the byte shuffles over a block.
-- A paired job is assigned two different workers or none, and starts on both at once.
+- A job is only assigned to, or started on, workers that have, at that moment, every feature it was submitted with.
+- A paired job is assigned two different workers or none. It starts on both as soon as either calls `start`, so the other's features are judged then, and not at its own call.
 - A job that has started stays on its workers, and they're given nothing else. A worker only leaves it by finishing or failing, or because its partner failed before it had begun.
 - A job is waiting or assigned until it's started or canceled, whichever workers withdraw or fail. It's never started twice, or after it was canceled, and its ending is returned just when its last worker leaves it.
 - A worker's features are those that it was added with, or last given by `set_features`, which changes no other worker's. That call keeps every worker's id, and every job's id and age. It's refused just if the worker is gone or has withdrawn. If it's refused, or the set is the same, nothing changes at all.
 - `status` says truly whether a job is waiting, assigned, started or ended, and on which workers. An old id never finds or cancels another job.
-- A single-worker job only has to wait **as it arrives** if no rearrangement of unstarted assignments and reservations could fit it in.
+- A single-worker job is assigned **as it's submitted** if rearranging unstarted assignments and reservations could fit it in.
 - No more workers are reserved than the limit, which starts at 0 and only changes when it's set. A reservation belongs to a waiting, possible pair, which has no other, and its worker suits the role. `reservation_of` and `reserved_for` say truly what's reserved.
 - A reserved worker gets nothing from `start`, and `next_to_wake` doesn't return it.
-- `lacks` has an entry just if the job is waiting. It only says `:any_worker` if there are no workers, and `:features` if no worker has all of a role's, and then it names exactly what some worker is missing. Its other answers are only given for a role that some worker could do.
-- A `Features` holds exactly what was put in it, and `has_all` and `without` agree with `has`.
-- By a `Pool`'s own records, no call ends with a wake owed and no thread on its way to send it.
+- `lacks` has an entry just if the job is waiting. It only says `:any_worker` if there are no workers. It only says `:features` if no worker has all that the role needs, and then it names exactly what one of them is missing. Its other answers are only given for a role that some worker could do.
+- A `Features` has exactly what was put in it, as `has`, `has_all` and `without` see it.
+- When a `Pool` puts off waking a thread, it has another thread on record as coming to do it.
 
 **Where the proofs stop.** They're about calls that return, and don't rule out a panic or a call that never ends. The rest is **only tested**:
 - A job that's already waiting gets its workers as soon as it fits, and is never kept waiting by a younger one that hasn't started, also after a change of features. So does a pair as it arrives. The shortcuts that skip waiting jobs are proved not to lose or change one, but could still pass over one that fits.
 - The right pairs reserve, for the right roles, and keep their reservations from younger jobs, and so **the oldest pair doesn't starve.** The claims would let nothing ever be reserved.
 - A job or a reservation gets the least rare free worker that will do.
 - The features that `lacks` names are the fewest, it lists the right roles, and it chooses rightly between `:another_worker` and `:idle_worker`.
-- A job is `:failing` or `:failed` just if one of its workers failed, and a worker stays until it's withdrawn or fails, and gets no job after that.
+- A job is `:failing` or `:failed` just if one of its workers failed.
+- **`withdraw` takes a worker out of service,** so that it gets no more jobs, and nothing else does but a failure. The proved rules on refused changes, possible pairs and `lacks` take the dispatcher's word for which workers are in service.
+- A `Features` gives the right numbers from `list` and `each`, and two with the same numbers are `==`. That's how `set_features` tells that a set is the same.
 - `next_to_wake` returns every worker that has a job.
 - Everything else about a pool, including that its wakes reach their threads, and that each job gets one report.
 
