@@ -14,7 +14,7 @@ I found two bugs, both of speed, and no wrong answer, lost job or panic. Times a
 **2. A caller that runs each job as `next_to_wake` returns it takes 1,000 times as long, if some jobs are pairs.**
 - Input: add the 1,000 phones of `Fleet.new(1000, 100, :usual)` in bench/fleet.stet, and submit 300,000 of its `order()`s, a tenth of which are pairs. The limit is 0, and nothing is canceled or changed. Then run `while lab.next_to_wake() is some(w) { if lab.start(w) is some(_) { _ = lab.finish(w) } }`, the plainest loop for one thread.
 - Right: under a second. The same jobs take 0.19 s if every woken phone starts before the next one finishes, and README.md gives 0.3 to 0.4 µs for a job in a burst. Its warning about unlike pairs allows 20,000 of them 1.5 s, and here just 1,250 take 4.4 s.
-- Seen: **247 s**. With 12,500, 25,000 and 100,000 jobs it took 4.4, 14 and 45 to 78 s. 100,000 took 16 s on 300 phones, 2 s on 64, and 0.09 s on 1,000 with no pairs. Limits of 1 and 4 are about as slow. A pool with 1,000 serving tasks ran a similar pile in 0.06 s.
+- Seen: **247 s**. With 12,500, 25,000 and 100,000 jobs it took 4.4, 14 and 78 s. 100,000 took 16 s on 300 phones, 2 s on 64, and 0.09 s on 1,000 with no pairs. Limits of 1 and 4 are about as slow. A pool with 1,000 serving tasks ran a similar pile in 0.06 s.
 
 ### For the owner to decide
 I saw each of these. README.md, NOTES.md or a comment allows them, but they could hurt a user.
