@@ -15,7 +15,13 @@ type Worker {
 }
 
 // `needs` has one list for each worker that the job takes.
-type Job { id: JobId, needs: List<List<Size>>, running_on: Crew? = none, has_failed: Bool = false }
+type Job {
+  id: JobId,
+  needs: List<List<Size>>,
+  running_on: Crew? = none,
+  has_failed: Bool = false,
+  earlier_crew: Crew? = none,  // The one that it had just before the workers' rarity last changed.
+}
 
 // The jobs are oldest first.
 type World {
@@ -99,6 +105,11 @@ fn World.promised_to(self, job: Job) -> List<WorkerId?> {
   if held.role is :first { [held.worker] } else { [none, held.worker] }
 }
 
+fn World.free_workers(self) -> List<Worker> {
+  promised = @jobs.flat_map(job => @promised_to(job))
+  @idle_workers().filter(worker => not promised.has(worker.id))
+}
+
 fn World.is_possible(self, job: Job) -> Bool {
   staff = @workers.filter(worker => not worker.has_withdrawn)
   var seating = empty_seating(staff)
@@ -125,6 +136,7 @@ fn World.check(self) {
   @check_no_single_is_left_waiting()
   @check_oldest_go_first()
   @check_no_worker_is_wasted()
+  @check_no_pair_wastes_a_worker()
   @check_lacks()
   @check_reservations()
   for id in @ended.last_items(20) { expect @lab.status(id) == :ended }
@@ -184,8 +196,7 @@ fn World.check_oldest_go_first(self) {
 
 // No worker is assigned or reserved while a free one with only some of its features would do.
 fn World.check_no_worker_is_wasted(self) {
-  promised = @jobs.flat_map(job => @promised_to(job))
-  free = @idle_workers().filter(worker => not promised.has(worker.id))
+  free = @free_workers()
   for job in @jobs {
     for role, id in @promised_to(job) {
       chosen = @worker(id else continue)
@@ -195,6 +206,65 @@ fn World.check_no_worker_is_wasted(self) {
       }
     }
   }
+}
+
+// A rarer worker has a higher number, in which the rarest feature is the highest bit.
+fn World.rarities(self) -> Map<WorkerId, Int> {
+  staff = @workers.filter(worker => not worker.has_withdrawn)
+  rarest_first = feature_numbers.sorted_by(feature => {
+    (staff.count(worker => worker.has.has(feature)), feature)
+  })
+
+  Map.of(staff, worker => {
+    var rarity = 0
+    for feature in rarest_first { rarity = 2 * rarity + Int(worker.has.has(feature)) }
+    (worker.id, rarity)
+  })
+}
+
+// Of two choices for a pair, the better has the lower cost.
+fn cost_of(rarities: Map<WorkerId, Int>, crew: [WorkerId]) -> (Int, Int) {
+  (a, b) = (rarities[crew[0]], rarities[crew[1]])
+  (max(a, b), min(a, b))
+}
+
+// Tries every two of some workers.
+fn least_cost(rarities: Map<WorkerId, Int>, workers: [Worker], needs: [List<Size>]) -> (Int, Int)? {
+  var costs = List<(Int, Int)>()
+  seconds = workers.filter(worker => can_run(worker, needs[1]))
+  for first in workers.filter(worker => can_run(worker, needs[0])) {
+    for second in seconds {
+      if first.id != second.id { costs.push(cost_of(rarities, [first.id, second.id])) }
+    }
+  }
+
+  costs.min()
+}
+
+// Rule 13. A change of rarity alone needn't move a pair.
+fn World.check_no_pair_wastes_a_worker(self) {
+  (rarities, free) = (@rarities(), @free_workers())
+  for job in @jobs {
+    crew = @assigned_crew(job) else continue
+    if job.needs.size == 1 or crew == job.earlier_crew { continue }
+    choices = free + members(crew).map(id => @worker(id))
+    expect cost_of(rarities, members(crew)) == least_cost(rarities, choices, job.needs)
+  }
+}
+
+// Rule 13, for a pair that's about to be submitted. It leaves other jobs alone if it can.
+fn World.check_either_order(self, first: [Size], second: [Size]) {
+  crews = [(first, second), (second, first)].map(((a, b)) => {
+    var trial = copy @lab
+    pair = trial.submit_pair(Features.of(a), Features.of(b))
+    if trial.status(pair) is :assigned(crew) { members(crew) } else { [] }
+  })
+
+  expect Set.of(crews[0]) == Set.of(crews[1])
+  (rarities, free) = (@rarities(), @free_workers())
+  best = least_cost(rarities, free, [copy first, copy second]) else return
+  expect crews[0].all(id => free.any(worker => worker.id == id))
+  expect cost_of(rarities, crews[0]) == best
 }
 
 // Rule 7.
@@ -314,6 +384,7 @@ fn World.expect_same_answers(self, take before: Dispatcher) {
 
 fn World.submit(edit self, take needs: List<List<Size>>) {
   id = if needs is [first, second] {
+    @check_either_order(first, second)
     @lab.submit_pair(Features.of(first), Features.of(second))
   } else {
     @lab.submit(Features.of(needs[0]))
@@ -451,6 +522,10 @@ fn World.pick_worker(self, pick: u8) -> WorkerId? {
 
 // `kinds` is how many different features there are.
 fn World.apply(edit self, step: Step, kinds: Size) {
+  if step is :add_worker(_) | :set_features(_, _) | :withdraw(_) | :report_failure(_) {
+    for index in 0..@jobs.size { @jobs[index].earlier_crew = @assigned_crew(@jobs[index]) }
+  }
+
   match step {
     :add_worker(has) => @add_worker(features_in(has, kinds))
     :set_features(pick, has) => if @pick_worker(pick) is some(id) {
@@ -579,4 +654,25 @@ test "it agrees with the model when the workers fill more than one word" {
   }
 
   expect world.workers.size > 64
+}
+
+// Few jobs start or wait, so pairs have a choice of workers, and often have to make way for others.
+test "it agrees with the model in a lab with workers to spare" (seed: u32) {
+  set_time_limit(120s)
+  var world = World {}, rng = random.new(seed)
+  (size, kinds) = (rng.between(4, 12), rng.between(3, 6))
+  for _ in 0..size { world.apply(:add_worker(byte(edit rng)), kinds) }
+  for _ in 0..100 {
+    (pick, first, second) = (byte(edit rng), sparse(edit rng), sparse(edit rng))
+    step: Step = match rng.below(if world.jobs.size < size / 2 + 1 { 8 } else { 4 }) {
+      0 => :cancel(pick)
+      1 => :start(pick)
+      2 | 3 => :finish(pick)
+      4 | 5 => :submit(first)
+      else => :submit_pair(first, second)
+    }
+
+    world.apply(step, kinds)
+    world.check()
+  }
 }
