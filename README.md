@@ -46,7 +46,11 @@ fn main() {
 | `set_reservation_limit(limit)` | Lets that many waiting pairs each reserve a worker. It starts at 0. |
 | `reservation_of(job)`, `reserved_for(worker)` | Says which worker a job has reserved and for which role, or which job has reserved a worker. |
 
-Older jobs come first, and take workers from younger ones that haven't started. A job gets the least rare free worker that will do. **Unless you set a reservation limit, a pair can wait indefinitely** while single-worker jobs keep the lab busy.
+Older jobs come first, and take workers from younger ones that haven't started. **Unless you set a reservation limit, a pair can wait indefinitely** while single-worker jobs keep the lab busy.
+
+A job gets the least rare *free* worker that will do, which is one that's idle, and neither assigned nor reserved. A pair gets the best two, whichever role you write first. Of two choices, the better is the one whose rarer worker is less rare, and if those tie, the one whose other worker is.
+
+**Separate jobs aren't reshuffled just to spare a rarer worker,** only to fit one more job in. Say that G {gps}, N {nfc} and R {gps, thermal} are idle, from the least rare. A job that needs nothing gets G, so a later one that needs gps gets R, though N and G would do. If a thermal job comes before they start, they do move.
 
 ## Changing a worker's features
 
@@ -196,7 +200,7 @@ The claims to read are in dispatcher.stet, and terms.stet defines their words. T
 **Where the proofs stop.** They're about calls that return, and don't rule out a panic or a call that never ends. The rest is **only tested**:
 - A job that's already waiting gets its workers as soon as it fits, and is never kept waiting by a younger one that hasn't started, also after a change of features. So does a pair as it arrives. The shortcuts that skip waiting jobs are proved not to lose or change one, but could still pass over one that fits.
 - The right pairs reserve, for the right roles, and keep their reservations from younger jobs, and so **the oldest pair doesn't starve.** The claims would let nothing ever be reserved.
-- A job or a reservation gets the least rare free worker that will do.
+- A job or a reservation gets the least rare free worker that will do, and a pair the least rare two, whichever role is written first.
 - The features that `lacks` names are the fewest, it lists the right roles, and it chooses rightly between `:another_worker` and `:idle_worker`.
 - A job is `:failing` or `:failed` just if one of its workers failed.
 - **`withdraw` takes a worker out of service,** so that it gets no more jobs, and nothing else does but a failure. The proved rules on refused changes, possible pairs and `lacks` take the dispatcher's word for which workers are in service.

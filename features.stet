@@ -97,6 +97,15 @@ pub fn Features.list(self) -> List<Size> {
   numbers
 }
 
+// Puts sets in an order that means nothing, but is always the same.
+internal fn Features.comes_before(self, other: Features) -> Bool {
+  for index in reverse 0..max(@word_count(), other.word_count()) {
+    if @word(index) != other.word(index) { return @word(index) < other.word(index) }
+  }
+
+  false
+}
+
 internal fn Features.word_count(self) -> Int {
   if @high is some(high) { 2 + high.value.size } else { 2 }
 }

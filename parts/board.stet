@@ -5,7 +5,7 @@ part proofs/board
 import ../features { Features }
 import ./bits { Bits }
 import ./holders { Needs, no_needs }
-import ./jobs { Part }
+import ./jobs { Job, Part, Places, Role }
 import ./roster { Roster }
 
 // Each idle worker is either free, or taken by a part of a job that hasn't started.
@@ -152,16 +152,54 @@ pub inline fn Board.least_rare_free(edit self, needs: Needs) -> Size? {
   @roster.least_rare_free(@idle, needs)
 }
 
+// Returns the role of a pair to place first. If free workers will do for both, then giving each in
+// turn the least rare one makes the best choice. It only depends on which role was written first if
+// either way gives the same two workers.
+pub inline fn Board.leading_role(edit self, pair: Job) -> Role {
+  claim @is_same_as(old self)
+
+  [needs, other_needs] = pair.needs
+  if needs == other_needs { return :first }
+  (first, second) = (@least_rare_free(needs), @least_rare_free(other_needs))
+  if first != second {
+    return if first is none { :second } else { :first }
+  }
+
+  if first is some(wanted) and @free_count > 1 and @claimant_of(wanted, pair) is some(role) {
+    return role
+  }
+
+  if @roster.holders.comes_before(other_needs, needs) { :second } else { :first }
+}
+
+// Both roles would have the same free worker, so it goes to the one whose next choice is worse.
+// Returns none if neither has another.
+fn Board.claimant_of(edit self, wanted: Size, pair: Job) -> Role? {
+  proved require @is_free(wanted)
+  claim @is_same_as(old self)
+
+  var in_hand = pair.part(:first)
+  @exchange(wanted, edit in_hand)
+  choices = (@least_rare_free(pair.needs[0]), @least_rare_free(pair.needs[1]))
+  @exchange(wanted, edit in_hand)
+  match choices {
+    (none, none) => none
+    (none, some(_)) => :first
+    (some(_), none) => :second
+    (some(first), some(second)) => if @roster.is_rarer(second, first) { :second } else { :first }
+  }
+}
+
 pub inline fn Board.bring_up_to_date(edit self) {
   claim @is_same_as(old self)
 
   @roster.bring_up_to_date()
 }
 
-// Returns the rarest taken worker whose part `worker` could do, if that's rarer than `worker`.
-pub inline fn Board.rarest_replaced_by(edit self, worker: Size) -> Size? {
+// Returns the rarest taken worker that `worker` could replace, if that's rarer than `worker`.
+pub inline fn Board.rarest_replaced_by(edit self, worker: Size, places: Places) -> Size? {
   claim @is_same_as(old self)
   claim if result is some(rare) { @is_taken(rare) }
 
-  @roster.rarest_replaced_by(worker, @parts)
+  @roster.rarest_replaced_by(worker, @parts, places)
 }

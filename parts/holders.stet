@@ -394,6 +394,12 @@ pub fn Holders.unpack(self, needs: Needs) -> Features {
   features
 }
 
+// Puts needs in an order that means nothing, but doesn't depend on the slots that they're for.
+pub inline fn Holders.comes_before(self, needs: Needs, other: Needs) -> Bool {
+  if needs.code >= 0 or other.code >= 0 { return needs.code < other.code }
+  @spilled[-1 - needs.code].comes_before(@spilled[-1 - other.code])
+}
+
 // Returns one word of the set of workers that have a feature.
 pub inline fn Holders.word_with(self, feature: Size, index: Size) -> u64 {
   claim if index < 2 * @width {

@@ -9,7 +9,7 @@ import ./board { Board, no_part }
 import ./holders { Needs }
 import ./jobs { Job, Part, Places, Role, Ticket }
 import ./ledger { Ledger }
-import ./roster
+import ./roster { stand_in_for }
 import ./search { Search, has_no_room, is_path, makes_room }
 
 pub type Matching {
@@ -24,9 +24,16 @@ pub type Matching {
 
   pub readonly entitled: List<Job> = [],  // Oldest first.
   pub readonly bumped: List<Job> = [],
-  freed: List<Size> = [],  // The workers that `spare_rare_workers` hasn't looked at yet.
+
+  // The workers that `spare_rare_workers` hasn't looked at since they became free, and since they
+  // were given part of a pair in a reshuffle.
+  freed: List<Size> = [],
+  reshuffled: List<Size> = [],
+
   newly_taken: Worklist = Worklist.new(),
   pub readonly planned: List<Size> = [],
+
+  // The paths for a pair's roles, in the order that they were placed.
   pub readonly first_path: List<Size> = [],
   second_path: List<Size> = [],
 }
@@ -180,7 +187,9 @@ pub inline fn Matching.place_arrival(edit self, job: Job) -> Bool {
   claim result or job.is_pair() or has_no_room(@board, job.needs[0])
 
   if job.is_pair() {
-    return @board.free_count >= 2 and @place_pair(job) is :placed
+    if @board.free_count < 2 or @place_pair(job) is not :placed { return false }
+    if not @reshuffled.is_empty() { @spare_rare_workers() }
+    return true
   }
 
   proof no_free_no_room(@board, job.needs[0])
@@ -193,6 +202,7 @@ pub inline fn Matching.place_arrival(edit self, job: Job) -> Bool {
 
   if @board.taken_count == 0 or not @plan(part.needs, part.ticket) { return false }
   @carry_out(part)
+  if not @reshuffled.is_empty() { @spare_rare_workers() }
   true
 }
 
@@ -300,12 +310,13 @@ pub fn Matching.place_pair(edit self, job: Job) -> Attempt {
   claim if every _, part in @ledger.parts { part.ticket <= job.ticket } { @bumped == old @bumped }
   claim @entitled == old @entitled
 
-  var first = job.part(:first), second = job.part(:second)
+  leader = @board.leading_role(job)
+  var first = job.part(leader), second = job.part(leader.other())
   attempt = @shift_pair(edit first, edit second)
   if attempt is not :placed { return attempt }
   @record_moves(:first_path)
   @record_moves(:second_path)
-  proof after_moves(old self, self, job.part(:first), job.part(:second), first, second)
+  proof after_moves(old self, self, job.part(leader), job.part(leader.other()), first, second)
   @bump_both(first, second)
   :placed
 }
@@ -346,7 +357,7 @@ inline fn Matching.shift_pair(edit self, edit first: Part, edit second: Part) ->
   swap(edit @planned, edit @first_path)
   for_first = @find_room(first.needs, first.ticket)
   swap(edit @planned, edit @first_path)
-  if for_first is not :found { return :blocked(:first) }
+  if for_first is not :found { return :blocked(first.role()) }
   prove every part: Part { is_on(@board, part) == is_on(old @board, part) }
   shift(edit @board, edit @search, @first_path, edit first)
 
@@ -372,7 +383,7 @@ inline fn Matching.shift_pair(edit self, edit first: Part, edit second: Part) ->
   (@youngest, @youngest_on) = (youngest, youngest_on)
   if for_second is :nowhere { return :full }
   has_met_first = @search.visits.any(visit => visit.worker == @first_path[0])
-  if has_met_first { :crowded } else { :blocked(:second) }
+  if has_met_first { :crowded } else { :blocked(second.role()) }
 }
 
 // Sets `planned` to a path that ends at a free worker if possible, and otherwise at a younger part.
@@ -455,7 +466,11 @@ inline fn Matching.record_moves(edit self, which: Which) {
     and every worker in @path_of(which) { @board.is_taken(worker) }
   claim @has_recorded(old self, @path_of(which))
 
-  for at in 0..@path_of(which).size { @record_move(@path_of(which)[at]) }
+  for at in 0..@path_of(which).size {
+    worker = @path_of(which)[at]
+    @record_move(worker)
+    if @path_of(which).size > 1 and @board.parts[worker].is_paired() { @reshuffled.push(worker) }
+  }
 }
 
 inline fn Matching.record_move(edit self, worker: Size) {
@@ -577,42 +592,97 @@ inline fn Matching.unseat(edit self, worker: Size) -> Part {
   part
 }
 
-// Moves jobs from rarer workers to those that have become free. Otherwise a job that was assigned
-// to a rare worker for lack of any other could go on to start there. Each move is to a less rare
-// worker, so the moves come to an end.
+// Moves jobs from rarer workers to those that have become free, and gives each pair that has been
+// moved the best that's free. Otherwise a job that was assigned to a rare worker for lack of any
+// other could go on to start there. Each move is to a less rare worker, so they come to an end.
 pub fn Matching.spare_rare_workers(edit self) {
   proved require @is_sound()
   claim @is_sound() and @is_reshuffle_of(old self)
 
-  while @freed.pop() is some(worker) {
+  loop {
     invariant @is_sound() and @is_reshuffle_of(old self)
 
-    if @board.taken_count == 0 or not @board.idle.has(worker) { continue }
-    while @board.parts[worker].ticket == 0 and @board.rarest_replaced_by(worker) is some(rare) {
-      invariant @is_sound() and @is_reshuffle_of(old self)
-
-      @spare(rare)
+    if @freed.pop() is some(worker) {
+      @spare_for(worker)
+    } else {
+      @spare_crew_of(@reshuffled.pop() else return)
     }
   }
 }
 
-inline fn Matching.spare(edit self, rare: Size) {
-  proved require @is_sound() and @board.is_taken(rare)
+inline fn Matching.spare_for(edit self, worker: Size) {
+  proved require @is_sound()
   claim @is_sound() and @is_reshuffle_of(old self)
 
-  target = @board.least_rare_free(@board.parts[rare].needs) else panic("the freed worker would do")
-  var part = @unseat(rare)
-  exchange(edit @board, edit @search, target, edit part)
-  @record_move(target)
+  if @board.taken_count == 0 or not @board.idle.has(worker) { return }
+  while @board.parts[worker].ticket == 0
+      and @board.rarest_replaced_by(worker, @places) is some(rare) {
+    invariant @is_sound() and @is_reshuffle_of(old self)
+
+    if not @spare(rare) { panic("the freed worker would do") }
+  }
+}
+
+inline fn Matching.spare_crew_of(edit self, worker: Size) {
+  proved require @is_sound()
+  claim @is_sound() and @is_reshuffle_of(old self)
+
+  if @board.free_count == 0 or not @board.has_part_for(worker) { return }
+  if not @board.parts[worker].is_paired() or @is_reserved(worker) { return }
+  partner = @partner_of(worker)
+  if not @spare(worker) { _ = @spare(partner) }
+}
+
+// Replaces a taken worker with the least rare free one that would do, unless that's no less rare.
+// The free one may take the other role of a pair, if that role's worker can stand in for this one.
+fn Matching.spare(edit self, rare: Size) -> Bool {
+  proved require @is_sound() and @board.is_taken(rare)
+  claim @is_sound() and @is_reshuffle_of(old self)
+  claim result or @is_same_as(old self)
+
+  part = @board.parts[rare]
+  var target = rare
+  if @less_rare_free(part.needs, rare) is some(free) { target = free }
+  if stand_in_for(@board.roster.holders, part, @places) is some(partner)
+      and @less_rare_free(@board.parts[partner].needs, target) is some(free) {
+    @move(partner, free)
+    target = partner
+  }
+
+  if target == rare { return false }
+  @move(rare, target)
+  true
+}
+
+inline fn Matching.less_rare_free(edit self, needs: Needs, than: Size) -> Size? {
+  claim @board.is_same_as(old @board)
+  claim if result is some(free) { @board.is_free(free) and @board.fits(free, needs) }
+
+  free = try @board.least_rare_free(needs)
+  if @board.roster.is_rarer(than, free) { free } else { none }
+}
+
+fn Matching.move(edit self, from: Size, to: Size) {
+  proved require @is_sound() and @board.is_taken(from)
+  proved require @board.is_free(to) and @board.fits(to, @board.parts[from].needs)
+  claim @is_sound() and @is_reshuffle_of(old self)
+  claim @board.parts
+    == (old @board.parts).with_item_at(from, no_part).with_item_at(to, (old @board.parts)[from])
+
+  var part = @unseat(from)
+  exchange(edit @board, edit @search, to, edit part)
+  @record_move(to)
+  if @board.parts[to].is_paired() { @reshuffled.push(to) }
   prove every slot: Size { @is_seated(slot) == (old self).is_seated(slot) }
 }
 
-// Does the same, with a worker that became free before the others did.
+// Does the same as `spare_rare_workers`, with a worker that became free before the others did.
 pub inline fn Matching.spare_rarer_than(edit self, worker: Size) {
   proved require @is_sound()
   claim @is_sound() and @is_reshuffle_of(old self)
 
-  if @board.taken_count == 0 or (@board.parts[worker].ticket != 0 and @freed.is_empty()) { return }
+  if @board.taken_count == 0 { return }
+  if @board.parts[worker].ticket != 0 and @freed.is_empty() and @reshuffled.is_empty() { return }
   if @freed.is_empty() { @freed.push(worker) } else { @freed.insert(0, worker) }
   @spare_rare_workers()
 }

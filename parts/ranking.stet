@@ -329,6 +329,16 @@ inline fn Ranking.last_taken_above(self, floor: Size, test: fn(Size) -> Bool) ->
   none
 }
 
+pub fn Ranking.is_rarer(self, features: [Features], worker: Size, than: Size) -> Bool {
+  if not @is_stale {
+    return @rank_of[worker] > @rank_of[than] and not @are_alike(@rank_of[worker], @rank_of[than])
+  }
+
+  (mine, theirs) = (features[worker], features[than])
+  @rarest_first.first_where(each => mine.has(each) != theirs.has(each)) is some(feature)
+    and mine.has(feature)
+}
+
 inline fn Ranking.are_alike(self, rank: Size, other_rank: Size) -> Bool {
   (a, b) = (@ranked[rank], @ranked[other_rank])
   a.top == b.top and @keys.all(grid => grid.word_of(a.worker) == grid.word_of(b.worker))

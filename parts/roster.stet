@@ -5,7 +5,7 @@ part proofs/roster
 import ../features { Features }
 import ./bits { Bits, width_for }
 import ./holders { Holders, Needs }
-import ./jobs { Job, Part }
+import ./jobs { Job, Part, Places }
 import ./ranking { Ranking }
 
 pub type Roster {
@@ -178,21 +178,32 @@ pub inline fn Roster.has_free_for(self, needs: Needs) -> Bool {
   @ranking.has_free_for(@holders, needs)
 }
 
-// Returns the rarest taken worker whose part `worker` could do, if that's rarer than `worker`.
-pub inline fn Roster.rarest_replaced_by(edit self, worker: Size, parts: [Part]) -> Size? {
+pub inline fn Roster.is_rarer(self, worker: Size, than: Size) -> Bool {
+  @ranking.is_rarer(@features, worker, than)
+}
+
+// Returns the rarest taken worker that `worker` could replace, if that's rarer than `worker`.
+pub inline fn Roster.rarest_replaced_by(
+  edit self,
+  worker: Size,
+  parts: [Part],
+  places: Places,
+) -> Size? {
   claim @has_same_staff(old self) and @ranking.has_same_workers(old @ranking)
-  claim if result is some(rare) {
-    @ranking.is_taken(rare)
-      and (worker >= @features.size
-        or parts.size < @features.size
-        or @fits(worker, parts[rare].needs))
-  }
+  claim if result is some(rare) { @ranking.is_taken(rare) }
 
-  rarest = @ranking.rarest_taken(edit @holders, worker, (holders, other) => {
+  @ranking.rarest_taken(edit @holders, worker, (holders, other) => {
     holders.can_run(worker, parts[other].needs)
+      or (stand_in_for(holders, parts[other], places) is some(partner)
+        and holders.can_run(worker, parts[partner].needs))
   })
+}
 
-  rarest
+// Returns the other worker of an assigned pair, if it could do this part instead of its own.
+pub inline fn stand_in_for(holders: Holders, part: Part, places: Places) -> Size? {
+  if not part.is_paired() { return none }
+  (:on_worker, partner) = places.get(part.mate) else return none
+  if holders.can_run(partner, part.needs) { partner } else { none }
 }
 
 pub inline fn Roster.can_meet(self, needs: Needs) -> Bool {

@@ -20,6 +20,7 @@ pub type Plain {
   jobs: Map<Int, Job> = Map(),
   last_job: Int = 0,
   freed: List<Size> = [],
+  reshuffled: List<Size> = [],  // Workers that have been given part of a pair in a reshuffle.
   to_wake: List<Size> = [],
   rarest_first: List<Size> = [],
   limit: Size = 0,
@@ -75,8 +76,8 @@ fn Plain.is_rarer(self, slot: Size, than: Size) -> Bool {
   false
 }
 
-fn Plain.least_rare_free(self, needs: [Size]) -> Size? {
-  able = @slots_where(each => each.state is :free and each.can_run(needs))
+fn Plain.least_rare_free(self, needs: [Size], but: Size? = none) -> Size? {
+  able = @slots_where(each => each.state is :free and each.can_run(needs)).filter(at => at != but)
   var best = try able.first()
   for slot in able {
     if @is_rarer(best, slot) { best = slot }
@@ -106,10 +107,35 @@ fn Plain.find_path(self, part: Part) -> List<Size>? {
   best
 }
 
+// A role that has a free worker goes before one that hasn't. If both want the same one, the role
+// that can least do without it goes first. If that's no help, they go by their needs.
+fn Plain.roles_in_turn(self, job: Int) -> List<Size> {
+  [first, second] = @jobs[job].needs else return [0]
+  (a, b) = (@least_rare_free(first), @least_rare_free(second))
+  (next_a, next_b) = (@least_rare_free(first, but: a), @least_rare_free(second, but: b))
+  is_reversed = if a != b {
+    a is none
+  } else if next_a is some(mine) {
+    next_b.map(theirs => @is_rarer(theirs, mine)) else true
+  } else {
+    next_b is none and sort_key(second) < sort_key(first)
+  }
+
+  if is_reversed { [1, 0] } else { [0, 1] }
+}
+
+// This order of needs is arbitrary, and only has to be the same as the real dispatcher's.
+fn sort_key(needs: [Size]) -> (Bool, List<Size>) {
+  var numbers = needs.sorted()
+  is_small = numbers.size <= 4 and numbers.all(number => number < 128)
+  if is_small { numbers.grow_to(4, 128) }
+  (is_small, numbers.reversed())
+}
+
 // Places all of a job's roles, or just one if that's named, or else returns false.
 fn Plain.place(edit self, job: Int, only: Size? = none) -> Bool {
-  var before = List<(Size, State)>(), bumped = List<Int>()
-  for role in 0..@jobs[job].needs.size {
+  var before = List<(Size, State)>(), bumped = List<Int>(), reshuffled = List<Size>()
+  for role in @roles_in_turn(job) {
     if role != (only else role) { continue }
     path = @find_path(Part { job, role }) else {
       for (slot, state) in reverse before { @worker(slot).state = state }
@@ -122,10 +148,12 @@ fn Plain.place(edit self, job: Int, only: Size? = none) -> Bool {
       before.push((slot, in_hand))
     }
 
+    if path.size > 1 { reshuffled.extend(path) }
     if in_hand is :assigned(part) { bumped.push(part.job) }
   }
 
   for (slot, _) in before { _ = @to_wake.push_unique(slot) }
+  @reshuffled.extend(reshuffled.filter(slot => @has_half_a_pair(slot)))
   for other in bumped { @release(other) }
   true
 }
@@ -189,21 +217,64 @@ fn Plain.settle(edit self) {
     if not @crew_of(job).is_empty() { entitled = @entitle() }
   }
 
-  while @freed.pop() is some(slot) {
-    while @workers[slot]?.state == :free and @rarest_replaced_by(slot) is some(rare) {
-      part = @part_on(rare)
-      target = @least_rare_free(@needs_of(part)) else panic("the freed worker would do")
-      @worker(target).state = :assigned(part)
-      _ = @to_wake.push_unique(target)
-      @set_free(rare)
+  @spare_rare_workers()
+}
+
+fn Plain.spare_rare_workers(edit self) {
+  loop {
+    if @freed.pop() is some(slot) {
+      while @workers[slot]?.state == :free and @rarest_replaced_by(slot) is some(rare) {
+        expect @spare(rare)
+      }
+    } else {
+      slot = @reshuffled.pop() else return
+      if @partner_of(slot) is some(partner) { _ = @spare(slot) or @spare(partner) }
     }
   }
+}
+
+fn Plain.has_half_a_pair(self, slot: Size) -> Bool {
+  @workers[slot]?.state is some(:assigned(part)) and @jobs[part.job].needs.size == 2
+}
+
+fn Plain.partner_of(self, slot: Size) -> Size? {
+  if not @has_half_a_pair(slot) { return none }
+  @crew_of(@part_on(slot).job).first_where(other => other != slot)
+}
+
+// Returns the workers whose parts a free one could take, to let this one go. That's this one, and
+// its partner if that could take over from it.
+fn Plain.ways_to_spare(self, slot: Size) -> List<Size> {
+  partner = @partner_of(slot) else return [slot]
+  if @worker(partner).can_run(@needs_of(@part_on(slot))) { [slot, partner] } else { [slot] }
+}
+
+fn Plain.spare(edit self, rare: Size) -> Bool {
+  var best = rare, way = rare
+  for slot in @ways_to_spare(rare) {
+    if @least_rare_free(@needs_of(@part_on(slot))) is some(free) and @is_rarer(best, free) {
+      (best, way) = (free, slot)
+    }
+  }
+
+  if best == rare { return false }
+  @move(way, best)
+  if way != rare { @move(rare, way) }
+  true
+}
+
+fn Plain.move(edit self, from: Size, to: Size) {
+  @worker(to).state = :assigned(@part_on(from))
+  _ = @to_wake.push_unique(to)
+  @set_free(from)
+  if @has_half_a_pair(to) { @reshuffled.push(to) }
 }
 
 fn Plain.rarest_replaced_by(self, slot: Size) -> Size? {
   var rarest = slot
   for other in @slots_where(each => each.state is :assigned(_)) {
-    if @worker(slot).can_run(@needs_of(@part_on(other))) and @is_rarer(other, rarest) {
+    if @is_rarer(other, rarest)
+        and @ways_to_spare(other).any(way => @worker(slot).can_run(@needs_of(@part_on(way)))) {
       rarest = other
     }
   }
@@ -281,6 +352,7 @@ pub fn Plain.submit(edit self, take needs: List<List<Size>>) -> Int {
     @place_or_reserve(@last_job)
   }
 
+  @spare_rare_workers()
   @last_job
 }
 

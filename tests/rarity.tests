@@ -54,3 +54,12 @@ test "an assigned pair leaves the rarest phone when one for its other role finis
   _ = lab.finish(nfc)
   expect lab.status(pair) == on(nfc, gps) and lab.start(rare) is none
 }
+
+test "a pair that makes way for another job gets the least rare phones that are left" {
+  var lab = Dispatcher.new()
+  (gps, nfc, _) = add_phones(edit lab)
+  camera = lab.add_worker(of([:gps, :camera]))
+  pair = lab.submit_pair(of([]), of([:gps]))
+  expect lab.status(pair) == on(gps, camera)
+  expect lab.status(lab.submit(of([:camera]))) == on(camera) and lab.status(pair) == on(nfc, gps)
+}
