@@ -1,13 +1,13 @@
 # Notes
 
 ## Open questions about the spec
-- Should a job be stopped if its worker loses a feature that it needs after it has started? For now it isn't: rule 1 is judged up to the start, and rule 4 from then on. A pair starts on both workers when either calls `start`, so the other still gets its task if it loses the feature before its own call. To stop such a job, report the worker as failed.
+None.
 
 ## Rules that must always hold
-1. My job only goes to a worker that has every feature I asked for.
+1. Up to the moment that it starts, my job only goes to a worker that has every feature I asked for.
 2. My paired job gets two different workers or none.
 3. My single-worker job isn't left waiting if rearranging unstarted assignments and reservations could fit it. The one exception is that it can't take a reservation away from an older pair.
-4. Once my job is running, it stays on its workers, and they're given nothing else.
+4. Once my job is running, it stays on its workers, and they're given nothing else. That holds even if one loses a feature that I asked for, and even if it's a pair's partner that hasn't begun.
 5. My job is never lost or started twice, whenever workers withdraw or fail.
 6. My job is never kept waiting by a younger one that hasn't started.
 7. When I ask what my waiting job lacks, the answer is true.
