@@ -152,42 +152,45 @@ pub inline fn Board.least_rare_free(edit self, needs: Needs) -> Size? {
   @roster.least_rare_free(@idle, needs)
 }
 
-// Returns the role of a pair to place first. If free workers will do for both, then giving each in
-// turn the least rare one makes the best choice. It only depends on which role was written first if
-// either way gives the same two workers.
-pub inline fn Board.leading_role(edit self, pair: Job) -> Role {
+// Returns the least rare two free workers that will do for a pair, by role. If no two will, it
+// returns one for the role that's to have it, if any. It doesn't matter which role is written
+// first.
+pub fn Board.choose_free(edit self, pair: Job) -> [Size?; 2] {
   claim @is_same_as(old self)
 
-  [needs, other_needs] = pair.needs
-  if needs == other_needs { return :first }
-  (first, second) = (@least_rare_free(needs), @least_rare_free(other_needs))
-  if first != second {
-    return if first is none { :second } else { :first }
+  best = @least_rare_free_by_role(pair)
+  wanted = best[0] else return best
+  if best[1] != wanted { return best }
+
+  // Both roles want the same worker, so it goes to the one whose next choice is worse.
+  var next: [Size?; 2] = [none, none]
+  if @free_count > 1 {
+    var in_hand = pair.part(:first)
+    @exchange(wanted, edit in_hand)
+    next = @least_rare_free_by_role(pair)
+    @exchange(wanted, edit in_hand)
   }
 
-  if first is some(wanted) and @free_count > 1 and @claimant_of(wanted, pair) is some(role) {
-    return role
+  is_for_second = match next {
+    [some(first), some(second)] => @roster.is_rarer(second, first)
+    [none, none] => @tie_winner(pair) is :second
+    else => next[1] is none
   }
 
-  if @roster.holders.comes_before(other_needs, needs) { :second } else { :first }
+  if is_for_second { [next[0], wanted] } else { [wanted, next[1]] }
 }
 
-// Both roles would have the same free worker, so it goes to the one whose next choice is worse.
-// Returns none if neither has another.
-fn Board.claimant_of(edit self, wanted: Size, pair: Job) -> Role? {
-  proved require @is_free(wanted)
-  claim @is_same_as(old self)
+inline fn Board.least_rare_free_by_role(edit self, pair: Job) -> [Size?; 2] {
+  claim @is_same_as(old self) and if result[0] is some(worker) { @is_free(worker) }
 
-  var in_hand = pair.part(:first)
-  @exchange(wanted, edit in_hand)
-  choices = (@least_rare_free(pair.needs[0]), @least_rare_free(pair.needs[1]))
-  @exchange(wanted, edit in_hand)
-  match choices {
-    (none, none) => none
-    (none, some(_)) => :first
-    (some(_), none) => :second
-    (some(first), some(second)) => if @roster.is_rarer(second, first) { :second } else { :first }
-  }
+  first = @least_rare_free(pair.needs[0])
+  second = if pair.needs[1] == pair.needs[0] { first } else { @least_rare_free(pair.needs[1]) }
+  [first, second]
+}
+
+// Picks one of a pair's roles by their needs alone, for when there's nothing else to go by.
+pub inline fn Board.tie_winner(self, pair: Job) -> Role {
+  if @roster.holders.comes_before(pair.needs[1], pair.needs[0]) { :second } else { :first }
 }
 
 pub inline fn Board.bring_up_to_date(edit self) {

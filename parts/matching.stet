@@ -310,9 +310,15 @@ pub fn Matching.place_pair(edit self, job: Job) -> Attempt {
   claim if every _, part in @ledger.parts { part.ticket <= job.ticket } { @bumped == old @bumped }
   claim @entitled == old @entitled
 
-  leader = @board.leading_role(job)
+  free = @board.choose_free(job)
+  leader: Role = match free {
+    [some(_), _] => :first
+    [none, some(_)] => :second
+    [none, none] => @board.tie_winner(job)
+  }
+
   var first = job.part(leader), second = job.part(leader.other())
-  attempt = @shift_pair(edit first, edit second)
+  attempt = @shift_pair(edit first, edit second, free)
   if attempt is not :placed { return attempt }
   @record_moves(:first_path)
   @record_moves(:second_path)
@@ -322,7 +328,12 @@ pub fn Matching.place_pair(edit self, job: Job) -> Attempt {
 }
 
 // If this places the parts, it leaves in each variable what was pushed off the end of its path.
-inline fn Matching.shift_pair(edit self, edit first: Part, edit second: Part) -> Attempt {
+inline fn Matching.shift_pair(
+  edit self,
+  edit first: Part,
+  edit second: Part,
+  free: [Size?; 2],
+) -> Attempt {
   proved require @search.is_sound(@board) and all_fit(@board) and has_no_repeats(@board)
   proved require first.ticket == second.ticket and first.ticket > 0 and first.slot != second.slot
   proved require is_new_to(@board, first) and is_new_to(@board, second)
@@ -355,7 +366,7 @@ inline fn Matching.shift_pair(edit self, edit first: Part, edit second: Part) ->
   }
 
   swap(edit @planned, edit @first_path)
-  for_first = @find_room(first.needs, first.ticket)
+  for_first = @find_room(first.needs, first.ticket, free[Int(first.role())])
   swap(edit @planned, edit @first_path)
   if for_first is not :found { return :blocked(first.role()) }
   prove every part: Part { is_on(@board, part) == is_on(old @board, part) }
@@ -364,7 +375,7 @@ inline fn Matching.shift_pair(edit self, edit first: Part, edit second: Part) ->
   spec halfway = @board
   (youngest, youngest_on) = (@youngest, @youngest_on)
   swap(edit @planned, edit @second_path)
-  for_second = @find_room(second.needs, second.ticket)
+  for_second = @find_room(second.needs, second.ticket, free[Int(second.role())])
   swap(edit @planned, edit @second_path)
   if for_second is :found {
     prove every part: Part { is_on(@board, part) == is_on(halfway, part) }
@@ -387,7 +398,9 @@ inline fn Matching.shift_pair(edit self, edit first: Part, edit second: Part) ->
 }
 
 // Sets `planned` to a path that ends at a free worker if possible, and otherwise at a younger part.
-fn Matching.find_room(edit self, needs: Needs, ticket: Ticket) -> Room {
+// If a free worker that will do has been chosen, the path is just that one.
+fn Matching.find_room(edit self, needs: Needs, ticket: Ticket, chosen: Size? = none) -> Room {
+  require if chosen is some(worker) { @board.idle.has(worker) and @board.parts[worker].ticket == 0 }
   proved require @search.is_sound(@board) and ticket > 0
   claim @search.is_sound(@board) and @board.is_same_as(old @board)
   claim if result is :found {
@@ -397,7 +410,7 @@ fn Matching.find_room(edit self, needs: Needs, ticket: Ticket) -> Room {
   }
 
   if @board.free_count > 0 {
-    only = @board.only_free()
+    only = chosen else @board.only_free()
     if @search.find_free(edit @board, needs, only, edit @planned) { return :found }
     proof search.crowd_has_no_room(@board, needs, @search.usable)
   }
