@@ -4,7 +4,6 @@ part entitlement, proofs/backlog
 
 import ./bits { Bits, bit, take_lowest }
 import ./block { first_lanes }
-import ./board { Board }
 import ./crowds { Crowds }
 import ./holders { Holders, Needs }
 import ./jobs { Area, Job, Places, Ticket, older_of }
@@ -649,6 +648,7 @@ fn Backlog.oldest_single(edit self, edit matching: Matching, after: Ticket) -> P
       job = @singles.block(pass.position).job(lane, 1)
       if job.ticket <= after { continue }
       if matching.board.free_count == 0 and job.ticket > matching.youngest { return none }
+      matching.dead_ends.rule_out(job.ticket, edit @open)
       if matching.board.roster.holders.is_any_able(job.needs[0], @open) {
         if matching.plan(job.needs[0], job.ticket) { return @pick(pass.position, lane) }
         @rule_out(matching.board.roster.holders, job.needs[0])
@@ -872,6 +872,7 @@ fn Backlog.try_pair(edit self, edit matching: Matching, position: Size, lane: Si
   proof waiting_is_not_held(old self, matching, -1)
   prove @pairs.has(job) and job.is_pair() and matching.lacks(job)
   choosy = Int((@pairs.block(position).choosy & bit(lane)) == 0)
+  matching.dead_ends.rule_out(job.ticket, edit @open)
   for role in [choosy, 1 - choosy] {
     if not matching.board.roster.holders.is_any_able(job.needs[role], @open) {
       @pairs.watch(matching.board.roster.holders, position, lane + role, drops_mate: is_usual)
@@ -886,7 +887,8 @@ fn Backlog.try_pair(edit self, edit matching: Matching, position: Size, lane: Si
       @pairs.watch(matching.board.roster.holders, position, lane + Int(role), drops_mate: is_usual)
     }
     :crowded => {
-      if not is_usual {
+      // Dead ends only last while little changes, and then the same pairs fail in every pass.
+      if not is_usual or not matching.dead_ends.is_empty() {
         for role in 0..2 {
           @pairs.watch(matching.board.roster.holders, position, lane + role)
         }

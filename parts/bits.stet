@@ -110,6 +110,18 @@ pub fn Bits.keep_only(edit self, other: Bits) {
   for index, edit word in @words { word &= other.words[index] }
 }
 
+pub fn Bits.add_all(edit self, other: Bits) {
+  for index, edit word in @words { word |= other.words[index] }
+}
+
+pub fn Bits.remove_all(edit self, other: Bits) {
+  claim every member: Int {
+    @contains(member) == ((old self).contains(member) and not other.contains(member))
+  }
+
+  for index, edit word in @words { word &= ~other.words[index] }
+}
+
 pub spec fn Bits.is_empty(self) -> Bool {
   every member: Int { not @contains(member) }
 }

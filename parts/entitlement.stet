@@ -146,11 +146,11 @@ inline fn Backlog.oldest_entitled_with_room(
     Job { ticket, needs, .. } = entitled[index]
     if ticket > last { return none }
     has_room = match matching.reservation(index) {
-      none => @has_room(board, needs[0], ticket) or @has_room(board, needs[1], ticket)
-      some((_, :first)) => @has_room(board, needs[1], ticket)
+      none => @has_room(matching, needs[0], ticket) or @has_room(matching, needs[1], ticket)
+      some((_, :first)) => @has_room(matching, needs[1], ticket)
 
       // The first role is preferred, so it counts as older than the pair's own reservation.
-      some((_, :second)) => @has_room(board, needs[0], ticket - 1)
+      some((_, :second)) => @has_room(matching, needs[0], ticket - 1)
     }
 
     if has_room { return Pick { ticket, index } }
@@ -160,7 +160,9 @@ inline fn Backlog.oldest_entitled_with_room(
 }
 
 // In one pass, ask this from the oldest ticket to the youngest.
-inline fn Backlog.has_room(edit self, board: Board, needs: Needs, ticket: Ticket) -> Bool {
+inline fn Backlog.has_room(edit self, matching: Matching, needs: Needs, ticket: Ticket) -> Bool {
+  board = matching.board
+  matching.dead_ends.rule_out(ticket, edit @open)
   if not board.roster.holders.is_any_able(needs, @open) { return false }
   if has_room_for(board, needs, ticket) { return true }
   @rule_out(board.roster.holders, needs)

@@ -6,16 +6,21 @@ part reservations, proofs/matching
 import ../features { Features }
 import ./bits { Bits, Worklist }
 import ./board { Board, no_part }
+import ./dead_ends { DeadEnds }
 import ./holders { Needs }
 import ./jobs { Job, Part, Places, Role, Ticket }
 import ./ledger { Ledger }
 import ./roster { stand_in_for }
-import ./search { Search, has_no_room, is_path, makes_room }
+import ./search { Search, Trial, has_no_room, is_path, makes_room }
+
+// With fewer workers taken than this, a search costs too little for its dead ends to be noted.
+const fewest_worth_noting = 8
 
 pub type Matching {
   pub board: Board = Board.new(),
   pub places: Places = Places.new(),
   pub readonly search: Search = Search.new(),
+  pub readonly dead_ends: DeadEnds = DeadEnds.new(),
   pub ledger: ProofOnly<Ledger> = proof_only(Ledger {}),
 
   // No assigned job is younger than this. It was last seen on these workers, by role.
@@ -103,6 +108,7 @@ pub fn Matching.enroll(edit self, worker: Size, take features: Features) {
   @board.enroll(worker, features)
   @newly_taken.widen(@board.roster.holders.width)
   @search.note_join(@board)
+  @dead_ends.clear()
   prove every pair in @entitled {
     if (old @board.roster).is_possible(pair) and not (old @board.roster.members).contains(worker) {
       @board.roster.is_possible(pair)
@@ -128,6 +134,7 @@ pub inline fn Matching.set_idle(edit self, worker: Size) {
 
   @board.set_idle(worker)
   @search.note_free(@board, worker)
+  @dead_ends.note_change(worker)
 }
 
 // Takes a worker's job out of the matching, along with its workers, which keep their parts.
@@ -216,7 +223,11 @@ pub fn Matching.plan(edit self, needs: Needs, ticket: Ticket) -> Bool {
     has_no_room(@board, needs)
   }
 
-  @find_room(needs, ticket) is :found
+  is_found = @find_room(needs, ticket) is :found
+
+  // For any other job, it's enough that the workers are stuck.
+  if not is_found and ticket < @youngest { @note_dead_ends(needs, ticket) }
+  is_found
 }
 
 // Does the same for a job that didn't fit until one worker became free.
@@ -319,6 +330,7 @@ pub fn Matching.place_pair(edit self, job: Job) -> Attempt {
 
   var first = job.part(leader), second = job.part(leader.other())
   attempt = @shift_pair(edit first, edit second, free)
+  if attempt is :blocked(role) { @note_dead_ends(job.needs[Int(role)], job.ticket) }
   if attempt is not :placed { return attempt }
   @record_moves(:first_path)
   @record_moves(:second_path)
@@ -369,13 +381,16 @@ inline fn Matching.shift_pair(
   for_first = @find_room(first.needs, first.ticket, free[Int(first.role())])
   swap(edit @planned, edit @first_path)
   if for_first is not :found { return :blocked(first.role()) }
+
+  // If this were left to the second role, it would be undone and repeated for each pair that fails.
+  if first.ticket < @youngest { @find_youngest() }
   prove every part: Part { is_on(@board, part) == is_on(old @board, part) }
   shift(edit @board, edit @search, @first_path, edit first)
 
   spec halfway = @board
   (youngest, youngest_on) = (@youngest, @youngest_on)
   swap(edit @planned, edit @second_path)
-  for_second = @find_room(second.needs, second.ticket, free[Int(second.role())])
+  for_second = @find_room(second.needs, second.ticket, free[Int(second.role())], is_trial: true)
   swap(edit @planned, edit @second_path)
   if for_second is :found {
     prove every part: Part { is_on(@board, part) == is_on(halfway, part) }
@@ -399,20 +414,27 @@ inline fn Matching.shift_pair(
 
 // Sets `planned` to a path that ends at a free worker if possible, and otherwise at a younger part.
 // If a free worker that will do has been chosen, the path is just that one.
-fn Matching.find_room(edit self, needs: Needs, ticket: Ticket, chosen: Size? = none) -> Room {
+fn Matching.find_room(
+  edit self,
+  needs: Needs,
+  ticket: Ticket,
+  chosen: Size? = none,
+  is_trial: Bool = false,
+) -> Room {
   require if chosen is some(worker) { @board.idle.has(worker) and @board.parts[worker].ticket == 0 }
   proved require @search.is_sound(@board) and ticket > 0
   claim @search.is_sound(@board) and @board.is_same_as(old @board)
   claim if result is :found {
     makes_room(@board, needs, ticket, @planned)
   } else {
-    has_no_room(@board, needs)
+    is_trial or has_no_room(@board, needs)
   }
 
   if @board.free_count > 0 {
     only = chosen else @board.only_free()
-    if @search.find_free(edit @board, needs, only, edit @planned) { return :found }
-    proof search.crowd_has_no_room(@board, needs, @search.usable)
+    trial: Trial? = if is_trial { Trial { dead_ends: @dead_ends, ticket } } else { none }
+    if @search.find_free(edit @board, needs, only, edit @planned, trial) { return :found }
+    proof if not is_trial { search.crowd_has_no_room(@board, needs, @search.usable) }
   }
 
   proof no_free_no_room(@board, needs)
@@ -422,8 +444,15 @@ fn Matching.find_room(edit self, needs: Needs, ticket: Ticket, chosen: Size? = n
   }
 
   [a, b] = @youngest_on
-  is_found = @search.find_younger(@board, needs, ticket, [min(a, b), max(a, b)], edit @planned)
+  is_found =
+    @search.find_younger(@board, @dead_ends, needs, ticket, [min(a, b), max(a, b)], edit @planned)
   if is_found { :found } else { :not_in_reach }
+}
+
+// Call this when some needs have found no room.
+inline fn Matching.note_dead_ends(edit self, needs: Needs, ticket: Ticket) {
+  if @board.taken_count < fewest_worth_noting { return }
+  @search.find_dead_ends(@board, edit @dead_ends, needs, ticket)
 }
 
 // Makes `youngest` and `youngest_on` exact.
@@ -490,6 +519,7 @@ inline fn Matching.record_move(edit self, worker: Size) {
   part = @board.parts[worker]
   @places.set(part.slot, :on_worker, worker)
   @newly_taken.add(worker)
+  @dead_ends.note_change(worker)
   if part.ticket >= @youngest {
     @youngest = part.ticket
     if part.is_paired() {
@@ -601,6 +631,7 @@ inline fn Matching.unseat(edit self, worker: Size) -> Part {
   var part = no_part
   @board.exchange(worker, edit part)
   @search.note_free(@board, worker)
+  @dead_ends.note_change(worker)
   @freed.push(worker)
   part
 }

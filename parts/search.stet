@@ -7,6 +7,7 @@ part proofs/search
 
 import ./bits { Bits }
 import ./board { Board }
+import ./dead_ends { DeadEnds }
 import ./holders { Needs }
 import ./jobs { Part, Ticket }
 import ./roster
@@ -35,6 +36,10 @@ pub type Search {
 
 // A worker that the search has reached, and the earlier visit whose part could move to it, or -1.
 pub data Visit { worker: Size, from: Int }
+
+// A search with half of a pair in place, which is taken back if it fails. It finds nobody stuck,
+// since taking that back would forget every stuck worker. It skips the pair's dead ends instead.
+pub data Trial { dead_ends: read DeadEnds, ticket: Ticket }
 
 pub fn Search.new() -> Search {
   claim result.usable.is_empty()
@@ -108,13 +113,15 @@ inline fn part_to_move(board: Board, visit: Visit) -> Part {
   part
 }
 
-// Looks for the shortest path to a free worker. Pass `only` if no other free one can be in reach.
+// Looks for the shortest path to a free worker. Pass `only` if no other free one can be in reach,
+// or if it meets the needs itself.
 pub fn Search.find_free(
   edit self,
   edit board: Board,
   needs: Needs,
   only: Size?,
   edit path: List<Size>,
+  trial: Trial? = none,
 ) -> Bool {
   proved require @is_sound(board)
   proved require if only is some(worker) { board.is_free(worker) }
@@ -122,13 +129,13 @@ pub fn Search.find_free(
   claim if result {
     is_path(board, needs, path) and board.is_free(path[path.size - 1])
   } else {
-    is_crowd(board, needs, @usable)
+    trial is not none or is_crowd(board, needs, @usable)
   }
 
   path.clear()
   if only is some(target) {
     if not board.can_run(target, needs) {
-      is_found = @reach(board, needs, edit path, part => board.can_run(target, part.needs))
+      is_found = @reach(board, needs, edit path, trial, part => board.can_run(target, part.needs))
       if not is_found { return false }
     }
 
@@ -140,7 +147,7 @@ pub fn Search.find_free(
   if target is none {
     if board.taken_count > 0 { board.bring_up_to_date() }
 
-    is_found = @reach(board, needs, edit path, part => board.roster.has_free_for(part.needs))
+    is_found = @reach(board, needs, edit path, trial, part => board.roster.has_free_for(part.needs))
     if not is_found { return false }
     target = board.least_rare_free(board.parts[path[path.size - 1]].needs)
   }
@@ -149,12 +156,14 @@ pub fn Search.find_free(
   true
 }
 
-// Looks for a path to a part that passes a test. If there's none, the visited workers are stuck.
+// Looks for a path to a part that passes a test. If there's none, the visited workers are stuck,
+// unless this is a trial.
 inline fn Search.reach(
   edit self,
   board: Board,
   needs: Needs,
   edit path: List<Size>,
+  trial: Trial?,
   is_goal: fn(Part) -> Bool,
 ) -> Bool {
   proved require @is_sound(board)
@@ -164,7 +173,15 @@ inline fn Search.reach(
       and board.is_taken(path[path.size - 1])
       and is_goal(board.parts[path[path.size - 1]])
   } else {
-    is_crowd(board, needs, @usable)
+    trial is not none or is_crowd(board, needs, @usable)
+  }
+
+  if trial is some(Trial { dead_ends, ticket }) {
+    @unseen.copy_from(@usable)
+    dead_ends.rule_out(ticket, edit @unseen)
+    if not explore(board, needs, edit @unseen, edit @visits, is_goal) { return false }
+    @trace(board, proof_only(needs), @visits.size - 1, edit path)
+    return true
   }
 
   if not explore(board, needs, edit @usable, edit @visits, is_goal) {
@@ -199,12 +216,27 @@ inline fn Search.list_rescuers(edit self, board: Board) {
   }
 }
 
+// If there's no room for some needs, adds the workers that they can reach to the known dead ends.
+pub fn Search.find_dead_ends(
+  edit self,
+  board: Board,
+  edit known: DeadEnds,
+  needs: Needs,
+  ticket: Ticket,
+) {
+  @unseen.copy_from(board.idle)
+  known.rule_out(ticket, edit @unseen)
+  has_room = explore(board, needs, edit @unseen, edit @visits, part => gives_way(part, ticket))
+  if not has_room and not @visits.is_empty() { known.add(board, ticket, @visits) }
+}
+
 // Looks for a path to the youngest part within reach, if that's younger than `ticket`. No free
 // worker may be in reach. `youngest` has the workers of the youngest job of all, the lower first,
 // and the search can stop as soon as it's next to one of them.
 pub fn Search.find_younger(
   edit self,
   board: Board,
+  dead_ends: DeadEnds,
   needs: Needs,
   ticket: Ticket,
   youngest: [Size; 2],
@@ -220,6 +252,7 @@ pub fn Search.find_younger(
   var last = needs
   if not can_either_run(board, youngest, needs) {
     @unseen.copy_from(board.idle)
+    dead_ends.rule_out(ticket, edit @unseen)
     for worker in youngest { @unseen.remove(worker) }
     is_found = explore(board, needs, edit @unseen, edit @visits, part => {
       can_either_run(board, youngest, part.needs)

@@ -297,6 +297,24 @@ test "it gives the plain answers with jobs piled up for two busy phones" {
   }
 }
 
+// Most phones keep their jobs unstarted, so searches keep running into the same dead ends.
+test "it gives the plain answers when woken phones start one at a time" {
+  set_time_limit(120s)
+  (workers, most_reserved) = each((14, 0), (14, 4), (30, 0), (30, 2))
+  shape = Shape { workers, features: 10, backlog: 40, pair_chance: 0.3, most_reserved }
+  var twins = Twins { shape, rng: random.new(each(1, 2, 3)) }
+  for _ in 0..workers { twins.add_worker() }
+  for round in 0..150 {
+    while twins.jobs.size < workers + shape.backlog { twins.submit() }
+    twins.start(1)
+    twins.finish()
+    if twins.rng.chance(0.2) { twins.cancel() }
+    if twins.rng.chance(0.1) { twins.change_features() }
+    if round % 25 == 0 { twins.change_limit() }
+    if round % 5 == 0 { twins.compare_jobs() }
+  }
+}
+
 test "it gives the plain answers in a lab of 64 phones" {
   set_time_limit(120s)
   play(Shape { workers: 64, features: 100, backlog: 100 }, 1, 4, 120)
