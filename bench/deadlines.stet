@@ -1,6 +1,7 @@
 // Runs large loads that users have reported, and panics if one takes 10 seconds.
+import dispatcher { Features }
 import ./fleet { Fleet }
-import ./load { Load, Outcome }
+import ./load { Load, Order, Outcome, Upkeep }
 
 const pile = 100_000
 
@@ -15,6 +16,15 @@ fn run_each_job_as_its_phone_is_woken(limit: Size) {
   _ = check("run as woken, at limit {limit}", Load { ..usual, limit, pace: :as_woken })
 }
 
+fn drop_a_phone_that_reserving_pairs_need(upkeep: Upkeep) {
+  nfc = Features.of([1])
+  orders = List.filled(pile, Order { first: nfc, second: nfc })
+  load = Load { phones: [nfc, nfc], orders, limit: 1, pace: :in_rounds, upkeep }
+  outcome = check("pairs for two phones, {upkeep}", load)
+  if not outcome.is_oldest_first { panic("the pairs were out of order") }
+}
+
 fn main() {
   for limit in [0, 1] { run_each_job_as_its_phone_is_woken(limit) }
+  for upkeep in [Upkeep.reset, :replace] { drop_a_phone_that_reserving_pairs_need(upkeep) }
 }
