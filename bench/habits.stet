@@ -3,9 +3,10 @@
 // machine doesn't matter.
 //
 // To try other loads, give it the first seed and the number of seeds.
+import dispatcher { Features }
 import random
 import ./fleet { Fleet, Mix }
-import ./load { Load, Pace }
+import ./load { Load, Order, Pace, Upkeep }
 
 const pile = 30_000
 const most_times_slower = 300
@@ -32,11 +33,49 @@ fn start_phones_late(edit rng: random.Rng) {
   }
 }
 
+// A lab in which only some phones have the scarce feature, and all have the common and the odd
+// ones. Each role needs all of the common ones, and any two of the odd ones, which make the jobs
+// unlike.
+data Shape { scarce_phones: Size, plain_phones: Size, common: Size, odd: Size }
+
+// `roles` says which of each job's roles need the scarce feature. The features' numbers are drawn.
+fn Shape.pile_up(self, edit rng: random.Rng, roles: fn(Size) -> List<Bool>) -> Load {
+  numbers = rng.sample(List.filled_by(64, n => Size(n)), 1 + @common + @odd)
+  orders = List.filled_by(pile, at => {
+    needs = roles(at).map(is_scarce => {
+      odd = rng.sample(numbers[1 + @common..], min(2, @odd))
+      Features.of(numbers[1 - Int(is_scarce)..1 + @common] + odd)
+    })
+
+    Order { first: needs[0], second: needs.get(1) }
+  })
+
+  phones = List.filled(@scarce_phones, Features.of(numbers))
+    + List.filled(@plain_phones, Features.of(numbers[1..]))
+  Load { phones, orders }
+}
+
+// While one of the two scarce phones is away, no pair in the pile is possible.
+fn drop_a_phone_that_reserving_pairs_need(edit rng: random.Rng, common: Size, odd: Size) {
+  shape = Shape { scarce_phones: 2, plain_phones: rng.below(60), common, odd }
+  load = Load {
+    ..shape.pile_up(edit rng, _ => [true, true]),
+    limit: rng.between(1, 4),
+    pace: :in_rounds,
+    upkeep: one_of(edit rng, [Upkeep.reset, :replace, :replace_early]),
+  }
+
+  check("pairs for two phones, {shape}", load)
+}
+
 fn main() {
   numbers = Env.args().filter_map(arg => arg.to_int())
-  (first, count) = (numbers.get(0) else 0, numbers.get(1) else 8)
+  (first, count) = (numbers.get(0) else 0, numbers.get(1) else 4)
   for seed in first..first + count {
     var rng = random.new(seed)
     start_phones_late(edit rng)
+    for (common, odd) in [(0, 0), (5, 0), (1, 3), (1, 16)] {
+      drop_a_phone_that_reserving_pairs_need(edit rng, common, odd)
+    }
   }
 }
