@@ -27,8 +27,12 @@ pub type Backlog {
   lines: Lines = Lines.new(),
   strain: Int = 0,
 
+  // No pair in the queue that's older than this is possible. They stay there until they've proved
+  // slow too, since the worker that they need may be back in a moment.
+  possible_from: Ticket = 0,
+
   // These are kept for `line_up_pairs`. In a pool, locals would leave memory behind on each thread.
-  kinds_seen: Set<Kind> = Set(),
+  oldest_by_kind: Map<Kind, Ticket> = Map(),
   repeats: List<Size> = [],
 
   // These last for one pass over a queue.
@@ -107,6 +111,7 @@ inline fn Backlog.file(edit self, edit places: Places, roster: Roster, job: Job)
     @stranded.add(edit places, roster, job)
   } else if job.is_pair() {
     choosy = Int(roster.rarest_of(job.needs[1]).1 < roster.rarest_of(job.needs[0]).1)
+    @possible_from = min(@possible_from, job.ticket)
     @pairs.add(edit places, roster.holders, job, choosy)
     prove every slot: Size {
       places.spot(slot) == (old places).spot(slot)
@@ -203,7 +208,7 @@ inline fn Backlog.call_next_in_line(edit self, edit places: Places, roster: Rost
   claim @has_removed(none, places, old self, old places)
 
   if @lines.is_empty() or not left.is_pair() { return }
-  next = @lines.pop_oldest(kind_of(roster.holders, left)) else return
+  next = @lines.pop_next(kind_of(roster.holders, left), left.ticket) else return
   prove (old @lines).has(next) and @has_removed(next, places, old self, places)
   @file(edit places, roster, next)
 }
@@ -246,18 +251,45 @@ inline fn dequeue<span>(
   }
 }
 
+// Takes the pairs that needn't be looked at out of the queue, if passes over them have been slow.
+inline fn Backlog.ease_strain(edit self, edit matching: Matching) {
+  proved require @is_sound(matching)
+  claim @is_sound(matching) and matching.has_same_spots(old matching)
+  claim identical(@singles, old @singles)
+
+  if @strain <= strain_of_lining_up_a_block * (@pairs.end() - @pairs.start) { return }
+  proof waiting_is_not_held(self, matching, -1)
+  @line_up_pairs(edit matching.places, matching.board.roster)
+  @strand_impossible(edit matching.places, matching.board.roster)
+  proof stays_sound(old matching, matching)
+}
+
+fn Backlog.strand_impossible(edit self, edit places: Places, roster: Roster) {
+  proved require @is_filed(places)
+  claim @has_removed(none, places, old self, old places) and identical(@singles, old @singles)
+
+  while @pairs.oldest() is some(index) and @pairs.job(index).ticket < @possible_from {
+    invariant @has_removed(none, places, old self, old places)
+
+    pair = @pairs.job(index)
+    @remove_pair(edit places, roster, index)
+    @stranded.add(edit places, roster, pair)
+  }
+}
+
 // Leaves only the oldest pair of each kind in the queue.
 fn Backlog.line_up_pairs(edit self, edit places: Places, roster: Roster) {
   proved require @is_filed(places)
   claim @has_removed(none, places, old self, old places) and identical(@singles, old @singles)
 
   @strain = 0
-  @kinds_seen.clear()
+  @oldest_by_kind.clear()
   @repeats.clear()
   @pairs.each(pair => {
     invariant every slot in @repeats { @pairs.has_slot(slot) }
 
-    if not @kinds_seen.add(kind_of(roster.holders, pair)) { @repeats.push(pair.slots[0]) }
+    oldest = @oldest_by_kind.get_or_insert(kind_of(roster.holders, pair), pair.ticket)
+    if oldest != pair.ticket { @repeats.push(pair.slots[0]) }
   })
 
   while @repeats.pop() is some(slot) {
@@ -283,7 +315,7 @@ inline fn Backlog.put_in_line(edit self, edit places: Places, kind: Kind, pair: 
   claim @has_filed(places, old self, old places)
   claim every other: Job { @has(other) == ((old self).has(other) or other == pair) }
 
-  @lines.add(edit places, kind, pair)
+  @lines.add(edit places, kind, @oldest_by_kind[kind], pair)
   prove @has(pair) and @singles.is_filed(places) and @pairs.is_filed(places)
 }
 
@@ -393,6 +425,7 @@ pub fn Backlog.welcome(edit self, edit matching: Matching, worker: Size) {
   proof waiting_is_not_held(self, matching, -1)
   @open.widen(matching.board.roster.holders.width)
   @crowds.welcome(worker)
+  @possible_from = 0
   @singles.welcome(matching.board.roster.holders, worker)
   @pairs.welcome(matching.board.roster.holders, worker)
   proof same_jobs(old self, matching, self, matching)
@@ -693,13 +726,7 @@ fn Backlog.place_oldest_pair(
 
   claim matching.entitled == old matching.entitled
 
-  if @strain > strain_of_lining_up_a_block * (@pairs.end() - @pairs.start) {
-    proof waiting_is_not_held(self, matching, -1)
-    @line_up_pairs(edit matching.places, matching.board.roster)
-    proof stays_sound(old matching, matching)
-  }
-
-  prove @is_sound(matching) and matching.has_same_spots(old matching)
+  @ease_strain(edit matching)
   spec before = self
   spec was = matching
   placed = @seat_oldest_pair(edit matching, after, rival) else {

@@ -55,20 +55,64 @@ fn Backlog.entitle_next(edit self, edit matching: Matching, limit: ReservationLi
   claim if (old matching).are_entitled_possible() { matching.are_entitled_possible() }
   claim if result is none { matching.entitled == old matching.entitled }
 
-  loop {
-    index = try @pairs.oldest()
-    is_full = matching.entitled.size == limit
-    if is_full and (try matching.entitled.last()).ticket < @pairs.job(index).ticket { return none }
-    pair = @remove(edit matching, :among_pairs, index)
-    if matching.board.roster.can_run(pair) {
-      spec before = matching
-      matching.entitle(pair)
-      proof after_placing(self, before, matching, pair.slots[0], pair.slots[1])
-      return pair.ticket
+  is_full = matching.entitled.size == limit
+  end = if is_full { (try matching.entitled.last()).ticket } else { Int.max_value() }
+  if @possible_from >= end { return none }
+  @ease_strain(edit matching)
+  index = try @oldest_possible(matching.board.roster, end)
+  pair = @remove(edit matching, :among_pairs, index)
+  spec before = matching
+  matching.entitle(pair)
+  proof after_placing(self, before, matching, pair.slots[0], pair.slots[1])
+  pair.ticket
+}
+
+// Returns the index of the oldest possible pair in the queue, if that's older than `end`. It's
+// usually the first. A pair that isn't possible is watched, so that it's quick to pass next time.
+fn Backlog.oldest_possible(edit self, roster: Roster, end: Ticket) -> Size? {
+  claim @has_same_jobs(old self)
+  claim if result is some(index) {
+    @pairs.job_at(index) is some(pair) and roster.is_possible(pair)
+  }
+
+  @crowds.break_up()
+  start = @pairs.position_of(@possible_from)
+  var pass = Pass.new(start)
+  while @pairs.begins_before(pass.position, end) {
+    @strain += 1
+    var lanes = if pass.position == start {
+      first_lanes(@pairs.block(start).waiting, 2)
+    } else {
+      @pairs.hopeful_pairs(roster.holders, pass.position, roster.members, edit @crowds)
     }
 
-    @add(edit matching, pair)  // This strands it, so it's out of the way.
+    while lanes != 0 {
+      invariant @pairs.has_jobs_in(pass.position, lanes)
+
+      lane = take_lowest(edit lanes)
+      index = @pairs.index_of(pass.position, lane)
+      pair = @pairs.job(index)
+      if not @possible_from <= pair.ticket < end { continue }
+      if roster.can_run(pair) {
+        @possible_from = pair.ticket
+        return index
+      }
+
+      // If each role has a worker then it's the same one, and both are watched.
+      unmet = pair.needs.find_where(needs => not roster.can_meet(needs))
+      for role in (unmet else 0)..=(unmet else 1) {
+        @pairs.watch(roster.holders, pass.position, lane + role, drops_mate: unmet is not none)
+      }
+    }
+
+    if pass.step() {
+      pass.leap(edit @pairs, roster.holders, roster.members)
+      @strain += strain_of_a_leap
+    }
   }
+
+  @possible_from = end
+  none
 }
 
 fn Backlog.take_back_entitled(edit self, edit matching: Matching, index: Size) -> Ticket {

@@ -12,11 +12,11 @@ pub fn kind_of(holders: Holders, pair: Job) -> Kind {
   (holders.unpack(pair.needs[0]), holders.unpack(pair.needs[1]))
 }
 
-// A line has the first slot of each of its pairs, and is never empty.
-pub type Lines {
-  by_kind: Map<Kind, SortedMap<Ticket, Size>> = Map(),
-  by_slot: Map<Size, Job> = Map(),
-}
+// `slots` has the first slot of each of a line's pairs, and is never empty. They stand behind the
+// pair whose ticket is `front`, which is older, and is in the queue or stranded.
+type Line { front: Ticket, slots: SortedMap<Ticket, Size> = SortedMap.new() }
+
+pub type Lines { by_kind: Map<Kind, Line> = Map(), by_slot: Map<Size, Job> = Map() }
 
 pub spec fn Lines.job_at(self, slot: Size) -> Job? { @by_slot.get(slot) }
 
@@ -38,7 +38,7 @@ pub fn Lines.is_empty(self) -> Bool { @by_slot.is_empty() }
 
 pub fn Lines.job(self, slot: Size) -> Job { @by_slot[slot] }
 
-pub fn Lines.add(edit self, edit places: Places, kind: Kind, pair: Job) {
+pub fn Lines.add(edit self, edit places: Places, kind: Kind, front: Ticket, pair: Job) {
   claim every other: Size {
     @job_at(other) == if other == pair.slots[0] { pair } else { (old self).job_at(other) }
   }
@@ -49,7 +49,9 @@ pub fn Lines.add(edit self, edit places: Places, kind: Kind, pair: Job) {
   }
 
   slot = pair.slots[0]
-  _ = @by_kind.get_or_insert(kind, SortedMap.new()).put(pair.ticket, slot)
+  edit line = @by_kind.get_or_insert(kind, Line { front })
+  line.front = min(line.front, front)
+  _ = line.slots.put(pair.ticket, slot)
   @by_slot[slot] = pair
   places.set(slot, :in_line, slot)
 }
@@ -61,12 +63,18 @@ pub fn Lines.remove(edit self, kind: Kind, slot: Size) -> Job {
   }
 
   pair = @by_slot.swap_remove(slot) else panic("the pair is in a line")
-  _ = @by_kind[kind].remove(pair.ticket)
-  if @by_kind[kind].is_empty() { _ = @by_kind.swap_remove(kind) }
+  _ = @by_kind[kind].slots.remove(pair.ticket)
+  if @by_kind[kind].slots.is_empty() { _ = @by_kind.swap_remove(kind) }
   pair
 }
 
-pub fn Lines.pop_oldest(edit self, kind: Kind) -> Job? {
-  slot = (try (try @by_kind.get(kind)).first()).value
+// Removes the next pair in line, if the one that has left was at the front. Otherwise a pair that
+// keeps coming back to the queue and leaving again would bring another with it each time.
+pub fn Lines.pop_next(edit self, kind: Kind, left: Ticket) -> Job? {
+  edit line = @by_kind.get(kind) else return none
+  if line.front != left { return none }
+  next = try line.slots.first()
+  (ticket, slot) = (next.key, next.value)
+  line.front = ticket
   @remove(kind, slot)
 }

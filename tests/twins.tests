@@ -116,10 +116,15 @@ fn Twins.join(edit self, take has: List<Size>) {
 fn Twins.change_features(edit self) {
   if @phones.is_empty() { return }
   at = @rng.below(@phones.size)
-  Phone { id, number, has } = copy @phones[at]
+  has = copy @phones[at].has
   next = if @rng.chance(0.7) { @any_features() } else { has.filter(_ => @rng.chance(0.7)) }
-  expect @fast.set_features(id, Features.of(next)) == @plain.set_features(number, next)
-  @phones[at].has = next
+  @set_features(at, next)
+}
+
+fn Twins.set_features(edit self, at: Size, take has: List<Size>) {
+  Phone { id, number, .. } = copy @phones[at]
+  expect @fast.set_features(id, Features.of(has)) == @plain.set_features(number, has)
+  @phones[at].has = has
 }
 
 fn Twins.remove_worker(edit self) {
@@ -294,6 +299,29 @@ test "it gives the plain answers with jobs piled up for two busy phones" {
   for round in 0..120 {
     if round == 80 { twins.running.extend(busy) }
     twins.play_round(1 + round % 4, true)
+  }
+}
+
+// While a special phone is away, the only possible pairs are a few that are far down the pile.
+test "it gives the plain answers while a phone that reserving pairs need keeps dropping out" {
+  set_time_limit(120s)
+  shape = Shape { workers: 4, features: 6, backlog: 0, churn: 0.0, most_reserved: 3 }
+  var twins = Twins { shape, rng: random.new(each(1, 2)) }
+  special: List<Size> = [20, 21, 22, 23]
+  for _ in 0..2 { twins.join(special) }
+  for _ in 0..2 { twins.add_worker() }
+  for count in 0..150 {
+    twins.submit_for(List.filled_by(2, _ => twins.rng.sample(special, 3)))
+    if count % 30 == 29 { twins.submit_for([[], []]) }
+  }
+
+  for round in 0..60 {
+    twins.change_limit()
+    twins.set_features(round % 2, twins.rng.sample(special, twins.rng.below(4)))
+    twins.play_round(3, round % 4 == 0)
+    twins.compare_jobs()
+    twins.set_features(round % 2, special)
+    twins.play_round(3, false)
   }
 }
 
