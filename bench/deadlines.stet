@@ -24,7 +24,17 @@ fn drop_a_phone_that_reserving_pairs_need(upkeep: Upkeep) {
   if not outcome.is_oldest_first { panic("the pairs were out of order") }
 }
 
+fn reset_phones_while_pairs_wait(common: [Size], upkeep: Upkeep, upkeep_every: Size) {
+  (scarce, plain) = (Features.of([0] + common), Features.of(common))
+  phones = List.filled_by(1000, phone => if phone % 5 == 0 { scarce } else { plain })
+  orders = List.filled(pile, Order { first: scarce, second: plain })
+  what = "pairs for {scarce.list()} and {common}, {upkeep}"
+  _ = check(what, Load { phones, orders, upkeep, upkeep_every })
+}
+
 fn main() {
   for limit in [0, 1] { run_each_job_as_its_phone_is_woken(limit) }
   for upkeep in [Upkeep.reset, :replace] { drop_a_phone_that_reserving_pairs_need(upkeep) }
+  for upkeep in [Upkeep.reset, :replace] { reset_phones_while_pairs_wait([1], upkeep, 1) }
+  reset_phones_while_pairs_wait([1, 2, 3, 4], :reset, 100)
 }
