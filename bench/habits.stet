@@ -68,6 +68,19 @@ fn drop_a_phone_that_reserving_pairs_need(edit rng: random.Rng, common: Size, od
   check("pairs for two phones, {shape}", load)
 }
 
+// The plain phones are idle throughout, and no pair can use one until a scarce phone finishes.
+fn reset_phones_while_pairs_wait(edit rng: random.Rng, common: Size, odd: Size) {
+  plain_phones = rng.between(50, 800)
+  shape = Shape { scarce_phones: plain_phones / rng.between(2, 20), plain_phones, common, odd }
+  roles: List<Bool> = if rng.chance(0.5) { [true, false] } else { [false, true] }
+  load = Load {
+    ..shape.pile_up(edit rng, _ => roles),
+    upkeep: one_of(edit rng, [Upkeep.reset, :replace, :upgrade]),
+  }
+
+  check("pairs for a scarce phone, {shape}", load)
+}
+
 fn main() {
   numbers = Env.args().filter_map(arg => arg.to_int())
   (first, count) = (numbers.get(0) else 0, numbers.get(1) else 4)
@@ -76,6 +89,7 @@ fn main() {
     start_phones_late(edit rng)
     for (common, odd) in [(0, 0), (5, 0), (1, 3), (1, 16)] {
       drop_a_phone_that_reserving_pairs_need(edit rng, common, odd)
+      reset_phones_while_pairs_wait(edit rng, common, odd)
     }
   }
 }

@@ -12,8 +12,9 @@ pub data Order { first: Features, second: Features? = none }
 pub type Pace = in_turn | in_rounds | as_woken | newest_first | shuffled
 
 // What's done to a phone that finishes. A reset changes its features to none and back. Otherwise
-// it's withdrawn, just after it finishes or just before, and one like it is added.
-pub type Upkeep = nothing | reset | replace | replace_early
+// it's withdrawn, just after it finishes or just before, and one like it is added. An upgrade
+// adds one that also has a feature from 64 to 127, which is a different one each time.
+pub type Upkeep = nothing | reset | replace | replace_early | upgrade
 
 pub data Load {
   phones: List<Features>,
@@ -51,7 +52,7 @@ type Run {
 pub fn Load.run(self, time_limit: Duration) -> Outcome? {
   var run = Run { load: self }
   run.lab.set_reservation_limit(@limit)
-  for has in @phones { run.add_phone(has) }
+  for has in @phones { run.features[run.lab.add_worker(has)] = has }
   since = Clock.monotonic()
   jobs = @orders.map(order => run.submit(order))
   while run.step() {
@@ -81,8 +82,6 @@ fn Load.can_run(self, order: Order) -> Bool {
 
   false
 }
-
-fn Run.add_phone(edit self, has: Features) { @features[@lab.add_worker(has)] = has }
 
 fn Run.submit(edit self, order: Order) -> JobId {
   second = order.second else return @lab.submit(order.first)
@@ -126,9 +125,12 @@ fn Run.keep_up(edit self, phone: WorkerId, upkeep: Upkeep) {
     :reset => for has in [Features.of([]), @features[phone]] {
       if not @lab.set_features(phone, has) { panic("a change was refused") }
     }
-    :replace | :replace_early => {
+    :replace | :replace_early | :upgrade => {
       @lab.withdraw(phone)
-      @add_phone(@features.swap_remove(phone) else panic("the phone was added"))
+      usual = @features.swap_remove(phone) else panic("the phone was added")
+      var has = usual
+      if upkeep is :upgrade { has.add(64 + @steps % 64) }
+      @features[@lab.add_worker(has)] = usual
     }
   }
 }
