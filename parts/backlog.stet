@@ -831,8 +831,8 @@ inline fn Backlog.seat_oldest_pair(
 
     if pass.step() {
       @few.clear()  // In a long pass, it pays to try the pairs once, and then go by their watches.
-      @strain += strain_of_a_leap
       pass.leap(edit @pairs, matching.board.roster.holders, @open)
+      @strain += strain_of_a_leap + @pairs.scanned
     }
   }
 

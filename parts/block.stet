@@ -121,6 +121,10 @@ pub inline fn Block.lanes_for(self, holders: Holders, worker: Size) -> u64 {
   holders.met_by(worker, @lanes, @waiting)
 }
 
+pub inline fn Block.choosy_lanes_for(self, holders: Holders, worker: Size) -> u64 {
+  holders.met_by(worker, @lanes, @waiting & @choosy)
+}
+
 pub inline fn Block.watch(edit self, holders: Holders, lane: Lane, drops_mate: Bool) {
   if (@watched & bit(lane)) != 0 { return }
   if @watched == 0 {

@@ -107,7 +107,7 @@ fn Backlog.oldest_possible(edit self, roster: Roster, end: Ticket) -> Size? {
 
     if pass.step() {
       pass.leap(edit @pairs, roster.holders, roster.members)
-      @strain += strain_of_a_leap
+      @strain += strain_of_a_leap + @pairs.scanned
     }
   }
 

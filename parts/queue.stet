@@ -5,7 +5,7 @@ part proofs/queue
 import ./bits { Bits, bit, each_bit, take_lowest }
 import ./block { Block, first_lanes, is_first_lane, lanes_of_job, mates_of }
 import ./crowds { Crowds }
-import ./holders { Holders }
+import ./holders { Holders, Needs }
 import ./jobs { Area, Job, Places, Ticket, are_apart }
 
 // A block with this few waiting lanes is merged into the one before it, if there's room.
@@ -21,12 +21,13 @@ pub type Queue<span> {
   order: List<Size> = [],
   pub readonly start: Size = 0,
 
-  // No block that begins after this ticket has a watched lane.
-  reach: Ticket = 0,
+  // The ids of the blocks that may have a watched lane.
+  watching: Bits = Bits { words: [] },
 
   // By worker: it can do the choosy lane of no waiting job that's older than this.
   bookmarks: List<Ticket> = [],
   last_bookmark: Ticket = 0,
+  pub readonly scanned: Int = 0,  // How many blocks the bookmarks passed in the last leap.
 
   // Jobs that were dropped as blocks were merged, because no workers could run them any more.
   pub dropped: List<Job> = [],
@@ -114,7 +115,7 @@ pub inline fn Queue.add(edit self, edit places: Places, holders: Holders, job: J
   claim @has_filed(places, old places)
   claim every other: Job { @has(other) == ((old self).has(other) or other == job) }
 
-  if job.ticket < @last_bookmark { @rewind_bookmarks(holders, job) }
+  if job.ticket < @last_bookmark { @rewind_bookmarks(holders, job.needs[choosy], job.ticket) }
   if @start < @end() {
     last = @block(@end() - 1)
     if last.filled < 64 and last.last_ticket < job.ticket {
@@ -139,7 +140,7 @@ fn Queue.insert(edit self, edit places: Places, holders: Holders, entry: Entry) 
     return @push(edit places, holders, @end() - 1, entry)
   }
 
-  if @revive(edit places, position, entry.job) { return }
+  if @revive(edit places, position, entry.job, entry.choosy) { return }
   @entries.clear()
   @empty_out(position, proof_only(places))
   spec emptied = @entries
@@ -161,7 +162,13 @@ inline fn Queue.open_last_block(edit self) {
 }
 
 // Puts a job back in the lanes that it once had in a block, or returns false if they're gone.
-inline fn Queue.revive(edit self, edit places: Places, position: Size, job: Job) -> Bool {
+inline fn Queue.revive(
+  edit self,
+  edit places: Places,
+  position: Size,
+  job: Job,
+  choosy: Size,
+) -> Bool {
   proved require @is_filed(places) and job.has_span(span) and not @has_slot(job.slots[0])
   claim if result {
     @has_filed(places, old places)
@@ -179,6 +186,7 @@ inline fn Queue.revive(edit self, edit places: Places, position: Size, job: Job)
   if lane >= home.filled or home.job(lane, span) != job { return false }
   prove @job_at(id * 64 + lane) is none by { prove not @has(job) }
   @blocks[id].waiting |= lanes_of_job(lane, span)
+  @blocks[id].choosy = (@blocks[id].choosy & ~lanes_of_job(lane, span)) | bit(lane + choosy)
   places.set(job.slots[0], @area(), id * 64 + lane)
   prove every index: Size {
     @job_at(index) == if index == id * 64 + lane { job } else { (old self).job_at(index) }
@@ -213,6 +221,7 @@ fn Queue.new_block(edit self) -> Size {
 
   if @vacant.pop() is some(id) { return id }
   @blocks.push(Block {})
+  @watching.widen(@blocks.size.ceil_div(64))
   @blocks.size - 1
 }
 
@@ -455,7 +464,7 @@ pub fn Queue.watch(
   claim @has_same_jobs(old self)
 
   @blocks[@order[position]].watch(holders, lane, drops_mate)
-  @reach = max(@reach, @block(position).last_ticket)
+  @watching.add(@order[position])
 }
 
 // Call this when a worker joins.
@@ -464,9 +473,13 @@ pub fn Queue.welcome(edit self, holders: Holders, worker: Size) {
 
   @bookmarks.grow_to(max(@bookmarks.size, worker + 1), 0)
   @bookmarks[worker] = 0
-  for position in @start..@end() {
-    if @block(position).tickets[0] > @reach { break }
-    @blocks[@order[position]].welcome(holders, worker)
+  for index in 0..@watching.words.size {
+    var rest = @watching.words[index]
+    while rest != 0 {
+      id = index * 64 + take_lowest(edit rest)
+      @blocks[id].welcome(holders, worker)
+      if @blocks[id].watched == 0 { @watching.remove(id) }
+    }
   }
 }
 
@@ -474,6 +487,7 @@ pub fn Queue.welcome(edit self, holders: Holders, worker: Size) {
 // any job between the two. It keeps a pile of jobs for a few busy workers from slowing the others.
 pub fn Queue.leap(edit self, holders: Holders, from: Size, workers: Bits) -> Size {
   var nearest = @end()
+  @scanned = 0
   workers.each(worker => {
     if nearest > from and @bookmarks[worker] <= @block(nearest - 1).last_ticket {
       nearest = @advance_bookmark(holders, worker, nearest)
@@ -485,22 +499,22 @@ pub fn Queue.leap(edit self, holders: Holders, from: Size, workers: Bits) -> Siz
 
 fn Queue.advance_bookmark(edit self, holders: Holders, worker: Size, limit: Size) -> Size {
   var position = @position_of(@bookmarks[worker])
-  while position < limit
-      and (@block(position).lanes_for(holders, worker) & @block(position).choosy) == 0 {
+  while position < limit and @block(position).choosy_lanes_for(holders, worker) == 0 {
     @bookmarks[worker] = @block(position).last_ticket + 1
     position += 1
+    @scanned += 1
   }
 
   @last_bookmark = max(@last_bookmark, @bookmarks[worker])
   position
 }
 
-// A job that returns to its old lanes keeps the choosy one that it had, so both roles count here.
-fn Queue.rewind_bookmarks(edit self, holders: Holders, job: Job) {
+// Call this with the needs of a job's choosy lane, as it joins the queue.
+fn Queue.rewind_bookmarks(edit self, holders: Holders, needs: Needs, ticket: Ticket) {
   for index in 0..@bookmarks.size.ceil_div(64) {
     edit marks = @bookmarks.chunk_up_to(index, 64)
-    each_bit(holders.word(job.needs[0], index) | holders.word(job.needs[1], index), offset => {
-      if offset < marks.size { marks[offset] = min(marks[offset], job.ticket) }
+    each_bit(holders.word(needs, index), offset => {
+      if offset < marks.size { marks[offset] = min(marks[offset], ticket) }
     })
   }
 }

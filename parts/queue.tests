@@ -99,6 +99,20 @@ test "a pair that comes back is found by a worker for its second role" {
   expect rig.queue.leap(rig.holders, 0, only) == 0
 }
 
+test "a pair that comes back is found by its choosy role, even if that has changed" {
+  var rig = Rig { queue: Queue<2>.new() }, only = Bits {}
+  rig.join(0, [0])
+  only.add(0)
+  for _ in 1..=40 { rig.submit(1) }
+  rig.submit(0, 1)
+  for choosy in [1, 0, 1] {
+    rig.toggle(41)
+    rig.queue.add(edit rig.places, rig.holders, rig.jobs[40], choosy)
+    _ = rig.waiting.add(41)
+    expect rig.queue.leap(rig.holders, 0, only) == 1 + choosy
+  }
+}
+
 test "the oldest job is found behind a block whose jobs were all dropped" {
   var rig = Rig { queue: Queue<1>.new() }
   for _ in 0..129 { rig.submit(0) }
