@@ -32,9 +32,19 @@ fn reset_phones_while_pairs_wait(common: [Size], upkeep: Upkeep, upkeep_every: S
   _ = check(what, Load { phones, orders, upkeep, upkeep_every })
 }
 
+fn number_a_scarce_feature(number: Size, upkeep: Upkeep) {
+  (scarce, plain) = (Features.of([number, 1, 2, 3, 4]), Features.of([1, 2, 3, 4]))
+  orders = List.filled(pile, Order { first: scarce }) + List.filled(pile, Order { first: plain })
+  load = Load { phones: [scarce, plain, plain, plain, plain], orders, upkeep }
+  _ = check("jobs for scarce feature {number}, {upkeep}", load)
+}
+
 fn main() {
   for limit in [0, 1] { run_each_job_as_its_phone_is_woken(limit) }
   for upkeep in [Upkeep.reset, :replace] { drop_a_phone_that_reserving_pairs_need(upkeep) }
   for upkeep in [Upkeep.reset, :replace] { reset_phones_while_pairs_wait([1], upkeep, 1) }
   reset_phones_while_pairs_wait([1, 2, 3, 4], :reset, 100)
+  for number in [0, 9] {
+    for upkeep in [Upkeep.replace_early, :reset] { number_a_scarce_feature(number, upkeep) }
+  }
 }
