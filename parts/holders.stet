@@ -35,6 +35,9 @@ pub type Holders {
   slabs: List<Slab> = blank_slabs(1, 1),
   gaps: List<Gaps> = [],                      // By worker.
   pub readonly spilled: List<Features> = [],  // By job slot.
+
+  // How many of the workers' features have each remainder by 128.
+  folded_counts: [Int; 128] = [0; 128],
 }
   claim (@width == narrow and @slabs_across == 1)
     or (@width > 0 and @width % vector == 0 and @slabs_across * vector == 2 * @width)
@@ -162,6 +165,7 @@ pub fn Holders.add(edit self, worker: Size, features: Features) {
       }
     }
 
+    @folded_counts[feature % 128] += 1
     close_gap(edit gaps.folded, feature % 128)
     if feature < everybody { close_gap(edit gaps.exact, feature) }
   }
@@ -242,6 +246,7 @@ pub fn Holders.remove(edit self, worker: Size, features: Features) {
       }
     }
 
+    @folded_counts[feature % 128] -= 1
     row = row_of(feature)
     store_bit(edit @slabs, @slabs_across, row, worker, false)
     spec before = @slabs
@@ -522,7 +527,7 @@ pub inline fn Holders.can_run(self, worker: Size, needs: Needs) -> Bool {
 }
 
 // The slots and needs of 64 *lanes*, laid out so that a worker can be tested against all of them at
-// once. A spilled lane has the remainders by 128 of some of its features, which rule out most
+// once. A spilled lane has the remainders by 128 of its four rarest features, which rule out most
 // workers.
 pub type Lanes {
   rows: [[u8; 64]; 4] = [[0; 64]; 4],
@@ -554,9 +559,14 @@ pub inline fn Lanes.set(edit self, holders: Holders, lane: Lane, slot: Size, nee
 fn Holders.fold(self, needs: Needs) -> [u8; 4] {
   claim every row in result { row <= everybody and is_remainder_of(@spilled, needs, row) }
 
-  var rows = [u8(everybody); 4]
+  var rows = [u8(everybody); 4], counts = [Int.max_value(); 4], commonest = 0
   for feature in @spilled[-1 - needs.code].walk() {
-    rows = [rows[1], rows[2], rows[3], u8(feature % 128)]
+    count = @folded_counts[feature % 128]
+    if count >= counts[commonest] { continue }
+    (rows[commonest], counts[commonest]) = (u8(feature % 128), count)
+    for index in 0..4 {
+      if counts[index] > counts[commonest] { commonest = index }
+    }
   }
 
   rows
