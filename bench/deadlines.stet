@@ -44,7 +44,9 @@ fn main() {
   for upkeep in [Upkeep.reset, :replace] { drop_a_phone_that_reserving_pairs_need(upkeep) }
   for upkeep in [Upkeep.reset, :replace] { reset_phones_while_pairs_wait([1], upkeep, 1) }
   reset_phones_while_pairs_wait([1, 2, 3, 4], :reset, 100)
-  for number in [0, 9] {
+
+  // Feature 129 has the same remainder by 128 as one that every phone has.
+  for number in [0, 9, 129] {
     for upkeep in [Upkeep.replace_early, :reset] { number_a_scarce_feature(number, upkeep) }
   }
 }

@@ -406,6 +406,8 @@ pub fn Backlog.retire(edit self, edit matching: Matching, worker: Size) -> Ticke
 
   claim matching.entitled.size <= old matching.entitled.size
 
+  @singles.bequeath_bookmark(worker, matching.board.roster.features[worker])
+  @pairs.bequeath_bookmark(worker, matching.board.roster.features[worker])
   proof waiting_is_not_held(self, matching, -1)
   unassigned = if matching.board.has_part_for(worker) { matching.release(worker) } else { none }
   spec before = matching
@@ -428,6 +430,8 @@ pub fn Backlog.welcome(edit self, edit matching: Matching, worker: Size) {
   @possible_from = 0
   @singles.welcome(matching.board.roster.holders, worker)
   @pairs.welcome(matching.board.roster.holders, worker)
+  @singles.inherit_bookmark(worker, matching.board.roster.features[worker])
+  @pairs.inherit_bookmark(worker, matching.board.roster.features[worker])
   proof same_jobs(old self, matching, self, matching)
   @rescue(edit matching.places, matching.board.roster, worker)
   proof stays_sound(old matching, matching)

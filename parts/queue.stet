@@ -2,6 +2,7 @@
 
 part proofs/queue
 
+import ../features { Features }
 import ./bits { Bits, bit, each_bit, take_lowest }
 import ./block { Block, first_lanes, is_first_lane, lanes_of_job, mates_of }
 import ./crowds { Crowds }
@@ -27,6 +28,7 @@ pub type Queue<span> {
   // By worker: it can do the choosy lane of no waiting job that's older than this.
   bookmarks: List<Ticket> = [],
   last_bookmark: Ticket = 0,
+  legacies: List<Legacy> = [],    // Oldest first.
   pub readonly scanned: Int = 0,  // How many blocks the bookmarks passed in the last leap.
 
   // Jobs that were dropped as blocks were merged, because no workers could run them any more.
@@ -36,6 +38,12 @@ pub type Queue<span> {
   workers: List<Size> = [],
 }
   claim every each in @blocks { each.is_sound(span) }
+
+// The bookmark of a worker that has left. It's good for any that joins with no other features,
+// which saves a phone that's reset or replaced from going through a whole pile again.
+type Legacy { features: Features, bookmark: Ticket }
+
+const most_legacies = 8
 
 type Entry { job: Job, choosy: Size }
 
@@ -483,6 +491,28 @@ pub fn Queue.welcome(edit self, holders: Holders, worker: Size) {
   }
 }
 
+// Call this when a worker leaves.
+pub fn Queue.bequeath_bookmark(edit self, worker: Size, features: Features) {
+  var bookmark = @bookmarks[worker]
+  if bookmark == 0 { return }
+  if @legacies.find_where(each => each.features == features) is some(at) {
+    bookmark = max(bookmark, @legacies.remove(at).bookmark)
+  } else if @legacies.size == most_legacies {
+    _ = @legacies.remove(0)
+  }
+
+  @legacies.push(Legacy { features, bookmark })
+}
+
+// Call this when a worker joins, after `welcome`.
+pub fn Queue.inherit_bookmark(edit self, worker: Size, features: Features) {
+  for legacy in @legacies {
+    if legacy.bookmark > @bookmarks[worker] and legacy.features.has_all(features) {
+      @bookmarks[worker] = legacy.bookmark
+    }
+  }
+}
+
 // Returns a position, no earlier than `from`, such that none of `workers` can do the choosy lane of
 // any job between the two. It keeps a pile of jobs for a few busy workers from slowing the others.
 pub fn Queue.leap(edit self, holders: Holders, from: Size, workers: Bits) -> Size {
@@ -511,6 +541,13 @@ fn Queue.advance_bookmark(edit self, holders: Holders, worker: Size, limit: Size
 
 // Call this with the needs of a job's choosy lane, as it joins the queue.
 fn Queue.rewind_bookmarks(edit self, holders: Holders, needs: Needs, ticket: Ticket) {
+  for edit legacy in @legacies {
+    if legacy.bookmark <= ticket { continue }
+    var is_able = true
+    holders.each_feature(needs, feature => { is_able = is_able and legacy.features.has(feature) })
+    if is_able { legacy.bookmark = ticket }
+  }
+
   for index in 0..@bookmarks.size.ceil_div(64) {
     edit marks = @bookmarks.chunk_up_to(index, 64)
     each_bit(holders.word(needs, index), offset => {

@@ -85,6 +85,25 @@ test "a bookmark doesn't pass a job that's alone in its block" {
   for _ in 0..2 { rig.check(0) }
 }
 
+test "a worker takes over the bookmark of one that had all of its features, and misses no job" {
+  var rig = Rig { queue: Queue<1>.new() }
+  rig.join(0, [0, 1])
+  for ticket in 1..=200 {
+    rig.submit(if ticket == 70 { 0 } else if ticket == 5 { 3 } else { 2 })
+  }
+
+  rig.toggle(70)
+  rig.check(0)
+  rig.queue.bequeath_bookmark(0, Features.of([0, 1]))
+  rig.holders.remove(0, Features.of([0, 1]))
+  if each(false, true) { rig.toggle(70) }
+  has: List<Size> = each([0, 1], [1], [0, 3])
+  rig.join(0, has)
+  rig.queue.inherit_bookmark(0, Features.of(has))
+  expect (rig.queue.bookmarks[0] > 0) == not has.has(3)
+  rig.check(0)
+}
+
 test "a pair that comes back is found by a worker for its second role" {
   var rig = Rig { queue: Queue<2>.new() }, only = Bits {}
   rig.join(0, [0])
