@@ -613,7 +613,7 @@ inline fn Backlog.oldest_single_for(edit self, roster: Roster, worker: Size) -> 
   }
 
   holders = roster.holders
-  var pass = Pass.new(@singles.start)
+  var pass = Pass.new(@singles.start_for(worker))
   while pass.position < @singles.end() {
     lanes = @singles.block(pass.position).lanes_for(holders, worker)
     if lanes != 0 {

@@ -513,6 +513,11 @@ pub fn Queue.inherit_bookmark(edit self, worker: Size, features: Features) {
   }
 }
 
+// Returns the first position that a worker's bookmark hasn't passed.
+pub inline fn Queue.start_for(self, worker: Size) -> Size {
+  if @bookmarks[worker] == 0 { @start } else { @position_of(@bookmarks[worker]) }
+}
+
 // Returns a position, no earlier than `from`, such that none of `workers` can do the choosy lane of
 // any job between the two. It keeps a pile of jobs for a few busy workers from slowing the others.
 pub fn Queue.leap(edit self, holders: Holders, from: Size, workers: Bits) -> Size {
@@ -528,7 +533,7 @@ pub fn Queue.leap(edit self, holders: Holders, from: Size, workers: Bits) -> Siz
 }
 
 fn Queue.advance_bookmark(edit self, holders: Holders, worker: Size, limit: Size) -> Size {
-  var position = @position_of(@bookmarks[worker])
+  var position = @start_for(worker)
   while position < limit and @block(position).choosy_lanes_for(holders, worker) == 0 {
     @bookmarks[worker] = @block(position).last_ticket + 1
     position += 1
