@@ -224,9 +224,7 @@ pub fn Matching.plan(edit self, needs: Needs, ticket: Ticket) -> Bool {
   }
 
   is_found = @find_room(needs, ticket) is :found
-
-  // For any other job, it's enough that the workers are stuck.
-  if not is_found and ticket < @youngest { @note_dead_ends(needs, ticket) }
+  if not is_found { @note_dead_ends(needs, ticket, was_trial: false) }
   is_found
 }
 
@@ -330,7 +328,10 @@ pub fn Matching.place_pair(edit self, job: Job) -> Attempt {
 
   var first = job.part(leader), second = job.part(leader.other())
   attempt = @shift_pair(edit first, edit second, free)
-  if attempt is :blocked(role) { @note_dead_ends(job.needs[Int(role)], job.ticket) }
+  if attempt is :blocked(role) {
+    @note_dead_ends(job.needs[Int(role)], job.ticket, was_trial: role != leader)
+  }
+
   if attempt is not :placed { return attempt }
   @record_moves(:first_path)
   @record_moves(:second_path)
@@ -449,9 +450,11 @@ fn Matching.find_room(
   if is_found { :found } else { :not_in_reach }
 }
 
-// Call this when some needs have found no room.
-inline fn Matching.note_dead_ends(edit self, needs: Needs, ticket: Ticket) {
+// Call this when some needs have found no room. If there was no younger job to look for, and the
+// workers are known to be stuck, then the next search is quick as it is.
+inline fn Matching.note_dead_ends(edit self, needs: Needs, ticket: Ticket, was_trial: Bool) {
   if @board.taken_count < fewest_worth_noting { return }
+  if ticket >= @youngest and (not was_trial or @search.visits.is_empty()) { return }
   @search.find_dead_ends(@board, edit @dead_ends, needs, ticket)
 }
 
