@@ -72,7 +72,7 @@ fn Backlog.entitle_next(edit self, edit matching: Matching, limit: ReservationLi
 fn Backlog.oldest_possible(edit self, roster: Roster, end: Ticket) -> Size? {
   claim @has_same_jobs(old self)
   claim if result is some(index) {
-    @pairs.job_at(index) is some(pair) and roster.is_possible(pair)
+    @pairs.job_at(index) is some(pair) and (roster.is_possible(pair) or not pair.is_pair())
   }
 
   @crowds.break_up()

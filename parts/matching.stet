@@ -692,6 +692,8 @@ fn Matching.spare(edit self, rare: Size) -> Bool {
   if @less_rare_free(part.needs, rare) is some(free) { target = free }
   if stand_in_for(@board.roster.holders, part, @places) is some(partner)
       and @less_rare_free(@board.parts[partner].needs, target) is some(free) {
+    prove not @is_entitled(part.slot) and @board.is_taken(partner) and partner != rare
+    prove @board.fits(partner, part.needs) by { roster.rows_agree(@board.roster, part.needs) }
     @move(partner, free)
     target = partner
   }

@@ -201,6 +201,12 @@ pub inline fn Roster.rarest_replaced_by(
 
 // Returns the other worker of an assigned pair, if it could do this part instead of its own.
 pub inline fn stand_in_for(holders: Holders, part: Part, places: Places) -> Size? {
+  claim if result is some(partner) {
+    part.is_paired()
+      and places.is_at(part.mate, :on_worker, partner)
+      and (partner >= 64 * holders.width or holders.meets(partner, part.needs))
+  }
+
   if not part.is_paired() { return none }
   (:on_worker, partner) = places.get(part.mate) else return none
   if holders.can_run(partner, part.needs) { partner } else { none }
