@@ -1,6 +1,7 @@
 // Runs a pile of jobs through a lab on one thread, in one of the ways that a caller might.
 import dispatcher { Dispatcher, Features, JobId, WorkerId }
 import random
+import unix
 import ./fleet { Fleet }
 
 pub data Order { first: Features, second: Features? = none }
@@ -53,13 +54,13 @@ pub fn Load.run(self, time_limit: Duration) -> Outcome? {
   var run = Run { load: self }
   run.lab.set_reservation_limit(@limit)
   for has in @phones { run.features[run.lab.add_worker(has)] = has }
-  since = Clock.monotonic()
+  since = cpu_time()
   jobs = @orders.map(order => run.submit(order))
   while run.step() {
-    if run.steps % 16 == 0 and Clock.monotonic() - since > time_limit { return none }
+    if run.steps % 256 == 0 and cpu_time() - since > time_limit { return none }
   }
 
-  time = Clock.monotonic() - since
+  time = cpu_time() - since
   ended = Set.of(run.ended)
   if ended.size != run.ended.size { panic("a job ended twice") }
   for at, job in jobs {
@@ -69,6 +70,11 @@ pub fn Load.run(self, time_limit: Duration) -> Outcome? {
   }
 
   Outcome { time, is_oldest_first: run.ended == jobs }
+}
+
+// Unlike the wall clock, this doesn't count the scripts that run beside this one.
+fn cpu_time() -> Duration {
+  Duration.from_ms(unix.Process.read_clock(:thread) / 1_000_000)
 }
 
 fn Load.can_run(self, order: Order) -> Bool {
