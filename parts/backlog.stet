@@ -817,6 +817,7 @@ inline fn Backlog.seat_oldest_pair(
       and identical(@singles, old @singles)
 
     @strain += 1
+    matching.dead_ends.rule_out(@pairs.block(pass.position).tickets[0], edit @open)
     var lanes = @hopeful_pairs(matching.board.roster.holders, pass.position)
     while lanes != 0 {
       invariant @has_only_looked(matching, old self, old matching)
@@ -870,7 +871,7 @@ fn Backlog.note_crowd(edit self, matching: Matching, ticket: Ticket) {
     // A worker that's in two crowds would keep changing sides, but usually it has no room at all.
     if @crowds.is_in_another(worker, gate) and @open.has(worker) {
       needs = board.parts[worker].needs
-      if not has_room_for(board, needs, ticket) { @rule_out(board.roster.holders, needs) }
+      if not has_room_for(board, @open, needs, ticket) { @rule_out(board.roster.holders, needs) }
     }
 
     @crowds.add(worker, gate)

@@ -208,7 +208,7 @@ inline fn Backlog.has_room(edit self, matching: Matching, needs: Needs, ticket: 
   board = matching.board
   matching.dead_ends.rule_out(ticket, edit @open)
   if not board.roster.holders.is_any_able(needs, @open) { return false }
-  if has_room_for(board, needs, ticket) { return true }
+  if has_room_for(board, @open, needs, ticket) { return true }
   @rule_out(board.roster.holders, needs)
   false
 }

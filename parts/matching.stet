@@ -451,10 +451,12 @@ fn Matching.find_room(
 }
 
 // Call this when some needs have found no room. If there was no younger job to look for, and the
-// workers are known to be stuck, then the next search is quick as it is.
+// workers are known to be stuck, then the next search is quick as it is. So that's only added to
+// other dead ends, which show that little is changing.
 inline fn Matching.note_dead_ends(edit self, needs: Needs, ticket: Ticket, was_trial: Bool) {
   if @board.taken_count < fewest_worth_noting { return }
-  if ticket >= @youngest and (not was_trial or @search.visits.is_empty()) { return }
+  is_known = ticket >= @youngest and (not was_trial or @search.visits.is_empty())
+  if is_known and @dead_ends.is_empty() { return }
   @search.find_dead_ends(@board, edit @dead_ends, needs, ticket)
 }
 

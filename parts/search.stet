@@ -12,11 +12,13 @@ import ./holders { Needs }
 import ./jobs { Part, Ticket }
 import ./roster
 
-// Says whether a single-worker job with these needs and this ticket could be placed.
-pub fn has_room_for(board: Board, needs: Needs, ticket: Ticket) -> Bool {
-  nearest = board.roster.holders.first_able(needs, board.idle) else return false
+// Says whether a single-worker job with these needs and this ticket could be placed. `open` has the
+// idle workers, less any that are known to have no room for it.
+pub fn has_room_for(board: Board, open: Bits, needs: Needs, ticket: Ticket) -> Bool {
+  nearest = board.roster.holders.first_able(needs, open) else return false
   if gives_way(board.parts[nearest], ticket) { return true }
-  var unseen = copy board.idle, visits = List<Visit>()
+  var unseen = copy open, visits = List<Visit>()
+  unseen.keep_only(board.idle)
   explore(board, needs, edit unseen, edit visits, part => gives_way(part, ticket))
 }
 

@@ -51,7 +51,11 @@ fn lack_of(board: Board, job: Job, role: Role) -> Lack? {
   }
 
   // A single-worker job wouldn't be waiting if there were room for it.
-  if job.is_pair() and search.has_room_for(board, needs, job.ticket) { none } else { :idle_worker }
+  if job.is_pair() and search.has_room_for(board, board.idle, needs, job.ticket) {
+    none
+  } else {
+    :idle_worker
+  }
 }
 
 pub spec fn is_true(on: Board, needs: Needs, lack: Lack) -> Bool {
