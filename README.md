@@ -170,14 +170,25 @@ bench/lab.stet runs four million jobs through a busy lab, in a steady stream and
 
 bench/threads.stet runs a million empty jobs through a pool of 64 threads in 1.3 to 3 s on four cores, which goes mostly on the lock and on waking threads. bench/main.stet and bench/odd.stet time other loads.
 
-- **Jobs are fastest if each role needs at most four features, all numbered below 128.** Any other job gets the same answers more slowly. With up to twelve features each, a job takes about 1.5 µs on 64 phones and 7 µs on 1,000.
-- An arrival takes at most one search for each worker that it needs, however many jobs are waiting, or a few more if it's a pair that may reserve one. A job that no worker could run when it arrives is set aside, and only looked at when a worker joins or its features change.
-- **A long pile of unlike pairs is slower.** If they wait while a phone that suits them is idle, each `finish` looks through them, 32 at a time. In bench/drains.stet, a pile of 20,000 takes about 0.3 s to run, and up to about 1.5 s, or 7 s if each role needs six features. That grows with the square of the pile.
-- Canceling an assigned job, or withdrawing its worker, may search all of the assigned jobs several times. With 1,000 phones, half of them yet to start their jobs, canceling 100,000 jobs from the oldest took 1.5 ms each, so cancel a pile from its youngest job. Any call that changes which pairs may reserve a worker makes the same search.
-- Changing a worker's features costs about as much as withdrawing it and adding another, or less, and may make that search too. In bench/changes.stet, with up to 1,000 phones and 100,000 jobs, a change takes 4 to 25 µs on average, on a machine that takes over twice the table's times.
-- With a reservation limit of 4, bench/bursts.stet runs 100,000 jobs, a tenth paired, through 64 phones in 0.02 to 0.3 s, or about 0.5 s if unlike pairs pile up. The worst such pile that we found took 2 s, and 0.9 s at limit 0. That was on a machine that takes over twice the table's times.
+bench/deadlines.stet runs piles of 100,000 jobs or more in ways that are harder on the dispatcher. These times, and those in the list below, are from a machine that takes two or three times as long as the table above says.
+
+| The load | Time |
+|-|-:|
+| 100,000 of the usual jobs on 1,000 phones, each started and finished as its phone is woken, at limit 0 or 1 | 1.7 to 2.5 s |
+| 100,000 alike pairs for two phones at limit 1, with one phone reset or replaced after each | 0.6 s |
+| 100,000 alike pairs for the scarce fifth of 1,000 phones, which are reset or replaced as they finish | 0.6 s |
+| 200,000 jobs for five phones, likewise, of which the older half need five features that only one phone has | 0.3 to 0.9 s |
+
+- **Jobs are fastest if each role needs at most four features, all numbered below 128.** Any other job gets the same answers more slowly. With up to twelve features each, a job takes about 2.5 µs on 64 phones and 7 µs on 1,000. Below 128, it doesn't matter which feature has which number.
+- An arrival takes a search or two for each worker that it needs, however many jobs are waiting, or a few more if it moves a pair or is one that may reserve a worker. A job that no worker could run when it arrives is set aside, and only looked at when a worker joins or its features change. With 100,000 such jobs, that can take 0.6 ms each time.
+- **Start every woken phone before you finish the next, if you can.** Jobs that are assigned and not started have to be searched, so the first load above takes ten times as long or more. It takes 12 s with up to twelve features to a job.
+- **A long pile of unlike pairs is slower.** If they wait while a phone that suits them is idle, each `finish` looks through them, 32 at a time. In bench/drains.stet, a pile of 20,000 takes about 0.3 s to run, and up to about 2 s, or several times that if each role needs six features. That grows with the square of the pile. If the pairs of the second load above are unlike, it takes 20 s, or 8 s at limit 0.
+- Canceling an assigned job, or withdrawing its worker, may search all of the assigned jobs several times. With 1,000 phones, half of them yet to start their jobs, canceling 100,000 jobs from the oldest has taken up to 1.5 ms each, so cancel a pile from its youngest job. Any call that changes which pairs may reserve a worker makes the same search.
+- Changing a worker's features costs about as much as withdrawing it and adding another, or less, and may make that search too. In bench/changes.stet, with up to 1,000 phones and 100,000 jobs, a change takes 4 to 25 µs on average. It takes about 20 µs in the third load above at limit 1, and 0.2 ms in the first, where nearly every phone has a job that it hasn't started.
+- A worker that joins or is changed may look through the waiting jobs once, which takes about 25 µs for 100,000. It's spared that if one of the last few to leave or change had all of its features, as when a phone is reset or replaced.
+- With a reservation limit of 4, bench/bursts.stet runs 100,000 jobs, a tenth paired, through 64 phones in 0.02 to 0.3 s, or about 0.5 s if unlike pairs pile up. The worst such pile that we found took 2 s, and 0.9 s at limit 0.
 - **Keep the reservation limit small.** Each `finish` may look at every pair that's allowed to reserve. With all 10,000 allowed, those bursts take up to 13 s.
-- A waiting job usually takes about 30 bytes for each worker that it needs, and an empty dispatcher about 17 KB.
+- A waiting job usually takes about 30 bytes for each worker that it needs, and an empty dispatcher about 18 KB.
 
 ## What's proved and what's tested
 
@@ -210,12 +221,14 @@ The claims to read are in dispatcher.stet, and terms.stet defines their words. T
 
 | Test | What it does |
 |-|-|
-| tests/model.tests | Checks every rule against a plain model, after each of many generated steps. |
+| tests/model.tests | Checks every rule against a plain model, after each of many generated steps. It tries every two workers for each pair, and submits each pair both ways round. |
 | tests/twins.tests | Compares every answer with a plain dispatcher's, down to the choice of worker and the order of wake-ups, in labs of up to 1,050 workers. It keeps using the ids of ended jobs and gone workers. |
 | test/piles.stet | Checks piles of up to 2,500 jobs against a textbook matching, in 300 labs whose phones come and go. test/reserving_piles.sh does it again with a reservation limit that keeps changing, and test/changing_piles.sh with features that do too. |
 | test/drains.sh | Times piles of 20,000 unlike pairs in 25 labs, at limits 0 and 4, and fails if one takes 1,000 times as long as single-worker jobs do. |
 | test/bursts.sh | Times 20 bursts at limit 4, and fails if one takes over a second and also ten times as long as at limit 0. |
 | test/changes.sh | Times changes of features in 16 labs, and fails if they take three times as long as withdrawing and adding workers does. |
+| test/deadlines.sh | Runs the loads in the second table under Speed, and fails if one takes 10 s, or loses a job. |
+| test/habits.sh | Times 56 drawn loads of those kinds, and fails if one takes 5 s more than 20 times as long as it does with prompt starts, no reservations and phones that stay. |
 | tests/wakes.tests | Runs a pool under simulated orders of threads, and fails if one has work for 1 ms, which is too soon for a doze to hide a lost wake. It also cancels and stops threads at any moment. |
 | test/threads.stet | Runs 100,000 jobs on 37 real threads, while workers fail, withdraw and have their features changed. |
 
