@@ -179,7 +179,7 @@ bench/deadlines.stet runs piles of 100,000 jobs or more in ways that are harder 
 | 100,000 alike pairs for the scarce fifth of 1,000 phones, which are reset or replaced as they finish | 0.6 s |
 | 200,000 jobs for five phones, likewise, of which the older half need five features that only one phone has | 0.3 to 0.9 s |
 
-- **Jobs are fastest if each role needs at most four features, all numbered below 128.** Any other job gets the same answers more slowly. With up to twelve features each, a job takes about 2.5 µs on 64 phones and 7 µs on 1,000. Below 128, it doesn't matter which feature has which number.
+- **Jobs are fastest if each role needs at most four features, all numbered below 128.** Any other job gets the same answers more slowly. With up to twelve features each, a job takes about 2.5 µs on 64 phones and 7 µs on 1,000. Below 128, the numbers make little difference.
 - An arrival takes a search or two for each worker that it needs, however many jobs are waiting, or a few more if it moves a pair or is one that may reserve a worker. A job that no worker could run when it arrives is set aside, and only looked at when a worker joins or its features change. With 100,000 such jobs, that can take 0.6 ms each time.
 - **Start every woken phone before you finish the next, if you can.** Jobs that are assigned and not started have to be searched, so the first load above takes ten times as long or more. It takes 12 s with up to twelve features to a job.
 - **A long pile of unlike pairs is slower.** If they wait while a phone that suits them is idle, each `finish` looks through them, 32 at a time. In bench/drains.stet, a pile of 20,000 takes about 0.3 s to run, and up to about 2 s, or several times that if each role needs six features. That grows with the square of the pile. If the pairs of the second load above are unlike, it takes 20 s, or 8 s at limit 0.

@@ -86,7 +86,6 @@ pub inline fn Backlog.admit(edit self, edit matching: Matching, job: Job) {
   if matching.place_arrival(job) {
     proof after_placing(self, before, matching, job.slots[0], job.slots[1])
   } else {
-    prove every slot: Size { matching.holds(slot) == before.holds(slot) }
     @add(edit matching, job)
   }
 }
@@ -410,9 +409,7 @@ pub fn Backlog.retire(edit self, edit matching: Matching, worker: Size) -> Ticke
   @pairs.bequeath_bookmark(worker, matching.board.roster.features[worker])
   proof waiting_is_not_held(self, matching, -1)
   unassigned = if matching.board.has_part_for(worker) { matching.release(worker) } else { none }
-  spec before = matching
   matching.retire(worker)
-  prove every slot: Size { matching.holds(slot) == before.holds(slot) }
   job = try unassigned
   @add(edit matching, job)
   job.ticket
@@ -473,6 +470,7 @@ pub fn Backlog.offer(edit self, edit matching: Matching, worker: Size, limit: Re
     @oldest_single_reaching(edit matching, worker)
   }
 
+  // Searching has only made notes: the same jobs wait, and the same jobs are held.
   proof same_jobs(old self, old matching, self, matching)
   if @advance_oldest_pair(edit matching, 0, single) is not none {
     bumped = @take_back_bumped(edit matching)
@@ -770,9 +768,6 @@ inline fn Backlog.remove_placed(
   @remove_pair(edit matching.places, matching.board.roster, index)
   @call_next_in_line(edit matching.places, matching.board.roster, pair)
   proof stays_sound(old matching, matching)
-  prove every slot: Size {
-    matching.places.spot(slot) == (old matching.places).spot(slot) or @has_slot(slot)
-  }
 
   prove every slot: Size {
     if @has_slot(slot) { matching.ledger.allows(slot, none) }

@@ -238,7 +238,6 @@ pub fn Holders.remove(edit self, worker: Size, features: Features) {
   }
 
   for feature in features.walk() {
-    invariant _rest.features == features and @has_everybody()
     invariant every column: Int {
       every each: Size {
         is_cleared = _rest.has_passed(each) and (column == worker or column >= 64 * @width)

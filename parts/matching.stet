@@ -556,10 +556,6 @@ fn Matching.bump(edit self, part: Part, other: ProofOnly<Part>) {
     job.has_slot(slot) == (slot == part.slot or slot == part.mate)
   }
 
-  prove every slot: Size {
-    @is_seated(slot) == ((old self).is_seated(slot) and slot != part.mate)
-  }
-
   @bumped.push(job)
 }
 
@@ -695,7 +691,7 @@ fn Matching.spare(edit self, rare: Size) -> Bool {
   if stand_in_for(@board.roster.holders, part, @places) is some(partner)
       and @less_rare_free(@board.parts[partner].needs, target) is some(free) {
     prove not @is_entitled(part.slot) and @board.is_taken(partner) and partner != rare
-    prove @board.fits(partner, part.needs) by { roster.rows_agree(@board.roster, part.needs) }
+    prove @board.fits(partner, part.needs)
     @move(partner, free)
     target = partner
   }

@@ -229,7 +229,6 @@ fn Ranking.sift(self, holders: Holders, edit workers: Bits, keeps_rarest: Bool) 
     var any_kept: u64 = 0
     spec var found = 0
     for at in 0..holders.width by vector {
-      invariant kept.is_part_of(old workers)
       invariant any_kept == 0 or (0 <= found < min(at, kept.words.size) and kept.words[found] != 0)
 
       for k, having in holders.piece(feature, at) {
@@ -458,8 +457,6 @@ fn Ranking.sort(edit self) {
   sort_nearly_sorted(edit @ranked, @keys)
   (@free, @taken) = (renumbered(@free, @ranked, @rank_of), renumbered(@taken, @ranked, @rank_of))
   for rank, each in @ranked { @rank_of[each.worker] = rank }
-
-  prove are_inverses(@ranked, @rank_of)
 }
 
 // Returns a set by its members' new ranks.
@@ -498,6 +495,7 @@ fn sort_nearly_sorted(edit ranked: [Ranked], keys: [Grid]) {
     moving = ranked[next]
     var at = next
     while at > 0 and comes_before(moving, ranked[at - 1], keys) {
+      // `at` is a hole: with `moving` put in it, nothing is lost or doubled.
       invariant is_permutation(ranked.with_item_at(at, moving), old ranked)
 
       ranked[at] = ranked[at - 1]

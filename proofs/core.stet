@@ -202,10 +202,6 @@ proof fn started_stay_sound(before: Core, now: Core) {
   }
 
   claim now.are_started_sound()
-
-  prove every slot: Size {
-    if now.is_busy(slot) { before.is_task_sound(slot) and now.is_task_sound(slot) }
-  }
 }
 
 spec fn is_left_alone(before: Core, now: Core, slot: Size) -> Bool {
