@@ -241,7 +241,7 @@ fn least_cost(rarities: Map<WorkerId, Int>, workers: [Worker], needs: [List<Size
   costs.min()
 }
 
-// Rule 13. A change of rarity alone needn't move a pair.
+// Rule 11. A change of rarity alone needn't move a pair.
 fn World.check_no_pair_wastes_a_worker(self) {
   (rarities, free) = (@rarities(), @free_workers())
   for job in @jobs {
@@ -252,7 +252,7 @@ fn World.check_no_pair_wastes_a_worker(self) {
   }
 }
 
-// Rule 13, for a pair that's about to be submitted. It leaves other jobs alone if it can.
+// Rule 11, for a pair that's about to be submitted. It leaves other jobs alone if it can.
 fn World.check_either_order(self, first: [Size], second: [Size]) {
   crews = [(first, second), (second, first)].map(((a, b)) => {
     var trial = copy @lab
@@ -312,7 +312,7 @@ fn World.check_lack(self, job: Job, role: Size, lack: Lack?, is_short: Bool) {
   }
 }
 
-// Rules 9 and 10. `start` and `wake_workers` check that a reserved worker is left alone.
+// Rule 9. `start` and `wake_workers` check that a reserved worker is left alone.
 fn World.check_reservations(self) {
   reserving = @jobs.filter(job => @lab.reservation_of(job.id) is not none)
   expect reserving.size <= @limit
@@ -359,7 +359,8 @@ fn World.add_worker(edit self, has: [Size]) {
   @workers.push(Worker { id: @lab.add_worker(Features.of(has)), has: copy has })
 }
 
-// Only a change that makes a difference lets the oldest pair wait longer than it was promised.
+// Rule 10. Only a change that makes a difference lets the oldest pair wait longer than it was
+// promised.
 fn World.set_features(edit self, id: WorkerId, has: [Size]) {
   before = @lab
   is_accepted = not @worker(id).has_withdrawn
