@@ -1,10 +1,4 @@
-type Feature = camera | gps | nfc | thermal
-
-fn of(list: [Feature]) -> Features { Features.of(list.map(feature => Size(Int(feature)))) }
-
-const anything = Features.of([])
-
-fn on(worker: WorkerId) -> Status { :assigned(Crew { first: worker }) }
+import ./tests/helpers { anything, of, on }
 
 test "a job runs on a worker that has its features" {
   var lab = Dispatcher.new()

@@ -1,27 +1,7 @@
 // Examples of workers whose features change.
 
-import dispatcher {
-  Crew, Dispatcher, Ending, Features, JobId, Lack, Reservation, Shortage, Status, Task, WorkerId,
-}
-
-type Feature = camera | gps | nfc
-
-fn of(list: [Feature]) -> Features { Features.of(list.map(feature => Size(Int(feature)))) }
-
-// Adds a worker that's running a job that needs nothing. Call this before adding any idle ones.
-fn add_busy(edit lab: Dispatcher, has: Features) -> (WorkerId, JobId) {
-  (worker, job) = (lab.add_worker(has), lab.submit(of([])))
-  expect woken(edit lab) == [worker] and lab.start(worker)?.job == job
-  (worker, job)
-}
-
-fn woken(edit lab: Dispatcher) -> List<WorkerId> {
-  var workers = List<WorkerId>()
-  while lab.next_to_wake() is some(worker) { workers.push(worker) }
-  workers
-}
-
-fn on(first: WorkerId, second: WorkerId? = none) -> Status { :assigned(Crew { first, second }) }
+import dispatcher { Crew, Dispatcher, Ending, JobId, Lack, Reservation, Shortage, Task }
+import ./helpers { add_busy, anything, of, on, woken }
 
 fn waits_for(lab: Dispatcher, job: JobId, lack: Lack) -> Bool {
   lab.status(job) == :waiting and lab.lacks(job) == [Shortage { role: :first, lack }]
@@ -46,7 +26,8 @@ test "a worker that loses a feature only gets jobs that don't need it" {
 
 test "a busy worker's new features count at once" {
   var lab = Dispatcher.new()
-  (a, earlier) = add_busy(edit lab, of([:gps]))
+  (a, earlier) = (lab.add_worker(of([:gps])), lab.submit(anything))
+  expect woken(edit lab) == [a] and lab.start(a)?.job == earlier
   s = lab.submit(of([:nfc]))
   expect waits_for(lab, s, :features(of([:nfc])))
   expect lab.set_features(a, of([:gps, :nfc]))
@@ -75,7 +56,7 @@ test "the new features decide which worker is the less rare" {
 test "a pair that a change makes possible reserves a worker" {
   var lab = Dispatcher.new()
   lab.set_reservation_limit(1)
-  (b, _) = add_busy(edit lab, of([:gps]))
+  b = add_busy(edit lab, of([:gps]))
   a = lab.add_worker(of([:nfc]))
   (p, s) = (lab.submit_pair(of([:nfc]), of([:nfc])), lab.submit(of([:nfc])))
   expect lab.reservation_of(p) is none and lab.status(s) == on(a)
@@ -88,7 +69,7 @@ test "a pair that a change makes possible reserves a worker" {
 
 test "a change is refused once a worker has withdrawn, even if another has its slot" {
   var lab = Dispatcher.new()
-  (a, _) = add_busy(edit lab, of([:gps]))
+  a = add_busy(edit lab, of([:gps]))
   lab.withdraw(a)
   expect not lab.set_features(a, of([:nfc])) and not lab.set_features(a, of([:gps]))
   _ = lab.finish(a)
@@ -126,7 +107,7 @@ test "a job leaves a worker that becomes rare, and goes to one that becomes plai
 test "one change can pass the limit from a pair that it makes impossible to an older one" {
   var lab = Dispatcher.new()
   lab.set_reservation_limit(1)
-  (b, _) = add_busy(edit lab, of([:gps]))
+  b = add_busy(edit lab, of([:gps]))
   (n, g) = (lab.add_worker(of([:nfc])), lab.add_worker(of([:gps])))
   (p, q) = (lab.submit_pair(of([:nfc]), of([:nfc])), lab.submit_pair(of([:gps]), of([:gps])))
   (s, t) = (lab.submit(of([:nfc])), lab.submit(of([:gps])))

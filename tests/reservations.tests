@@ -1,37 +1,19 @@
 // Examples of pairs that reserve a worker.
 
-import dispatcher {
-  Crew, Dispatcher, Features, JobId, Reservation, Role, Shortage, Status, WorkerId,
-}
+import dispatcher { Dispatcher, JobId, Reservation, Role, Shortage, WorkerId }
+import ./helpers { add_busy, of, on, woken }
 
-const camera = Features.of([0])
-const gps = Features.of([1])
-const nfc = Features.of([2])
-const thermal = Features.of([3])
-const sonar = Features.of([4])
-
-fn both(a: Features, b: Features) -> Features { Features.of(a.list() + b.list()) }
+const camera = of([:camera])
+const gps = of([:gps])
+const nfc = of([:nfc])
+const thermal = of([:thermal])
+const sonar = of([:sonar])
 
 fn lab_with_limit(limit: Int) -> Dispatcher {
   var lab = Dispatcher.new()
   lab.set_reservation_limit(limit)
   lab
 }
-
-// Adds a worker that's running a job. Call this before adding any idle ones.
-fn add_busy(edit lab: Dispatcher, has: Features) -> WorkerId {
-  (worker, job) = (lab.add_worker(has), lab.submit(has))
-  expect woken(edit lab) == [worker] and lab.start(worker)?.job == job
-  worker
-}
-
-fn woken(edit lab: Dispatcher) -> List<WorkerId> {
-  var workers = List<WorkerId>()
-  while lab.next_to_wake() is some(worker) { workers.push(worker) }
-  workers
-}
-
-fn on(first: WorkerId, second: WorkerId? = none) -> Status { :assigned(Crew { first, second }) }
 
 fn has_reserved(lab: Dispatcher, job: JobId, worker: WorkerId, role: Role = :first) -> Bool {
   lab.status(job) == :waiting
@@ -69,7 +51,7 @@ test "nothing is reserved until a limit is set" {
 test "a reservation gets the less rare worker, and moves to make room" {
   var lab = lab_with_limit(1)
   _ = [add_busy(edit lab, camera), add_busy(edit lab, thermal)]
-  (a, b) = (lab.add_worker(both(gps, camera)), lab.add_worker(both(gps, nfc)))
+  (a, b) = (lab.add_worker(of([:gps, :camera])), lab.add_worker(of([:gps, :nfc])))
   p = lab.submit_pair(gps, thermal)
   expect has_reserved(lab, p, a)
   s = lab.submit(camera)
