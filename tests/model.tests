@@ -582,39 +582,14 @@ fn World.next_step(self, edit rng: random.Rng, size: Size) -> Step {
   }
 }
 
-test "it agrees with the model in a small, crowded lab" (seed: u32) {
-  var world = World {}, rng = random.new(seed)
-  (size, kinds) = (rng.between(2, 8), rng.between(2, 6))
-  for _ in 0..200 {
-    world.apply(world.next_step(edit rng, size), kinds)
-    world.check()
-  }
-}
-
-test "it agrees with the model while pairs reserve workers, and the limit changes" (seed: u32) {
-  set_time_limit(120s)
+// Checks 200 drawn steps in a small lab with more jobs than it can hold.
+fn check_crowded_lab(seed: u32, changes_limit: Bool = false, changes_features: Bool = false) {
   var world = World {}, rng = random.new(seed)
   (size, kinds) = (rng.between(2, 8), rng.between(2, 6))
   for count in 0..200 {
-    step = if count % 40 == 0 {
+    step = if changes_limit and count % 40 == 0 {
       Step.set_limit(byte(edit rng))
-    } else {
-      world.next_step(edit rng, size)
-    }
-
-    world.apply(step, kinds)
-    world.check()
-  }
-}
-
-test "it agrees with the model while workers' features change" (seed: u32) {
-  set_time_limit(120s)
-  var world = World {}, rng = random.new(seed)
-  (size, kinds) = (rng.between(2, 8), rng.between(2, 6))
-  for count in 0..200 {
-    step = if count % 40 == 0 {
-      Step.set_limit(byte(edit rng))
-    } else if rng.chance(0.2) {
+    } else if changes_features and rng.chance(0.2) {
       :set_features(byte(edit rng), byte(edit rng))
     } else {
       world.next_step(edit rng, size)
@@ -623,6 +598,18 @@ test "it agrees with the model while workers' features change" (seed: u32) {
     world.apply(step, kinds)
     world.check()
   }
+}
+
+test "it agrees with the model in a small, crowded lab" (seed: u32) { check_crowded_lab(seed) }
+
+test "it agrees with the model while pairs reserve workers, and the limit changes" (seed: u32) {
+  set_time_limit(120s)
+  check_crowded_lab(seed, changes_limit: true)
+}
+
+test "it agrees with the model while workers' features change" (seed: u32) {
+  set_time_limit(120s)
+  check_crowded_lab(seed, changes_limit: true, changes_features: true)
 }
 
 // Each worker starts its next job as soon as it finishes, which is what starves pairs at limit 0.
