@@ -2,11 +2,11 @@
 
 part entitlement, proofs/backlog
 
-import ./bits { Bits, bit, take_lowest }
-import ./block { first_lanes }
+import ./bits { Bits, take_lowest }
+import ./block { first_lanes, lane_of }
 import ./crowds { Crowds }
 import ./holders { Holders, Needs }
-import ./jobs { Area, Job, Places, Ticket, older_of }
+import ./jobs { Area, Job, Places, Role, Ticket, older_of }
 import ./lines { Kind, Lines, kind_of }
 import ./matching { Matching, holds_whole_jobs, spots_stay_the_same, stays_sound }
 import ./queue { Queue }
@@ -109,16 +109,15 @@ inline fn Backlog.file(edit self, edit places: Places, roster: Roster, job: Job)
   if not roster.can_run(job) {
     @stranded.add(edit places, roster, job)
   } else if job.is_pair() {
-    choosy = Int(roster.rarest_of(job.needs[1]).1 < roster.rarest_of(job.needs[0]).1)
     @possible_from = min(@possible_from, job.ticket)
-    @pairs.add(edit places, roster.holders, job, choosy)
+    @pairs.add(edit places, roster.holders, job, roster.choosy_role(job))
     prove every slot: Size {
       places.spot(slot) == (old places).spot(slot)
         or slot == job.slots[0]
         or (old places).is_in(slot, :among_pairs)
     }
   } else {
-    @singles.add(edit places, roster.holders, job, 0)
+    @singles.add(edit places, roster.holders, job, choosy: :first)
     prove every slot: Size {
       places.spot(slot) == (old places).spot(slot)
         or slot == job.slots[0]
@@ -898,11 +897,16 @@ fn Backlog.try_pair(edit self, edit matching: Matching, position: Size, lane: Si
   job = @pairs.block(position).job(lane, 2)
   proof waiting_is_not_held(old self, matching, -1)
   prove @pairs.has(job) and job.is_pair() and matching.lacks(job)
-  choosy = Int((@pairs.block(position).choosy & bit(lane)) == 0)
+  choosy = @pairs.block(position).choosy_role(lane)
   matching.dead_ends.rule_out(job.ticket, edit @open)
-  for role in [choosy, 1 - choosy] {
-    if not matching.board.roster.holders.is_any_able(job.needs[role], @open) {
-      @pairs.watch(matching.board.roster.holders, position, lane + role, drops_mate: is_usual)
+  for role in [choosy, choosy.other()] {
+    if not matching.board.roster.holders.is_any_able(job.needs_of(role), @open) {
+      @pairs.watch(
+        matching.board.roster.holders,
+        position,
+        lane_of(role, lane),
+        drops_mate: is_usual,
+      )
       return false
     }
   }
@@ -910,14 +914,19 @@ fn Backlog.try_pair(edit self, edit matching: Matching, position: Size, lane: Si
   match matching.place_pair(job) {
     :placed => return true
     :blocked(role) => {
-      @rule_out(matching.board.roster.holders, job.needs[Int(role)])
-      @pairs.watch(matching.board.roster.holders, position, lane + Int(role), drops_mate: is_usual)
+      @rule_out(matching.board.roster.holders, job.needs_of(role))
+      @pairs.watch(
+        matching.board.roster.holders,
+        position,
+        lane_of(role, lane),
+        drops_mate: is_usual,
+      )
     }
     :crowded => {
       // Dead ends only last while little changes, and then the same pairs fail in every pass.
       if not is_usual or not matching.dead_ends.is_empty() {
-        for role in 0..2 {
-          @pairs.watch(matching.board.roster.holders, position, lane + role)
+        for role in Role.all {
+          @pairs.watch(matching.board.roster.holders, position, lane_of(role, lane))
         }
 
         @note_crowd(matching, job.ticket)

@@ -3,15 +3,15 @@
 
 import ./bits { Bits, Lane, bit }
 import ./holders { Holders, Lanes }
-import ./jobs { Job, Ticket }
+import ./jobs { Job, Role, Ticket }
 
 pub data Block {
   // The lanes that have been written. A job that leaves stays in its lanes, in case it comes back.
   filled: Size = 0,
   waiting: u64 = 0,
 
-  // One lane of each job: the one that's likely to suit fewer workers.
-  choosy: u64 = 0,
+  // One lane of each job: that of its *choosy* role, which is likely to suit fewer workers.
+  choosy_lanes: u64 = 0,
 
   // A job that was tried in vain *watches* the lane that found no room. `wanted` has at least the
   // workers that could do a watched lane, so those jobs are skipped while none of them is idle.
@@ -75,8 +75,15 @@ pub inline fn Block.job(self, lane: Lane, span: Size) -> Job {
   }
 }
 
-// Adds a job at the end, and returns its lane. `choosy` is 0 or 1, for a role.
-pub inline fn Block.push(edit self, holders: Holders, job: Job, span: Size, choosy: Size) -> Lane {
+// Returns the lane of one role of a job, given the job's first lane.
+pub inline fn lane_of(role: Role, first_lane: Size) -> Size { first_lane + Int(role) }
+
+pub inline fn Block.choosy_role(self, first_lane: Size) -> Role {
+  if (@choosy_lanes & bit(first_lane)) != 0 { :first } else { :second }
+}
+
+// Adds a job at the end, and returns its first lane.
+pub inline fn Block.push(edit self, holders: Holders, job: Job, span: Size, choosy: Role) -> Lane {
   proved require @is_sound(span) and job.has_span(span)
   claim @is_sound(span) and (old self).job_at(result, span) is none
   claim every k in 0..64 {
@@ -100,7 +107,7 @@ pub inline fn Block.push(edit self, holders: Holders, job: Job, span: Size, choo
   }
 
   @waiting |= lanes_of_job(lane, span)
-  @choosy |= bit(lane + choosy)
+  @choosy_lanes |= bit(lane_of(choosy, lane))
   @last_ticket = job.ticket
   @filled += span
   prove @job_at(lane, span) == job
@@ -114,7 +121,7 @@ pub fn Block.prefetch(self) {
   }
 }
 
-pub fn Block.clear(edit self) { (@filled, @waiting, @choosy, @watched) = (0, 0, 0, 0) }
+pub fn Block.clear(edit self) { (@filled, @waiting, @choosy_lanes, @watched) = (0, 0, 0, 0) }
 
 // Returns the waiting lanes that a worker could do.
 pub inline fn Block.lanes_for(self, holders: Holders, worker: Size) -> u64 {
@@ -122,7 +129,7 @@ pub inline fn Block.lanes_for(self, holders: Holders, worker: Size) -> u64 {
 }
 
 pub inline fn Block.choosy_lanes_for(self, holders: Holders, worker: Size) -> u64 {
-  holders.met_by(worker, @lanes, @waiting & @choosy)
+  holders.met_by(worker, @lanes, @waiting & @choosy_lanes)
 }
 
 pub inline fn Block.watch(edit self, holders: Holders, lane: Lane, drops_mate: Bool) {

@@ -99,9 +99,16 @@ fn Backlog.oldest_possible(edit self, roster: Roster, end: Ticket) -> Size? {
       }
 
       // If each role has a worker then it's the same one, and both are watched.
-      unmet = pair.needs.find_where(needs => not roster.can_meet(needs))
-      for role in (unmet else 0)..=(unmet else 1) {
-        @pairs.watch(roster.holders, pass.position, lane + role, drops_mate: unmet is not none)
+      unmet = Role.all.first_where(role => not roster.can_meet(pair.needs_of(role)))
+      for role in Role.all {
+        if unmet is none or unmet == role {
+          @pairs.watch(
+            roster.holders,
+            pass.position,
+            lane_of(role, lane),
+            drops_mate: unmet == role,
+          )
+        }
       }
     }
 

@@ -42,6 +42,8 @@ pub spec fn are_apart(jobs: [Job]) -> Bool {
   }
 }
 
+pub inline fn Job.needs_of(self, role: Role) -> Needs { @needs[Int(role)] }
+
 pub inline fn Job.part(self, role: Role) -> Part {
   index = Int(role)
   Part { needs: @needs[index], ticket: @ticket, slot: @slots[index], mate: @slots[1 - index] }

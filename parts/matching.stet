@@ -329,7 +329,7 @@ pub fn Matching.place_pair(edit self, job: Job) -> Attempt {
   var first = job.part(leader), second = job.part(leader.other())
   attempt = @shift_pair(edit first, edit second, free)
   if attempt is :blocked(role) {
-    @note_dead_ends(job.needs[Int(role)], job.ticket, was_trial: role != leader)
+    @note_dead_ends(job.needs_of(role), job.ticket, was_trial: role != leader)
   }
 
   if attempt is not :placed { return attempt }

@@ -4,10 +4,10 @@ part proofs/queue
 
 import ../features { Features }
 import ./bits { Bits, bit, each_bit, take_lowest }
-import ./block { Block, first_lanes, is_first_lane, lanes_of_job, mates_of }
+import ./block { Block, first_lanes, is_first_lane, lane_of, lanes_of_job, mates_of }
 import ./crowds { Crowds }
 import ./holders { Holders, Needs }
-import ./jobs { Area, Job, Places, Ticket, are_apart }
+import ./jobs { Area, Job, Places, Role, Ticket, are_apart }
 
 // A block with this few waiting lanes is merged into the one before it, if there's room.
 const sparse = 16
@@ -45,7 +45,7 @@ type Legacy { features: Features, bookmark: Ticket }
 
 const most_legacies = 8
 
-type Entry { job: Job, choosy: Size }
+type Entry { job: Job, choosy: Role }
 
 pub fn Queue.new() -> Queue<span> {
   claim result.dropped.is_empty() and every index: Size { result.job_at(index) is none }
@@ -117,13 +117,13 @@ pub fn Queue.position_of(self, ticket: Ticket) -> Size {
   near + @order[near..].partition_point(id => @blocks[id].last_ticket < ticket)
 }
 
-// `choosy` is 0 or 1, for the role that's likely to suit fewer workers.
-pub inline fn Queue.add(edit self, edit places: Places, holders: Holders, job: Job, choosy: Size) {
+// `choosy` is the role that's likely to suit fewer workers.
+pub inline fn Queue.add(edit self, edit places: Places, holders: Holders, job: Job, choosy: Role) {
   proved require @is_filed(places) and job.has_span(span) and not @has_slot(job.slots[0])
   claim @has_filed(places, old places)
   claim every other: Job { @has(other) == ((old self).has(other) or other == job) }
 
-  if job.ticket < @last_bookmark { @rewind_bookmarks(holders, job.needs[choosy], job.ticket) }
+  if job.ticket < @last_bookmark { @rewind_bookmarks(holders, job.needs_of(choosy), job.ticket) }
   if @start < @end() {
     last = @block(@end() - 1)
     if last.filled < 64 and last.last_ticket < job.ticket {
@@ -175,7 +175,7 @@ inline fn Queue.revive(
   edit places: Places,
   position: Size,
   job: Job,
-  choosy: Size,
+  choosy: Role,
 ) -> Bool {
   proved require @is_filed(places) and job.has_span(span) and not @has_slot(job.slots[0])
   claim if result {
@@ -194,7 +194,8 @@ inline fn Queue.revive(
   if lane >= home.filled or home.job(lane, span) != job { return false }
   prove @job_at(id * 64 + lane) is none by { prove not @has(job) }
   @blocks[id].waiting |= lanes_of_job(lane, span)
-  @blocks[id].choosy = (@blocks[id].choosy & ~lanes_of_job(lane, span)) | bit(lane + choosy)
+  @blocks[id].choosy_lanes &= ~lanes_of_job(lane, span)
+  @blocks[id].choosy_lanes |= bit(lane_of(choosy, lane))
   places.set(job.slots[0], @area(), id * 64 + lane)
   prove every index: Size {
     @job_at(index) == if index == id * 64 + lane { job } else { (old self).job_at(index) }
@@ -279,7 +280,7 @@ fn Queue.empty_out(edit self, position: Size, places: ProofOnly<Places>) {
     prove has_bit(from.waiting, lane)
       and not has_bit(from.waiting, lane - 1)
       and from.is_sound(span)
-    entry = Entry { job: from.job(lane, span), choosy: Int((from.choosy & bit(lane)) == 0) }
+    entry = Entry { job: from.job(lane, span), choosy: from.choosy_role(lane) }
     prove is_first_lane(lane, span) and from.job_at(lane, span) == entry.job
     proof in_block(@blocks, id, lane, span)
     prove @has(entry.job)

@@ -27,7 +27,7 @@ fn Rig.submit(edit self, feature: Size, second_feature: Size? = none) {
 fn Rig.toggle(edit self, ticket: Ticket) {
   job = @jobs[ticket - 1]
   if @waiting.add(ticket) {
-    return @queue.add(edit @places, @holders, job, ticket % span)
+    return @queue.add(edit @places, @holders, job, Role.all[ticket % span])
   }
 
   (_, index) = @places.get(job.slots[0])
@@ -124,11 +124,11 @@ test "a pair that comes back is found by its choosy role, even if that has chang
   only.add(0)
   for _ in 1..=40 { rig.submit(1) }
   rig.submit(0, 1)
-  for choosy in [1, 0, 1] {
+  for choosy in [Role.second, :first, :second] {
     rig.toggle(41)
     rig.queue.add(edit rig.places, rig.holders, rig.jobs[40], choosy)
     _ = rig.waiting.add(41)
-    expect rig.queue.leap(rig.holders, 0, only) == 1 + choosy
+    expect rig.queue.leap(rig.holders, 0, only) == 1 + Int(choosy)
   }
 }
 

@@ -5,7 +5,7 @@ part proofs/roster
 import ../features { Features }
 import ./bits { Bits, width_for }
 import ./holders { Holders, Needs }
-import ./jobs { Job, Part, Places }
+import ./jobs { Job, Part, Places, Role }
 import ./ranking { Ranking }
 
 pub type Roster {
@@ -266,6 +266,11 @@ pub fn Roster.rarest_of(self, needs: Needs) -> (Size?, Int) {
   })
 
   (rarest, fewest)
+}
+
+// Returns the role of a pair that's likely to suit fewer workers.
+pub inline fn Roster.choosy_role(self, pair: Job) -> Role {
+  if @rarest_of(pair.needs[1]).1 < @rarest_of(pair.needs[0]).1 { :second } else { :first }
 }
 
 // Returns the needs that the closest worker doesn't meet, or none if there are no workers.

@@ -44,7 +44,7 @@ pub fn shortages(board: Board, job: Job, reserved: Role?) -> List<Shortage> {
 fn lack_of(board: Board, job: Job, role: Role) -> Lack? {
   claim is_true(board, job.part(role).needs, result else :idle_worker)
 
-  needs = job.needs[Int(role)]
+  needs = job.needs_of(role)
   if not board.roster.can_meet(needs) {
     missing = board.roster.fewest_missing(needs) else return :any_worker
     return :features(missing)
