@@ -30,7 +30,7 @@ type WorkerState = idle | called | running | gone
 
 fn Core.add_worker(edit self, take has: Features) -> WorkerId {
   proved require @is_sound()
-  claim @is_sound() and @keeps_busy_workers(old self, -1) and @has_worker(result)
+  claim @is_sound() and @keeps_busy_workers(old self) and @has_worker(result)
   claim identical(@matching.ledger, old @matching.ledger)
   claim not (old @history).features.has(result)
   claim identical(@history, (old @history).with_worker(result, has))
@@ -45,7 +45,7 @@ fn Core.add_worker(edit self, take has: Features) -> WorkerId {
 
 fn Core.enroll(edit self, take has: Features) -> WorkerId {
   proved require @is_sound()
-  claim @is_sound() and @keeps_busy_workers(old self, -1)
+  claim @is_sound() and @keeps_busy_workers(old self)
   claim @can_relieve(result.slot)
     and @id_of(result.slot) == result
     and not @workers[result.slot].has_withdrawn
@@ -68,7 +68,7 @@ fn Core.enroll(edit self, take has: Features) -> WorkerId {
 // The jobs are settled as if the worker were busy, and then an idle one is offered to them.
 fn Core.set_features(edit self, worker: WorkerId, take has: Features) -> Bool {
   proved require @is_sound()
-  claim @is_sound() and @keeps_busy_workers(old self, -1) and @workers == old @workers
+  claim @is_sound() and @keeps_busy_workers(old self) and @workers == old @workers
   claim identical(@matching.ledger, old @matching.ledger)
   claim result == ((old self).has_worker(worker) and (old self).is_in_service(worker))
   claim if result and (old @history.features).get(worker) != has {
@@ -94,7 +94,7 @@ fn Core.set_features(edit self, worker: WorkerId, take has: Features) -> Bool {
 fn Core.enroll_again(edit self, slot: Size, take has: Features) -> Ticket? {
   proved require @is_sound() and slot < @workers.size and not @workers[slot].has_withdrawn
   spec was = (old @workers)[slot]
-  claim @is_sound() and @keeps_busy_workers(old self, -1)
+  claim @is_sound() and @keeps_busy_workers(old self)
   claim if was.state is :idle {
     @can_relieve(slot)
       and @workers == (old @workers).with_item_at(slot, WorkerRecord { ..was, state: :gone })
@@ -116,7 +116,7 @@ fn Core.enroll_again(edit self, slot: Size, take has: Features) -> Ticket? {
 
 fn Core.withdraw(edit self, worker: WorkerId) {
   proved require @is_sound()
-  claim @is_sound() and @keeps_jobs(old self) and @keeps_busy_workers(old self, -1)
+  claim @is_sound() and @keeps_jobs(old self) and @keeps_busy_workers(old self)
   claim if @has_worker(worker) {
     @is_busy(worker.slot) and @workers[worker.slot].has_withdrawn
   }
@@ -132,7 +132,7 @@ fn Core.withdraw(edit self, worker: WorkerId) {
 
 inline fn Core.take_back_impossible(edit self) -> Ticket? {
   proved require @is_sound()
-  claim @is_sound() and @keeps_jobs(old self) and @keeps_busy_workers(old self, -1)
+  claim @is_sound() and @keeps_jobs(old self) and @keeps_busy_workers(old self)
   claim @matching.are_entitled_possible() and @matching.entitled.size <= old @matching.entitled.size
   claim @workers == old @workers and @vacant_workers == old @vacant_workers
 
@@ -147,7 +147,7 @@ fn Core.retire(edit self, slot: Size) -> Ticket? {
   proved require @is_sound() and slot < @workers.size
   claim @is_sound()
     and @keeps_jobs(old self)
-    and @keeps_busy_workers(old self, -1)
+    and @keeps_busy_workers(old self)
     and @workers[slot].has_withdrawn
   claim if (old @workers)[slot].state is :idle { @can_relieve(slot) }
   claim @matching.entitled.size <= old @matching.entitled.size
@@ -181,7 +181,7 @@ fn Core.report_failure(edit self, worker: WorkerId) -> Ending? {
 // A single-worker job has no second needs.
 inline fn Core.submit(edit self, take first: Features, take second: Features?) -> JobId {
   proved require @is_sound()
-  claim @is_sound() and @keeps_busy_workers(old self, -1)
+  claim @is_sound() and @keeps_busy_workers(old self)
   claim every job: JobId {
     @is_unstarted(job) == ((old self).is_unstarted(job) or job == result)
   }
@@ -237,7 +237,7 @@ inline fn Core.admit(edit self, job: Job, request: ProofOnly<Request>) {
     and (job.has_span(1) or job.has_span(2))
   proved require request.is_kept_in(job.part(:first), @spilled())
     and request.is_kept_in(job.part(:second), @spilled())
-  claim @is_sound() and @keeps_busy_workers(old self, -1)
+  claim @is_sound() and @keeps_busy_workers(old self)
   claim every each: JobId {
     @is_unstarted(each) == ((old self).is_unstarted(each) or each == id)
   }
@@ -260,13 +260,13 @@ inline fn Core.admit(edit self, job: Job, request: ProofOnly<Request>) {
 
   prove @are_unstarted_sound()
   prove @are_workers_sound()
-  prove @keeps_busy_workers(old self, -1)
+  prove @keeps_busy_workers(old self)
   proof started_stay_sound(old self, self)
 }
 
 fn Core.cancel(edit self, id: JobId) -> Bool {
   proved require @is_sound()
-  claim @is_sound() and identical(@history, old @history) and @keeps_busy_workers(old self, -1)
+  claim @is_sound() and identical(@history, old @history) and @keeps_busy_workers(old self)
   claim if @history.has_job(id) {
     result == (old self).is_unstarted(id) and every job: JobId {
       @is_unstarted(job) == ((old self).is_unstarted(job) and job != id)
@@ -284,7 +284,7 @@ fn Core.cancel(edit self, id: JobId) -> Bool {
 
 inline fn Core.discard(edit self, area: Area, index: Size, ticket: ProofOnly<Ticket>) {
   proved require @is_sound() and @has_unstarted_at(area, index, ticket)
-  claim @is_sound() and identical(@history, old @history) and @keeps_busy_workers(old self, -1)
+  claim @is_sound() and identical(@history, old @history) and @keeps_busy_workers(old self)
   claim every job: JobId {
     @is_unstarted(job) == ((old self).is_unstarted(job) and job.ticket != ticket)
   }
@@ -298,7 +298,7 @@ inline fn Core.discard(edit self, area: Area, index: Size, ticket: ProofOnly<Tic
   proof backlog.ignores_other_slots(@backlog, before, @matching)
   prove @are_unstarted_sound()
   prove @are_workers_sound()
-  prove @keeps_busy_workers(old self, -1)
+  prove @keeps_busy_workers(old self)
   proof started_stay_sound(old self, self)
 }
 
@@ -306,7 +306,7 @@ fn Core.set_reservation_limit(edit self, limit: ReservationLimit) {
   proved require @is_sound()
   claim @is_sound()
     and @keeps_jobs(Core { ..old self, reservation_limit: limit })
-    and @keeps_busy_workers(old self, -1)
+    and @keeps_busy_workers(old self)
   claim if (old @matching).are_entitled_possible() { @keeps_limit() }
 
   @reservation_limit = limit
@@ -317,7 +317,7 @@ fn Core.set_reservation_limit(edit self, limit: ReservationLimit) {
 // its workers or its entitlement since the jobs were last settled.
 inline fn Core.update_reservations(edit self, unsettled: Ticket? = none) {
   proved require @is_sound()
-  claim @is_sound() and @keeps_jobs(old self) and @keeps_busy_workers(old self, -1)
+  claim @is_sound() and @keeps_jobs(old self) and @keeps_busy_workers(old self)
   claim if (old @matching).are_entitled_possible() { @keeps_limit() }
   claim @workers == old @workers and @vacant_workers == old @vacant_workers
 
@@ -330,7 +330,7 @@ inline fn Core.update_reservations(edit self, unsettled: Ticket? = none) {
 // nothing for any job that's older.
 fn Core.settle(edit self, after: Ticket) {
   proved require @is_sound()
-  claim @is_sound() and @keeps_jobs(old self) and @keeps_busy_workers(old self, -1)
+  claim @is_sound() and @keeps_jobs(old self) and @keeps_busy_workers(old self)
   claim if (old @matching).are_entitled_possible() { @keeps_limit() }
   claim @workers == old @workers and @vacant_workers == old @vacant_workers
 
@@ -338,7 +338,7 @@ fn Core.settle(edit self, after: Ticket) {
   spec before = self
   proof after_reshuffle(old self, self)
   @matching.spare_rare_workers()
-  proof backlog.after_placing(@backlog, before.matching, @matching, -1, -1)
+  proof backlog.after_moving(@backlog, before.matching, @matching)
   proof after_reshuffle(before, self)
 }
 
@@ -447,7 +447,7 @@ inline fn Core.finish(edit self, worker: WorkerId) -> Ending? fails WorkerError 
   claim succeeds == (old self).has_begun(worker)
   claim if fails { identical(self, old self) }
   claim if succeeds {
-    @keeps_busy_workers(old self, worker.slot)
+    @keeps_busy_workers_but(old self, worker.slot)
       and not @is_busy(worker.slot)
       and @has_reported((old self).job_on(worker), result)
   }
@@ -463,7 +463,7 @@ inline fn Core.end_task(edit self, slot: Size, has_failed: Bool = false) -> Endi
   proved require @is_sound() and @is_busy(slot)
   claim @is_sound()
     and @keeps_jobs(old self)
-    and @keeps_busy_workers(old self, slot)
+    and @keeps_busy_workers_but(old self, slot)
     and not @is_busy(slot)
   claim (@workers[slot].state is :gone) == (old @workers)[slot].has_withdrawn
   claim every other, record in @workers {
@@ -482,7 +482,7 @@ inline fn Core.leave_job(edit self, slot: Size, has_failed: Bool) -> Ending? {
   proved require @is_sound() and @is_busy(slot)
   claim @is_sound()
     and @keeps_jobs(old self)
-    and @keeps_busy_workers(old self, slot)
+    and @keeps_busy_workers_but(old self, slot)
     and @can_relieve(slot)
   claim @workers[slot].has_withdrawn == (old @workers)[slot].has_withdrawn
   claim @has_reported(id_of_job((old self).part_on(slot)), result)
@@ -500,7 +500,7 @@ inline fn Core.leave_job(edit self, slot: Size, has_failed: Bool) -> Ending? {
 
   prove @are_unstarted_sound()
   prove @are_workers_sound()
-  prove @keeps_busy_workers(old self, slot)
+  prove @keeps_busy_workers_but(old self, slot)
   prove every each: Size {
     if @is_busy(each) { (old self).is_task_sound(each) and @is_task_sound(each) }
   }
@@ -527,7 +527,7 @@ inline fn Core.relieve(edit self, slot: Size) {
   proved require @is_sound() and @can_relieve(slot)
   claim @is_sound()
     and @keeps_jobs(old self)
-    and @keeps_busy_workers(old self, -1)
+    and @keeps_busy_workers(old self)
     and @id_of(slot) == (old self).id_of(slot)
   claim @workers[slot].state == if (old @workers)[slot].has_withdrawn { :gone } else { :idle }
   claim if (old self).keeps_limit() { @keeps_limit() }

@@ -94,7 +94,7 @@ pub inline fn Backlog.add(edit self, edit matching: Matching, job: Job) {
   proved require @is_sound_but(matching, job.slots[0]) and matching.lacks(job)
   claim @is_sound(matching) and matching.has_same_spots(old matching) and @has(job)
 
-  proof waiting_is_not_held(self, matching, job.slots[0])
+  proof others_are_not_held(self, matching, job.slots[0])
   @file(edit matching.places, matching.board.roster, job)
   proof stays_sound(old matching, matching)
 }
@@ -145,7 +145,7 @@ pub inline fn Backlog.remove(edit self, edit matching: Matching, area: Area, ind
   claim result == (old self).job_at(area, index) and matching.lacks(result)
   claim @is_sound_but(matching, result.slots[0]) and matching.has_same_spots(old matching)
 
-  proof waiting_is_not_held(self, matching, -1)
+  proof waiting_is_not_held(self, matching)
   job = @job(area, index)
   if area is :among_singles {
     @remove_single(edit matching.places, matching.board.roster, index)
@@ -256,7 +256,7 @@ inline fn Backlog.ease_strain(edit self, edit matching: Matching) {
   claim identical(@singles, old @singles)
 
   if @strain <= strain_of_lining_up_a_block * (@pairs.end() - @pairs.start) { return }
-  proof waiting_is_not_held(self, matching, -1)
+  proof waiting_is_not_held(self, matching)
   @line_up_pairs(edit matching.places, matching.board.roster)
   @strand_impossible(edit matching.places, matching.board.roster)
   proof stays_sound(old matching, matching)
@@ -348,7 +348,7 @@ pub inline fn Backlog.discard(edit self, edit matching: Matching, area: Area, in
 
   claim matching.entitles_no_more(old matching)
 
-  proof waiting_is_not_held(self, matching, -1)
+  proof waiting_is_not_held(self, matching)
   job = if area is :on_worker {
     matching.release(index)
   } else if area is :entitled {
@@ -375,7 +375,7 @@ pub inline fn Backlog.start(self, edit matching: Matching, worker: Size, partner
       == ((old matching.board.idle).contains(other) and other != worker and other != partner)
   }
 
-  proof waiting_is_not_held(self, matching, -1)
+  proof waiting_is_not_held(self, matching)
   matching.start(worker, partner)
 }
 
@@ -406,7 +406,7 @@ pub fn Backlog.retire(edit self, edit matching: Matching, worker: Size) -> Ticke
 
   @singles.bequeath_bookmark(worker, matching.board.roster.features[worker])
   @pairs.bequeath_bookmark(worker, matching.board.roster.features[worker])
-  proof waiting_is_not_held(self, matching, -1)
+  proof waiting_is_not_held(self, matching)
   unassigned = if matching.board.has_part_for(worker) { matching.release(worker) } else { none }
   matching.retire(worker)
   job = try unassigned
@@ -420,7 +420,7 @@ pub fn Backlog.welcome(edit self, edit matching: Matching, worker: Size) {
   proved require @is_sound(matching)
   claim @is_sound(matching) and matching.has_same_spots(old matching)
 
-  proof waiting_is_not_held(self, matching, -1)
+  proof waiting_is_not_held(self, matching)
   @open.widen(matching.board.roster.holders.width)
   @crowds.welcome(worker)
   @possible_from = 0
@@ -483,7 +483,7 @@ pub fn Backlog.offer(edit self, edit matching: Matching, worker: Size, limit: Re
 
   spec before = matching
   matching.spare_rarer_than(worker)
-  proof after_placing(self, before, matching, -1, -1)
+  proof after_moving(self, before, matching)
 }
 
 // Gives a waiting job to a free worker, or if none is named, moves it along the planned path.
@@ -576,7 +576,7 @@ fn Backlog.take_back_bumped(edit self, edit matching: Matching) -> Ticket? {
 
   var oldest: Ticket? = none
   loop {
-    proof waiting_is_not_held(self, matching, -1)
+    proof waiting_is_not_held(self, matching)
     job = matching.next_bumped() else return oldest
     @add(edit matching, job)
     if job.is_pair() { oldest = older_of(oldest, job.ticket) }
@@ -753,7 +753,7 @@ inline fn Backlog.remove_placed(
 
   pair = @pairs.job(index)
   proof same_jobs(before, was, self, was)
-  proof waiting_is_not_held(self, was, -1)
+  proof waiting_is_not_held(self, was)
   proof holds_whole_jobs(matching)
   prove @has(pair) and matching.has_same_spots(was)
   prove every job: Job {
@@ -895,7 +895,7 @@ fn Backlog.try_pair(edit self, edit matching: Matching, position: Size, lane: Si
   @tries += 1
   is_usual = @tries <= most_usual_tries
   job = @pairs.block(position).job(lane, 2)
-  proof waiting_is_not_held(old self, matching, -1)
+  proof waiting_is_not_held(old self, matching)
   prove @pairs.has(job) and job.is_pair() and matching.lacks(job)
   choosy = @pairs.block(position).choosy_role(lane)
   matching.dead_ends.rule_out(job.ticket, edit @open)

@@ -129,7 +129,7 @@ fn Backlog.take_back_entitled(edit self, edit matching: Matching, index: Size) -
     and matching.bumped == old matching.bumped
   claim matching.entitled == (old matching.entitled)[..index] + (old matching.entitled)[index + 1..]
 
-  proof waiting_is_not_held(self, matching, -1)
+  proof waiting_is_not_held(self, matching)
   pair = matching.release_entitled(index)
   @add(edit matching, pair)
   pair.ticket
@@ -176,7 +176,7 @@ fn Backlog.advance_oldest_entitled(
 
   Pick { ticket, index } = try @oldest_entitled_with_room(matching, after, rival)
   matching.try_entitled(index)
-  proof after_placing(self, old matching, matching, -1, -1)
+  proof after_moving(self, old matching, matching)
   ticket
 }
 

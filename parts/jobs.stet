@@ -76,6 +76,8 @@ pub type Places { codes: List<Int> = [], vacant: Worklist = Worklist.new() }
     if @vacant.contains(slot) { slot < @codes.size }
   }
 
+const no_spot = -1  // The code of a slot whose job hasn't been put anywhere.
+
 pub spec fn Places.is_claimed(self, slot: Int) -> Bool {
   0 <= slot < @codes.size and not @vacant.contains(slot)
 }
@@ -87,7 +89,7 @@ pub spec fn Places.has_same_slots(self, other: Places) -> Bool {
 pub spec data Spot { area: Area, index: Int }
 
 // Where a slot's job was last put.
-pub spec fn Places.spot(self, slot: Int) -> Spot? { spot_of(@codes.get(slot) else -1) }
+pub spec fn Places.spot(self, slot: Int) -> Spot? { spot_of(@codes.get(slot) else no_spot) }
 
 spec fn spot_of(code: Int) -> Spot? {
   opaque
@@ -153,7 +155,7 @@ pub inline fn Places.unset(edit self, slot: Size) {
   claim @spot(slot) is none
   claim every other: Int { other == slot or @spot(other) == (old self).spot(other) }
 
-  @codes[slot] = -1
+  @codes[slot] = no_spot
 }
 
 pub inline fn Places.set(edit self, slot: Size, area: Area, index: Size) {

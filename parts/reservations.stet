@@ -106,7 +106,7 @@ pub fn Matching.release_entitled(edit self, index: Size) -> Job {
 // does. Younger jobs lose their places if need be, and `next_bumped` has them.
 pub fn Matching.try_entitled(edit self, index: Size) {
   proved require @is_sound() and index < @entitled.size
-  claim @is_sound() and @has_gained(old self, -1, -1)
+  claim @is_sound() and @holds_same_jobs(old self)
   claim @entitles_no_more(old self)
 
   pair = @release_entitled(index)
@@ -117,7 +117,7 @@ pub fn Matching.try_entitled(edit self, index: Size) {
 
 fn Matching.reserve(edit self, part: Part) -> Bool {
   proved require @is_sound() and @can_seat_alone(part) and part.is_paired()
-  claim @is_sound() and @has_gained(old self, -1, -1)
+  claim @is_sound() and @holds_same_jobs(old self)
   claim result or @is_same_as(old self)
   claim @entitled == old @entitled
 

@@ -36,8 +36,12 @@ pub type Search {
   pub readonly visits: List<Visit> = [],
 }
 
-// A worker that the search has reached, and the earlier visit whose part could move to it, or -1.
+// A worker that the search has reached, and the earlier visit whose part could move to it.
 pub data Visit { worker: Size, from: Int }
+
+// The `from` of a worker that could do the new part itself, which comes just before the first
+// visit.
+const new_part = -1
 
 // A search with half of a pair in place, which is taken back if it fails. It finds nobody stuck,
 // since taking that back would forget every stuck worker. It skips the pair's dead ends instead.
@@ -73,15 +77,15 @@ inline fn explore(
   claim if result { visits.size > 0 } else { is_closed(board, needs, unseen, visits, visits.size) }
 
   visits.clear()
-  var from = -1, moving = needs
+  var from = new_part, moving = needs
   loop {
     invariant is_tree(board, needs, old unseen, visits)
     invariant every worker: Int {
       unseen.contains(worker) == ((old unseen).contains(worker) and not has_visited(visits, worker))
     }
 
-    invariant -1 <= from < visits.size and is_closed(board, needs, unseen, visits, from)
-    invariant if from < 0 {
+    invariant new_part <= from < visits.size and is_closed(board, needs, unseen, visits, from)
+    invariant if from == new_part {
       moving == needs
     } else {
       board.is_taken(visits[from].worker) and moving == board.parts[visits[from].worker].needs
@@ -302,8 +306,8 @@ inline fn Search.trace(
   path.clear()
   var at: Int = last
   spec var steps = List<Int>()
-  while at >= 0 {
-    invariant steps.size == path.size and -1 <= at <= last
+  while at > new_part {
+    invariant steps.size == path.size and new_part <= at <= last
     invariant every i, step in steps { at < step <= last and path[i] == @visits[step].worker }
     invariant every j in 0..steps.size {
       every i in 0..j { path[i] != path[j] }

@@ -159,7 +159,13 @@ spec fn Core.is_as_busy(self, before: Core, slot: Int) -> Bool {
     and @workers[slot].partner == before.workers[slot].partner
 }
 
-spec fn Core.keeps_busy_workers(self, before: Core, but: Int) -> Bool {
+// Says that no worker has become busy, or left its task, or got further with it.
+spec fn Core.keeps_busy_workers(self, before: Core) -> Bool {
+  every slot: Int { @is_as_busy(before, slot) }
+}
+
+// Says the same of all but the worker in one slot.
+spec fn Core.keeps_busy_workers_but(self, before: Core, but: Int) -> Bool {
   every slot: Int { slot == but or @is_as_busy(before, slot) }
 }
 
@@ -193,7 +199,7 @@ spec fn Core.has_started(self, before: Core, job: JobId) -> Bool {
 
 proof fn started_stay_sound(before: Core, now: Core) {
   require before.are_started_sound()
-    and now.keeps_busy_workers(before, -1)
+    and now.keeps_busy_workers(before)
     and now.history.has_jobs_of(before.history)
   require every worker, part in before.matching.board.parts {
     if before.is_busy(worker) {
@@ -221,7 +227,7 @@ proof fn after_reshuffle(before: Core, now: Core) {
     now.matching.places.is_claimed(slot) == before.matching.places.is_claimed(slot)
   }
 
-  claim now.is_sound() and now.keeps_busy_workers(before, -1)
+  claim now.is_sound() and now.keeps_busy_workers(before)
 
   prove now.are_unstarted_sound()
   prove now.are_workers_sound()

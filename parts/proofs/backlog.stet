@@ -44,10 +44,10 @@ spec fn Backlog.has_filed(self, places: Places, before: Backlog, were: Places) -
 }
 
 // Says that each unstarted job is either here or in the matching, just as it was submitted.
-pub spec fn Backlog.is_sound(self, matching: Matching) -> Bool { @is_sound_but(matching, -1) }
+pub spec fn Backlog.is_sound(self, matching: Matching) -> Bool { @is_sound_but(matching, none) }
 
 // Says the same, except that the job in one slot may be in the caller's hands.
-pub spec fn Backlog.is_sound_but(self, matching: Matching, slot: Int) -> Bool {
+pub spec fn Backlog.is_sound_but(self, matching: Matching, slot: Int?) -> Bool {
   matching.is_sound()
     and @is_filed(matching.places)
     and (every job: Job {
@@ -134,8 +134,18 @@ pub proof fn stays_filed(backlog: Backlog, were: Places, places: Places) {
   claim backlog.is_filed(places)
 }
 
-pub proof fn waiting_is_not_held(backlog: Backlog, matching: Matching, slot: Int) {
-  require backlog.is_sound_but(matching, slot)
+pub proof fn waiting_is_not_held(backlog: Backlog, matching: Matching) {
+  require backlog.is_sound(matching)
+  claim every job: Job {
+    if backlog.has(job) { matching.lacks(job) }
+  }
+
+  others_are_not_held(backlog, matching, none)
+}
+
+// The same holds while the job in one slot is in the caller's hands.
+proof fn others_are_not_held(backlog: Backlog, matching: Matching, in_hand: Int?) {
+  require backlog.is_sound_but(matching, in_hand)
   claim every job: Job {
     if backlog.has(job) { matching.lacks(job) }
   }
@@ -190,6 +200,17 @@ proof fn same_jobs(before: Backlog, was: Matching, backlog: Backlog, matching: M
   claim backlog.is_sound(matching) and every job: Job { backlog.has(job) == before.has(job) }
 }
 
+// The matching has moved or bumped its own jobs, and taken in no other.
+pub proof fn after_moving(backlog: Backlog, before: Matching, matching: Matching) {
+  require backlog.is_sound(before) and matching.is_sound() and matching.holds_same_jobs(before)
+  claim backlog.is_sound(matching) and matching.spares_started(before)
+
+  waiting_is_not_held(backlog, before)
+  holds_whole_jobs(matching)
+  stays_filed(backlog, before.places, matching.places)
+}
+
+// The matching has also taken in the job that was in the caller's hands, which has these slots.
 pub proof fn after_placing(
   backlog: Backlog,
   before: Matching,
@@ -202,7 +223,7 @@ pub proof fn after_placing(
   require mate == slot or (mate > slot and matching.ledger.parts.get(slot)?.mate == mate)
   claim backlog.is_sound(matching) and matching.spares_started(before)
 
-  waiting_is_not_held(backlog, before, slot)
+  others_are_not_held(backlog, before, slot)
   holds_whole_jobs(matching)
   stays_filed(backlog, before.places, matching.places)
 }

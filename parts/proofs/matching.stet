@@ -128,13 +128,19 @@ pub spec fn Matching.lacks(self, job: Job) -> Bool {
   @ledger.has(job) and not @holds(job.slots[0]) and not @holds(job.slots[1])
 }
 
-// Says that the jobs here are the same as before, and that only they and idle workers are changed.
+// Says that the jobs here have at most been moved. None has been bumped, or has changed
+// entitlement.
 pub spec fn Matching.is_reshuffle_of(self, before: Matching) -> Bool {
-  @has_gained(before, -1, -1) and @bumped == before.bumped and @entitled == before.entitled
+  @holds_same_jobs(before) and @bumped == before.bumped and @entitled == before.entitled
 }
 
-// Says the same, except that the parts in two slots have been added.
-pub spec fn Matching.has_gained(self, before: Matching, a: Int, b: Int) -> Bool {
+// Says that the jobs here are the same as before, and that only they and idle workers are changed.
+pub spec fn Matching.holds_same_jobs(self, before: Matching) -> Bool {
+  @has_gained(before, none, none)
+}
+
+// Says the same, except that the parts in up to two slots have been added.
+pub spec fn Matching.has_gained(self, before: Matching, a: Int?, b: Int?) -> Bool {
   identical(@ledger, before.ledger)
     and @places.has_same_slots(before.places)
     and @board.is_reshuffle_of(before.board)

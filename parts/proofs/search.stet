@@ -102,9 +102,9 @@ spec fn is_tree(board: Board, needs: Needs, among: Bits, visits: [Visit]) -> Boo
   every at, visit in visits {
     among.contains(visit.worker)
       and board.idle.contains(visit.worker)
-      and -1 <= visit.from < at
+      and new_part <= visit.from < at
       and (every earlier in 0..at { visits[earlier].worker != visit.worker })
-      and if visit.from < 0 {
+      and if visit.from == new_part {
         board.fits(visit.worker, needs)
       } else {
         can_move(board, visits[visit.from].worker, visit.worker)
@@ -114,7 +114,8 @@ spec fn is_tree(board: Board, needs: Needs, among: Bits, visits: [Visit]) -> Boo
 
 // Says that neither the new part nor those of the first visits could go to a worker of `unseen`.
 spec fn is_closed(board: Board, needs: Needs, unseen: Bits, visits: [Visit], end: Int) -> Bool {
-  (end < 0 or every worker: Int { not (unseen.contains(worker) and board.fits(worker, needs)) })
+  (end <= new_part
+      or every worker: Int { not (unseen.contains(worker) and board.fits(worker, needs)) })
     and every at, visit in visits {
       at >= end
         or (board.is_taken(visit.worker) and every worker: Int {
