@@ -206,10 +206,10 @@ inline fn Core.claim_slot(edit self) -> Size {
   proved require @is_sound()
   claim @is_sound()
     and @keeps_jobs(old self)
-    and @is_spare(result)
-    and not (old self).is_spare(result)
+    and @is_blank_slot(result)
+    and not (old self).is_blank_slot(result)
   claim every slot: Size {
-    if (old self).is_spare(slot) { @is_spare(slot) }
+    if (old self).is_blank_slot(slot) { @is_blank_slot(slot) }
   }
 
   slot = @matching.places.claim_slot()
@@ -219,7 +219,7 @@ inline fn Core.claim_slot(edit self) -> Size {
 }
 
 inline fn Core.pack(edit self, take features: Features, slot: Size) -> Needs {
-  proved require @is_sound() and @is_spare(slot)
+  proved require @is_sound() and @is_blank_slot(slot)
   claim @is_sound() and @keeps_jobs(old self) and result.stands_for(@spilled(), slot, features)
   claim holders.keeps_other_slots(@spilled(), (old self).spilled(), slot)
   claim if (old self).keeps_limit() { @keeps_limit() }
@@ -231,7 +231,7 @@ inline fn Core.pack(edit self, take features: Features, slot: Size) -> Needs {
 
 inline fn Core.admit(edit self, job: Job, request: ProofOnly<Request>) {
   spec id = JobId { slot: job.slots[0], ticket: job.ticket }
-  proved require @is_sound() and @is_spare(job.slots[0]) and @is_spare(job.slots[1])
+  proved require @is_sound() and @is_blank_slot(job.slots[0]) and @is_blank_slot(job.slots[1])
   proved require job.ticket > @last_ticket
     and job.slots[0] <= job.slots[1]
     and (job.has_span(1) or job.has_span(2))

@@ -459,7 +459,9 @@ fn Backlog.rescue(edit self, edit places: Places, roster: Roster, worker: Size) 
 pub fn Backlog.offer(edit self, edit matching: Matching, worker: Size, limit: ReservationLimit) {
   proved require @is_sound(matching) and matching.bumped.is_empty()
   proved require matching.board.is_free(worker)
-  claim @is_sound(matching) and matching.bumped.is_empty() and matching.spares_started(old matching)
+  claim @is_sound(matching)
+    and matching.bumped.is_empty()
+    and matching.leaves_started_alone(old matching)
   claim if (old matching).keeps_limit(limit) { matching.keeps_limit(limit) }
 
   is_direct = matching.board.taken_count == 0
@@ -482,7 +484,7 @@ pub fn Backlog.offer(edit self, edit matching: Matching, worker: Size, limit: Re
   }
 
   spec before = matching
-  matching.spare_rarer_than(worker)
+  matching.end_offer(worker)
   proof after_moving(self, before, matching)
 }
 
@@ -496,7 +498,7 @@ inline fn Backlog.place_single(edit self, edit matching: Matching, index: Size, 
       matching.has_planned(job.needs[0])
     }
 
-  claim @is_sound(matching) and matching.spares_started(old matching)
+  claim @is_sound(matching) and matching.leaves_started_alone(old matching)
   claim if worker is not none or (old matching).has_planned_no_bump() {
     matching.bumped == old matching.bumped
   }
@@ -518,7 +520,7 @@ inline fn Backlog.advance_oldest_pair(
   rival: Pick?,
 ) -> Ticket? {
   proved require @is_sound(matching)
-  claim @is_sound(matching) and matching.spares_started(old matching)
+  claim @is_sound(matching) and matching.leaves_started_alone(old matching)
   claim if result is none {
     identical(@singles, old @singles)
       and matching.board.is_same_as(old matching.board)
@@ -541,14 +543,16 @@ inline fn Backlog.advance_oldest_pair(
 // An entitled pair that doesn't fit reserves a worker if it can.
 pub fn Backlog.settle(edit self, edit matching: Matching, after: Ticket, limit: ReservationLimit) {
   proved require @is_sound(matching) and matching.bumped.is_empty()
-  claim @is_sound(matching) and matching.bumped.is_empty() and matching.spares_started(old matching)
+  claim @is_sound(matching)
+    and matching.bumped.is_empty()
+    and matching.leaves_started_alone(old matching)
   claim if (old matching).are_entitled_possible() { matching.keeps_limit(limit) }
 
   var done = after
   loop {
     invariant @is_sound(matching)
       and matching.bumped.is_empty()
-      and matching.spares_started(old matching)
+      and matching.leaves_started_alone(old matching)
     invariant if (old matching).are_entitled_possible() { matching.are_entitled_possible() }
 
     _ = @update_entitled(edit matching, limit)  // This only affects pairs that are still to come.
@@ -571,7 +575,9 @@ pub fn Backlog.settle(edit self, edit matching: Matching, after: Ticket, limit: 
 // Returns the ticket of the oldest pair among the bumped jobs.
 fn Backlog.take_back_bumped(edit self, edit matching: Matching) -> Ticket? {
   proved require @is_sound(matching)
-  claim @is_sound(matching) and matching.bumped.is_empty() and matching.spares_started(old matching)
+  claim @is_sound(matching)
+    and matching.bumped.is_empty()
+    and matching.leaves_started_alone(old matching)
   claim matching.entitled == old matching.entitled
 
   var oldest: Ticket? = none
@@ -716,7 +722,7 @@ fn Backlog.place_oldest_pair(
   rival: Pick?,
 ) -> Ticket? {
   proved require @is_sound(matching)
-  claim @is_sound(matching) and matching.spares_started(old matching)
+  claim @is_sound(matching) and matching.leaves_started_alone(old matching)
   claim if result is none {
     identical(@singles, old @singles)
       and matching.board.is_same_as(old matching.board)
@@ -749,7 +755,7 @@ inline fn Backlog.remove_placed(
   proved require before.is_sound(was)
     and @has_placed(matching, index, before, was)
     and identical(matching.ledger, was.ledger)
-  claim @is_sound(matching) and matching.spares_started(was)
+  claim @is_sound(matching) and matching.leaves_started_alone(was)
 
   pair = @pairs.job(index)
   proof same_jobs(before, was, self, was)

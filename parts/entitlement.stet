@@ -15,7 +15,7 @@ pub inline fn Backlog.update_entitled(
 ) -> Ticket? {
   proved require @is_sound(matching)
   claim @is_sound(matching)
-    and matching.spares_started(old matching)
+    and matching.leaves_started_alone(old matching)
     and matching.bumped == old matching.bumped
   claim if (old matching).are_entitled_possible() { matching.keeps_limit(limit) }
 
@@ -30,7 +30,7 @@ fn Backlog.exchange_entitled(
 ) -> Ticket? {
   proved require @is_sound(matching)
   claim @is_sound(matching)
-    and matching.spares_started(old matching)
+    and matching.leaves_started_alone(old matching)
     and matching.bumped == old matching.bumped
   claim if (old matching).are_entitled_possible() { matching.keeps_limit(limit) }
 
@@ -50,7 +50,7 @@ fn Backlog.exchange_entitled(
 fn Backlog.entitle_next(edit self, edit matching: Matching, limit: ReservationLimit) -> Ticket? {
   proved require @is_sound(matching)
   claim @is_sound(matching)
-    and matching.spares_started(old matching)
+    and matching.leaves_started_alone(old matching)
     and matching.bumped == old matching.bumped
   claim if (old matching).are_entitled_possible() { matching.are_entitled_possible() }
   claim if result is none { matching.entitled == old matching.entitled }
@@ -125,7 +125,7 @@ fn Backlog.oldest_possible(edit self, roster: Roster, end: Ticket) -> Size? {
 fn Backlog.take_back_entitled(edit self, edit matching: Matching, index: Size) -> Ticket {
   proved require @is_sound(matching) and index < matching.entitled.size
   claim @is_sound(matching)
-    and matching.spares_started(old matching)
+    and matching.leaves_started_alone(old matching)
     and matching.bumped == old matching.bumped
   claim matching.entitled == (old matching.entitled)[..index] + (old matching.entitled)[index + 1..]
 
@@ -139,7 +139,7 @@ fn Backlog.take_back_entitled(edit self, edit matching: Matching, index: Size) -
 pub fn Backlog.take_back_impossible(edit self, edit matching: Matching) -> Ticket? {
   proved require @is_sound(matching)
   claim @is_sound(matching)
-    and matching.spares_started(old matching)
+    and matching.leaves_started_alone(old matching)
     and matching.bumped == old matching.bumped
   claim matching.are_entitled_possible() and matching.entitled.size <= old matching.entitled.size
 
@@ -150,7 +150,7 @@ pub fn Backlog.take_back_impossible(edit self, edit matching: Matching) -> Ticke
     }
 
     invariant @is_sound(matching)
-      and matching.spares_started(old matching)
+      and matching.leaves_started_alone(old matching)
       and matching.bumped == old matching.bumped
 
     if not matching.board.roster.can_run(matching.entitled[index]) {
@@ -170,7 +170,7 @@ fn Backlog.advance_oldest_entitled(
   rival: Pick?,
 ) -> Ticket? {
   proved require @is_sound(matching)
-  claim @is_sound(matching) and matching.spares_started(old matching)
+  claim @is_sound(matching) and matching.leaves_started_alone(old matching)
   claim if result is none { identical(matching, old matching) }
   claim matching.entitles_no_more(old matching)
 

@@ -6,7 +6,7 @@ import ../features { Features }
 import ./bits { Bits, Lane, bit, narrow, take_lowest, vector, zeros }
 
 // What one role of a job needs, in one word. Up to four features below 128 are kept as four bytes,
-// so that a test is four loads and no branch. Each byte names a row, and the spare ones name a row
+// so that a test is four loads and no branch. Each byte names a row, and unused ones name a row
 // that has everybody. Any other set is *spilled* to a list, and its code is negative.
 pub type Needs { code: Int }
   claim @code < 0

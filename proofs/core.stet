@@ -134,7 +134,7 @@ spec fn Core.is_task_sound(self, slot: Size) -> Bool {
 }
 
 // Says that a slot has been claimed, but that no job has it yet.
-spec fn Core.is_spare(self, slot: Size) -> Bool {
+spec fn Core.is_blank_slot(self, slot: Size) -> Bool {
   @matching.places.is_claimed(slot)
     and @matching.places.spot(slot) is none
     and not @matching.ledger.parts.has(slot)
@@ -221,7 +221,7 @@ proof fn after_reshuffle(before: Core, now: Core) {
     and now.backlog.is_sound(now.matching)
     and now.matching.bumped.is_empty()
   require identical(now, Core { ..before, matching: now.matching, backlog: now.backlog })
-  require now.matching.spares_started(before.matching)
+  require now.matching.leaves_started_alone(before.matching)
     and identical(now.matching.ledger, before.matching.ledger)
   require every slot: Size {
     now.matching.places.is_claimed(slot) == before.matching.places.is_claimed(slot)

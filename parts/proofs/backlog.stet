@@ -203,7 +203,7 @@ proof fn same_jobs(before: Backlog, was: Matching, backlog: Backlog, matching: M
 // The matching has moved or bumped its own jobs, and taken in no other.
 pub proof fn after_moving(backlog: Backlog, before: Matching, matching: Matching) {
   require backlog.is_sound(before) and matching.is_sound() and matching.holds_same_jobs(before)
-  claim backlog.is_sound(matching) and matching.spares_started(before)
+  claim backlog.is_sound(matching) and matching.leaves_started_alone(before)
 
   waiting_is_not_held(backlog, before)
   holds_whole_jobs(matching)
@@ -221,7 +221,7 @@ pub proof fn after_placing(
   require backlog.is_sound_but(before, slot) and matching.is_sound()
   require matching.has_gained(before, slot, mate) and identical(matching.ledger, before.ledger)
   require mate == slot or (mate > slot and matching.ledger.parts.get(slot)?.mate == mate)
-  claim backlog.is_sound(matching) and matching.spares_started(before)
+  claim backlog.is_sound(matching) and matching.leaves_started_alone(before)
 
   others_are_not_held(backlog, before, slot)
   holds_whole_jobs(matching)

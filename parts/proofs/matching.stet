@@ -167,7 +167,7 @@ pub spec fn Matching.has_planned_no_bump(self) -> Bool {
 }
 
 // Says that nothing has changed that has to do with a job that has started.
-pub spec fn Matching.spares_started(self, before: Matching) -> Bool {
+pub spec fn Matching.leaves_started_alone(self, before: Matching) -> Bool {
   identical(@ledger, before.ledger)
     and @board.is_reshuffle_of(before.board)
     and @has_same_spots(before)
