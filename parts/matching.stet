@@ -422,7 +422,10 @@ fn Matching.find_room(
   chosen: Size? = none,
   is_trial: Bool = false,
 ) -> Room {
-  require if chosen is some(worker) { @board.idle.has(worker) and @board.parts[worker].ticket == 0 }
+  require if chosen is some(worker) {
+    @board.idle.has(worker) and @board.parts[worker].ticket == 0 and @board.can_run(worker, needs)
+  }
+
   proved require @search.is_sound(@board) and ticket > 0
   claim @search.is_sound(@board) and @board.is_same_as(old @board)
   claim if result is :found {
@@ -431,8 +434,14 @@ fn Matching.find_room(
     is_trial or has_no_room(@board, needs)
   }
 
+  if chosen is some(worker) {
+    @planned.clear()
+    @planned.push(worker)
+    return :found
+  }
+
   if @board.free_count > 0 {
-    only = chosen else @board.only_free()
+    only = @board.only_free()
     trial: Trial? = if is_trial { Trial { dead_ends: @dead_ends, ticket } } else { none }
     if @search.find_free(edit @board, needs, only, edit @planned, trial) { return :found }
     proof if not is_trial { search.crowd_has_no_room(@board, needs, @search.usable) }

@@ -119,8 +119,7 @@ inline fn part_to_move(board: Board, visit: Visit) -> Part {
   part
 }
 
-// Looks for the shortest path to a free worker. Pass `only` if no other free one can be in reach,
-// or if it meets the needs itself.
+// Looks for the shortest path to a free worker. Pass `only` if no other free one can be in reach.
 pub fn Search.find_free(
   edit self,
   edit board: Board,
@@ -162,8 +161,7 @@ pub fn Search.find_free(
   true
 }
 
-// Looks for a path to a part that passes a test. If there's none, the visited workers are stuck,
-// unless this is a trial.
+// Looks for a path to a part that passes a test.
 inline fn Search.reach(
   edit self,
   board: Board,
@@ -182,12 +180,31 @@ inline fn Search.reach(
     trial is not none or is_crowd(board, needs, @usable)
   }
 
-  if trial is some(Trial { dead_ends, ticket }) {
-    @unseen.copy_from(@usable)
-    dead_ends.rule_out(ticket, edit @unseen)
-    if not explore(board, needs, edit @unseen, edit @visits, is_goal) { return false }
+  is_found = match trial {
+    none => @explore_or_mark_stuck(board, needs, is_goal)
+    some(tried) => @explore_past_dead_ends(board, needs, tried, is_goal)
+  }
+
+  if is_found {
     @trace(board, proof_only(needs), @visits.size - 1, edit path)
-    return true
+  }
+
+  is_found
+}
+
+// Explores the usable workers. If no part passes the test, the visited ones are stuck from now on.
+inline fn Search.explore_or_mark_stuck(
+  edit self,
+  board: Board,
+  needs: Needs,
+  is_goal: fn(Part) -> Bool,
+) -> Bool {
+  proved require @is_sound(board)
+  claim @is_sound(board) and is_tree(board, needs, board.idle, @visits)
+  claim if result {
+    @visits.size > 0 and is_goal(board.parts[@visits[@visits.size - 1].worker])
+  } else {
+    is_crowd(board, needs, @usable)
   }
 
   if not explore(board, needs, edit @usable, edit @visits, is_goal) {
@@ -204,8 +221,26 @@ inline fn Search.reach(
     @usable.add(visit.worker)
   }
 
-  @trace(board, proof_only(needs), @visits.size - 1, edit path)
   true
+}
+
+// Explores the usable workers that aren't dead ends for a trial, and leaves them all usable.
+inline fn Search.explore_past_dead_ends(
+  edit self,
+  board: Board,
+  needs: Needs,
+  trial: Trial,
+  is_goal: fn(Part) -> Bool,
+) -> Bool {
+  proved require @is_sound(board)
+  claim @is_sound(board) and is_tree(board, needs, board.idle, @visits)
+  claim if result {
+    @visits.size > 0 and is_goal(board.parts[@visits[@visits.size - 1].worker])
+  }
+
+  @unseen.copy_from(@usable)
+  trial.dead_ends.rule_out(trial.ticket, edit @unseen)
+  explore(board, needs, edit @unseen, edit @visits, is_goal)
 }
 
 inline fn Search.list_rescuers(edit self, board: Board) {
