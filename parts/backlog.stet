@@ -524,7 +524,7 @@ inline fn Backlog.advance_oldest_pair(
   claim if result is none {
     identical(@singles, old @singles)
       and matching.board.is_same_as(old matching.board)
-      and matching.planned == old matching.planned
+      and matching.paths.planned == old matching.paths.planned
       and matching.bumped == old matching.bumped
   }
 
@@ -726,7 +726,7 @@ fn Backlog.place_oldest_pair(
   claim if result is none {
     identical(@singles, old @singles)
       and matching.board.is_same_as(old matching.board)
-      and matching.planned == old matching.planned
+      and matching.paths.planned == old matching.paths.planned
       and identical(@singles, old @singles)
       and matching.bumped == old matching.bumped
   }
@@ -789,7 +789,7 @@ inline fn Backlog.seat_oldest_pair(
   rival: Pick?,
 ) -> Pick? {
   proved require @is_sound(matching)
-  claim matching.planned == old matching.planned and identical(@singles, old @singles)
+  claim matching.paths.planned == old matching.paths.planned and identical(@singles, old @singles)
   claim if result is some(placed) {
     @has_placed(matching, placed.index, old self, old matching)
   } else {
@@ -813,7 +813,7 @@ inline fn Backlog.seat_oldest_pair(
 
   while @pairs.begins_before(pass.position, before) {
     invariant @has_only_looked(matching, old self, old matching)
-      and matching.planned == old matching.planned
+      and matching.paths.planned == old matching.paths.planned
       and identical(@singles, old @singles)
 
     @strain += 1
@@ -821,7 +821,7 @@ inline fn Backlog.seat_oldest_pair(
     var lanes = @hopeful_pairs(matching.board.roster.holders, pass.position)
     while lanes != 0 {
       invariant @has_only_looked(matching, old self, old matching)
-        and matching.planned == old matching.planned
+        and matching.paths.planned == old matching.paths.planned
         and identical(@singles, old @singles)
       invariant @pairs.has_jobs_in(pass.position, lanes)
 
@@ -863,9 +863,9 @@ inline fn Backlog.hopeful_pairs(edit self, holders: Holders, position: Size) -> 
   @pairs.hopeful_pairs(holders, position, @open, edit @crowds) & first_lanes(suited, 2)
 }
 
-// Call this when a pair has been crowded out. The first role's path leaves the crowd by its gate.
+// Call this when a pair has been crowded out. The leader's path leaves the crowd by its gate.
 fn Backlog.note_crowd(edit self, matching: Matching, ticket: Ticket) {
-  (board, crowd, path) = (matching.board, matching.search.visits, matching.first_path)
+  (board, crowd, path) = (matching.board, matching.search.visits, matching.paths.leader)
   gate = path[path.partition_point(worker => crowd.any(visit => visit.worker == worker)) - 1]
   for Visit { worker, .. } in crowd {
     // A worker that's in two crowds would keep changing sides, but usually it has no room at all.
@@ -883,7 +883,7 @@ fn Backlog.try_pair(edit self, edit matching: Matching, position: Size, lane: Si
   proved require @is_sound(matching) and @pairs.job_in_lane(position, lane) is not none
   claim @has_same_jobs(old self)
     and matching.is_sound()
-    and matching.planned == old matching.planned
+    and matching.paths.planned == old matching.paths.planned
     and matching.entitled == old matching.entitled
   claim identical(@singles, old @singles)
   claim every each in 0..64 {

@@ -1,7 +1,7 @@
 // The tentative assignments: a matching between unstarted jobs and idle workers. A job that has
 // started has no idle workers, so nothing here can move it.
 
-part reservations, sparing, proofs/matching
+part pairing, reservations, sparing, proofs/matching
 
 import ../features { Features }
 import ./bits { Bits, Worklist }
@@ -36,19 +36,24 @@ pub type Matching {
   reshuffled: List<Size> = [],
 
   newly_taken: Worklist = Worklist.new(),
-  pub readonly planned: List<Size> = [],
-
-  // The paths for a pair's roles, in the order that they were placed.
-  pub readonly first_path: List<Size> = [],
-  second_path: List<Size> = [],
+  pub readonly paths: Paths = Paths {},
 }
 
-// What came of trying to place a pair. If it failed, each case says what younger pairs can't have.
-pub type Attempt =
-  | placed
-  | blocked(Role)  // This role has no room even by itself.
-  | crowded        // There's room for only one part among the workers that the search last visited.
-  | full           // There's room for only one part anywhere.
+// How a part is being placed. A pair's parts go one after the other, and either role may lead. The
+// follower's search is a Trial, since the leader's moves are taken back if it fails.
+type Placing = alone | leader | follower
+
+// The last path that was found for each. A method that edits the matching is given a Placing, since
+// passing it the path would copy that.
+pub data Paths { planned: List<Size> = [], leader: List<Size> = [], follower: List<Size> = [] }
+
+inline fn Paths.of(self, placing: Placing) -> edit List<Size> {
+  match placing {
+    :alone => @planned
+    :leader => @leader
+    :follower => @follower
+  }
+}
 
 type Room = found | not_in_reach | nowhere
 
@@ -218,13 +223,13 @@ pub fn Matching.plan(edit self, needs: Needs, ticket: Ticket) -> Bool {
   proved require @is_sound() and ticket > 0
   claim @is_sound() and @is_same_as(old self)
   claim if result {
-    makes_room(@board, needs, ticket, @planned)
+    makes_room(@board, needs, ticket, @paths.planned)
   } else {
     has_no_room(@board, needs)
   }
 
-  is_found = @find_room(needs, ticket) is :found
-  if not is_found { @note_dead_ends(needs, ticket, was_trial: false) }
+  is_found = @find_room(needs, ticket, :alone) is :found
+  if not is_found { @note_dead_ends(needs, ticket, :alone) }
   is_found
 }
 
@@ -234,7 +239,7 @@ pub inline fn Matching.plan_toward(edit self, needs: Needs, worker: Size) -> Boo
   claim @is_sound() and @is_same_as(old self)
   claim if result { @has_planned(needs) and @has_planned_no_bump() }
 
-  @search.find_free(edit @board, needs, worker, edit @planned)
+  @search.find_free(edit @board, needs, worker, edit @paths.planned)
 }
 
 pub fn Matching.carry_out(edit self, part: Part) {
@@ -244,8 +249,8 @@ pub fn Matching.carry_out(edit self, part: Part) {
   claim @entitled == old @entitled
 
   var in_hand = part
-  shift(edit @board, edit @search, @planned, edit in_hand)
-  @record_moves(:planned)
+  shift(edit @board, edit @search, @paths.planned, edit in_hand)
+  @record_moves(:alone)
   proof after_moves(old self, self, part, no_part, in_hand, no_part)
   if in_hand.ticket != 0 { @bump(in_hand, proof_only(no_part)) }
 }
@@ -269,31 +274,6 @@ inline fn shift(edit on: Board, edit stuck: Search, path: [Size], edit in_hand: 
   proof after_shift(on, old on, path, old in_hand)
 }
 
-// Undoes a `shift`. The proof is told what the parts were before that, and which one was given.
-fn unshift(
-  edit on: Board,
-  edit stuck: Search,
-  path: [Size],
-  edit in_hand: Part,
-  before: ProofOnly<List<Part>>,
-  given: ProofOnly<Part>,
-) {
-  proved require stuck.is_sound(on) and is_shifted(on.parts, before, path, given, path.size)
-  proved require every j in 0..path.size {
-    every i in 0..j { path[i] != path[j] }
-  }
-
-  proved require path.size > 0 and in_hand == before[path[path.size - 1]]
-  claim stuck.is_sound(on) and on.roster.has_same_staff(old on.roster) and on.parts == before
-
-  for at in reverse 0..path.size {
-    invariant is_shifted(on.parts, before, path, given, at)
-    invariant at == 0 or in_hand == before[path[at - 1]]
-
-    exchange(edit on, edit stuck, path[at], edit in_hand)
-  }
-}
-
 // Gives a part to a free worker.
 pub inline fn Matching.seat(edit self, worker: Size, part: Part) {
   proved require @is_sound() and @board.is_free(worker) and @board.fits(worker, part.needs)
@@ -305,122 +285,14 @@ pub inline fn Matching.seat(edit self, worker: Size, part: Part) {
   @record_move(worker)
 }
 
-// Finds workers for both parts of a pair, moving other jobs to make room, or else changes nothing.
-// Younger jobs lose their places if that's the only way, and `next_bumped` has them.
-pub fn Matching.place_pair(edit self, job: Job) -> Attempt {
-  proved require @is_sound() and @lacks(job) and job.is_pair()
-  claim @is_sound() and @planned == old @planned
-  claim if result is :placed {
-    @has_gained(old self, job.slots[0], job.slots[1])
-  } else {
-    @is_same_as(old self)
-  }
-
-  claim if every _, part in @ledger.parts { part.ticket <= job.ticket } { @bumped == old @bumped }
-  claim @entitled == old @entitled
-
-  free = @board.choose_free(job)
-  leader: Role = match free {
-    [some(_), _] => :first
-    [none, some(_)] => :second
-    [none, none] => @board.tie_winner(job)
-  }
-
-  var first = job.part(leader), second = job.part(leader.other())
-  attempt = @shift_pair(edit first, edit second, free)
-  if attempt is :blocked(role) {
-    @note_dead_ends(job.needs_of(role), job.ticket, was_trial: role != leader)
-  }
-
-  if attempt is not :placed { return attempt }
-  @record_moves(:first_path)
-  @record_moves(:second_path)
-  proof after_moves(old self, self, job.part(leader), job.part(leader.other()), first, second)
-  @bump_both(first, second)
-  :placed
-}
-
-// If this places the parts, it leaves in each variable what was pushed off the end of its path.
-inline fn Matching.shift_pair(
-  edit self,
-  edit first: Part,
-  edit second: Part,
-  free: [Size?; 2],
-) -> Attempt {
-  proved require @search.is_sound(@board) and all_fit(@board) and has_no_repeats(@board)
-  proved require first.ticket == second.ticket and first.ticket > 0 and first.slot != second.slot
-  proved require is_new_to(@board, first) and is_new_to(@board, second)
-  claim @search.is_sound(@board) and @planned == old @planned
-  claim if result is not :placed { @board.is_same_as(old @board) }
-  claim if result is :placed {
-    @board.is_reshuffle_of(old @board)
-      and all_fit(@board)
-      and has_no_repeats(@board)
-      and (every worker in @first_path { @board.is_taken(worker) })
-      and (every worker in @second_path { @board.is_taken(worker) })
-      and every worker, part in @board.parts {
-        @first_path.has(worker) or @second_path.has(worker) or part == (old @board.parts)[worker]
-      }
-  }
-
-  claim if result is :placed {
-    (first.ticket == 0 or (first.ticket > old first.ticket and is_on(old @board, first)))
-      and (second.ticket == 0
-        or (second.ticket > old first.ticket and is_on(old @board, second) and second != first))
-  }
-
-  claim if result is :placed {
-    every part: Part {
-      is_on(@board, part)
-        == (part == old first
-          or part == old second
-          or (is_on(old @board, part) and part != first and part != second))
-    }
-  }
-
-  swap(edit @planned, edit @first_path)
-  for_first = @find_room(first.needs, first.ticket, free[Int(first.role())])
-  swap(edit @planned, edit @first_path)
-  if for_first is not :found { return :blocked(first.role()) }
-
-  // If this were left to the second role, it would be undone and repeated for each pair that fails.
-  if first.ticket < @youngest { @find_youngest() }
-  prove every part: Part { is_on(@board, part) == is_on(old @board, part) }
-  shift(edit @board, edit @search, @first_path, edit first)
-
-  spec halfway = @board
-  (youngest, youngest_on) = (@youngest, @youngest_on)
-  swap(edit @planned, edit @second_path)
-  for_second = @find_room(second.needs, second.ticket, free[Int(second.role())], is_trial: true)
-  swap(edit @planned, edit @second_path)
-  if for_second is :found {
-    prove every part: Part { is_on(@board, part) == is_on(halfway, part) }
-    shift(edit @board, edit @search, @second_path, edit second)
-    return :placed
-  }
-
-  unshift(
-    edit @board,
-    edit @search,
-    @first_path,
-    edit first,
-    proof_only(old @board.parts),
-    proof_only(old first),
-  )
-  (@youngest, @youngest_on) = (youngest, youngest_on)
-  if for_second is :nowhere { return :full }
-  has_met_first = @search.visits.any(visit => visit.worker == @first_path[0])
-  if has_met_first { :crowded } else { :blocked(second.role()) }
-}
-
-// Sets `planned` to a path that ends at a free worker if possible, and otherwise at a younger part.
-// If a free worker that will do has been chosen, the path is just that one.
+// Looks for a path that ends at a free worker if possible, and otherwise at a younger part, and
+// leaves it in `paths`. If a free worker has been chosen for the part, the path is just that one.
 fn Matching.find_room(
   edit self,
   needs: Needs,
   ticket: Ticket,
+  placing: Placing,
   chosen: Size? = none,
-  is_trial: Bool = false,
 ) -> Room {
   require if chosen is some(worker) {
     @board.idle.has(worker) and @board.parts[worker].ticket == 0 and @board.can_run(worker, needs)
@@ -428,23 +300,33 @@ fn Matching.find_room(
 
   proved require @search.is_sound(@board) and ticket > 0
   claim @search.is_sound(@board) and @board.is_same_as(old @board)
+  claim every other: Placing {
+    other == placing or @paths.of(other) == (old @paths).of(other)
+  }
+
   claim if result is :found {
-    makes_room(@board, needs, ticket, @planned)
+    makes_room(@board, needs, ticket, @paths.of(placing))
   } else {
-    is_trial or has_no_room(@board, needs)
+    placing is :follower or has_no_room(@board, needs)
   }
 
   if chosen is some(worker) {
-    @planned.clear()
-    @planned.push(worker)
+    edit path = @paths.of(placing)
+    path.clear()
+    path.push(worker)
     return :found
   }
 
   if @board.free_count > 0 {
+    trial: Trial? = if placing is :follower {
+      Trial { dead_ends: @dead_ends, ticket }
+    } else {
+      none
+    }
+
     only = @board.only_free()
-    trial: Trial? = if is_trial { Trial { dead_ends: @dead_ends, ticket } } else { none }
-    if @search.find_free(edit @board, needs, only, edit @planned, trial) { return :found }
-    proof if not is_trial { search.crowd_has_no_room(@board, needs, @search.usable) }
+    if @search.find_free(edit @board, needs, only, edit @paths.of(placing), trial) { return :found }
+    proof if trial is none { search.crowd_has_no_room(@board, needs, @search.usable) }
   }
 
   proof no_free_no_room(@board, needs)
@@ -454,17 +336,18 @@ fn Matching.find_room(
   }
 
   [a, b] = @youngest_on
+  youngest: [Size; 2] = [min(a, b), max(a, b)]
   is_found =
-    @search.find_younger(@board, @dead_ends, needs, ticket, [min(a, b), max(a, b)], edit @planned)
+    @search.find_younger(@board, @dead_ends, needs, ticket, youngest, edit @paths.of(placing))
   if is_found { :found } else { :not_in_reach }
 }
 
 // Call this when some needs have found no room. If there was no younger job to look for, and the
 // workers are known to be stuck, then the next search is quick as it is. So that's only added to
 // other dead ends, which show that little is changing.
-inline fn Matching.note_dead_ends(edit self, needs: Needs, ticket: Ticket, was_trial: Bool) {
+inline fn Matching.note_dead_ends(edit self, needs: Needs, ticket: Ticket, placing: Placing) {
   if @board.taken_count < fewest_worth_noting { return }
-  is_known = ticket >= @youngest and (not was_trial or @search.visits.is_empty())
+  is_known = ticket >= @youngest and (placing is not :follower or @search.visits.is_empty())
   if is_known and @dead_ends.is_empty() { return }
   @search.find_dead_ends(@board, edit @dead_ends, needs, ticket)
 }
@@ -506,26 +389,15 @@ inline fn exchange(edit on: Board, edit stuck: Search, worker: Size, edit in_han
   stuck.note_new_part(on, worker)
 }
 
-// Names a path, since passing one to a method that edits the matching would copy it.
-type Which = planned | first_path | second_path
-
-inline fn Matching.path_of(self, which: Which) -> [Size] {
-  match which {
-    :planned => @planned
-    :first_path => @first_path
-    :second_path => @second_path
-  }
-}
-
-inline fn Matching.record_moves(edit self, which: Which) {
+inline fn Matching.record_moves(edit self, placing: Placing) {
   proved require has_no_repeats(@board)
-    and every worker in @path_of(which) { @board.is_taken(worker) }
-  claim @has_recorded(old self, @path_of(which))
+    and every worker in @paths.of(placing) { @board.is_taken(worker) }
+  claim @has_recorded(old self, @paths.of(placing))
 
-  for at in 0..@path_of(which).size {
-    worker = @path_of(which)[at]
+  for at in 0..@paths.of(placing).size {
+    worker = @paths.of(placing)[at]
     @record_move(worker)
-    if @path_of(which).size > 1 and @board.parts[worker].is_paired() { @reshuffled.push(worker) }
+    if @paths.of(placing).size > 1 and @board.parts[worker].is_paired() { @reshuffled.push(worker) }
   }
 }
 

@@ -119,7 +119,7 @@ fn chain(workers: Size, tickets: [Ticket]) -> Matching {
 
 fn Matching.path(edit self, feature: Size, ticket: Ticket) -> List<Size>? {
   needs = @board.pack(Features.of([feature]), @places.claim_slot())
-  if @plan(needs, ticket) { @planned } else { none }
+  if @plan(needs, ticket) { @paths.planned } else { none }
 }
 
 test "a path follows a chain of moves to a free worker" {

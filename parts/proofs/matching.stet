@@ -160,10 +160,12 @@ pub spec fn Matching.is_same_as(self, before: Matching) -> Bool {
     and @bumped == before.bumped
 }
 
-pub spec fn Matching.has_planned(self, needs: Needs) -> Bool { is_path(@board, needs, @planned) }
+pub spec fn Matching.has_planned(self, needs: Needs) -> Bool {
+  is_path(@board, needs, @paths.planned)
+}
 
 pub spec fn Matching.has_planned_no_bump(self) -> Bool {
-  @planned.last() is some(last) and @board.is_free(last)
+  @paths.planned.last() is some(last) and @board.is_free(last)
 }
 
 // Says that nothing has changed that has to do with a job that has started.
