@@ -46,6 +46,12 @@ pub spec fn Bits.contains(self, member: Int) -> Bool {
   0 <= member < @words.size * 64 and has_bit(@words[member / 64], member % 64)
 }
 
+pub spec fn nobody() -> Bits {
+  claim every member: Int { not result.contains(member) }
+
+  Bits { words: [] }
+}
+
 pub fn Bits.empty(width: Size) -> Bits {
   claim result.words.size == width and every member: Int { not result.contains(member) }
 

@@ -201,6 +201,7 @@ pub inline fn Board.bring_up_to_date(edit self) {
 
 // Returns the rarest taken worker that `worker` could replace, if that's rarer than `worker`.
 pub inline fn Board.rarest_replaced_by(edit self, worker: Size, places: Places) -> Size? {
+  proved require worker < @parts.size
   claim @is_same_as(old self)
   claim if result is some(rare) { @is_taken(rare) }
 

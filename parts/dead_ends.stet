@@ -4,7 +4,7 @@
 // A worker is a *dead end* for a job if it has a part that's no younger, and each idle worker that
 // the part could move to is a dead end too. Then it's one for all younger jobs as well.
 
-import ./bits { Bits }
+import ./bits { Bits, nobody }
 import ./board { Board }
 import ./jobs { Ticket }
 import ./search { Visit }
@@ -21,10 +21,16 @@ pub fn DeadEnds.new() -> DeadEnds { DeadEnds {} }
 
 pub fn DeadEnds.is_empty(self) -> Bool { @layers.is_empty() }
 
+// The workers that are dead ends for a ticket, if they're idle.
+pub spec fn DeadEnds.for_ticket(self, ticket: Ticket) -> Bits {
+  @layers.get(@count_up_to(ticket) - 1)?.workers else nobody()
+}
+
 // Takes the dead ends for a ticket out of a set of idle workers.
 pub inline fn DeadEnds.rule_out(self, ticket: Ticket, edit open: Bits) {
   claim every worker: Int {
-    if open.contains(worker) { (old open).contains(worker) }
+    open.contains(worker)
+      == ((old open).contains(worker) and not @for_ticket(ticket).contains(worker))
   }
 
   count = @count_up_to(ticket)

@@ -4,14 +4,14 @@
 part pairing, reservations, sparing, proofs/matching
 
 import ../features { Features }
-import ./bits { Bits, Worklist }
+import ./bits { Bits, Worklist, nobody }
 import ./board { Board, no_part }
 import ./dead_ends { DeadEnds }
 import ./holders { Needs }
 import ./jobs { Job, Part, Places, Role, Ticket }
 import ./ledger { Ledger }
 import ./roster { stand_in_for }
-import ./search { Search, Trial, has_no_room, is_path, makes_room }
+import ./search { Search, Trial, has_no_room, has_no_room_but_in, is_path, makes_room }
 
 // With fewer workers taken than this, a search costs too little for its dead ends to be noted.
 const fewest_worth_noting = 8
@@ -294,11 +294,11 @@ fn Matching.find_room(
   placing: Placing,
   chosen: Size? = none,
 ) -> Room {
-  require if chosen is some(worker) {
-    @board.idle.has(worker) and @board.parts[worker].ticket == 0 and @board.can_run(worker, needs)
-  }
-
+  require if chosen is some(worker) { @board.idle.has(worker) and @board.parts[worker].ticket == 0 }
   proved require @search.is_sound(@board) and ticket > 0
+
+  // A trial doesn't look among its dead ends, so it only shows that there's no room elsewhere.
+  spec skipped = if placing is :follower { (old @dead_ends).for_ticket(ticket) } else { nobody() }
   claim @search.is_sound(@board) and @board.is_same_as(old @board)
   claim every other: Placing {
     other == placing or @paths.of(other) == (old @paths).of(other)
@@ -307,10 +307,12 @@ fn Matching.find_room(
   claim if result is :found {
     makes_room(@board, needs, ticket, @paths.of(placing))
   } else {
-    placing is :follower or has_no_room(@board, needs)
+    has_no_room_but_in(@board, needs, skipped)
+      and if skipped.is_empty() { has_no_room(@board, needs) }
   }
 
   if chosen is some(worker) {
+    if not @board.can_run(worker, needs) { panic("the chosen worker meets the needs") }
     edit path = @paths.of(placing)
     path.clear()
     path.push(worker)
@@ -326,10 +328,11 @@ fn Matching.find_room(
 
     only = @board.only_free()
     if @search.find_free(edit @board, needs, only, edit @paths.of(placing), trial) { return :found }
-    proof if trial is none { search.crowd_has_no_room(@board, needs, @search.usable) }
+    proof search.failed_search_has_no_room(@search, @board, needs, trial)
   }
 
   proof no_free_no_room(@board, needs)
+  proof no_free_no_room_but_in(@board, needs, skipped)
   if ticket < @youngest { @find_youngest() }
   if ticket >= @youngest {
     return if @board.free_count > 0 { :not_in_reach } else { :nowhere }

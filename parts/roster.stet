@@ -182,21 +182,34 @@ pub inline fn Roster.is_rarer(self, worker: Size, than: Size) -> Bool {
   @ranking.is_rarer(@features, worker, than)
 }
 
-// Returns the rarest taken worker that `worker` could replace, if that's rarer than `worker`.
+// Returns the rarest taken worker that `worker` could replace, if that's rarer than `worker`. It
+// fits that one's part, or else the part of its stand-in, who can then take over from it.
 pub inline fn Roster.rarest_replaced_by(
   edit self,
   worker: Size,
   parts: [Part],
   places: Places,
 ) -> Size? {
+  proved require worker < @features.size and parts.size == @features.size
   claim @has_same_staff(old self) and @ranking.has_same_workers(old @ranking)
-  claim if result is some(rare) { @ranking.is_taken(rare) }
+  claim if result is some(rare) {
+    @ranking.is_taken(rare) and @can_replace(worker, parts[rare], parts, places)
+  }
 
-  @ranking.rarest_taken(edit @holders, worker, (holders, other) => {
+  rarest = @ranking.rarest_taken(edit @holders, worker, (holders, other) => {
     holders.can_run(worker, parts[other].needs)
       or (stand_in_for(holders, parts[other], places) is some(partner)
         and holders.can_run(worker, parts[partner].needs))
   })
+
+  proof if rarest is some(rare) and rare < parts.size {
+    rows_agree(self, parts[rare].needs)
+    if places.spot(parts[rare].mate) is some(spot) and parts.get(spot.index) is some(mate) {
+      rows_agree(self, mate.needs)
+    }
+  }
+
+  rarest
 }
 
 // Returns the other worker of an assigned pair, if it could do this part instead of its own.

@@ -5,7 +5,7 @@
 
 part proofs/search
 
-import ./bits { Bits }
+import ./bits { Bits, nobody }
 import ./board { Board }
 import ./dead_ends { DeadEnds }
 import ./holders { Needs }
@@ -131,10 +131,11 @@ pub fn Search.find_free(
   proved require @is_sound(board)
   proved require if only is some(worker) { board.is_free(worker) }
   claim @is_sound(board) and board.is_same_as(old board)
+  claim trial is none or @usable == old @usable
   claim if result {
     is_path(board, needs, path) and board.is_free(path[path.size - 1])
   } else {
-    trial is not none or is_crowd(board, needs, @usable)
+    @has_found_crowd(board, needs, trial)
   }
 
   path.clear()
@@ -171,13 +172,13 @@ inline fn Search.reach(
   is_goal: fn(Part) -> Bool,
 ) -> Bool {
   proved require @is_sound(board)
-  claim @is_sound(board)
+  claim @is_sound(board) and (trial is none or @usable == old @usable)
   claim if result {
     is_path(board, needs, path)
       and board.is_taken(path[path.size - 1])
       and is_goal(board.parts[path[path.size - 1]])
   } else {
-    trial is not none or is_crowd(board, needs, @usable)
+    @has_found_crowd(board, needs, trial)
   }
 
   is_found = match trial {
@@ -204,7 +205,7 @@ inline fn Search.explore_or_mark_stuck(
   claim if result {
     @visits.size > 0 and is_goal(board.parts[@visits[@visits.size - 1].worker])
   } else {
-    is_crowd(board, needs, @usable)
+    is_crowd(board, needs, @usable, nobody())
   }
 
   if not explore(board, needs, edit @usable, edit @visits, is_goal) {
@@ -236,6 +237,8 @@ inline fn Search.explore_past_dead_ends(
   claim @is_sound(board) and is_tree(board, needs, board.idle, @visits)
   claim if result {
     @visits.size > 0 and is_goal(board.parts[@visits[@visits.size - 1].worker])
+  } else {
+    is_crowd(board, needs, @unseen, trial.dead_ends.for_ticket(trial.ticket))
   }
 
   @unseen.copy_from(@usable)

@@ -33,6 +33,24 @@ spec fn suits(workers: [Features], spilled: [Features], worker: Int, needs: Need
   }
 }
 
+// Says that a worker fits a part, or fits its mate while the mate's worker fits the part. That the
+// mate's worker is one of those in `parts` is for the matching to say.
+pub spec fn Roster.can_replace(
+  self,
+  worker: Int,
+  part: Part,
+  parts: [Part],
+  places: Places,
+) -> Bool {
+  @fits(worker, part.needs)
+    or (part.is_paired()
+      and places.spot(part.mate) is some(spot)
+      and spot.area is :on_worker
+      and if parts.get(spot.index) is some(mate) {
+        @fits(spot.index, part.needs) and @fits(worker, mate.needs)
+      })
+}
+
 // Says that two different members could take a pair's roles.
 pub spec fn Roster.is_possible(self, pair: Job) -> Bool {
   could_staff(@members, @features, @holders.spilled, pair)

@@ -22,18 +22,29 @@ pub spec fn makes_room(board: Board, needs: Needs, ticket: Ticket, path: [Size])
 
 // A *crowd* is a set of taken workers that has every idle worker which could do one of their parts,
 // or a new one with these needs. So it's one worker short. Its members are those not in `outside`.
-pub spec fn is_crowd(board: Board, needs: Needs, outside: Bits) -> Bool {
+// The `skipped` workers are left out, as if they weren't idle.
+pub spec fn is_crowd(board: Board, needs: Needs, outside: Bits, skipped: Bits) -> Bool {
   every worker: Int {
-    if board.idle.contains(worker) {
+    if board.idle.contains(worker) and not skipped.contains(worker) {
       if outside.contains(worker) {
         not board.fits(worker, needs) and every other: Int {
-          outside.contains(other) or not can_move(board, other, worker)
+          outside.contains(other) or skipped.contains(other) or not can_move(board, other, worker)
         }
       } else {
         board.is_taken(worker)
       }
     }
   }
+}
+
+// Says what a search for a free worker has shown if it fails. A trial shows the same as any other,
+// but only of the workers that aren't its dead ends.
+pub spec fn Search.has_found_crowd(self, board: Board, needs: Needs, trial: Trial?) -> Bool {
+  is_crowd(board, needs, if trial is none { @usable } else { @unseen }, skipped_by(trial))
+}
+
+pub spec fn skipped_by(trial: Trial?) -> Bits {
+  if trial is some(tried) { tried.dead_ends.for_ticket(tried.ticket) } else { nobody() }
 }
 
 // Says that `moves` gives each taken worker's part an idle worker that could do it, that `extra`
@@ -59,10 +70,27 @@ pub spec fn has_no_room(board: Board, needs: Needs) -> Bool {
   }
 }
 
-spec fn members_below(board: Board, outside: Bits, end: Int) -> [Int] {
+// Says that any rearrangement would have to bring a part into some workers from outside them. With
+// no such workers, there's no room at all.
+pub spec fn has_no_room_but_in(board: Board, needs: Needs, skipped: Bits) -> Bool {
+  opaque
+  every moves: List<Size> {
+    every extra: Size {
+      not (is_rearrangement(board, needs, moves, extra)
+        and stays_out_of(board, skipped, moves, extra))
+    }
+  }
+}
+
+spec fn stays_out_of(board: Board, skipped: Bits, moves: [Size], extra: Size) -> Bool {
+  not skipped.contains(extra) and every from, to in moves {
+    if board.is_taken(from) and skipped.contains(to) { skipped.contains(from) }
+  }
+}
+
+spec fn members_below(board: Board, outside: Bits, skipped: Bits, end: Int) -> [Int] {
   claim every worker: Int {
-    result.has(worker)
-      == (worker < end and board.idle.contains(worker) and not outside.contains(worker))
+    result.has(worker) == (worker < end and is_member(board, outside, skipped, worker))
   }
 
   claim every j, worker in result {
@@ -70,12 +98,12 @@ spec fn members_below(board: Board, outside: Bits, end: Int) -> [Int] {
   }
 
   if end <= 0 { return [] }
-  earlier = members_below(board, outside, end - 1)
-  if board.idle.contains(end - 1) and not outside.contains(end - 1) {
-    earlier + [end - 1]
-  } else {
-    earlier
-  }
+  earlier = members_below(board, outside, skipped, end - 1)
+  if is_member(board, outside, skipped, end - 1) { earlier + [end - 1] } else { earlier }
+}
+
+spec fn is_member(board: Board, outside: Bits, skipped: Bits, worker: Int) -> Bool {
+  board.idle.contains(worker) and not outside.contains(worker) and not skipped.contains(worker)
 }
 
 // Says that what's remembered of stuck workers is true.
@@ -125,23 +153,50 @@ spec fn is_closed(board: Board, needs: Needs, unseen: Bits, visits: [Visit], end
 }
 
 // This is the easy half of Hall's marriage theorem.
-pub proof fn crowd_has_no_room(board: Board, needs: Needs, outside: Bits) {
-  require is_crowd(board, needs, outside)
-  claim has_no_room(board, needs)
+pub proof fn crowd_has_no_room(board: Board, needs: Needs, outside: Bits, skipped: Bits) {
+  require is_crowd(board, needs, outside, skipped)
+  claim has_no_room_but_in(board, needs, skipped)
+  claim if skipped.is_empty() { has_no_room(board, needs) }
 
   prove every moves: List<Size> {
-    every extra: Size { not is_rearrangement(board, needs, moves, extra) }
+    every extra: Size {
+      not (is_rearrangement(board, needs, moves, extra)
+        and stays_out_of(board, skipped, moves, extra))
+    }
   } by {
-    crowd_is_short(board, needs, outside, moves, extra)
+    crowd_is_short(board, needs, outside, skipped, moves, extra)
   }
 }
 
-proof fn crowd_is_short(board: Board, needs: Needs, outside: Bits, moves: [Size], extra: Size) {
-  require is_crowd(board, needs, outside)
-  claim not is_rearrangement(board, needs, moves, extra)
+pub proof fn failed_search_has_no_room(search: Search, board: Board, needs: Needs, trial: Trial?) {
+  require search.has_found_crowd(board, needs, trial)
 
-  if is_rearrangement(board, needs, moves, extra) {
-    crowd = members_below(board, outside, moves.size)
+  spec skipped = skipped_by(trial)
+  claim has_no_room_but_in(board, needs, skipped)
+  claim if skipped.is_empty() { has_no_room(board, needs) }
+
+  crowd_has_no_room(
+    board,
+    needs,
+    if trial is none { search.usable } else { search.unseen },
+    skipped,
+  )
+}
+
+proof fn crowd_is_short(
+  board: Board,
+  needs: Needs,
+  outside: Bits,
+  skipped: Bits,
+  moves: [Size],
+  extra: Size,
+) {
+  require is_crowd(board, needs, outside, skipped)
+  claim not (is_rearrangement(board, needs, moves, extra)
+    and stays_out_of(board, skipped, moves, extra))
+
+  if is_rearrangement(board, needs, moves, extra) and stays_out_of(board, skipped, moves, extra) {
+    crowd = members_below(board, outside, skipped, moves.size)
     used = crowd.map(worker => Int(moves[worker])) + [Int(extra)]
     prove every j in 0..used.size {
       every i in 0..j { used[i] != used[j] }
