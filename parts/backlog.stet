@@ -4,14 +4,14 @@ part entitlement, proofs/backlog
 
 import ./bits { Bits, take_lowest }
 import ./block { first_lanes, lane_of }
-import ./crowds { Crowds }
-import ./holders { Holders, Needs }
+import ./holders { Holders }
 import ./jobs { Area, Job, Places, Role, Ticket, older_of }
 import ./lines { Kind, Lines, kind_of }
 import ./matching { Matching, holds_whole_jobs, spots_stay_the_same, stays_sound }
+import ./prospects { Prospects }
 import ./queue { Queue }
 import ./roster { Roster, rows_agree }
-import ./search { Visit, has_no_room, has_room_for }
+import ./search { has_no_room }
 import ./stranded { Stranded }
 
 pub type Backlog {
@@ -35,20 +35,8 @@ pub type Backlog {
   oldest_by_kind: Map<Kind, Ticket> = Map(),
   repeats: List<Size> = [],
 
-  // These last for one pass over a queue.
-  open: Bits = Bits {},    // The idle workers that haven't been found to be of no use.
-  few: List<Size> = [],    // All of the idle workers, if there are only a few.
-  vital: List<Size> = [],  // If there are any, a pair has no chance without one of these.
-  crowds: Crowds = Crowds.new(),
-  tries: Int = 0,
+  prospects: Prospects = Prospects.new(),  // This means nothing between passes.
 }
-
-// Up to this many idle workers are matched with a block of pairs one by one.
-const most_few = 3
-
-// After this many tries in one pass, a pair that fails comes to watch both of its lanes, and crowds
-// are noted. That makes its block slower to skip, but saves trying it again in every pass.
-const most_usual_tries = 64
 
 const strain_of_a_try = 8
 const strain_of_a_leap = 32
@@ -421,8 +409,7 @@ pub fn Backlog.welcome(edit self, edit matching: Matching, worker: Size) {
   claim @is_sound(matching) and matching.has_same_spots(old matching)
 
   proof waiting_is_not_held(self, matching)
-  @open.widen(matching.board.roster.holders.width)
-  @crowds.welcome(worker)
+  @prospects.welcome(matching.board.roster.holders, worker)
   @possible_from = 0
   @singles.welcome(matching.board.roster.holders, worker)
   @pairs.welcome(matching.board.roster.holders, worker)
@@ -629,9 +616,8 @@ inline fn Backlog.oldest_single_for(edit self, roster: Roster, worker: Size) -> 
     }
 
     if pass.step() {
-      @open.clear()
-      @open.add(worker)
-      pass.leap(edit @singles, holders, @open)
+      @prospects.begin_with_one(worker)
+      pass.leap(edit @singles, holders, @prospects.open)
     }
   }
 
@@ -677,10 +663,10 @@ fn Backlog.oldest_single(edit self, edit matching: Matching, after: Ticket) -> P
   claim @has_only_looked(matching, old self, old matching)
   claim if result is some(found) { @is_planned(matching, found) }
 
-  @open.copy_from(matching.board.idle)
+  @prospects.begin(matching.board.idle)
   var pass = Pass.new(@singles.position_of(after + 1))
   while pass.position < @singles.end() {
-    var lanes = @singles.hopeful(matching.board.roster.holders, pass.position, @open)
+    var lanes = @singles.hopeful(matching.board.roster.holders, pass.position, @prospects.open)
     while lanes != 0 {
       invariant @singles.has_jobs_in(pass.position, lanes)
 
@@ -688,17 +674,17 @@ fn Backlog.oldest_single(edit self, edit matching: Matching, after: Ticket) -> P
       job = @singles.block(pass.position).job(lane, 1)
       if job.ticket <= after { continue }
       if matching.board.free_count == 0 and job.ticket > matching.youngest { return none }
-      matching.dead_ends.rule_out(job.ticket, edit @open)
-      if matching.board.roster.holders.is_any_able(job.needs[0], @open) {
+      @prospects.skip_dead_ends(matching.dead_ends, job.ticket)
+      if matching.board.roster.holders.is_any_able(job.needs[0], @prospects.open) {
         if matching.plan(job.needs[0], job.ticket) { return @pick(pass.position, lane) }
-        @rule_out(matching.board.roster.holders, job.needs[0])
+        @prospects.rule_out(matching.board.roster.holders, job.needs[0])
       }
 
       @singles.watch(matching.board.roster.holders, pass.position, lane)
     }
 
     if pass.step() {
-      pass.leap(edit @singles, matching.board.roster.holders, @open)
+      pass.leap(edit @singles, matching.board.roster.holders, @prospects.open)
     }
   }
 
@@ -707,11 +693,6 @@ fn Backlog.oldest_single(edit self, edit matching: Matching, after: Ticket) -> P
 
 inline fn Backlog.pick(self, position: Size, lane: Size) -> Pick {
   Pick { ticket: @singles.block(position).tickets[lane], index: @singles.index_of(position, lane) }
-}
-
-// If some needs found no room, then no younger job can get a worker that meets them.
-fn Backlog.rule_out(edit self, holders: Holders, needs: Needs) {
-  _ = holders.take_able(needs, edit @open, _ => false)
 }
 
 // Assigns the oldest pair that fits, of those between `after` and `rival`, and returns its ticket.
@@ -801,24 +782,16 @@ inline fn Backlog.seat_oldest_pair(
   var pass = Pass.new(@pairs.position_of(after + 1))
   if not @pairs.begins_before(pass.position, before) { return none }
 
-  @open.copy_from(matching.board.idle)
+  @prospects.begin_seating_pairs(matching.board)
   @strain = max(0, @strain - strain_of_a_usual_pass)
-  @vital.clear()
-  @few.clear()
-  @crowds.break_up()
-  @tries = 0
-  if matching.board.free_count + matching.board.taken_count <= most_few {
-    @open.list_shared(matching.board.idle, edit @few)
-  }
-
   while @pairs.begins_before(pass.position, before) {
     invariant @has_only_looked(matching, old self, old matching)
       and matching.paths.planned == old matching.paths.planned
       and identical(@singles, old @singles)
 
     @strain += 1
-    matching.dead_ends.rule_out(@pairs.block(pass.position).tickets[0], edit @open)
-    var lanes = @hopeful_pairs(matching.board.roster.holders, pass.position)
+    @prospects.skip_dead_ends(matching.dead_ends, @pairs.block(pass.position).tickets[0])
+    var lanes = @prospects.hopeful_pairs(edit @pairs, matching.board.roster.holders, pass.position)
     while lanes != 0 {
       invariant @has_only_looked(matching, old self, old matching)
         and matching.paths.planned == old matching.paths.planned
@@ -835,47 +808,13 @@ inline fn Backlog.seat_oldest_pair(
     }
 
     if pass.step() {
-      @few.clear()  // In a long pass, it pays to try the pairs once, and then go by their watches.
-      pass.leap(edit @pairs, matching.board.roster.holders, @open)
+      @prospects.note_long_pass()
+      pass.leap(edit @pairs, matching.board.roster.holders, @prospects.open)
       @strain += strain_of_a_leap + @pairs.scanned
     }
   }
 
   none
-}
-
-// Returns the first lane of each pair in a block that can't be ruled out without a search.
-inline fn Backlog.hopeful_pairs(edit self, holders: Holders, position: Size) -> u64 {
-  claim @has_same_jobs(old self) and @pairs.has_jobs_in(position, result)
-
-  if not @few.is_empty() {
-    here = @pairs.block(position)
-    for worker in @few {
-      if @open.has(worker) { @crowds.add_lanes(worker, here.lanes_for(holders, worker)) }
-    }
-
-    return first_lanes(@crowds.take_staffed(@few) & here.waiting, 2)
-  }
-
-  var suited: u64 = if @vital.is_empty() { u64.max_value() } else { 0 }
-  for worker in @vital { suited |= @pairs.block(position).lanes_for(holders, worker) }
-  if suited == 0 { return 0 }
-  @pairs.hopeful_pairs(holders, position, @open, edit @crowds) & first_lanes(suited, 2)
-}
-
-// Call this when a pair has been crowded out. The leader's path leaves the crowd by its gate.
-fn Backlog.note_crowd(edit self, matching: Matching, ticket: Ticket) {
-  (board, crowd, path) = (matching.board, matching.search.visits, matching.paths.leader)
-  gate = path[path.partition_point(worker => crowd.any(visit => visit.worker == worker)) - 1]
-  for Visit { worker, .. } in crowd {
-    // A worker that's in two crowds would keep changing sides, but usually it has no room at all.
-    if @crowds.is_in_another(worker, gate) and @open.has(worker) {
-      needs = board.parts[worker].needs
-      if not has_room_for(board, @open, needs, ticket) { @rule_out(board.roster.holders, needs) }
-    }
-
-    @crowds.add(worker, gate)
-  }
 }
 
 // Says whether a pair has been placed, or returns none if neither it nor any younger one can be.
@@ -898,15 +837,14 @@ fn Backlog.try_pair(edit self, edit matching: Matching, position: Size, lane: Si
   }
 
   @strain += strain_of_a_try
-  @tries += 1
-  is_usual = @tries <= most_usual_tries
+  is_usual = @prospects.count_try()
   job = @pairs.block(position).job(lane, 2)
   proof waiting_is_not_held(old self, matching)
   prove @pairs.has(job) and job.is_pair() and matching.lacks(job)
   choosy = @pairs.block(position).choosy_role(lane)
-  matching.dead_ends.rule_out(job.ticket, edit @open)
+  @prospects.skip_dead_ends(matching.dead_ends, job.ticket)
   for role in [choosy, choosy.other()] {
-    if not matching.board.roster.holders.is_any_able(job.needs_of(role), @open) {
+    if not matching.board.roster.holders.is_any_able(job.needs_of(role), @prospects.open) {
       @pairs.watch(
         matching.board.roster.holders,
         position,
@@ -920,7 +858,7 @@ fn Backlog.try_pair(edit self, edit matching: Matching, position: Size, lane: Si
   match matching.place_pair(job) {
     :placed => return true
     :blocked(role) => {
-      @rule_out(matching.board.roster.holders, job.needs_of(role))
+      @prospects.rule_out(matching.board.roster.holders, job.needs_of(role))
       @pairs.watch(
         matching.board.roster.holders,
         position,
@@ -935,16 +873,10 @@ fn Backlog.try_pair(edit self, edit matching: Matching, position: Size, lane: Si
           @pairs.watch(matching.board.roster.holders, position, lane_of(role, lane))
         }
 
-        @note_crowd(matching, job.ticket)
+        @prospects.note_crowd(matching, job.ticket)
       }
 
-      // A list of the workers outside the crowd is only worth having if it's short.
-      crowd = matching.search.visits
-      if 2 * crowd.size < matching.board.free_count + matching.board.taken_count { return false }
-      var outside = copy @open
-      for visit in crowd { outside.remove(visit.worker) }
-      outside.list_shared(@open, edit @vital)
-      if @vital.is_empty() { return none }
+      if not @prospects.list_vital(matching) { return none }
     }
     :full => return none
   }

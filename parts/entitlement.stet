@@ -75,7 +75,7 @@ fn Backlog.oldest_possible(edit self, roster: Roster, end: Ticket) -> Size? {
     @pairs.job_at(index) is some(pair) and (roster.is_possible(pair) or not pair.is_pair())
   }
 
-  @crowds.break_up()
+  @prospects.begin_pairs(roster.members)
   start = @pairs.position_of(@possible_from)
   var pass = Pass.new(start)
   while @pairs.begins_before(pass.position, end) {
@@ -83,7 +83,7 @@ fn Backlog.oldest_possible(edit self, roster: Roster, end: Ticket) -> Size? {
     var lanes = if pass.position == start {
       first_lanes(@pairs.block(start).waiting, 2)
     } else {
-      @pairs.hopeful_pairs(roster.holders, pass.position, roster.members, edit @crowds)
+      @prospects.hopeful_pairs(edit @pairs, roster.holders, pass.position)
     }
 
     while lanes != 0 {
@@ -192,30 +192,21 @@ inline fn Backlog.oldest_entitled_with_room(
   (board, entitled) = (matching.board, matching.entitled)
   var last = rival?.ticket else Int.max_value()
   if board.free_count == 0 { last = min(last, matching.youngest) }
-  @open.copy_from(board.idle)
+  @prospects.begin(board.idle)
   for index in entitled.partition_point(pair => pair.ticket <= after)..entitled.size {
     Job { ticket, needs, .. } = entitled[index]
     if ticket > last { return none }
     has_room = match matching.reservation(index) {
-      none => @has_room(matching, needs[0], ticket) or @has_room(matching, needs[1], ticket)
-      some((_, :first)) => @has_room(matching, needs[1], ticket)
+      none => @prospects.has_room(matching, needs[0], ticket)
+        or @prospects.has_room(matching, needs[1], ticket)
+      some((_, :first)) => @prospects.has_room(matching, needs[1], ticket)
 
       // The first role is preferred, so it counts as older than the pair's own reservation.
-      some((_, :second)) => @has_room(matching, needs[0], ticket - 1)
+      some((_, :second)) => @prospects.has_room(matching, needs[0], ticket - 1)
     }
 
     if has_room { return Pick { ticket, index } }
   }
 
   none
-}
-
-// In one pass, ask this from the oldest ticket to the youngest.
-inline fn Backlog.has_room(edit self, matching: Matching, needs: Needs, ticket: Ticket) -> Bool {
-  board = matching.board
-  matching.dead_ends.rule_out(ticket, edit @open)
-  if not board.roster.holders.is_any_able(needs, @open) { return false }
-  if has_room_for(board, @open, needs, ticket) { return true }
-  @rule_out(board.roster.holders, needs)
-  false
 }

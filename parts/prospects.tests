@@ -1,5 +1,6 @@
 import random
 import ../features { Features }
+import ./jobs { Job }
 import ./matching { Attempt }
 
 // Each set of workers has a feature of its own, whose number is the set's mask.
@@ -7,12 +8,12 @@ const worker_count = 7
 const set_count = 1 << worker_count
 
 // Tickets are even, so that a pair can be tried between any two jobs.
-type Rig { matching: Matching = Matching.new(), backlog: Backlog = Backlog.new() }
+type Rig { matching: Matching = Matching.new(), prospects: Prospects = Prospects.new() }
 
 fn Rig.join(edit self, worker: Size) {
   sets = List.filled_by(set_count, set => Size(set)).filter(set => ((set >> worker) & 1) == 1)
   @matching.enroll(worker, Features.of(sets))
-  @backlog.welcome(edit @matching, worker)
+  @prospects.welcome(@matching.board.roster.holders, worker)
   @matching.set_idle(worker)
 }
 
@@ -28,15 +29,15 @@ fn Rig.attempt(edit self, ticket: Ticket, sets: [Size]) -> Attempt {
   var trial = copy @matching
   pair = job_for(edit trial, ticket, sets)
   attempt = trial.place_pair(pair)
-  if attempt is :crowded { @backlog.note_crowd(trial, ticket) }
+  if attempt is :crowded { @prospects.note_crowd(trial, ticket) }
   attempt
 }
 
 fn Rig.may_have_room(edit self, first: Size, second: Size) -> Bool {
-  @backlog.crowds.add_lanes(first, 1)
-  @backlog.crowds.add_lanes(second, 2)
-  is_staffed = @backlog.crowds.take_staffed([first, second]) != 0
-  is_staffed and @backlog.open.has(first) and @backlog.open.has(second)
+  @prospects.crowds.add_lanes(first, 1)
+  @prospects.crowds.add_lanes(second, 2)
+  is_staffed = @prospects.crowds.take_staffed([first, second]) != 0
+  is_staffed and @prospects.open.has(first) and @prospects.open.has(second)
 }
 
 fn small_set(edit rng: random.Rng) -> Size {
@@ -53,7 +54,7 @@ test "the crowds never rule out two workers that a pair could have" (seed: u32) 
     _ = rig.matching.place_arrival(job_for(edit rig.matching, 2 * count, [small_set(edit rng)]))
   }
 
-  rig.backlog.open.copy_from(rig.matching.board.idle)
+  rig.prospects.begin_pairs(rig.matching.board.idle)
   for ticket in [5, 9, 11, 15] {
     for _ in 0..60 {
       (first, second) = (rng.below(worker_count), rng.below(worker_count))
