@@ -2,12 +2,13 @@
 
 part entitlement, proofs/backlog
 
-import ./bits { Bits, take_lowest }
+import ./bits { take_lowest }
 import ./block { first_lanes, lane_of }
 import ./holders { Holders }
 import ./jobs { Area, Job, Places, Role, Ticket, older_of }
 import ./lines { Kind, Lines, kind_of }
 import ./matching { Matching, holds_whole_jobs, spots_stay_the_same, stays_sound }
+import ./pass { Pass }
 import ./prospects { Prospects }
 import ./queue { Queue }
 import ./roster { Roster, rows_agree }
@@ -576,25 +577,6 @@ fn Backlog.take_back_bumped(edit self, edit matching: Matching) -> Ticket? {
   }
 }
 
-// A pass over a queue's blocks. If it goes on for long, it tries leaping over some.
-type Pass { position: Size, next_leap: Int, patience: Int = 12 }
-
-inline fn Pass.new(position: Size) -> Pass { Pass { position, next_leap: position + 12 } }
-
-// Moves on by a block, and says whether it's time to try a leap.
-inline fn Pass.step(edit self) -> Bool {
-  @position += 1
-  @position == @next_leap
-}
-
-fn Pass.leap<span>(edit self, edit over: Queue<span>, holders: Holders, workers: Bits) {
-  claim over.has_same_jobs(old over) and over.dropped == old over.dropped
-
-  landing = over.leap(holders, @position, workers)
-  @patience = if landing > @position + 1 { 1 } else { 2 * @patience }
-  (@position, @next_leap) = (landing, landing + @patience)
-}
-
 // Returns the oldest single-worker job that a worker can run itself.
 inline fn Backlog.oldest_single_for(edit self, roster: Roster, worker: Size) -> Pick? {
   proved require worker < roster.features.size
@@ -612,7 +594,7 @@ inline fn Backlog.oldest_single_for(edit self, roster: Roster, worker: Size) -> 
         rows_agree(roster, job.needs[0])
       }
 
-      return @pick(pass.position, lane)
+      return pick(@singles, pass.position, lane)
     }
 
     if pass.step() {
@@ -641,7 +623,7 @@ fn Backlog.oldest_single_reaching(edit self, edit matching: Matching, worker: Si
 
       lane = take_lowest(edit lanes)
       if matching.plan_toward(@singles.block(pass.position).lanes.get(lane), worker) {
-        return @pick(pass.position, lane)
+        return pick(@singles, pass.position, lane)
       }
 
       @singles.watch(matching.board.roster.holders, pass.position, lane)
@@ -676,7 +658,7 @@ fn Backlog.oldest_single(edit self, edit matching: Matching, after: Ticket) -> P
       if matching.board.free_count == 0 and job.ticket > matching.youngest { return none }
       @prospects.skip_dead_ends(matching.dead_ends, job.ticket)
       if matching.board.roster.holders.is_any_able(job.needs[0], @prospects.open) {
-        if matching.plan(job.needs[0], job.ticket) { return @pick(pass.position, lane) }
+        if matching.plan(job.needs[0], job.ticket) { return pick(@singles, pass.position, lane) }
         @prospects.rule_out(matching.board.roster.holders, job.needs[0])
       }
 
@@ -691,8 +673,52 @@ fn Backlog.oldest_single(edit self, edit matching: Matching, after: Ticket) -> P
   none
 }
 
-inline fn Backlog.pick(self, position: Size, lane: Size) -> Pick {
-  Pick { ticket: @singles.block(position).tickets[lane], index: @singles.index_of(position, lane) }
+inline fn pick<span>(from: Queue<span>, position: Size, lane: Size) -> Pick {
+  Pick { ticket: from.block(position).tickets[lane], index: from.index_of(position, lane) }
+}
+
+// A pass over the pairs whose tickets are in `start..end`. `lanes` has those of the present block
+// that are still to come.
+type PairPass { start: Ticket, end: Ticket, blocks: Pass, lanes: u64 = 0, has_begun: Bool = false }
+
+inline fn Backlog.pass_over_pairs(self, start: Ticket, end: Ticket) -> PairPass {
+  PairPass { start, end, blocks: Pass.new(@pairs.position_of(start)) }
+}
+
+// Moves on to the next pair that's worth a look, and returns its first lane. `hopeful` picks those
+// out of each block. The work is added to the strain.
+inline fn Backlog.next_pair(
+  edit self,
+  edit pass: PairPass,
+  holders: Holders,
+  hopeful: fn(edit Prospects, edit Queue<2>, Size) -> u64,
+) -> Size? {
+  proved require @pairs.has_jobs_in(pass.blocks.position, pass.lanes)
+  claim @has_same_jobs(old self) and @pairs.has_jobs_in(pass.blocks.position, pass.lanes)
+  claim if result is some(lane) { @pairs.job_in_lane(pass.blocks.position, lane) is not none }
+
+  loop {
+    invariant @has_same_jobs(old self) and @pairs.has_jobs_in(pass.blocks.position, pass.lanes)
+
+    if pass.lanes != 0 {
+      lane = take_lowest(edit pass.lanes)
+      ticket = @pairs.block(pass.blocks.position).tickets[lane]
+      if ticket >= pass.end { return none }
+      if ticket >= pass.start { return lane }
+      continue
+    }
+
+    if pass.has_begun and pass.blocks.step() {
+      @prospects.note_long_pass()
+      pass.blocks.leap(edit @pairs, holders, @prospects.open)
+      @strain += strain_of_a_leap + @pairs.scanned
+    }
+
+    if not @pairs.begins_before(pass.blocks.position, pass.end) { return none }
+    pass.has_begun = true
+    @strain += 1
+    pass.lanes = hopeful(edit @prospects, edit @pairs, pass.blocks.position)
+  }
 }
 
 // Assigns the oldest pair that fits, of those between `after` and `rival`, and returns its ticket.
@@ -708,7 +734,6 @@ fn Backlog.place_oldest_pair(
     identical(@singles, old @singles)
       and matching.board.is_same_as(old matching.board)
       and matching.paths.planned == old matching.paths.planned
-      and identical(@singles, old @singles)
       and matching.bumped == old matching.bumped
   }
 
@@ -779,46 +804,41 @@ inline fn Backlog.seat_oldest_pair(
 
   var before = rival?.ticket else Int.max_value()
   if matching.board.free_count < 2 { before = min(before, matching.youngest) }
-  var pass = Pass.new(@pairs.position_of(after + 1))
-  if not @pairs.begins_before(pass.position, before) { return none }
-
+  var pass = @pass_over_pairs(after + 1, before)
+  if not @pairs.begins_before(pass.blocks.position, before) { return none }
   @prospects.begin_seating_pairs(matching.board)
   @strain = max(0, @strain - strain_of_a_usual_pass)
-  while @pairs.begins_before(pass.position, before) {
+  loop {
     invariant @has_only_looked(matching, old self, old matching)
       and matching.paths.planned == old matching.paths.planned
       and identical(@singles, old @singles)
+    invariant @pairs.has_jobs_in(pass.blocks.position, pass.lanes)
 
-    @strain += 1
-    @prospects.skip_dead_ends(matching.dead_ends, @pairs.block(pass.position).tickets[0])
-    var lanes = @prospects.hopeful_pairs(edit @pairs, matching.board.roster.holders, pass.position)
-    while lanes != 0 {
-      invariant @has_only_looked(matching, old self, old matching)
-        and matching.paths.planned == old matching.paths.planned
-        and identical(@singles, old @singles)
-      invariant @pairs.has_jobs_in(pass.position, lanes)
+    lane = try @next_pair(
+      edit pass,
+      matching.board.roster.holders,
+      (edit prospects, edit pairs, position) => {
+        prospects.skip_dead_ends(matching.dead_ends, pairs.block(position).tickets[0])
+        prospects.hopeful_pairs(edit pairs, matching.board.roster.holders, position)
+      },
+    )
 
-      proof same_jobs(old self, old matching, self, matching)
-      lane = take_lowest(edit lanes)
-      ticket = @pairs.block(pass.position).tickets[lane]
-      if ticket >= before { return none }
-      if ticket > after and (try @try_pair(edit matching, pass.position, lane)) {
-        return Pick { ticket, index: @pairs.index_of(pass.position, lane) }
-      }
-    }
-
-    if pass.step() {
-      @prospects.note_long_pass()
-      pass.leap(edit @pairs, matching.board.roster.holders, @prospects.open)
-      @strain += strain_of_a_leap + @pairs.scanned
+    proof same_jobs(old self, old matching, self, matching)
+    position = pass.blocks.position
+    match @try_pair(edit matching, position, lane) {
+      :placed => return pick(@pairs, position, lane)
+      :passed_over => {}
+      :hopeless => return none
     }
   }
-
-  none
 }
 
-// Says whether a pair has been placed, or returns none if neither it nor any younger one can be.
-fn Backlog.try_pair(edit self, edit matching: Matching, position: Size, lane: Size) -> Bool? {
+type Verdict =
+  | placed
+  | passed_over  // It doesn't fit, but a younger pair might.
+  | hopeless     // Neither it nor any younger pair fits.
+
+fn Backlog.try_pair(edit self, edit matching: Matching, position: Size, lane: Size) -> Verdict {
   proved require @is_sound(matching) and @pairs.job_in_lane(position, lane) is not none
   claim @has_same_jobs(old self)
     and matching.is_sound()
@@ -829,7 +849,7 @@ fn Backlog.try_pair(edit self, edit matching: Matching, position: Size, lane: Si
     @pairs.job_in_lane(position, each) == (old @pairs).job_in_lane(position, each)
   }
 
-  claim if result == true {
+  claim if result is :placed {
     @pairs.job_in_lane(position, lane) is some(pair)
       and matching.has_gained(old matching, pair.slots[0], pair.slots[1])
   } else {
@@ -851,12 +871,12 @@ fn Backlog.try_pair(edit self, edit matching: Matching, position: Size, lane: Si
         lane_of(role, lane),
         drops_mate: is_usual,
       )
-      return false
+      return :passed_over
     }
   }
 
   match matching.place_pair(job) {
-    :placed => return true
+    :placed => return :placed
     :blocked(role) => {
       @prospects.rule_out(matching.board.roster.holders, job.needs_of(role))
       @pairs.watch(
@@ -876,10 +896,10 @@ fn Backlog.try_pair(edit self, edit matching: Matching, position: Size, lane: Si
         @prospects.note_crowd(matching, job.ticket)
       }
 
-      if not @prospects.list_vital(matching) { return none }
+      if not @prospects.list_vital(matching) { return :hopeless }
     }
-    :full => return none
+    :full => return :hopeless
   }
 
-  false
+  :passed_over
 }

@@ -76,50 +76,45 @@ fn Backlog.oldest_possible(edit self, roster: Roster, end: Ticket) -> Size? {
   }
 
   @prospects.begin_pairs(roster.members)
-  start = @pairs.position_of(@possible_from)
-  var pass = Pass.new(start)
-  while @pairs.begins_before(pass.position, end) {
-    @strain += 1
-    var lanes = if pass.position == start {
-      first_lanes(@pairs.block(start).waiting, 2)
-    } else {
-      @prospects.hopeful_pairs(edit @pairs, roster.holders, pass.position)
+  var pass = @pass_over_pairs(@possible_from, end)
+  front = pass.blocks.position
+  loop {
+    invariant @has_same_jobs(old self) and @pairs.has_jobs_in(pass.blocks.position, pass.lanes)
+
+    lane = @next_pair(edit pass, roster.holders, (edit prospects, edit pairs, position) => {
+      if position == front { return first_lanes(pairs.block(front).waiting, 2) }
+      prospects.hopeful_pairs(edit pairs, roster.holders, position)
+    }) else break
+
+    index = @pairs.index_of(pass.blocks.position, lane)
+    pair = @pairs.job(index)
+    if roster.can_run(pair) {
+      @possible_from = pair.ticket
+      return index
     }
 
-    while lanes != 0 {
-      invariant @pairs.has_jobs_in(pass.position, lanes)
-
-      lane = take_lowest(edit lanes)
-      index = @pairs.index_of(pass.position, lane)
-      pair = @pairs.job(index)
-      if not @possible_from <= pair.ticket < end { continue }
-      if roster.can_run(pair) {
-        @possible_from = pair.ticket
-        return index
-      }
-
-      // If each role has a worker then it's the same one, and both are watched.
-      unmet = Role.all.first_where(role => not roster.can_meet(pair.needs_of(role)))
-      for role in Role.all {
-        if unmet is none or unmet == role {
-          @pairs.watch(
-            roster.holders,
-            pass.position,
-            lane_of(role, lane),
-            drops_mate: unmet == role,
-          )
-        }
-      }
-    }
-
-    if pass.step() {
-      pass.leap(edit @pairs, roster.holders, roster.members)
-      @strain += strain_of_a_leap + @pairs.scanned
-    }
+    @watch_impossible(roster, pair, pass.blocks.position, lane)
   }
 
   @possible_from = end
   none
+}
+
+// Watches the first role that no worker could do. If each has a worker then it's the same one, and
+// both are watched.
+inline fn Backlog.watch_impossible(
+  edit self,
+  roster: Roster,
+  pair: Job,
+  position: Size,
+  lane: Size,
+) {
+  unmet = Role.all.first_where(role => not roster.can_meet(pair.needs_of(role)))
+  for role in Role.all {
+    if unmet is none or unmet == role {
+      @pairs.watch(roster.holders, position, lane_of(role, lane), drops_mate: unmet == role)
+    }
+  }
 }
 
 fn Backlog.take_back_entitled(edit self, edit matching: Matching, index: Size) -> Ticket {
