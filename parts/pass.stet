@@ -22,7 +22,8 @@ pub inline fn Pass.step(edit self) -> Bool {
 }
 
 // Skips blocks that have no job for these workers. If that gains little, it's tried less often.
-pub fn Pass.leap<span>(edit self, edit over: Queue<span>, holders: Holders, workers: Bits) {
+// It's inline so that the caller can keep its pass in registers.
+pub inline fn Pass.leap<span>(edit self, edit over: Queue<span>, holders: Holders, workers: Bits) {
   claim over.has_same_jobs(old over) and over.dropped == old over.dropped
 
   landing = over.leap(holders, @position, workers)
