@@ -3,6 +3,7 @@
 // so a slow machine doesn't matter.
 import dispatcher { Dispatcher, Features, WorkerId }
 import random
+import ./caller { Order, start_woken }
 import ./fleet { Fleet }
 
 const phone_count = 64
@@ -11,7 +12,7 @@ const nfc = 100  // The fleet's own features come before this.
 
 // `nfc_phones` also have every other feature. If there are any, each pair needs two of them, and
 // `nfc_chance` is the chance that another job needs one. Unlike pairs need other features too.
-table Load      | nfc_phones: Size | nfc_chance: F64 | has_unlike_pairs: Bool {
+table Demand    | nfc_phones: Size | nfc_chance: F64 | has_unlike_pairs: Bool {
   usual         | 0                | 0.0             | true
   two_nfc       | 2                | 0.0             | false
   contested_nfc | 8                | 0.5             | false
@@ -20,17 +21,15 @@ table Load      | nfc_phones: Size | nfc_chance: F64 | has_unlike_pairs: Bool {
 }
 
 // `batch` phones finish at a time, and then others start until `most_running` are.
-table Pace   | batch: Size | most_running: Size {
-  one_by_one | 1           | 64
-  batched    | 16          | 64
-  in_rounds  | 64          | 64
-  half_late  | 1           | 32
+table Batching | batch: Size | most_running: Size {
+  one_by_one   | 1           | 64
+  batched      | 16          | 64
+  in_rounds    | 64          | 64
+  half_late    | 1           | 32
 }
 
-data Order { first: Features, second: Features? }
-
 type Maker {
-  load: Load,
+  demand: Demand,
   fleet: Fleet = Fleet.new(phone_count, nfc, :usual),
   rng: random.Rng = random.new(1),
 }
@@ -39,7 +38,7 @@ fn Maker.lab(self) -> Dispatcher {
   var lab = Dispatcher.new()
   everything = List.filled_by(nfc + 1, feature => Size(feature))
   for phone, model in @fleet.models {
-    _ = lab.add_worker(Features.of(if phone < @load.nfc_phones { everything } else { model }))
+    _ = lab.add_worker(Features.of(if phone < @demand.nfc_phones { everything } else { model }))
   }
 
   lab
@@ -47,11 +46,11 @@ fn Maker.lab(self) -> Dispatcher {
 
 fn Maker.needs(edit self, is_paired: Bool) -> Features {
   var needs = Features.of([])
-  if @load.has_unlike_pairs or not is_paired {
+  if @demand.has_unlike_pairs or not is_paired {
     needs = @fleet.wish_for(@rng.below(phone_count)).features()
   }
 
-  if (is_paired and @load.nfc_phones > 0) or @rng.chance(@load.nfc_chance) { needs.add(nfc) }
+  if (is_paired and @demand.nfc_phones > 0) or @rng.chance(@demand.nfc_chance) { needs.add(nfc) }
   needs
 }
 
@@ -60,25 +59,17 @@ fn Maker.order(edit self, is_paired: Bool) -> Order {
   Order { first, second: if is_paired { @needs(true) } else { none } }
 }
 
-fn time_burst(load: Load, pace: Pace, limit: Int) -> Duration {
-  var maker = Maker { load }, running = List<WorkerId>()
+fn time_burst(demand: Demand, batching: Batching, limit: Int) -> Duration {
+  var maker = Maker { demand }, running = List<WorkerId>()
   var lab = maker.lab()
   orders = List.filled_by(job_count, number => maker.order(number % 10 == 0))
   lab.set_reservation_limit(limit)
   since = Clock.monotonic()
-  jobs = orders.map(order => if order.second is some(second) {
-    lab.submit_pair(order.first, second)
-  } else {
-    lab.submit(order.first)
-  })
-
+  jobs = orders.map(order => order.submit_to(edit lab))
   loop {
-    while running.size < pace.most_running and lab.next_to_wake() is some(phone) {
-      if lab.start(phone) is not none { running.push(phone) }
-    }
-
+    start_woken(edit lab, edit running, most: batching.most_running)
     if running.is_empty() { break }
-    for _ in 0..min(pace.batch, running.size) {
+    for _ in 0..min(batching.batch, running.size) {
       _ = lab.finish(running.swap_remove(maker.rng.below(running.size)))
     }
   }
@@ -92,10 +83,10 @@ fn time_burst(load: Load, pace: Pace, limit: Int) -> Duration {
 }
 
 fn main() {
-  for load in Load.all {
-    for pace in Pace.all {
-      (plain, reserving) = (time_burst(load, pace, 0), time_burst(load, pace, 4))
-      Console.print("{load}, {pace}: {reserving.ms()} ms, and {plain.ms()} ms at limit 0")
+  for demand in Demand.all {
+    for batching in Batching.all {
+      (plain, reserving) = (time_burst(demand, batching, 0), time_burst(demand, batching, 4))
+      Console.print("{demand}, {batching}: {reserving.ms()} ms, and {plain.ms()} ms at limit 0")
       if reserving > 1s and reserving > plain * 10 { panic("the reservations are too slow") }
     }
   }

@@ -1,7 +1,8 @@
 // Runs large loads that users have reported, and panics if one takes 10 seconds.
 import dispatcher { Features }
+import ./caller { Order }
 import ./fleet { Fleet }
-import ./load { Load, Order, Outcome, Upkeep }
+import ./load { Load, Outcome, Upkeep }
 
 const pile = 100_000
 

@@ -5,6 +5,7 @@
 // To try other labs, give it the first seed and the number of labs.
 import dispatcher { Dispatcher, Features, WorkerId }
 import random
+import ./caller { start_woken }
 
 const pile = 20_000
 const features_per_family = 16
@@ -64,10 +65,7 @@ fn Shape.drain(self, seed: Int, has_pairs: Bool, limit: Duration) -> Duration? {
   for _ in 0..pile { @submit(edit lab, edit rng, has_pairs) }
   while ended < pile {
     if Clock.monotonic() - since > limit { return none }
-    while lab.next_to_wake() is some(phone) {
-      if lab.start(phone) is not none { running.push(phone) }
-    }
-
+    start_woken(edit lab, edit running)
     if running.is_empty() { panic("jobs are left with nothing running") }
     for _ in 0..min(@batch, running.size) {
       if lab.finish(running.swap_remove(rng.below(running.size))) is not none { ended += 1 }

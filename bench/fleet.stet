@@ -1,6 +1,7 @@
 // Makes up the phones and jobs of a testing lab, for the benchmarks.
 import dispatcher { Features }
 import random
+import ./caller { Order }
 
 // - `usual`: a job needs up to four features of some phone.
 // - `skewed`: the same, but half of the jobs are modeled on a sixteenth of the phones.
@@ -16,9 +17,15 @@ pub table Mix | most_needs: Size | jobs_per_replacement: Size | new_model_chance
 }
 
 pub data Wish { numbers: [Size; 12] = [0; 12], count: Size = 0 }
-pub data Order { first: Wish, second: Wish?, is_canceled: Bool, is_asked: Bool }
+
+// A job, and what its owner does with it. It's plain, so that making one doesn't allocate.
+pub data Arrival { first: Wish, second: Wish?, is_canceled: Bool, is_asked: Bool }
 
 pub fn Wish.features(self) -> Features { Features.of(@numbers[..@count]) }
+
+pub inline fn Arrival.order(self) -> Order {
+  Order { first: @first.features(), second: @second.map(wish => wish.features()) }
+}
 
 fn Wish.of(numbers: [Size]) -> Wish {
   var wish = Wish { count: numbers.size }
@@ -52,8 +59,8 @@ pub fn Fleet.replace_model(edit self, phone: Size) {
   }
 }
 
-pub fn Fleet.order(edit self) -> Order {
-  Order {
+pub fn Fleet.arrival(edit self) -> Arrival {
+  Arrival {
     first: if @rng.chance(0.002) { @tall_wish() } else { @wish() },
     second: if @rng.chance(0.1) { @wish() } else { none },
     is_canceled: @rng.chance(0.05),

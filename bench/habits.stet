@@ -4,8 +4,9 @@
 // To try other loads, give it the first seed and the number of seeds.
 import dispatcher { Features }
 import random
+import ./caller { Order }
 import ./fleet { Fleet, Mix }
-import ./load { Load, Order, Pace, Upkeep }
+import ./load { Load, Pace, Upkeep }
 
 const pile = 30_000
 const most_times_slower = 20

@@ -4,7 +4,8 @@
 // The times go to standard error. The counts go to standard output, and no tuning may change them.
 import dispatcher { Dispatcher, Ending, Features, JobId, WorkerId }
 import random
-import ./fleet { Fleet, Mix, Order }
+import ./caller { start_woken }
+import ./fleet { Arrival, Fleet, Mix }
 
 const burst_size = 106_000  // This leaves 100,000 waiting after the cancels.
 const stream_size = 144_000
@@ -23,8 +24,8 @@ type Lab {
   rng: random.Rng = random.new(2),
   phones: List<WorkerId> = [],
   running: List<WorkerId> = [],
-  orders: List<Order> = [],
-  next_order: Size = 0,
+  arrivals: List<Arrival> = [],
+  next_arrival: Size = 0,
   to_cancel: List<JobId> = [],
   to_ask: List<JobId> = [],
   counts: Counts = Counts {},
@@ -41,17 +42,12 @@ fn Lab.new(take fleet: Fleet) -> Lab {
 }
 
 fn Lab.submit(edit self) {
-  if @next_order == @orders.size { @replace_a_phone() }
-  order = @orders[@next_order]
-  job = if order.second is some(second) {
-    @dispatcher.submit_pair(order.first.features(), second.features())
-  } else {
-    @dispatcher.submit(order.first.features())
-  }
-
-  if order.is_canceled { @to_cancel.push(job) }
-  if order.is_asked { @to_ask.push(job) }
-  @next_order += 1
+  if @next_arrival == @arrivals.size { @replace_a_phone() }
+  arrival = @arrivals[@next_arrival]
+  job = arrival.order().submit_to(edit @dispatcher)
+  if arrival.is_canceled { @to_cancel.push(job) }
+  if arrival.is_asked { @to_ask.push(job) }
+  @next_arrival += 1
   @counts.submitted += 1
 }
 
@@ -60,9 +56,9 @@ fn Lab.replace_a_phone(edit self) {
   since = Clock.monotonic()
   phone = @rng.below(@phones.size)
   if @rng.chance(@fleet.mix.new_model_chance) { @fleet.replace_model(phone) }
-  @orders.clear()
-  for _ in 0..@fleet.mix.jobs_per_replacement { @orders.push(@fleet.order()) }
-  @next_order = 0
+  @arrivals.clear()
+  for _ in 0..@fleet.mix.jobs_per_replacement { @arrivals.push(@fleet.arrival()) }
+  @next_arrival = 0
   @untimed += Clock.monotonic() - since
 
   if @rng.chance(0.5) {
@@ -84,9 +80,7 @@ fn Lab.count(edit self, ending: Ending?) {
 fn Lab.start_all(edit self) {
   while @to_ask.pop() is some(job) { @counts.shortages += @dispatcher.lacks(job).size }
   while @to_cancel.pop() is some(job) { @counts.canceled += Int(@dispatcher.cancel(job)) }
-  while @dispatcher.next_to_wake() is some(phone) {
-    if @dispatcher.start(phone) is not none { @running.push(phone) }
-  }
+  start_woken(edit @dispatcher, edit @running)
 }
 
 fn Lab.finish_one(edit self) {

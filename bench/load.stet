@@ -2,9 +2,8 @@
 import dispatcher { Dispatcher, Features, JobId, WorkerId }
 import random
 import unix
+import ./caller { Order, start_next }
 import ./fleet { Fleet }
-
-pub data Order { first: Features, second: Features? = none }
 
 // - `in_turn`: every woken phone starts, and then the one that has run longest finishes.
 // - `in_rounds`: every woken phone starts, and then they all finish.
@@ -28,11 +27,7 @@ pub data Load {
 
 // A tenth of the jobs are paired.
 pub fn Load.of_fleet(take fleet: Fleet, jobs: Size) -> Load {
-  orders = List.filled_by(jobs, _ => {
-    order = fleet.order()
-    Order { first: order.first.features(), second: order.second.map(wish => wish.features()) }
-  })
-
+  orders = List.filled_by(jobs, _ => fleet.arrival().order())
   Load { phones: fleet.models.map(model => Features.of(model)), orders }
 }
 
@@ -55,7 +50,7 @@ pub fn Load.run(self, time_limit: Duration) -> Outcome? {
   run.lab.set_reservation_limit(@limit)
   for has in @phones { run.features[run.lab.add_worker(has)] = has }
   since = cpu_time()
-  jobs = @orders.map(order => run.submit(order))
+  jobs = @orders.map(order => order.submit_to(edit run.lab))
   while run.step() {
     if run.steps % 256 == 0 and cpu_time() - since > time_limit { return none }
   }
@@ -89,17 +84,16 @@ fn Load.can_run(self, order: Order) -> Bool {
   false
 }
 
-fn Run.submit(edit self, order: Order) -> JobId {
-  second = order.second else return @lab.submit(order.first)
-  @lab.submit_pair(order.first, second)
-}
-
 // Returns false once there's nothing left to do.
 fn Run.step(edit self) -> Bool {
   starts_all = @load.pace is :in_turn | :in_rounds
-  while @lab.next_to_wake() is some(phone) {
-    if not starts_all or @lab.start(phone) is not none { @woken.push_back(phone) }
-    if @load.pace is :as_woken { break }
+  if starts_all {
+    while start_next(edit @lab) is some((phone, _)) { @woken.push_back(phone) }
+  } else {
+    while @lab.next_to_wake() is some(phone) {
+      @woken.push_back(phone)
+      if @load.pace is :as_woken { break }
+    }
   }
 
   if @woken.is_empty() { return false }

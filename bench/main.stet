@@ -2,6 +2,7 @@
 // from 90% down to 2%, and each job needs up to three features of some worker. A tenth are paired.
 import dispatcher { Dispatcher, Features, JobId, WorkerId }
 import random
+import ./caller { Order, start_woken }
 
 const feature_count = 32
 
@@ -12,8 +13,6 @@ type Lab {
   running: List<WorkerId> = [],
   ended: Int = 0,
 }
-
-type Order { first: Features, second: Features? }
 
 fn Lab.new(workers: Size) -> Lab {
   var lab = Lab {}
@@ -44,17 +43,6 @@ fn Lab.needs(edit self, kind: Size) -> Features {
   Features.of(@rng.sample(@kinds[kind], min(count, @kinds[kind].size)))
 }
 
-fn Lab.submit(edit self, order: Order) -> JobId {
-  second = order.second else return @dispatcher.submit(order.first)
-  @dispatcher.submit_pair(order.first, second)
-}
-
-fn Lab.start_all(edit self) {
-  while @dispatcher.next_to_wake() is some(worker) {
-    if @dispatcher.start(worker) is not none { @running.push(worker) }
-  }
-}
-
 fn Lab.finish_one(edit self) {
   worker = @running.swap_remove(@rng.below(@running.size))
   if @dispatcher.finish(worker) is not none { @ended += 1 }
@@ -63,7 +51,7 @@ fn Lab.finish_one(edit self) {
 // Finishes `batch` tasks at a time, and then starts what has been assigned, until all have ended.
 fn Lab.drain(edit self, jobs: Size, batch: Size) {
   loop {
-    @start_all()
+    start_woken(edit @dispatcher, edit @running)
     if @running.is_empty() { break }
     for _ in 0..min(batch, @running.size) { @finish_one() }
   }
@@ -81,8 +69,8 @@ fn time_steady_load(workers: Size, jobs: Size) {
   orders = lab.orders(jobs)
   since = Clock.monotonic()
   for order in orders {
-    _ = lab.submit(order)
-    lab.start_all()
+    _ = order.submit_to(edit lab.dispatcher)
+    start_woken(edit lab.dispatcher, edit lab.running)
     while lab.running.size > workers / 2 { lab.finish_one() }
   }
 
@@ -94,7 +82,7 @@ fn time_backlog(workers: Size, jobs: Size, batch: Size) {
   var lab = Lab.new(workers)
   orders = lab.orders(jobs)
   var since = Clock.monotonic()
-  for order in orders { _ = lab.submit(order) }
+  for order in orders { _ = order.submit_to(edit lab.dispatcher) }
   if batch == 1 {
     report("submit a job, with all of them arriving at once", since, jobs)
   }
@@ -111,7 +99,7 @@ fn time_cancels(workers: Size, jobs: Size) {
   var ids = Deque<JobId>()
   since = Clock.monotonic()
   for order in orders {
-    ids.push_back(lab.submit(order))
+    ids.push_back(order.submit_to(edit lab.dispatcher))
     if ids.size > 2 * workers and ids.pop_front() is some(id) { _ = lab.dispatcher.cancel(id) }
   }
 

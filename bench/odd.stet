@@ -1,5 +1,6 @@
 // Times loads that are nothing like a busy lab's, so that tuning for one doesn't ruin the others.
 import dispatcher { Dispatcher, Features, WorkerId }
+import ./caller { start_woken }
 import ./fleet { Fleet }
 
 const pile = 100_000
@@ -15,10 +16,7 @@ fn report(what: Str, since: MonotonicTime, count: Size) {
 fn run_plain_jobs(edit lab: Dispatcher, count: Size) {
   for _ in 0..count { _ = lab.submit(anything) }
   var running = List<WorkerId>()
-  while lab.next_to_wake() is some(phone) {
-    if lab.start(phone) is not none { running.push(phone) }
-  }
-
+  start_woken(edit lab, edit running)
   for phone in running { _ = lab.finish(phone) }
 }
 

@@ -1,6 +1,7 @@
 // Simulates a busy lab, to show how long each kind of job waits at each reservation limit.
 import dispatcher { Dispatcher, Features, JobId, WorkerId }
 import random
+import ./caller { start_next }
 
 const phone_count = 40
 const nfc_phone_count = 8
@@ -39,8 +40,7 @@ fn Lab.submit(edit self) {
 
 fn Lab.run_until(edit self, time: F64) {
   loop {
-    while @dispatcher.next_to_wake() is some(phone) {
-      task = @dispatcher.start(phone) else continue
+    while start_next(edit @dispatcher) is some((phone, task)) {
       @running.push((phone, @any_time(task_minutes)))
       if @unstarted.swap_remove(task.job) is some((kind, since)) {
         @waits[Int(kind)].push(@now - since)
