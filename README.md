@@ -1,26 +1,40 @@
 # dispatcher
 
-Matches jobs to worker threads that have different features, such as the phones of a testing lab. A job names the features that it needs of one worker, or of two at once. Until it starts, its assignment is tentative, and the dispatcher reshuffles assignments along augmenting paths so that a rare device isn't wasted on a job that anything could run.
+This Stet package decides which worker should run which job, when the workers aren't all alike. It's made for places such as a testing lab, where each phone has its own features and each test needs some of them, sometimes on two phones at once.
 
-Add it to a program with `stet add DIR lab/dispatcher`, where DIR is this folder.
+You tell it about your workers and jobs, and it tells you which worker should start what. Until a job starts, the dispatcher may move it to another worker to make room, so that a rare device isn't wasted on a job that anything could run. Its main rules are proved, and [a section below](#whats-proved-and-whats-tested) says which ones are only tested.
 
-## On one thread
+## A first program
+
+Make a program, and add this package to it. In place of `../dispatcher`, write the path from the new program to this folder.
+
+```sh
+stet new lab tool empty
+cd lab
+stet add ../dispatcher lab/dispatcher
+```
+
+Replace src/main.stet with this:
 
 ```stet
 import lab/dispatcher { Crew, Dispatcher, Features }
 
 fn main() {
-  (camera, gps, thermal) = (0, 1, 2)  // Features are small numbers, as many as you like.
+  (camera, gps, thermal) = (0, 1, 2)  // Features are small numbers, which you choose.
   var lab = Dispatcher.new()
   rugged = lab.add_worker(Features.of([gps, thermal]))
   flagship = lab.add_worker(Features.of([camera, gps]))
 
   maps = lab.submit(Features.of([gps]))  // This is assigned to rugged.
   _ = lab.submit(Features.of([thermal]))  // Only rugged can run this, so maps moves.
-  Console.print("maps moved: {lab.status(maps) == :assigned(Crew { first: flagship })}")
+  if lab.status(maps) == :assigned(Crew { first: flagship }) {
+    Console.print("{maps} has moved to {flagship}")
+  }
 
-  selfie = lab.submit(Features.of([camera, thermal]))
-  if lab.lacks(selfie)[0].lack is :features(missing) { Console.print("lacks {missing.list()}") }
+  selfie = lab.submit(Features.of([camera, thermal]))  // No phone has both, so this waits.
+  if lab.lacks(selfie)[0].lack is :features(missing) {
+    Console.print("{selfie} lacks the features {missing.list()}")
+  }
 
   while lab.next_to_wake() is some(worker) {
     if lab.start(worker) is some(task) { Console.print("{worker} runs {task.job}") }
@@ -29,6 +43,22 @@ fn main() {
   if lab.finish(rugged) is some(ending) { Console.print("{ending.job} {ending.outcome}") }
 }
 ```
+
+Then `stet run` prints:
+
+```text
+job 1 has moved to worker 2
+job 3 lacks the features [0]
+worker 1 runs job 2
+worker 2 runs job 1
+job 2 finished
+```
+
+That's the whole cycle: add workers, submit jobs, `start` each worker that `next_to_wake` returns, and call `finish` when its task is done. A `Dispatcher` never waits or runs anything itself. If each worker has a thread, a [`Pool`](#on-many-threads) does that cycle for you.
+
+## The calls
+
+A *pair* is a job for two workers at once, and each of them has one of its two *roles*.
 
 | Call | What it does |
 |-|-|
@@ -46,11 +76,9 @@ fn main() {
 | `set_reservation_limit(limit)` | Lets that many waiting pairs each reserve a worker. It starts at 0. |
 | `reservation_of(job)`, `reserved_for(worker)` | Says which worker a job has reserved and for which role, or which job has reserved a worker. |
 
-Older jobs come first, and take workers from younger ones that haven't started. **Unless you set a reservation limit, a pair can wait indefinitely** while single-worker jobs keep the lab busy.
+Older jobs come first, and take workers from younger ones that haven't started.
 
-A job gets the least rare *free* worker that will do, which is one that's idle, and neither assigned nor reserved. A pair gets the best two, whichever role you write first. Of two choices, the better is the one whose rarer worker is less rare, and if those tie, the one whose other worker is.
-
-**Separate jobs aren't reshuffled just to spare a rarer worker,** only to fit one more job in. Say that G {gps}, N {nfc} and R {gps, thermal} are idle, from the least rare. A job that needs nothing gets G, so a later one that needs gps gets R, though N and G would do. If a thermal job comes before they start, they do move.
+A job gets the least rare *free* worker that will do, which is one that's idle, and neither assigned nor reserved. A pair gets the best two, whichever role you write first. NOTES.md says exactly how rarity is judged.
 
 ## Changing a worker's features
 
@@ -72,8 +100,6 @@ fn main() {
 The new set may have more features, fewer, others or none, and the worker keeps its id. The set counts at once, even if the worker is busy: in matching, in rarity, in which pairs are possible and in what a job lacks. Whatever now fits is assigned, and a job that loses its worker keeps its turn. In a pool, any thread may make the call, and the worker's own thread goes on serving.
 
 It returns false, and changes nothing, if the worker has withdrawn or failed, even if it's still finishing its task. Giving a worker the set that it already has returns true, and changes nothing.
-
-**A job that has started stays on its workers, even if one loses a feature that it needs.** That includes a pair that only its other worker has called `start` for. If the job mustn't go on, use `report_failure`.
 
 ## Letting pairs reserve a worker
 
@@ -156,45 +182,34 @@ If the function that you give `serve` fails or panics, its worker is removed and
 
 ## Speed
 
-Sets of workers are bit masks, so one AND tests 64 workers for a feature. Waiting jobs are kept in blocks of 64, and a worker is tested against a whole block with a few vector instructions.
+On one core, the dispatcher usually spends under a microsecond on a job, with up to 1,000 workers and 100,000 jobs waiting. A change of features takes up to about 15 µs. A pool of 64 threads runs a million empty jobs in a few seconds. A waiting job takes about 30 bytes for each worker that it needs, and an empty dispatcher about 18 KB.
 
-bench/lab.stet runs four million jobs through a busy lab, in a steady stream and in bursts of 100,000, with pairs, cancels, questions, and phones that come and go. These times are at reservation limit 0, and include the caller's own work. They were measured on one core of a shared machine, and vary by about a quarter from run to run.
+These loads are slower. The times are rough, and [bench/README.md](bench/README.md) has the details.
 
-| With 100 features | 64 phones | 1,000 phones |
-|-|-:|-:|
-| A job in the stream, with phones finishing one at a time | 0.16 µs | 0.18 µs |
-| A job in a burst, likewise | 0.16 µs | 0.27 µs |
-| A job in the stream, with up to a quarter of the lab finishing before any starts again | 0.25 µs | 0.35 µs |
-| A job in a burst, likewise | 0.3 µs | 0.4 µs |
-| The whole program's peak memory | 5.3 MB | 6.6 MB |
+- **Jobs with many features.** A job takes up to ten times as long if a role needs more than four features, or any that's numbered 128 or more.
+- **Workers that start late.** Start every woken worker before you finish the next, if you can. If 1,000 workers take turns to start and finish, 100,000 jobs take 1.5 s instead of 0.1 s. They take 10 s if they need up to twelve features each, and 30 s if each worker's features are also cleared and restored after every job, even with four.
+- **A long pile of pairs whose needs all differ.** 20,000 take from 0.3 to 2 s, or several times that if each role needs six features, and the time grows with the square of the pile. If a worker that they need keeps dropping out, 100,000 take 7 s, or 16 s at a reservation limit of 1.
+- **Reservations while workers keep changing.** If 100,000 alike pairs wait for the scarce fifth of 1,000 workers, and each worker's features are cleared and restored as it finishes, they take 6 s at a limit of 1, and 0.5 s at 0.
+- **A large reservation limit.** Keep it small. With 10,000 pairs allowed to reserve, 100,000 jobs take up to 13 s.
+- **Canceling a pile from its oldest job.** With hundreds of jobs assigned and not started, a cancel can take 1.5 ms, so cancel from the youngest. Withdrawing or changing an assigned worker, or changing which pairs may reserve, can cost as much.
+- **Adding or changing a worker while many jobs wait.** With 100,000 waiting, a worker with a new set of features takes about 25 µs. If no worker could run those jobs, it can take 0.6 ms.
 
-bench/threads.stet runs a million empty jobs through a pool of 64 threads in 1.3 to 3 s on four cores, which goes mostly on the lock and on waking threads. bench/main.stet and bench/odd.stet time other loads.
+## Limits
 
-bench/deadlines.stet runs piles of 100,000 jobs or more in ways that are harder on the dispatcher. These times, and those in the list below, are from a machine that takes two or three times as long as the table above says.
-
-| The load | Time |
-|-|-:|
-| 100,000 of the usual jobs on 1,000 phones, each started and finished as its phone is woken, at limit 0 or 1 | 1.7 to 2.5 s |
-| 100,000 alike pairs for two phones at limit 1, with one phone reset or replaced after each | 0.6 s |
-| 100,000 alike pairs for the scarce fifth of 1,000 phones, which are reset or replaced as they finish | 0.6 s |
-| 200,000 jobs for five phones, likewise, of which the older half need five features that only one phone has | 0.3 to 0.9 s |
-
-- **Jobs are fastest if each role needs at most four features, all numbered below 128.** Any other job gets the same answers more slowly. With up to twelve features each, a job takes about 2.5 µs on 64 phones and 7 µs on 1,000. Below 128, the numbers make little difference.
-- An arrival takes a search or two for each worker that it needs, however many jobs are waiting, or a few more if it moves a pair or is one that may reserve a worker. A job that no worker could run when it arrives is set aside, and only looked at when a worker joins or its features change. With 100,000 such jobs, that can take 0.6 ms each time.
-- **Start every woken phone before you finish the next, if you can.** Jobs that are assigned and not started have to be searched, so the first load above takes ten times as long or more. It takes 12 s with up to twelve features to a job.
-- **A long pile of unlike pairs is slower.** If they wait while a phone that suits them is idle, each `finish` looks through them, 32 at a time. In bench/drains.stet, a pile of 20,000 takes about 0.3 s to run, and up to about 2 s, or several times that if each role needs six features. That grows with the square of the pile. If the pairs of the second load above are unlike, it takes 20 s, or 8 s at limit 0.
-- Canceling an assigned job, or withdrawing its worker, may search all of the assigned jobs several times. With 1,000 phones, half of them yet to start their jobs, canceling 100,000 jobs from the oldest has taken up to 1.5 ms each, so cancel a pile from its youngest job. Any call that changes which pairs may reserve a worker makes the same search.
-- Changing a worker's features costs about as much as withdrawing it and adding another, or less, and may make that search too. In bench/changes.stet, with up to 1,000 phones and 100,000 jobs, a change takes 4 to 25 µs on average. It takes about 20 µs in the third load above at limit 1, and 0.2 ms in the first, where nearly every phone has a job that it hasn't started.
-- A worker that joins or is changed may look through the waiting jobs once, which takes about 25 µs for 100,000. It's spared that if one of the last few to leave or change had all of its features, as when a phone is reset or replaced.
-- With a reservation limit of 4, bench/bursts.stet runs 100,000 jobs, a tenth paired, through 64 phones in 0.02 to 0.3 s, or about 0.5 s if unlike pairs pile up. The worst such pile that we found took 2 s, and 0.9 s at limit 0.
-- **Keep the reservation limit small.** Each `finish` may look at every pair that's allowed to reserve. With all 10,000 allowed, those bursts take up to 13 s.
-- A waiting job usually takes about 30 bytes for each worker that it needs, and an empty dispatcher about 18 KB.
+- **Unless you set a reservation limit, a pair can wait indefinitely** while single-worker jobs keep the lab busy.
+- **Use an id only with the dispatcher that it came from.** Nothing checks that, and an id from another dispatcher can act on the wrong job or worker.
+- **Number your features from 0, and keep the numbers small.** Memory grows with the highest feature number. One phone with feature 20270108 takes over 1.2 GB.
+- **A job that has started stays on its workers, even if one loses a feature that it needs.** That includes a pair that only its other worker has called `start` for. If the job mustn't go on, use `report_failure`.
+- **Withdrawing a worker doesn't end a pair that has started.** If the pair's other worker has no thread to call `start`, the job stays running and can't be canceled, even after you withdraw that worker. Reporting that worker as failed does end it.
+- **`lacks` names a pair's second role when either role would fit alone,** though a worker for the first might do. With a plain phone busy and an NFC phone idle, the pair (anything, NFC) is told that its NFC role lacks an idle worker, but it's assigned once the plain phone finishes.
+- **Separate jobs aren't reshuffled just to spare a rarer worker,** only to fit one more job in. Say that G {gps}, N {nfc} and R {gps, thermal} are idle, from the least rare. A job that needs nothing gets G, so a later one that needs gps gets R, though N and G would do. If a thermal job comes before they start, they do move.
+- **A bug in the package panics, which in a pool ends the process.** Indexes, sums and some of its own bookkeeping are checked at run time, and not proved.
 
 ## What's proved and what's tested
 
-The claims to read are in dispatcher.stet, and terms.stet defines their words. They cover every sequence of calls on a `Dispatcher`, with ids that came from it. `stet doc FILE --code` prints a file without its proofs.
+A proved rule holds for every sequence of calls on a `Dispatcher`, with ids that came from it, and `stet prove` checks that. A tested rule has only been seen to hold in the cases that the tests try. The claims that are proved are in dispatcher.stet, and terms.stet defines their words.
 
-**Proved:**
+These rules are **proved**:
 - A job is only assigned to, or started on, workers that have, at that moment, every feature it was submitted with.
 - A paired job is assigned two different workers or none. It starts on both as soon as either calls `start`, so the other's features are judged then, and not at its own call.
 - A job that has started stays on its workers, and they're given nothing else. A worker only leaves it by finishing or failing, or because its partner failed before it had begun.
@@ -224,14 +239,13 @@ The claims to read are in dispatcher.stet, and terms.stet defines their words. T
 | tests/model.tests | Checks every rule against a plain model, after each of many generated steps. It tries every two workers for each pair, and submits each pair both ways round. |
 | tests/twins.tests | Compares every answer with a plain dispatcher's, down to the choice of worker and the order of wake-ups, in labs of up to 1,050 workers. It keeps using the ids of ended jobs and gone workers. |
 | test/piles.stet | Checks piles of up to 2,500 jobs against a textbook matching, in 300 labs whose phones come and go. test/reserving_piles.sh does it again with a reservation limit that keeps changing, and test/changing_piles.sh with features that do too. |
-| test/drains.sh | Times piles of 20,000 unlike pairs in 25 labs, at limits 0 and 4, and fails if one takes 1,000 times as long as single-worker jobs do. |
-| test/bursts.sh | Times 20 bursts at limit 4, and fails if one takes over a second and also ten times as long as at limit 0. |
-| test/changes.sh | Times changes of features in 16 labs, and fails if they take three times as long as withdrawing and adding workers does. |
-| test/deadlines.sh | Runs the loads in the second table under Speed, and fails if one takes 10 s, or loses a job. |
-| test/habits.sh | Times 56 drawn loads of those kinds, and fails if one takes 5 s more than 20 times as long as it does with prompt starts, no reservations and phones that stay. |
 | tests/wakes.tests | Runs a pool under simulated orders of threads, and fails if one has work for 1 ms, which is too soon for a doze to hide a lost wake. It also cancels and stops threads at any moment. |
 | test/threads.stet | Runs 100,000 jobs on 37 real threads, while workers fail, withdraw and have their features changed. |
+| test/scale.stet | Runs a million waiting jobs, and a chain of 2,000 moves. |
+| The other scripts in test/ | Run the first program above, and the five checks of speed that bench/README.md lists. |
 
-**Checked at run time:** indexes, sums and some of the package's own bookkeeping, such as that a search never runs into a free worker that a waiting job could have had. A bug there panics, which in a pool ends the process.
+A program that imports the package proves many of these claims again in its first `stet prove` or release, which takes a few minutes on four cores.
 
-A program that imports the package proves many of these claims again in its first `stet prove` or release, which takes about a minute on four cores.
+## Working on the package
+
+`stet test` runs the tests, in under a minute. Before a change lands, run `stet prove --thorough` and `stet test --thorough --scripts`, which can take half an hour. NOTES.md has the rules that a change has to keep, and [parts/README.md](parts/README.md) is a map of the code.
