@@ -182,8 +182,8 @@ pub inline fn Roster.is_rarer(self, worker: Size, than: Size) -> Bool {
   @ranking.is_rarer(@features, worker, than)
 }
 
-// Returns the rarest taken worker that `worker` could replace, if that's rarer than `worker`. It
-// fits that one's part, or else the part of its stand-in, who can then take over from it.
+// Returns the rarest taken worker that `worker` could replace, if that's rarer than `worker`. So
+// `worker` fits the rare one's part, or else the part of a stand-in that could take over from it.
 pub inline fn Roster.rarest_replaced_by(
   edit self,
   worker: Size,
