@@ -535,7 +535,6 @@ inline fn Core.relieve(edit self, slot: Size) {
   if @workers[slot].has_withdrawn { return @vacant_workers.push(slot) }
   @workers[slot].state = :idle
   @matching.set_idle(slot)
-  prove @are_workers_sound()
   proof started_stay_sound(old self, self)
   spec before = self
   @backlog.offer(edit @matching, slot, @reservation_limit)

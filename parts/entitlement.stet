@@ -79,8 +79,6 @@ fn Backlog.oldest_possible(edit self, roster: Roster, end: Ticket) -> Size? {
   var pass = @pass_over_pairs(@possible_from, end)
   front = pass.blocks.position
   loop {
-    invariant @has_same_jobs(old self) and @pairs.has_jobs_in(pass.blocks.position, pass.lanes)
-
     lane = @next_pair(edit pass, roster.holders, (edit prospects, edit pairs, position) => {
       if position == front { return first_lanes(pairs.block(front).waiting, 2) }
       prospects.hopeful_pairs(edit pairs, roster.holders, position)

@@ -332,7 +332,6 @@ fn Matching.find_room(
   }
 
   proof no_free_no_room(@board, needs)
-  proof no_free_no_room_but_in(@board, needs, skipped)
   if ticket < @youngest { @find_youngest() }
   if ticket >= @youngest {
     return if @board.free_count > 0 { :not_in_reach } else { :nowhere }

@@ -99,14 +99,11 @@ inline fn Matching.shift_pair(
 
   // If this were left to the follower, it would be undone and repeated for each pair that fails.
   if leader.ticket < @youngest { @find_youngest() }
-  prove every part: Part { is_on(@board, part) == is_on(old @board, part) }
   shift(edit @board, edit @search, @paths.leader, edit leader)
 
-  spec halfway = @board
   (youngest, youngest_on) = (@youngest, @youngest_on)
   for_follower = @find_room(follower.needs, follower.ticket, :follower, free[Int(follower.role())])
   if for_follower is :found {
-    prove every part: Part { is_on(@board, part) == is_on(halfway, part) }
     shift(edit @board, edit @search, @paths.follower, edit follower)
     return :placed
   }

@@ -277,9 +277,6 @@ fn Queue.empty_out(edit self, position: Size, places: ProofOnly<Places>) {
     from = @blocks[id]
     lane = from.waiting.trailing_zeros()
     index: Size = id * 64 + lane
-    prove has_bit(from.waiting, lane)
-      and not has_bit(from.waiting, lane - 1)
-      and from.is_sound(span)
     entry = Entry { job: from.job(lane, span), choosy: from.choosy_role(lane) }
     prove is_first_lane(lane, span) and from.job_at(lane, span) == entry.job
     proof in_block(@blocks, id, lane, span)

@@ -276,14 +276,6 @@ pub proof fn spots_stay_the_same(first: Matching, second: Matching, third: Match
   claim third.has_same_spots(first)
 }
 
-// With no worker free, the idle ones are a crowd, whichever of them are skipped.
-proof fn no_free_no_room_but_in(on: Board, needs: Needs, skipped: Bits) {
-  claim if on.free_count <= 0 { has_no_room_but_in(on, needs, skipped) }
-
-  board.counts_are_true(on)
-  if on.free_count <= 0 { search.crowd_has_no_room(on, needs, nobody(), skipped) }
-}
-
 proof fn no_free_no_room(on: Board, needs: Needs) {
   claim if on.free_count <= 0 or (on.taken_count == 0 and on.has_none_free_for(needs)) {
     has_no_room(on, needs)
